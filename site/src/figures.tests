@@ -1,0 +1,39 @@
+expect money(1_234_567.05) == "R$ 1.234.567,05"
+expect money(0) == "R$ 0,00"
+expect signed(0.07) == "+0,07" and signed(-1000) == "−1.000,00" and signed(0) == "0,00"
+expect signed(-0.07) == "−0,07"
+expect measure(2.5) == "2,5" and measure(20) == "20" and measure(0.25) == "0,25"
+expect percent(1, 3) == "33,3%" and percent(2, 3) == "66,7%" and percent(5, 5) == "100%"
+expect percent(0, 0) == "0%"
+
+test "an amount can be typed in the Brazilian way or the English one" {
+  for typed in [
+    "48.000,50",
+    "48,000.50",
+    "48000,5",
+    "48000.5",
+    " R$ 48.000,50 ",
+    "R$\u{a0}48000,50",
+  ] {
+    expect read_money(typed) == some(48_000.50)
+  }
+}
+
+test "a mark before three digits sets off thousands" {
+  expect read_money("48.000") == some(48_000) and read_money("48,000") == some(48_000)
+}
+
+test "what isn't clearly an amount is refused" {
+  unclear = ["", "R$", "-5", "1e3", "12.34.56", "1.2345", "0.125", "1,000,00", "5,", "1 000", "abc"]
+  for typed in unclear { expect read_money(typed) is none }
+  expect read_money("9".repeat(18)) is none
+}
+
+expect read_whole("30") == 30 and read_whole("30,0") == 30 and read_whole("30,5") is none
+
+test "what's shown reads back as the same number" (hundredths: u32) {
+  expect read_money(money(Reais.units(hundredths))) == Reais.units(hundredths)
+  expect read_measure(measure(Measure.units(hundredths))) == Measure.units(hundredths)
+}
+
+test "no text makes the reader panic" (typed: Text) { _ = read_money(typed) }
