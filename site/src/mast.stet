@@ -1,0 +1,154 @@
+// A mast, with its sections, its tenants and their antennas. Other files can change one only by the
+// methods here, so no antenna can come to overlap another.
+import json { Json }
+import ./antenna { Antenna }
+import ./figures { Reais }
+
+pub const max_sections = 10
+pub const min_section_height = 5
+pub const max_section_height = 100
+pub const max_cost = 100_000_000
+
+// Each tenant has a color of its own, and more than this many are hard to tell apart.
+pub const max_tenants = 12
+
+pub type SectionHeight = Int where min_section_height <= it <= max_section_height
+pub type Cost = Reais where 0 <= it <= max_cost
+pub data Section { height: SectionHeight, cost: Cost }
+
+pub type Id = Int where 1 <= it <= 1_000_000_000
+pub type Color = Int where 0 <= it < max_tenants
+pub data Tenant { key id: Id, name: Text, color: Color }
+
+// The space that a tenant rents for one antenna.
+pub data Lease { tenant: Id, antenna: Antenna }
+
+pub type Refusal =
+  | overlap(tenant: Id)
+  | above_the_top
+  | too_short(needed: Int)
+  | no_room
+  | too_many_tenants
+  | too_many_sections
+  | last_section
+  | unknown
+
+// The sections are in order from the ground up.
+pub type Mast {
+  pub readonly sections: List<Section>,
+  pub readonly tenants: List<Tenant> = [],
+  pub readonly leases: Map<Id, Lease> = Map(),
+}
+  claim 1 <= @sections.size <= max_sections and @tenants.size <= max_tenants
+  // Antennas never overlap on the same face.
+  // allow(slow-guard): A mast only has room for so many, and real ones have a few dozen.
+  claim every id, lease in @leases {
+    every other_id, other in @leases { id == other_id or lease.antenna.is_clear_of(other.antenna) }
+  }
+  // No antenna sticks out above the mast, and each one belongs to a tenant.
+  // allow(slow-guard): There are at most ten sections and twelve tenants.
+  claim every _, lease in @leases {
+    lease.antenna.top() <= height_of(@sections) and @tenants.any(it => it.id == lease.tenant)
+  }
+  // allow(slow-guard): There are at most twelve tenants.
+  claim every later in 0..@tenants.size {
+    every earlier in 0..later { @tenants[earlier].id != @tenants[later].id }
+  }
+
+pub Mast is Json
+
+fn height_of(sections: [Section]) -> Int { sections.sum(section => section.height) }
+
+pub fn Mast.new(ground_section: Section) -> Mast { Mast { sections: [ground_section] } }
+
+pub fn Mast.height(self) -> Int { height_of(@sections) }
+
+pub fn Mast.yearly_cost(self) -> Reais { @sections.sum(section => section.cost) }
+
+// The height at which a section begins.
+pub fn Mast.base_of(self, section: Size) -> Int {
+  require section <= @sections.size
+
+  height_of(@sections[..section])
+}
+
+pub fn Mast.tenant(self, id: Id) -> Tenant? { @tenants.first_where(tenant => tenant.id == id) }
+
+pub fn Mast.antennas_of(self, tenant: Id) -> List<Antenna> {
+  @leases.values().filter(lease => lease.tenant == tenant).map(lease => lease.antenna)
+}
+
+// An id that no lease on this mast has.
+pub fn Mast.new_lease_id(self) -> Id { (@leases.keys().max() else 0) + 1 }
+
+// Whether a lease could have this antenna. It's never in the way of the one that it has now.
+pub fn Mast.has_room(self, id: Id, antenna: Antenna) -> Bool {
+  antenna.top() <= @height()
+    and @leases.all((other_id, other) => other_id == id or antenna.is_clear_of(other.antenna))
+}
+
+// Puts an antenna on the mast, in place of the one that this lease had, if any.
+pub fn Mast.mount(edit self, id: Id, lease: Lease) {
+  spec is_tenant = any tenant in old @tenants { tenant.id == lease.tenant }
+  claim succeeds == (is_tenant and (old self).has_room(id, lease.antenna))
+  claim if fails { identical(self, old self) } else { @leases.get(id) == lease }
+  claim every other_id, other in old @leases { other_id == id or @leases.get(other_id) == other }
+
+  if not @tenants.any(tenant => tenant.id == lease.tenant) { fail Refusal.unknown }
+  if lease.antenna.top() > @height() { fail Refusal.above_the_top }
+  for other_id, other in @leases {
+    if other_id != id and not lease.antenna.is_clear_of(other.antenna) {
+      fail Refusal.overlap(other.tenant)
+    }
+  }
+
+  @leases[id] = lease
+}
+
+pub fn Mast.unmount(edit self, id: Id) { @leases.retain((other_id, _) => other_id != id) }
+
+// The tenant gets the first color that's free.
+pub fn Mast.add_tenant(edit self, id: Id, name: Str) {
+  require not @tenants.any(tenant => tenant.id == id)
+
+  if @tenants.size == max_tenants { fail Refusal.too_many_tenants }
+  var color: Color = 0
+  while @tenants.any(tenant => tenant.color == color) { color += 1 }
+  @tenants.push(Tenant { id, name, color })
+}
+
+pub fn Mast.rename_tenant(edit self, id: Id, name: Str) {
+  position = @tenants.find_where(tenant => tenant.id == id) else fail Refusal.unknown
+  @tenants[position].name = name
+}
+
+// Its antennas go with it.
+pub fn Mast.remove_tenant(edit self, id: Id) {
+  position = @tenants.find_where(tenant => tenant.id == id) else return
+  @leases.retain((_, lease) => lease.tenant != id)
+  _ = @tenants.remove(position)
+}
+
+// The new section goes on top, and is like the one below it.
+pub fn Mast.add_section(edit self) { @rebuild(@sections + [@sections[@sections.size - 1]]) }
+
+pub fn Mast.set_section(edit self, position: Size, section: Section) {
+  if position >= @sections.size { fail Refusal.unknown }
+  var sections = copy @sections
+  sections[position] = section
+  @rebuild(sections)
+}
+
+pub fn Mast.remove_section(edit self, position: Size) {
+  if position >= @sections.size { fail Refusal.unknown }
+  @rebuild(@sections[..position] + @sections[position + 1..])
+}
+
+// The antennas stay at their heights, so the new sections have to reach them all.
+fn Mast.rebuild(edit self, take sections: List<Section>) {
+  if sections.is_empty() { fail Refusal.last_section }
+  if sections.size > max_sections { fail Refusal.too_many_sections }
+  needed = @leases.values().map(lease => lease.antenna.top()).max() else 0
+  if height_of(sections) < needed { fail Refusal.too_short(needed) }
+  @sections = sections
+}
