@@ -1,0 +1,53 @@
+// Finding room for an antenna that's dragged, nudged or new.
+import ./antenna { Antenna, Face, Foot, max_foot }
+import ./mast { Id, Mast }
+
+fn fits_at(mast: Mast, id: Id, antenna: Antenna, foot: Foot) -> Bool {
+  mast.has_room(id, Antenna { ..antenna, foot })
+}
+
+// The free spot on the antenna's face that's nearest to the wanted height. The lower of two wins.
+pub fn nearest_foot(mast: Mast, id: Id, antenna: Antenna, wanted: Int) -> Foot? {
+  claim result is none or fits_at(mast, id, antenna, result else 0)
+  claim every foot: Foot {
+    if fits_at(mast, id, antenna, foot) {
+      result is some(found) and (found - wanted).abs() <= (foot - wanted).abs()
+    }
+  }
+
+  var nearest: Foot? = none
+  for foot in 0..max_foot + 1 {
+    if not fits_at(mast, id, antenna, foot) { continue }
+    if nearest is some(best) and (best - wanted).abs() <= (foot - wanted).abs() { continue }
+    nearest = foot
+  }
+
+  nearest
+}
+
+// The antenna on the given face, as near to the wanted height as there's room for.
+pub fn on_face(mast: Mast, id: Id, antenna: Antenna, face: Face, wanted: Int) -> Antenna? {
+  turned = Antenna { ..antenna, face }
+  Antenna { ..turned, foot: try nearest_foot(mast, id, turned, wanted) }
+}
+
+// The antenna at the free spot that's nearest to its own height. It keeps its face unless another
+// has a nearer one.
+pub fn on_any_face(mast: Mast, id: Id, antenna: Antenna) -> Antenna? {
+  spots = Face.all.filter_map(face => on_face(mast, id, antenna, face, antenna.foot))
+  spots.min_by(spot => ((spot.foot - antenna.foot).abs(), spot.face != antenna.face))
+}
+
+// The antenna after a step of so many meters up or down. It hops over any that are in the way, and
+// stops at the last free spot if the step would take it off the mast.
+pub fn nudged(mast: Mast, id: Id, antenna: Antenna, meters: Int) -> Antenna {
+  var moved = copy antenna
+  for distance in 1..=max_foot {
+    foot = Foot.of(antenna.foot + distance * meters.clamp(-1, 1)) else break
+    if not fits_at(mast, id, antenna, foot) { continue }
+    moved.foot = foot
+    if distance >= meters.abs() { break }
+  }
+
+  moved
+}

@@ -1,0 +1,36 @@
+import ./helpers { bare_mast, panel, rent }
+
+// On a mast of 30 m, lease 1 covers 10 to 16 m of the left face, and lease 2 covers 8 to 10 m.
+fn crowded() -> Mast {
+  var mast = bare_mast([1, 1, 1])
+  rent(edit mast, "Ana", [panel(:left, 10, length: 6), panel(:left, 8)])
+  mast
+}
+
+test "an antenna that's dropped on another goes to the nearer side of it" {
+  moved = panel(:left, 8)
+  expect nearest_foot(crowded(), 2, moved, 11) == 8
+  expect nearest_foot(crowded(), 2, moved, 12) == 8
+  expect nearest_foot(crowded(), 2, moved, 13) == 16
+}
+
+test "one that's dragged off the mast stops at its end" {
+  expect nearest_foot(crowded(), 2, panel(:left, 8), 500) == 28
+  expect nearest_foot(crowded(), 2, panel(:left, 8), -20) == 0
+}
+
+expect nearest_foot(crowded(), 3, panel(:left, 0, length: 15), 0) is none
+
+test "a new antenna changes face only to stay nearer to its height" {
+  expect on_any_face(crowded(), 3, panel(:left, 12)) == panel(:front, 12)
+  expect on_any_face(crowded(), 3, panel(:right, 12)) == panel(:right, 12)
+  expect on_any_face(crowded(), 3, panel(:right, 0, length: 31)) is none
+}
+
+test "a nudge hops over what's in the way, and stops at the ends" {
+  expect nudged(crowded(), 2, panel(:left, 8), 1).foot == 16
+  expect nudged(crowded(), 2, panel(:left, 8), -5).foot == 3
+  expect nudged(crowded(), 2, panel(:left, 3), -5).foot == 0
+  expect nudged(crowded(), 2, panel(:left, 26), 5).foot == 28
+  expect nudged(crowded(), 2, panel(:left, 28), 1).foot == 28
+}
