@@ -29,3 +29,17 @@ pub fn rent(edit mast: Mast, name: Str, antennas: [Antenna]) {
   mast.add_tenant(tenant, name)
   for antenna in antennas { mast.mount(mast.new_lease_id(), Lease { tenant, antenna }) }
 }
+
+// Four sections cost 900, 600, 400 and 100 reais, and nobody needs the top one.
+//
+//          top    leverage        power
+//   Ana    28 m   2 × 26 = 52     6 kW
+//   Bia    20 m   1 × 18 + 2 × 5  3 kW
+//   Caio   10 m   2.5 × 8 = 20    1 kW
+pub fn three_tenants() -> Mast {
+  var mast = bare_mast([900, 600, 400, 100])
+  rent(edit mast, "Ana", [panel(:front, 24, length: 4, area: 2, power: 6)])
+  rent(edit mast, "Bia", [panel(:left, 16, length: 4, power: 2), panel(:left, 4, area: 2)])
+  rent(edit mast, "Caio", [panel(:right, 6, length: 4, area: 2.5)])
+  mast
+}

@@ -12,24 +12,21 @@ pub spec fn has_no_refunds(split: Split) -> Bool {
   split.owner >= 0 and every share in split.tenants { share >= 0 }
 }
 
-// The pot is paid exactly. Each tenant pays its proportion to within a centavo, and one with no
-// weight pays nothing. The owner pays all of it if nobody has any weight, and otherwise none.
-pub spec fn is_shared_by(split: Split, pot: Reais, weights: [Int]) -> Bool {
-  whole = weights.sum()
+// A share is less than a centavo from its exact proportion, and with no weight it's nothing.
+pub spec fn is_fair(share: Reais, pot: Reais, weight: Int, whole: Int) -> Bool {
+  if weight == 0 { share == 0 } else { (share.units * whole - pot.units * weight).abs() < whole }
+}
+
+// The pot is paid exactly. The owner pays all of it if nobody has any weight, and otherwise none.
+spec fn is_shared_by(split: Split, pot: Reais, weights: [Int]) -> Bool {
   split.tenants.size == weights.size
     and total(split) == pot.units
     and has_no_refunds(split)
     and split.owner == (if weights.any(weight => weight > 0) { Reais(0) } else { pot })
-    and every i in 0..weights.size {
-      if weights[i] == 0 {
-        split.tenants[i] == 0
-      } else {
-        (split.tenants[i].units * whole - pot.units * weights[i]).abs() < whole
-      }
-    }
+    and every i, weight in weights { is_fair(split.tenants[i], pot, weight, weights.sum()) }
 }
 
-pub fn Split.nothing(tenant_count: Size) -> Split {
+fn Split.nothing(tenant_count: Size) -> Split {
   Split { tenants: List.filled(tenant_count, Reais(0)), owner: 0 }
 }
 
@@ -44,7 +41,7 @@ pub fn Split.by_weight(pot: Reais, weights: [Int]) -> Split {
   }
 }
 
-pub fn Split.add(edit self, other: Split) {
+fn Split.add(edit self, other: Split) {
   proved require other.tenants.size == @tenants.size
   claim total(self) == total(old self) + total(other)
   claim @owner == old @owner + other.owner and @tenants.size == other.tenants.size
@@ -52,4 +49,32 @@ pub fn Split.add(edit self, other: Split) {
 
   @owner += other.owner
   for i, share in other.tenants { @tenants[i] += share }
+}
+
+// What each payer owes for all of these pots together.
+pub fn Split.sum(splits: [Split], tenant_count: Size) -> Split {
+  proved require every split in splits {
+    split.tenants.size == tenant_count and has_no_refunds(split)
+  }
+
+  claim result.tenants.size == tenant_count and has_no_refunds(result)
+  claim total(result) == splits.sum(total)
+  claim result.owner.units == splits.sum(split => split.owner.units)
+  claim every i, share in result.tenants {
+    share.units == splits.sum(split => split.tenants[i].units)
+  }
+
+  var sum = Split.nothing(tenant_count)
+  for done, split in splits {
+    invariant sum.tenants.size == tenant_count and has_no_refunds(sum)
+    invariant total(sum) == splits[..done].sum(total)
+    invariant sum.owner.units == splits[..done].sum(it => it.owner.units)
+    invariant every i, share in sum.tenants {
+      share.units == splits[..done].sum(it => it.tenants[i].units)
+    }
+
+    sum.add(split)
+  }
+
+  sum
 }

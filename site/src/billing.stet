@@ -1,0 +1,212 @@
+// Who pays what. Each section's cost is divided among the three methods. Its height part is shared
+// equally by the tenants who need that section, and the wind and power parts of the whole mast are
+// shared in proportion to leverage and to electricity.
+import ./antenna { Antenna }
+import ./blend { Blend, ByMethod }
+import ./figures { Reais }
+import ./mast { Id, Mast, Section, Tenant }
+import ./split { Split, has_no_refunds, is_fair, total }
+
+pub data Bill { tenant: Tenant, parts: ByMethod }
+
+pub fn Bill.total(self) -> Reais { @parts.total() }
+
+pub data Billing {
+  // One for each tenant, in the mast's order.
+  bills: List<Bill>,
+  owner: ByMethod,
+
+  // Who pays the height part of each section, from the ground up.
+  sections: List<Split>,
+}
+
+pub fn Billing.bill_of(self, tenant: Id) -> Bill? {
+  @bills.first_where(bill => bill.tenant.id == tenant)
+}
+
+// A tenant needs a section if any part of one of its antennas is in that section or above it.
+pub fn needs_section(mast: Mast, tenant: Id, section: Size) -> Bool {
+  require section < mast.sections.size
+
+  base = mast.base_of(section)
+  mast.leases.any((_, lease) => lease.tenant == tenant and lease.antenna.top() > base)
+}
+
+pub fn leverage_of(mast: Mast, tenant: Id) -> Int {
+  claim result >= 0
+
+  mast.leases.values()
+    .sum(lease => if lease.tenant == tenant { lease.antenna.leverage() } else { 0 })
+}
+
+// In hundredths of a kilowatt.
+pub fn power_of(mast: Mast, tenant: Id) -> Int {
+  claim result >= 0
+
+  mast.leases.values()
+    .sum(lease => if lease.tenant == tenant { lease.antenna.power.units } else { 0 })
+}
+
+pub fn bill(mast: Mast, blend: Blend) -> Billing {
+  claim result.bills.map(bill => bill.tenant) == mast.tenants
+
+  // The bills add up to the yearly cost, to the centavo.
+  claim result.bills.sum(bill => centavos(bill.parts)) + centavos(result.owner)
+    == mast.sections.sum(section => section.cost.units)
+
+  // Nobody is ever paid to be on the mast, and nor is the owner.
+  claim every bill in result.bills { is_a_charge(bill.parts) }
+  claim is_a_charge(result.owner)
+
+  // Each section keeps the height method's rules, and what anyone pays for height is just the sum
+  // of their shares of the sections.
+  claim result.sections.size == mast.sections.size
+  claim every section, split in result.sections { keeps_height_rules(mast, blend, section, split) }
+  claim every i, bill in result.bills {
+    bill.parts.height.units == result.sections.sum(split => split.tenants[i].units)
+  }
+
+  claim result.owner.height.units == result.sections.sum(split => split.owner.units)
+
+  // The rest is shared in proportion to leverage and to electricity.
+  spec pot = pots_of(mast.sections, blend)
+  spec leverages = mast.tenants.map(tenant => leverage_of(mast, tenant.id))
+  spec powers = mast.tenants.map(tenant => power_of(mast, tenant.id))
+  claim every i, bill in result.bills {
+    is_fair(bill.parts.wind, pot.wind, leverages[i], leverages.sum())
+      and is_fair(bill.parts.power, pot.power, powers[i], powers.sum())
+  }
+
+  pots = pots_of(mast.sections, blend)
+  sections = share_sections(mast, blend)
+  by_height = Split.sum(sections, mast.tenants.size)
+  by_wind = Split.by_weight(pots.wind, mast.tenants.map(tenant => leverage_of(mast, tenant.id)))
+  by_power = Split.by_weight(pots.power, mast.tenants.map(tenant => power_of(mast, tenant.id)))
+  owner = ByMethod { height: by_height.owner, wind: by_wind.owner, power: by_power.owner }
+  Billing { bills: itemize(mast.tenants, by_height, by_wind, by_power), owner, sections }
+}
+
+// How much of the whole mast's cost each method shares out.
+pub fn pots_of(sections: [Section], blend: Blend) -> ByMethod {
+  claim is_a_charge(result)
+  claim centavos(result) == sections.sum(section => section.cost.units)
+  claim result.height.units == sections.sum(section => blend.divide(section.cost).height.units)
+
+  var pots = ByMethod { height: 0, wind: 0, power: 0 }
+  for done, section in sections {
+    invariant is_a_charge(pots)
+    invariant centavos(pots) == sections[..done].sum(it => it.cost.units)
+    invariant pots.height.units == sections[..done].sum(it => blend.divide(it.cost).height.units)
+
+    parts = blend.divide(section.cost)
+    pots.height += parts.height
+    pots.wind += parts.wind
+    pots.power += parts.power
+  }
+
+  pots
+}
+
+fn share_sections(mast: Mast, blend: Blend) -> List<Split> {
+  claim result.size == mast.sections.size
+  claim every section, split in result { keeps_height_rules(mast, blend, section, split) }
+  claim result.sum(total) == mast.sections.sum(section => blend.divide(section.cost).height.units)
+
+  var splits = List<Split>()
+  for position, section in mast.sections {
+    invariant splits.size == position
+    invariant every below, split in splits { keeps_height_rules(mast, blend, below, split) }
+    invariant splits.sum(total)
+      == mast.sections[..position].sum(it => blend.divide(it.cost).height.units)
+
+    splits.push(share_section(mast, position, blend.divide(section.cost).height))
+  }
+
+  splits
+}
+
+fn share_section(mast: Mast, section: Size, pot: Reais) -> Split {
+  proved require section < mast.sections.size and pot >= 0
+  claim is_section_shared(mast, section, pot, result)
+
+  weights = mast.tenants.map(tenant => if needs_section(mast, tenant.id, section) { 1 } else { 0 })
+  prove weights.sum() == mast.tenants.count(tenant => is_user(mast, section, tenant)) by {
+    prove every i, tenant in mast.tenants {
+      weights[i] == if is_user(mast, section, tenant) { 1 } else { 0 }
+    }
+  }
+
+  Split.by_weight(pot, weights)
+}
+
+fn itemize(tenants: [Tenant], height: Split, wind: Split, power: Split) -> List<Bill> {
+  proved require tenants.size == height.tenants.size == wind.tenants.size == power.tenants.size
+  claim result.size == tenants.size
+  claim every i, bill in result {
+    bill.tenant == tenants[i]
+      and bill.parts
+        == ByMethod { height: height.tenants[i], wind: wind.tenants[i], power: power.tenants[i] }
+  }
+
+  claim result.sum(bill => centavos(bill.parts))
+      + height.owner.units
+      + wind.owner.units
+      + power.owner.units
+    == total(height) + total(wind) + total(power)
+
+  var bills = List<Bill>()
+  for i, tenant in tenants {
+    invariant bills.sum(bill => centavos(bill.parts))
+      == height.tenants[..i].sum(it => it.units)
+        + wind.tenants[..i].sum(it => it.units)
+        + power.tenants[..i].sum(it => it.units)
+
+    parts = ByMethod { height: height.tenants[i], wind: wind.tenants[i], power: power.tenants[i] }
+    bills.push(Bill { tenant, parts })
+  }
+
+  bills
+}
+
+spec fn centavos(parts: ByMethod) -> Int {
+  parts.height.units + parts.wind.units + parts.power.units
+}
+
+spec fn is_a_charge(parts: ByMethod) -> Bool {
+  parts.height >= 0 and parts.wind >= 0 and parts.power >= 0
+}
+
+// The claims' own account of "at or above", which shares no code with `needs_section`.
+spec fn is_at_or_above(mast: Mast, section: Int, antenna: Antenna) -> Bool {
+  0 <= section < mast.sections.size
+    and antenna.foot + antenna.length > mast.sections[..section].sum(below => below.height)
+}
+
+spec fn is_user(mast: Mast, section: Int, tenant: Tenant) -> Bool {
+  any _, lease in mast.leases {
+    lease.tenant == tenant.id and is_at_or_above(mast, section, lease.antenna)
+  }
+}
+
+// A section is paid for only by tenants at or above it, who pay the same to within a centavo. The
+// owner pays for it if no antenna gets that high, and otherwise pays nothing.
+spec fn is_section_shared(mast: Mast, section: Int, pot: Reais, split: Split) -> Bool {
+  is_used = any _, lease in mast.leases { is_at_or_above(mast, section, lease.antenna) }
+  users = mast.tenants.count(tenant => is_user(mast, section, tenant))
+
+  split.tenants.size == mast.tenants.size
+    and total(split) == pot.units
+    and has_no_refunds(split)
+    and split.owner == (if is_used { Reais(0) } else { pot })
+    and every i, tenant in mast.tenants {
+      if is_user(mast, section, tenant) {
+        (split.tenants[i].units * users - pot.units).abs() < users
+      } else {
+        split.tenants[i] == 0
+      }
+    }
+}
+
+spec fn keeps_height_rules(mast: Mast, blend: Blend, section: Int, split: Split) -> Bool {
+  is_section_shared(mast, section, blend.divide(mast.sections[section].cost).height, split)
+}

@@ -1,0 +1,105 @@
+import ./antenna { Area, Face, Power }
+import ./helpers { bare_mast, panel, rent, three_tenants }
+import ./mast { Cost, Lease, Section }
+
+// The tenants' bills, and then the owner's.
+fn totals(mast: Mast, blend: Blend) -> List<Reais> {
+  billing = bill(mast, blend)
+  billing.bills.map(bill => bill.total()) + [billing.owner.total()]
+}
+
+// Bia's and Caio's antennas end exactly where a section begins, so they don't pay for it.
+expect totals(three_tenants(), Blend.only(:height)) == [1000, 600, 300, 100]
+expect totals(three_tenants(), Blend.only(:wind)) == [1040, 560, 400, 0]
+expect totals(three_tenants(), Blend.only(:power)) == [1200, 600, 200, 0]
+expect totals(three_tenants(), Blend { height: 50, wind: 30, power: 20 }) == [1052, 588, 310, 50]
+
+test "one meter into a section is enough to pay for it" {
+  var mast = bare_mast([100, 50])
+  rent(edit mast, "Ana", [panel(:left, 9)])
+  rent(edit mast, "Bia", [panel(:right, 8)])
+  expect totals(mast, Blend.only(:height)) == [100, 50, 0]
+}
+
+test "the owner pays for an empty mast, and for a method that nobody has a share in" {
+  blend = Blend { height: 50, wind: 30, power: 20 }
+  var mast = bare_mast([100])
+  expect totals(mast, blend) == [100]
+  rent(edit mast, "Ana", [])
+  expect totals(mast, blend) == [0, 100]
+  rent(edit mast, "Bia", [panel(:left, 0, power: 0)])
+  expect totals(mast, blend) == [0, 80, 20]
+}
+
+test "the largest mast that can be entered doesn't overflow" {
+  var mast = bare_mast(List.filled(10, Cost(100_000_000)))
+  for position in 0..10 {
+    mast.set_section(position, Section { height: 100, cost: 100_000_000 })
+  }
+
+  for face in Face.all {
+    rent(
+      edit mast,
+      face.label,
+      List.filled_by(300, i => panel(face, 700 + i, length: 1, area: 100, power: 500)),
+    )
+  }
+
+  bills = totals(mast, Blend { height: 1, wind: 98, power: 1 })
+  expect bills.sum(amount => amount) == 1_000_000_000
+}
+
+data Wish {
+  tenant: Int where 1 <= it <= 4,
+  face: Face,
+  foot: Int where 0 <= it <= 38,
+  area: Area,
+  power: Power,
+}
+
+// The rules again, in floating point and with no rounding.
+fn exact_bill(mast: Mast, blend: Blend, tenant: Id) -> F64 {
+  own = mast.antennas_of(tenant)
+  all = mast.leases.values().map(lease => lease.antenna)
+  var by_height = 0.0
+  for position, section in mast.sections {
+    users = mast.tenants.filter(user => {
+      mast.antennas_of(user.id).any(antenna => antenna.foot + antenna.length > position * 10)
+    })
+
+    if users.any(user => user.id == tenant) { by_height += F64(section.cost) / F64(users.size) }
+  }
+
+  by_wind = fraction(own.sum(moment), all.sum(moment))
+  by_power =
+    fraction(own.sum(antenna => F64(antenna.power)), all.sum(antenna => F64(antenna.power)))
+  by_others = F64(mast.yearly_cost()) * (by_wind * F64(blend.wind) + by_power * F64(blend.power))
+  (by_height * F64(blend.height) + by_others) / 100.0
+}
+
+fn moment(antenna: Antenna) -> F64 {
+  F64(antenna.area) * (F64(antenna.foot) + F64(antenna.length) / 2.0)
+}
+
+fn fraction(part: F64, whole: F64) -> F64 {
+  if whole == 0.0 { 0.0 } else { part / whole }
+}
+
+test "each bill is within rounding of a plain model's" (
+  costs: [Cost; 4],
+  wishes: List<Wish>,
+  blend: Blend,
+) {
+  var mast = bare_mast(costs)
+  for name in ["Ana", "Bia", "Caio", "Davi"] { rent(edit mast, name, []) }
+  for wish in wishes {
+    antenna = panel(wish.face, wish.foot, area: wish.area, power: wish.power)
+    id = mast.new_lease_id()
+    if mast.has_room(id, antenna) { mast.mount(id, Lease { tenant: wish.tenant, antenna }) }
+  }
+
+  // Up to a centavo goes in dividing each of the four sections, and in each of the six splits.
+  for bill in bill(mast, blend).bills {
+    expect (F64(bill.total()) - exact_bill(mast, blend, bill.tenant.id)).abs() < 0.10
+  }
+}
