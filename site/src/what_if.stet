@@ -1,0 +1,85 @@
+// What would happen to the bills if a newcomer joined, or the largest tenant left.
+import json { Json }
+import ./antenna { Antenna }
+import ./arrangement { Arrangement }
+import ./billing { Bill, Billing }
+import ./figures { Reais }
+import ./mast { Id, Lease, Refusal, Tenant }
+import ./spots
+
+// A company that's asking for space. Its antenna is where it would like it to be.
+pub data Newcomer { name: Text, antenna: Antenna }
+pub Newcomer is Json
+
+pub type Payer = tenant(Tenant) | owner
+
+pub fn Payer.label(self) -> Text {
+  match self {
+    :tenant(tenant) => tenant.name
+    :owner => "Owner"
+  }
+}
+
+// How one payer's bill differs between two billings.
+pub data Shift { payer: Payer, before: Reais, after: Reais }
+
+// It's negative for a payer who gains.
+pub fn Shift.change(self) -> Reais { @after - @before }
+
+// A shift for each tenant who's in both billings, and then one for the owner.
+pub fn shifts(before: Billing, after: Billing) -> List<Shift> {
+  stayers = after.bills.filter_map(bill => {
+    earlier = try before.bill_of(bill.tenant.id)
+    Shift { payer: :tenant(bill.tenant), before: earlier.total(), after: bill.total() }
+  })
+
+  stayers + [Shift { payer: :owner, before: before.owner.total(), after: after.owner.total() }]
+}
+
+pub data Arrival {
+  joined: Arrangement,
+
+  // The newcomer's lease, whose antenna is at the free spot nearest to the one that it wanted.
+  lease_id: Id,
+  antenna: Antenna,
+  price: Bill,
+  shifts: List<Shift>,
+}
+
+// `id` is for the newcomer, so no tenant may have it.
+pub fn arrival(today: Arrangement, newcomer: Newcomer, id: Id) -> Arrival {
+  require today.mast.tenant(id) is none
+
+  // Nobody is moved to make room, and the price is the bill that the newcomer would really get.
+  claim if succeeds {
+    every lease_id, lease in today.mast.leases { result.joined.mast.leases.get(lease_id) == lease }
+  }
+
+  claim if succeeds { result.joined.billing().bill_of(id) == result.price }
+
+  var joined = copy today
+  lease_id = today.mast.new_lease_id()
+  antenna = spots.on_any_face(today.mast, lease_id, newcomer.antenna) else fail Refusal.no_room
+  joined.mast.add_tenant(id, newcomer.name)
+  joined.mast.mount(lease_id, Lease { tenant: id, antenna })
+
+  after = joined.billing()
+  price = after.bill_of(id) else panic("every tenant gets a bill")
+  Arrival { joined, lease_id, antenna, price, shifts: shifts(today.billing(), after) }
+}
+
+pub data Departure { remaining: Arrangement, leaver: Bill, shifts: List<Shift> }
+
+// The largest tenant is the one with the largest bill, or the earlier of two that pay the same.
+pub fn departure(today: Arrangement) -> Departure? {
+  claim (result is none) == today.mast.tenants.is_empty()
+  claim if result is some(found) {
+    every bill in today.billing().bills { bill.total() <= found.leaver.total() }
+  }
+
+  before = today.billing()
+  leaver = try before.bills.min_by(bill => -bill.total().units)
+  var remaining = copy today
+  remaining.mast.remove_tenant(leaver.tenant.id)
+  Departure { remaining, leaver, shifts: shifts(before, remaining.billing()) }
+}

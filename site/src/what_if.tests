@@ -1,0 +1,49 @@
+import ./antenna { Face }
+import ./blend { Blend }
+import ./helpers { bare_mast, panel, rent, three_tenants }
+
+fn by_height() -> Arrangement {
+  Arrangement { mast: three_tenants(), blend: Blend.only(:height) }
+}
+
+fn changes(shifts: [Shift]) -> List<(Text, Reais)> {
+  shifts.map(shift => (shift.payer.label(), shift.change()))
+}
+
+test "a newcomer at the top shares every section, and takes the empty one off the owner" {
+  found = arrival(by_height(), Newcomer { name: "Davi", antenna: panel(:left, 35) }, 4)
+  expect found.price.total() == 225 + 200 + 200 + 100
+  expect changes(found.shifts) == [("Ana", -375), ("Bia", -175), ("Caio", -75), ("Owner", -100)]
+}
+
+test "a newcomer whose spot is taken goes to another face" {
+  found = arrival(by_height(), Newcomer { name: "Davi", antenna: panel(:front, 25) }, 4)
+  expect found.antenna == panel(:left, 25)
+}
+
+test "a newcomer that fits nowhere is refused" {
+  too_long = Newcomer { name: "Davi", antenna: panel(:left, 0, length: 31) }
+  expect arrival(by_height(), too_long, 4) fails Refusal.no_room
+}
+
+test "the others save exactly what the newcomer pays" (blend: Blend, face: Face, foot: u8) {
+  today = Arrangement { mast: three_tenants(), blend }
+  found = arrival(today, Newcomer { name: "Davi", antenna: panel(face, foot % 40) }, 4)
+  expect found.shifts.sum(shift => shift.change()) == -found.price.total()
+}
+
+test "when the largest leaves, the section that only it needed goes to the owner" {
+  found = departure(by_height()) else panic("there are tenants")
+  expect found.leaver.tenant.name == "Ana"
+  expect changes(found.shifts) == [("Bia", 450), ("Caio", 150), ("Owner", 400)]
+}
+
+test "the largest goes by the bill, and the earlier tenant wins a tie" {
+  var mast = bare_mast([100, 100])
+  rent(edit mast, "High", [panel(:left, 18)])
+  rent(edit mast, "Hungry", [panel(:left, 0, power: 9)])
+  rent(edit mast, "Twin", [panel(:right, 0, power: 9)])
+  expect departure(Arrangement { mast, blend: Blend.only(:power) })?.leaver.tenant.name == "Hungry"
+}
+
+expect departure(Arrangement { mast: bare_mast([100]), blend: Blend.only(:wind) }) is none
