@@ -1,0 +1,23 @@
+.app { max-width: 1500px; margin-inline: auto; padding: 0 20px 20px; }
+
+header { display: flex; align-items: center; gap: 4px; height: 64px; }
+
+h1 {
+  display: flex;
+  align-items: center;
+  gap: 10px;
+  margin: 0 auto 0 0;
+  font-size: clamp(1rem, 4.2vw, 1.5rem);
+  white-space: nowrap;
+}
+
+h1 :global(svg) { color: var(--primary-text); }
+
+main { display: grid; grid-template-columns: minmax(400px, 5fr) minmax(0, 7fr); gap: 24px; align-items: start; }
+main > :global(.stage) { position: sticky; top: 16px; height: calc(100dvh - 84px); max-height: 1000px; }
+
+@media (width < 1060px) {
+  .app { padding-inline: 10px; }
+  main { grid-template-columns: minmax(0, 1fr); gap: 16px; }
+  main > :global(.stage) { position: relative; top: 0; height: 600px; }
+}

@@ -1,0 +1,102 @@
+.stage {
+  --ground: 52px;
+  --mast-width: 36px;
+  position: relative;
+  min-height: 590px;
+  overflow: hidden;
+  border-radius: 16px;
+  background: linear-gradient(
+    light-dark(#a9d3f2, #0b1430),
+    light-dark(#dcedf7, #1a2750) 55%,
+    light-dark(#fdf0d8, #4a3555) 92%
+  );
+  user-select: none;
+  container-type: inline-size;
+}
+
+.plot { position: absolute; inset: 48px 0 var(--ground); }
+
+/* A mast is painted in red and white bands, so that pilots can see it. */
+.band {
+  --paint: light-dark(#7d8a9c, #d9dfea);
+  position: absolute;
+  inset-inline: 0;
+  border-top: 1px dashed light-dark(#23385238, #cfe0ff2e);
+}
+
+.band.even { --paint: light-dark(#d8452b, #f0684d); }
+.band.unused { background: repeating-linear-gradient(135deg, light-dark(#ffffff47, #ffffff0a) 0 7px, #0000 7px 14px); }
+
+/* What a short section has no room for wraps into a second column, which is out of sight. */
+.caption {
+  display: flex;
+  flex-flow: column wrap;
+  gap: 1px 100px;
+  width: 27%;
+  height: 100%;
+  margin-left: 14px;
+  overflow: hidden;
+  font-size: 12.5px;
+  line-height: 1.3;
+}
+
+.caption > * { width: 100%; white-space: nowrap; }
+.caption b { font-weight: 600; font-variant-numeric: tabular-nums; }
+.caption .level, .caption small { color: light-dark(#35465c, #b6c2d9); font-size: 11.5px; }
+.level { padding-top: 3px; }
+
+.users { display: flex; gap: 2px; }
+.users i { flex: 0 1 14px; height: 6px; margin-block: 2px; border-radius: 2px; background: var(--tenant); }
+
+.leaders { position: absolute; inset: 0; width: 100%; height: 100%; overflow: visible; pointer-events: none; }
+.leaders polyline { fill: none; stroke: var(--tenant); stroke-width: 1.2; vector-effect: non-scaling-stroke; }
+
+.antenna {
+  --width: 20px;
+  --edge: color-mix(in oklab, var(--tenant), black 35%);
+  position: absolute;
+  left: calc(var(--mast-x) - var(--width) / 2);
+  width: var(--width);
+  min-width: 0;
+  min-height: 0;
+  padding: 0;
+  border: 1px solid var(--edge);
+  border-radius: 3px;
+  background: var(--tenant);
+  transition: none;
+}
+
+.antenna.left { left: calc(var(--mast-x) - var(--mast-width) / 2 - var(--width) - 3px); scale: -1 1; }
+.antenna.right { left: calc(var(--mast-x) + var(--mast-width) / 2 + 3px); }
+.antenna.television { --width: 24px; background: repeating-linear-gradient(var(--tenant) 0 10px, var(--edge) 10px 12px); }
+.antenna.phone { --width: 12px; border-radius: 5px; }
+
+.antenna.radio {
+  --width: 24px;
+  border: 0;
+  border-radius: 0;
+  background:
+    radial-gradient(closest-side, #0000 45%, var(--tenant) 52% 94%, #0000) right top / 18px 13px no-repeat round,
+    linear-gradient(var(--tenant) 0 0) left / 6px 100% no-repeat;
+}
+
+.antenna.dish { --width: 18px; border-radius: 100% 12% 12% 100% / 50% 12% 12% 50%; }
+.antenna.dish.front { border-radius: 50%; }
+
+.tag {
+  position: absolute;
+  display: grid;
+  width: calc(35% - 10px);
+  padding: 2px 8px;
+  translate: 0 50%;
+  border-left: 4px solid var(--tenant);
+  border-radius: 4px 8px 8px 4px;
+  background: light-dark(#ffffffe6, #0c1226d9);
+  box-shadow: 0 1px 3px #0b1b3326;
+  font-size: 12.5px;
+  line-height: 1.3;
+  font-variant-numeric: tabular-nums;
+  white-space: nowrap;
+}
+
+.tag b { overflow: hidden; font-weight: 600; text-overflow: ellipsis; }

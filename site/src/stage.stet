@@ -1,0 +1,88 @@
+// The side view of the mast, with each tenant's bill beside its highest antenna.
+import ./billing { Billing, needs_section }
+import ./arrangement { Arrangement }
+import ./figures
+import ./mast { Lease, Mast }
+import ./scenery
+import ./side_view { Label, labels_x, mast_x, percent_of }
+
+pub view Stage(arrangement: Arrangement) {
+  live mast = arrangement.mast
+  live billing = arrangement.billing()
+  live labels = side_view.labels(@mast)
+
+  <section class="stage" aria-label="Side view of the mast" style.--mast-x="{mast_x}%">
+    <scenery.Hills/>
+    <div class="plot">
+      <scenery.Rigging/>
+      for position in 0..@mast.sections.size { <SectionBand mast={@mast} position={position}/> }
+      <Leaders labels={@labels}/>
+      for id, lease in @mast.leases { <AntennaPiece mast={@mast} lease={lease}/> }
+      for label in @labels key label.tenant.id { <TenantLabel label={label} billing={@billing}/> }
+    </div>
+  </section>
+}
+
+// One section of the lattice. Beside it are its cost, and a stripe for each tenant who needs it.
+view SectionBand(mast: Mast, position: Int) {
+  section = mast.sections.get(position) else return
+  base = mast.base_of(position)
+  users = mast.tenants.filter(tenant => needs_section(mast, tenant.id, position))
+
+  <div
+    class="band"
+    class.unused={users.is_empty()}
+    class.even={position % 2 == 0}
+    style.bottom="{percent_of(mast, base)}%"
+    style.height="{percent_of(mast, section.height)}%"
+  >
+    <scenery.Lattice bays={side_view.bay_count(mast, section.height)}/>
+    <div class="caption">
+      <span class="level">"{base + section.height} m"</span>
+      <b>{figures.money(section.cost)}</b>
+      <span class="users" aria-hidden="true">
+        for user in users { <i class="color-{user.color}"></i> }
+      </span>
+      <small>
+        if users.is_empty() {
+          "Unused"
+        } else {
+          "{users.size.with_noun("tenant needs", "tenants need")} it"
+        }
+      </small>
+    </div>
+  </div>
+}
+
+view Leaders(labels: List<Label>) {
+  <svg class="leaders" viewBox="0 0 100 100" preserveAspectRatio="none" aria-hidden="true">
+    for label in labels key label.tenant.id {
+      from = 100.0 - label.antenna_y
+      <polyline
+        class="color-{label.tenant.color}"
+        points="{label.antenna_x},{from} {labels_x - 5.0},{from} {labels_x},{100.0 - label.y}"
+      />
+    }
+  </svg>
+}
+
+view AntennaPiece(mast: Mast, lease: Lease) {
+  tenant = mast.tenant(lease.tenant) else return
+  antenna = lease.antenna
+
+  <button
+    class="plain antenna {antenna.kind.name} {antenna.face.name} color-{tenant.color}"
+    aria-label="{tenant.name}: {antenna.kind.label}, {antenna.foot} to {antenna.top()} m, {antenna.face.name} face"
+    style.bottom="{percent_of(mast, antenna.foot)}%"
+    style.height="{percent_of(mast, antenna.length)}%"
+  ></button>
+}
+
+view TenantLabel(label: Label, billing: Billing) {
+  bill = billing.bill_of(label.tenant.id) else return
+
+  <div class="tag color-{label.tenant.color}" style.left="{labels_x}%" style.bottom="{label.y}%">
+    <b>{label.tenant.name}</b>
+    <span>{figures.money(bill.total())}</span>
+  </div>
+}

@@ -1,0 +1,23 @@
+import test_tabs { css, open_tab }
+
+with test_tabs
+
+test "each section shows its top, its cost and how many tenants need it" {
+  tab = open_tab("/")
+  expect tab.texts(css(".band .level")) == ["20 m", "40 m", "60 m", "80 m", "100 m", "120 m"]
+  expect tab.texts(css(".band b"))[1] == "R$ 76.250,00"
+  expect tab.texts(css(".band small")) == [
+    "6 tenants need it", "5 tenants need it", "4 tenants need it", "3 tenants need it",
+    "1 tenant needs it", "Unused",
+  ]
+}
+
+test "antennas are drawn to scale, each on its own face" {
+  tab = open_tab("/")
+  plot = tab.bounding_box(css(".plot"))
+  panels = tab.bounding_box("TV Horizonte: TV panels, 86 to 98 m, front face")
+  expect (panels.height - plot.height * 12.0 / 120.0).abs() < 1.0
+  expect (panels.y - plot.y - plot.height * 22.0 / 120.0).abs() < 1.0
+  expect tab.bounding_box("Rádio Sabiá FM: FM array, 68 to 78 m, left face").x < panels.x - 20.0
+  expect tab.bounding_box("TV Ipê: TV panels, 62 to 70 m, right face").x > panels.x + 20.0
+}
