@@ -21,3 +21,11 @@
 .color-10 { --tenant: light-dark(#3b2f85, #b3aef5); }
 .color-11 { --tenant: light-dark(#1c5c33, #7fd69b); }
 .color-owner { --tenant: light-dark(#77726b, #a39e96); }
+
+/* Color says who pays, and pattern says for what. */
+.fill-height, .fill-wind, .fill-power { --ink: var(--tenant, var(--muted-foreground)); --wash: color-mix(in srgb, var(--ink) 28%, transparent); }
+.fill-height { background: var(--ink); }
+.fill-wind { background: repeating-linear-gradient(120deg, var(--ink) 0 2px, var(--wash) 2px 4.5px); }
+.fill-power { background: var(--wash); }
+
+.swatch { display: inline-block; flex: none; width: 12px; height: 12px; border-radius: 3px; }

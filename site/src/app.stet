@@ -1,15 +1,24 @@
 // Shares a broadcast mast's yearly cost among its tenants.
 import icons { Icon }
-import ./example
+import widgets/toasts
+import widgets/tooltips
+import ./sliders { Sliders }
 import ./stage { Stage }
+import ./toolbar { Toolbar }
 
 view Page() {
-  <div class="app">
+  <div class="app" on.keydown={toolbar.press(event)}>
     <header>
       <h1><Icon name={icons.radio_tower}/>"Who Pays for the Mast"</h1>
+      <Toolbar/>
     </header>
     <main>
-      <Stage arrangement={example.arrangement()}/>
+      <Stage/>
+      <div class="stack">
+        <Sliders/>
+      </div>
     </main>
+    <toasts.ToastList/>
+    <tooltips.Tooltips/>
   </div>
 }

@@ -3,10 +3,13 @@ import ./antenna { Antenna }
 import ./arrangement { Arrangement }
 import ./blend { Blend }
 import ./mast { Cost, Id, Lease, Mast, Section }
+import ./workbook { Workbook }
 
 const section_costs: List<Cost> = [118_400, 76_250, 64_800, 58_300, 52_150, 46_100]
 
-pub fn arrangement() -> Arrangement {
+pub fn workbook() -> Workbook { Workbook { current: arrangement() } }
+
+fn arrangement() -> Arrangement {
   mast = rented_mast() catch _ { panic("the example's antennas all fit") }
   Arrangement { mast, blend: Blend { height: 50, wind: 30, power: 20 } }
 }

@@ -1,14 +1,14 @@
 // The side view of the mast, with each tenant's bill beside its highest antenna.
 import ./billing { Billing, needs_section }
-import ./arrangement { Arrangement }
+import ./desk
 import ./figures
 import ./mast { Lease, Mast }
 import ./scenery
 import ./side_view { Label, labels_x, mast_x, percent_of }
 
-pub view Stage(arrangement: Arrangement) {
-  live mast = arrangement.mast
-  live billing = arrangement.billing()
+pub view Stage() {
+  live mast = desk.today.mast
+  live billing = desk.billing
   live labels = side_view.labels(@mast)
 
   <section class="stage" aria-label="Side view of the mast" style.--mast-x="{mast_x}%">
@@ -83,6 +83,6 @@ view TenantLabel(label: Label, billing: Billing) {
 
   <div class="tag color-{label.tenant.color}" style.left="{labels_x}%" style.bottom="{label.y}%">
     <b>{label.tenant.name}</b>
-    <span>{figures.money(bill.total())}</span>
+    <span class="bill">{figures.money(bill.total())}</span>
   </div>
 }

@@ -1,0 +1,100 @@
+// The workbook that's open. Every change to it comes through here, to be saved in the browser and
+// remembered for Undo.
+import storage
+import extra/undo
+import widgets/toasts
+import ./arrangement { Arrangement }
+import ./blend { Method, Percent }
+import ./example
+import ./mast { Mast, Refusal }
+import ./workbook { Workbook }
+
+// Changes that follow each other in the same run are one step for Undo.
+pub type Run = slide(Method)
+
+live store = storage.slot("workbook", example.workbook(), on.outside_change: forget_history())
+
+var history = undo.History<Workbook>.new(200)
+var run: Run? = none
+
+// The arrangement as it was before the latest step.
+var previous: Arrangement? = none
+
+pub live workbook = @store.value
+pub live today = @workbook.current
+pub live billing = @today.billing()
+pub live can_undo = @history.can_undo()
+pub live can_redo = @history.can_redo()
+
+// Returns false, having said why, if the change was refused.
+pub fn change(
+  make_change: pure fn(edit Workbook) fails Refusal,
+  in_run: Run? = none,
+) -> ignorable Bool {
+  before = @store.change(workbook => {
+    untouched = copy workbook
+    make_change(edit workbook)
+    untouched
+  }) catch refusal {
+    refuse(explain(refusal, @today.mast))
+    return false
+  }
+
+  if before == @store.value { return true }
+  if in_run is none or in_run != @run {
+    @previous = before.current
+    @history.record(before)
+  }
+
+  @run = in_run
+  true
+}
+
+pub fn refuse(reason: Str) { toasts.show(reason, kind: :error) }
+
+// The other sliders keep the proportions that they had when this one began to move, so taking it to
+// 100% and back loses nothing.
+pub fn slide(method: Method, percent: Percent) {
+  start = if @run == Run.slide(method) { @previous else @today } else { @today }
+  blend = start.blend.adjusted(method, percent)
+  change(workbook => workbook.current.blend = blend, in_run: Run.slide(method))
+}
+
+pub fn undo_step() {
+  var restored = copy @store.value
+  if @history.undo(edit restored) { restore(restored) }
+}
+
+pub fn redo_step() {
+  var restored = copy @store.value
+  if @history.redo(edit restored) { restore(restored) }
+}
+
+fn restore(restored: Workbook) {
+  @previous = @store.value.current
+  @run = none
+  @store.set(restored)
+}
+
+// Once another tab has saved, an Undo here would erase its work.
+fn forget_history() {
+  @history.clear()
+  @run = none
+  @previous = none
+}
+
+pub fn explain(refusal: Refusal, on_mast: Mast) -> Text {
+  match refusal {
+    :overlap(tenant) => {
+      name = on_mast.tenant(tenant)?.name else "another tenant"
+      "That would overlap an antenna of {name} on the same face."
+    }
+    :above_the_top => "That would stick out above the top of the mast, at {on_mast.height()} m."
+    :too_short(needed) => "The mast has to reach {needed} m. Move its highest antennas down first."
+    :no_room => "There's no gap on the mast that's long enough for that antenna."
+    :too_many_tenants => "A mast can have at most {mast.max_tenants} tenants."
+    :too_many_sections => "A mast can have at most {mast.max_sections} sections."
+    :last_section => "A mast needs at least one section."
+    :unknown => "That's no longer on the mast."
+  }
+}

@@ -1,0 +1,26 @@
+// Opens the page on a workbook whose figures are easy to check, and reads them back.
+import json
+import test_tabs { BrowserTab, css, open_tab }
+import ./arrangement { Arrangement }
+import ./blend { Blend }
+import ./example
+import ./helpers { three_tenants }
+import ./mast { Mast }
+import ./workbook { Workbook }
+
+pub const usual_blend = Blend { height: 50, wind: 30, power: 20 }
+
+pub fn open_mast(mast: Mast, blend: Blend = usual_blend) -> BrowserTab {
+  tab = open_tab("/")
+  tab.resize(1360, 900)
+  workbook = Workbook { ..example.workbook(), current: Arrangement { mast, blend } }
+  tab.store(:local, "workbook", json.encode(workbook))
+  tab
+}
+
+pub fn open_three(blend: Blend = usual_blend) -> BrowserTab { open_mast(three_tenants(), blend) }
+
+// The bills beside the mast, from the lowest up.
+pub fn tag_bills(tab: BrowserTab) -> List<Text> { tab.texts(css(".tag .bill")) }
+
+pub fn percents(tab: BrowserTab) -> List<Text> { tab.texts(css(".percent")) }

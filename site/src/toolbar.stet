@@ -1,0 +1,41 @@
+// The buttons at the top of the page, and their keys.
+import icons { Icon }
+import widgets/shortcuts
+import ./desk
+
+type Command = undo | redo
+
+const commands: List<shortcuts.Command<Command>> = [
+  shortcuts.Command { id: :undo, label: "Undo", keys: "mod+z" },
+  shortcuts.Command { id: :redo, label: "Redo", keys: "mod+shift+z" },
+]
+
+var listener = shortcuts.Listener()
+
+pub fn press(key: KeyEvent) {
+  match @listener.press(key, commands) else return {
+    :undo => desk.undo_step()
+    :redo => desk.redo_step()
+  }
+}
+
+pub view Toolbar() {
+  <button
+    class="ghost icon"
+    aria-label="Undo"
+    data-tip="Undo"
+    disabled={not desk.can_undo}
+    on.click={desk.undo_step()}
+  >
+    <Icon name={icons.undo_2}/>
+  </button>
+  <button
+    class="ghost icon"
+    aria-label="Redo"
+    data-tip="Redo"
+    disabled={not desk.can_redo}
+    on.click={desk.redo_step()}
+  >
+    <Icon name={icons.redo_2}/>
+  </button>
+}
