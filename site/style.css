@@ -29,3 +29,7 @@
 .fill-power { background: var(--wash); }
 
 .swatch { display: inline-block; flex: none; width: 12px; height: 12px; border-radius: 3px; }
+
+.ledger td { padding-block: 5px; font-variant-numeric: tabular-nums; }
+.ledger .totals td { padding-block: 10px; font-weight: 700; border-top: 2px solid var(--foreground); white-space: nowrap; }
+.ledger .totals td + td { text-align: end; }

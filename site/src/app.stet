@@ -2,6 +2,7 @@
 import icons { Icon }
 import widgets/toasts
 import widgets/tooltips
+import ./bills_panel { BillsPanel }
 import ./sliders { Sliders }
 import ./stage { Stage }
 import ./toolbar { Toolbar }
@@ -16,6 +17,7 @@ view Page() {
       <Stage/>
       <div class="stack">
         <Sliders/>
+        <BillsPanel/>
       </div>
     </main>
     <toasts.ToastList/>

@@ -7,6 +7,7 @@ import ./arrangement { Arrangement }
 import ./blend { Method, Percent }
 import ./example
 import ./mast { Mast, Refusal }
+import ./what_if
 import ./workbook { Workbook }
 
 // Changes that follow each other in the same run are one step for Undo.
@@ -23,6 +24,7 @@ var previous: Arrangement? = none
 pub live workbook = @store.value
 pub live today = @workbook.current
 pub live billing = @today.billing()
+pub live latest_shifts = what_if.shifts((@previous else @today).billing(), @billing)
 pub live can_undo = @history.can_undo()
 pub live can_redo = @history.can_redo()
 

@@ -24,3 +24,8 @@ pub fn open_three(blend: Blend = usual_blend) -> BrowserTab { open_mast(three_te
 pub fn tag_bills(tab: BrowserTab) -> List<Text> { tab.texts(css(".tag .bill")) }
 
 pub fn percents(tab: BrowserTab) -> List<Text> { tab.texts(css(".percent")) }
+
+// The cells of one column of the table that's showing, counted from 1.
+pub fn column(tab: BrowserTab, number: Int) -> List<Text> {
+  tab.texts(css(".ledger td:nth-child({number})"))
+}

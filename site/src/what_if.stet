@@ -20,11 +20,24 @@ pub fn Payer.label(self) -> Text {
   }
 }
 
+// Tells the payers apart, as a table's rows need.
+pub fn Payer.key(self) -> Text {
+  match self {
+    :tenant(tenant) => "{tenant.id}"
+    :owner => "owner"
+  }
+}
+
 // How one payer's bill differs between two billings.
 pub data Shift { payer: Payer, before: Reais, after: Reais }
 
 // It's negative for a payer who gains.
 pub fn Shift.change(self) -> Reais { @after - @before }
+
+// It's zero for a payer who has no shift.
+pub fn change_for(shifts: [Shift], payer: Payer) -> Reais {
+  shifts.filter(shift => shift.payer.key() == payer.key()).sum(shift => shift.change())
+}
 
 // A shift for each tenant who's in both billings, and then one for the owner.
 pub fn shifts(before: Billing, after: Billing) -> List<Shift> {

@@ -1,0 +1,82 @@
+// The table of everyone's yearly bill.
+import fields
+import extra/data_table { Table, TableRow, column }
+import ./blend { ByMethod, Method }
+import ./desk
+import ./figures { Reais }
+import ./parts { Change, Colored, PayerName, bar_width }
+import ./what_if { Payer, Shift, change_for }
+
+data Row { payer: Payer, name: Text, parts: ByMethod, total: Reais, change: Reais }
+Row is fields.Fields
+
+fn Row.new(payer: Payer, parts: ByMethod, shifts: [Shift]) -> Row {
+  change = change_for(shifts, payer)
+  Row { payer, name: payer.label(), parts, total: parts.total(), change }
+}
+
+live rows = desk.billing.bills.map(
+  bill => Row(:tenant(bill.tenant), bill.parts, desk.latest_shifts)
+) + [Row(:owner, desk.billing.owner, desk.latest_shifts)]
+
+live largest = @rows.map(row => row.total).max() else Reais(0)
+
+pub view BillsPanel() {
+  live columns = [
+    column("name", "Payer"),
+    column("parts.height", "Height", numeric: true),
+    column("parts.wind", "Wind", numeric: true),
+    column("parts.power", "Power", numeric: true),
+    column("total", "Yearly bill", numeric: true),
+    column("change", "Last change", numeric: true),
+  ]
+  live table = data_table.table(@rows, row => row.payer.key(), @columns)
+
+  <Table table={@table} label="Yearly bills" cards={false} class="ledger bills">
+    view body() {
+      <data_table.Rows table={@table}>
+        view row(index, row) {
+          <TableRow table={@table} index={index} row={row} cell={Cell}/>
+        }
+      </data_table.Rows>
+      <Totals/>
+    }
+  </Table>
+}
+
+view Cell(row: Row, field: Text) {
+  match field {
+    "name" => {
+      <PayerName payer={row.payer}/>
+      <Colored payer={row.payer}><Bar parts={row.parts}/></Colored>
+    }
+    "parts.height" => "{figures.amount(row.parts.height)}"
+    "parts.wind" => "{figures.amount(row.parts.wind)}"
+    "parts.power" => "{figures.amount(row.parts.power)}"
+    "total" => <b>{figures.money(row.total)}</b>
+    else => <Change amount={row.change}/>
+  }
+}
+
+view Bar(parts: ByMethod) {
+  <span class="bar" aria-hidden="true">
+    for method in Method.all {
+      <i
+        class="fill-{method.name}"
+        style.width="{bar_width(parts.of_method(method), @largest)}%"
+      ></i>
+    }
+  </span>
+}
+
+// These are the sums of the rows above, and not the costs that they ought to come to.
+view Totals() {
+  <tr class="totals">
+    <td>"All bills"</td>
+    for method in Method.all {
+      <td>{figures.amount(@rows.sum(row => row.parts.of_method(method)))}</td>
+    }
+    <td>{figures.money(@rows.sum(row => row.total))}</td>
+    <td></td>
+  </tr>
+}

@@ -1,0 +1,43 @@
+import test_tabs { css }
+import ./helpers { bare_mast }
+import ./page_helpers { open_mast, open_three }
+
+with test_tabs
+
+test "each bill is itemized, and the last row adds them up" {
+  tab = open_three()
+  expect page_helpers.column(tab, 1) == ["Ana", "Bia", "Caio", "Owner", "All bills"]
+  expect page_helpers.column(tab, 2) == ["500,00", "300,00", "150,00", "50,00", "1.000,00"]
+  expect page_helpers.column(tab, 3) == ["312,00", "168,00", "120,00", "0,00", "600,00"]
+  expect page_helpers.column(tab, 4) == ["240,00", "120,00", "40,00", "0,00", "400,00"]
+  expect page_helpers.column(tab, 5)
+    == ["R$ 1.052,00", "R$ 588,00", "R$ 310,00", "R$ 50,00", "R$ 2.000,00"]
+}
+
+test "the bars are to scale" {
+  tab = open_three()
+  full = tab.bounding_boxes(css(".bar"))[0].width
+  widths = tab.bounding_boxes(css(".bar i")).map(box => box.width * 1052.0 / full)
+  for i, amount in [500.0, 312.0, 240.0, 300.0, 168.0, 120.0] {
+    expect (widths[i] - amount).abs() < 2.0
+  }
+}
+
+test "each bill shows how the latest step changed it" {
+  tab = open_three()
+  tab.click("Use only height")
+  expect tab.texts(css(".bills .change")) == ["−52,00", "+12,00", "−10,00", "+50,00"]
+  tab.click("Undo")
+  expect tab.texts(css(".bills .change")) == ["+52,00", "−12,00", "+10,00", "−50,00"]
+}
+
+test "the table can be sorted by amount" {
+  tab = open_three()
+  tab.click("Yearly bill")
+  expect page_helpers.column(tab, 1) == ["Owner", "Caio", "Bia", "Ana", "All bills"]
+}
+
+test "the owner pays for an empty mast, even one that costs nothing" {
+  expect page_helpers.column(open_mast(bare_mast([70])), 5) == ["R$ 70,00", "R$ 70,00"]
+  expect page_helpers.column(open_mast(bare_mast([0])), 5) == ["R$ 0,00", "R$ 0,00"]
+}
