@@ -6,12 +6,12 @@ import widgets/toasts
 import ./arrangement { Arrangement }
 import ./blend { Method, Percent }
 import ./example
-import ./mast { Mast, Refusal }
+import ./mast { Id, Mast, Refusal }
 import ./what_if
 import ./workbook { Workbook }
 
 // Changes that follow each other in the same run are one step for Undo.
-pub type Run = slide(Method)
+pub type Run = slide(Method) | nudge(Id)
 
 live store = storage.slot("workbook", example.workbook(), on.outside_change: forget_history())
 
@@ -21,10 +21,14 @@ var run: Run? = none
 // The arrangement as it was before the latest step.
 var previous: Arrangement? = none
 
-pub live workbook = @store.value
+// What the workbook would be if the drag that's under way ended now.
+var draft: Workbook? = none
+
+pub live workbook = @draft else @store.value
 pub live today = @workbook.current
 pub live billing = @today.billing()
-pub live latest_shifts = what_if.shifts((@previous else @today).billing(), @billing)
+live baseline = if @draft is none { @previous else @today } else { @store.value.current }
+pub live latest_shifts = what_if.shifts(@baseline.billing(), @billing)
 pub live can_undo = @history.can_undo()
 pub live can_redo = @history.can_redo()
 
@@ -33,6 +37,7 @@ pub fn change(
   make_change: pure fn(edit Workbook) fails Refusal,
   in_run: Run? = none,
 ) -> ignorable Bool {
+  @draft = none
   before = @store.change(workbook => {
     untouched = copy workbook
     make_change(edit workbook)
@@ -51,6 +56,20 @@ pub fn change(
   @run = in_run
   true
 }
+
+// Shows a change without saving it, in place of any that was being shown.
+pub fn preview(make_change: fn(edit Workbook) fails Refusal) {
+  var changed = copy @store.value
+  make_change(edit changed) catch _ { return }
+  @draft = changed
+}
+
+pub fn keep_preview() {
+  kept = replace(edit @draft, none) else return
+  change(workbook => workbook = copy kept)
+}
+
+pub fn drop_preview() { @draft = none }
 
 pub fn refuse(reason: Str) { toasts.show(reason, kind: :error) }
 
@@ -75,6 +94,7 @@ pub fn redo_step() {
 fn restore(restored: Workbook) {
   @previous = @store.value.current
   @run = none
+  @draft = none
   @store.set(restored)
 }
 
@@ -82,6 +102,7 @@ fn restore(restored: Workbook) {
 fn forget_history() {
   @history.clear()
   @run = none
+  @draft = none
   @previous = none
 }
 

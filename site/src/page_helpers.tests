@@ -29,3 +29,13 @@ pub fn percents(tab: BrowserTab) -> List<Text> { tab.texts(css(".percent")) }
 pub fn column(tab: BrowserTab, number: Int) -> List<Text> {
   tab.texts(css(".ledger td:nth-child({number})"))
 }
+
+// Presses on an antenna of a 40 m mast, and moves the pointer without letting go.
+pub fn pull(tab: BrowserTab, antenna: Str, meters_up: F64, pixels_across: F64 = 0.0) {
+  plot = tab.bounding_box(css(".plot"))
+  box = tab.bounding_box(antenna)
+  (x, y) = (box.x + box.width / 2.0 - plot.x, box.y + box.height / 2.0 - plot.y)
+  tab.point_at(css(".plot"), x, y)
+  tab.pointer_down()
+  tab.point_at(css(".plot"), x + pixels_across, y - meters_up * plot.height / 40.0)
+}

@@ -60,28 +60,53 @@
   min-width: 0;
   min-height: 0;
   padding: 0;
-  border: 1px solid var(--edge);
   border-radius: 3px;
-  background: var(--tenant);
-  transition: none;
+  cursor: grab;
+  touch-action: none;
 }
 
-.antenna.left { left: calc(var(--mast-x) - var(--mast-width) / 2 - var(--width) - 3px); scale: -1 1; }
-.antenna.right { left: calc(var(--mast-x) + var(--mast-width) / 2 + 3px); }
-.antenna.television { --width: 24px; background: repeating-linear-gradient(var(--tenant) 0 10px, var(--edge) 10px 12px); }
-.antenna.phone { --width: 12px; border-radius: 5px; }
+/* A small antenna is easier to catch than it looks, but never at the cost of its neighbor. */
+.antenna::before { content: ""; position: absolute; inset: -9px -7px; }
+.antenna i { position: absolute; z-index: 1; inset: 0; border: 1px solid var(--edge); border-radius: 3px; background: var(--tenant); }
+.antenna:hover i, .antenna.held i { filter: drop-shadow(0 0 4px var(--tenant)); }
+.antenna.held { cursor: grabbing; }
 
-.antenna.radio {
-  --width: 24px;
+.antenna.left { left: calc(var(--mast-x) - var(--mast-width) / 2 - var(--width) - 2px); }
+.antenna.left i { scale: -1 1; }
+.antenna.right { left: calc(var(--mast-x) + var(--mast-width) / 2 + 2px); }
+
+.television, .radio { --width: 24px; }
+.phone { --width: 13px; }
+.dish { --width: 16px; }
+.television i { background: repeating-linear-gradient(var(--tenant) 0 10px, var(--edge) 10px 12px); }
+.phone i { border-radius: 5px; }
+.dish i { border-radius: 100% 12% 12% 100% / 50% 12% 12% 50%; }
+.dish.front i { border-radius: 50%; }
+
+.radio i {
   border: 0;
-  border-radius: 0;
   background:
     radial-gradient(closest-side, #0000 45%, var(--tenant) 52% 94%, #0000) right top / 18px 13px no-repeat round,
     linear-gradient(var(--tenant) 0 0) left / 6px 100% no-repeat;
 }
 
-.antenna.dish { --width: 18px; border-radius: 100% 12% 12% 100% / 50% 12% 12% 50%; }
-.antenna.dish.front { border-radius: 50%; }
+.readout {
+  position: absolute;
+  z-index: 2;
+  top: 50%;
+  right: calc(100% + 10px);
+  padding: 2px 7px;
+  translate: 0 -50%;
+  border-radius: 6px;
+  background: var(--foreground);
+  color: var(--background);
+  font-size: 12px;
+  white-space: nowrap;
+  opacity: 0;
+  pointer-events: none;
+}
+
+.antenna:is(.held, :hover, :focus-visible) .readout { opacity: 1; }
 
 .tag {
   position: absolute;
@@ -100,3 +125,19 @@
 }
 
 .tag b { overflow: hidden; font-weight: 600; text-overflow: ellipsis; }
+
+/* A change that there's no room for wraps out of sight, so that no number is cut in two. */
+.figures { display: flex; flex-wrap: wrap; justify-content: space-between; gap: 0 4px; height: 1.3em; overflow: hidden; font-size: 12px; }
+
+.hint {
+  position: absolute;
+  inset: auto 14px 0;
+  display: grid;
+  place-content: center;
+  height: calc(var(--ground) - 6px);
+  margin: 0;
+  color: #f2f8f0;
+  font-size: 13px;
+  line-height: 1.25;
+  text-align: center;
+}

@@ -2,9 +2,12 @@
 import ./billing { Billing, needs_section }
 import ./desk
 import ./figures
-import ./mast { Lease, Mast }
+import ./mast { Id, Lease, Mast }
+import ./moving
+import ./parts { Change }
 import ./scenery
 import ./side_view { Label, labels_x, mast_x, percent_of }
+import ./what_if { change_for }
 
 pub view Stage() {
   live mast = desk.today.mast
@@ -13,13 +16,19 @@ pub view Stage() {
 
   <section class="stage" aria-label="Side view of the mast" style.--mast-x="{mast_x}%">
     <scenery.Hills/>
-    <div class="plot">
+    <div
+      class="plot"
+      on.pointermove={moving.drag(event)}
+      on.pointerup={moving.drop(event)}
+      on.pointercancel={moving.let_go()}
+    >
       <scenery.Rigging/>
       for position in 0..@mast.sections.size { <SectionBand mast={@mast} position={position}/> }
       <Leaders labels={@labels}/>
-      for id, lease in @mast.leases { <AntennaPiece mast={@mast} lease={lease}/> }
+      for id, lease in @mast.leases { <AntennaPiece mast={@mast} id={id} lease={lease}/> }
       for label in @labels key label.tenant.id { <TenantLabel label={label} billing={@billing}/> }
     </div>
+    <p class="hint">"Drag an antenna up, down or to another face, and watch every bill change."</p>
   </section>
 }
 
@@ -66,7 +75,7 @@ view Leaders(labels: List<Label>) {
   </svg>
 }
 
-view AntennaPiece(mast: Mast, lease: Lease) {
+view AntennaPiece(mast: Mast, id: Id, lease: Lease) {
   tenant = mast.tenant(lease.tenant) else return
   antenna = lease.antenna
 
@@ -75,7 +84,14 @@ view AntennaPiece(mast: Mast, lease: Lease) {
     aria-label="{tenant.name}: {antenna.kind.label}, {antenna.foot} to {antenna.top()} m, {antenna.face.name} face"
     style.bottom="{percent_of(mast, antenna.foot)}%"
     style.height="{percent_of(mast, antenna.length)}%"
-  ></button>
+    class.held={moving.held == id}
+    on.pointerdown={moving.grab(id, antenna, event)}
+    on.pointermove={}
+    on.keydown={moving.press(id, antenna, event)}
+  >
+    <i></i>
+    <span class="readout">"{antenna.foot}–{antenna.top()} m"</span>
+  </button>
 }
 
 view TenantLabel(label: Label, billing: Billing) {
@@ -83,6 +99,9 @@ view TenantLabel(label: Label, billing: Billing) {
 
   <div class="tag color-{label.tenant.color}" style.left="{labels_x}%" style.bottom="{label.y}%">
     <b>{label.tenant.name}</b>
-    <span class="bill">{figures.money(bill.total())}</span>
+    <span class="figures">
+      <span class="bill">{figures.money(bill.total())}</span>
+      <Change amount={change_for(desk.latest_shifts, :tenant(label.tenant))}/>
+    </span>
   </div>
 }

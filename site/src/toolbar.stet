@@ -2,12 +2,18 @@
 import icons { Icon }
 import widgets/shortcuts
 import ./desk
+import ./moving
 
-type Command = undo | redo
+type Command = undo | redo | cancel_drag
 
 const commands: List<shortcuts.Command<Command>> = [
   shortcuts.Command { id: :undo, label: "Undo", keys: "mod+z" },
   shortcuts.Command { id: :redo, label: "Redo", keys: "mod+shift+z" },
+  shortcuts.Command {
+    id: :cancel_drag,
+    label: "Put back an antenna that's being dragged",
+    keys: "escape",
+  },
 ]
 
 var listener = shortcuts.Listener()
@@ -16,6 +22,7 @@ pub fn press(key: KeyEvent) {
   match @listener.press(key, commands) else return {
     :undo => desk.undo_step()
     :redo => desk.redo_step()
+    :cancel_drag => moving.let_go()
   }
 }
 

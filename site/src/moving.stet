@@ -1,0 +1,74 @@
+// Moving an antenna on the side view, by dragging it or by the arrow keys.
+import ./antenna { Antenna, Face }
+import ./desk
+import ./mast { Id }
+import ./spots
+
+// How far sideways a drag has to go to reach the next face.
+const pixels_per_face = 32.0
+
+// A press that wanders less than this is a click. On a tall mast it could be a meter or two.
+const click_pixels = 4.0
+
+const long_step = 5
+
+// The antenna and the pointer are as they were when the drag began.
+data Grip { id: Id, antenna: Antenna, pointer: Int, x: F64, y: F64, has_moved: Bool = false }
+
+var grip: Grip? = none
+
+pub live held: Id? = @grip?.id
+
+pub fn grab(id: Id, antenna: Antenna, press: PointerEvent) {
+  if press.button != 0 or @grip is not none { return }
+  @grip = Grip { id, antenna, pointer: press.id, x: press.client_x, y: press.client_y }
+}
+
+// The event has to come from the drawing, whose height is that of the mast.
+pub fn drag(move: PointerEvent) {
+  start = copy @grip else return
+  if move.id != start.pointer { return }
+  (across, up) = (move.client_x - start.x, start.y - move.client_y)
+  if not start.has_moved and max(across.abs(), up.abs()) < click_pixels { return }
+  @grip = Grip { ..start, has_moved: true }
+
+  mast = desk.today.mast
+  meters = (up / move.height * F64(mast.height())).round().to_int() else return
+  face = face_beside(start.antenna.face, (across / pixels_per_face).round().to_int_clamped(-2, 2))
+  wanted = start.antenna.foot + meters
+  moved = spots.on_face(mast, start.id, start.antenna, face, wanted) else return
+  desk.preview(workbook => workbook.set_antenna(start.id, moved))
+}
+
+pub fn drop(release: PointerEvent) {
+  if @grip?.pointer != release.id { return }
+  @grip = none
+  desk.keep_preview()
+}
+
+pub fn let_go() {
+  @grip = none
+  desk.drop_preview()
+}
+
+pub fn press(id: Id, antenna: Antenna, key: KeyEvent) {
+  if key.ctrl or key.alt or key.meta { return }
+  mast = desk.today.mast
+  step = if key.shift { long_step } else { 1 }
+  found = match key.key {
+    "ArrowUp" => spots.nudged(mast, id, antenna, step)
+    "ArrowDown" => spots.nudged(mast, id, antenna, -step)
+    "ArrowLeft" => spots.on_face(mast, id, antenna, face_beside(antenna.face, -1), antenna.foot)
+    "ArrowRight" => spots.on_face(mast, id, antenna, face_beside(antenna.face, 1), antenna.foot)
+    else => return
+  }
+
+  key.prevent_default()
+  let_go()
+  moved = found else return desk.refuse("There's no room for it on that face.")
+  desk.change(workbook => workbook.set_antenna(id, moved), in_run: desk.Run.nudge(id))
+}
+
+fn face_beside(face: Face, steps: Int) -> Face {
+  Face.all[(Int(face) + steps).clamp(0, Face.all.size - 1)]
+}

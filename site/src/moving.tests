@@ -1,0 +1,75 @@
+import test_tabs { css, open_tab }
+import ./blend { Blend }
+import ./page_helpers { column, open_three, percents, pull }
+
+with test_tabs
+
+const caio = "Caio: Phone panels, 6 to 10 m, right face"
+
+test "dragging an antenna higher shifts everyone's bill as it goes, and is one step to undo" {
+  tab = open_three(Blend.only(:height))
+  pull(tab, caio, 28.0)
+  expect column(tab, 5) == ["R$ 700,00", "R$ 500,00", "R$ 800,00", "R$ 0,00", "R$ 2.000,00"]
+  expect column(tab, 6) == ["−300,00", "−100,00", "+500,00", "−100,00", ""]
+  expect tab.is_disabled("Undo")
+
+  tab.pointer_up()
+  expect tab.is_visible("Caio: Phone panels, 34 to 38 m, right face")
+  expect tab.texts(css(".tag .change")) == ["−100,00", "−300,00", "+500,00"]
+  tab.click("Undo")
+  expect tab.is_visible(caio) and tab.is_disabled("Undo")
+}
+
+test "an antenna that's dragged onto another stops beside it" {
+  tab = open_three()
+  pull(tab, caio, 19.0, pixels_across: -32.0)
+  tab.pointer_up()
+  expect tab.is_visible("Caio: Phone panels, 28 to 32 m, front face")
+}
+
+test "one that's dragged into the sky stays on the mast" {
+  tab = open_three()
+  pull(tab, caio, 34.0, pixels_across: 200.0)
+  tab.pointer_up()
+  expect tab.is_visible("Caio: Phone panels, 36 to 40 m, right face")
+}
+
+test "Escape puts a dragged antenna back" {
+  tab = open_three()
+  pull(tab, caio, 10.0)
+  tab.press("escape")
+  tab.point_at(css(".plot"), 200.0, 100.0)
+  tab.pointer_up()
+  expect tab.is_visible(caio) and tab.is_disabled("Undo")
+}
+
+test "a touch that the browser takes over puts it back too" {
+  tab = open_three()
+  tab.finger_down(caio, 5.0, 5.0)
+  tab.finger_move(css(".plot"), 280.0, 100.0)
+  expect not tab.is_visible(caio)
+  tab.cancel_touch()
+  expect tab.is_visible(caio) and tab.is_disabled("Undo")
+}
+
+test "a drop doesn't erase what another tab saved during the drag" {
+  first = open_three()
+  second = open_tab("/")
+  pull(first, caio, 10.0)
+  second.click("Use only wind")
+  first.pointer_up()
+  expect percents(second) == ["0%", "100%", "0%"]
+}
+
+test "the arrow keys move an antenna, and a run of them is one step" {
+  tab = open_three()
+  tab.press_in(caio, "up")
+  tab.press("shift+up")
+  expect tab.is_focused("Caio: Phone panels, 12 to 16 m, right face")
+  tab.press("left")
+  tab.press("left")
+  tab.press("up")
+  expect tab.is_focused("Caio: Phone panels, 20 to 24 m, left face")
+  tab.click("Undo")
+  expect tab.is_visible(caio)
+}
