@@ -1,8 +1,11 @@
 // Shares a broadcast mast's yearly cost among its tenants.
 import icons { Icon }
+import widgets/tabs
 import widgets/toasts
 import widgets/tooltips
 import ./bills_panel { BillsPanel }
+import ./costs_panel { CostsPanel }
+import ./screen { Tab }
 import ./sliders { Sliders }
 import ./stage { Stage }
 import ./toolbar { Toolbar }
@@ -17,10 +20,30 @@ view Page() {
       <Stage/>
       <div class="stack">
         <Sliders/>
-        <BillsPanel/>
+        <Panels/>
       </div>
     </main>
     <toasts.ToastList/>
     <tooltips.Tooltips/>
+  </div>
+}
+
+view Panels() {
+  <div class="panels" id="panels">
+    <tabs.Tabs
+      id="panel"
+      aria-label="Panels"
+      items={Tab.all}
+      selected={screen.tab}
+      on.select={screen.open(value)}
+    >
+      view label(tab) { {tab.label} }
+    </tabs.Tabs>
+    <tabs.Panel id="panel">
+      match screen.tab {
+        :bills => <BillsPanel/>
+        :costs => <CostsPanel/>
+      }
+    </tabs.Panel>
   </div>
 }

@@ -39,3 +39,8 @@ pub fn pull(tab: BrowserTab, antenna: Str, meters_up: F64, pixels_across: F64 = 
   tab.pointer_down()
   tab.point_at(css(".plot"), x + pixels_across, y - meters_up * plot.height / 40.0)
 }
+
+pub fn enter(tab: BrowserTab, field: Str, text: Str) {
+  tab.type(field, text)
+  tab.press("enter")
+}

@@ -1,0 +1,107 @@
+// The mast's sections, where the owner enters what each costs in a year.
+import fields
+import icons { Icon }
+import extra/data_table { Table, column }
+import ./arrangement { Arrangement }
+import ./billing { Billing, needs_section }
+import ./desk
+import ./entry { CostEntry, MetersEntry }
+import ./figures { Reais }
+import ./mast { Section, max_section_height, max_sections, min_section_height }
+
+data Row { position: Size, base: Int, section: Section, sharing: Text }
+Row is fields.Fields
+
+live mast_now = desk.today.mast
+
+// The top section comes first, as it does in the drawing.
+live rows = List
+  .filled_by(@mast_now.sections.size, position => Row {
+    position,
+    base: @mast_now.base_of(position),
+    section: @mast_now.sections[position],
+    sharing: describe_sharing(desk.today, desk.billing, position),
+  })
+  .reversed()
+
+// Says who pays a section's height part. Tenants' shares can differ by an odd centavo.
+fn describe_sharing(arrangement: Arrangement, billing: Billing, position: Size) -> Text {
+  split = billing.sections[position]
+  var users = List<(Text, Reais)>()
+  for i, tenant in arrangement.mast.tenants {
+    if needs_section(arrangement.mast, tenant.id, position) {
+      users.push((tenant.name, split.tenants[i]))
+    }
+  }
+
+  (first_name, first_share) =
+    users.first() else return "Unused, so the owner pays {figures.money(split.owner)}"
+  if users.size == 1 { return "{first_name} pays {figures.money(first_share)}" }
+  about = if users.all(((_, share)) => share == first_share) { "" } else { "about " }
+  "{users.size} tenants pay {about}{figures.money(first_share)} each"
+}
+
+pub view CostsPanel() {
+  live columns = [
+    column("position", "Section", sortable: false),
+    column("section.height", "Length", sortable: false),
+    column("section.cost", "Yearly cost", sortable: false),
+    column("sharing", "Who pays the {desk.today.blend.height}% shared by height", sortable: false),
+    data_table.actions_column("Remove"),
+  ]
+  live table = data_table.table(@rows, row => "{row.position}", @columns)
+
+  <div class="stack">
+    <Table table={@table} label="Sections" cards={false} class="ledger costs" cell={Cell}/>
+    <div class="row">
+      <button
+        disabled={@rows.size == max_sections}
+        on.click={desk.change(workbook => workbook.current.mast.add_section())}
+      >
+        <Icon name={icons.plus}/>"Add a section on top"
+      </button>
+      <p class="end sum">
+        "{@mast_now.height()} m in all, for "
+        <b>{figures.money(@mast_now.yearly_cost())}</b>
+        " a year"
+      </p>
+    </div>
+  </div>
+}
+
+view Cell(row: Row, field: Text) {
+  live number = row.position + 1
+
+  fn set(section: Section) {
+    position = row.position
+    desk.change(workbook => workbook.current.mast.set_section(position, section))
+  }
+
+  match field {
+    "position" => {
+      <b>"{@number}"</b>
+      <span class="muted span">"{row.base}–{row.base + row.section.height} m"</span>
+    }
+    "section.height" => <MetersEntry
+      label="Length of section {@number}"
+      meters={row.section.height}
+      least={min_section_height}
+      most={max_section_height}
+      on.enter={set(Section { ..row.section, height: value })}
+    />
+    "section.cost" => <CostEntry
+      label="Yearly cost of section {@number}"
+      cost={row.section.cost}
+      on.enter={set(Section { ..row.section, cost: value })}
+    />
+    "sharing" => "{row.sharing}"
+    else => <button
+      class="ghost icon small"
+      aria-label="Remove section {@number}"
+      disabled={@rows.size == 1}
+      on.click={desk.change(workbook => workbook.current.mast.remove_section(row.position))}
+    >
+      <Icon name={icons.trash_2}/>
+    </button>
+  }
+}

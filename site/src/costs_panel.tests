@@ -1,0 +1,64 @@
+import test_tabs { BrowserTab, css }
+import ./blend { Blend }
+import ./page_helpers { enter, open_three, tag_bills }
+
+with test_tabs
+
+fn open_costs() -> BrowserTab {
+  tab = open_three(Blend.only(:height))
+  tab.click("Costs")
+  tab
+}
+
+test "each section says who pays its height part" {
+  tab = open_three()
+  tab.click("Costs")
+  expect page_helpers.column(tab, 4) == [
+    "Unused, so the owner pays R$ 50,00",
+    "Ana pays R$ 200,00",
+    "2 tenants pay R$ 150,00 each",
+    "3 tenants pay R$ 150,00 each",
+  ]
+  expect tab.texts(css(".span")) == ["30–40 m", "20–30 m", "10–20 m", "0–10 m"]
+}
+
+test "a new cost reaches the bills, to the centavo" {
+  tab = open_costs()
+  enter(tab, "Yearly cost of section 1", "1.000")
+  expect tab.value("Yearly cost of section 1") == "1.000,00"
+  expect page_helpers.column(tab, 4)[3] == "3 tenants pay about R$ 333,34 each"
+  expect tag_bills(tab) == ["R$ 333,33", "R$ 633,33", "R$ 1.033,34"]
+  expect tab.texts(css(".sum")) == ["40 m in all, for R$ 2.100,00 a year"]
+}
+
+test "a cost that's typed counts when the owner goes straight to another panel" {
+  tab = open_costs()
+  tab.type("Yearly cost of section 4", "7,5")
+  tab.click("Bills")
+  expect page_helpers.column(tab, 5)[3] == "R$ 7,50"
+}
+
+test "a cost that can't be used is explained and put back" {
+  tab = open_costs()
+  enter(tab, "Yearly cost of section 2", each("", "-5", "1,2,3", "100.000.000,01"))
+  expect tab.has_text(css(".toast"), "Yearly cost of section 2 has to be an amount")
+  expect tab.value("Yearly cost of section 2") == "600,00" and tab.is_disabled("Undo")
+}
+
+test "a longer section takes in antennas that were above it" {
+  tab = open_costs()
+  enter(tab, "Length of section 1", "20")
+  expect tag_bills(tab) == ["R$ 300,00", "R$ 300,00", "R$ 900,00"]
+}
+
+test "sections come and go, but not from under an antenna" {
+  tab = open_costs()
+  tab.click("Add a section on top")
+  expect tab.texts(css(".sum")) == ["50 m in all, for R$ 2.100,00 a year"]
+  tab.click("Remove section 2")
+  tab.click("Remove section 4")
+  expect tab.texts(css(".sum")) == ["30 m in all, for R$ 1.400,00 a year"]
+  enter(tab, "Length of section 1", "7")
+  expect tab.has_text(css(".toast"), "The mast has to reach 28 m.")
+  expect tab.value("Length of section 1") == "10"
+}

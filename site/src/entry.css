@@ -1,0 +1,2 @@
+.entry { display: flex; min-width: 0; white-space: nowrap; }
+.entry input { width: 100%; min-width: 0; text-align: end; font-variant-numeric: tabular-nums; }

@@ -1,0 +1,44 @@
+// Fields for figures. Each reports a figure once it's complete, and not at each key, so that a
+// half-typed one never reaches the bills. One that can't be used is explained and put back.
+import ./desk
+import ./figures { Reais }
+import ./mast { Cost, max_cost }
+
+view Entry(label: Str, text: Str, unit: Str, on.enter: Text) {
+  <span class="input entry">
+    <input
+      inputmode="decimal"
+      autocomplete="off"
+      aria-label={label}
+      value={text}
+      on.change={on.enter(value)}
+    />
+    <span class="muted">{unit}</span>
+  </span>
+}
+
+pub view MetersEntry(label: Str, meters: Int, least: Int, most: Int, on.enter: Int) {
+  fn enter(typed: Str) {
+    if figures.read_whole(typed) is some(number) and least <= number <= most {
+      on.enter(number)
+    } else {
+      desk.refuse("{label} has to be a whole number of meters from {least} to {most}.")
+    }
+  }
+
+  <Entry label={label} text="{meters}" unit="m" on.enter={enter(value)}/>
+}
+
+pub view CostEntry(label: Str, cost: Cost, on.enter: Cost) {
+  fn enter(typed: Str) {
+    if figures.read_money(typed) is some(amount) and Cost.of(amount) is some(valid) {
+      on.enter(valid)
+    } else {
+      desk.refuse(
+        "{label} has to be an amount such as 48.000,50, up to {figures.money(Reais(max_cost))}."
+      )
+    }
+  }
+
+  <Entry label={label} text={figures.amount(cost)} unit="R$" on.enter={enter(value)}/>
+}
