@@ -39,6 +39,12 @@ pub fn Antenna.new(kind: Kind, face: Face, foot: Foot) -> Antenna {
   Antenna { kind, face, foot, length: kind.length, area: kind.area, power: kind.power }
 }
 
+// An antenna whose figures are still those of a new one takes the other kind's figures too.
+pub fn Antenna.as_kind(self, kind: Kind) -> Antenna {
+  is_untouched = self == Antenna(@kind, @face, @foot)
+  if is_untouched { Antenna(kind, @face, @foot) } else { Antenna { ..self, kind } }
+}
+
 pub fn Antenna.top(self) -> Int { @foot + @length }
 
 // One antenna may begin exactly where another ends.

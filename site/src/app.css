@@ -21,3 +21,6 @@ main > :global(.stage) { position: sticky; top: 16px; height: calc(100dvh - 84px
   main { grid-template-columns: minmax(0, 1fr); gap: 16px; }
   main > :global(.stage) { position: relative; top: 0; height: 600px; }
 }
+
+.panels { container: panels / inline-size; }
+.panels :global([role="tabpanel"]) { padding-top: 12px; }

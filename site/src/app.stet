@@ -8,6 +8,7 @@ import ./costs_panel { CostsPanel }
 import ./screen { Tab }
 import ./sliders { Sliders }
 import ./stage { Stage }
+import ./tenant_panel { TenantPanel }
 import ./toolbar { Toolbar }
 
 view Page() {
@@ -42,6 +43,7 @@ view Panels() {
     <tabs.Panel id="panel">
       match screen.tab {
         :bills => <BillsPanel/>
+        :tenants => <TenantPanel/>
         :costs => <CostsPanel/>
       }
     </tabs.Panel>

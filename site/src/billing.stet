@@ -32,6 +32,13 @@ pub fn needs_section(mast: Mast, tenant: Id, section: Size) -> Bool {
   mast.leases.any((_, lease) => lease.tenant == tenant and lease.antenna.top() > base)
 }
 
+// How many sections a tenant needs. They're always the lowest ones.
+pub fn sections_needed(mast: Mast, tenant: Id) -> Size {
+  var count: Size = 0
+  while count < mast.sections.size and needs_section(mast, tenant, count) { count += 1 }
+  count
+}
+
 pub fn leverage_of(mast: Mast, tenant: Id) -> Int {
   claim result >= 0
 

@@ -1,11 +1,12 @@
 .bar { display: flex; width: clamp(100px, 12vw, 200px); height: 8px; margin-top: 3px; }
 .bar i { transition: width 0.15s; }
 
-.bills { container-type: inline-size; }
+.name:hover { text-decoration: underline; }
+
 
 /* A fixed width keeps the columns from jumping about during a drag. */
 .bills :global(th:last-child) { width: 7.5rem; }
 
-@container (width < 660px) {
+@container panels (width < 660px) {
   .bills :global(:is(th, td):is(:nth-child(2), :nth-child(3), :nth-child(4))) { display: none; }
 }

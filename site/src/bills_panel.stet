@@ -5,6 +5,7 @@ import ./blend { ByMethod, Method }
 import ./desk
 import ./figures { Reais }
 import ./parts { Change, Colored, PayerName, bar_width }
+import ./screen
 import ./what_if { Payer, Shift, change_for }
 
 data Row { payer: Payer, name: Text, parts: ByMethod, total: Reais, change: Reais }
@@ -47,7 +48,12 @@ pub view BillsPanel() {
 view Cell(row: Row, field: Text) {
   match field {
     "name" => {
-      <PayerName payer={row.payer}/>
+      match row.payer {
+        :tenant(tenant) => <button class="plain name" on.click={screen.go_to_tenant(tenant.id)}>
+          <PayerName payer={row.payer}/>
+        </button>
+        :owner => <PayerName payer={row.payer}/>
+      }
       <Colored payer={row.payer}><Bar parts={row.parts}/></Colored>
     }
     "parts.height" => "{figures.amount(row.parts.height)}"

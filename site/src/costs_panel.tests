@@ -1,4 +1,4 @@
-import test_tabs { BrowserTab, css }
+import test_tabs { BrowserTab, css, wait }
 import ./blend { Blend }
 import ./page_helpers { enter, open_three, tag_bills }
 
@@ -40,9 +40,13 @@ test "a cost that's typed counts when the owner goes straight to another panel" 
 
 test "a cost that can't be used is explained and put back" {
   tab = open_costs()
-  enter(tab, "Yearly cost of section 2", each("", "-5", "1,2,3", "100.000.000,01"))
-  expect tab.has_text(css(".toast"), "Yearly cost of section 2 has to be an amount")
-  expect tab.value("Yearly cost of section 2") == "600,00" and tab.is_disabled("Undo")
+  for typed in ["", "-5", "1,2,3", "100.000.000,01"] {
+    enter(tab, "Yearly cost of section 2", typed)
+    expect tab.has_text(css(".toast"), "Yearly cost of section 2 has to be an amount")
+    expect tab.value("Yearly cost of section 2") == "600,00" and tab.is_disabled("Undo")
+    wait(6s)
+    expect tab.count(css(".toast")) == 0
+  }
 }
 
 test "a longer section takes in antennas that were above it" {

@@ -118,6 +118,8 @@ pub fn explain(refusal: Refusal, on_mast: Mast) -> Text {
     :too_many_tenants => "A mast can have at most {mast.max_tenants} tenants."
     :too_many_sections => "A mast can have at most {mast.max_sections} sections."
     :last_section => "A mast needs at least one section."
+    :blank_name => "A name can't be blank."
+    :name_taken(name) => "The name “{name}” is already in use."
     :unknown => "That's no longer on the mast."
   }
 }

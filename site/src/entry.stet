@@ -1,11 +1,11 @@
 // Fields for figures. Each reports a figure once it's complete, and not at each key, so that a
 // half-typed one never reaches the bills. One that can't be used is explained and put back.
 import ./desk
-import ./figures { Reais }
+import ./figures { Measure, Reais }
 import ./mast { Cost, max_cost }
 
 view Entry(label: Str, text: Str, unit: Str, on.enter: Text) {
-  <span class="input entry">
+  <span class="input entry" class.unit-first={unit == "R$"}>
     <input
       inputmode="decimal"
       autocomplete="off"
@@ -41,4 +41,30 @@ pub view CostEntry(label: Str, cost: Cost, on.enter: Cost) {
   }
 
   <Entry label={label} text={figures.amount(cost)} unit="R$" on.enter={enter(value)}/>
+}
+
+pub view MeasureEntry(
+  label: Str,
+  measure: Measure,
+  unit: Str,
+  least: Measure,
+  most: Measure,
+  on.enter: Measure,
+) {
+  fn enter(typed: Str) {
+    if figures.read_measure(typed) is some(number) and least <= number <= most {
+      on.enter(number)
+    } else {
+      range = "{figures.measure(least)} to {figures.measure(most)} {unit}"
+      desk.refuse("{label} has to be from {range}, with at most two decimals.")
+    }
+  }
+
+  <Entry label={label} text={figures.measure(measure)} unit={unit} on.enter={enter(value)}/>
+}
+
+pub view NameEntry(label: Str, name: Str, on.enter: Text) {
+  <label>
+    {label} <input maxlength="40" autocomplete="off" value={name} on.change={on.enter(value)}/>
+  </label>
 }

@@ -31,6 +31,8 @@ pub type Refusal =
   | too_many_tenants
   | too_many_sections
   | last_section
+  | blank_name
+  | name_taken(name: Text)
   | unknown
 
 // The sections are in order from the ground up.

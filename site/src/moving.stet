@@ -13,14 +13,19 @@ const click_pixels = 4.0
 const long_step = 5
 
 // The antenna and the pointer are as they were when the drag began.
-data Grip { id: Id, antenna: Antenna, pointer: Int, x: F64, y: F64, has_moved: Bool = false }
+data Grip { id: Id, antenna: Antenna, pointer: Int, x: F64, y: F64 }
 
 var grip: Grip? = none
+
+// Whether the latest press became a drag. The browser sends a click after either.
+pub var was_drag = false
 
 pub live held: Id? = @grip?.id
 
 pub fn grab(id: Id, antenna: Antenna, press: PointerEvent) {
-  if press.button != 0 or @grip is not none { return }
+  if press.button != 0 { return }
+  desk.drop_preview()
+  @was_drag = false
   @grip = Grip { id, antenna, pointer: press.id, x: press.client_x, y: press.client_y }
 }
 
@@ -28,9 +33,13 @@ pub fn grab(id: Id, antenna: Antenna, press: PointerEvent) {
 pub fn drag(move: PointerEvent) {
   start = copy @grip else return
   if move.id != start.pointer { return }
+
+  // The button may have been released where the page couldn't hear it.
+  if not move.touch and move.pressure == 0.0 { return let_go() }
+
   (across, up) = (move.client_x - start.x, start.y - move.client_y)
-  if not start.has_moved and max(across.abs(), up.abs()) < click_pixels { return }
-  @grip = Grip { ..start, has_moved: true }
+  if not @was_drag and max(across.abs(), up.abs()) < click_pixels { return }
+  @was_drag = true
 
   mast = desk.today.mast
   meters = (up / move.height * F64(mast.height())).round().to_int() else return

@@ -1,10 +1,26 @@
-// Which panel is open beside the mast.
+// Which panel is open beside the mast, and which tenant it's about.
+import ./desk
+import ./mast { Id }
 
 pub table Tab | label: Str {
   bills       | "Bills"
+  tenants     | "Tenants"
   costs       | "Costs"
 }
 
 pub var tab = Tab.bills
+var chosen_id: Id? = none
+
+// The first tenant stands in until one is chosen, and after that one has left.
+pub live tenant = desk.today.mast.tenants.first_where(it => it.id == @chosen_id)
+  else desk.today.mast.tenants.first()
 
 pub fn open(chosen: Tab) { @tab = chosen }
+
+pub fn show_tenant(id: Id) { (@tab, @chosen_id) = (:tenants, id) }
+
+// On a phone the panels are below the mast, and out of sight.
+pub fn go_to_tenant(id: Id) {
+  show_tenant(id)
+  Window.scroll_into_view("panels")
+}

@@ -111,6 +111,8 @@
 .tag {
   position: absolute;
   display: grid;
+  grid-template-columns: minmax(0, 1fr);
+  gap: 0;
   width: calc(35% - 10px);
   padding: 2px 8px;
   translate: 0 50%;

@@ -6,6 +6,7 @@ import ./mast { Id, Lease, Mast }
 import ./moving
 import ./parts { Change }
 import ./scenery
+import ./screen
 import ./side_view { Label, labels_x, mast_x, percent_of }
 import ./what_if { change_for }
 
@@ -87,6 +88,7 @@ view AntennaPiece(mast: Mast, id: Id, lease: Lease) {
     class.held={moving.held == id}
     on.pointerdown={moving.grab(id, antenna, event)}
     on.pointermove={}
+    on.click={if event.click_count == 0 or not moving.was_drag { screen.show_tenant(tenant.id) }}
     on.keydown={moving.press(id, antenna, event)}
   >
     <i></i>
@@ -97,11 +99,16 @@ view AntennaPiece(mast: Mast, id: Id, lease: Lease) {
 view TenantLabel(label: Label, billing: Billing) {
   bill = billing.bill_of(label.tenant.id) else return
 
-  <div class="tag color-{label.tenant.color}" style.left="{labels_x}%" style.bottom="{label.y}%">
+  <button
+    class="plain tag color-{label.tenant.color}"
+    style.left="{labels_x}%"
+    style.bottom="{label.y}%"
+    on.click={screen.go_to_tenant(label.tenant.id)}
+  >
     <b>{label.tenant.name}</b>
     <span class="figures">
       <span class="bill">{figures.money(bill.total())}</span>
       <Change amount={change_for(desk.latest_shifts, :tenant(label.tenant))}/>
     </span>
-  </div>
+  </button>
 }

@@ -1,0 +1,7 @@
+.fields { display: grid; flex: 1; grid-template-columns: 1.55fr 1.05fr repeat(4, 1fr); gap: 8px; }
+label { min-width: 0; gap: 2px; font-size: 0.8rem; white-space: nowrap; }
+select { width: 100%; min-width: 0; }
+
+@container panels (width < 660px) {
+  .fields { grid-template-columns: 1.5fr 1fr 1fr; }
+}

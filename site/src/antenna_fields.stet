@@ -1,0 +1,72 @@
+// The fields that describe one antenna.
+import ./antenna { Antenna, Face, Kind, max_area, max_foot, max_length, max_power }
+import ./entry { MeasureEntry, MetersEntry }
+import ./figures { Measure }
+
+// `name` tells this antenna's fields from the others', as in "Face of antenna 2".
+pub view AntennaFields(name: Str, antenna: Antenna, on.edit: Antenna) {
+  <div class="fields">
+    <label class="kind">
+      "Kind"
+      <select
+        aria-label="Kind of {name}"
+        value={antenna.kind}
+        on.change={on.edit(antenna.as_kind(value))}
+      >
+        for kind in Kind.all { <option value={kind.name}>{kind.label}</option> }
+      </select>
+    </label>
+    <label>
+      "Face"
+      <select
+        aria-label="Face of {name}"
+        value={antenna.face}
+        on.change={on.edit(Antenna { ..antenna, face: value })}
+      >
+        for face in Face.all { <option value={face.name}>{face.label}</option> }
+      </select>
+    </label>
+    <label>
+      "Base height"
+      <MetersEntry
+        label="Base height of {name}"
+        meters={antenna.foot}
+        least={0}
+        most={max_foot}
+        on.enter={on.edit(Antenna { ..antenna, foot: value })}
+      />
+    </label>
+    <label>
+      "Length"
+      <MetersEntry
+        label="Length of {name}"
+        meters={antenna.length}
+        least={1}
+        most={max_length}
+        on.enter={on.edit(Antenna { ..antenna, length: value })}
+      />
+    </label>
+    <label>
+      "Wind area"
+      <MeasureEntry
+        label="Wind area of {name}"
+        measure={antenna.area}
+        unit="m²"
+        least={0.01}
+        most={Measure(max_area)}
+        on.enter={on.edit(Antenna { ..antenna, area: value })}
+      />
+    </label>
+    <label>
+      "Power"
+      <MeasureEntry
+        label="Power of {name}"
+        measure={antenna.power}
+        unit="kW"
+        least={0}
+        most={Measure(max_power)}
+        on.enter={on.edit(Antenna { ..antenna, power: value })}
+      />
+    </label>
+  </div>
+}

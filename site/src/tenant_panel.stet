@@ -1,0 +1,124 @@
+// One tenant: how its bill comes about, and the antennas that it has on the mast.
+import icons { Icon }
+import widgets/toasts
+import ./antenna { Antenna, leverage_per_cubic_meter }
+import ./antenna_fields { AntennaFields }
+import ./billing { leverage_of, power_of, sections_needed }
+import ./blend { Method }
+import ./desk
+import ./entry { NameEntry }
+import ./figures { Measure }
+import ./mast { Id, Mast, Tenant }
+import ./parts { PayerName }
+import ./screen
+
+pub view TenantPanel() {
+  <div class="stack">
+    if screen.tenant is some(chosen) {
+      <div class="row chips" role="group" aria-label="Tenant to show">
+        for tenant in desk.today.mast.tenants {
+          <button
+            class="small"
+            aria-pressed={tenant.id == chosen.id}
+            on.click={screen.show_tenant(tenant.id)}
+          >
+            <PayerName payer={:tenant(tenant)}/>
+          </button>
+        }
+      </div>
+      <Statement tenant={chosen}/>
+      <Editor key={chosen.id} tenant={chosen}/>
+    } else {
+      <p class="empty">"Nobody rents space on this mast yet."</p>
+    }
+  </div>
+}
+
+view Statement(tenant: Tenant) {
+  bill = desk.billing.bill_of(tenant.id) else return
+
+  <dl class="statement color-{tenant.color}">
+    for method in Method.all {
+      <div>
+        <dt><i class="swatch fill-{method.name}"></i>{method.label}</dt>
+        <dd class="reason">{reason(desk.today.mast, tenant.id, method)}</dd>
+        <dd class="due">{figures.money(bill.parts.of_method(method))}</dd>
+      </div>
+    }
+    <div class="total">
+      <dt>"Yearly bill"</dt>
+      <dd class="reason">
+        "{figures.percent(bill.total().units, desk.today.mast.yearly_cost().units)} of the mast's cost"
+      </dd>
+      <dd class="due">{figures.money(bill.total())}</dd>
+    </div>
+  </dl>
+}
+
+// The facts that a tenant's share rests on, under one method.
+fn reason(mast: Mast, tenant: Id, method: Method) -> Text {
+  top = mast.antennas_of(tenant).map(it => it.top()).max() else return "Has no antenna"
+  match method {
+    :height => {
+      needed = sections_needed(mast, tenant)
+      "Reaches {top} m, so it needs {needed} of {mast.sections.size.with_noun("section", "sections")}"
+    }
+    :wind => {
+      leverage = leverage_of(mast, tenant)
+      share = figures.percent(leverage, mast.tenants.sum(it => leverage_of(mast, it.id)))
+      rounded = (leverage + leverage_per_cubic_meter / 2) / leverage_per_cubic_meter
+      "Area times height is {figures.whole(rounded)} m³, or {share} of the leverage"
+    }
+    :power => {
+      power = power_of(mast, tenant)
+      share = figures.percent(power, mast.tenants.sum(it => power_of(mast, it.id)))
+      "Draws {figures.measure(Measure.units(power))} kW, or {share} of the electricity"
+    }
+  }
+}
+
+view Editor(tenant: Tenant) {
+  live lease_ids =
+    desk.today.mast.leases.keys().filter(id => desk.today.mast.leases.get(id)?.tenant == tenant.id)
+
+  <ul class="antennas" aria-label="Antennas of {tenant.name}" tabindex="-1">
+    for index, id in @lease_ids key id { <AntennaRow id={id} name="antenna {index + 1}"/> }
+  </ul>
+  <div class="row ending">
+    <button on.click={add_antenna(tenant.id)}><Icon name={icons.plus}/>"Add an antenna"</button>
+    <div class="end">
+      <NameEntry label="Tenant's name" name={tenant.name} on.enter={rename(tenant.id, value)}/>
+    </div>
+    <button on.click={remove(tenant)}>"End the lease"</button>
+  </div>
+}
+
+view AntennaRow(id: Id, name: Str) {
+  lease = desk.today.mast.leases.get(id) else return
+
+  <li>
+    <AntennaFields name={name} antenna={lease.antenna} on.edit={set_antenna(id, value)}/>
+    <button class="ghost icon" aria-label="Remove {name}" on.click={remove_antenna(id)}>
+      <Icon name={icons.trash_2}/>
+    </button>
+  </li>
+}
+
+fn add_antenna(tenant: Id) { desk.change(workbook => workbook.add_antenna(tenant)) }
+
+fn set_antenna(id: Id, antenna: Antenna) {
+  desk.change(workbook => workbook.set_antenna(id, antenna))
+}
+
+fn remove_antenna(id: Id) { desk.change(workbook => workbook.current.mast.unmount(id)) }
+
+fn rename(tenant: Id, name: Str) {
+  desk.change(workbook => workbook.rename_tenant(tenant, name))
+}
+
+// The bills open next, so a second click can't remove the tenant who takes this one's place.
+fn remove(tenant: Tenant) {
+  desk.change(workbook => workbook.current.mast.remove_tenant(tenant.id))
+  toasts.show("{tenant.name} has left the mast. Undo brings it back.")
+  screen.open(:bills)
+}

@@ -1,0 +1,86 @@
+import test_tabs { BrowserTab, css }
+import ./helpers { bare_mast }
+import ./page_helpers { column, enter, open_mast, open_three, pull, tag_bills }
+
+with test_tabs
+
+fn open_bia() -> BrowserTab {
+  tab = open_three()
+  tab.click("Bia: Phone panels, 4 to 6 m, left face")
+  tab
+}
+
+test "a click on an antenna explains its tenant's bill" {
+  tab = open_bia()
+  expect tab.texts(css(".due")) == ["R$ 300,00", "R$ 168,00", "R$ 120,00", "R$ 588,00"]
+  expect tab.texts(css(".reason")) == [
+    "Reaches 20 m, so it needs 2 of 4 sections",
+    "Area times height is 28 m³, or 28% of the leverage",
+    "Draws 3 kW, or 30% of the electricity",
+    "29,4% of the mast's cost",
+  ]
+}
+
+test "a drag leaves the bills in view" {
+  tab = open_three()
+  pull(tab, "Bia: Phone panels, 4 to 6 m, left face", 3.0)
+  tab.pointer_up()
+  expect tab.is_visible("All bills")
+}
+
+test "an antenna's area and power reach the bills" {
+  tab = open_bia()
+  enter(tab, "Wind area of antenna 2", "22")
+  enter(tab, "Power of antenna 1", "12,0")
+  expect tag_bills(tab) == ["R$ 230,00", "R$ 944,00", "R$ 776,00"]
+}
+
+test "a height, a length or a face that would overlap is refused, and put back" {
+  tab = open_bia()
+  enter(tab, "Base height of antenna 2", "15")
+  expect tab.has_text(css(".toast"), "That would overlap an antenna of Bia on the same face.")
+  enter(tab, "Length of antenna 2", "3")
+  tab.type("Face of antenna 2", "Right")
+  expect tab.value("Base height of antenna 2") == "4" and tab.value("Face of antenna 2") == "left"
+  expect tab.is_visible("Bia: Phone panels, 4 to 7 m, left face")
+}
+
+test "a wind area of nothing is refused" {
+  tab = open_bia()
+  enter(tab, "Wind area of antenna 1", "0")
+  expect tab.has_text(css(".toast"), "Wind area of antenna 1 has to be from 0,01 to 100 m²")
+  expect tab.is_disabled("Undo")
+}
+
+test "antennas can be added and removed, and a tenant with none pays nothing" {
+  tab = open_bia()
+  tab.click("Add an antenna")
+  expect tab.is_visible("Bia: Phone panels, 4 to 6 m, front face")
+  for _ in 0..3 { tab.click("Remove antenna 1") }
+  expect tab.texts(css(".due"))[3] == "R$ 0,00"
+  tab.click("Add an antenna")
+  tab.type("Kind of antenna 1", "FM array")
+  expect tab.is_visible("Bia: FM array, 0 to 10 m, front face")
+}
+
+test "a tenant can be renamed, but not to a blank or to another's name" {
+  tab = open_bia()
+  enter(tab, "Tenant's name", " ANA ")
+  enter(tab, "Tenant's name", "  ")
+  expect tab.count(css(".toast")) == 2 and tab.value("Tenant's name") == "Bia"
+  enter(tab, "Tenant's name", " Rádio Bia ")
+  expect tab.texts(css(".tag b")) == ["Caio", "Rádio Bia", "Ana"]
+}
+
+test "ending a lease shows who makes up the difference" {
+  tab = open_bia()
+  tab.click("End the lease")
+  expect column(tab, 1) == ["Ana", "Caio", "Owner", "All bills"]
+  expect column(tab, 6) == ["+449,19", "+138,81", "", ""]
+}
+
+test "an empty mast has no tenant to show" {
+  tab = open_mast(bare_mast([1]))
+  tab.click("Tenants")
+  expect tab.is_visible("Nobody rents space on this mast yet.")
+}
