@@ -33,3 +33,7 @@
 .ledger td { padding-block: 5px; font-variant-numeric: tabular-nums; }
 .ledger .totals td { padding-block: 10px; font-weight: 700; border-top: 2px solid var(--foreground); white-space: nowrap; }
 .ledger .totals td + td { text-align: end; }
+
+/* The answer that a panel gives, before its details. */
+.headline h3 { margin: 0; font-size: 1.2rem; font-weight: 400; overflow-wrap: anywhere; }
+.headline p { margin: 2px 0 0; color: var(--muted-foreground); }

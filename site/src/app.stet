@@ -5,6 +5,7 @@ import widgets/toasts
 import widgets/tooltips
 import ./bills_panel { BillsPanel }
 import ./costs_panel { CostsPanel }
+import ./newcomer_panel { NewcomerPanel }
 import ./screen { Tab }
 import ./sliders { Sliders }
 import ./stage { Stage }
@@ -45,6 +46,7 @@ view Panels() {
         :bills => <BillsPanel/>
         :tenants => <TenantPanel/>
         :costs => <CostsPanel/>
+        :newcomer => <NewcomerPanel/>
       }
     </tabs.Panel>
   </div>

@@ -10,3 +10,5 @@
 @container panels (width < 660px) {
   .bills :global(:is(th, td):is(:nth-child(2), :nth-child(3), :nth-child(4))) { display: none; }
 }
+
+.add { margin-top: 14px; }

@@ -1,5 +1,6 @@
 // The table of everyone's yearly bill.
 import fields
+import icons { Icon }
 import extra/data_table { Table, TableRow, column }
 import ./blend { ByMethod, Method }
 import ./desk
@@ -43,6 +44,9 @@ pub view BillsPanel() {
       <Totals/>
     }
   </Table>
+  <button class="add" on.click={screen.open(:newcomer)}>
+    <Icon name={icons.plus}/>"Add a tenant"
+  </button>
 }
 
 view Cell(row: Row, field: Text) {

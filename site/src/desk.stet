@@ -6,12 +6,12 @@ import widgets/toasts
 import ./arrangement { Arrangement }
 import ./blend { Method, Percent }
 import ./example
-import ./mast { Id, Mast, Refusal }
+import ./mast { Mast, Refusal }
 import ./what_if
-import ./workbook { Workbook }
+import ./workbook { Piece, Workbook }
 
 // Changes that follow each other in the same run are one step for Undo.
-pub type Run = slide(Method) | nudge(Id)
+pub type Run = slide(Method) | nudge(Piece)
 
 live store = storage.slot("workbook", example.workbook(), on.outside_change: forget_history())
 

@@ -3,11 +3,15 @@ import ./antenna { Antenna }
 import ./arrangement { Arrangement }
 import ./blend { Blend }
 import ./mast { Cost, Id, Lease, Mast, Section }
+import ./what_if { Newcomer }
 import ./workbook { Workbook }
 
 const section_costs: List<Cost> = [118_400, 76_250, 64_800, 58_300, 52_150, 46_100]
 
-pub fn workbook() -> Workbook { Workbook { current: arrangement() } }
+pub fn workbook() -> Workbook {
+  newcomer = Newcomer { name: "Arara Telecom", antenna: Antenna(:phone, :right, 104) }
+  Workbook { current: arrangement(), newcomer }
+}
 
 fn arrangement() -> Arrangement {
   mast = rented_mast() catch _ { panic("the example's antennas all fit") }

@@ -1,8 +1,8 @@
 // Moving an antenna on the side view, by dragging it or by the arrow keys.
 import ./antenna { Antenna, Face }
 import ./desk
-import ./mast { Id }
 import ./spots
+import ./workbook { Piece }
 
 // How far sideways a drag has to go to reach the next face.
 const pixels_per_face = 32.0
@@ -13,20 +13,20 @@ const click_pixels = 4.0
 const long_step = 5
 
 // The antenna and the pointer are as they were when the drag began.
-data Grip { id: Id, antenna: Antenna, pointer: Int, x: F64, y: F64 }
+data Grip { piece: Piece, antenna: Antenna, pointer: Int, x: F64, y: F64 }
 
 var grip: Grip? = none
 
 // Whether the latest press became a drag. The browser sends a click after either.
 pub var was_drag = false
 
-pub live held: Id? = @grip?.id
+pub live held: Piece? = @grip?.piece
 
-pub fn grab(id: Id, antenna: Antenna, press: PointerEvent) {
+pub fn grab(piece: Piece, antenna: Antenna, press: PointerEvent) {
   if press.button != 0 { return }
   desk.drop_preview()
   @was_drag = false
-  @grip = Grip { id, antenna, pointer: press.id, x: press.client_x, y: press.client_y }
+  @grip = Grip { piece, antenna, pointer: press.id, x: press.client_x, y: press.client_y }
 }
 
 // The event has to come from the drawing, whose height is that of the mast.
@@ -45,8 +45,9 @@ pub fn drag(move: PointerEvent) {
   meters = (up / move.height * F64(mast.height())).round().to_int() else return
   face = face_beside(start.antenna.face, (across / pixels_per_face).round().to_int_clamped(-2, 2))
   wanted = start.antenna.foot + meters
-  moved = spots.on_face(mast, start.id, start.antenna, face, wanted) else return
-  desk.preview(workbook => workbook.set_antenna(start.id, moved))
+  moved = spots.on_face(mast, desk.workbook.lease_id_of(start.piece), start.antenna, face, wanted)
+    else return
+  desk.preview(workbook => workbook.set_antenna(start.piece, moved))
 }
 
 pub fn drop(release: PointerEvent) {
@@ -60,9 +61,10 @@ pub fn let_go() {
   desk.drop_preview()
 }
 
-pub fn press(id: Id, antenna: Antenna, key: KeyEvent) {
+pub fn press(piece: Piece, antenna: Antenna, key: KeyEvent) {
   if key.ctrl or key.alt or key.meta { return }
   mast = desk.today.mast
+  id = desk.workbook.lease_id_of(piece)
   step = if key.shift { long_step } else { 1 }
   found = match key.key {
     "ArrowUp" => spots.nudged(mast, id, antenna, step)
@@ -75,7 +77,7 @@ pub fn press(id: Id, antenna: Antenna, key: KeyEvent) {
   key.prevent_default()
   let_go()
   moved = found else return desk.refuse("There's no room for it on that face.")
-  desk.change(workbook => workbook.set_antenna(id, moved), in_run: desk.Run.nudge(id))
+  desk.change(workbook => workbook.set_antenna(piece, moved), in_run: desk.Run.nudge(piece))
 }
 
 fn face_beside(face: Face, steps: Int) -> Face {

@@ -3,9 +3,9 @@ import json
 import test_tabs { BrowserTab, css, open_tab }
 import ./arrangement { Arrangement }
 import ./blend { Blend }
-import ./example
-import ./helpers { three_tenants }
+import ./helpers { panel, three_tenants }
 import ./mast { Mast }
+import ./what_if { Newcomer }
 import ./workbook { Workbook }
 
 pub const usual_blend = Blend { height: 50, wind: 30, power: 20 }
@@ -13,7 +13,8 @@ pub const usual_blend = Blend { height: 50, wind: 30, power: 20 }
 pub fn open_mast(mast: Mast, blend: Blend = usual_blend) -> BrowserTab {
   tab = open_tab("/")
   tab.resize(1360, 900)
-  workbook = Workbook { ..example.workbook(), current: Arrangement { mast, blend } }
+  newcomer = Newcomer { name: "Davi", antenna: panel(:left, 33, length: 4, power: 10) }
+  workbook = Workbook { current: Arrangement { mast, blend }, newcomer }
   tab.store(:local, "workbook", json.encode(workbook))
   tab
 }

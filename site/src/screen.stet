@@ -6,6 +6,7 @@ pub table Tab | label: Str {
   bills       | "Bills"
   tenants     | "Tenants"
   costs       | "Costs"
+  newcomer    | "Newcomer"
 }
 
 pub var tab = Tab.bills
@@ -19,8 +20,10 @@ pub fn open(chosen: Tab) { @tab = chosen }
 
 pub fn show_tenant(id: Id) { (@tab, @chosen_id) = (:tenants, id) }
 
-// On a phone the panels are below the mast, and out of sight.
 pub fn go_to_tenant(id: Id) {
   show_tenant(id)
-  Window.scroll_into_view("panels")
+  go_to_panels()
 }
+
+// On a phone the panels are below the mast, and out of sight.
+pub fn go_to_panels() { Window.scroll_into_view("panels") }

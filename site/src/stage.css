@@ -143,3 +143,7 @@
   line-height: 1.25;
   text-align: center;
 }
+
+.antenna.newcomer { outline: 2px dashed var(--tenant); outline-offset: 3px; }
+.antenna.newcomer:focus-visible { outline: 2px solid var(--ring); }
+.tag.newcomer { outline: 2px dashed var(--tenant); }

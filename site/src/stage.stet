@@ -1,18 +1,18 @@
 // The side view of the mast, with each tenant's bill beside its highest antenna.
-import ./billing { Billing, needs_section }
-import ./desk
+import ./billing { needs_section }
 import ./figures
 import ./mast { Id, Lease, Mast }
 import ./moving
 import ./parts { Change }
+import ./scene
 import ./scenery
 import ./screen
 import ./side_view { Label, labels_x, mast_x, percent_of }
 import ./what_if { change_for }
+import ./workbook { Piece }
 
 pub view Stage() {
-  live mast = desk.today.mast
-  live billing = desk.billing
+  live mast = scene.shown.mast
   live labels = side_view.labels(@mast)
 
   <section class="stage" aria-label="Side view of the mast" style.--mast-x="{mast_x}%">
@@ -27,9 +27,9 @@ pub view Stage() {
       for position in 0..@mast.sections.size { <SectionBand mast={@mast} position={position}/> }
       <Leaders labels={@labels}/>
       for id, lease in @mast.leases { <AntennaPiece mast={@mast} id={id} lease={lease}/> }
-      for label in @labels key label.tenant.id { <TenantLabel label={label} billing={@billing}/> }
+      for label in @labels key label.tenant.id { <TenantLabel label={label}/> }
     </div>
-    <p class="hint">"Drag an antenna up, down or to another face, and watch every bill change."</p>
+    <p class="hint">{scene.shown.hint}</p>
   </section>
 }
 
@@ -79,36 +79,47 @@ view Leaders(labels: List<Label>) {
 view AntennaPiece(mast: Mast, id: Id, lease: Lease) {
   tenant = mast.tenant(lease.tenant) else return
   antenna = lease.antenna
+  is_newcomer = scene.shown.newcomer == tenant.id
+  piece = if is_newcomer { Piece.newcomer } else { Piece.leased(id) }
 
   <button
     class="plain antenna {antenna.kind.name} {antenna.face.name} color-{tenant.color}"
     aria-label="{tenant.name}: {antenna.kind.label}, {antenna.foot} to {antenna.top()} m, {antenna.face.name} face"
     style.bottom="{percent_of(mast, antenna.foot)}%"
     style.height="{percent_of(mast, antenna.length)}%"
-    class.held={moving.held == id}
-    on.pointerdown={moving.grab(id, antenna, event)}
+    class.held={moving.held == piece}
+    class.newcomer={is_newcomer}
+    on.pointerdown={moving.grab(piece, antenna, event)}
     on.pointermove={}
-    on.click={if event.click_count == 0 or not moving.was_drag { screen.show_tenant(tenant.id) }}
-    on.keydown={moving.press(id, antenna, event)}
+    on.click={
+      if not is_newcomer and (event.click_count == 0 or not moving.was_drag) {
+        screen.show_tenant(tenant.id)
+      }
+    }
+    on.keydown={moving.press(piece, antenna, event)}
   >
     <i></i>
     <span class="readout">"{antenna.foot}–{antenna.top()} m"</span>
   </button>
 }
 
-view TenantLabel(label: Label, billing: Billing) {
-  bill = billing.bill_of(label.tenant.id) else return
+view TenantLabel(label: Label) {
+  bill = scene.shown.billing.bill_of(label.tenant.id) else return
+  is_newcomer = scene.shown.newcomer == label.tenant.id
 
   <button
     class="plain tag color-{label.tenant.color}"
     style.left="{labels_x}%"
     style.bottom="{label.y}%"
-    on.click={screen.go_to_tenant(label.tenant.id)}
+    class.newcomer={is_newcomer}
+    on.click={
+      if is_newcomer { screen.go_to_panels() } else { screen.go_to_tenant(label.tenant.id) }
+    }
   >
     <b>{label.tenant.name}</b>
     <span class="figures">
       <span class="bill">{figures.money(bill.total())}</span>
-      <Change amount={change_for(desk.latest_shifts, :tenant(label.tenant))}/>
+      <Change amount={change_for(scene.shown.shifts, :tenant(label.tenant))}/>
     </span>
   </button>
 }

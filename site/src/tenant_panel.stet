@@ -29,7 +29,10 @@ pub view TenantPanel() {
       <Statement tenant={chosen}/>
       <Editor key={chosen.id} tenant={chosen}/>
     } else {
-      <p class="empty">"Nobody rents space on this mast yet."</p>
+      <div class="empty">
+        <p>"Nobody rents space on this mast yet."</p>
+        <button on.click={screen.open(:newcomer)}>"Add a tenant"</button>
+      </div>
     }
   </div>
 }
@@ -107,7 +110,7 @@ view AntennaRow(id: Id, name: Str) {
 fn add_antenna(tenant: Id) { desk.change(workbook => workbook.add_antenna(tenant)) }
 
 fn set_antenna(id: Id, antenna: Antenna) {
-  desk.change(workbook => workbook.set_antenna(id, antenna))
+  desk.change(workbook => workbook.set_antenna(:leased(id), antenna))
 }
 
 fn remove_antenna(id: Id) { desk.change(workbook => workbook.current.mast.unmount(id)) }

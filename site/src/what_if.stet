@@ -1,6 +1,6 @@
 // What would happen to the bills if a newcomer joined, or the largest tenant left.
 import json { Json }
-import ./antenna { Antenna }
+import ./antenna { Antenna, Foot }
 import ./arrangement { Arrangement }
 import ./billing { Bill, Billing }
 import ./figures { Reais }
@@ -79,6 +79,22 @@ pub fn arrival(today: Arrangement, newcomer: Newcomer, id: Id) -> Arrival {
   after = joined.billing()
   price = after.bill_of(id) else panic("every tenant gets a bill")
   Arrival { joined, lease_id, antenna, price, shifts: shifts(today.billing(), after) }
+}
+
+// The newcomer's arrival near the top of each section in turn, from the ground up. A section is
+// left out if the nearest free spot isn't in it.
+pub fn arrivals_by_section(today: Arrangement, newcomer: Newcomer, id: Id) -> List<Arrival> {
+  var found = List<Arrival>()
+  for position, section in today.mast.sections {
+    base = today.mast.base_of(position)
+    top = base + section.height
+    foot = Foot.of(top - newcomer.antenna.length) else continue
+    moved = Newcomer { ..newcomer, antenna: Antenna { ..newcomer.antenna, foot } }
+    there = arrival(today, moved, id) catch _ { continue }
+    if base < there.antenna.top() <= top { found.push(there) }
+  }
+
+  found
 }
 
 pub data Departure { remaining: Arrangement, leaver: Bill, shifts: List<Shift> }

@@ -47,3 +47,9 @@ test "the largest goes by the bill, and the earlier tenant wins a tie" {
 }
 
 expect departure(Arrangement { mast: bare_mast([100]), blend: Blend.only(:wind) }) is none
+
+test "a newcomer is priced in each section that has room for it" {
+  long = Newcomer { name: "Davi", antenna: panel(:right, 0, length: 12) }
+  prices = arrivals_by_section(by_height(), long, 4).map(it => (it.antenna.top(), it.price.total()))
+  expect prices == [(20, 425), (30, 625), (40, 725)]
+}

@@ -5,13 +5,59 @@ import ./antenna { Antenna }
 import ./arrangement { Arrangement }
 import ./mast { Id, Lease, Refusal }
 import ./spots
+import ./what_if { Arrival, Newcomer }
 
-pub data Workbook { current: Arrangement }
+pub data Workbook { current: Arrangement, newcomer: Newcomer }
 pub Workbook is Json
 
-pub fn Workbook.set_antenna(edit self, id: Id, antenna: Antenna) {
-  tenant = @current.mast.leases.get(id)?.tenant else fail Refusal.unknown
-  @current.mast.mount(id, Lease { tenant, antenna })
+// An antenna that can be moved about.
+pub type Piece = leased(Id) | newcomer
+
+// The newcomer's is the lease that it would get.
+pub fn Workbook.lease_id_of(self, piece: Piece) -> Id {
+  match piece {
+    :leased(id) => id
+    :newcomer => @current.mast.new_lease_id()
+  }
+}
+
+pub fn Workbook.new_tenant_id(self) -> Id {
+  (@current.mast.tenants.map(tenant => tenant.id).max() else 0) + 1
+}
+
+// What would happen if the newcomer joined this arrangement.
+pub fn Workbook.arrival_at(self, arrangement: Arrangement) -> Arrival {
+  what_if.arrival(arrangement, @newcomer, @new_tenant_id())
+}
+
+// The newcomer becomes a tenant, at the price that it was quoted, and another takes its place.
+pub fn Workbook.sign_newcomer(edit self) {
+  _ = unique_name(@newcomer.name, @tenant_names())
+  @current = @arrival_at(@current).joined
+
+  var name = "Newcomer", number = 1
+  while is_taken(name, @tenant_names()) {
+    number += 1
+    name = "Newcomer {number}"
+  }
+
+  @newcomer.name = name
+}
+
+pub fn Workbook.rename_newcomer(edit self, typed: Str) {
+  @newcomer.name = unique_name(typed, @tenant_names())
+}
+
+fn Workbook.tenant_names(self) -> List<Text> { @current.mast.tenants.map(tenant => tenant.name) }
+
+pub fn Workbook.set_antenna(edit self, piece: Piece, antenna: Antenna) {
+  match piece {
+    :leased(id) => {
+      tenant = @current.mast.leases.get(id)?.tenant else fail Refusal.unknown
+      @current.mast.mount(id, Lease { tenant, antenna })
+    }
+    :newcomer => @newcomer.antenna = antenna
+  }
 }
 
 // The new antenna is like the tenant's latest one, and as near to it as there's room for.

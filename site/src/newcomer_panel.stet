@@ -1,0 +1,97 @@
+// Prices a newcomer's arrival, and signs it up as a tenant.
+import widgets/toasts
+import ./antenna { Antenna }
+import ./antenna_fields { AntennaFields }
+import ./desk
+import ./entry { NameEntry }
+import ./figures { Reais }
+import ./parts { bar_width }
+import ./screen
+import ./shift_table { ShiftTable }
+import ./verdict { verdict }
+import ./what_if { Arrival, arrivals_by_section }
+
+type Quote = priced(Arrival) | refused(reason: Text)
+
+live newcomer = desk.workbook.newcomer
+
+fn quote() -> Quote {
+  :priced(desk.workbook.arrival_at(desk.today) catch refusal {
+    return :refused(desk.explain(refusal, desk.today.mast))
+  })
+}
+
+pub view NewcomerPanel() {
+  live quoted = quote()
+
+  <div class="stack">
+    <div class="request">
+      <div class="row">
+        <NameEntry label="Newcomer's name" name={@newcomer.name} on.enter={rename(value)}/>
+        <button class="primary end" disabled={@quoted is :refused(_)} on.click={sign()}>
+          "Sign the lease"
+        </button>
+      </div>
+      <AntennaFields
+        name="the newcomer's antenna"
+        antenna={@newcomer.antenna}
+        on.edit={set_antenna(value)}
+      />
+    </div>
+    match @quoted {
+      :priced(arrival) => <Offer arrival={arrival}/>
+      :refused(reason) => <p class="alert warning" role="status">{reason}</p>
+    }
+  </div>
+}
+
+view Offer(arrival: Arrival) {
+  spot = arrival.antenna
+  price = arrival.price.total()
+
+  <hgroup class="headline">
+    <h3>"{@newcomer.name} would pay " <b>{figures.money(price)}</b> " a year"</h3>
+    <p class="verdict">{verdict(arrival.shifts)}</p>
+  </hgroup>
+  if spot != @newcomer.antenna {
+    <p class="alert" role="status">
+      "That spot isn't free, so this is the price at {spot.foot} to {spot.top()} m on the {spot.face.name} face."
+    </p>
+  }
+  <ShiftTable shifts={arrival.shifts} after_label="With the newcomer"/>
+  <RateCard offered={arrival}/>
+}
+
+// The price at the top of each section. Each bar is a button that moves the newcomer there.
+view RateCard(offered: Arrival) {
+  live arrivals = arrivals_by_section(desk.today, @newcomer, desk.workbook.new_tenant_id())
+  live highest = @arrivals.map(it => it.price.total()).max() else Reais(0)
+
+  <h3 class="rates-title">"Its price at other heights"</h3>
+  <div class="rates color-{offered.price.tenant.color}">
+    for arrival in reverse @arrivals key arrival.antenna.foot {
+      <button
+        class="plain rate"
+        aria-pressed={arrival.antenna == offered.antenna}
+        on.click={set_antenna(arrival.antenna)}
+      >
+        <span>"Up to {arrival.antenna.top()} m"</span>
+        <span><i style.width="{bar_width(arrival.price.total(), @highest)}%"></i></span>
+        <b>{figures.money(arrival.price.total())}</b>
+      </button>
+    }
+  </div>
+}
+
+fn rename(name: Str) { desk.change(workbook => workbook.rename_newcomer(name)) }
+
+fn set_antenna(antenna: Antenna) {
+  desk.change(workbook => workbook.set_antenna(:newcomer, antenna))
+}
+
+fn sign() {
+  name = copy @newcomer.name
+  if not desk.change(workbook => workbook.sign_newcomer()) { return }
+  toasts.show("{name} is now a tenant.", kind: :success)
+  screen.open(:bills)
+}

@@ -1,0 +1,67 @@
+import test_tabs { BrowserTab, css }
+import ./blend { Blend }
+import ./page_helpers { column, enter, open_three, pull, tag_bills }
+
+with test_tabs
+
+fn open_newcomer() -> BrowserTab {
+  tab = open_three(Blend.only(:height))
+  tab.click("Newcomer")
+  tab
+}
+
+fn headline(tab: BrowserTab) -> Text { tab.texts(css(".headline h3")).join("") }
+
+test "a newcomer is priced, and the table and the mast show who'd gain" {
+  tab = open_newcomer()
+  expect headline(tab) == "Davi would pay R$ 725,00 a year"
+  expect tab.texts(css(".verdict")) == ["Every tenant would gain, Ana most of all."]
+  expect column(tab, 2) == ["R$ 1.000,00", "R$ 600,00", "R$ 300,00", "R$ 100,00"]
+  expect column(tab, 3) == ["R$ 625,00", "R$ 425,00", "R$ 225,00", "R$ 0,00"]
+  expect column(tab, 4) == ["−375,00", "−175,00", "−75,00", "−100,00"]
+  expect tag_bills(tab) == ["R$ 225,00", "R$ 425,00", "R$ 625,00", "R$ 725,00"]
+
+  // It was only a question.
+  tab.click("Bills")
+  expect tag_bills(tab) == ["R$ 300,00", "R$ 600,00", "R$ 1.000,00"]
+}
+
+test "dragging the newcomer, or picking a height, prices it there" {
+  tab = open_newcomer()
+  pull(tab, "Davi: Phone panels, 33 to 37 m, left face", -10.0)
+  tab.pointer_up()
+  expect headline(tab) == "Davi would pay R$ 625,00 a year"
+  expect tab.texts(css(".rate b")) == ["R$ 725,00", "R$ 625,00", "R$ 425,00", "R$ 225,00"]
+  tab.click(css(".rate", showing: "Up to 10 m"))
+  expect headline(tab) == "Davi would pay R$ 225,00 a year"
+}
+
+test "a spot that's taken is priced at the nearest free one, and the page says so" {
+  tab = open_newcomer()
+  enter(tab, "Base height of the newcomer's antenna", "17")
+  expect tab.is_visible(
+    "That spot isn't free, so this is the price at 17 to 21 m on the front face."
+  )
+}
+
+test "a newcomer that fits nowhere can't be signed" {
+  tab = open_newcomer()
+  enter(tab, "Length of the newcomer's antenna", "35")
+  expect tab.is_visible("There's no gap on the mast that's long enough for that antenna.")
+  expect tab.is_disabled("Sign the lease") and tag_bills(tab).size == 3
+}
+
+test "signing makes it a tenant at the quoted price, under the name that was just typed" {
+  tab = open_newcomer()
+  tab.type("Newcomer's name", "Rádio Eva")
+  tab.click("Sign the lease")
+  expect column(tab, 1) == ["Ana", "Bia", "Caio", "Rádio Eva", "Owner", "All bills"]
+  expect column(tab, 5)[3] == "R$ 725,00"
+
+  for _ in 0..2 {
+    tab.click("Add a tenant")
+    tab.click("Sign the lease")
+  }
+
+  expect column(tab, 1)[4..6] == ["Newcomer", "Newcomer 2"]
+}

@@ -1,0 +1,40 @@
+// What the side view shows. That's the mast as it is, unless the open panel asks "what if?".
+import ./billing { Billing }
+import ./desk
+import ./mast { Id, Mast }
+import ./screen
+import ./what_if { Shift }
+
+pub data Scene {
+  mast: Mast,
+  billing: Billing,
+  shifts: List<Shift>,
+  hint: Text,
+  newcomer: Id? = none,
+}
+
+pub live shown = match screen.tab {
+  :newcomer => with_newcomer() else as_it_is()
+  else => as_it_is()
+}
+
+fn as_it_is() -> Scene {
+  hint = if desk.today.mast.leases.is_empty() {
+    "Enter the sections under Costs, and then add the first tenant as a newcomer."
+  } else {
+    "Drag an antenna up, down or to another face, and watch every bill change."
+  }
+
+  Scene { mast: desk.today.mast, billing: desk.billing, shifts: desk.latest_shifts, hint }
+}
+
+fn with_newcomer() -> Scene? {
+  arrival = desk.workbook.arrival_at(desk.today) catch _ { return none }
+  Scene {
+    mast: arrival.joined.mast,
+    billing: arrival.joined.billing(),
+    shifts: arrival.shifts,
+    hint: "What if {arrival.price.tenant.name} joined? Drag its antenna to price another spot.",
+    newcomer: arrival.price.tenant.id,
+  }
+}
