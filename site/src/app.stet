@@ -5,6 +5,7 @@ import widgets/toasts
 import widgets/tooltips
 import ./bills_panel { BillsPanel }
 import ./costs_panel { CostsPanel }
+import ./departure_panel { DeparturePanel }
 import ./newcomer_panel { NewcomerPanel }
 import ./screen { Tab }
 import ./sliders { Sliders }
@@ -47,6 +48,7 @@ view Panels() {
         :tenants => <TenantPanel/>
         :costs => <CostsPanel/>
         :newcomer => <NewcomerPanel/>
+        :departure => <DeparturePanel/>
       }
     </tabs.Panel>
   </div>

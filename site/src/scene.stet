@@ -11,10 +11,12 @@ pub data Scene {
   shifts: List<Shift>,
   hint: Text,
   newcomer: Id? = none,
+  leaver: Id? = none,
 }
 
 pub live shown = match screen.tab {
   :newcomer => with_newcomer() else as_it_is()
+  :departure => without_largest() else as_it_is()
   else => as_it_is()
 }
 
@@ -36,5 +38,17 @@ fn with_newcomer() -> Scene? {
     shifts: arrival.shifts,
     hint: "What if {arrival.price.tenant.name} joined? Drag its antenna to price another spot.",
     newcomer: arrival.price.tenant.id,
+  }
+}
+
+// The leaver's antennas are still drawn, though faintly, to show what would go.
+fn without_largest() -> Scene? {
+  departure = try what_if.departure(desk.today)
+  Scene {
+    mast: desk.today.mast,
+    billing: departure.remaining.billing(),
+    shifts: departure.shifts,
+    hint: "What if {departure.leaver.tenant.name} left? These would be the others' bills.",
+    leaver: departure.leaver.tenant.id,
   }
 }

@@ -7,6 +7,7 @@ pub table Tab | label: Str {
   tenants     | "Tenants"
   costs       | "Costs"
   newcomer    | "Newcomer"
+  departure | "Largest leaves"
 }
 
 pub var tab = Tab.bills

@@ -147,3 +147,7 @@
 .antenna.newcomer { outline: 2px dashed var(--tenant); outline-offset: 3px; }
 .antenna.newcomer:focus-visible { outline: 2px solid var(--ring); }
 .tag.newcomer { outline: 2px dashed var(--tenant); }
+
+.antenna.leaving i { opacity: 0.25; }
+.tag.leaving { color: var(--muted-foreground); }
+.tag.leaving b { text-decoration: line-through; }

@@ -37,7 +37,7 @@ pub view Stage() {
 view SectionBand(mast: Mast, position: Int) {
   section = mast.sections.get(position) else return
   base = mast.base_of(position)
-  users = mast.tenants.filter(tenant => needs_section(mast, tenant.id, position))
+  users = mast.tenants.filter(tenant => tenant.id != scene.shown.leaver and needs_section(mast, tenant.id, position))
 
   <div
     class="band"
@@ -89,6 +89,7 @@ view AntennaPiece(mast: Mast, id: Id, lease: Lease) {
     style.height="{percent_of(mast, antenna.length)}%"
     class.held={moving.held == piece}
     class.newcomer={is_newcomer}
+    class.leaving={scene.shown.leaver == tenant.id}
     on.pointerdown={moving.grab(piece, antenna, event)}
     on.pointermove={}
     on.click={
@@ -104,7 +105,6 @@ view AntennaPiece(mast: Mast, id: Id, lease: Lease) {
 }
 
 view TenantLabel(label: Label) {
-  bill = scene.shown.billing.bill_of(label.tenant.id) else return
   is_newcomer = scene.shown.newcomer == label.tenant.id
 
   <button
@@ -112,13 +112,16 @@ view TenantLabel(label: Label) {
     style.left="{labels_x}%"
     style.bottom="{label.y}%"
     class.newcomer={is_newcomer}
+    class.leaving={scene.shown.leaver == label.tenant.id}
     on.click={
       if is_newcomer { screen.go_to_panels() } else { screen.go_to_tenant(label.tenant.id) }
     }
   >
     <b>{label.tenant.name}</b>
     <span class="figures">
-      <span class="bill">{figures.money(bill.total())}</span>
+      <span class="bill">
+        if scene.shown.billing.bill_of(label.tenant.id) is some(bill) { {figures.money(bill.total())} } else { "Gone" }
+      </span>
       <Change amount={change_for(scene.shown.shifts, :tenant(label.tenant))}/>
     </span>
   </button>

@@ -1,0 +1,25 @@
+import test_tabs { css }
+import ./blend { Blend }
+import ./helpers { bare_mast }
+import ./page_helpers { column, open_mast, open_three, tag_bills }
+
+with test_tabs
+
+test "the table and the mast show who would pay the largest tenant's bill" {
+  tab = open_three(Blend.only(:height))
+  tab.click("Largest leaves")
+  expect tab.texts(css(".headline h3"))
+    == ["If Ana left, R$ 1.000,00 a year would fall on the rest"]
+  expect tab.texts(css(".verdict"))
+    == ["No tenant would gain. Every tenant would pay more, Bia most of all."]
+  expect column(tab, 1) == ["Bia", "Caio", "Owner"]
+  expect column(tab, 4) == ["+450,00", "+150,00", "+400,00"]
+  expect tag_bills(tab) == ["R$ 450,00", "R$ 1.050,00", "Gone"]
+  expect tab.count(css(".band.unused")) == 2
+}
+
+test "nobody can leave an empty mast" {
+  tab = open_mast(bare_mast([1]))
+  tab.click("Largest leaves")
+  expect tab.is_visible("There's no tenant who could leave.")
+}
