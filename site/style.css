@@ -14,8 +14,8 @@
 .color-3 { --tenant: light-dark(#008a7a, #35cdb8); }
 .color-4 { --tenant: light-dark(#d42f7c, #ff7ab4); }
 .color-5 { --tenant: light-dark(#5c8a00, #a5d448); }
-.color-6 { --tenant: light-dark(#0a8fc9, #5fd0ff); }
-.color-7 { --tenant: light-dark(#8a5630, #d1a079); }
+.color-6 { --tenant: light-dark(#8a5630, #d1a079); }
+.color-7 { --tenant: light-dark(#0a8fc9, #5fd0ff); }
 .color-8 { --tenant: light-dark(#b3261e, #ff7b6e); }
 .color-9 { --tenant: light-dark(#a89000, #f0dc55); }
 .color-10 { --tenant: light-dark(#3b2f85, #b3aef5); }

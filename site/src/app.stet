@@ -7,6 +7,7 @@ import ./bills_panel { BillsPanel }
 import ./costs_panel { CostsPanel }
 import ./departure_panel { DeparturePanel }
 import ./newcomer_panel { NewcomerPanel }
+import ./saved_panel { SavedPanel }
 import ./screen { Tab }
 import ./sliders { Sliders }
 import ./stage { Stage }
@@ -49,6 +50,7 @@ view Panels() {
         :costs => <CostsPanel/>
         :newcomer => <NewcomerPanel/>
         :departure => <DeparturePanel/>
+        :saved => <SavedPanel/>
       }
     </tabs.Panel>
   </div>

@@ -5,6 +5,7 @@ import ./antenna { Antenna }
 import ./blend { Blend, ByMethod }
 import ./figures { Reais }
 import ./mast { Id, Mast, Section, Tenant }
+import ./payer { Payer }
 import ./split { Split, has_no_refunds, is_fair, total }
 
 pub data Bill { tenant: Tenant, parts: ByMethod }
@@ -22,6 +23,11 @@ pub data Billing {
 
 pub fn Billing.bill_of(self, tenant: Id) -> Bill? {
   @bills.first_where(bill => bill.tenant.id == tenant)
+}
+
+// Everyone who pays, with the owner last.
+pub fn Billing.charges(self) -> List<(Payer, ByMethod)> {
+  @bills.map(bill => (Payer.tenant(bill.tenant), bill.parts)) + [(Payer.owner, @owner)]
 }
 
 // A tenant needs a section if any part of one of its antennas is in that section or above it.

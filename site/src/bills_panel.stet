@@ -6,20 +6,20 @@ import ./blend { ByMethod, Method }
 import ./desk
 import ./figures { Reais }
 import ./parts { Change, Colored, PayerName, bar_width }
+import ./payer { Payer }
 import ./screen
-import ./what_if { Payer, Shift, change_for }
+import ./what_if { change_for }
 
 data Row { payer: Payer, name: Text, parts: ByMethod, total: Reais, change: Reais }
 Row is fields.Fields
 
-fn Row.new(payer: Payer, parts: ByMethod, shifts: [Shift]) -> Row {
-  change = change_for(shifts, payer)
-  Row { payer, name: payer.label(), parts, total: parts.total(), change }
-}
-
-live rows = desk.billing.bills.map(
-  bill => Row(:tenant(bill.tenant), bill.parts, desk.latest_shifts)
-) + [Row(:owner, desk.billing.owner, desk.latest_shifts)]
+live rows = desk.billing.charges().map(((payer, parts)) => Row {
+  payer,
+  name: payer.label(),
+  parts,
+  total: parts.total(),
+  change: change_for(desk.latest_shifts, payer) else 0,
+})
 
 live largest = @rows.map(row => row.total).max() else Reais(0)
 

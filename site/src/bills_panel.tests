@@ -1,17 +1,16 @@
 import test_tabs { css }
 import ./helpers { bare_mast }
-import ./page_helpers { open_mast, open_three }
+import ./page_helpers { cells, open_mast, open_three }
 
 with test_tabs
 
 test "each bill is itemized, and the last row adds them up" {
   tab = open_three()
-  expect page_helpers.column(tab, 1) == ["Ana", "Bia", "Caio", "Owner", "All bills"]
-  expect page_helpers.column(tab, 2) == ["500,00", "300,00", "150,00", "50,00", "1.000,00"]
-  expect page_helpers.column(tab, 3) == ["312,00", "168,00", "120,00", "0,00", "600,00"]
-  expect page_helpers.column(tab, 4) == ["240,00", "120,00", "40,00", "0,00", "400,00"]
-  expect page_helpers.column(tab, 5)
-    == ["R$ 1.052,00", "R$ 588,00", "R$ 310,00", "R$ 50,00", "R$ 2.000,00"]
+  expect cells(tab, 1) == ["Ana", "Bia", "Caio", "Owner", "All bills"]
+  expect cells(tab, 2) == ["500,00", "300,00", "150,00", "50,00", "1.000,00"]
+  expect cells(tab, 3) == ["312,00", "168,00", "120,00", "0,00", "600,00"]
+  expect cells(tab, 4) == ["240,00", "120,00", "40,00", "0,00", "400,00"]
+  expect cells(tab, 5) == ["R$ 1.052,00", "R$ 588,00", "R$ 310,00", "R$ 50,00", "R$ 2.000,00"]
 }
 
 test "the bars are to scale" {
@@ -34,10 +33,10 @@ test "each bill shows how the latest step changed it" {
 test "the table can be sorted by amount" {
   tab = open_three()
   tab.click("Yearly bill")
-  expect page_helpers.column(tab, 1) == ["Owner", "Caio", "Bia", "Ana", "All bills"]
+  expect cells(tab, 1) == ["Owner", "Caio", "Bia", "Ana", "All bills"]
 }
 
 test "the owner pays for an empty mast, even one that costs nothing" {
-  expect page_helpers.column(open_mast(bare_mast([70])), 5) == ["R$ 70,00", "R$ 70,00"]
-  expect page_helpers.column(open_mast(bare_mast([0])), 5) == ["R$ 0,00", "R$ 0,00"]
+  expect cells(open_mast(bare_mast([70])), 5) == ["R$ 70,00", "R$ 70,00"]
+  expect cells(open_mast(bare_mast([0])), 5) == ["R$ 0,00", "R$ 0,00"]
 }

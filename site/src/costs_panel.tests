@@ -1,6 +1,6 @@
 import test_tabs { BrowserTab, css, wait }
 import ./blend { Blend }
-import ./page_helpers { enter, open_three, tag_bills }
+import ./page_helpers { cells, enter, open_three, tag_bills }
 
 with test_tabs
 
@@ -13,7 +13,7 @@ fn open_costs() -> BrowserTab {
 test "each section says who pays its height part" {
   tab = open_three()
   tab.click("Costs")
-  expect page_helpers.column(tab, 4) == [
+  expect cells(tab, 4) == [
     "Unused, so the owner pays R$ 50,00",
     "Ana pays R$ 200,00",
     "2 tenants pay R$ 150,00 each",
@@ -26,7 +26,7 @@ test "a new cost reaches the bills, to the centavo" {
   tab = open_costs()
   enter(tab, "Yearly cost of section 1", "1.000")
   expect tab.value("Yearly cost of section 1") == "1.000,00"
-  expect page_helpers.column(tab, 4)[3] == "3 tenants pay about R$ 333,34 each"
+  expect cells(tab, 4)[3] == "3 tenants pay about R$ 333,34 each"
   expect tag_bills(tab) == ["R$ 333,33", "R$ 633,33", "R$ 1.033,34"]
   expect tab.texts(css(".sum")) == ["40 m in all, for R$ 2.100,00 a year"]
 }
@@ -35,7 +35,7 @@ test "a cost that's typed counts when the owner goes straight to another panel" 
   tab = open_costs()
   tab.type("Yearly cost of section 4", "7,5")
   tab.click("Bills")
-  expect page_helpers.column(tab, 5)[3] == "R$ 7,50"
+  expect cells(tab, 5)[3] == "R$ 7,50"
 }
 
 test "a cost that can't be used is explained and put back" {

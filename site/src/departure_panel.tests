@@ -1,7 +1,7 @@
 import test_tabs { css }
 import ./blend { Blend }
 import ./helpers { bare_mast }
-import ./page_helpers { column, open_mast, open_three, tag_bills }
+import ./page_helpers { cells, open_mast, open_three, tag_bills }
 
 with test_tabs
 
@@ -12,8 +12,8 @@ test "the table and the mast show who would pay the largest tenant's bill" {
     == ["If Ana left, R$ 1.000,00 a year would fall on the rest"]
   expect tab.texts(css(".verdict"))
     == ["No tenant would gain. Every tenant would pay more, Bia most of all."]
-  expect column(tab, 1) == ["Bia", "Caio", "Owner"]
-  expect column(tab, 4) == ["+450,00", "+150,00", "+400,00"]
+  expect cells(tab, 1) == ["Bia", "Caio", "Owner"]
+  expect cells(tab, 4) == ["+450,00", "+150,00", "+400,00"]
   expect tag_bills(tab) == ["R$ 450,00", "R$ 1.050,00", "Gone"]
   expect tab.count(css(".band.unused")) == 2
 }

@@ -4,13 +4,22 @@ import ./arrangement { Arrangement }
 import ./blend { Blend }
 import ./mast { Cost, Id, Lease, Mast, Section }
 import ./what_if { Newcomer }
-import ./workbook { Workbook }
+import ./workbook { Saved, Workbook }
 
 const section_costs: List<Cost> = [118_400, 76_250, 64_800, 58_300, 52_150, 46_100]
 
 pub fn workbook() -> Workbook {
   newcomer = Newcomer { name: "Arara Telecom", antenna: Antenna(:phone, :right, 104) }
-  Workbook { current: arrangement(), newcomer }
+  current = arrangement()
+  saved: List<Saved> = [
+    Saved { name: "This year's leases", arrangement: current },
+    Saved {
+      name: "By height alone",
+      arrangement: Arrangement { ..current, blend: Blend.only(:height) },
+    },
+  ]
+
+  Workbook { current, newcomer, saved }
 }
 
 fn arrangement() -> Arrangement {

@@ -1,6 +1,6 @@
 import test_tabs { css, open_tab }
 import ./blend { Blend }
-import ./page_helpers { column, open_three, percents, pull }
+import ./page_helpers { cells, open_three, percents, pull }
 
 with test_tabs
 
@@ -9,8 +9,8 @@ const caio = "Caio: Phone panels, 6 to 10 m, right face"
 test "dragging an antenna higher shifts everyone's bill as it goes, and is one step to undo" {
   tab = open_three(Blend.only(:height))
   pull(tab, caio, 28.0)
-  expect column(tab, 5) == ["R$ 700,00", "R$ 500,00", "R$ 800,00", "R$ 0,00", "R$ 2.000,00"]
-  expect column(tab, 6) == ["−300,00", "−100,00", "+500,00", "−100,00", ""]
+  expect cells(tab, 5) == ["R$ 700,00", "R$ 500,00", "R$ 800,00", "R$ 0,00", "R$ 2.000,00"]
+  expect cells(tab, 6) == ["−300,00", "−100,00", "+500,00", "−100,00", ""]
   expect tab.is_disabled("Undo")
 
   tab.pointer_up()

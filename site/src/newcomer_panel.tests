@@ -1,6 +1,6 @@
 import test_tabs { BrowserTab, css }
 import ./blend { Blend }
-import ./page_helpers { column, enter, open_three, pull, tag_bills }
+import ./page_helpers { cells, enter, open_three, pull, tag_bills }
 
 with test_tabs
 
@@ -16,9 +16,9 @@ test "a newcomer is priced, and the table and the mast show who'd gain" {
   tab = open_newcomer()
   expect headline(tab) == "Davi would pay R$ 725,00 a year"
   expect tab.texts(css(".verdict")) == ["Every tenant would gain, Ana most of all."]
-  expect column(tab, 2) == ["R$ 1.000,00", "R$ 600,00", "R$ 300,00", "R$ 100,00"]
-  expect column(tab, 3) == ["R$ 625,00", "R$ 425,00", "R$ 225,00", "R$ 0,00"]
-  expect column(tab, 4) == ["−375,00", "−175,00", "−75,00", "−100,00"]
+  expect cells(tab, 2) == ["R$ 1.000,00", "R$ 600,00", "R$ 300,00", "R$ 100,00"]
+  expect cells(tab, 3) == ["R$ 625,00", "R$ 425,00", "R$ 225,00", "R$ 0,00"]
+  expect cells(tab, 4) == ["−375,00", "−175,00", "−75,00", "−100,00"]
   expect tag_bills(tab) == ["R$ 225,00", "R$ 425,00", "R$ 625,00", "R$ 725,00"]
 
   // It was only a question.
@@ -55,13 +55,13 @@ test "signing makes it a tenant at the quoted price, under the name that was jus
   tab = open_newcomer()
   tab.type("Newcomer's name", "Rádio Eva")
   tab.click("Sign the lease")
-  expect column(tab, 1) == ["Ana", "Bia", "Caio", "Rádio Eva", "Owner", "All bills"]
-  expect column(tab, 5)[3] == "R$ 725,00"
+  expect cells(tab, 1) == ["Ana", "Bia", "Caio", "Rádio Eva", "Owner", "All bills"]
+  expect cells(tab, 5)[3] == "R$ 725,00"
 
   for _ in 0..2 {
     tab.click("Add a tenant")
     tab.click("Sign the lease")
   }
 
-  expect column(tab, 1)[4..6] == ["Newcomer", "Newcomer 2"]
+  expect cells(tab, 1)[4..6] == ["Newcomer", "Newcomer 2"]
 }

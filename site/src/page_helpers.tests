@@ -27,7 +27,7 @@ pub fn tag_bills(tab: BrowserTab) -> List<Text> { tab.texts(css(".tag .bill")) }
 pub fn percents(tab: BrowserTab) -> List<Text> { tab.texts(css(".percent")) }
 
 // The cells of one column of the table that's showing, counted from 1.
-pub fn column(tab: BrowserTab, number: Int) -> List<Text> {
+pub fn cells(tab: BrowserTab, number: Int) -> List<Text> {
   tab.texts(css(".ledger td:nth-child({number})"))
 }
 

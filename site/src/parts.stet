@@ -1,6 +1,6 @@
 // Small pieces that several of the page's panels draw.
 import ./figures { Reais }
-import ./what_if { Payer }
+import ./payer { Payer }
 
 // Gives what's inside it the payer's color, and takes up no room itself.
 pub view Colored(payer: Payer, children: view()) {

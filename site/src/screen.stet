@@ -7,7 +7,8 @@ pub table Tab | label: Str {
   tenants     | "Tenants"
   costs       | "Costs"
   newcomer    | "Newcomer"
-  departure | "Largest leaves"
+  departure   | "Largest leaves"
+  saved       | "Saved"
 }
 
 pub var tab = Tab.bills

@@ -3,7 +3,8 @@ import fields
 import extra/data_table { Table, column }
 import ./figures { Reais }
 import ./parts { Change, PayerName, bar_width }
-import ./what_if { Payer, Shift }
+import ./payer { Payer }
+import ./what_if { Shift }
 
 data Row { payer: Payer, name: Text, before: Reais, after: Reais, change: Reais }
 Row is fields.Fields

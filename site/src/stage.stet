@@ -37,7 +37,9 @@ pub view Stage() {
 view SectionBand(mast: Mast, position: Int) {
   section = mast.sections.get(position) else return
   base = mast.base_of(position)
-  users = mast.tenants.filter(tenant => tenant.id != scene.shown.leaver and needs_section(mast, tenant.id, position))
+  users = mast.tenants.filter(
+    tenant => tenant.id != scene.shown.leaver and needs_section(mast, tenant.id, position)
+  )
 
   <div
     class="band"
@@ -120,9 +122,13 @@ view TenantLabel(label: Label) {
     <b>{label.tenant.name}</b>
     <span class="figures">
       <span class="bill">
-        if scene.shown.billing.bill_of(label.tenant.id) is some(bill) { {figures.money(bill.total())} } else { "Gone" }
+        if scene.shown.billing.bill_of(label.tenant.id) is some(bill) {
+          {figures.money(bill.total())}
+        } else {
+          "Gone"
+        }
       </span>
-      <Change amount={change_for(scene.shown.shifts, :tenant(label.tenant))}/>
+      <Change amount={change_for(scene.shown.shifts, :tenant(label.tenant)) else 0}/>
     </span>
   </button>
 }

@@ -1,6 +1,6 @@
 import test_tabs { BrowserTab, css }
 import ./helpers { bare_mast }
-import ./page_helpers { column, enter, open_mast, open_three, pull, tag_bills }
+import ./page_helpers { cells, enter, open_mast, open_three, pull, tag_bills }
 
 with test_tabs
 
@@ -75,8 +75,8 @@ test "a tenant can be renamed, but not to a blank or to another's name" {
 test "ending a lease shows who makes up the difference" {
   tab = open_bia()
   tab.click("End the lease")
-  expect column(tab, 1) == ["Ana", "Caio", "Owner", "All bills"]
-  expect column(tab, 6) == ["+449,19", "+138,81", "", ""]
+  expect cells(tab, 1) == ["Ana", "Caio", "Owner", "All bills"]
+  expect cells(tab, 6) == ["+449,19", "+138,81", "", ""]
 }
 
 test "an empty mast has no tenant to show" {

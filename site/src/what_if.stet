@@ -4,29 +4,13 @@ import ./antenna { Antenna, Foot }
 import ./arrangement { Arrangement }
 import ./billing { Bill, Billing }
 import ./figures { Reais }
-import ./mast { Id, Lease, Refusal, Tenant }
+import ./mast { Id, Lease, Refusal }
+import ./payer { Payer }
 import ./spots
 
 // A company that's asking for space. Its antenna is where it would like it to be.
 pub data Newcomer { name: Text, antenna: Antenna }
 pub Newcomer is Json
-
-pub type Payer = tenant(Tenant) | owner
-
-pub fn Payer.label(self) -> Text {
-  match self {
-    :tenant(tenant) => tenant.name
-    :owner => "Owner"
-  }
-}
-
-// Tells the payers apart, as a table's rows need.
-pub fn Payer.key(self) -> Text {
-  match self {
-    :tenant(tenant) => "{tenant.id}"
-    :owner => "owner"
-  }
-}
 
 // How one payer's bill differs between two billings.
 pub data Shift { payer: Payer, before: Reais, after: Reais }
@@ -34,9 +18,9 @@ pub data Shift { payer: Payer, before: Reais, after: Reais }
 // It's negative for a payer who gains.
 pub fn Shift.change(self) -> Reais { @after - @before }
 
-// It's zero for a payer who has no shift.
-pub fn change_for(shifts: [Shift], payer: Payer) -> Reais {
-  shifts.filter(shift => shift.payer.key() == payer.key()).sum(shift => shift.change())
+// It's none for a payer who isn't in both billings.
+pub fn change_for(shifts: [Shift], payer: Payer) -> Reais? {
+  shifts.first_where(shift => shift.payer.key() == payer.key())?.change()
 }
 
 // A shift for each tenant who's in both billings, and then one for the owner.

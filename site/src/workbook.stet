@@ -7,7 +7,10 @@ import ./mast { Id, Lease, Refusal }
 import ./spots
 import ./what_if { Arrival, Newcomer }
 
-pub data Workbook { current: Arrangement, newcomer: Newcomer }
+pub data Saved { name: Text, arrangement: Arrangement }
+
+// The saved arrangements are in order from the newest.
+pub data Workbook { current: Arrangement, newcomer: Newcomer, saved: List<Saved> = [] }
 pub Workbook is Json
 
 // An antenna that can be moved about.
@@ -21,8 +24,11 @@ pub fn Workbook.lease_id_of(self, piece: Piece) -> Id {
   }
 }
 
+// Arrangements are compared tenant by tenant, so a new tenant mustn't get the id of one that's
+// only in a saved arrangement.
 pub fn Workbook.new_tenant_id(self) -> Id {
-  (@current.mast.tenants.map(tenant => tenant.id).max() else 0) + 1
+  tenants = @current.mast.tenants + @saved.flat_map(saved => saved.arrangement.mast.tenants)
+  (tenants.map(tenant => tenant.id).max() else 0) + 1
 }
 
 // What would happen if the newcomer joined this arrangement.
@@ -34,14 +40,7 @@ pub fn Workbook.arrival_at(self, arrangement: Arrangement) -> Arrival {
 pub fn Workbook.sign_newcomer(edit self) {
   _ = unique_name(@newcomer.name, @tenant_names())
   @current = @arrival_at(@current).joined
-
-  var name = "Newcomer", number = 1
-  while is_taken(name, @tenant_names()) {
-    number += 1
-    name = "Newcomer {number}"
-  }
-
-  @newcomer.name = name
+  @newcomer.name = spare_name("Newcomer", @tenant_names())
 }
 
 pub fn Workbook.rename_newcomer(edit self, typed: Str) {
@@ -72,6 +71,32 @@ pub fn Workbook.add_antenna(edit self, tenant: Id) {
 pub fn Workbook.rename_tenant(edit self, id: Id, typed: Str) {
   others = @current.mast.tenants.filter(tenant => tenant.id != id).map(tenant => tenant.name)
   @current.mast.rename_tenant(id, unique_name(typed, others))
+}
+
+pub fn Workbook.name_for_next_save(self) -> Text { spare_name("Arrangement", @saved_names()) }
+
+// A name that's left blank is made up.
+pub fn Workbook.save_current(edit self, typed: Str) {
+  name = if unicode.trim(typed).is_empty() {
+    @name_for_next_save()
+  } else {
+    unique_name(typed, @saved_names())
+  }
+
+  @saved.insert(0, Saved { name, arrangement: @current })
+}
+
+fn Workbook.saved_names(self) -> List<Text> { @saved.map(saved => saved.name) }
+
+// The first of "Word", "Word 2", "Word 3" and so on that's free.
+fn spare_name(word: Str, taken: [Text]) -> Text {
+  var name = Text(word), number = 1
+  while is_taken(name, taken) {
+    number += 1
+    name = "{word} {number}"
+  }
+
+  name
 }
 
 // Names that differ only in case or spacing count as the same.

@@ -1,0 +1,122 @@
+// The saved arrangements. Each shows who'd gain if the newcomer joined it or its largest left.
+import icons { Icon }
+import extra/data_table { Table, column }
+import widgets/toasts
+import ./blend { Method }
+import ./desk
+import ./figures { Reais }
+import ./outlook { Line, Outlook }
+import ./parts { Change, PayerName }
+import ./thumbnail { Thumbnail }
+import ./verdict { verdict }
+import ./workbook { Saved }
+
+pub view SavedPanel() {
+  var name = ""
+
+  fn save() {
+    typed = copy @name
+    if desk.change(workbook => workbook.save_current(typed)) { @name = "" }
+  }
+
+  <div class="stack" tabindex="-1">
+    <form class="save" on.submit={save()}>
+      <label>
+        "Save the mast and the sliders as they are now"
+        <input maxlength="60" placeholder={desk.workbook.name_for_next_save()} value={edit @name}/>
+      </label>
+      <button class="primary">"Save"</button>
+    </form>
+    for saved in desk.workbook.saved key saved.name { <Card saved={saved}/> }
+    if desk.workbook.saved.is_empty() {
+      <p class="empty">"Save an arrangement to compare it with the others that you try."</p>
+    }
+  </div>
+}
+
+view Card(saved: Saved) {
+  live outlook = Outlook.of(saved.arrangement, desk.workbook)
+  live blend =
+    Method.all.map(method => "{saved.arrangement.blend.of_method(method)}% {method.name}")
+
+  <article class="saved" aria-label={saved.name}>
+    <Thumbnail mast={saved.arrangement.mast}/>
+    <div class="row heading">
+      <hgroup class="headline">
+        <h3><b>{saved.name}</b></h3>
+        <p>"{figures.money(saved.arrangement.mast.yearly_cost())} by {@blend.join(", ")}"</p>
+      </hgroup>
+      if saved.arrangement == desk.today {
+        <span class="badge success">"In use"</span>
+      } else {
+        <button class="small" aria-label="Use {saved.name}" on.click={put_to_use(saved)}>
+          "Use this"
+        </button>
+      }
+      <button class="ghost icon small" aria-label="Delete {saved.name}" on.click={delete(saved)}>
+        <Icon name={icons.trash_2}/>
+      </button>
+    </div>
+    <Verdicts outlook={@outlook}/>
+    <Lines name={saved.name} lines={@outlook.lines}/>
+  </article>
+}
+
+view Verdicts(outlook: Outlook) {
+  newcomer = desk.workbook.newcomer.name
+
+  <div class="verdicts">
+    if outlook.arrival is some(arrival) {
+      <p>
+        <b>"If {newcomer} joined,"</b>
+        " it would pay {figures.money(arrival.price.total())}. {verdict(arrival.shifts)}"
+      </p>
+    } else {
+      <p>"There's no room here for {newcomer}."</p>
+    }
+    if outlook.departure is some(departure) {
+      <p><b>"If {departure.leaver.tenant.name} left: "</b> {verdict(departure.shifts)}</p>
+    }
+  </div>
+}
+
+view Lines(name: Str, lines: List<Line>) {
+  live columns = [
+    column("payer", "Payer", sortable: false),
+    column("bill", "Yearly bill", numeric: true),
+    column("against_today", "Against today", numeric: true),
+    column("if_joined", "Newcomer joins", numeric: true),
+    column("if_left", "Largest leaves", numeric: true),
+  ]
+  live table = data_table.table(lines, line => line.payer.key(), @columns)
+
+  <Table table={@table} label="Bills under {name}" cards={false} class="ledger lines">
+    view cell(line, field) {
+      match field {
+        "payer" => <PayerName payer={line.payer}/>
+        "bill" => "{figures.money(line.bill)}"
+        "against_today" => <Difference amount={line.against_today}/>
+        "if_joined" => <Difference amount={line.if_joined}/>
+        else => <Difference amount={line.if_left}/>
+      }
+    }
+  </Table>
+}
+
+view Difference(amount: Reais?) {
+  match amount {
+    none => <span class="muted">"—"</span>
+    some(change) if change == 0 => <span class="muted">"Same"</span>
+    some(change) => <Change amount={change}/>
+  }
+}
+
+fn put_to_use(saved: Saved) {
+  desk.change(workbook => workbook.current = copy saved.arrangement)
+  toasts.show("“{saved.name}” is now on the mast. Undo brings back what was there.")
+}
+
+fn delete(saved: Saved) {
+  desk.change(workbook => workbook.saved.retain(other => other.name != saved.name))
+  toasts.show("“{saved.name}” is deleted. Undo brings it back.")
+}

@@ -1,0 +1,61 @@
+import test_tabs { BrowserTab, css }
+import ./blend { Blend }
+import ./page_helpers { cells, enter, open_three, percents }
+
+with test_tabs
+
+const name_field = "Save the mast and the sliders as they are now"
+
+fn with_one_saved() -> BrowserTab {
+  tab = open_three(Blend.only(:height))
+  tab.click("Saved")
+  enter(tab, name_field, "Old deal")
+  tab
+}
+
+test "a saved arrangement keeps its own bills, and shows who'd gain in each case" {
+  tab = with_one_saved()
+  tab.click("Use only wind")
+  expect tab.texts(css(".saved .headline p")) == ["R$ 2.000,00 by 100% height, 0% wind, 0% power"]
+  expect cells(tab, 2) == ["R$ 1.000,00", "R$ 600,00", "R$ 300,00", "R$ 100,00"]
+  expect cells(tab, 3) == ["−40,00", "+40,00", "−100,00", "+100,00"]
+  expect cells(tab, 4) == ["−375,00", "−175,00", "−75,00", "−100,00"]
+  expect cells(tab, 5) == ["—", "+450,00", "+150,00", "+400,00"]
+  expect tab.texts(css(".verdicts p")) == [
+    "If Davi joined, it would pay R$ 725,00. Every tenant would gain, Ana most of all.",
+    "If Ana left: No tenant would gain. Every tenant would pay more, Bia most of all.",
+  ]
+}
+
+test "a saved arrangement can be put back to use, and that can be undone" {
+  tab = with_one_saved()
+  tab.click("Use only wind")
+  expect not tab.is_visible("In use")
+  tab.click("Use Old deal")
+  expect percents(tab) == ["100%", "0%", "0%"] and tab.is_visible("In use")
+  tab.click("Undo")
+  expect percents(tab) == ["0%", "100%", "0%"]
+}
+
+test "a name is made up if it's blank, and is never used twice" {
+  tab = with_one_saved()
+  tab.click("Save")
+  tab.click("Save")
+  enter(tab, name_field, "old DEAL")
+  expect tab.has_text(css(".toast"), "is already in use") and tab.value(name_field) == "old DEAL"
+  expect tab.texts(css(".saved h3")) == ["Arrangement 2", "Arrangement", "Old deal"]
+  tab.click("Delete Arrangement")
+  tab.reload()
+  tab.click("Saved")
+  expect tab.texts(css(".saved h3")) == ["Arrangement 2", "Old deal"]
+}
+
+test "a new tenant isn't mistaken for one who's only in a saved arrangement" {
+  tab = with_one_saved()
+  tab.click("Caio: Phone panels, 6 to 10 m, right face")
+  tab.click("End the lease")
+  tab.click("Add a tenant")
+  tab.click("Sign the lease")
+  tab.click("Saved")
+  expect cells(tab, 3) == ["+300,00", "+100,00", "—", "+100,00"]
+}
