@@ -26,6 +26,7 @@ fn describe(moved: [Shift], tenant_count: Size, verb: Str) -> Text? {
     "{moved.size} of the {tenant_count} tenants"
   }
 
-  is_tied = moved.count(shift => shift.change() == most.change()) > 1
+  // Rounding can put equal tenants a few centavos apart, which is no reason to single one out.
+  is_tied = moved.count(shift => (shift.change() - most.change()).abs() < 1) > 1
   if is_tied { "{who} {verb}." } else { "{who} {verb}, {most.payer.label()} most of all." }
 }

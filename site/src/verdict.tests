@@ -18,3 +18,5 @@ expect verdict_on([-5, -5, 0]) == "2 of the 3 tenants would gain."
 
 expect verdict_on([1, -5, 2])
   == "Bia would gain. 2 of the 3 tenants would pay more, Caio most of all."
+
+expect verdict_on([-5, -5.01]) == "Every tenant would gain."
