@@ -4,6 +4,7 @@ import widgets/tabs
 import widgets/toasts
 import widgets/tooltips
 import ./bills_panel { BillsPanel }
+import ./complaints_panel { ComplaintsPanel }
 import ./costs_panel { CostsPanel }
 import ./departure_panel { DeparturePanel }
 import ./newcomer_panel { NewcomerPanel }
@@ -48,6 +49,7 @@ view Panels() {
         :bills => <BillsPanel/>
         :tenants => <TenantPanel/>
         :costs => <CostsPanel/>
+        :complaints => <ComplaintsPanel/>
         :newcomer => <NewcomerPanel/>
         :departure => <DeparturePanel/>
         :saved => <SavedPanel/>

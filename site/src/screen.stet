@@ -6,6 +6,7 @@ pub table Tab | label: Str {
   bills       | "Bills"
   tenants     | "Tenants"
   costs       | "Costs"
+  complaints  | "Complaints"
   newcomer    | "Newcomer"
   departure   | "Largest leaves"
   saved       | "Saved"

@@ -1,0 +1,40 @@
+import test_tabs { css }
+import ./blend { Blend }
+import ./helpers { bare_mast, panel, rent }
+import ./page_helpers { open_mast, open_three }
+
+with test_tabs
+
+test "each tenant's bill is set beside what each method alone would charge" {
+  tab = open_three()
+  tab.click("Complaints")
+  expect tab.texts(css(".headline h3")) == ["3 of 3 tenants could argue for a smaller bill"]
+  expect tab.texts(css(".case")) == [
+    "Pays R$ 1.052,00. Sharing by height alone would save it R$ 52,00.",
+    "Pays R$ 588,00. Sharing by wind alone would save it R$ 28,00.",
+    "Pays R$ 310,00. Sharing by power alone would save it R$ 110,00.",
+  ]
+  expect tab.texts(css(".alone"))[..6]
+    == ["1.000,00", "1.040,00", "1.200,00", "600,00", "560,00", "600,00"]
+
+  // The longest bar is Ana's R$ 1.200, for power.
+  track = tab.bounding_boxes(css(".track"))[0]
+  line = tab.bounding_boxes(css(".today"))[0]
+  expect ((line.x + 1.0 - track.x) / track.width - 1052.0 / 1200.0).abs() < 0.01
+
+  tab.click("Use only wind")
+  expect tab.texts(css(".case"))[1] == "Pays R$ 560,00. No method would charge it less."
+  expect tab.texts(css(".headline h3")) == ["2 of 3 tenants could argue for a smaller bill"]
+}
+
+test "a tenant who pays more than all of its sections cost is pointed out" {
+  var mast = bare_mast([100, 900])
+  rent(edit mast, "Low", [panel(:left, 0, power: 3)])
+  rent(edit mast, "High", [panel(:left, 15)])
+  tab = open_mast(mast, Blend.only(:power))
+  tab.click("Complaints")
+  expect tab.texts(css(".complaints .warning"))
+    == ["It has a point: the sections that it needs cost only R$ 100,00 in all."]
+  tab.click("Use only height")
+  expect tab.count(css(".complaints .warning")) == 0
+}
