@@ -1,5 +1,6 @@
 // Shares a broadcast mast's yearly cost among its tenants.
 import icons { Icon }
+import widgets/dialog
 import widgets/tabs
 import widgets/toasts
 import widgets/tooltips
@@ -7,6 +8,7 @@ import ./bills_panel { BillsPanel }
 import ./complaints_panel { ComplaintsPanel }
 import ./costs_panel { CostsPanel }
 import ./departure_panel { DeparturePanel }
+import ./desk
 import ./newcomer_panel { NewcomerPanel }
 import ./saved_panel { SavedPanel }
 import ./screen { Tab }
@@ -24,10 +26,16 @@ view Page() {
     <main>
       <Stage/>
       <div class="stack">
+        if desk.is_unreadable {
+          <p class="alert warning" role="alert">
+            "What this browser had saved couldn't be read, so this is the example. If you have a backup, open it from Files."
+          </p>
+        }
         <Sliders/>
         <Panels/>
       </div>
     </main>
+    <dialog.ConfirmDialog/>
     <toasts.ToastList/>
     <tooltips.Tooltips/>
   </div>

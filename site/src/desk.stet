@@ -29,6 +29,7 @@ pub live today = @workbook.current
 pub live billing = @today.billing()
 live baseline = if @draft is none { @previous else @today } else { @store.value.current }
 pub live latest_shifts = what_if.shifts(@baseline.billing(), @billing)
+pub live is_unreadable = @store.is_unreadable
 pub live can_undo = @history.can_undo()
 pub live can_redo = @history.can_redo()
 

@@ -27,7 +27,7 @@ pub view SavedPanel() {
       </label>
       <button class="primary">"Save"</button>
     </form>
-    for saved in desk.workbook.saved key saved.name { <Card saved={saved}/> }
+    for position, saved in desk.workbook.saved key position { <Card saved={saved}/> }
     if desk.workbook.saved.is_empty() {
       <p class="empty">"Save an arrangement to compare it with the others that you try."</p>
     }

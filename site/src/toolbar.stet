@@ -2,6 +2,7 @@
 import icons { Icon }
 import widgets/shortcuts
 import ./desk
+import ./files_dialog { FilesDialog }
 import ./moving
 
 type Command = undo | redo | cancel_drag
@@ -27,6 +28,8 @@ pub fn press(key: KeyEvent) {
 }
 
 pub view Toolbar() {
+  var shows_files = false
+
   <button
     class="ghost icon"
     aria-label="Undo"
@@ -45,4 +48,8 @@ pub view Toolbar() {
   >
     <Icon name={icons.redo_2}/>
   </button>
+  <button class="ghost" aria-label="Files" on.click={@shows_files = true}>
+    <Icon name={icons.folder_open}/><span class="wide-only">"Files"</span>
+  </button>
+  if @shows_files { <FilesDialog on.close={@shows_files = false}/> }
 }

@@ -1,0 +1,86 @@
+// Taking the work out of the browser, bringing it back, and starting again.
+import browser
+import json
+import uploads
+import widgets/dialog
+import widgets/toasts
+import ./desk
+import ./example
+import ./mast { Mast, Section }
+import ./screen
+import ./spreadsheet
+import ./workbook { Workbook }
+
+// It's hundreds of saved arrangements, and well within what a browser will store.
+const max_backup_bytes = 2_000_000
+
+pub view FilesDialog(on.close) {
+  action open_backup(file: File) {
+    skip if running
+
+    text = if Files.size(file) <= max_backup_bytes { await Files.read_text(file) } else { none }
+    opened = json.try_decode<Workbook>(text else "")
+      else return desk.refuse("That file isn't a backup from this page, so nothing has changed.")
+
+    if await replace_everything(opened, "Open this backup?") { await on.close() }
+  }
+
+  action restore_example() {
+    skip if running
+
+    if await replace_everything(example.workbook(), "Bring back the example?") { await on.close() }
+  }
+
+  <dialog.Dialog aria-labelledby="files-title" on.close={on.close()}>
+    <h2 id="files-title">"Files"</h2>
+    <p>"Your work is saved as you go, but only in this browser."</p>
+    <div class="choices">
+      <button
+        on.click={Files.download(File([spreadsheet.of_bills(desk.billing)], "mast-bills.csv"))}
+      >
+        "Download the bills as a spreadsheet"
+      </button>
+      <button on.click={Files.download(File([json.encode(desk.workbook)], "mast-backup.json"))}>
+        "Download a backup"
+      </button>
+      <uploads.FileButton
+        accept=".json"
+        multiple={false}
+        on.files={for file in value { open_backup(file) }}
+      >
+        "Open a backup"
+      </uploads.FileButton>
+      <hr/>
+      <button
+        on.click={
+          start_empty()
+          on.close()
+        }
+      >
+        "Start an empty mast"
+      </button>
+      <button on.click={restore_example()}>"Bring back the example"</button>
+    </div>
+    <footer><button class="primary" on.click={on.close()}>"Done"</button></footer>
+  </dialog.Dialog>
+}
+
+// Returns whether the owner agreed.
+fn replace_everything(replacement: Workbook, question: Str) -> Bool {
+  detail = "It replaces your mast and all of your saved arrangements."
+  if not await dialog.confirm(question, detail: detail, accept: "Replace", is_destructive: true) {
+    return false
+  }
+
+  desk.change(workbook => workbook = copy replacement)
+}
+
+fn start_empty() {
+  desk.change(workbook => {
+    workbook.current.mast = Mast(Section { height: 20, cost: 0 })
+    workbook.newcomer.antenna.foot = 0
+  })
+
+  toasts.show("The mast is empty, and your saved arrangements are still there.")
+  screen.open(:costs)
+}

@@ -1,0 +1,73 @@
+import test_tabs { BrowserTab, css, open_tab }
+import ./page_helpers { cells, open_three, tag_bills }
+
+with test_tabs
+
+fn open_file(tab: BrowserTab, contents: Str) {
+  tab.click("Files")
+  tab.add_file("backup.json", "application/json", contents.bytes)
+  tab.type(css("input[type=file]"), "backup.json")
+}
+
+fn backup_of_three() -> Text {
+  tab = open_three()
+  tab.click("Files")
+  tab.click("Download a backup")
+  tab.downloads()[0].text()
+}
+
+test "the spreadsheet has everyone's bill" {
+  tab = open_three()
+  tab.click("Files")
+  tab.click("Download the bills as a spreadsheet")
+  expect tab.downloads()[0].text().replace("\"", "").lines()[1..] == [
+    "Ana;500,00;312,00;240,00;1052,00", "Bia;300,00;168,00;120,00;588,00",
+    "Caio;150,00;120,00;40,00;310,00", "Owner;50,00;0,00;0,00;50,00",
+  ]
+}
+
+test "a backup opens in another browser, once the owner agrees" {
+  backup = backup_of_three()
+  tab = open_tab("/", browser: "laptop")
+  open_file(tab, backup)
+  expect tag_bills(tab).size == 6
+  tab.click("Replace")
+  expect tag_bills(tab) == ["R$ 310,00", "R$ 588,00", "R$ 1.052,00"]
+  expect tab.count(css("dialog")) == 0
+}
+
+test "a backup that's been edited so that antennas overlap is refused" {
+  backup = backup_of_three().replace(`"foot":4,`, `"foot":17,`)
+  tab = open_tab("/", browser: "laptop")
+  open_file(tab, backup)
+  expect tab.has_text(css(".toast"), "That file isn't a backup from this page")
+  expect tag_bills(tab).size == 6
+}
+
+test "the example comes back only if the owner agrees" {
+  tab = open_three()
+  tab.click("Files")
+  tab.click("Bring back the example")
+  tab.click("Cancel")
+  expect tag_bills(tab).size == 3
+  tab.click("Bring back the example")
+  tab.click("Replace")
+  expect tag_bills(tab).size == 6
+}
+
+test "a mast can be built up from nothing" {
+  tab = open_three()
+  tab.click("Files")
+  tab.click("Start an empty mast")
+  tab.type("Yearly cost of section 1", "500")
+  tab.click("Newcomer")
+  tab.click("Sign the lease")
+  expect cells(tab, 5) == ["R$ 500,00", "R$ 0,00", "R$ 500,00"]
+}
+
+test "saved work that can't be read is reported" {
+  tab = open_tab("/")
+  tab.store(:local, "workbook", "\{damaged")
+  tab.reload()
+  expect tab.has_text(css(".alert"), "couldn't be read") and tag_bills(tab).size == 6
+}
