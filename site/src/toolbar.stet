@@ -3,6 +3,7 @@ import icons { Icon }
 import widgets/shortcuts
 import ./desk
 import ./files_dialog { FilesDialog }
+import ./help { HelpDialog }
 import ./moving
 
 type Command = undo | redo | cancel_drag
@@ -29,6 +30,7 @@ pub fn press(key: KeyEvent) {
 
 pub view Toolbar() {
   var shows_files = false
+  var shows_help = false
 
   <button
     class="ghost icon"
@@ -51,5 +53,13 @@ pub view Toolbar() {
   <button class="ghost" aria-label="Files" on.click={@shows_files = true}>
     <Icon name={icons.folder_open}/><span class="wide-only">"Files"</span>
   </button>
+  <button class="ghost" aria-label="How it works" on.click={@shows_help = true}>
+    <Icon name={icons.info}/><span class="wide-only">"How it works"</span>
+  </button>
   if @shows_files { <FilesDialog on.close={@shows_files = false}/> }
+  if @shows_help {
+    <HelpDialog on.close={@shows_help = false}>
+      view keys() { <shortcuts.Sheet commands={commands}/> }
+    </HelpDialog>
+  }
 }
