@@ -33,6 +33,12 @@
 .ledger td { padding-block: 5px; font-variant-numeric: tabular-nums; }
 .ledger .totals td { padding-block: 10px; font-weight: 700; border-top: 2px solid var(--foreground); white-space: nowrap; }
 .ledger .totals td + td { text-align: end; }
+.ledger td:first-child { white-space: normal; }
+
+@container panels (width < 480px) {
+  .ledger :is(th, td) { padding-inline: 3px; font-size: 0.82rem; }
+  .ledger th, .ledger th * { white-space: normal; }
+}
 
 /* The answer that a panel gives, before its details. */
 .headline h3 { margin: 0; font-size: 1.2rem; font-weight: 400; overflow-wrap: anywhere; }

@@ -24,3 +24,12 @@ main > :global(.stage) { position: sticky; top: 16px; height: calc(100dvh - 84px
 
 .panels { container: panels / inline-size; }
 .panels :global([role="tabpanel"]) { padding-top: 12px; }
+
+@media (width < 640px) {
+  header { gap: 0; }
+  .panels :global([role="tablist"]) { flex-wrap: wrap; row-gap: 0; }
+}
+
+@media (width < 380px) {
+  h1 :global(svg) { display: none; }
+}

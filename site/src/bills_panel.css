@@ -8,6 +8,7 @@
 .bills :global(th:last-child) { width: 7.5rem; }
 
 @container panels (width < 660px) {
+  .bills :global(th:last-child) { width: 6rem; }
   .bills :global(:is(th, td):is(:nth-child(2), :nth-child(3), :nth-child(4))) { display: none; }
 }
 

@@ -19,7 +19,8 @@ fn with_two_places(hundredths: Int) -> Text {
 // An amount without its currency, for a column or a field that already names it.
 pub fn amount(value: Reais) -> Text { with_two_places(value.units) }
 
-pub fn money(value: Reais) -> Text { "R$ {amount(value)}" }
+// The space is one that a line can't break at.
+pub fn money(value: Reais) -> Text { "R$\u{a0}{amount(value)}" }
 
 // A difference, which has a sign unless it's zero.
 pub fn signed(value: Reais) -> Text {

@@ -1,5 +1,5 @@
-expect money(1_234_567.05) == "R$ 1.234.567,05"
-expect money(0) == "R$ 0,00"
+expect money(1_234_567.05) == "R$\u{a0}1.234.567,05"
+expect money(0) == "R$\u{a0}0,00"
 expect signed(0.07) == "+0,07" and signed(-1000) == "−1.000,00" and signed(0) == "0,00"
 expect signed(-0.07) == "−0,07"
 expect measure(2.5) == "2,5" and measure(20) == "20" and measure(0.25) == "0,25"

@@ -4,7 +4,9 @@ import widgets/dialog
 pub view HelpDialog(keys: view(), on.close) {
   <dialog.Dialog class="help" aria-labelledby="help-title" on.close={on.close()}>
     <h2 id="help-title" tabindex="-1" autofocus>"How the bills are worked out"</h2>
-    <p>"The sliders divide the mast's yearly cost into three pots, and each pot has its own rule."</p>
+    <p>
+      "The sliders divide the mast's yearly cost into three pots, and each pot has its own rule."
+    </p>
     <h3><i class="swatch fill-height"></i>"Height needed"</h3>
     <p>
       "Each section is split equally among the tenants with an antenna in it or above it, however many they have. The owner pays for the sections at the top that nobody needs."
@@ -14,7 +16,9 @@ pub view HelpDialog(keys: view(), on.close) {
       "The wind bends the mast more when it pushes on something large or high up. So each antenna counts by its wind area times the height of its middle."
     </p>
     <h3><i class="swatch fill-power"></i>"Electricity used"</h3>
-    <p>"Each antenna counts by the kilowatts that it draws. If nobody draws any, the owner pays."</p>
+    <p>
+      "Each antenna counts by the kilowatts that it draws. If nobody draws any, the owner pays."
+    </p>
     <h3>"Odd centavos"</h3>
     <p>
       "They go to the shares that rounding cut the most, so the bills always add up to the cost exactly."

@@ -43,3 +43,14 @@ pub fn three_tenants() -> Mast {
   rent(edit mast, "Caio", [panel(:right, 6, length: 4, area: 2.5)])
   mast
 }
+
+// As many tenants and sections as a mast can have, with long names and large costs.
+pub fn crowded_mast() -> Mast {
+  var mast = bare_mast(List.filled(10, Cost(9_876_543.21)))
+  for i in 0..12 {
+    antennas = [panel(Face.all[i % 3], 70 + i / 3 * 4, length: 4), panel(:front, i * 5, power: 30)]
+    rent(edit mast, "Rádio e Televisão Educativa da Serra {i + 1}", antennas)
+  }
+
+  mast
+}

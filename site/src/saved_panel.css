@@ -23,6 +23,5 @@
   .saved { padding-inline: 10px; }
   .saved > :global(.thumbnail) { grid-row: auto; }
   .verdicts { grid-column: 1 / -1; }
-  .lines { font-size: 0.8rem; }
   .lines :global(:is(th, td):is(:nth-child(2), :nth-child(3))) { display: none; }
 }

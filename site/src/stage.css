@@ -11,7 +11,6 @@
     light-dark(#fdf0d8, #4a3555) 92%
   );
   user-select: none;
-  container-type: inline-size;
 }
 
 .plot { position: absolute; inset: 48px 0 var(--ground); }
@@ -21,6 +20,7 @@
   --paint: light-dark(#7d8a9c, #d9dfea);
   position: absolute;
   inset-inline: 0;
+  container: band / size;
   border-top: 1px dashed light-dark(#23385238, #cfe0ff2e);
 }
 
@@ -38,6 +38,10 @@
   overflow: hidden;
   font-size: 12.5px;
   line-height: 1.3;
+}
+
+@container band (height < 17px) {
+  .caption { visibility: hidden; }
 }
 
 .caption > * { width: 100%; white-space: nowrap; }

@@ -1,5 +1,5 @@
 .chips { --gap: 6px; }
-.chips button { border-radius: 99px; }
+.chips button { height: auto; max-width: 100%; border-radius: 14px; white-space: normal; }
 .chips [aria-pressed="true"] { border-color: var(--foreground); box-shadow: 0 0 0 1px var(--foreground); }
 
 .statement { display: block; margin: 0; }

@@ -1,0 +1,46 @@
+import test_tabs { css, open_tab, role }
+import ./helpers { crowded_mast }
+import ./page_helpers { cells, open_mast, open_three }
+
+with test_tabs
+
+test "the first visit shows an example whose bills add up to its cost" {
+  tab = open_tab("/")
+  expect tab.texts(css("#sliders-title")) == ["How to share R$ 416.000,00 a year"]
+  expect cells(tab, 5)[6..] == ["R$ 23.050,00", "R$ 416.000,00"]
+}
+
+test "the help opens and closes" {
+  tab = open_tab("/")
+  tab.click("How it works")
+  expect tab.is_visible("How the bills are worked out")
+  tab.press("escape")
+  expect not tab.is_visible("How the bills are worked out")
+}
+
+test "every panel of a crowded mast fits a small phone" {
+  set_time_limit(120s)
+  tab = open_mast(crowded_mast())
+  tab.resize(340, 700)
+  for panel in Tab.all {
+    tab.click(role(:tab, panel.label))
+    expect not tab.overflows_horizontally(css("html"))
+  }
+}
+
+test "no table is cut off on a phone" {
+  set_time_limit(120s)
+  tab = open_three()
+  tab.resize(360, 700)
+  for panel in ["Bills", "Costs", "Newcomer", "Largest leaves"] {
+    tab.click(role(:tab, panel))
+    expect not tab.overflows_horizontally(css(".ledger"))
+  }
+}
+
+test "clicking and typing at random never breaks the page" {
+  set_time_limit(120s)
+  tab = open_tab("/")
+  tab.click(role(:tab, each("Tenants", "Costs", "Newcomer", "Saved")))
+  tab.run_random_steps(40)
+}
