@@ -10,7 +10,11 @@ import ./split { Split, has_no_refunds, is_fair, total }
 
 pub data Bill { tenant: Tenant, parts: ByMethod }
 
-pub fn Bill.total(self) -> Reais { @parts.total() }
+pub fn Bill.total(self) -> Reais {
+  claim result.units == centavos(@parts)
+
+  @parts.total()
+}
 
 pub data Billing {
   // One for each tenant, in the mast's order.
@@ -104,12 +108,14 @@ pub fn pots_of(sections: [Section], blend: Blend) -> ByMethod {
   claim is_a_charge(result)
   claim centavos(result) == sections.sum(section => section.cost.units)
   claim result.height.units == sections.sum(section => blend.divide(section.cost).height.units)
+  claim result.wind.units == sections.sum(section => blend.divide(section.cost).wind.units)
 
   var pots = ByMethod { height: 0, wind: 0, power: 0 }
   for done, section in sections {
     invariant is_a_charge(pots)
     invariant centavos(pots) == sections[..done].sum(it => it.cost.units)
     invariant pots.height.units == sections[..done].sum(it => blend.divide(it.cost).height.units)
+    invariant pots.wind.units == sections[..done].sum(it => blend.divide(it.cost).wind.units)
 
     parts = blend.divide(section.cost)
     pots.height += parts.height

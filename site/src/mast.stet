@@ -1,7 +1,7 @@
 // A mast, with its sections, its tenants and their antennas. Other files can change one only by the
 // methods here, so no antenna can come to overlap another.
 import json { Json }
-import ./antenna { Antenna }
+import ./antenna { Antenna, Face }
 import ./figures { Reais }
 
 pub const max_sections = 10
@@ -58,6 +58,21 @@ pub type Mast {
   }
 
 pub Mast is Json
+
+// The same rule from a rigger's side, in words that share no code with it.
+pub proof fn no_meter_is_rented_twice(mast: Mast, face: Face, meter: Int) {
+  claim every id, lease in mast.leases {
+    every other_id, other in mast.leases {
+      if covers(lease.antenna, face, meter) and covers(other.antenna, face, meter) {
+        id == other_id
+      }
+    }
+  }
+}
+
+spec fn covers(antenna: Antenna, face: Face, meter: Int) -> Bool {
+  antenna.face == face and antenna.foot <= meter < antenna.foot + antenna.length
+}
 
 fn height_of(sections: [Section]) -> Int { sections.sum(section => section.height) }
 
