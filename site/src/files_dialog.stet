@@ -81,6 +81,6 @@ fn start_empty() {
     workbook.newcomer.antenna.foot = 0
   })
 
-  toasts.show("The mast is empty, and your saved arrangements are still there.")
+  toasts.show("The mast is empty. Undo brings back what was there.")
   screen.open(:costs)
 }

@@ -73,3 +73,12 @@ test "the arrow keys move an antenna, and a run of them is one step" {
   tab.click("Undo")
   expect tab.is_visible(caio)
 }
+
+test "Undo in the middle of a drag drops the drag along with the earlier step" {
+  tab = open_three()
+  tab.click("Use only wind")
+  pull(tab, caio, 10.0)
+  tab.press("ctrl+z")
+  tab.pointer_up()
+  expect percents(tab) == ["50%", "30%", "20%"] and tab.is_visible(caio)
+}

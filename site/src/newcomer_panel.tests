@@ -65,3 +65,11 @@ test "signing makes it a tenant at the quoted price, under the name that was jus
 
   expect cells(tab, 1)[4..6] == ["Newcomer", "Newcomer 2"]
 }
+
+test "the bars of gains and of prices are to scale" {
+  tab = open_newcomer()
+  gains = tab.bounding_boxes(css(".shift .bar i")).map(box => box.width)
+  prices = tab.bounding_boxes(css(".rate i")).map(box => box.width)
+  expect (gains[1] / gains[0] - 175.0 / 375.0).abs() < 0.01
+  expect (prices[3] / prices[0] - 225.0 / 725.0).abs() < 0.01
+}

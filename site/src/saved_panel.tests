@@ -59,3 +59,20 @@ test "a new tenant isn't mistaken for one who's only in a saved arrangement" {
   tab.click("Saved")
   expect cells(tab, 3) == ["+300,00", "+100,00", "—", "+100,00"]
 }
+
+test "the small picture is of the saved mast, and not of today's" {
+  tab = with_one_saved()
+  tab.press_in("Caio: Phone panels, 6 to 10 m, right face", "shift+up")
+  caio = css(".thumbnail .color-2")
+  expect ["x", "y", "height"].map(name => tab.attribute(caio, name)?.to_float() else 0.0)
+    == [35.0, 75.0, 10.0]
+}
+
+test "an arrangement with no room for the newcomer says so" {
+  tab = with_one_saved()
+  tab.click("Newcomer")
+  enter(tab, "Length of the newcomer's antenna", "35")
+  tab.click("Saved")
+  expect tab.is_visible("There's no room here for Davi.")
+  expect cells(tab, 4) == ["—", "—", "—", "—"]
+}

@@ -1,4 +1,5 @@
 import test_tabs { css, open_tab }
+import ./page_helpers { open_three }
 
 with test_tabs
 
@@ -20,4 +21,18 @@ test "antennas are drawn to scale, each on its own face" {
   expect (panels.y - plot.y - plot.height * 22.0 / 120.0).abs() < 1.0
   expect tab.bounding_box("Rádio Sabiá FM: FM array, 68 to 78 m, left face").x < panels.x - 20.0
   expect tab.bounding_box("TV Ipê: TV panels, 62 to 70 m, right face").x > panels.x + 20.0
+}
+
+test "each section has a stripe in the color of each tenant who needs it" {
+  tab = open_three()
+  expect [0, 1, 2].map(color => tab.count(css(".users .color-{color}"))) == [3, 2, 1]
+}
+
+test "a label stands level with its antenna, and opens its tenant" {
+  tab = open_three()
+  label = tab.bounding_box(css(".tag.color-2"))
+  antenna = tab.bounding_box("Caio: Phone panels, 6 to 10 m, right face")
+  expect (label.y + label.height / 2.0 - antenna.y - antenna.height / 2.0).abs() < 1.0
+  tab.click(css(".tag.color-2"))
+  expect tab.value("Tenant's name") == "Caio"
 }
