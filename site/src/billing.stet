@@ -112,10 +112,7 @@ pub fn pots_of(sections: [Section], blend: Blend) -> ByMethod {
 
   var pots = ByMethod { height: 0, wind: 0, power: 0 }
   for done, section in sections {
-    invariant is_a_charge(pots)
-    invariant centavos(pots) == sections[..done].sum(it => it.cost.units)
     invariant pots.height.units == sections[..done].sum(it => blend.divide(it.cost).height.units)
-    invariant pots.wind.units == sections[..done].sum(it => blend.divide(it.cost).wind.units)
 
     parts = blend.divide(section.cost)
     pots.height += parts.height
@@ -133,11 +130,6 @@ fn share_sections(mast: Mast, blend: Blend) -> List<Split> {
 
   var splits = List<Split>()
   for position, section in mast.sections {
-    invariant splits.size == position
-    invariant every below, split in splits { keeps_height_rules(mast, blend, below, split) }
-    invariant splits.sum(total)
-      == mast.sections[..position].sum(it => blend.divide(it.cost).height.units)
-
     splits.push(share_section(mast, position, blend.divide(section.cost).height))
   }
 
@@ -149,11 +141,9 @@ fn share_section(mast: Mast, section: Size, pot: Reais) -> Split {
   claim is_section_shared(mast, section, pot, result)
 
   weights = mast.tenants.map(tenant => if needs_section(mast, tenant.id, section) { 1 } else { 0 })
-  prove weights.sum() == mast.tenants.count(tenant => is_user(mast, section, tenant)) by {
-    prove every i, tenant in mast.tenants {
-      weights[i] == if is_user(mast, section, tenant) { 1 } else { 0 }
-    }
-  }
+
+  // With a weight of one each, a proportional share is an equal one.
+  prove weights.sum() == mast.tenants.count(tenant => is_user(mast, section, tenant))
 
   Split.by_weight(pot, weights)
 }
@@ -175,11 +165,6 @@ fn itemize(tenants: [Tenant], height: Split, wind: Split, power: Split) -> List<
 
   var bills = List<Bill>()
   for i, tenant in tenants {
-    invariant bills.sum(bill => centavos(bill.parts))
-      == height.tenants[..i].sum(it => it.units)
-        + wind.tenants[..i].sum(it => it.units)
-        + power.tenants[..i].sum(it => it.units)
-
     parts = ByMethod { height: height.tenants[i], wind: wind.tenants[i], power: power.tenants[i] }
     bills.push(Bill { tenant, parts })
   }

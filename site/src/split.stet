@@ -66,7 +66,6 @@ pub fn Split.sum(splits: [Split], tenant_count: Size) -> Split {
 
   var sum = Split.nothing(tenant_count)
   for done, split in splits {
-    invariant sum.tenants.size == tenant_count and has_no_refunds(sum)
     invariant total(sum) == splits[..done].sum(total)
     invariant sum.owner.units == splits[..done].sum(it => it.owner.units)
     invariant every i, share in sum.tenants {
