@@ -27,11 +27,18 @@ var draft: Workbook? = none
 pub live workbook = @draft else @store.value
 pub live today = @workbook.current
 pub live billing = @today.billing()
-live baseline = if @draft is none { @previous else @today } else { @store.value.current }
-pub live latest_shifts = what_if.shifts(@baseline.billing(), @billing)
 pub live is_unreadable = @store.is_unreadable
 pub live can_undo = @history.can_undo()
 pub live can_redo = @history.can_redo()
+
+live baseline = if @draft is none { @previous else @today } else { @store.value.current }
+
+// Once a backup has been opened, the same id may stand for another company, so names have to match.
+pub live latest_shifts = what_if.shifts(@baseline.billing(), @billing)
+  .filter(shift => match shift.payer {
+    :tenant(tenant) => @baseline.mast.tenants.has(tenant)
+    :owner => true
+  })
 
 // Returns false, having said why, if the change was refused.
 pub fn change(

@@ -34,6 +34,9 @@ test "a backup opens in another browser, once the owner agrees" {
   tab.click("Replace")
   expect tag_bills(tab) == ["R$ 310,00", "R$ 588,00", "R$ 1.052,00"]
   expect tab.count(css("dialog")) == 0
+
+  // Only the owner was on both masts.
+  expect cells(tab, 6) == ["", "", "", "−23.000,00", ""]
 }
 
 test "a backup that's been edited so that antennas overlap is refused" {

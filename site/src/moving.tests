@@ -82,3 +82,10 @@ test "Undo in the middle of a drag drops the drag along with the earlier step" {
   tab.pointer_up()
   expect percents(tab) == ["50%", "30%", "20%"] and tab.is_visible(caio)
 }
+
+test "a click with a shaky hand opens the tenant, and moves nothing" {
+  tab = open_three()
+  pull(tab, caio, 0.1, pixels_across: 2.0)
+  tab.pointer_up()
+  expect tab.value("Tenant's name") == "Caio" and tab.is_disabled("Undo")
+}
