@@ -17,7 +17,7 @@ It opens on an example, with made-up companies. To enter your own mast, choose *
 - **Complaints** shows the method that each tenant would argue for, and what that would save it.
 - **Newcomer** prices a company that wants space, and can sign it up. **Largest leaves** shows who would make up that tenant's bill.
 - **Saved** keeps arrangements. Each shows who would gain if the newcomer joined it, or its largest tenant left.
-- Any change can be undone until the page is reloaded, or another tab saves. **Files** downloads the bills as CSV, and downloads or opens a backup.
+- The last 200 changes can be undone, until the page is reloaded, or another tab saves. **Files** downloads the bills as CSV, and downloads or opens a backup.
 
 ## What's proved
 
