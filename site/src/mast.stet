@@ -109,7 +109,11 @@ pub fn Mast.mount(edit self, id: Id, lease: Lease) {
   spec is_tenant = any tenant in old @tenants { tenant.id == lease.tenant }
   claim succeeds == (is_tenant and (old self).has_room(id, lease.antenna))
   claim if fails { identical(self, old self) } else { @leases.get(id) == lease }
-  claim every other_id, other in old @leases { other_id == id or @leases.get(other_id) == other }
+  claim every other: Id {
+    other == id or @leases.get(other) == (old @leases).get(other)
+  }
+
+  claim @sections == old @sections and @tenants == old @tenants
 
   if not @tenants.any(tenant => tenant.id == lease.tenant) { fail Refusal.unknown }
   if lease.antenna.top() > @height() { fail Refusal.above_the_top }
@@ -122,11 +126,23 @@ pub fn Mast.mount(edit self, id: Id, lease: Lease) {
   @leases[id] = lease
 }
 
-pub fn Mast.unmount(edit self, id: Id) { @leases.retain((other_id, _) => other_id != id) }
+pub fn Mast.unmount(edit self, id: Id) {
+  claim not @leases.has(id)
+  claim every other: Id {
+    other == id or @leases.get(other) == (old @leases).get(other)
+  }
+
+  claim @sections == old @sections and @tenants == old @tenants
+
+  @leases.retain((other_id, _) => other_id != id)
+}
 
 // The tenant gets the first color that's free.
 pub fn Mast.add_tenant(edit self, id: Id, name: Str) {
   require not @tenants.any(tenant => tenant.id == id)
+  claim succeeds == (old @tenants.size < max_tenants)
+  claim if fails { identical(self, old self) } else { is_added(old @tenants, @tenants, id, name) }
+  claim @sections == old @sections and identical(@leases, old @leases)
 
   if @tenants.size == max_tenants { fail Refusal.too_many_tenants }
   var color: Color = 0
@@ -134,22 +150,69 @@ pub fn Mast.add_tenant(edit self, id: Id, name: Str) {
   @tenants.push(Tenant { id, name, color })
 }
 
+// The list has one more tenant at its end, whose color nobody else has.
+pub spec fn is_added(before: [Tenant], after: [Tenant], id: Id, name: Str) -> Bool {
+  after.last() is some(added)
+    and after == before + [added]
+    and added.id == id
+    and added.name == name
+    and every tenant in before { tenant.color != added.color }
+}
+
 pub fn Mast.rename_tenant(edit self, id: Id, name: Str) {
+  claim succeeds == any tenant in old @tenants { tenant.id == id }
+  claim @tenants == (old @tenants).map(tenant => if tenant.id == id {
+    Tenant { ..tenant, name }
+  } else {
+    tenant
+  })
+
+  claim @sections == old @sections and identical(@leases, old @leases)
+
   position = @tenants.find_where(tenant => tenant.id == id) else fail Refusal.unknown
   @tenants[position].name = name
 }
 
 // Its antennas go with it.
 pub fn Mast.remove_tenant(edit self, id: Id) {
+  claim is_without(old self, self, id)
+
   position = @tenants.find_where(tenant => tenant.id == id) else return
   @leases.retain((_, lease) => lease.tenant != id)
   _ = @tenants.remove(position)
 }
 
+// Just that tenant and its antennas have gone, and everything else is as it was.
+pub spec fn is_without(before: Mast, after: Mast, gone: Id) -> Bool {
+  after.sections == before.sections
+    and after.tenants == before.tenants.filter(tenant => tenant.id != gone)
+    and every id: Id {
+      if before.leases.get(id)?.tenant == gone {
+        not after.leases.has(id)
+      } else {
+        after.leases.get(id) == before.leases.get(id)
+      }
+    }
+}
+
 // The new section goes on top, and is like the one below it.
-pub fn Mast.add_section(edit self) { @rebuild(@sections + [@sections[@sections.size - 1]]) }
+pub fn Mast.add_section(edit self) {
+  claim succeeds == (old @sections.size < max_sections)
+  claim @sections == old @sections + if fails { [] } else { [old @sections[@sections.size - 1]] }
+  claim @tenants == old @tenants and identical(@leases, old @leases)
+
+  @rebuild(@sections + [@sections[@sections.size - 1]])
+}
 
 pub fn Mast.set_section(edit self, position: Size, section: Section) {
+  spec before = old @sections
+  claim succeeds
+    == (position < before.size
+      and has_spare_meters(old self, before[position].height - section.height))
+  claim @sections
+    == if fails { before } else { before[..position] + [section] + before[position + 1..] }
+  claim @tenants == old @tenants and identical(@leases, old @leases)
+
   if position >= @sections.size { fail Refusal.unknown }
   var sections = copy @sections
   sections[position] = section
@@ -157,8 +220,23 @@ pub fn Mast.set_section(edit self, position: Size, section: Section) {
 }
 
 pub fn Mast.remove_section(edit self, position: Size) {
+  spec before = old @sections
+  claim succeeds
+    == (position < before.size
+      and before.size > 1
+      and has_spare_meters(old self, before[position].height))
+  claim @sections == if fails { before } else { before[..position] + before[position + 1..] }
+  claim @tenants == old @tenants and identical(@leases, old @leases)
+
   if position >= @sections.size { fail Refusal.unknown }
   @rebuild(@sections[..position] + @sections[position + 1..])
+}
+
+// The mast would still reach the top of every antenna if it were so much shorter.
+spec fn has_spare_meters(mast: Mast, meters: Int) -> Bool {
+  every _, lease in mast.leases {
+    lease.antenna.foot + lease.antenna.length + meters <= mast.sections.sum(it => it.height)
+  }
 }
 
 // The antennas stay at their heights, so the new sections have to reach them all.
