@@ -70,6 +70,13 @@ pub proof fn no_meter_is_rented_twice(mast: Mast, face: Face, meter: Int) {
   }
 }
 
+// Every meter that's rented is a meter of the mast.
+pub proof fn nothing_is_rented_in_the_air(mast: Mast, face: Face, meter: Int) {
+  claim every _, lease in mast.leases {
+    if covers(lease.antenna, face, meter) { 0 <= meter < mast.sections.sum(it => it.height) }
+  }
+}
+
 spec fn covers(antenna: Antenna, face: Face, meter: Int) -> Bool {
   antenna.face == face and antenna.foot <= meter < antenna.foot + antenna.length
 }
@@ -80,11 +87,16 @@ pub fn Mast.new(ground_section: Section) -> Mast { Mast { sections: [ground_sect
 
 pub fn Mast.height(self) -> Int { height_of(@sections) }
 
-pub fn Mast.yearly_cost(self) -> Reais { @sections.sum(section => section.cost) }
+pub fn Mast.yearly_cost(self) -> Reais {
+  claim result.units == @sections.sum(section => section.cost.units)
+
+  @sections.sum(section => section.cost)
+}
 
 // The height at which a section begins.
 pub fn Mast.base_of(self, section: Size) -> Int {
   require section <= @sections.size
+  claim result == @sections[..section].sum(below => below.height)
 
   height_of(@sections[..section])
 }
@@ -100,14 +112,28 @@ pub fn Mast.new_lease_id(self) -> Id { (@leases.keys().max() else 0) + 1 }
 
 // Whether a lease could have this antenna. It's never in the way of the one that it has now.
 pub fn Mast.has_room(self, id: Id, antenna: Antenna) -> Bool {
+  claim result == is_free(self, id, antenna)
+
   antenna.top() <= @height()
     and @leases.all((other_id, other) => other_id == id or antenna.is_clear_of(other.antenna))
+}
+
+// The claims' own account of "there's room", which shares no code with `has_room`.
+pub spec fn is_free(mast: Mast, id: Id, antenna: Antenna) -> Bool {
+  antenna.foot + antenna.length <= mast.sections.sum(section => section.height)
+    and every other_id, other in mast.leases {
+      other_id == id or not share_a_meter(antenna, other.antenna)
+    }
+}
+
+spec fn share_a_meter(a: Antenna, b: Antenna) -> Bool {
+  a.face == b.face and max(a.foot, b.foot) < min(a.foot + a.length, b.foot + b.length)
 }
 
 // Puts an antenna on the mast, in place of the one that this lease had, if any.
 pub fn Mast.mount(edit self, id: Id, lease: Lease) {
   spec is_tenant = any tenant in old @tenants { tenant.id == lease.tenant }
-  claim succeeds == (is_tenant and (old self).has_room(id, lease.antenna))
+  claim succeeds == (is_tenant and is_free(old self, id, lease.antenna))
   claim if fails { identical(self, old self) } else { @leases.get(id) == lease }
   claim every other: Id {
     other == id or @leases.get(other) == (old @leases).get(other)

@@ -71,3 +71,15 @@ test "a saved mast whose antennas overlap isn't read" {
   expect json.try_decode<Mast>(saved) == mast
   expect json.try_decode<Mast>(saved.replace("front", "left")) is none
 }
+
+test "nor is one with an antenna above its top or without a tenant, or with an id used twice" {
+  var mast = with_ana()
+  rent(edit mast, "Bia", [])
+  saved = json.encode(mast)
+  expect json.try_decode<Mast>(saved.replace(`"foot":10`, `"foot":26`)) is not none
+  expect json.try_decode<Mast>(saved.replace(`"foot":10`, `"foot":27`)) is none
+  expect json.try_decode<Mast>(saved.replace(`"tenant":1`, `"tenant":2`)) is not none
+  expect json.try_decode<Mast>(saved.replace(`"tenant":1`, `"tenant":3`)) is none
+  expect json.try_decode<Mast>(saved.replace(`"id":2`, `"id":3`)) is not none
+  expect json.try_decode<Mast>(saved.replace(`"id":2`, `"id":1`)) is none
+}

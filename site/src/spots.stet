@@ -1,6 +1,6 @@
 // Finding room for an antenna that's dragged, nudged or new.
 import ./antenna { Antenna, Face, Foot, max_foot }
-import ./mast { Id, Mast }
+import ./mast { Id, Mast, is_free }
 
 fn fits_at(mast: Mast, id: Id, antenna: Antenna, foot: Foot) -> Bool {
   mast.has_room(id, Antenna { ..antenna, foot })
@@ -8,9 +8,9 @@ fn fits_at(mast: Mast, id: Id, antenna: Antenna, foot: Foot) -> Bool {
 
 // The free spot on the antenna's face that's nearest to the wanted height. The lower of two wins.
 pub fn nearest_foot(mast: Mast, id: Id, antenna: Antenna, wanted: Int) -> Foot? {
-  claim result is none or fits_at(mast, id, antenna, result else 0)
+  claim if result is some(foot) { is_free(mast, id, Antenna { ..antenna, foot }) }
   claim every foot: Foot {
-    if fits_at(mast, id, antenna, foot) {
+    if is_free(mast, id, Antenna { ..antenna, foot }) {
       result is some(found) and (found - wanted).abs() <= (foot - wanted).abs()
     }
   }
@@ -27,6 +27,16 @@ pub fn nearest_foot(mast: Mast, id: Id, antenna: Antenna, wanted: Int) -> Foot? 
 
 // The antenna on the given face, as near to the wanted height as there's room for.
 pub fn on_face(mast: Mast, id: Id, antenna: Antenna, face: Face, wanted: Int) -> Antenna? {
+  claim if result is some(found) {
+    found == Antenna { ..antenna, face, foot: found.foot } and is_free(mast, id, found)
+  }
+
+  claim every foot: Foot {
+    if is_free(mast, id, Antenna { ..antenna, face, foot }) {
+      result is some(found) and (found.foot - wanted).abs() <= (foot - wanted).abs()
+    }
+  }
+
   turned = Antenna { ..antenna, face }
   Antenna { ..turned, foot: try nearest_foot(mast, id, turned, wanted) }
 }
@@ -34,13 +44,40 @@ pub fn on_face(mast: Mast, id: Id, antenna: Antenna, face: Face, wanted: Int) ->
 // The antenna at the free spot that's nearest to its own height. It keeps its face unless another
 // has a nearer one.
 pub fn on_any_face(mast: Mast, id: Id, antenna: Antenna) -> Antenna? {
+  claim (result is none) == has_no_room(mast, id, antenna)
+  claim if result is some(found) { is_nearest_spot(mast, id, antenna, found) }
+
   spots = Face.all.filter_map(face => on_face(mast, id, antenna, face, antenna.foot))
   spots.min_by(spot => ((spot.foot - antenna.foot).abs(), spot.face != antenna.face))
+}
+
+pub spec fn has_no_room(mast: Mast, id: Id, antenna: Antenna) -> Bool {
+  every face: Face {
+    every foot: Foot { not is_free(mast, id, Antenna { ..antenna, face, foot }) }
+  }
+}
+
+// It's the antenna that was wanted, apart from where it is. That spot is free, and none is nearer.
+pub spec fn is_nearest_spot(mast: Mast, id: Id, wanted: Antenna, found: Antenna) -> Bool {
+  found == Antenna { ..wanted, face: found.face, foot: found.foot }
+    and is_free(mast, id, found)
+    and (found == wanted or not is_free(mast, id, wanted))
+    and every face: Face {
+      every foot: Foot {
+        if is_free(mast, id, Antenna { ..wanted, face, foot }) {
+          (found.foot - wanted.foot).abs() <= (foot - wanted.foot).abs()
+        }
+      }
+    }
 }
 
 // The antenna after a step of so many meters up or down. It hops over any that are in the way, and
 // stops at the last free spot if the step would take it off the mast.
 pub fn nudged(mast: Mast, id: Id, antenna: Antenna, meters: Int) -> Antenna {
+  claim result == Antenna { ..antenna, foot: result.foot }
+  claim result == antenna or is_free(mast, id, result)
+  claim if meters >= 0 { result.foot >= antenna.foot } else { result.foot <= antenna.foot }
+
   var moved = copy antenna
   for distance in 1..=max_foot {
     foot = Foot.of(antenna.foot + distance * meters.clamp(-1, 1)) else break
