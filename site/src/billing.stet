@@ -6,7 +6,7 @@ import ./blend { Blend, ByMethod }
 import ./figures { Reais }
 import ./mast { Id, Mast, Section, Tenant }
 import ./payer { Payer }
-import ./split { Split, has_no_refunds, is_fair, total }
+import ./split { Split, has_no_refunds, is_fair, is_shared_by, total }
 
 pub data Bill { tenant: Tenant, parts: ByMethod }
 
@@ -26,17 +26,24 @@ pub data Billing {
 }
 
 pub fn Billing.bill_of(self, tenant: Id) -> Bill? {
+  claim (result is none) == every bill in @bills { bill.tenant.id != tenant }
+  claim if result is some(found) { found.tenant.id == tenant and @bills.has(found) }
+
   @bills.first_where(bill => bill.tenant.id == tenant)
 }
 
 // Everyone who pays, with the owner last.
 pub fn Billing.charges(self) -> List<(Payer, ByMethod)> {
+  claim result.size == @bills.size + 1 and result[@bills.size] == (Payer.owner, @owner)
+  claim every i, bill in @bills { result[i] == (Payer.tenant(bill.tenant), bill.parts) }
+
   @bills.map(bill => (Payer.tenant(bill.tenant), bill.parts)) + [(Payer.owner, @owner)]
 }
 
 // A tenant needs a section if any part of one of its antennas is in that section or above it.
 pub fn needs_section(mast: Mast, tenant: Id, section: Size) -> Bool {
   require section < mast.sections.size
+  claim result == reaches(mast, section, tenant)
 
   base = mast.base_of(section)
   mast.leases.any((_, lease) => lease.tenant == tenant and lease.antenna.top() > base)
@@ -44,13 +51,19 @@ pub fn needs_section(mast: Mast, tenant: Id, section: Size) -> Bool {
 
 // How many sections a tenant needs. They're always the lowest ones.
 pub fn sections_needed(mast: Mast, tenant: Id) -> Size {
+  claim result <= mast.sections.size
+  claim every section in 0..mast.sections.size {
+    reaches(mast, section, tenant) == (section < result)
+  }
+
   var count: Size = 0
   while count < mast.sections.size and needs_section(mast, tenant, count) { count += 1 }
   count
 }
 
 pub fn leverage_of(mast: Mast, tenant: Id) -> Int {
-  claim result >= 0
+  claim result >= 0 and result == leverage(mast, tenant)
+  claim (result > 0) == has_antenna(mast, tenant)
 
   mast.leases.values()
     .sum(lease => if lease.tenant == tenant { lease.antenna.leverage() } else { 0 })
@@ -58,7 +71,9 @@ pub fn leverage_of(mast: Mast, tenant: Id) -> Int {
 
 // In hundredths of a kilowatt.
 pub fn power_of(mast: Mast, tenant: Id) -> Int {
-  claim result >= 0
+  claim result >= 0 and result == power(mast, tenant)
+  claim (result > 0)
+    == any _, lease in mast.leases { lease.tenant == tenant and lease.antenna.power > 0 }
 
   mast.leases.values()
     .sum(lease => if lease.tenant == tenant { lease.antenna.power.units } else { 0 })
@@ -87,18 +102,45 @@ pub fn bill(mast: Mast, blend: Blend) -> Billing {
 
   // The rest is shared in proportion to leverage and to electricity.
   spec pot = pots_of(mast.sections, blend)
-  spec leverages = mast.tenants.map(tenant => leverage_of(mast, tenant.id))
-  spec powers = mast.tenants.map(tenant => power_of(mast, tenant.id))
+  spec leverages = mast.tenants.map(tenant => leverage(mast, tenant.id))
+  spec powers = mast.tenants.map(tenant => power(mast, tenant.id))
   claim every i, bill in result.bills {
     is_fair(bill.parts.wind, pot.wind, leverages[i], leverages.sum())
       and is_fair(bill.parts.power, pot.power, powers[i], powers.sum())
   }
 
+  // The owner pays none of a pot that a tenant has a share in, and all of one that nobody has.
+  claim result.owner.wind == if mast.leases.is_empty() { pot.wind } else { Reais(0) }
+  claim result.owner.power == if draws_power(mast) { Reais(0) } else { pot.power }
+
+  // A tenant with nothing on the mast is never charged.
+  claim every bill in result.bills {
+    centavos(bill.parts) == 0 or has_antenna(mast, bill.tenant.id)
+  }
+
   pots = pots_of(mast.sections, blend)
   sections = share_sections(mast, blend)
   by_height = Split.sum(sections, mast.tenants.size)
-  by_wind = Split.by_weight(pots.wind, mast.tenants.map(tenant => leverage_of(mast, tenant.id)))
-  by_power = Split.by_weight(pots.power, mast.tenants.map(tenant => power_of(mast, tenant.id)))
+  by_wind = share_wind(mast, pots.wind)
+  by_power = share_power(mast, pots.power)
+  prove every i, tenant in mast.tenants {
+    if not has_antenna(mast, tenant.id) {
+      (every split in sections { split.tenants[i] == 0 })
+    }
+  }
+
+  prove every i, tenant in mast.tenants {
+    has_antenna(mast, tenant.id) or by_height.tenants[i] == 0
+  }
+
+  prove every tenant in mast.tenants {
+    has_antenna(mast, tenant.id) or (leverage(mast, tenant.id) == 0 and power(mast, tenant.id) == 0)
+  }
+
+  prove every i, tenant in mast.tenants {
+    has_antenna(mast, tenant.id) or (by_wind.tenants[i] == 0 and by_power.tenants[i] == 0)
+  }
+
   owner = ByMethod { height: by_height.owner, wind: by_wind.owner, power: by_power.owner }
   Billing { bills: itemize(mast.tenants, by_height, by_wind, by_power), owner, sections }
 }
@@ -143,8 +185,28 @@ fn share_section(mast: Mast, section: Size, pot: Reais) -> Split {
   weights = mast.tenants.map(tenant => if needs_section(mast, tenant.id, section) { 1 } else { 0 })
 
   // With a weight of one each, a proportional share is an equal one.
-  prove weights.sum() == mast.tenants.count(tenant => is_user(mast, section, tenant))
+  prove weights.sum() == mast.tenants.count(tenant => reaches(mast, section, tenant.id))
 
+  Split.by_weight(pot, weights)
+}
+
+fn share_wind(mast: Mast, pot: Reais) -> Split {
+  proved require pot >= 0
+  claim is_shared_by(result, pot, mast.tenants.map(tenant => leverage(mast, tenant.id)))
+  claim result.owner == if mast.leases.is_empty() { pot } else { Reais(0) }
+
+  weights = mast.tenants.map(tenant => leverage_of(mast, tenant.id))
+  prove weights == mast.tenants.map(tenant => leverage(mast, tenant.id))
+  Split.by_weight(pot, weights)
+}
+
+fn share_power(mast: Mast, pot: Reais) -> Split {
+  proved require pot >= 0
+  claim is_shared_by(result, pot, mast.tenants.map(tenant => power(mast, tenant.id)))
+  claim result.owner == if draws_power(mast) { Reais(0) } else { pot }
+
+  weights = mast.tenants.map(tenant => power_of(mast, tenant.id))
+  prove weights == mast.tenants.map(tenant => power(mast, tenant.id))
   Split.by_weight(pot, weights)
 }
 
@@ -172,7 +234,7 @@ fn itemize(tenants: [Tenant], height: Split, wind: Split, power: Split) -> List<
   bills
 }
 
-spec fn centavos(parts: ByMethod) -> Int {
+pub spec fn centavos(parts: ByMethod) -> Int {
   parts.height.units + parts.wind.units + parts.power.units
 }
 
@@ -186,24 +248,46 @@ spec fn is_at_or_above(mast: Mast, section: Int, antenna: Antenna) -> Bool {
     and antenna.foot + antenna.length > mast.sections[..section].sum(below => below.height)
 }
 
-spec fn is_user(mast: Mast, section: Int, tenant: Tenant) -> Bool {
+pub spec fn reaches(mast: Mast, section: Int, tenant: Id) -> Bool {
   any _, lease in mast.leases {
-    lease.tenant == tenant.id and is_at_or_above(mast, section, lease.antenna)
+    lease.tenant == tenant and is_at_or_above(mast, section, lease.antenna)
   }
+}
+
+// The sum of each antenna's area times the height of its middle. Doubling the height keeps it
+// whole.
+spec fn leverage(mast: Mast, tenant: Id) -> Int {
+  mast.leases.values()
+    .filter(lease => lease.tenant == tenant)
+    .sum(lease => lease.antenna.area.units * (2 * lease.antenna.foot + lease.antenna.length))
+}
+
+spec fn power(mast: Mast, tenant: Id) -> Int {
+  mast.leases.values()
+    .filter(lease => lease.tenant == tenant)
+    .sum(lease => lease.antenna.power.units)
+}
+
+spec fn has_antenna(mast: Mast, tenant: Id) -> Bool {
+  any _, lease in mast.leases { lease.tenant == tenant }
+}
+
+spec fn draws_power(mast: Mast) -> Bool {
+  any _, lease in mast.leases { lease.antenna.power > 0 }
 }
 
 // A section is paid for only by tenants at or above it, who pay the same to within a centavo. The
 // owner pays for it if no antenna gets that high, and otherwise pays nothing.
 spec fn is_section_shared(mast: Mast, section: Int, pot: Reais, split: Split) -> Bool {
   is_used = any _, lease in mast.leases { is_at_or_above(mast, section, lease.antenna) }
-  users = mast.tenants.count(tenant => is_user(mast, section, tenant))
+  users = mast.tenants.count(tenant => reaches(mast, section, tenant.id))
 
   split.tenants.size == mast.tenants.size
     and total(split) == pot.units
     and has_no_refunds(split)
     and split.owner == (if is_used { Reais(0) } else { pot })
     and every i, tenant in mast.tenants {
-      if is_user(mast, section, tenant) {
+      if reaches(mast, section, tenant.id) {
         (split.tenants[i].units * users - pot.units).abs() < users
       } else {
         split.tenants[i] == 0

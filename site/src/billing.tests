@@ -1,6 +1,6 @@
-import ./antenna { Area, Face, Power }
+import ./antenna { Area, Face, Foot, Power }
 import ./helpers { bare_mast, panel, rent, three_tenants }
-import ./mast { Cost, Lease, Section }
+import ./mast { Cost, Lease, Section, SectionHeight }
 
 // The tenants' bills, and then the owner's.
 fn totals(mast: Mast, blend: Blend) -> List<Reais> {
@@ -49,25 +49,20 @@ test "the largest mast that can be entered doesn't overflow" {
   expect bills.sum(amount => amount) == 1_000_000_000
 }
 
-data Wish {
-  tenant: Int where 1 <= it <= 4,
-  face: Face,
-  foot: Int where 0 <= it <= 38,
-  area: Area,
-  power: Power,
-}
+data Wish { tenant: Int where 1 <= it <= 4, face: Face, foot: Foot, area: Area, power: Power }
 
 // The rules again, in floating point and with no rounding.
 fn exact_bill(mast: Mast, blend: Blend, tenant: Id) -> F64 {
   own = mast.antennas_of(tenant)
   all = mast.leases.values().map(lease => lease.antenna)
-  var by_height = 0.0
-  for position, section in mast.sections {
+  var by_height = 0.0, base = 0
+  for section in mast.sections {
     users = mast.tenants.filter(user => {
-      mast.antennas_of(user.id).any(antenna => antenna.foot + antenna.length > position * 10)
+      mast.antennas_of(user.id).any(antenna => antenna.foot + antenna.length > base)
     })
 
     if users.any(user => user.id == tenant) { by_height += F64(section.cost) / F64(users.size) }
+    base += section.height
   }
 
   by_wind = fraction(own.sum(moment), all.sum(moment))
@@ -87,13 +82,18 @@ fn fraction(part: F64, whole: F64) -> F64 {
 
 test "each bill is within rounding of a plain model's" (
   costs: [Cost; 4],
+  heights: [SectionHeight; 4],
   wishes: List<Wish>,
   blend: Blend,
 ) {
   var mast = bare_mast(costs)
+  for position, height in heights {
+    mast.set_section(position, Section { height, cost: costs[position] })
+  }
+
   for name in ["Ana", "Bia", "Caio", "Davi"] { rent(edit mast, name, []) }
   for wish in wishes {
-    antenna = panel(wish.face, wish.foot, area: wish.area, power: wish.power)
+    antenna = panel(wish.face, wish.foot % (mast.height() - 1), area: wish.area, power: wish.power)
     id = mast.new_lease_id()
     if mast.has_room(id, antenna) { mast.mount(id, Lease { tenant: wish.tenant, antenna }) }
   }

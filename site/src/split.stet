@@ -18,7 +18,7 @@ pub spec fn is_fair(share: Reais, pot: Reais, weight: Int, whole: Int) -> Bool {
 }
 
 // The pot is paid exactly. The owner pays all of it if nobody has any weight, and otherwise none.
-spec fn is_shared_by(split: Split, pot: Reais, weights: [Int]) -> Bool {
+pub spec fn is_shared_by(split: Split, pot: Reais, weights: [Int]) -> Bool {
   split.tenants.size == weights.size
     and total(split) == pot.units
     and has_no_refunds(split)
