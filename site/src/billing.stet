@@ -234,6 +234,16 @@ fn itemize(tenants: [Tenant], height: Split, wind: Split, power: Split) -> List<
   bills
 }
 
+// The billing has a bill for this payer, which comes to this many centavos.
+pub spec fn is_billed(billing: Billing, payer: Payer, amount: Int) -> Bool {
+  match payer {
+    :tenant(tenant) => any bill in billing.bills {
+      bill.tenant.id == tenant.id and centavos(bill.parts) == amount
+    }
+    :owner => centavos(billing.owner) == amount
+  }
+}
+
 pub spec fn centavos(parts: ByMethod) -> Int {
   parts.height.units + parts.wind.units + parts.power.units
 }

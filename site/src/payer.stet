@@ -10,6 +10,15 @@ pub fn Payer.label(self) -> Text {
   }
 }
 
+// A tenant is still the same payer after it has been renamed.
+pub spec fn is_same_payer(a: Payer, b: Payer) -> Bool {
+  match (a, b) {
+    (:tenant(one), :tenant(other)) => one.id == other.id
+    (:owner, :owner) => true
+    else => false
+  }
+}
+
 // Tells the payers apart, as a table's rows need.
 pub fn Payer.key(self) -> Text {
   match self {

@@ -2,10 +2,10 @@
 import json { Json }
 import ./antenna { Antenna, Foot }
 import ./arrangement { Arrangement }
-import ./billing { Bill, Billing }
+import ./billing { Bill, Billing, is_billed }
 import ./figures { Reais }
 import ./mast { Id, Lease, Refusal }
-import ./payer { Payer }
+import ./payer { Payer, is_same_payer }
 import ./spots
 
 // A company that's asking for space. Its antenna is where it would like it to be.
@@ -16,21 +16,45 @@ pub Newcomer is Json
 pub data Shift { payer: Payer, before: Reais, after: Reais }
 
 // It's negative for a payer who gains.
-pub fn Shift.change(self) -> Reais { @after - @before }
+pub fn Shift.change(self) -> Reais {
+  claim @before.units + result.units == @after.units
+
+  @after - @before
+}
 
 // It's none for a payer who isn't in both billings.
 pub fn change_for(shifts: [Shift], payer: Payer) -> Reais? {
+  claim (result is none) == every shift in shifts { not is_same_payer(shift.payer, payer) }
+  claim if result is some(change) {
+    any shift in shifts {
+      is_same_payer(shift.payer, payer) and shift.before.units + change.units == shift.after.units
+    }
+  }
+
   shifts.first_where(shift => shift.payer.key() == payer.key())?.change()
 }
 
 // A shift for each tenant who's in both billings, and then one for the owner.
 pub fn shifts(before: Billing, after: Billing) -> List<Shift> {
+  claim compares(result, before, after)
+
   stayers = after.bills.filter_map(bill => {
     earlier = try before.bill_of(bill.tenant.id)
     Shift { payer: :tenant(bill.tenant), before: earlier.total(), after: bill.total() }
   })
 
   stayers + [Shift { payer: :owner, before: before.owner.total(), after: after.owner.total() }]
+}
+
+// Each payer who's in both billings is listed once, in order, with what it really pays in each.
+pub spec fn compares(shifts: [Shift], before: Billing, after: Billing) -> Bool {
+  stayers = after.bills.filter(bill => before.bills.any(it => it.tenant.id == bill.tenant.id))
+
+  shifts.map(shift => shift.payer) == stayers.map(bill => Payer.tenant(bill.tenant)) + [Payer.owner]
+    and every shift in shifts {
+      is_billed(before, shift.payer, shift.before.units)
+        and is_billed(after, shift.payer, shift.after.units)
+    }
 }
 
 pub data Arrival {
