@@ -1,6 +1,6 @@
-import ./antenna { Area, Face, Foot, Power }
-import ./helpers { bare_mast, panel, rent, three_tenants }
-import ./mast { Cost, Lease, Section, SectionHeight }
+import ./antenna { Face }
+import ./helpers { Plan, bare_mast, panel, rent, three_tenants, uneven_mast }
+import ./mast { Cost, Section }
 
 // The tenants' bills, and then the owner's.
 fn totals(mast: Mast, blend: Blend) -> List<Reais> {
@@ -13,6 +13,7 @@ expect totals(three_tenants(), Blend.only(:height)) == [1000, 600, 300, 100]
 expect totals(three_tenants(), Blend.only(:wind)) == [1040, 560, 400, 0]
 expect totals(three_tenants(), Blend.only(:power)) == [1200, 600, 200, 0]
 expect totals(three_tenants(), Blend { height: 50, wind: 30, power: 20 }) == [1052, 588, 310, 50]
+expect totals(uneven_mast(), Blend.only(:height)) == [1000, 600, 300, 100]
 
 test "one meter into a section is enough to pay for it" {
   var mast = bare_mast([100, 50])
@@ -49,8 +50,6 @@ test "the largest mast that can be entered doesn't overflow" {
   expect bills.sum(amount => amount) == 1_000_000_000
 }
 
-data Wish { tenant: Int where 1 <= it <= 4, face: Face, foot: Foot, area: Area, power: Power }
-
 // The rules again, in floating point and with no rounding.
 fn exact_bill(mast: Mast, blend: Blend, tenant: Id) -> F64 {
   own = mast.antennas_of(tenant)
@@ -80,23 +79,8 @@ fn fraction(part: F64, whole: F64) -> F64 {
   if whole == 0.0 { 0.0 } else { part / whole }
 }
 
-test "each bill is within rounding of a plain model's" (
-  costs: [Cost; 4],
-  heights: [SectionHeight; 4],
-  wishes: List<Wish>,
-  blend: Blend,
-) {
-  var mast = bare_mast(costs)
-  for position, height in heights {
-    mast.set_section(position, Section { height, cost: costs[position] })
-  }
-
-  for name in ["Ana", "Bia", "Caio", "Davi"] { rent(edit mast, name, []) }
-  for wish in wishes {
-    antenna = panel(wish.face, wish.foot % (mast.height() - 1), area: wish.area, power: wish.power)
-    id = mast.new_lease_id()
-    if mast.has_room(id, antenna) { mast.mount(id, Lease { tenant: wish.tenant, antenna }) }
-  }
+test "each bill is within rounding of a plain model's" (plan: Plan, blend: Blend) {
+  mast = plan.build()
 
   // Up to a centavo goes in dividing each of the four sections, and in each of the six splits.
   for bill in bill(mast, blend).bills {

@@ -1,6 +1,6 @@
 // Small masts for the tests, with figures that are easy to work out by hand.
 import ./antenna { Antenna, Area, Face, Foot, Length, Power }
-import ./mast { Cost, Id, Lease, Mast, Section }
+import ./mast { Cost, Id, Lease, Mast, Section, SectionHeight }
 
 // Each section is ten meters tall.
 pub fn bare_mast(costs: [Cost]) -> Mast {
@@ -41,6 +41,36 @@ pub fn three_tenants() -> Mast {
   rent(edit mast, "Ana", [panel(:front, 24, length: 4, area: 2, power: 6)])
   rent(edit mast, "Bia", [panel(:left, 16, length: 4, power: 2), panel(:left, 4, area: 2)])
   rent(edit mast, "Caio", [panel(:right, 6, length: 4, area: 2.5)])
+  mast
+}
+
+// The same tenants, costs and bills, but the sections end at 15, 20, 50 and 60 m.
+pub fn uneven_mast() -> Mast {
+  var mast = three_tenants()
+  mast.set_section(2, Section { height: 30, cost: 400 })
+  mast.set_section(1, Section { height: 5, cost: 600 })
+  mast.set_section(0, Section { height: 15, cost: 900 })
+  mast
+}
+
+pub data Wish { tenant: Int where 1 <= it <= 4, face: Face, foot: Foot, area: Area, power: Power }
+
+// A mast for a test to generate. It has four tenants, who get the antennas that there's room for.
+pub data Plan { costs: [Cost; 4], heights: [SectionHeight; 4], wishes: List<Wish> }
+
+pub fn Plan.build(self) -> Mast {
+  var mast = bare_mast(@costs)
+  for position, height in @heights {
+    mast.set_section(position, Section { height, cost: @costs[position] })
+  }
+
+  for name in ["Ana", "Bia", "Caio", "Davi"] { rent(edit mast, name, []) }
+  for wish in @wishes {
+    antenna = panel(wish.face, wish.foot % (mast.height() - 1), area: wish.area, power: wish.power)
+    id = mast.new_lease_id()
+    if mast.has_room(id, antenna) { mast.mount(id, Lease { tenant: wish.tenant, antenna }) }
+  }
+
   mast
 }
 

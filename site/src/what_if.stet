@@ -1,12 +1,12 @@
 // What would happen to the bills if a newcomer joined, or the largest tenant left.
 import json { Json }
-import ./antenna { Antenna, Foot }
+import ./antenna { Antenna, Face, Foot }
 import ./arrangement { Arrangement }
-import ./billing { Bill, Billing, is_billed }
+import ./billing { Bill, Billing, centavos, is_billed }
 import ./figures { Reais }
-import ./mast { Id, Lease, Refusal }
+import ./mast { Id, Lease, Refusal, is_added, is_free, is_without, max_tenants }
 import ./payer { Payer, is_same_payer }
-import ./spots
+import ./spots { has_no_room, is_nearest_spot }
 
 // A company that's asking for space. Its antenna is where it would like it to be.
 pub data Newcomer { name: Text, antenna: Antenna }
@@ -71,11 +71,22 @@ pub data Arrival {
 pub fn arrival(today: Arrangement, newcomer: Newcomer, id: Id) -> Arrival {
   require today.mast.tenant(id) is none
 
-  // Nobody is moved to make room, and the price is the bill that the newcomer would really get.
+  // It's refused only if the mast has all the tenants that it can take, or no gap for the antenna.
+  claim fails
+    == (today.mast.tenants.size == max_tenants
+      or has_no_room(today.mast, today.mast.new_lease_id(), newcomer.antenna))
+  claim if succeeds { is_arrival(result, today, newcomer, id) }
+  claim if succeeds {
+    is_nearest_spot(today.mast, result.lease_id, newcomer.antenna, result.antenna)
+  }
+
+  // Nobody is moved to make room.
   claim if succeeds {
     every lease_id, lease in today.mast.leases { result.joined.mast.leases.get(lease_id) == lease }
   }
 
+  // The price is the bill that the newcomer would really get.
+  claim if succeeds { is_priced(result, today, id) }
   claim if succeeds { result.joined.billing().bill_of(id) == result.price }
 
   var joined = copy today
@@ -89,20 +100,92 @@ pub fn arrival(today: Arrangement, newcomer: Newcomer, id: Id) -> Arrival {
   Arrival { joined, lease_id, antenna, price, shifts: shifts(today.billing(), after) }
 }
 
+// One tenant and its one antenna are added, and all else is as it was given.
+pub spec fn is_arrival(found: Arrival, today: Arrangement, newcomer: Newcomer, id: Id) -> Bool {
+  (before, after) = (today.mast, found.joined.mast)
+
+  found.joined.blend == today.blend
+    and after.sections == before.sections
+    and is_added(before.tenants, after.tenants, id, newcomer.name)
+    and found.antenna
+      == Antenna { ..newcomer.antenna, face: found.antenna.face, foot: found.antenna.foot }
+    and not before.leases.has(found.lease_id)
+    and after.leases.get(found.lease_id) == Lease { tenant: id, antenna: found.antenna }
+    and every other: Id {
+      other == found.lease_id or after.leases.get(other) == before.leases.get(other)
+    }
+}
+
+pub spec fn is_priced(found: Arrival, today: Arrangement, id: Id) -> Bool {
+  before = billing.bill(today.mast, today.blend)
+  after = billing.bill(found.joined.mast, found.joined.blend)
+
+  found.price.tenant.id == id
+    and after.bills.has(found.price)
+    and compares(found.shifts, before, after)
+}
+
 // The newcomer's arrival near the top of each section in turn, from the ground up. A section is
 // left out if the nearest free spot isn't in it.
 pub fn arrivals_by_section(today: Arrangement, newcomer: Newcomer, id: Id) -> List<Arrival> {
+  claim every offer in result {
+    is_arrival(offer, today, newcomer, id) and is_priced(offer, today, id)
+  }
+
+  claim every i in 1..result.size { result[i - 1].antenna.foot < result[i].antenna.foot }
+
+  // Wherever there's room for it to end at the very top of a section, it's priced there.
+  claim every position in 0..today.mast.sections.size {
+    if fits_at_top(today, newcomer, position) {
+      any offer in result { ends_at_top(today, offer.antenna, position) }
+    }
+  }
+
   var found = List<Arrival>()
   for position, section in today.mast.sections {
+    invariant every offer in found { offer.antenna.length == newcomer.antenna.length }
+    invariant every offer in found {
+      offer.antenna.foot + offer.antenna.length
+        <= today.mast.sections[..position].sum(it => it.height)
+    }
+
+    invariant every i in 1..found.size { found[i - 1].antenna.foot < found[i].antenna.foot }
+    invariant every lower in 0..position {
+      if fits_at_top(today, newcomer, lower) {
+        any offer in found { ends_at_top(today, offer.antenna, lower) }
+      }
+    }
+
     base = today.mast.base_of(position)
     top = base + section.height
+    prove top == today.mast.sections[..position + 1].sum(it => it.height)
     foot = Foot.of(top - newcomer.antenna.length) else continue
     moved = Newcomer { ..newcomer, antenna: Antenna { ..newcomer.antenna, foot } }
+    prove if fits_at_top(today, newcomer, position) {
+      any face: Face {
+        is_free(today.mast, today.mast.new_lease_id(), Antenna { ..moved.antenna, face, foot })
+      }
+    }
+
     there = arrival(today, moved, id) catch _ { continue }
+    prove if fits_at_top(today, newcomer, position) { there.antenna.foot == foot }
     if base < there.antenna.top() <= top { found.push(there) }
   }
 
   found
+}
+
+spec fn ends_at_top(today: Arrangement, antenna: Antenna, section: Int) -> Bool {
+  antenna.foot + antenna.length == today.mast.sections[..section + 1].sum(it => it.height)
+}
+
+spec fn fits_at_top(today: Arrangement, newcomer: Newcomer, section: Int) -> Bool {
+  today.mast.tenants.size < max_tenants and any face: Face {
+    any foot: Foot {
+      placed = Antenna { ..newcomer.antenna, face, foot }
+      ends_at_top(today, placed, section) and is_free(today.mast, today.mast.new_lease_id(), placed)
+    }
+  }
 }
 
 pub data Departure { remaining: Arrangement, leaver: Bill, shifts: List<Shift> }
@@ -110,13 +193,24 @@ pub data Departure { remaining: Arrangement, leaver: Bill, shifts: List<Shift> }
 // The largest tenant is the one with the largest bill, or the earlier of two that pay the same.
 pub fn departure(today: Arrangement) -> Departure? {
   claim (result is none) == today.mast.tenants.is_empty()
-  claim if result is some(found) {
-    every bill in today.billing().bills { bill.total() <= found.leaver.total() }
-  }
+  claim if result is some(found) { is_departure(found, today) }
 
   before = today.billing()
   leaver = try before.bills.min_by(bill => -bill.total().units)
   var remaining = copy today
   remaining.mast.remove_tenant(leaver.tenant.id)
   Departure { remaining, leaver, shifts: shifts(before, remaining.billing()) }
+}
+
+// No bill is larger than the leaver's, and what remains is the same arrangement less just that
+// tenant.
+pub spec fn is_departure(found: Departure, today: Arrangement) -> Bool {
+  before = billing.bill(today.mast, today.blend)
+  after = billing.bill(found.remaining.mast, found.remaining.blend)
+
+  before.bills.has(found.leaver)
+    and (every bill in before.bills { centavos(bill.parts) <= centavos(found.leaver.parts) })
+    and is_without(today.mast, found.remaining.mast, found.leaver.tenant.id)
+    and found.remaining.blend == today.blend
+    and compares(found.shifts, before, after)
 }

@@ -1,6 +1,6 @@
 import ./antenna { Face }
 import ./blend { Blend }
-import ./helpers { bare_mast, panel, rent, three_tenants }
+import ./helpers { Plan, bare_mast, panel, rent, three_tenants, uneven_mast }
 
 fn by_height() -> Arrangement {
   Arrangement { mast: three_tenants(), blend: Blend.only(:height) }
@@ -52,4 +52,37 @@ test "a newcomer is priced in each section that has room for it" {
   long = Newcomer { name: "Davi", antenna: panel(:right, 0, length: 12) }
   prices = arrivals_by_section(by_height(), long, 4).map(it => (it.antenna.top(), it.price.total()))
   expect prices == [(20, 425), (30, 625), (40, 725)]
+}
+
+test "on sections of unequal lengths, it's priced at the top of each" {
+  today = Arrangement { mast: uneven_mast(), blend: Blend.only(:height) }
+  davi = Newcomer { name: "Davi", antenna: panel(:right, 0, length: 4) }
+  prices = arrivals_by_section(today, davi, 4).map(it => (it.antenna.top(), it.price.total()))
+  expect prices == [(15, 225), (20, 425), (50, 625), (60, 725)]
+}
+
+// Rounding can move a centavo in each of the four sections, and in the wind and power pots.
+const rounding: Reais = 0.06
+
+test "the rest make up the largest tenant's bill, and none gains beyond rounding" (
+  plan: Plan,
+  blend: Blend,
+) {
+  found = departure(Arrangement { mast: plan.build(), blend }) else panic("there are tenants")
+  expect found.shifts.sum(shift => shift.change()) == found.leaver.total()
+  expect found.shifts.all(shift => shift.change() >= -rounding)
+}
+
+test "on any mast, a newcomer's price is the others' saving, and none loses beyond rounding" (
+  plan: Plan,
+  blend: Blend,
+  newcomer: Newcomer,
+) {
+  found = arrival(Arrangement { mast: plan.build(), blend }, newcomer, 5) catch refusal {
+    expect refusal == Refusal.no_room
+    return
+  }
+
+  expect found.shifts.sum(shift => shift.change()) == -found.price.total()
+  expect found.shifts.all(shift => shift.change() <= rounding)
 }
