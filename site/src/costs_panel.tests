@@ -1,6 +1,7 @@
 import test_tabs { BrowserTab, css, wait }
 import ./blend { Blend }
-import ./page_helpers { cells, enter, open_three, tag_bills }
+import ./helpers { uneven_mast }
+import ./page_helpers { cells, enter, open_mast, open_three, tag_bills }
 
 with test_tabs
 
@@ -20,6 +21,13 @@ test "each section says who pays its height part" {
     "3 tenants pay R$ 150,00 each",
   ]
   expect tab.texts(css(".span")) == ["30–40 m", "20–30 m", "10–20 m", "0–10 m"]
+}
+
+test "sections of unequal lengths say where they begin and end" {
+  tab = open_mast(uneven_mast())
+  tab.click("Costs")
+  expect tab.texts(css(".span")) == ["50–60 m", "20–50 m", "15–20 m", "0–15 m"]
+  expect tab.texts(css(".sum")) == ["60 m in all, for R$ 2.000,00 a year"]
 }
 
 test "a new cost reaches the bills, to the centavo" {

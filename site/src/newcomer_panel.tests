@@ -1,6 +1,7 @@
 import test_tabs { BrowserTab, css }
 import ./blend { Blend }
-import ./page_helpers { cells, enter, open_three, pull, tag_bills }
+import ./helpers { uneven_mast }
+import ./page_helpers { cells, enter, open_mast, open_three, pull, tag_bills }
 
 with test_tabs
 
@@ -34,6 +35,14 @@ test "dragging the newcomer, or picking a height, prices it there" {
   expect tab.texts(css(".rate b")) == ["R$ 725,00", "R$ 625,00", "R$ 425,00", "R$ 225,00"]
   tab.click(css(".rate", showing: "Up to 10 m"))
   expect headline(tab) == "Davi would pay R$ 225,00 a year"
+}
+
+test "its other prices are at the tops of the sections, whatever their lengths" {
+  tab = open_mast(uneven_mast(), Blend.only(:height))
+  tab.click("Newcomer")
+  expect tab.texts(css(".rate span:first-child"))
+    == ["Up to 60 m", "Up to 50 m", "Up to 20 m", "Up to 15 m"]
+  expect tab.texts(css(".rate b")) == ["R$ 725,00", "R$ 625,00", "R$ 425,00", "R$ 225,00"]
 }
 
 test "a spot that's taken is priced at the nearest free one, and the page says so" {

@@ -1,6 +1,7 @@
 import test_tabs { BrowserTab, css }
 import ./blend { Blend }
-import ./page_helpers { cells, enter, open_three, percents }
+import ./helpers { uneven_mast }
+import ./page_helpers { cells, enter, open_mast, open_three, percents }
 
 with test_tabs
 
@@ -11,6 +12,10 @@ fn with_one_saved() -> BrowserTab {
   tab.click("Saved")
   enter(tab, name_field, "Old deal")
   tab
+}
+
+fn number_in(tab: BrowserTab, selector: Str, attribute: Str) -> F64 {
+  tab.attribute(css(selector), attribute)?.to_float() else panic("it has no {attribute}")
 }
 
 test "a saved arrangement keeps its own bills, and shows who'd gain in each case" {
@@ -66,6 +71,17 @@ test "the small picture is of the saved mast, and not of today's" {
   caio = css(".thumbnail .color-2")
   expect ["x", "y", "height"].map(name => tab.attribute(caio, name)?.to_float() else 0.0)
     == [35.0, 75.0, 10.0]
+}
+
+test "the small picture stacks sections of unequal lengths" {
+  tab = open_mast(uneven_mast())
+  tab.click("Saved")
+  tab.click("Save")
+  for i, (top, length) in [(15.0, 15.0), (20.0, 5.0), (50.0, 30.0), (60.0, 10.0)] {
+    section = ".thumbnail .section:nth-child({i + 1})"
+    expect (number_in(tab, section, "y") * 0.6 - (60.0 - top)).abs() < 0.01
+    expect (number_in(tab, section, "height") * 0.6 - length).abs() < 0.01
+  }
 }
 
 test "an arrangement with no room for the newcomer says so" {

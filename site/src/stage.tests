@@ -1,5 +1,6 @@
 import test_tabs { css, open_tab }
-import ./page_helpers { open_three }
+import ./helpers { uneven_mast }
+import ./page_helpers { open_mast, open_three }
 
 with test_tabs
 
@@ -21,6 +22,21 @@ test "antennas are drawn to scale, each on its own face" {
   expect (panels.y - plot.y - plot.height * 22.0 / 120.0).abs() < 1.0
   expect tab.bounding_box("Rádio Sabiá FM: FM array, 68 to 78 m, left face").x < panels.x - 20.0
   expect tab.bounding_box("TV Ipê: TV panels, 62 to 70 m, right face").x > panels.x + 20.0
+}
+
+test "sections of unequal lengths stand one on another, each drawn to scale" {
+  tab = open_mast(uneven_mast())
+  expect tab.texts(css(".band .level")) == ["15 m", "20 m", "50 m", "60 m"]
+  expect tab.texts(css(".band b")) == ["R$ 900,00", "R$ 600,00", "R$ 400,00", "R$ 100,00"]
+  expect tab.texts(css(".band small"))
+    == ["3 tenants need it", "2 tenants need it", "1 tenant needs it", "Unused"]
+
+  plot = tab.bounding_box(css(".plot"))
+  bands = tab.bounding_boxes(css(".band"))
+  for i, (top, length) in [(15.0, 15.0), (20.0, 5.0), (50.0, 30.0), (60.0, 10.0)] {
+    expect (bands[i].y - plot.y - plot.height * (60.0 - top) / 60.0).abs() < 1.0
+    expect (bands[i].height - plot.height * length / 60.0).abs() < 1.0
+  }
 }
 
 test "each section has a stripe in the color of each tenant who needs it" {
