@@ -1,9 +1,10 @@
 // A saved arrangement's bills, beside today's and beside what they'd be in the two "what if"s.
 import fields
 import ./arrangement { Arrangement }
+import ./billing { bill, is_billed }
 import ./figures { Reais }
 import ./payer { Payer }
-import ./what_if { Arrival, Departure, change_for }
+import ./what_if { Arrival, Departure, change_for, is_arrival, is_change_for, is_departure, is_full, is_priced }
 import ./workbook { Workbook }
 
 // Each change is none if there's nothing to compare. The payer may not be on the mast today, there
@@ -21,12 +22,33 @@ pub Line is fields.Fields { writes_null = true }
 pub data Outlook { lines: List<Line>, arrival: Arrival?, departure: Departure? }
 
 pub fn Outlook.of(arrangement: Arrangement, workbook: Workbook) -> Outlook {
-  billing = arrangement.billing()
+  // Both "what if"s start from this arrangement, whatever is on the mast today.
+  spec id = workbook.new_tenant_id()
+  claim if result.arrival is some(found) {
+    is_arrival(found, arrangement, workbook.newcomer, id) and is_priced(found, arrangement, id)
+  }
+
+  claim (result.arrival is none) == is_full(arrangement.mast, workbook.newcomer.antenna)
+  claim (result.departure is none) == arrangement.mast.tenants.is_empty()
+  claim if result.departure is some(found) { is_departure(found, arrangement) }
+
+  // Every payer has a line, with its own bill and its own changes.
+  spec own = bill(arrangement.mast, arrangement.blend)
+  spec against_today = what_if.shifts(bill(workbook.current.mast, workbook.current.blend), own)
+  claim result.lines.map(line => line.payer) == arrangement.mast.tenants.map(tenant => Payer.tenant(tenant)) + [Payer.owner]
+  claim every line in result.lines { is_billed(own, line.payer, line.bill.units) }
+  claim every line in result.lines {
+    is_change_for(against_today, line.payer, line.against_today)
+      and is_change_for(result.arrival?.shifts else [], line.payer, line.if_joined)
+      and is_change_for(result.departure?.shifts else [], line.payer, line.if_left)
+  }
+
+  billed = arrangement.billing()
   arrival = some(workbook.arrival_at(arrangement)) catch _ { none }
   departure = what_if.departure(arrangement)
-  from_today = what_if.shifts(workbook.current.billing(), billing)
+  from_today = what_if.shifts(workbook.current.billing(), billed)
 
-  lines = billing.charges().map(((payer, parts)) => Line {
+  lines = billed.charges().map(((payer, parts)) => Line {
     payer,
     bill: parts.total(),
     against_today: change_for(from_today, payer),

@@ -32,6 +32,27 @@ test "a saved arrangement keeps its own bills, and shows who'd gain in each case
   ]
 }
 
+test "its what-ifs are worked out on its own mast, after today's has changed" {
+  tab = with_one_saved()
+  tab.click("Ana: Phone panels, 24 to 28 m, front face")
+  tab.click("End the lease")
+  tab.click("Costs")
+  enter(tab, "Yearly cost of section 1", "1.200")
+  tab.click("Saved")
+
+  // Today Bia is the largest, with R$ 1.200. Caio pays R$ 600, and the owner R$ 500.
+  expect tab.texts(css(".saved .headline p")) == ["R$ 2.000,00 by 100% height, 0% wind, 0% power"]
+  expect cells(tab, 1) == ["Ana", "Bia", "Caio", "Owner"]
+  expect cells(tab, 2) == ["R$ 1.000,00", "R$ 600,00", "R$ 300,00", "R$ 100,00"]
+  expect cells(tab, 3) == ["—", "−600,00", "−300,00", "−400,00"]
+  expect cells(tab, 4) == ["−375,00", "−175,00", "−75,00", "−100,00"]
+  expect cells(tab, 5) == ["—", "+450,00", "+150,00", "+400,00"]
+  expect tab.texts(css(".verdicts p")) == [
+    "If Davi joined, it would pay R$ 725,00. Every tenant would gain, Ana most of all.",
+    "If Ana left: No tenant would gain. Every tenant would pay more, Bia most of all.",
+  ]
+}
+
 test "a saved arrangement can be put back to use, and that can be undone" {
   tab = with_one_saved()
   tab.click("Use only wind")

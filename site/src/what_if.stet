@@ -4,7 +4,7 @@ import ./antenna { Antenna, Face, Foot }
 import ./arrangement { Arrangement }
 import ./billing { Bill, Billing, centavos, is_billed }
 import ./figures { Reais }
-import ./mast { Id, Lease, Refusal, is_added, is_free, is_without, max_tenants }
+import ./mast { Id, Lease, Mast, Refusal, is_added, is_free, is_without, max_tenants }
 import ./payer { Payer, is_same_payer }
 import ./spots { has_no_room, is_nearest_spot }
 
@@ -24,14 +24,18 @@ pub fn Shift.change(self) -> Reais {
 
 // It's none for a payer who isn't in both billings.
 pub fn change_for(shifts: [Shift], payer: Payer) -> Reais? {
-  claim (result is none) == every shift in shifts { not is_same_payer(shift.payer, payer) }
-  claim if result is some(change) {
-    any shift in shifts {
+  claim is_change_for(shifts, payer, result)
+
+  shifts.first_where(shift => shift.payer.key() == payer.key())?.change()
+}
+
+pub spec fn is_change_for(shifts: [Shift], payer: Payer, found: Reais?) -> Bool {
+  match found {
+    none => every shift in shifts { not is_same_payer(shift.payer, payer) }
+    some(change) => any shift in shifts {
       is_same_payer(shift.payer, payer) and shift.before.units + change.units == shift.after.units
     }
   }
-
-  shifts.first_where(shift => shift.payer.key() == payer.key())?.change()
 }
 
 // A shift for each tenant who's in both billings, and then one for the owner.
@@ -71,10 +75,7 @@ pub data Arrival {
 pub fn arrival(today: Arrangement, newcomer: Newcomer, id: Id) -> Arrival {
   require today.mast.tenant(id) is none
 
-  // It's refused only if the mast has all the tenants that it can take, or no gap for the antenna.
-  claim fails
-    == (today.mast.tenants.size == max_tenants
-      or has_no_room(today.mast, today.mast.new_lease_id(), newcomer.antenna))
+  claim fails == is_full(today.mast, newcomer.antenna)
   claim if succeeds { is_arrival(result, today, newcomer, id) }
   claim if succeeds {
     is_nearest_spot(today.mast, result.lease_id, newcomer.antenna, result.antenna)
@@ -98,6 +99,11 @@ pub fn arrival(today: Arrangement, newcomer: Newcomer, id: Id) -> Arrival {
   after = joined.billing()
   price = after.bill_of(id) else panic("every tenant gets a bill")
   Arrival { joined, lease_id, antenna, price, shifts: shifts(today.billing(), after) }
+}
+
+// The mast has all the tenants that it can take, or no gap for this antenna.
+pub spec fn is_full(mast: Mast, antenna: Antenna) -> Bool {
+  mast.tenants.size == max_tenants or has_no_room(mast, mast.new_lease_id(), antenna)
 }
 
 // One tenant and its one antenna are added, and all else is as it was given.

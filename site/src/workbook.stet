@@ -5,7 +5,7 @@ import ./antenna { Antenna }
 import ./arrangement { Arrangement }
 import ./mast { Id, Lease, Refusal }
 import ./spots
-import ./what_if { Arrival, Newcomer }
+import ./what_if { Arrival, Newcomer, is_arrival, is_priced }
 
 pub data Saved { name: Text, arrangement: Arrangement }
 
@@ -27,12 +27,22 @@ pub fn Workbook.lease_id_of(self, piece: Piece) -> Id {
 // Arrangements are compared tenant by tenant, so a new tenant mustn't get the id of one that's
 // only in a saved arrangement.
 pub fn Workbook.new_tenant_id(self) -> Id {
+  claim every tenant in @current.mast.tenants { tenant.id != result }
+  claim every saved in @saved {
+    every tenant in saved.arrangement.mast.tenants { tenant.id != result }
+  }
+
   tenants = @current.mast.tenants + @saved.flat_map(saved => saved.arrangement.mast.tenants)
   (tenants.map(tenant => tenant.id).max() else 0) + 1
 }
 
 // What would happen if the newcomer joined this arrangement.
 pub fn Workbook.arrival_at(self, arrangement: Arrangement) -> Arrival {
+  claim if succeeds {
+    is_arrival(result, arrangement, @newcomer, @new_tenant_id())
+      and is_priced(result, arrangement, @new_tenant_id())
+  }
+
   what_if.arrival(arrangement, @newcomer, @new_tenant_id())
 }
 
