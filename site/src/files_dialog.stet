@@ -6,7 +6,6 @@ import widgets/dialog
 import widgets/toasts
 import ./desk
 import ./example
-import ./mast { Mast, Section }
 import ./screen
 import ./spreadsheet
 import ./workbook { Workbook }
@@ -76,11 +75,7 @@ fn replace_everything(replacement: Workbook, question: Str) -> Bool {
 }
 
 fn start_empty() {
-  desk.change(workbook => {
-    workbook.current.mast = Mast(Section { height: 20, cost: 0 })
-    workbook.newcomer.antenna.foot = 0
-  })
-
+  desk.change(workbook => workbook.start_empty())
   toasts.show("The mast is empty. Undo brings back what was there.")
   screen.open(:costs)
 }

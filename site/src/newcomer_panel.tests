@@ -75,6 +75,25 @@ test "signing makes it a tenant at the quoted price, under the name that was jus
   expect cells(tab, 1)[4..6] == ["Newcomer", "Newcomer 2"]
 }
 
+test "it can't be signed once a tenant has taken its name" {
+  tab = open_three()
+  tab.click("Tenants")
+  enter(tab, "Tenant's name", "DAVI")
+  tab.click("Newcomer")
+  tab.click("Sign the lease")
+  expect tab.count(css(".toast")) == 1
+  expect tab.has_text(css(".toast"), "The name “Davi” is already in use.")
+  tab.click("Bills")
+  expect cells(tab, 1) == ["DAVI", "Bia", "Caio", "Owner", "All bills"]
+}
+
+test "it can't be given a tenant's name, or a blank one" {
+  tab = open_newcomer()
+  enter(tab, "Newcomer's name", " bia ")
+  enter(tab, "Newcomer's name", " ")
+  expect tab.count(css(".toast")) == 2 and tab.value("Newcomer's name") == "Davi"
+}
+
 test "the bars of gains and of prices are to scale" {
   tab = open_newcomer()
   gains = tab.bounding_boxes(css(".shift .bar i")).map(box => box.width)

@@ -4,7 +4,9 @@ import ./arrangement { Arrangement }
 import ./billing { bill, is_billed }
 import ./figures { Reais }
 import ./payer { Payer }
-import ./what_if { Arrival, Departure, change_for, is_arrival, is_change_for, is_departure, is_full, is_priced }
+import ./what_if {
+  Arrival, Departure, change_for, is_arrival, is_change_for, is_departure, is_full, is_priced,
+}
 import ./workbook { Workbook }
 
 // Each change is none if there's nothing to compare. The payer may not be on the mast today, there
@@ -35,7 +37,8 @@ pub fn Outlook.of(arrangement: Arrangement, workbook: Workbook) -> Outlook {
   // Every payer has a line, with its own bill and its own changes.
   spec own = bill(arrangement.mast, arrangement.blend)
   spec against_today = what_if.shifts(bill(workbook.current.mast, workbook.current.blend), own)
-  claim result.lines.map(line => line.payer) == arrangement.mast.tenants.map(tenant => Payer.tenant(tenant)) + [Payer.owner]
+  claim result.lines.map(line => line.payer)
+    == arrangement.mast.tenants.map(tenant => Payer.tenant(tenant)) + [Payer.owner]
   claim every line in result.lines { is_billed(own, line.payer, line.bill.units) }
   claim every line in result.lines {
     is_change_for(against_today, line.payer, line.against_today)

@@ -3,9 +3,9 @@ import json { Json }
 import unicode
 import ./antenna { Antenna }
 import ./arrangement { Arrangement }
-import ./mast { Id, Lease, Refusal }
+import ./mast { Id, Lease, Mast, Refusal, Section, Tenant }
 import ./spots
-import ./what_if { Arrival, Newcomer, is_arrival, is_priced }
+import ./what_if { Arrival, Newcomer, is_arrival, is_full, is_priced }
 
 pub data Saved { name: Text, arrangement: Arrangement }
 
@@ -38,6 +38,7 @@ pub fn Workbook.new_tenant_id(self) -> Id {
 
 // What would happen if the newcomer joined this arrangement.
 pub fn Workbook.arrival_at(self, arrangement: Arrangement) -> Arrival {
+  claim fails == is_full(arrangement.mast, @newcomer.antenna)
   claim if succeeds {
     is_arrival(result, arrangement, @newcomer, @new_tenant_id())
       and is_priced(result, arrangement, @new_tenant_id())
@@ -48,18 +49,51 @@ pub fn Workbook.arrival_at(self, arrangement: Arrangement) -> Arrival {
 
 // The newcomer becomes a tenant, at the price that it was quoted, and another takes its place.
 pub fn Workbook.sign_newcomer(edit self) {
+  spec before = old self
+  claim succeeds
+    == (is_new_name(before.newcomer.name, before.current.mast.tenants)
+      and not is_full(before.current.mast, before.newcomer.antenna))
+  claim if fails {
+    identical(self, before)
+  } else {
+    @current == before.arrival_at(before.current).joined
+  }
+
+  claim identical(@saved, before.saved) and @newcomer.antenna == before.newcomer.antenna
+
   _ = unique_name(@newcomer.name, @tenant_names())
   @current = @arrival_at(@current).joined
   @newcomer.name = spare_name("Newcomer", @tenant_names())
 }
 
 pub fn Workbook.rename_newcomer(edit self, typed: Str) {
+  claim succeeds == is_new_name(typed, @current.mast.tenants)
+  claim if succeeds { @newcomer.name == unicode.trim(typed) }
+  claim identical(self, Workbook {
+    ..old self,
+    newcomer: Newcomer { ..old @newcomer, name: @newcomer.name },
+  })
+
   @newcomer.name = unique_name(typed, @tenant_names())
 }
 
 fn Workbook.tenant_names(self) -> List<Text> { @current.mast.tenants.map(tenant => tenant.name) }
 
 pub fn Workbook.set_antenna(edit self, piece: Piece, antenna: Antenna) {
+  spec before = old @current.mast
+  claim identical(@saved, old @saved) and @current.blend == old @current.blend
+  claim @current.mast.sections == before.sections and @current.mast.tenants == before.tenants
+
+  // No other antenna moves, and this one doesn't change hands.
+  claim every id: Id {
+    if succeeds and piece == Piece.leased(id) {
+      before.leases.get(id) is some(lease)
+        and @current.mast.leases.get(id) == Lease { ..lease, antenna }
+    } else {
+      @current.mast.leases.get(id) == before.leases.get(id)
+    }
+  }
+
   match piece {
     :leased(id) => {
       tenant = @current.mast.leases.get(id)?.tenant else fail Refusal.unknown
@@ -71,6 +105,9 @@ pub fn Workbook.set_antenna(edit self, piece: Piece, antenna: Antenna) {
 
 // The new antenna is like the tenant's latest one, and as near to it as there's room for.
 pub fn Workbook.add_antenna(edit self, tenant: Id) {
+  claim identical(@saved, old @saved)
+  claim every id, lease in old @current.mast.leases { @current.mast.leases.get(id) == lease }
+
   edit mast = @current.mast
   id = mast.new_lease_id()
   wanted = mast.antennas_of(tenant).last() else Antenna(:phone, :front, 0)
@@ -79,14 +116,38 @@ pub fn Workbook.add_antenna(edit self, tenant: Id) {
 }
 
 pub fn Workbook.rename_tenant(edit self, id: Id, typed: Str) {
+  claim if succeeds {
+    is_new_name(typed, (old @current.mast.tenants).filter(tenant => tenant.id != id))
+  }
+
+  claim identical(@saved, old @saved) and identical(@current.mast.leases, old @current.mast.leases)
+
   others = @current.mast.tenants.filter(tenant => tenant.id != id).map(tenant => tenant.name)
   @current.mast.rename_tenant(id, unique_name(typed, others))
+}
+
+// The sliders stay, and the newcomer comes down to where the short mast can take it.
+pub fn Workbook.start_empty(edit self) {
+  claim @current.mast.tenants.is_empty() and @current.mast.leases.is_empty()
+  claim identical(@saved, old @saved) and @current.blend == old @current.blend
+
+  @current.mast = Mast(Section { height: 20, cost: 0 })
+  @newcomer.antenna.foot = 0
 }
 
 pub fn Workbook.name_for_next_save(self) -> Text { spare_name("Arrangement", @saved_names()) }
 
 // A name that's left blank is made up.
 pub fn Workbook.save_current(edit self, typed: Str) {
+  claim identical(self, Workbook { ..old self, saved: @saved })
+  claim if fails {
+    identical(@saved, old @saved)
+  } else {
+    @saved.first() is some(newest)
+      and newest.arrangement == @current
+      and identical(@saved[1..], old @saved[..])
+  }
+
   name = if unicode.trim(typed).is_empty() {
     @name_for_next_save()
   } else {
@@ -97,6 +158,13 @@ pub fn Workbook.save_current(edit self, typed: Str) {
 }
 
 fn Workbook.saved_names(self) -> List<Text> { @saved.map(saved => saved.name) }
+
+// The name isn't blank, and none of these tenants has it, even in another case.
+spec fn is_new_name(typed: Str, tenants: [Tenant]) -> Bool {
+  name = unicode.trim(typed)
+  not name.is_empty()
+    and every tenant in tenants { unicode.name_key(tenant.name) != unicode.name_key(name) }
+}
 
 // The first of "Word", "Word 2", "Word 3" and so on that's free.
 fn spare_name(word: Str, taken: [Text]) -> Text {
@@ -109,7 +177,7 @@ fn spare_name(word: Str, taken: [Text]) -> Text {
   name
 }
 
-// Names that differ only in case or spacing count as the same.
+// Names that differ only in case, or in the spaces around them, count as the same.
 fn unique_name(typed: Str, taken: [Text]) -> Text {
   name = unicode.trim(typed)
   if name.is_empty() { fail Refusal.blank_name }
