@@ -1,5 +1,5 @@
-import test_tabs { open_tab }
-import ./page_helpers { open_three, percents }
+import test_tabs { open_tab, role }
+import ./page_helpers { open_three, open_workbook, percents, stored_workbook, with_two_saved }
 
 with test_tabs
 
@@ -42,4 +42,35 @@ test "the page goes on working when the browser won't save" {
   expect percents(tab) == ["0%", "60%", "40%"]
   tab.click("Undo")
   expect percents(tab) == ["0%", "100%", "0%"]
+}
+
+// Each changes today's mast, the sliders or the newcomer, from a panel of its own.
+const edits: List<(Text, Text)> = [
+  ("Bills", "Use only power"),
+  ("Tenants", "Add an antenna"),
+  ("Tenants", "Remove antenna 1"),
+  ("Costs", "Add a section on top"),
+  ("Costs", "Remove section 2"),
+  ("Newcomer", "Sign the lease"),
+  ("Tenants", "End the lease"),
+  ("Saved", "Use Taller"),
+]
+
+test "no edit touches the saved arrangements, and Undo goes back through them all" {
+  set_time_limit(120s)
+  tab = open_workbook(with_two_saved())
+  var earlier = List<Workbook>()
+  for (panel, button) in edits {
+    earlier.push(stored_workbook(tab))
+    tab.click(role(:tab, panel))
+    tab.click(button)
+    expect stored_workbook(tab) != earlier.last()
+    expect stored_workbook(tab).saved == with_two_saved().saved
+  }
+
+  expect stored_workbook(tab).current == with_two_saved().saved[0].arrangement
+  for workbook in reverse earlier {
+    tab.click("Undo")
+    expect stored_workbook(tab) == workbook
+  }
 }

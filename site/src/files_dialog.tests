@@ -1,5 +1,7 @@
 import test_tabs { BrowserTab, css, open_tab }
-import ./page_helpers { cells, open_three, tag_bills }
+import ./page_helpers {
+  cells, open_three, open_workbook, stored_workbook, tag_bills, with_two_saved,
+}
 
 with test_tabs
 
@@ -9,8 +11,7 @@ fn open_file(tab: BrowserTab, contents: Str) {
   tab.type(css("input[type=file]"), "backup.json")
 }
 
-fn backup_of_three() -> Text {
-  tab = open_three()
+fn backup_from(tab: BrowserTab) -> Text {
   tab.click("Files")
   tab.click("Download a backup")
   tab.downloads()[0].text()
@@ -27,7 +28,7 @@ test "the spreadsheet has everyone's bill" {
 }
 
 test "a backup opens in another browser, once the owner agrees" {
-  backup = backup_of_three()
+  backup = backup_from(open_three())
   tab = open_tab("/", browser: "laptop")
   open_file(tab, backup)
   expect tag_bills(tab).size == 6
@@ -39,8 +40,32 @@ test "a backup opens in another browser, once the owner agrees" {
   expect cells(tab, 6) == ["", "", "", "−23.000,00", ""]
 }
 
+test "a backup brings back the mast, the newcomer and every saved arrangement" {
+  backup = backup_from(open_workbook(with_two_saved()))
+  tab = open_tab("/", browser: "laptop")
+  open_file(tab, backup)
+  tab.click("Replace")
+  expect stored_workbook(tab) == with_two_saved()
+  tab.click("Saved")
+  expect tab.texts(css(".saved h3")) == ["Taller", "Só vento"]
+}
+
+test "a backup replaces nothing unless the owner agrees, and even then it can be undone" {
+  backup = json.encode(example.workbook())
+  tab = open_workbook(with_two_saved())
+  open_file(tab, backup)
+  tab.click("Cancel")
+  expect stored_workbook(tab) == with_two_saved()
+  tab.click("Done")
+  open_file(tab, backup)
+  tab.click("Replace")
+  expect stored_workbook(tab) == example.workbook()
+  tab.click("Undo")
+  expect stored_workbook(tab) == with_two_saved()
+}
+
 test "a backup that's been edited so that antennas overlap is refused" {
-  backup = backup_of_three().replace(`"foot":4,`, `"foot":17,`)
+  backup = backup_from(open_three()).replace(`"foot":4,`, `"foot":17,`)
   tab = open_tab("/", browser: "laptop")
   open_file(tab, backup)
   expect tab.has_text(css(".toast"), "That file isn't a backup from this page")
@@ -66,6 +91,15 @@ test "a mast can be built up from nothing" {
   tab.click("Newcomer")
   tab.click("Sign the lease")
   expect cells(tab, 5) == ["R$ 500,00", "R$ 0,00", "R$ 500,00"]
+}
+
+test "starting an empty mast keeps the saved arrangements, and can be undone" {
+  tab = open_workbook(with_two_saved())
+  tab.click("Files")
+  tab.click("Start an empty mast")
+  expect tag_bills(tab).is_empty() and stored_workbook(tab).saved == with_two_saved().saved
+  tab.click("Undo")
+  expect stored_workbook(tab) == with_two_saved()
 }
 
 test "saved work that can't be read is reported" {

@@ -3,20 +3,45 @@ import json
 import test_tabs { BrowserTab, css, open_tab }
 import ./arrangement { Arrangement }
 import ./blend { Blend }
-import ./helpers { panel, three_tenants }
+import ./helpers { panel, three_tenants, uneven_mast }
 import ./mast { Mast }
 import ./what_if { Newcomer }
-import ./workbook { Workbook }
+import ./workbook { Saved, Workbook }
 
 pub const usual_blend = Blend { height: 50, wind: 30, power: 20 }
 
-pub fn open_mast(mast: Mast, blend: Blend = usual_blend) -> BrowserTab {
+fn workbook_of(mast: Mast, blend: Blend) -> Workbook {
+  newcomer = Newcomer { name: "Davi", antenna: panel(:left, 33, length: 4, power: 10) }
+  Workbook { current: Arrangement { mast, blend }, newcomer }
+}
+
+// Neither saved arrangement is the same as today's.
+pub fn with_two_saved() -> Workbook {
+  saved: List<Saved> = [
+    Saved { name: "Taller", arrangement: Arrangement { mast: uneven_mast(), blend: usual_blend } },
+    Saved {
+      name: "Só vento",
+      arrangement: Arrangement { mast: three_tenants(), blend: Blend.only(:wind) },
+    },
+  ]
+
+  Workbook { ..workbook_of(three_tenants(), usual_blend), saved }
+}
+
+pub fn open_workbook(workbook: Workbook) -> BrowserTab {
   tab = open_tab("/")
   tab.resize(1360, 900)
-  newcomer = Newcomer { name: "Davi", antenna: panel(:left, 33, length: 4, power: 10) }
-  workbook = Workbook { current: Arrangement { mast, blend }, newcomer }
   tab.store(:local, "workbook", json.encode(workbook))
   tab
+}
+
+pub fn open_mast(mast: Mast, blend: Blend = usual_blend) -> BrowserTab {
+  open_workbook(workbook_of(mast, blend))
+}
+
+// What the browser would open after a reload.
+pub fn stored_workbook(tab: BrowserTab) -> Workbook {
+  json.try_decode<Workbook>(tab.stored(:local, "workbook") else "") else panic("it can't be read")
 }
 
 pub fn open_three(blend: Blend = usual_blend) -> BrowserTab { open_mast(three_tenants(), blend) }
