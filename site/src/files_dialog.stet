@@ -10,8 +10,8 @@ import ./screen
 import ./spreadsheet
 import ./workbook { Workbook }
 
-// It's hundreds of saved arrangements, and well within what a browser will store.
-const max_backup_bytes = 2_000_000
+// A browser stores about five million characters, so any backup of what it has kept is smaller.
+const max_backup_bytes = 20_000_000
 
 pub view FilesDialog(on.close) {
   action open_backup(file: File) {

@@ -1,6 +1,9 @@
 import test_tabs { BrowserTab, css, open_tab }
+import ./arrangement { Arrangement }
+import ./helpers { crowded_mast }
+import ./workbook { Saved }
 import ./page_helpers {
-  cells, open_three, open_workbook, stored_workbook, tag_bills, with_two_saved,
+  cells, open_three, open_workbook, stored_workbook, tag_bills, usual_blend, with_two_saved,
 }
 
 with test_tabs
@@ -70,6 +73,41 @@ test "a backup that's been edited so that antennas overlap is refused" {
   open_file(tab, backup)
   expect tab.has_text(css(".toast"), "That file isn't a backup from this page")
   expect tag_bills(tab).size == 6
+}
+
+test "a backup whose ids are as high as they can be still takes a newcomer" {
+  backup = json.encode(with_two_saved())
+    .replace(`"id":3`, `"id":1000000000`)
+    .replace(`"tenant":3`, `"tenant":1000000000`)
+    .replace("[4,", "[1000000000,")
+  expect backup.contains("[1000000000,")
+  tab = open_tab("/")
+  open_file(tab, backup)
+  tab.click("Replace")
+  tab.click("Newcomer")
+  tab.click("Sign the lease")
+  expect cells(tab, 1) == ["Ana", "Bia", "Caio", "Davi", "Owner", "All bills"]
+}
+
+test "deleting one of a backup's two arrangements with the same name leaves the other" {
+  tab = open_tab("/")
+  open_file(tab, json.encode(with_two_saved()).replace("Só vento", "Taller"))
+  tab.click("Replace")
+  tab.click("Saved")
+  tab.click(css(".saved:last-of-type [aria-label='Delete Taller']"))
+  expect stored_workbook(tab).saved == with_two_saved().saved[..1]
+}
+
+test "a backup with as much in it as a browser can store opens again" {
+  set_time_limit(120s)
+  crowded = Arrangement { mast: crowded_mast(), blend: usual_blend }
+  saved = List.filled_by(1200, i => Saved { name: "Try {i}", arrangement: crowded })
+  backup = json.encode(Workbook { ..with_two_saved(), saved })
+  expect backup.size > 4_000_000
+  tab = open_tab("/")
+  open_file(tab, backup)
+  tab.click("Replace")
+  expect stored_workbook(tab).saved.size == 1200
 }
 
 test "the example comes back only if the owner agrees" {

@@ -107,8 +107,14 @@ pub fn Mast.antennas_of(self, tenant: Id) -> List<Antenna> {
   @leases.values().filter(lease => lease.tenant == tenant).map(lease => lease.antenna)
 }
 
-// An id that no lease on this mast has.
-pub fn Mast.new_lease_id(self) -> Id { (@leases.keys().max() else 0) + 1 }
+// It's the lowest that's free, since a backup may have used the highest.
+pub fn Mast.new_lease_id(self) -> Id {
+  claim not @leases.has(result)
+
+  var id: Id = 1
+  while @leases.has(id) { id += 1 }
+  id
+}
 
 // Whether a lease could have this antenna. It's never in the way of the one that it has now.
 pub fn Mast.has_room(self, id: Id, antenna: Antenna) -> Bool {

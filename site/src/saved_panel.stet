@@ -117,6 +117,6 @@ fn put_to_use(saved: Saved) {
 }
 
 fn delete(saved: Saved) {
-  desk.change(workbook => workbook.saved.retain(other => other.name != saved.name))
+  desk.change(workbook => workbook.delete_saved(saved))
   toasts.show("“{saved.name}” is deleted. Undo brings it back.")
 }

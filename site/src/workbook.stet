@@ -33,7 +33,10 @@ pub fn Workbook.new_tenant_id(self) -> Id {
   }
 
   tenants = @current.mast.tenants + @saved.flat_map(saved => saved.arrangement.mast.tenants)
-  (tenants.map(tenant => tenant.id).max() else 0) + 1
+  taken = Set.of(tenants.map(tenant => tenant.id))
+  var id: Id = 1
+  while taken.has(id) { id += 1 }
+  id
 }
 
 // What would happen if the newcomer joined this arrangement.
@@ -155,6 +158,20 @@ pub fn Workbook.save_current(edit self, typed: Str) {
   }
 
   @saved.insert(0, Saved { name, arrangement: @current })
+}
+
+// Only one goes, even if a backup gave another the same name.
+pub fn Workbook.delete_saved(edit self, saved: Saved) {
+  spec before = old @saved
+  claim identical(self, Workbook { ..old self, saved: @saved })
+  claim if before.has(saved) {
+    any i, gone in before { gone == saved and @saved == before[..i] + before[i + 1..] }
+  } else {
+    identical(@saved, before)
+  }
+
+  position = @saved.find(saved) else return
+  _ = @saved.remove(position)
 }
 
 fn Workbook.saved_names(self) -> List<Text> { @saved.map(saved => saved.name) }
