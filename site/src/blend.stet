@@ -35,6 +35,14 @@ pub fn Blend.only(method: Method) -> Blend {
 pub fn Blend.adjusted(self, method: Method, percent: Percent) -> Blend {
   claim result.of_method(method) == percent
 
+  // Each of the others is within a point of its old share of what's left.
+  spec rest_before = 100 - @of_method(method)
+  claim every other: Method {
+    other == method
+      or (result.of_method(other) * rest_before - @of_method(other) * (100 - percent)).abs()
+        <= rest_before
+  }
+
   rest = 100 - percent
   match method {
     :height => {

@@ -1,9 +1,9 @@
 // The case that each tenant could make for paying less.
 import ./arrangement { Arrangement }
-import ./billing { bill, sections_needed }
+import ./billing { bill, centavos, sections_needed }
 import ./blend { Blend, ByMethod, Method }
 import ./figures { Reais }
-import ./mast { Tenant }
+import ./mast { Mast, Tenant }
 
 pub data Complaint {
   tenant: Tenant,
@@ -17,16 +17,36 @@ pub data Complaint {
 }
 
 pub fn Complaint.favorite(self) -> Method {
+  claim every method: Method { @alone.of_method(result) <= @alone.of_method(method) }
+
   Method.all.min_by(method => @alone.of_method(method)) else panic("there are three methods")
 }
 
 // What its favorite method would save it. Less than a real is only rounding, and counts as nothing.
 pub fn Complaint.saving(self) -> Reais {
+  spec least = min(@alone.height.units, min(@alone.wind.units, @alone.power.units))
+  claim result.units == if @bill.units - least < 100 { 0 } else { @bill.units - least }
+
   difference = @bill - @alone.of_method(@favorite())
   if difference < 1 { 0 } else { difference }
 }
 
 pub fn complaints(today: Arrangement) -> List<Complaint> {
+  claim result.map(complaint => complaint.tenant) == today.mast.tenants
+  claim every i, complaint in result {
+    complaint.bill.units == due(today.mast, today.blend, i)
+      and complaint.alone.height.units == due(today.mast, Blend.only(:height), i)
+      and complaint.alone.wind.units == due(today.mast, Blend.only(:wind), i)
+      and complaint.alone.power.units == due(today.mast, Blend.only(:power), i)
+  }
+
+  claim every complaint in result {
+    complaint.own_mast.units
+      == today.mast.sections[..sections_needed(today.mast, complaint.tenant.id)].sum(
+        it => it.cost.units
+      )
+  }
+
   mast = today.mast
   by_height = bill(mast, Blend.only(:height)).bills
   by_wind = bill(mast, Blend.only(:wind)).bills
@@ -46,4 +66,9 @@ pub fn complaints(today: Arrangement) -> List<Complaint> {
   }
 
   found
+}
+
+// What the tenant at this position is billed, in centavos.
+spec fn due(mast: Mast, blend: Blend, position: Int) -> Int {
+  centavos(bill(mast, blend).bills[position].parts)
 }
