@@ -74,3 +74,11 @@ test "no edit touches the saved arrangements, and Undo goes back through them al
     expect stored_workbook(tab) == workbook
   }
 }
+
+test "the last 200 changes can be undone" {
+  set_time_limit(5m)
+  tab = open_three()
+  for step in 0..201 { tab.click(["Use only wind", "Use only power"][step % 2]) }
+  for _ in 0..200 { tab.press("ctrl+z") }
+  expect percents(tab) == ["0%", "100%", "0%"] and tab.is_disabled("Undo")
+}
