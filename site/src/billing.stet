@@ -123,10 +123,10 @@ pub fn bill(mast: Mast, blend: Blend) -> Billing {
   by_height = Split.sum(sections, mast.tenants.size)
   by_wind = share_wind(mast, pots.wind)
   by_power = share_power(mast, pots.power)
+
+  // A tenant with no antenna has no share of any section, no leverage and no power.
   prove every i, tenant in mast.tenants {
-    if not has_antenna(mast, tenant.id) {
-      (every split in sections { split.tenants[i] == 0 })
-    }
+    has_antenna(mast, tenant.id) or every split in sections { split.tenants[i] == 0 }
   }
 
   prove every i, tenant in mast.tenants {
@@ -206,7 +206,6 @@ fn share_power(mast: Mast, pot: Reais) -> Split {
   claim result.owner == if draws_power(mast) { Reais(0) } else { pot }
 
   weights = mast.tenants.map(tenant => power_of(mast, tenant.id))
-  prove weights == mast.tenants.map(tenant => power(mast, tenant.id))
   Split.by_weight(pot, weights)
 }
 

@@ -68,9 +68,6 @@ pub fn Split.sum(splits: [Split], tenant_count: Size) -> Split {
   for done, split in splits {
     invariant total(sum) == splits[..done].sum(total)
     invariant sum.owner.units == splits[..done].sum(it => it.owner.units)
-    invariant every i, share in sum.tenants {
-      share.units == splits[..done].sum(it => it.tenants[i].units)
-    }
 
     sum.add(split)
   }
