@@ -21,18 +21,47 @@ It opens on an example, with made-up companies. To enter your own mast, choose *
 
 ## What's proved
 
-These hold for every mast and every position of the sliders, whenever the calculation returns. That it doesn't overflow is only tested, on a mast with the largest costs and heights.
+These hold for every mast and every position of the sliders, whenever the calculation returns.
 
-- **The bills add up to the yearly cost, to the centavo,** counting the owner's. None is negative.
+**The brief's three rules**
+
+- **The bills add up to the yearly cost, to the centavo,** counting the owner's. None is negative, and a tenant with no antenna pays nothing.
 - **Under the height method, a section is paid for only by the tenants at or above it,** in equal shares to within a centavo. The owner pays for a section just when no antenna gets that high. What anyone pays for height is the sum of their shares of the sections.
-- **Antennas never overlap on the same face,** or stick out above the top. An antenna is accepted wherever there's room for it. A saved mast or a backup is checked against these rules as it's read.
-- The sliders divide each section's cost to within a centavo of their percentages. The wind and power pots are shared to within a centavo of each tenant's proportion. Working out a tenant's leverage and kilowatts is only tested.
-- The search for a free spot on a face finds the nearest, if there is one.
-- A newcomer that's given a price displaces nobody, and the price is the bill that it would get. No tenant has a larger bill than the one who's called the largest.
+- **Antennas never overlap on the same face,** or stick out above the top. The mast accepts a tenant's antenna wherever there's room for it.
+
+**The other two methods**
+
+- The sliders divide each section's cost to within a centavo of their percentages.
+- The wind pot is shared in proportion to area times height, and the power pot to kilowatts, each to within a centavo. The owner pays none of a pot that a tenant has a share in, and all of one that nobody has.
+
+**Who would gain**
+
+- A comparison lists everyone who pays both before and after, with the two bills that they'd really get. The change is the difference between those.
+- A newcomer is priced on the same sections and sliders, with the antenna that it asked for, at the nearest free spot. It displaces nobody, and the price is the bill that it would get. It gets no price only if there's no gap for it, or there are 12 tenants already. It's also priced at the very top of each section that has room there.
+- No tenant has a larger bill than the one who's called the largest. What remains when it leaves is the same arrangement, less just that tenant and its antennas.
+- A saved arrangement's bills and both of its "what if"s are worked out on its own mast and sliders.
+- A complaint's figures are the tenant's real bills, today and under each method alone, and the cost of the sections that it needs.
+
+**Changes**
+
+- Placing or removing an antenna, adding, renaming or removing a tenant, and changing the sections leave every other antenna where it was. A change to the sections is accepted just when the mast would have 1 to 10 of them and still reach every antenna.
+- The search for a free spot finds the nearest, if there is one.
+- The newcomer can be signed just when it has a price, and a name that no tenant has. The mast then becomes the one that was priced.
+- Signing, renaming, moving or adding an antenna, and starting an empty mast keep the saved arrangements. Saving adds one, and deleting removes just one.
+
+**Where the proofs stop.** They're about the functions in the rules' files. That each control calls the right one with the right values, and that the page shows its answer, is only tested. So is the absence of overflow, on a mast with the largest costs and heights.
+
+## What's checked as it runs
+
+A saved workbook or a backup is checked as it's read. It's refused if antennas overlap, stick out or have no tenant, if two tenants on a mast have the same id, or if a figure is out of range. Its names aren't checked for repeats.
 
 ## What's only tested
 
-Everything that the page draws, and all of its handlers. Page tests read back its tables, sentences, bars and antennas, and compare them with answers that were worked out by hand. The bills are also compared with a plain model on generated masts. Who gains and by how much, the complaints, reading typed amounts, Undo, saving, files and two tabs at once are tested, and not proved. So is the fit on a phone.
+- Everything that the page draws, and all of its handlers. Page tests read back its tables, sentences, bars and antennas, on sections of equal and unequal lengths, and compare them with answers that were worked out by hand.
+- That the others save exactly what a newcomer pays, and make up exactly what the largest tenant paid. Beyond rounding, nobody loses by the first or gains by the second. These are tried on generated masts, on which the bills are also compared with a plain model.
+- The sentence that says who would gain most, how ties are broken, and how far an arrow key moves an antenna.
+- That a backup brings back everything, and replaces nothing unless the owner agrees.
+- Reading typed amounts, the spreadsheet, Undo, saving in the browser, two tabs at once, and the fit on a phone.
 
 ## Where the brief is silent
 
@@ -41,6 +70,9 @@ Everything that the page draws, and all of its handlers. Page tests read back it
 - The largest tenant is the one with the largest bill. Its leaving saves the mast nothing and moves no antenna, so nobody gains by it, apart from rounding. The page says so, and shows who loses most.
 - Odd centavos go to the shares that rounding cut the most, and in a tie to the earlier tenant. So two equal tenants' bills can be a few centavos apart.
 - A newcomer whose spot is taken is priced at the nearest free one, on any face.
+- A name that's typed for a tenant or a saved arrangement is refused if another has it, even in a different case.
+- A complaint counts a saving of less than a real as none.
+- A backup of over 20 MB isn't opened. That's more than a browser would store.
 - A mast has three faces, up to 10 sections of 5 to 100 m, and up to 12 tenants. Heights are whole meters.
 - The words are English and the numbers Brazilian, as in R$ 48.000,50. Typing 48,000.50 works too.
 
