@@ -4,6 +4,7 @@ import ./arrangement { Arrangement }
 import ./billing { bill, is_billed }
 import ./figures { Reais }
 import ./payer { Payer }
+import ./spots { is_nearest_spot }
 import ./what_if {
   Arrival, Departure, change_for, is_arrival, is_change_for, is_departure, is_full, is_priced,
 }
@@ -27,7 +28,11 @@ pub fn Outlook.of(arrangement: Arrangement, workbook: Workbook) -> Outlook {
   // Both "what if"s start from this arrangement, whatever is on the mast today.
   spec id = workbook.new_tenant_id()
   claim if result.arrival is some(found) {
-    is_arrival(found, arrangement, workbook.newcomer, id) and is_priced(found, arrangement, id)
+    is_arrival(found, arrangement, workbook.newcomer, id)
+      and is_priced(found, arrangement, id)
+      and is_nearest_spot(
+        arrangement.mast, found.lease_id, workbook.newcomer.antenna, found.antenna,
+      )
   }
 
   claim (result.arrival is none) == is_full(arrangement.mast, workbook.newcomer.antenna)

@@ -4,7 +4,7 @@ import unicode
 import ./antenna { Antenna }
 import ./arrangement { Arrangement }
 import ./mast { Id, Lease, Mast, Refusal, Section, Tenant }
-import ./spots
+import ./spots { is_nearest_spot }
 import ./what_if { Arrival, Newcomer, is_arrival, is_full, is_priced }
 
 pub data Saved { name: Text, arrangement: Arrangement }
@@ -45,6 +45,7 @@ pub fn Workbook.arrival_at(self, arrangement: Arrangement) -> Arrival {
   claim if succeeds {
     is_arrival(result, arrangement, @newcomer, @new_tenant_id())
       and is_priced(result, arrangement, @new_tenant_id())
+      and is_nearest_spot(arrangement.mast, result.lease_id, @newcomer.antenna, result.antenna)
   }
 
   what_if.arrival(arrangement, @newcomer, @new_tenant_id())
