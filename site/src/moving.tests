@@ -89,3 +89,13 @@ test "a click with a shaky hand opens the tenant, and moves nothing" {
   tab.pointer_up()
   expect tab.value("Tenant's name") == "Caio" and tab.is_disabled("Undo")
 }
+
+test "a figure that's been typed is kept when the owner goes straight on to drag that antenna" {
+  tab = open_three()
+  tab.click(caio)
+  tab.type("Power of antenna 1", "50")
+  pull(tab, caio, 10.0)
+  tab.pointer_up()
+  expect tab.is_visible("Caio: Phone panels, 16 to 20 m, right face")
+  expect tab.value("Power of antenna 1") == "50"
+}
