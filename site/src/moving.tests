@@ -1,6 +1,7 @@
-import test_tabs { css, open_tab }
+import test_tabs { BrowserTab, css, open_tab }
+import ./antenna { Antenna }
 import ./blend { Blend }
-import ./page_helpers { cells, open_three, percents, pull }
+import ./page_helpers { cells, enter, open_three, percents, pull, stored_workbook }
 
 with test_tabs
 
@@ -98,4 +99,49 @@ test "a figure that's been typed is kept when the owner goes straight on to drag
   tab.pointer_up()
   expect tab.is_visible("Caio: Phone panels, 16 to 20 m, right face")
   expect tab.value("Power of antenna 1") == "50"
+}
+
+// The ways that an antenna's figures can change between its being drawn and its being dropped.
+type Meanwhile = typed | undone | in_another_tab
+
+fn stored_antenna(tab: BrowserTab, is_newcomer: Bool) -> Antenna {
+  workbook = stored_workbook(tab)
+  if is_newcomer { workbook.newcomer.antenna } else { workbook.current.mast.antennas_of(3)[0] }
+}
+
+test "a drag changes only an antenna's spot, whatever has happened to it since it was drawn" {
+  set_time_limit(120s)
+  is_newcomer = each(false, true)
+  meanwhile = each(Meanwhile.typed, Meanwhile.undone, Meanwhile.in_another_tab)
+  opener = if is_newcomer { "Newcomer" } else { caio }
+  name = if is_newcomer { "the newcomer's antenna" } else { "antenna 1" }
+  antenna = if is_newcomer { css(".antenna.newcomer") } else { css(".antenna.color-2") }
+  tab = open_three()
+  other = open_tab("/")
+  for it in [tab, other] { it.click(opener) }
+
+  var expected = stored_antenna(tab, is_newcomer)
+  for i, figure in ["Length", "Wind area", "Power"] {
+    field = "{figure} of {name}"
+    if meanwhile == :typed { tab.type(field, "3") }
+    if meanwhile == :undone { enter(tab, field, "3") }
+    pull(tab, antenna, -1.0)
+    if meanwhile == :undone { tab.press("ctrl+z") }
+    if meanwhile == :in_another_tab { enter(other, field, "3") }
+    tab.point_at(css(".plot"), 270.0, 200.0 + 100.0 * F64(i))
+    tab.pointer_up()
+
+    if meanwhile != :undone {
+      match i {
+        0 => expected.length = 3
+        1 => expected.area = 3
+        else => expected.power = 3
+      }
+    }
+
+    dropped = stored_antenna(tab, is_newcomer)
+    expect dropped.foot != expected.foot
+    (expected.face, expected.foot) = (dropped.face, dropped.foot)
+    expect dropped == expected
+  }
 }
