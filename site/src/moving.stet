@@ -1,5 +1,5 @@
 // Moving an antenna on the side view, by dragging it or by the arrow keys.
-import ./antenna { Antenna, Face }
+import ./antenna { Antenna, Face, Foot }
 import ./desk
 import ./spots
 import ./workbook { Piece }
@@ -12,8 +12,8 @@ const click_pixels = 4.0
 
 const long_step = 5
 
-// The antenna and the pointer are as they were when the drag began.
-data Grip { piece: Piece, antenna: Antenna, pointer: Int, x: F64, y: F64 }
+// Where the antenna and the pointer were when the drag began.
+data Grip { piece: Piece, face: Face, foot: Foot, pointer: Int, x: F64, y: F64 }
 
 var grip: Grip? = none
 
@@ -22,11 +22,11 @@ pub var was_drag = false
 
 pub live held: Piece? = @grip?.piece
 
-pub fn grab(piece: Piece, antenna: Antenna, press: PointerEvent) {
+pub fn grab(piece: Piece, face: Face, foot: Foot, press: PointerEvent) {
   if press.button != 0 { return }
   desk.drop_preview()
   @was_drag = false
-  @grip = Grip { piece, antenna, pointer: press.id, x: press.client_x, y: press.client_y }
+  @grip = Grip { piece, face, foot, pointer: press.id, x: press.client_x, y: press.client_y }
 }
 
 // The event has to come from the drawing, whose height is that of the mast.
@@ -43,11 +43,12 @@ pub fn drag(move: PointerEvent) {
 
   mast = desk.today.mast
   meters = (up / move.height * F64(mast.height())).round().to_int() else return
-  face = face_beside(start.antenna.face, (across / pixels_per_face).round().to_int_clamped(-2, 2))
-  wanted = start.antenna.foot + meters
-  moved = spots.on_face(mast, desk.workbook.lease_id_of(start.piece), start.antenna, face, wanted)
-    else return
-  desk.preview(workbook => workbook.set_antenna(start.piece, moved))
+  face = face_beside(start.face, (across / pixels_per_face).round().to_int_clamped(-2, 2))
+  wanted = start.foot + meters
+  antenna = desk.workbook.antenna_of(start.piece) else return let_go()
+  moved =
+    spots.on_face(mast, desk.workbook.lease_id_of(start.piece), antenna, face, wanted) else return
+  desk.preview(workbook => workbook.move_antenna(start.piece, moved.face, moved.foot))
 }
 
 pub fn drop(release: PointerEvent) {
@@ -77,7 +78,10 @@ pub fn press(piece: Piece, antenna: Antenna, key: KeyEvent) {
   key.prevent_default()
   let_go()
   moved = found else return desk.refuse("There's no room for it on that face.")
-  desk.change(workbook => workbook.set_antenna(piece, moved), in_run: desk.Run.nudge(piece))
+  desk.change(
+    workbook => workbook.move_antenna(piece, moved.face, moved.foot),
+    in_run: desk.Run.nudge(piece),
+  )
 }
 
 fn face_beside(face: Face, steps: Int) -> Face {

@@ -1,6 +1,6 @@
 // Prices a newcomer's arrival, and signs it up as a tenant.
 import widgets/toasts
-import ./antenna { Antenna }
+import ./antenna { Antenna, Face, Foot }
 import ./antenna_fields { AntennaFields }
 import ./desk
 import ./entry { NameEntry }
@@ -73,7 +73,7 @@ view RateCard(offered: Arrival) {
       <button
         class="plain rate"
         aria-pressed={arrival.antenna == offered.antenna}
-        on.click={set_antenna(arrival.antenna)}
+        on.click={move_to(arrival.antenna.face, arrival.antenna.foot)}
       >
         <span>"Up to {arrival.antenna.top()} m"</span>
         <span><i style.width="{bar_width(arrival.price.total(), @highest)}%"></i></span>
@@ -87,6 +87,10 @@ fn rename(name: Str) { desk.change(workbook => workbook.rename_newcomer(name)) }
 
 fn set_antenna(antenna: Antenna) {
   desk.change(workbook => workbook.set_antenna(:newcomer, antenna))
+}
+
+fn move_to(face: Face, foot: Foot) {
+  desk.change(workbook => workbook.move_antenna(:newcomer, face, foot))
 }
 
 fn sign() {

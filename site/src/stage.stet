@@ -92,7 +92,7 @@ view AntennaPiece(mast: Mast, id: Id, lease: Lease) {
     class.held={moving.held == piece}
     class.newcomer={is_newcomer}
     class.leaving={scene.shown.leaver == tenant.id}
-    on.pointerdown={moving.grab(piece, antenna, event)}
+    on.pointerdown={moving.grab(piece, antenna.face, antenna.foot, event)}
     on.pointermove={}
     on.click={
       if not is_newcomer and (event.click_count == 0 or not moving.was_drag) {

@@ -1,9 +1,9 @@
 // Everything that the owner has entered, as one value that's saved and can be undone.
 import json { Json }
 import unicode
-import ./antenna { Antenna }
+import ./antenna { Antenna, Face, Foot }
 import ./arrangement { Arrangement }
-import ./mast { Id, Lease, Mast, Refusal, Section, Tenant }
+import ./mast { Id, Lease, Mast, Refusal, Section, Tenant, is_free }
 import ./spots { is_nearest_spot }
 import ./what_if { Arrival, Newcomer, is_arrival, is_full, is_priced }
 
@@ -21,6 +21,13 @@ pub fn Workbook.lease_id_of(self, piece: Piece) -> Id {
   match piece {
     :leased(id) => id
     :newcomer => @current.mast.new_lease_id()
+  }
+}
+
+pub fn Workbook.antenna_of(self, piece: Piece) -> Antenna? {
+  match piece {
+    :leased(id) => @current.mast.leases.get(id)?.antenna
+    :newcomer => @newcomer.antenna
   }
 }
 
@@ -84,19 +91,8 @@ pub fn Workbook.rename_newcomer(edit self, typed: Str) {
 fn Workbook.tenant_names(self) -> List<Text> { @current.mast.tenants.map(tenant => tenant.name) }
 
 pub fn Workbook.set_antenna(edit self, piece: Piece, antenna: Antenna) {
-  spec before = old @current.mast
-  claim identical(@saved, old @saved) and @current.blend == old @current.blend
-  claim @current.mast.sections == before.sections and @current.mast.tenants == before.tenants
-
-  // No other antenna moves, and this one doesn't change hands.
-  claim every id: Id {
-    if succeeds and piece == Piece.leased(id) {
-      before.leases.get(id) is some(lease)
-        and @current.mast.leases.get(id) == Lease { ..lease, antenna }
-    } else {
-      @current.mast.leases.get(id) == before.leases.get(id)
-    }
-  }
+  claim succeeds == can_have(old self, piece, antenna)
+  claim if fails { identical(self, old self) } else { is_replaced(old self, self, piece, antenna) }
 
   match piece {
     :leased(id) => {
@@ -105,6 +101,47 @@ pub fn Workbook.set_antenna(edit self, piece: Piece, antenna: Antenna) {
     }
     :newcomer => @newcomer.antenna = antenna
   }
+}
+
+// A move takes just a spot, so it can't bring back figures that have changed since it began.
+pub fn Workbook.move_antenna(edit self, piece: Piece, face: Face, foot: Foot) {
+  spec moved = (old self).antenna_of(piece).map(antenna => Antenna { ..antenna, face, foot })
+  claim succeeds == (moved is some(antenna) and can_have(old self, piece, antenna))
+  claim if fails {
+    identical(self, old self)
+  } else {
+    moved is some(antenna) and is_replaced(old self, self, piece, antenna)
+  }
+
+  antenna = @antenna_of(piece) else fail Refusal.unknown
+  @set_antenna(piece, Antenna { ..antenna, face, foot })
+}
+
+// The newcomer may ask for any spot, since it's priced at the nearest free one.
+spec fn can_have(workbook: Workbook, piece: Piece, antenna: Antenna) -> Bool {
+  match piece {
+    :leased(id) => workbook.current.mast.leases.has(id) and is_free(workbook.current.mast, id, antenna)
+    :newcomer => true
+  }
+}
+
+// The piece has this antenna. It hasn't changed hands, and all else is as it was.
+spec fn is_replaced(before: Workbook, after: Workbook, piece: Piece, antenna: Antenna) -> Bool {
+  (earlier, later) = (before.current.mast, after.current.mast)
+
+  identical(after.saved, before.saved)
+    and after.current.blend == before.current.blend
+    and later.sections == earlier.sections
+    and later.tenants == earlier.tenants
+    and after.newcomer
+      == (if piece == :newcomer { Newcomer { ..before.newcomer, antenna } } else { before.newcomer })
+    and every id: Id {
+      if piece == Piece.leased(id) {
+        earlier.leases.get(id) is some(lease) and later.leases.get(id) == Lease { ..lease, antenna }
+      } else {
+        later.leases.get(id) == earlier.leases.get(id)
+      }
+    }
 }
 
 // The new antenna is like the tenant's latest one, and as near to it as there's room for.
