@@ -44,6 +44,18 @@ test "the page goes on working when the browser won't save" {
   expect percents(tab) == ["0%", "100%", "0%"]
 }
 
+test "Undo in a tab that couldn't save doesn't erase what another tab has saved since" {
+  first = open_three()
+  first.set_storage_full(true)
+  first.click("Use only wind")
+  first.set_storage_full(false)
+  second = open_tab("/")
+  second.click("Saved")
+  second.click("Save")
+  first.click("Undo")
+  expect stored_workbook(second).saved.size == 1
+}
+
 // Each changes today's mast, the sliders or the newcomer, from a panel of its own.
 const edits: List<(Text, Text)> = [
   ("Bills", "Use only power"),
