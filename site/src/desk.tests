@@ -1,5 +1,9 @@
-import test_tabs { open_tab, role }
-import ./page_helpers { open_three, open_workbook, percents, stored_workbook, with_two_saved }
+import json
+import test_tabs { css, open_tab, role }
+import ./helpers { uneven_mast }
+import ./page_helpers {
+  enter, open_three, open_workbook, percents, pull, stored_workbook, with_two_saved,
+}
 
 with test_tabs
 
@@ -54,6 +58,46 @@ test "Undo in a tab that couldn't save doesn't erase what another tab has saved 
   second.click("Save")
   first.click("Undo")
   expect stored_workbook(second).saved.size == 1
+}
+
+type Write = undo | redo | drag | arrow_key | slider | field | button
+
+// A frozen tab misses the other's save, so its rows and its history are those of an older workbook.
+test "a tab that has missed another's save writes nothing over it, and catches up" {
+  set_time_limit(120s)
+  write = each(Write.undo, :redo, :drag, :arrow_key, :slider, :field, :button)
+  caio = "Caio: Phone panels, 6 to 10 m, right face"
+  tab = open_three()
+  tab.click("Costs")
+  tab.click("Use only wind")
+  tab.click("Use only power")
+  tab.click("Undo")
+
+  var theirs = with_two_saved()
+  theirs.current.mast = uneven_mast()
+  tab.store(:local, "workbook", json.encode(theirs), is_heard: false)
+  match write {
+    :undo => tab.click("Undo")
+    :redo => tab.click("Redo")
+    :drag => {
+      pull(tab, caio, 10.0)
+      tab.pointer_up()
+    }
+    :arrow_key => tab.press_in(caio, "up")
+    :slider => tab.type("Height needed", "10")
+    :field => enter(tab, "Yearly cost of section 1", "5")
+    :button => tab.click("Remove section 4")
+  }
+
+  expect stored_workbook(tab) == theirs
+  expect tab.has_text(css(".toast"), "Another tab has changed")
+  expect percents(tab) == ["50%", "30%", "20%"]
+    and tab.is_disabled("Undo")
+    and tab.is_disabled("Redo")
+
+  tab.click("Use only wind")
+  tab.click("Undo")
+  expect stored_workbook(tab) == theirs
 }
 
 // Each changes today's mast, the sliders or the newcomer, from a panel of its own.
