@@ -46,16 +46,15 @@ pub fn change(
   in_run: Run? = none,
 ) -> ignorable Bool {
   @draft = none
-  before = @store.change(workbook => {
-    untouched = copy workbook
-    make_change(edit workbook)
-    untouched
-  }) catch refusal {
+  before = copy @store.value
+  var changed = copy before
+  make_change(edit changed) catch refusal {
     refuse(explain(refusal, @today.mast))
     return false
   }
 
-  if before == @store.value { return true }
+  if changed == before { return true }
+  if not save(changed) { return false }
   if in_run is none or in_run != @run {
     @previous = before.current
     @history.record(before)
@@ -63,6 +62,23 @@ pub fn change(
 
   @run = in_run
   true
+}
+
+// The only way to the store. A tab that's been frozen, or that couldn't save, may have missed
+// another's work, so this replaces only the workbook that's on the screen.
+fn save(changed: Workbook) -> ignorable Bool {
+  shown = copy @store.value
+  is_saved = @store.change(stored => {
+    if stored != shown { return false }
+    stored = copy changed
+    true
+  })
+
+  if not is_saved {
+    refuse("Another tab has changed the mast, so that wasn't done. This is the latest.")
+  }
+
+  is_saved
 }
 
 // Shows a change without saving it, in place of any that was being shown.
@@ -103,7 +119,7 @@ fn restore(restored: Workbook) {
   @previous = @store.value.current
   @run = none
   @draft = none
-  @store.set(restored)
+  save(restored)
 }
 
 // Once another tab has saved, an Undo here would erase its work.

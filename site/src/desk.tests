@@ -100,6 +100,21 @@ test "a tab that has missed another's save writes nothing over it, and catches u
   expect stored_workbook(tab) == theirs
 }
 
+test "a change that's turned down for that reason isn't announced as done" {
+  (panel, button) = each(
+    ("Saved", "Use Taller"),
+    ("Saved", "Delete Taller"),
+    ("Tenants", "End the lease"),
+    ("Newcomer", "Sign the lease"),
+    ("Files", "Start an empty mast"),
+  )
+  tab = open_workbook(with_two_saved())
+  tab.click(panel)
+  tab.store(:local, "workbook", json.encode(example.workbook()), is_heard: false)
+  tab.click(button)
+  expect tab.count(css(".toast")) == 1 and tab.has_text(css(".toast"), "Another tab has changed")
+}
+
 // Each changes today's mast, the sliders or the newcomer, from a panel of its own.
 const edits: List<(Text, Text)> = [
   ("Bills", "Use only power"),

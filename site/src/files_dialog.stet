@@ -75,7 +75,7 @@ fn replace_everything(replacement: Workbook, question: Str) -> Bool {
 }
 
 fn start_empty() {
-  desk.change(workbook => workbook.start_empty())
+  if not desk.change(workbook => workbook.start_empty()) { return }
   toasts.show("The mast is empty. Undo brings back what was there.")
   screen.open(:costs)
 }

@@ -112,11 +112,11 @@ view Difference(amount: Reais?) {
 }
 
 fn put_to_use(saved: Saved) {
-  desk.change(workbook => workbook.current = copy saved.arrangement)
+  if not desk.change(workbook => workbook.current = copy saved.arrangement) { return }
   toasts.show("“{saved.name}” is now on the mast. Undo brings back what was there.")
 }
 
 fn delete(saved: Saved) {
-  desk.change(workbook => workbook.delete_saved(saved))
+  if not desk.change(workbook => workbook.delete_saved(saved)) { return }
   toasts.show("“{saved.name}” is deleted. Undo brings it back.")
 }

@@ -121,7 +121,7 @@ fn rename(tenant: Id, name: Str) {
 
 // The bills open next, so a second click can't remove the tenant who takes this one's place.
 fn remove(tenant: Tenant) {
-  desk.change(workbook => workbook.current.mast.remove_tenant(tenant.id))
+  if not desk.change(workbook => workbook.current.mast.remove_tenant(tenant.id)) { return }
   toasts.show("{tenant.name} has left the mast. Undo brings it back.")
   screen.open(:bills)
 }
