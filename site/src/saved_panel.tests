@@ -1,7 +1,9 @@
 import test_tabs { BrowserTab, css }
 import ./blend { Blend }
 import ./helpers { uneven_mast }
-import ./page_helpers { cells, enter, open_mast, open_three, percents }
+import ./page_helpers {
+  cells, enter, open_mast, open_three, open_workbook, percents, with_two_saved,
+}
 
 with test_tabs
 
@@ -112,4 +114,11 @@ test "an arrangement with no room for the newcomer says so" {
   tab.click("Saved")
   expect tab.is_visible("There's no room here for Davi.")
   expect cells(tab, 4) == ["—", "—", "—", "—"]
+}
+
+test "a double click on Delete doesn't delete the next arrangement too" {
+  tab = open_workbook(with_two_saved())
+  tab.click("Saved")
+  tab.double_click("Delete Taller")
+  expect tab.texts(css(".saved h3")) == ["Só vento"]
 }
