@@ -1,6 +1,8 @@
 import test_tabs { css, open_tab, role }
 import ./helpers { crowded_mast }
-import ./page_helpers { cells, open_mast, open_three }
+import ./page_helpers {
+  cells, open_mast, open_three, open_workbook, stored_workbook, with_two_saved,
+}
 
 with test_tabs
 
@@ -36,6 +38,33 @@ test "no table is cut off on a phone" {
     tab.click(role(:tab, panel))
     expect not tab.overflows_horizontally(css(".ledger"))
   }
+}
+
+// In each of these lists, another row moves up to where the one that's removed was.
+test "a double click removes just what one click does, so that one Undo brings it back" {
+  set_time_limit(120s)
+  (opener, button) = each(
+    ("Saved", "Delete Taller"),
+    ("Saved", css(".saved:nth-of-type(2) [aria-label^=Delete]")),
+    ("Costs", "Remove section 6"),
+    ("Costs", "Remove section 2"),
+    ("Bia: Phone panels, 4 to 6 m, left face", "Remove antenna 1"),
+    ("Tenants", "End the lease"),
+  )
+
+  // A backup can give two arrangements the same name.
+  var workbook = with_two_saved()
+  workbook.saved.push(workbook.saved[1])
+  for _ in 0..2 { workbook.current.mast.add_section() }
+  tab = open_workbook(workbook)
+  tab.click(opener)
+
+  // Asking for a box moves the test to a browser with layout, where the second click really lands.
+  _ = tab.bounding_box(button)
+  tab.double_click(button)
+  expect stored_workbook(tab) != workbook
+  tab.click("Undo")
+  expect stored_workbook(tab) == workbook
 }
 
 test "clicking and typing at random never breaks the page" {
