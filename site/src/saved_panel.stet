@@ -27,11 +27,20 @@ pub view SavedPanel() {
       </label>
       <button class="primary">"Save"</button>
     </form>
-    for position, saved in desk.workbook.saved key position { <Card saved={saved}/> }
+    for position, saved in desk.workbook.saved key card_key(desk.workbook.saved, position) {
+      <Card saved={saved}/>
+    }
     if desk.workbook.saved.is_empty() {
       <p class="empty">"Save an arrangement to compare it with the others that you try."</p>
     }
   </div>
+}
+
+// A card mustn't take over the key of a deleted one above it, or the second half of a double click
+// would delete it too. A backup can repeat a name, so the key counts the namesakes below.
+fn card_key(all: [Saved], position: Size) -> Text {
+  name = all[position].name
+  "{all[position + 1..].count(other => other.name == name)} {name}"
 }
 
 view Card(saved: Saved) {
