@@ -1,5 +1,6 @@
 import test_tabs { BrowserTab, css }
-import ./helpers { bare_mast }
+import ./antenna { Face }
+import ./helpers { bare_mast, panel, rent }
 import ./page_helpers { cells, enter, open_mast, open_three, pull, tag_bills }
 
 with test_tabs
@@ -61,6 +62,18 @@ test "antennas can be added and removed, and a tenant with none pays nothing" {
   tab.click("Add an antenna")
   tab.type("Kind of antenna 1", "FM array")
   expect tab.is_visible("Bia: FM array, 0 to 10 m, front face")
+}
+
+test "a tenant whose antenna is longer than any gap can still add a shorter one" {
+  var mast = bare_mast([100, 100])
+  for face in Face.all {
+    rent(edit mast, "TV {face.label}", [panel(face, 8, length: 12)])
+  }
+
+  tab = open_mast(mast)
+  tab.click("Tenants")
+  tab.click("Add an antenna")
+  expect tab.is_visible("TV Left: Phone panels, 0 to 8 m, left face")
 }
 
 test "a tenant can be renamed, but not to a blank or to another's name" {
