@@ -4,7 +4,7 @@ import unicode
 import ./antenna { Antenna, Face, Foot }
 import ./arrangement { Arrangement }
 import ./mast { Id, Lease, Mast, Refusal, Section, Tenant, is_free }
-import ./spots { is_nearest_spot }
+import ./spots { has_no_room, is_nearest_spot }
 import ./what_if { Arrival, Newcomer, is_arrival, is_full, is_priced }
 
 pub data Saved { name: Text, arrangement: Arrangement }
@@ -120,7 +120,8 @@ pub fn Workbook.move_antenna(edit self, piece: Piece, face: Face, foot: Foot) {
 // The newcomer may ask for any spot, since it's priced at the nearest free one.
 spec fn can_have(workbook: Workbook, piece: Piece, antenna: Antenna) -> Bool {
   match piece {
-    :leased(id) => workbook.current.mast.leases.has(id) and is_free(workbook.current.mast, id, antenna)
+    :leased(id) =>
+      workbook.current.mast.leases.has(id) and is_free(workbook.current.mast, id, antenna)
     :newcomer => true
   }
 }
@@ -134,7 +135,11 @@ spec fn is_replaced(before: Workbook, after: Workbook, piece: Piece, antenna: An
     and later.sections == earlier.sections
     and later.tenants == earlier.tenants
     and after.newcomer
-      == (if piece == :newcomer { Newcomer { ..before.newcomer, antenna } } else { before.newcomer })
+      == (if piece == :newcomer {
+        Newcomer { ..before.newcomer, antenna }
+      } else {
+        before.newcomer
+      })
     and every id: Id {
       if piece == Piece.leased(id) {
         earlier.leases.get(id) is some(lease) and later.leases.get(id) == Lease { ..lease, antenna }
@@ -146,6 +151,23 @@ spec fn is_replaced(before: Workbook, after: Workbook, piece: Piece, antenna: An
 
 // The new antenna is like the tenant's latest one, and as near to it as there's room for.
 pub fn Workbook.add_antenna(edit self, tenant: Id) {
+  spec before = old @current.mast
+  spec new_id = before.new_lease_id()
+
+  // A tenant is turned away only if there isn't a free meter on any face.
+  claim succeeds
+    == (before.tenants.any(it => it.id == tenant)
+      and not has_no_room(before, new_id, Antenna { ..Antenna(:phone, :front, 0), length: 1 }))
+  claim if fails {
+    identical(self, old self)
+  } else {
+    @current.mast.leases.get(new_id)?.tenant == tenant
+  }
+
+  claim every id: Id {
+    id == new_id or @current.mast.leases.get(id) == before.leases.get(id)
+  }
+
   claim identical(@saved, old @saved)
   claim every id, lease in old @current.mast.leases { @current.mast.leases.get(id) == lease }
 
