@@ -51,6 +51,32 @@ pub fn on_any_face(mast: Mast, id: Id, antenna: Antenna) -> Antenna? {
   spots.min_by(spot => ((spot.foot - antenna.foot).abs(), spot.face != antenna.face))
 }
 
+// The same, but if no gap is long enough, the antenna is as long as the longest.
+pub fn cut_to_fit(mast: Mast, id: Id, antenna: Antenna) -> Antenna? {
+  claim (result is not none) == has_a_free_meter(mast, id)
+  claim if result is some(found) {
+    is_nearest_spot(mast, id, Antenna { ..antenna, length: found.length }, found)
+      and (found.length == antenna.length or has_no_room(mast, id, antenna))
+  }
+
+  for length in reverse 1..antenna.length + 1 {
+    if on_any_face(mast, id, Antenna { ..antenna, length }) is some(found) { return found }
+  }
+
+  none
+}
+
+pub spec fn has_a_free_meter(mast: Mast, id: Id) -> Bool {
+  not has_no_room(mast, id, Antenna {
+    kind: :phone,
+    face: :front,
+    foot: 0,
+    length: 1,
+    area: 1,
+    power: 0,
+  })
+}
+
 pub spec fn has_no_room(mast: Mast, id: Id, antenna: Antenna) -> Bool {
   every face: Face {
     every foot: Foot { not is_free(mast, id, Antenna { ..antenna, face, foot }) }

@@ -4,7 +4,7 @@ import unicode
 import ./antenna { Antenna, Face, Foot }
 import ./arrangement { Arrangement }
 import ./mast { Id, Lease, Mast, Refusal, Section, Tenant, is_free }
-import ./spots { has_no_room, is_nearest_spot }
+import ./spots { has_a_free_meter, is_nearest_spot }
 import ./what_if { Arrival, Newcomer, is_arrival, is_full, is_priced }
 
 pub data Saved { name: Text, arrangement: Arrangement }
@@ -149,15 +149,14 @@ spec fn is_replaced(before: Workbook, after: Workbook, piece: Piece, antenna: An
     }
 }
 
-// The new antenna is like the tenant's latest one, and as near to it as there's room for.
+// The new antenna is like the tenant's latest one, and as near to it as there's room for. It's
+// shorter if no gap is that long, since the owner can choose its size only once it's on the mast.
 pub fn Workbook.add_antenna(edit self, tenant: Id) {
   spec before = old @current.mast
   spec new_id = before.new_lease_id()
 
   // A tenant is turned away only if there isn't a free meter on any face.
-  claim succeeds
-    == (before.tenants.any(it => it.id == tenant)
-      and not has_no_room(before, new_id, Antenna { ..Antenna(:phone, :front, 0), length: 1 }))
+  claim succeeds == (before.tenants.any(it => it.id == tenant) and has_a_free_meter(before, new_id))
   claim if fails {
     identical(self, old self)
   } else {
@@ -174,7 +173,7 @@ pub fn Workbook.add_antenna(edit self, tenant: Id) {
   edit mast = @current.mast
   id = mast.new_lease_id()
   wanted = mast.antennas_of(tenant).last() else Antenna(:phone, :front, 0)
-  antenna = spots.on_any_face(mast, id, wanted) else fail Refusal.no_room
+  antenna = spots.cut_to_fit(mast, id, wanted) else fail Refusal.no_room
   mast.mount(id, Lease { tenant, antenna })
 }
 
