@@ -1,6 +1,6 @@
 import test_tabs { css }
 import ./helpers { bare_mast }
-import ./page_helpers { cells, open_mast, open_three }
+import ./page_helpers { cells, enter, open_mast, open_three, open_workbook, with_two_saved }
 
 with test_tabs
 
@@ -28,6 +28,16 @@ test "each bill shows how the latest step changed it" {
   expect tab.texts(css(".bills .change")) == ["−52,00", "+12,00", "−10,00", "+50,00"]
   tab.click("Undo")
   expect tab.texts(css(".bills .change")) == ["+52,00", "−12,00", "+10,00", "−50,00"]
+}
+
+test "a tenant's change is shown even if a saved arrangement has it under an earlier name" {
+  tab = open_workbook(with_two_saved())
+  tab.click("Tenants")
+  enter(tab, "Tenant's name", "TV Ana")
+  tab.click("Saved")
+  tab.click("Use Só vento")
+  tab.click("Bills")
+  expect cells(tab, 6) == ["−12,00", "−28,00", "+90,00", "−50,00", ""]
 }
 
 test "the table can be sorted by amount" {
