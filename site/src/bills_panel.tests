@@ -1,6 +1,8 @@
-import test_tabs { css }
+import test_tabs { css, role }
 import ./helpers { bare_mast }
-import ./page_helpers { cells, enter, open_mast, open_three, open_workbook, with_two_saved }
+import ./page_helpers {
+  cells, enter, open_mast, open_three, open_workbook, stored_workbook, with_two_saved,
+}
 
 with test_tabs
 
@@ -38,6 +40,45 @@ test "a tenant's change is shown even if a saved arrangement has it under an ear
   tab.click("Use Só vento")
   tab.click("Bills")
   expect cells(tab, 6) == ["−12,00", "−28,00", "+90,00", "−50,00", ""]
+}
+
+type Step = rename | use_taller | use_windy | slide | undo | redo
+type Steps = List<Step> where it.size <= 6
+
+// No step here changes who's on the mast, so a row is the same payer throughout.
+test "after any step, each payer's last change is the difference between its two bills" (
+  steps: Steps,
+) {
+  set_time_limit(120s)
+  tab = open_workbook(with_two_saved())
+  for i, step in [Step.rename] + steps + [Step.use_windy, Step.undo] {
+    before = stored_workbook(tab)
+    match step {
+      :rename => {
+        tab.click(role(:tab, "Tenants"))
+        enter(tab, "Tenant's name", "Ana {i}")
+      }
+      :use_taller | :use_windy => {
+        button = if step == :use_taller { "Use Taller" } else { "Use Só vento" }
+        tab.click(role(:tab, "Saved"))
+        if tab.is_visible(button) { tab.click(button) }
+      }
+      :slide => {
+        button = "Use only power"
+        if tab.is_enabled(button) { tab.click(button) }
+      }
+      :undo => if tab.is_enabled("Undo") { tab.click("Undo") }
+      :redo => if tab.is_enabled("Redo") { tab.click("Redo") }
+    }
+
+    after = stored_workbook(tab)
+    if after == before { continue }
+    (earlier, later) = (before.current.billing().charges(), after.current.billing().charges())
+    changes = List.filled_by(4, row => later[row].1.total() - earlier[row].1.total())
+    tab.click(role(:tab, "Bills"))
+    expect cells(tab, 6)[..4]
+      == changes.map(it => if it == 0 { Text("") } else { figures.signed(it) })
+  }
 }
 
 test "the table can be sorted by amount" {
