@@ -3,11 +3,9 @@
 import storage
 import extra/undo
 import widgets/toasts
-import ./arrangement { Arrangement }
 import ./blend { Method, Percent }
 import ./example
 import ./mast { Mast, Refusal }
-import ./what_if
 import ./workbook { Piece, Workbook }
 
 // Changes that follow each other in the same run are one step for Undo.
@@ -18,8 +16,8 @@ live store = storage.slot("workbook", example.workbook(), on.outside_change: for
 var history = undo.History<Workbook>.new(200)
 var run: Run? = none
 
-// The arrangement as it was before the latest step.
-var previous: Arrangement? = none
+// The workbook as it was before the latest step.
+var previous: Workbook? = none
 
 // What the workbook would be if the drag that's under way ended now.
 var draft: Workbook? = none
@@ -31,14 +29,8 @@ pub live is_unreadable = @store.is_unreadable
 pub live can_undo = @history.can_undo()
 pub live can_redo = @history.can_redo()
 
-live baseline = if @draft is none { @previous else @today } else { @store.value.current }
-
-// Once a backup has been opened, the same id may stand for another company, so names have to match.
-pub live latest_shifts = what_if.shifts(@baseline.billing(), @billing)
-  .filter(shift => match shift.payer {
-    :tenant(tenant) => @baseline.mast.tenants.has(tenant)
-    :owner => true
-  })
+live baseline = if @draft is none { @previous else @workbook } else { @store.value }
+pub live latest_shifts = @workbook.shifts_since(@baseline)
 
 // Returns false, having said why, if the change was refused.
 pub fn change(
@@ -56,7 +48,7 @@ pub fn change(
   if changed == before { return true }
   if not save(changed) { return false }
   if in_run is none or in_run != @run {
-    @previous = before.current
+    @previous = before
     @history.record(before)
   }
 
@@ -100,7 +92,7 @@ pub fn refuse(reason: Str) { toasts.show(reason, kind: :error) }
 // The other sliders keep the proportions that they had when this one began to move, so taking it to
 // 100% and back loses nothing.
 pub fn slide(method: Method, percent: Percent) {
-  start = if @run == Run.slide(method) { @previous else @today } else { @today }
+  start = if @run == Run.slide(method) { @previous?.current else @today } else { @today }
   blend = start.blend.adjusted(method, percent)
   change(workbook => workbook.current.blend = blend, in_run: Run.slide(method))
 }
@@ -116,7 +108,7 @@ pub fn redo_step() {
 }
 
 fn restore(restored: Workbook) {
-  @previous = @store.value.current
+  @previous = @store.value
   @run = none
   @draft = none
   save(restored)

@@ -5,7 +5,7 @@ import ./antenna { Antenna, Face, Foot }
 import ./arrangement { Arrangement }
 import ./mast { Id, Lease, Mast, Refusal, Section, Tenant, is_free }
 import ./spots { has_a_free_meter, is_nearest_spot }
-import ./what_if { Arrival, Newcomer, is_arrival, is_full, is_priced }
+import ./what_if { Arrival, Newcomer, Shift, is_arrival, is_full, is_priced }
 
 pub data Saved { name: Text, arrangement: Arrangement }
 
@@ -39,11 +39,25 @@ pub fn Workbook.new_tenant_id(self) -> Id {
     every tenant in saved.arrangement.mast.tenants { tenant.id != result }
   }
 
-  tenants = @current.mast.tenants + @saved.flat_map(saved => saved.arrangement.mast.tenants)
-  taken = Set.of(tenants.map(tenant => tenant.id))
+  taken = Set.of(@all_tenants().map(tenant => tenant.id))
   var id: Id = 1
   while taken.has(id) { id += 1 }
   id
+}
+
+// Today's tenants, and then each saved arrangement's. A company may be there under several names.
+fn Workbook.all_tenants(self) -> List<Tenant> {
+  @current.mast.tenants + @saved.flat_map(saved => saved.arrangement.mast.tenants)
+}
+
+// How today's bills differ from those of an earlier workbook. A backup may give an id to another
+// company, so a tenant is compared only if one of the two workbooks knows it by both of its names.
+pub fn Workbook.shifts_since(self, earlier: Workbook) -> List<Shift> {
+  what_if.shifts(earlier.current.billing(), @current.billing()).filter(shift => match shift.payer {
+    :tenant(tenant) => earlier.all_tenants().has(tenant)
+      or (earlier.current.mast.tenant(tenant.id) is some(was) and @all_tenants().has(was))
+    :owner => true
+  })
 }
 
 // What would happen if the newcomer joined this arrangement.
