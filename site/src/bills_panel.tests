@@ -43,15 +43,12 @@ test "a tenant's change is shown even if a saved arrangement has it under an ear
 }
 
 type Step = rename | use_taller | use_windy | slide | undo | redo
-type Steps = List<Step> where it.size <= 6
 
 // No step here changes who's on the mast, so a row is the same payer throughout.
-test "after any step, each payer's last change is the difference between its two bills" (
-  steps: Steps,
-) {
+test "after each kind of step, each payer's last change is the difference between its two bills" {
   set_time_limit(120s)
   tab = open_workbook(with_two_saved())
-  for i, step in [Step.rename] + steps + [Step.use_windy, Step.undo] {
+  for i, step in [Step.rename, :use_windy, :undo, :redo, :slide, :rename, :use_taller, :undo] {
     before = stored_workbook(tab)
     match step {
       :rename => {
@@ -59,20 +56,15 @@ test "after any step, each payer's last change is the difference between its two
         enter(tab, "Tenant's name", "Ana {i}")
       }
       :use_taller | :use_windy => {
-        button = if step == :use_taller { "Use Taller" } else { "Use Só vento" }
         tab.click(role(:tab, "Saved"))
-        if tab.is_visible(button) { tab.click(button) }
+        tab.click(if step == :use_taller { "Use Taller" } else { "Use Só vento" })
       }
-      :slide => {
-        button = "Use only power"
-        if tab.is_enabled(button) { tab.click(button) }
-      }
-      :undo => if tab.is_enabled("Undo") { tab.click("Undo") }
-      :redo => if tab.is_enabled("Redo") { tab.click("Redo") }
+      :slide => tab.click("Use only power")
+      :undo => tab.click("Undo")
+      :redo => tab.click("Redo")
     }
 
     after = stored_workbook(tab)
-    if after == before { continue }
     (earlier, later) = (before.current.billing().charges(), after.current.billing().charges())
     changes = List.filled_by(4, row => later[row].1.total() - earlier[row].1.total())
     tab.click(role(:tab, "Bills"))

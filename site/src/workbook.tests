@@ -1,4 +1,5 @@
 import ./blend { Blend }
+import ./figures { Reais }
 import ./helpers { Plan }
 
 test "any workbook reads back the same from a backup" (
@@ -16,4 +17,35 @@ test "any workbook reads back the same from a backup" (
   }
 
   expect json.try_decode<Workbook>(json.encode(workbook)) == workbook
+}
+
+type PlannedTenant = Int where 1 <= it <= 4
+type Step = rename(PlannedTenant) | save | use(u8) | slide(Blend)
+
+// Undo and Redo compare the same two workbooks as the step did, one way round or the other.
+test "no step hides the change of a tenant whose bill has moved" (
+  plan: Plan,
+  blend: Blend,
+  steps: List<Step>,
+) {
+  newcomer = Newcomer { name: "Eva", antenna: Antenna(:phone, :left, 0) }
+  var workbook = Workbook { current: Arrangement { mast: plan.build(), blend }, newcomer }
+  workbook.save_current("")
+  for i, step in steps {
+    before = copy workbook
+    match step {
+      :rename(id) => workbook.rename_tenant(id, "Tenant {i}")
+      :save => workbook.save_current("")
+      :use(n) => workbook.current = copy workbook.saved[n % workbook.saved.size].arrangement
+      :slide(other) => workbook.current.blend = other
+    }
+
+    for (from, to) in [(before, workbook), (workbook, before)] {
+      earlier = from.current.billing().charges()
+      for row, (payer, parts) in to.current.billing().charges() {
+        shown = what_if.change_for(to.shifts_since(from), payer) else Reais(0)
+        expect shown == parts.total() - earlier[row].1.total()
+      }
+    }
+  }
 }
