@@ -122,3 +122,20 @@ test "a double click on Delete doesn't delete the next arrangement too" {
   tab.double_click("Delete Taller")
   expect tab.texts(css(".saved h3")) == ["Só vento"]
 }
+
+test "a company that comes back as the newcomer is the one that's in the saved arrangement" {
+  tab = with_one_saved()
+  tab.click("Tenants")
+  tab.click("End the lease")
+  tab.click("Newcomer")
+  enter(tab, "Newcomer's name", "Ana")
+  tab.click("Saved")
+  expect tab.texts(css(".verdicts p"))[0] == "Ana is already a tenant here."
+  expect cells(tab, 4) == ["—", "—", "—", "—"]
+
+  // At the very top it pays 300 + 300 + 400 + 100 reais, where it used to pay 1.000.
+  tab.click("Newcomer")
+  tab.click("Sign the lease")
+  tab.click("Saved")
+  expect cells(tab, 3) == ["−100,00", "Same", "Same", "+100,00"]
+}
