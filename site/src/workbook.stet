@@ -63,6 +63,17 @@ pub fn Workbook.shifts_since(self, earlier: Workbook) -> List<Shift> {
 // What would happen if the newcomer joined this arrangement.
 pub fn Workbook.arrival_at(self, arrangement: Arrangement) -> Arrival {
   claim fails == is_full(arrangement.mast, @newcomer.antenna)
+
+  // No company is priced on a mast where it's a tenant already.
+  claim if succeeds { not rents_on(arrangement.mast, @newcomer.name) }
+
+  // One that a saved arrangement has, and this one hasn't, is compared with itself.
+  claim if succeeds and any tenant in @all_tenants() { @is_returning(tenant, arrangement.mast) } {
+    any tenant in @all_tenants() {
+      is_named(tenant, @newcomer.name) and tenant.id == result.price.tenant.id
+    }
+  }
+
   claim if succeeds {
     is_arrival(result, arrangement, @newcomer, @new_tenant_id())
       and is_priced(result, arrangement, @new_tenant_id())
@@ -70,6 +81,18 @@ pub fn Workbook.arrival_at(self, arrangement: Arrangement) -> Arrival {
   }
 
   what_if.arrival(arrangement, @newcomer, @new_tenant_id())
+}
+
+spec fn Workbook.is_returning(self, tenant: Tenant, mast: Mast) -> Bool {
+  is_named(tenant, @newcomer.name) and every other in mast.tenants { other.id != tenant.id }
+}
+
+pub spec fn rents_on(mast: Mast, name: Str) -> Bool {
+  any tenant in mast.tenants { is_named(tenant, name) }
+}
+
+spec fn is_named(tenant: Tenant, name: Str) -> Bool {
+  unicode.name_key(tenant.name) == unicode.name_key(name)
 }
 
 // The newcomer becomes a tenant, at the price that it was quoted, and another takes its place.
