@@ -64,7 +64,7 @@ view Offer(arrival: Arrival) {
 
 // The price at the top of each section. Each bar is a button that moves the newcomer there.
 view RateCard(offered: Arrival) {
-  live arrivals = arrivals_by_section(desk.today, @newcomer, desk.workbook.new_tenant_id())
+  live arrivals = arrivals_by_section(desk.today, @newcomer, offered.price.tenant.id)
   live highest = @arrivals.map(it => it.price.total()).max() else Reais(0)
 
   <h3 class="rates-title">"Its price at other heights"</h3>

@@ -75,14 +75,13 @@ test "signing makes it a tenant at the quoted price, under the name that was jus
   expect cells(tab, 1)[4..6] == ["Newcomer", "Newcomer 2"]
 }
 
-test "it can't be signed once a tenant has taken its name" {
+test "it can't be priced or signed once a tenant has taken its name" {
   tab = open_three()
   tab.click("Tenants")
   enter(tab, "Tenant's name", "DAVI")
   tab.click("Newcomer")
-  tab.click("Sign the lease")
-  expect tab.count(css(".toast")) == 1
-  expect tab.has_text(css(".toast"), "The name “Davi” is already in use.")
+  expect tab.texts(css(".alert")) == ["The name “Davi” is already in use."]
+  expect tab.is_disabled("Sign the lease") and tag_bills(tab).size == 3
   tab.click("Bills")
   expect cells(tab, 1) == ["DAVI", "Bia", "Caio", "Owner", "All bills"]
 }

@@ -8,10 +8,10 @@ import ./spots { is_nearest_spot }
 import ./what_if {
   Arrival, Departure, change_for, is_arrival, is_change_for, is_departure, is_full, is_priced,
 }
-import ./workbook { Workbook }
+import ./workbook { Workbook, rents_on }
 
-// Each change is none if there's nothing to compare. The payer may not be on the mast today, there
-// may be no room for the newcomer, and the largest tenant has no bill once it has left.
+// Each change is none if there's nothing to compare. The payer may not be on the mast today, the
+// newcomer may have no room or be there already, and the largest tenant has no bill once it's left.
 pub data Line {
   payer: Payer,
   bill: Reais,
@@ -26,7 +26,7 @@ pub data Outlook { lines: List<Line>, arrival: Arrival?, departure: Departure? }
 
 pub fn Outlook.of(arrangement: Arrangement, workbook: Workbook) -> Outlook {
   // Both "what if"s start from this arrangement, whatever is on the mast today.
-  spec id = workbook.new_tenant_id()
+  spec id = workbook.newcomer_id(arrangement.mast)
   claim if result.arrival is some(found) {
     is_arrival(found, arrangement, workbook.newcomer, id)
       and is_priced(found, arrangement, id)
@@ -35,7 +35,9 @@ pub fn Outlook.of(arrangement: Arrangement, workbook: Workbook) -> Outlook {
       )
   }
 
-  claim (result.arrival is none) == is_full(arrangement.mast, workbook.newcomer.antenna)
+  claim (result.arrival is none)
+    == (rents_on(arrangement.mast, workbook.newcomer.name)
+      or is_full(arrangement.mast, workbook.newcomer.antenna))
   claim (result.departure is none) == arrangement.mast.tenants.is_empty()
   claim if result.departure is some(found) { is_departure(found, arrangement) }
 

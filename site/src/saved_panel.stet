@@ -66,12 +66,12 @@ view Card(saved: Saved) {
         <Icon name={icons.trash_2}/>
       </button>
     </div>
-    <Verdicts outlook={@outlook}/>
+    <Verdicts outlook={@outlook} has_newcomer={desk.workbook.has_newcomer(saved.arrangement.mast)}/>
     <Lines name={saved.name} lines={@outlook.lines}/>
   </article>
 }
 
-view Verdicts(outlook: Outlook) {
+view Verdicts(outlook: Outlook, has_newcomer: Bool) {
   newcomer = desk.workbook.newcomer.name
 
   <div class="verdicts">
@@ -80,6 +80,8 @@ view Verdicts(outlook: Outlook) {
         <b>"If {newcomer} joined,"</b>
         " it would pay {figures.money(arrival.price.total())}. {verdict(arrival.shifts)}"
       </p>
+    } else if has_newcomer {
+      <p>"{newcomer} is already a tenant here."</p>
     } else {
       <p>"There's no room here for {newcomer}."</p>
     }

@@ -62,10 +62,9 @@ pub fn Workbook.shifts_since(self, earlier: Workbook) -> List<Shift> {
 
 // What would happen if the newcomer joined this arrangement.
 pub fn Workbook.arrival_at(self, arrangement: Arrangement) -> Arrival {
-  claim fails == is_full(arrangement.mast, @newcomer.antenna)
-
   // No company is priced on a mast where it's a tenant already.
-  claim if succeeds { not rents_on(arrangement.mast, @newcomer.name) }
+  claim fails
+    == (rents_on(arrangement.mast, @newcomer.name) or is_full(arrangement.mast, @newcomer.antenna))
 
   // One that a saved arrangement has, and this one hasn't, is compared with itself.
   claim if succeeds and any tenant in @all_tenants() { @is_returning(tenant, arrangement.mast) } {
@@ -75,12 +74,31 @@ pub fn Workbook.arrival_at(self, arrangement: Arrangement) -> Arrival {
   }
 
   claim if succeeds {
-    is_arrival(result, arrangement, @newcomer, @new_tenant_id())
-      and is_priced(result, arrangement, @new_tenant_id())
+    is_arrival(result, arrangement, @newcomer, @newcomer_id(arrangement.mast))
+      and is_priced(result, arrangement, @newcomer_id(arrangement.mast))
       and is_nearest_spot(arrangement.mast, result.lease_id, @newcomer.antenna, result.antenna)
   }
 
-  what_if.arrival(arrangement, @newcomer, @new_tenant_id())
+  if @has_newcomer(arrangement.mast) { fail Refusal.name_taken(@newcomer.name) }
+  what_if.arrival(arrangement, @newcomer, @newcomer_id(arrangement.mast))
+}
+
+pub fn Workbook.has_newcomer(self, mast: Mast) -> Bool {
+  claim result == rents_on(mast, @newcomer.name)
+
+  mast.tenants.any(tenant => is_same_name(tenant.name, @newcomer.name))
+}
+
+// A company that comes back gets its old id, so that its bills can be compared with the saved ones.
+pub fn Workbook.newcomer_id(self, mast: Mast) -> Id {
+  claim any tenant in @all_tenants() { tenant.id == result and @is_returning(tenant, mast) }
+    or (result == @new_tenant_id()
+      and every tenant in @all_tenants() { not @is_returning(tenant, mast) })
+
+  returning = @all_tenants().first_where(
+    tenant => is_same_name(tenant.name, @newcomer.name) and mast.tenant(tenant.id) is none
+  )
+  returning?.id else @new_tenant_id()
 }
 
 spec fn Workbook.is_returning(self, tenant: Tenant, mast: Mast) -> Bool {
@@ -100,6 +118,7 @@ pub fn Workbook.sign_newcomer(edit self) {
   spec before = old self
   claim succeeds
     == (is_new_name(before.newcomer.name, before.current.mast.tenants)
+      and not rents_on(before.current.mast, before.newcomer.name)
       and not is_full(before.current.mast, before.newcomer.antenna))
   claim if fails {
     identical(self, before)
@@ -111,7 +130,9 @@ pub fn Workbook.sign_newcomer(edit self) {
 
   _ = unique_name(@newcomer.name, @tenant_names())
   @current = @arrival_at(@current).joined
-  @newcomer.name = spare_name("Newcomer", @tenant_names())
+
+  // A made-up name mustn't pass for that of a company that's coming back.
+  @newcomer.name = spare_name("Newcomer", @all_tenants().map(tenant => tenant.name))
 }
 
 pub fn Workbook.rename_newcomer(edit self, typed: Str) {
@@ -298,6 +319,6 @@ fn unique_name(typed: Str, taken: [Text]) -> Text {
   name
 }
 
-fn is_taken(name: Str, taken: [Text]) -> Bool {
-  taken.any(other => unicode.name_key(other) == unicode.name_key(name))
-}
+fn is_taken(name: Str, taken: [Text]) -> Bool { taken.any(other => is_same_name(other, name)) }
+
+fn is_same_name(a: Str, b: Str) -> Bool { unicode.name_key(a) == unicode.name_key(b) }

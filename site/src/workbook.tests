@@ -1,6 +1,6 @@
 import ./blend { Blend }
 import ./figures { Reais }
-import ./helpers { Plan }
+import ./helpers { Plan, three_tenants }
 
 test "any workbook reads back the same from a backup" (
   today: Plan,
@@ -48,4 +48,15 @@ test "no step hides the change of a tenant whose bill has moved" (
       }
     }
   }
+}
+
+test "the next newcomer isn't taken for one that was signed and saved without a name of its own" {
+  newcomer = Newcomer { name: "Newcomer", antenna: Antenna(:phone, :left, 0) }
+  today = Arrangement { mast: three_tenants(), blend: Blend.only(:wind) }
+  var workbook = Workbook { current: today, newcomer }
+  workbook.sign_newcomer()
+  workbook.save_current("")
+  workbook.current = today
+  workbook.sign_newcomer()
+  expect workbook.newcomer.name == "Newcomer 3"
 }
