@@ -74,3 +74,10 @@ test "sections come and go, but not from under an antenna" {
   expect tab.has_text(css(".toast"), "The mast has to reach 28 m.")
   expect tab.value("Length of section 1") == "10"
 }
+
+test "a cost that's been typed but not entered isn't lost to a reload without a warning" {
+  tab = open_costs()
+  tab.type("Yearly cost of section 4", "7,5")
+  tab.reload()
+  expect tab.browser_messages() == ["Leave site?"]
+}
