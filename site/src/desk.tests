@@ -29,6 +29,37 @@ test "a change outlasts a reload" {
   expect percents(tab) == ["0%", "100%", "0%"]
 }
 
+test "the browser asks before the page is left just when a field's text isn't in the workbook" {
+  (panel, field) = each(
+    ("Costs", "Length of section 4"),
+    ("Costs", "Yearly cost of section 4"),
+    ("Tenants", "Tenant's name"),
+    ("Tenants", "Power of antenna 1"),
+    ("Newcomer", "Newcomer's name"),
+    ("Newcomer", "Base height of the newcomer's antenna"),
+  )
+  ending = each("", "enter", "tab")
+  tab = open_three()
+  tab.click(role(:tab, panel))
+  before = stored_workbook(tab)
+  tab.type(field, "12")
+  if ending != "" { tab.press(ending) }
+  tab.reload()
+  is_lost = stored_workbook(tab) == before
+  expect is_lost == (ending == "") and tab.browser_messages().size == if is_lost { 1 } else { 0 }
+}
+
+test "it asks too while there's a change that the browser wouldn't save" {
+  is_saved_later = each(false, true)
+  tab = open_three()
+  tab.set_storage_full(true)
+  tab.click("Use only wind")
+  tab.set_storage_full(false)
+  if is_saved_later { tab.click("Use only power") }
+  tab.reload()
+  expect tab.browser_messages().size == if is_saved_later { 0 } else { 1 }
+}
+
 test "two tabs share the workbook, and neither can undo the other's work" {
   first = open_three()
   second = open_tab("/")
