@@ -1,5 +1,6 @@
 // Shares a broadcast mast's yearly cost among its tenants.
 import icons { Icon }
+import router
 import widgets/dialog
 import widgets/tabs
 import widgets/toasts
@@ -42,7 +43,22 @@ view Page() {
 }
 
 view Panels() {
-  <div class="panels" id="panels">
+  // A field's text reaches the workbook only at Enter, or when the focus leaves it.
+  var is_typing = false
+
+  task warn_of_loss {
+    run while @is_typing or desk.has_unsaved_change
+
+    await router.ask_before_leaving("Your latest change hasn't been saved. Leave anyway?")
+  }
+
+  <div
+    class="panels"
+    id="panels"
+    on.input={@is_typing = true}
+    on.change={@is_typing = false}
+    on.focusout={@is_typing = false}
+  >
     <tabs.Tabs
       id="panel"
       aria-label="Panels"

@@ -26,6 +26,7 @@ pub live workbook = @draft else @store.value
 pub live today = @workbook.current
 pub live billing = @today.billing()
 pub live is_unreadable = @store.is_unreadable
+pub live has_unsaved_change = @store.has_failed
 pub live can_undo = @history.can_undo()
 pub live can_redo = @history.can_redo()
 
