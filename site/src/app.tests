@@ -1,5 +1,5 @@
 import test_tabs { css, open_tab, role }
-import ./helpers { crowded_mast }
+import ./helpers { crowded_mast, three_tenants }
 import ./page_helpers {
   cells, open_mast, open_three, open_workbook, stored_workbook, with_two_saved,
 }
@@ -28,6 +28,16 @@ test "every panel of a crowded mast fits a small phone" {
     tab.click(role(:tab, panel.label))
     expect not tab.overflows_horizontally(css("html"))
   }
+}
+
+test "a long name with no spaces doesn't push the saved arrangements off a phone" {
+  var mast = three_tenants()
+  mast.rename_tenant(1, "RADIODIFUSAOETELECOMUNICACOESDOAMAZONAS")
+  tab = open_mast(mast)
+  tab.click("Saved")
+  tab.click("Save")
+  tab.resize(340, 700)
+  expect not tab.overflows_horizontally(css("html"))
 }
 
 test "no table is cut off on a phone" {
