@@ -40,6 +40,24 @@ test "a long name with no spaces doesn't push the saved arrangements off a phone
   expect not tab.overflows_horizontally(css("html"))
 }
 
+test "every panel fits a small phone when every name is as wide as its field allows" {
+  set_time_limit(120s)
+  var workbook = with_two_saved()
+  for id in 1..=3 { workbook.rename_tenant(id, "W".repeat(39) + "{id}") }
+  workbook.save_current("W".repeat(60))
+
+  // The second is refused, with a sentence that has the name in it.
+  workbook.newcomer.name = "W".repeat(39) + each("4", "1")
+  tab = open_workbook(workbook)
+  tab.resize(340, 700)
+  too_wide = Tab.all.filter(panel => {
+    tab.click(role(:tab, panel.label))
+    tab.overflows_horizontally(css("html, .hint"))
+  })
+
+  expect too_wide == []
+}
+
 test "no table is cut off on a phone" {
   set_time_limit(120s)
   tab = open_three()
