@@ -7,6 +7,9 @@
   --font-heading: "Iowan Old Style", Charter, Georgia, "Liberation Serif", serif;
 }
 
+/* Any sentence may have a name in it, and a name may have no spaces. */
+p, h3 { overflow-wrap: anywhere; }
+
 /* Whatever belongs to a tenant has one of these classes, and is painted with --tenant. */
 .color-0 { --tenant: light-dark(#2456c9, #6f9bff); }
 .color-1 { --tenant: light-dark(#d97a00, #ffab40); }
@@ -41,5 +44,5 @@
 }
 
 /* The answer that a panel gives, before its details. */
-.headline h3 { margin: 0; font-size: 1.2rem; font-weight: 400; overflow-wrap: anywhere; }
+.headline h3 { margin: 0; font-size: 1.2rem; font-weight: 400; }
 .headline p { margin: 2px 0 0; color: var(--muted-foreground); }
