@@ -104,8 +104,27 @@ pub fn nudged(mast: Mast, id: Id, antenna: Antenna, meters: Int) -> Antenna {
   claim result == antenna or is_free(mast, id, result)
   claim if meters >= 0 { result.foot >= antenna.foot } else { result.foot <= antenna.foot }
 
+  // It goes to the first free spot that's a whole step away, or else as far as it can.
+  spec direction = if meters >= 0 { 1 } else { -1 }
+  spec gone = (result.foot - antenna.foot) * direction
+  claim every foot: Foot {
+    away = (foot - antenna.foot) * direction
+    if meters != 0 and away > 0 and is_free(mast, id, Antenna { ..antenna, foot }) {
+      if away >= meters.abs() { meters.abs() <= gone <= away } else { gone >= away }
+    }
+  }
+
   var moved = copy antenna
-  for distance in 1..=max_foot {
+  for distance in 1..max_foot + 1 {
+    invariant meters == 0
+      or 0 <= (moved.foot - antenna.foot) * direction < min(distance, meters.abs())
+    invariant every passed: Foot {
+      away = (passed - antenna.foot) * direction
+      if meters != 0 and (moved.foot - antenna.foot) * direction < away < distance {
+        not is_free(mast, id, Antenna { ..antenna, foot: passed })
+      }
+    }
+
     foot = Foot.of(antenna.foot + distance * meters.clamp(-1, 1)) else break
     if not fits_at(mast, id, antenna, foot) { continue }
     moved.foot = foot

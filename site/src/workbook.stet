@@ -236,11 +236,19 @@ pub fn Workbook.add_antenna(edit self, tenant: Id) {
 }
 
 pub fn Workbook.rename_tenant(edit self, id: Id, typed: Str) {
-  claim if succeeds {
-    is_new_name(typed, (old @current.mast.tenants).filter(tenant => tenant.id != id))
-  }
+  spec before = old @current.mast.tenants
+  claim succeeds
+    == (before.any(tenant => tenant.id == id)
+      and is_new_name(typed, before.filter(tenant => tenant.id != id)))
+  claim @current.mast.tenants == before.map(tenant => if succeeds and tenant.id == id {
+    Tenant { ..tenant, name: unicode.trim(typed) }
+  } else {
+    tenant
+  })
 
   claim identical(@saved, old @saved) and identical(@current.mast.leases, old @current.mast.leases)
+  claim @current.mast.sections == old @current.mast.sections
+    and @current.blend == old @current.blend
 
   others = @current.mast.tenants.filter(tenant => tenant.id != id).map(tenant => tenant.name)
   @current.mast.rename_tenant(id, unique_name(typed, others))
@@ -259,12 +267,17 @@ pub fn Workbook.name_for_next_save(self) -> Text { spare_name("Arrangement", @sa
 
 // A name that's left blank is made up.
 pub fn Workbook.save_current(edit self, typed: Str) {
+  spec wanted = unicode.trim(typed)
+  claim fails
+    == (not wanted.is_empty()
+      and any saved in old @saved { unicode.name_key(saved.name) == unicode.name_key(wanted) })
   claim identical(self, Workbook { ..old self, saved: @saved })
   claim if fails {
     identical(@saved, old @saved)
   } else {
     @saved.first() is some(newest)
       and newest.arrangement == @current
+      and (wanted.is_empty() or newest.name == wanted)
       and identical(@saved[1..], old @saved[..])
   }
 
