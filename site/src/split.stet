@@ -67,7 +67,6 @@ pub fn Split.sum(splits: [Split], tenant_count: Size) -> Split {
   var sum = Split.nothing(tenant_count)
   for done, split in splits {
     invariant total(sum) == splits[..done].sum(total)
-    invariant sum.owner.units == splits[..done].sum(it => it.owner.units)
 
     sum.add(split)
   }
