@@ -7,6 +7,18 @@ A web page for the owner of a Brazilian broadcast mast, whose tenants all think 
     stet prove          # proves the claims
     stet release        # writes the site to site/dist
 
+## Questions for the owner
+
+The brief doesn't settle these. Each says what the page does today, and what it could do instead.
+
+1. **Should tenants pay the wind and power parts of unused sections?** They do: in the example, R$ 23.050 of the empty top section's R$ 46.100. So nobody ever gains when the largest tenant leaves, beyond rounding, though the brief asks who would. If you paid for unused sections in full, some could.
+2. **Is "largest" the largest bill?** It is here, so it can change as the sliders move. It could be the highest, or the one with the most antennas.
+3. **Should Use this, Start an empty mast, Delete and Sign the lease ask first?** None does. Undo takes them back, but only until a reload, so a mast that you hadn't saved can be lost. And if you type a figure that's refused and go straight to Sign, the lease is signed with the earlier figure, beside the refusal.
+4. **Must the last minute's work outlast a crash of the browser?** It may not. A store that's safe from that exists, but everyone's data would have to be moved to it.
+5. **Should 333,333 be refused as a cost?** It's read as R$ 333.333,00, so that English thousands work. Pasted from a spreadsheet with three decimals, it's a thousand times too much.
+6. **Should more names be refused?** A tenant can be called Owner, which gives the bills two rows of that name. A hand-edited backup can have blank or repeated names and colors. If it has no list of antennas, or of saved arrangements, it opens with none. Refusing such a file would keep you from the rest of it.
+7. **Do you need a saved arrangement's own bills in a narrow window?** There its card shows just the two "what if"s.
+
 ## Using it
 
 It opens on an example, with made-up companies. To enter your own mast, choose **Files**, and then **Start an empty mast**.
@@ -37,7 +49,8 @@ These hold for every mast and every position of the sliders, whenever the calcul
 **Who would gain**
 
 - A comparison lists everyone who pays both before and after, with the two bills that they'd really get. The change is the difference between those.
-- A newcomer is priced on the same sections and sliders, with the antenna that it asked for, at the nearest free spot. It displaces nobody, and the price is the bill that it would get. It gets no price only if there's no gap for it, or there are 12 tenants already. It's also priced at the very top of each section that has room there.
+- A newcomer is priced on the same sections and sliders, with the antenna that it asked for, at the nearest free spot. It displaces nobody, and the price is the bill that it would get. It gets no price only if there's no gap for it, there are 12 tenants already, or one of them has its name. It's also priced at the very top of each section that has room there.
+- A newcomer with the name of a tenant in a saved arrangement is compared as that company, unless that company is on the mast under another name.
 - No tenant has a larger bill than the one who's called the largest. What remains when it leaves is the same arrangement, less just that tenant and its antennas.
 - A saved arrangement's bills and both of its "what if"s are worked out on its own mast and sliders.
 - A complaint's figures are the tenant's real bills, today and under each method alone, and the cost of the sections that it needs.
@@ -45,9 +58,10 @@ These hold for every mast and every position of the sliders, whenever the calcul
 **Changes**
 
 - Placing or removing an antenna, adding, renaming or removing a tenant, and changing the sections leave every other antenna where it was. A change to the sections is accepted just when the mast would have 1 to 10 of them and still reach every antenna.
-- The search for a free spot finds the nearest, if there is one.
+- A move changes just that antenna's face and height. The search for a free spot finds the nearest, if there is one. A step up or down goes to the first free spot that's a whole step away, or else as far as it can.
+- A tenant can add an antenna just when some face has a free meter, and can be renamed just when the name isn't blank or another's.
 - The newcomer can be signed just when it has a price, and a name that no tenant has. The mast then becomes the one that was priced.
-- Signing, renaming, moving or adding an antenna, and starting an empty mast keep the saved arrangements. Saving adds one, and deleting removes just one.
+- Signing, renaming, moving or adding an antenna, and starting an empty mast keep the saved arrangements. Saving adds one unless its name is taken, and deleting removes just one.
 
 **Where the proofs stop.** They're about the functions in the rules' files. That each control calls the right one with the right values, and that the page shows its answer, is only tested. So is the absence of overflow, on a mast with the largest costs and heights.
 
@@ -59,9 +73,9 @@ A saved workbook or a backup is checked as it's read. It's refused if antennas o
 
 - Everything that the page draws, and all of its handlers. Page tests read back its tables, sentences, bars and antennas, on sections of equal and unequal lengths, and compare them with answers that were worked out by hand.
 - That the others save exactly what a newcomer pays, and make up exactly what the largest tenant paid. Beyond rounding, nobody loses by the first or gains by the second. These are tried on generated masts, on which the bills are also compared with a plain model.
-- The sentence that says who would gain most, how ties are broken, and how far an arrow key moves an antenna.
+- The sentence that says who would gain most, how ties are broken, and which tenants have a last change to show.
 - That a backup brings back everything, and replaces nothing unless the owner agrees.
-- Reading typed amounts, the spreadsheet, Undo, saving in the browser, two tabs at once, and the fit on a phone.
+- Reading typed amounts, the spreadsheet, Undo, double clicks, saving in the browser, the warning before leaving, two tabs at once, and the fit on a phone.
 
 ## Where the brief is silent
 
@@ -71,6 +85,10 @@ A saved workbook or a backup is checked as it's read. It's refused if antennas o
 - Odd centavos go to the shares that rounding cut the most, and in a tie to the earlier tenant. So two equal tenants' bills can be a few centavos apart.
 - A newcomer whose spot is taken is priced at the nearest free one, on any face.
 - A name that's typed for a tenant or a saved arrangement is refused if another has it, even in a different case.
+- A newcomer is known by its name. One that's signed under a new name and then renamed counts as another company than a saved arrangement's tenant of that name.
+- An added antenna is like the tenant's latest, but shorter if no gap is that long. Changing an antenna's kind changes its figures too, if they're still the usual ones for the old kind.
+- A figure counts at Enter, or when the focus leaves its field. The browser asks before the page is left with one half typed, or with a change that it couldn't save.
+- If another tab has saved something that this one isn't showing yet, a change here is refused, and the page catches up. A tab whose own save has failed goes on without saving instead.
 - A complaint counts a saving of less than a real as none.
 - A backup of over 20 MB isn't opened. That's more than a browser would store.
 - A mast has three faces, up to 10 sections of 5 to 100 m, and up to 12 tenants. Heights are whole meters.
