@@ -47,6 +47,10 @@ pub fn Workbook.new_tenant_id(self) -> Id {
 
 // Today's tenants, and then each saved arrangement's. A company may be there under several names.
 fn Workbook.all_tenants(self) -> List<Tenant> {
+  claim every saved in @saved {
+    every tenant in saved.arrangement.mast.tenants { result.has(tenant) }
+  }
+
   @current.mast.tenants + @saved.flat_map(saved => saved.arrangement.mast.tenants)
 }
 
