@@ -1,4 +1,4 @@
-import test_tabs { BrowserTab, css }
+import test_tabs { BrowserTab, css, open_tab }
 import ./blend { Blend }
 import ./helpers { uneven_mast }
 import ./page_helpers { cells, enter, open_mast, open_three, pull, tag_bills }
@@ -99,4 +99,33 @@ test "the bars of gains and of prices are to scale" {
   prices = tab.bounding_boxes(css(".rate i")).map(box => box.width)
   expect (gains[1] / gains[0] - 175.0 / 375.0).abs() < 0.01
   expect (prices[3] / prices[0] - 225.0 / 725.0).abs() < 0.01
+}
+
+// Types a power for the example's newcomer, and goes straight to the button.
+fn ask_to_sign_at(power: Str) -> BrowserTab {
+  tab = open_tab("/")
+  tab.click("Newcomer")
+  tab.type("Power of the newcomer's antenna", power)
+  tab.click("Sign the lease")
+  tab
+}
+
+fn terms(tab: BrowserTab) -> List<Text> { tab.texts(css("dialog dd")) }
+
+test "after a refused figure, the question gives the one that would be signed" {
+  tab = ask_to_sign_at("12,125")
+  expect tab.has_text(css(".toast"), "Power of the newcomer's antenna")
+  expect terms(tab) == ["Arara Telecom", "Right", "104 to 108 m", "3 m²", "4 kW", "R$ 88.050,34"]
+  tab.click("Cancel")
+  tab.click("Bills")
+  expect tag_bills(tab).size == 6 and cells(tab, 5)[0] == "R$ 132.605,33"
+  expect tab.is_disabled("Undo")
+}
+
+test "a figure that was just typed is in the question, and in the lease" {
+  tab = ask_to_sign_at("12")
+  expect terms(tab) == ["Arara Telecom", "Right", "104 to 108 m", "3 m²", "12 kW", "R$ 95.917,31"]
+  tab.click("Sign")
+  expect cells(tab, 1)[6] == "Arara Telecom" and cells(tab, 5)[6] == "R$ 95.917,31"
+  expect cells(tab, 1)[0] == "TV Horizonte" and cells(tab, 5)[0] == "R$ 102.137,19"
 }
