@@ -1,7 +1,7 @@
 import test_tabs { BrowserTab, css, open_tab }
 import ./blend { Blend }
 import ./helpers { uneven_mast }
-import ./page_helpers { cells, enter, open_mast, open_three, pull, tag_bills }
+import ./page_helpers { cells, enter, open_mast, open_three, pull, stored_workbook, tag_bills }
 
 with test_tabs
 
@@ -128,4 +128,41 @@ test "a figure that was just typed is in the question, and in the lease" {
   tab.click("Sign")
   expect cells(tab, 1)[6] == "Arara Telecom" and cells(tab, 5)[6] == "R$ 95.917,31"
   expect cells(tab, 1)[0] == "TV Horizonte" and cells(tab, 5)[0] == "R$ 102.137,19"
+}
+
+// Each field gets one entry that's accepted and one that's refused. At 17 m, Bia is in the way.
+test "whatever was just typed, nothing is signed but the lease that was shown and agreed to" {
+  set_time_limit(120s)
+  (field, typed) = each(
+    ("Newcomer's name", "Rádio Eva"),
+    ("Newcomer's name", "BIA"),
+    ("Base height of the newcomer's antenna", "17"),
+    ("Base height of the newcomer's antenna", "17,5"),
+    ("Length of the newcomer's antenna", "6"),
+    ("Length of the newcomer's antenna", "0"),
+    ("Wind area of the newcomer's antenna", "2,5"),
+    ("Wind area of the newcomer's antenna", "101"),
+    ("Power of the newcomer's antenna", "0,25"),
+    ("Power of the newcomer's antenna", "lots"),
+  )
+  tab = open_three()
+  before = stored_workbook(tab).current
+  tab.click("Newcomer")
+  tab.type(field, typed)
+  tab.click("Sign the lease")
+  expect stored_workbook(tab).current == before
+  shown = terms(tab)
+  tab.click("Sign")
+
+  after = stored_workbook(tab).current
+  tenant = after.mast.tenants[3]
+  [antenna] = after.mast.antennas_of(tenant.id) else panic("it has one antenna")
+  expect shown == [
+    tenant.name,
+    antenna.face.label,
+    "{antenna.foot} to {antenna.foot + antenna.length} m",
+    "{figures.measure(antenna.area)} m²",
+    "{figures.measure(antenna.power)} kW",
+    cells(tab, 5)[3],
+  ]
 }
