@@ -11,12 +11,17 @@ import ./costs_panel { CostsPanel }
 import ./departure_panel { DeparturePanel }
 import ./desk
 import ./newcomer_panel { NewcomerPanel }
+import ./question { Question, QuestionDialog }
 import ./saved_panel { SavedPanel }
 import ./screen { Tab }
 import ./sliders { Sliders }
 import ./stage { Stage }
 import ./tenant_panel { TenantPanel }
 import ./toolbar { Toolbar }
+import ./workbook { Workbook }
+
+// No control, on any panel, signs a lease unless the owner was asked about that one and agreed.
+claim before Workbook.sign_newcomer(_, lease) { question.ask(Question.sign(lease)) returned :agree }
 
 view Page() {
   <div class="app" on.keydown={toolbar.press(event)}>
@@ -36,6 +41,7 @@ view Page() {
         <Panels/>
       </div>
     </main>
+    <QuestionDialog/>
     <dialog.ConfirmDialog/>
     <toasts.ToastList/>
     <tooltips.Tooltips/>

@@ -11,7 +11,16 @@ import ./workbook { Piece, Workbook }
 // Changes that follow each other in the same run are one step for Undo.
 pub type Run = slide(Method) | nudge(Piece)
 
-live store = storage.slot("workbook", example.workbook(), on.outside_change: forget_history())
+const store_key = "workbook"
+const refusal_time = 5s
+
+live store = storage.slot(store_key, example.workbook(), on.outside_change: forget_history())
+
+// How often another tab has saved, even if it has taken its change back since.
+pub var outside_changes = 0
+live other_tabs = storage.watch(store_key, on.outside_change: @outside_changes += 1)
+
+pub var refusals_showing: List<Text> = []
 
 var history = undo.History<Workbook>.new(200)
 var run: Run? = none
@@ -88,7 +97,14 @@ pub fn keep_preview() {
 
 pub fn drop_preview() { @draft = none }
 
-pub fn refuse(reason: Str) { toasts.show(reason, kind: :error) }
+pub action refuse(reason: Text) {
+  overlap if running
+
+  toasts.show(reason, kind: :error, duration: refusal_time)
+  @refusals_showing.push(reason)
+  await sleep(refusal_time)
+  _ = @refusals_showing.remove(0)
+}
 
 // The other sliders keep the proportions that they had when this one began to move, so taking it to
 // 100% and back loses nothing.
@@ -137,6 +153,7 @@ pub fn explain(refusal: Refusal, on_mast: Mast) -> Text {
     :last_section => "A mast needs at least one section."
     :blank_name => "A name can't be blank."
     :name_taken(name) => "The name “{name}” is already in use."
+    :not_agreed => "Something has changed since you were asked, so that wasn't done."
     :unknown => "That's no longer on the mast."
   }
 }

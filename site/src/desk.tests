@@ -132,17 +132,18 @@ test "a tab that has missed another's save writes nothing over it, and catches u
 }
 
 test "a change that's turned down for that reason isn't announced as done" {
-  (panel, button) = each(
-    ("Saved", "Use Taller"),
-    ("Saved", "Delete Taller"),
-    ("Tenants", "End the lease"),
-    ("Newcomer", "Sign the lease"),
-    ("Files", "Start an empty mast"),
+  (panel, button, answer) = each(
+    ("Saved", "Use Taller", ""),
+    ("Saved", "Delete Taller", ""),
+    ("Tenants", "End the lease", ""),
+    ("Newcomer", "Sign the lease", "Sign"),
+    ("Files", "Start an empty mast", ""),
   )
   tab = open_workbook(with_two_saved())
   tab.click(panel)
   tab.store(:local, "workbook", json.encode(example.workbook()), is_heard: false)
   tab.click(button)
+  if answer != "" { tab.click(answer) }
   expect tab.count(css(".toast")) == 1 and tab.has_text(css(".toast"), "Another tab has changed")
 }
 
@@ -166,6 +167,7 @@ test "no edit touches the saved arrangements, and Undo goes back through them al
     earlier.push(stored_workbook(tab))
     tab.click(role(:tab, panel))
     tab.click(button)
+    if button == "Sign the lease" { tab.click("Sign") }
     expect stored_workbook(tab) != earlier.last()
     expect stored_workbook(tab).saved == with_two_saved().saved
   }

@@ -86,6 +86,7 @@ test "a backup whose ids are as high as they can be still takes a newcomer" {
   tab.click("Replace")
   tab.click("Newcomer")
   tab.click("Sign the lease")
+  tab.click("Sign")
   expect cells(tab, 1) == ["Ana", "Bia", "Caio", "Davi", "Owner", "All bills"]
 }
 
@@ -128,6 +129,7 @@ test "a mast can be built up from nothing" {
   tab.type("Yearly cost of section 1", "500")
   tab.click("Newcomer")
   tab.click("Sign the lease")
+  tab.click("Sign")
   expect cells(tab, 5) == ["R$ 500,00", "R$ 0,00", "R$ 500,00"]
 }
 

@@ -33,6 +33,7 @@ pub type Refusal =
   | last_section
   | blank_name
   | name_taken(name: Text)
+  | not_agreed
   | unknown
 
 // The sections are in order from the ground up.

@@ -6,6 +6,7 @@ import ./desk
 import ./entry { NameEntry }
 import ./figures { Reais }
 import ./parts { bar_width }
+import ./question
 import ./screen
 import ./shift_table { ShiftTable }
 import ./verdict { verdict }
@@ -93,9 +94,15 @@ fn move_to(face: Face, foot: Foot) {
   desk.change(workbook => workbook.move_antenna(:newcomer, face, foot))
 }
 
-fn sign() {
-  name = copy @newcomer.name
-  if not desk.change(workbook => workbook.sign_newcomer()) { return }
-  toasts.show("{name} is now a tenant.", kind: :success)
+action sign() {
+  skip if running
+
+  lease = desk.workbook.draft_lease() catch refusal {
+    return desk.refuse(desk.explain(refusal, desk.today.mast))
+  }
+
+  if await question.ask(:sign(lease)) != :agree { return }
+  if not desk.change(workbook => workbook.sign_newcomer(lease)) { return }
+  toasts.show("{lease.price.tenant.name} is now a tenant.", kind: :success)
   screen.open(:bills)
 }

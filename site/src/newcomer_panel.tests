@@ -1,4 +1,4 @@
-import test_tabs { BrowserTab, css, open_tab }
+import test_tabs { BrowserTab, css, open_tab, wait }
 import ./blend { Blend }
 import ./helpers { uneven_mast }
 import ./page_helpers { cells, enter, open_mast, open_three, pull, stored_workbook, tag_bills }
@@ -64,12 +64,14 @@ test "signing makes it a tenant at the quoted price, under the name that was jus
   tab = open_newcomer()
   tab.type("Newcomer's name", "Rádio Eva")
   tab.click("Sign the lease")
+  tab.click("Sign")
   expect cells(tab, 1) == ["Ana", "Bia", "Caio", "Rádio Eva", "Owner", "All bills"]
   expect cells(tab, 5)[3] == "R$ 725,00"
 
   for _ in 0..2 {
     tab.click("Add a tenant")
     tab.click("Sign the lease")
+    tab.click("Sign")
   }
 
   expect cells(tab, 1)[4..6] == ["Newcomer", "Newcomer 2"]
@@ -165,4 +167,19 @@ test "whatever was just typed, nothing is signed but the lease that was shown an
     "{figures.measure(antenna.power)} kW",
     cells(tab, 5)[3],
   ]
+}
+
+test "a refusal can be read for as long as the question is open, but isn't in a later one" {
+  (field, typed, reason) = each(
+    ("Newcomer's name", "Bia", "The name “Bia” is already in use."),
+    ("Power of the newcomer's antenna", "501", "has to be from 0 to 500 kW"),
+  )
+  tab = open_newcomer()
+  tab.type(field, typed)
+  tab.click("Sign the lease")
+  wait(1m)
+  expect tab.has_text(css("dialog .alert"), reason)
+  tab.click("Cancel")
+  tab.click("Sign the lease")
+  expect terms(tab)[0] == "Davi" and tab.count(css("dialog .alert")) == 0
 }

@@ -84,6 +84,7 @@ test "a new tenant isn't mistaken for one who's only in a saved arrangement" {
   tab.click("End the lease")
   tab.click("Add a tenant")
   tab.click("Sign the lease")
+  tab.click("Sign")
   tab.click("Saved")
   expect cells(tab, 3) == ["+300,00", "+100,00", "—", "+100,00"]
 }
@@ -136,6 +137,7 @@ test "a company that comes back as the newcomer is the one that's in the saved a
   // At the very top it pays 300 + 300 + 400 + 100 reais, where it used to pay 1.000.
   tab.click("Newcomer")
   tab.click("Sign the lease")
+  tab.click("Sign")
   tab.click("Saved")
   expect cells(tab, 3) == ["−100,00", "Same", "Same", "+100,00"]
 }

@@ -117,23 +117,40 @@ spec fn is_named(tenant: Tenant, name: Str) -> Bool {
   unicode.name_key(tenant.name) == unicode.name_key(name)
 }
 
-// The newcomer becomes a tenant, at the price that it was quoted, and another takes its place.
-pub fn Workbook.sign_newcomer(edit self) {
+// The lease that the owner is asked to sign.
+pub fn Workbook.draft_lease(self) -> Arrival {
+  claim succeeds == @can_sign()
+  claim if succeeds { result == @arrival_at(@current) }
+
+  _ = unique_name(@newcomer.name, @tenant_names())
+  @arrival_at(@current)
+}
+
+spec fn Workbook.can_sign(self) -> Bool {
+  is_new_name(@newcomer.name, @current.mast.tenants)
+    and not rents_on(@current.mast, @newcomer.name)
+    and not is_full(@current.mast, @newcomer.antenna)
+}
+
+// The newcomer becomes a tenant, on the terms that were agreed, and another takes its place.
+pub fn Workbook.sign_newcomer(edit self, agreed: Arrival) {
   spec before = old self
-  claim succeeds
-    == (is_new_name(before.newcomer.name, before.current.mast.tenants)
-      and not rents_on(before.current.mast, before.newcomer.name)
-      and not is_full(before.current.mast, before.newcomer.antenna))
-  claim if fails {
-    identical(self, before)
-  } else {
-    @current == before.arrival_at(before.current).joined
+  claim succeeds == (before.can_sign() and agreed == before.arrival_at(before.current))
+  claim if fails { identical(self, before) } else { @current == agreed.joined }
+
+  // The name, the antenna and the price that the owner read are those on the mast and the bills.
+  claim if succeeds {
+    @current.mast.tenants.has(agreed.price.tenant)
+      and @current.mast.leases.get(agreed.lease_id)
+        == Lease { tenant: agreed.price.tenant.id, antenna: agreed.antenna }
+      and @current.billing().bills.has(agreed.price)
   }
 
   claim identical(@saved, before.saved) and @newcomer.antenna == before.newcomer.antenna
 
-  _ = unique_name(@newcomer.name, @tenant_names())
-  @current = @arrival_at(@current).joined
+  lease = @draft_lease()
+  if lease != agreed { fail Refusal.not_agreed }
+  @current = lease.joined
 
   // A made-up name mustn't pass for that of a company that's coming back.
   @newcomer.name = spare_name("Newcomer", @all_tenants().map(tenant => tenant.name))

@@ -1,4 +1,5 @@
 import ./blend { Blend }
+import ./example
 import ./figures { Reais }
 import ./helpers { Plan, three_tenants }
 
@@ -54,9 +55,16 @@ test "the next newcomer isn't taken for one that was signed and saved without a 
   newcomer = Newcomer { name: "Newcomer", antenna: Antenna(:phone, :left, 0) }
   today = Arrangement { mast: three_tenants(), blend: Blend.only(:wind) }
   var workbook = Workbook { current: today, newcomer }
-  workbook.sign_newcomer()
+  workbook.sign_newcomer(workbook.draft_lease())
   workbook.save_current("")
   workbook.current = today
-  workbook.sign_newcomer()
+  workbook.sign_newcomer(workbook.draft_lease())
   expect workbook.newcomer.name == "Newcomer 3"
+}
+
+test "a lease isn't signed if its price has changed since it was agreed" {
+  var workbook = example.workbook()
+  lease = workbook.draft_lease()
+  workbook.current.blend = Blend.only(:power)
+  expect workbook.sign_newcomer(lease) fails Refusal.not_agreed
 }

@@ -1,0 +1,3 @@
+.terms { display: grid; grid-template-columns: auto minmax(0, 1fr); align-items: baseline; gap: 6px 20px; }
+.terms dt { color: var(--muted-foreground); }
+.terms dd { margin: 0; font-weight: 600; overflow-wrap: anywhere; }

@@ -1,0 +1,76 @@
+// The questions that are asked before a lease is signed.
+import widgets/dialog
+import ./desk
+import ./figures
+import ./what_if { Arrival }
+
+// Each holds what it shows, so that it can't change while the owner is reading it.
+pub type Question = sign(lease: Arrival)
+pub type Answer = agree | cancel
+
+var asked: Question? = none
+var answer = Answer.cancel
+
+// A refusal's notice soon fades, so a question repeats those that were showing when it opened.
+var refusals: List<Text> = []
+
+// If another tab has changed anything meanwhile, this says so, and the answer is to cancel.
+pub fn ask(question: Question) -> Answer {
+  outside_changes = desk.outside_changes
+  (@asked, @refusals) = (question, desk.refusals_showing)
+  await until @asked is none
+
+  if @answer != :cancel and desk.outside_changes != outside_changes {
+    desk.refuse("Another tab has changed something since you were asked, so that wasn't done.")
+    return :cancel
+  }
+
+  @answer
+}
+
+fn give(given: Answer) { (@asked, @answer) = (none, given) }
+
+pub view QuestionDialog() {
+  question = @asked else return
+
+  match question {
+    :sign(lease) => <Frame title="Sign this lease?">
+      for i, reason in @refusals key i { <p class="alert warning">{reason}</p> }
+      <Terms lease={lease}/>
+      view choices() {
+        <button class="primary" on.click={give(:agree)}>"Sign"</button>
+      }
+    </Frame>
+  }
+}
+
+// Cancel has the focus, so that a second press of Enter agrees to nothing.
+view Frame(title: Str, children: view(), choices: view()) {
+  <dialog.AlertDialog aria-labelledby="question-title" on.close={give(:cancel)}>
+    <h2 id="question-title">{title}</h2>
+    children()
+    <footer>
+      <button autofocus on.click={give(:cancel)}>"Cancel"</button>
+      choices()
+    </footer>
+  </dialog.AlertDialog>
+}
+
+view Terms(lease: Arrival) {
+  antenna = lease.antenna
+
+  <dl class="terms">
+    <dt>"Tenant"</dt>
+    <dd>{lease.price.tenant.name}</dd>
+    <dt>"Face"</dt>
+    <dd>{antenna.face.label}</dd>
+    <dt>"Heights"</dt>
+    <dd>"{antenna.foot} to {antenna.top()} m"</dd>
+    <dt>"Wind area"</dt>
+    <dd>"{figures.measure(antenna.area)} m²"</dd>
+    <dt>"Power"</dt>
+    <dd>"{figures.measure(antenna.power)} kW"</dd>
+    <dt>"Yearly price"</dt>
+    <dd>{figures.money(lease.price.total())}</dd>
+  </dl>
+}
