@@ -1,8 +1,8 @@
-import test_tabs { BrowserTab, css }
+import test_tabs { BrowserTab, css, open_tab }
 import ./blend { Blend }
 import ./helpers { uneven_mast }
 import ./page_helpers {
-  cells, enter, open_mast, open_three, open_workbook, percents, with_two_saved,
+  cells, enter, open_mast, open_three, open_workbook, percents, tag_bills, with_two_saved,
 }
 
 with test_tabs
@@ -140,4 +140,66 @@ test "a company that comes back as the newcomer is the one that's in the saved a
   tab.click("Sign")
   tab.click("Saved")
   expect cells(tab, 3) == ["−100,00", "Same", "Same", "+100,00"]
+}
+
+fn yearly_cost(tab: BrowserTab) -> Text { tab.texts(css("#sliders-title b")).join("") }
+
+fn card_names(tab: BrowserTab) -> List<Text> { tab.texts(css(".saved h3")) }
+
+fn raise_a_cost(tab: BrowserTab) {
+  tab.click("Costs")
+  enter(tab, "Yearly cost of section 1", "120.000")
+  tab.click("Saved")
+}
+
+test "Save it first keeps the mast that Use this replaces, and both are one step to undo" {
+  tab = open_tab("/")
+  raise_a_cost(tab)
+  tab.click("Use By height alone")
+  tab.click("Save it first")
+  if each(true, false) {
+    tab.reload()
+    tab.click("Saved")
+    expect yearly_cost(tab) == "R$ 416.000,00" and percents(tab) == ["100%", "0%", "0%"]
+    expect card_names(tab) == ["Arrangement", "This year's leases", "By height alone"]
+    expect tab.texts(css(".saved .headline p"))[0]
+      == "R$ 417.600,00 by 50% height, 30% wind, 20% power"
+  } else {
+    tab.click("Undo")
+    expect yearly_cost(tab) == "R$ 417.600,00" and card_names(tab).size == 2
+  }
+}
+
+test "Use this and Start an empty mast ask only once there's something to lose" {
+  tab = open_tab("/")
+  tab.click("Saved")
+  tab.click("Use By height alone")
+  tab.click("Files")
+  tab.click("Start an empty mast")
+  expect yearly_cost(tab) == "R$ 0,00"
+  tab.click("Saved")
+  tab.click("Use This year's leases")
+  expect yearly_cost(tab) == "R$ 416.000,00" and tab.count(css("dialog")) == 0
+
+  raise_a_cost(tab)
+  tab.click("Files")
+  tab.click("Start an empty mast")
+  expect tab.texts(css("[role=alertdialog] button")) == ["Cancel", "Replace", "Save it first"]
+  tab.press("escape")
+  expect yearly_cost(tab) == "R$ 417.600,00"
+  tab.click("Start an empty mast")
+  tab.click("Replace")
+  expect yearly_cost(tab) == "R$ 0,00" and tag_bills(tab).is_empty()
+  tab.click("Saved")
+  expect card_names(tab) == ["This year's leases", "By height alone"]
+}
+
+test "Delete asks about the arrangement by its name, even after a double click" {
+  tab = open_tab("/")
+  tab.click("Saved")
+  tab.double_click("Delete By height alone")
+  expect card_names(tab) == ["This year's leases", "By height alone"]
+  expect tab.texts(css("#question-title")) == ["Delete “By height alone”?"]
+  tab.click("Delete")
+  expect card_names(tab) == ["This year's leases"]
 }
