@@ -1,6 +1,7 @@
 import json
 import test_tabs { css, open_tab, role }
-import ./helpers { uneven_mast }
+import ./blend { Blend }
+import ./helpers { bare_mast, rent, uneven_mast }
 import ./page_helpers {
   enter, open_three, open_workbook, percents, pull, stored_workbook, with_two_saved,
 }
@@ -177,6 +178,44 @@ test "no edit touches the saved arrangements, and Undo goes back through them al
     tab.click("Undo")
     expect stored_workbook(tab) == workbook
   }
+}
+
+type Work = like_a_saved_one | other_sliders | other_cost | only_a_cost | only_a_tenant | blank
+
+fn workbook_with(work: Work) -> Workbook {
+  var built = with_two_saved()
+  built.current = copy built.saved[1].arrangement
+  edit current = built.current
+  match work {
+    :like_a_saved_one => {}
+    :other_sliders => current.blend = Blend.only(:power)
+    :other_cost => current.mast.add_section()
+    :only_a_cost => current.mast = bare_mast([0, 0.01])
+    :only_a_tenant | :blank => current.mast = bare_mast([0, 0])
+  }
+
+  if work == :only_a_tenant { rent(edit current.mast, "Ana", []) }
+  built
+}
+
+test "one click never loses a mast that has tenants or costs, and asks only if it has to" {
+  set_time_limit(5m)
+  work = Work.all[each(0..Work.all.size)]
+  (opener, button) =
+    each(("Saved", "Use Taller"), ("Files", "Start an empty mast"), ("Saved", "Delete Só vento"))
+  before = workbook_with(work)
+  tab = open_workbook(before)
+  tab.click(opener)
+  tab.click(button)
+
+  after = stored_workbook(tab)
+  kept = after.saved.map(saved => saved.arrangement) + [after.current]
+  expect before.saved.all(saved => kept.has(saved.arrangement))
+  expect work == :blank or kept.has(before.current)
+
+  must_ask = button.starts_with("Delete") or work is not (:like_a_saved_one | :blank)
+  expect tab.count(css("[role=alertdialog]")) == if must_ask { 1 } else { 0 }
+  expect (after == before) == must_ask
 }
 
 test "the last 200 changes can be undone" {
