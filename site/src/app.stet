@@ -23,6 +23,17 @@ import ./workbook { Workbook }
 // No control, on any panel, signs a lease unless the owner was asked about that one and agreed.
 claim before Workbook.sign_newcomer(_, lease) { question.ask(Question.sign(lease)) returned :agree }
 
+// The same goes for deleting a saved arrangement, and for giving up one that isn't saved.
+claim before Workbook.delete_saved(_, saved) {
+  question.ask(Question.delete(saved)) returned :agree
+}
+
+claim before Workbook.replace_mast(_, replacement, parting) {
+  if parting is :give_up(unsaved) {
+    question.ask(Question.replace(unsaved, replacement)) returned :agree
+  }
+}
+
 view Page() {
   <div class="app" on.keydown={toolbar.press(event)}>
     <header>

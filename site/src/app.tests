@@ -1,4 +1,4 @@
-import test_tabs { css, open_tab, role }
+import test_tabs { css, open_tab, role, wait }
 import ./helpers { crowded_mast, three_tenants }
 import ./page_helpers {
   cells, open_mast, open_three, open_workbook, stored_workbook, with_two_saved,
@@ -90,6 +90,11 @@ test "a double click removes just what one click does, so that one Undo brings i
   // Asking for a box moves the test to a browser with layout, where the second click really lands.
   _ = tab.bounding_box(button)
   tab.double_click(button)
+  if opener == "Saved" {
+    wait(1s)
+    tab.click("Delete")
+  }
+
   expect stored_workbook(tab) != workbook
   tab.click("Undo")
   expect stored_workbook(tab) == workbook

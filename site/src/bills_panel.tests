@@ -38,6 +38,7 @@ test "a tenant's change is shown even if a saved arrangement has it under an ear
   enter(tab, "Tenant's name", "TV Ana")
   tab.click("Saved")
   tab.click("Use Só vento")
+  tab.click("Replace")
   tab.click("Bills")
   expect cells(tab, 6) == ["−12,00", "−28,00", "+90,00", "−50,00", ""]
 }
@@ -58,6 +59,7 @@ test "after each kind of step, each payer's last change is the difference betwee
       :use_taller | :use_windy => {
         tab.click(role(:tab, "Saved"))
         tab.click(if step == :use_taller { "Use Taller" } else { "Use Só vento" })
+        tab.click("Replace")
       }
       :slide => tab.click("Use only power")
       :undo => tab.click("Undo")

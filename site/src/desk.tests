@@ -134,11 +134,11 @@ test "a tab that has missed another's save writes nothing over it, and catches u
 
 test "a change that's turned down for that reason isn't announced as done" {
   (panel, button, answer) = each(
-    ("Saved", "Use Taller", ""),
-    ("Saved", "Delete Taller", ""),
+    ("Saved", "Use Taller", "Replace"),
+    ("Saved", "Delete Taller", "Delete"),
     ("Tenants", "End the lease", ""),
     ("Newcomer", "Sign the lease", "Sign"),
-    ("Files", "Start an empty mast", ""),
+    ("Files", "Start an empty mast", "Save it first"),
   )
   tab = open_workbook(with_two_saved())
   tab.click(panel)
@@ -169,6 +169,7 @@ test "no edit touches the saved arrangements, and Undo goes back through them al
     tab.click(role(:tab, panel))
     tab.click(button)
     if button == "Sign the lease" { tab.click("Sign") }
+    if button == "Use Taller" { tab.click("Replace") }
     expect stored_workbook(tab) != earlier.last()
     expect stored_workbook(tab).saved == with_two_saved().saved
   }

@@ -6,6 +6,7 @@ import widgets/dialog
 import widgets/toasts
 import ./desk
 import ./example
+import ./replacing
 import ./screen
 import ./spreadsheet
 import ./workbook { Workbook }
@@ -22,6 +23,15 @@ pub view FilesDialog(on.close) {
       else return desk.refuse("That file isn't a backup from this page, so nothing has changed.")
 
     if await replace_everything(opened, "Open this backup?") { await on.close() }
+  }
+
+  action start_empty() {
+    skip if running
+
+    if not await replacing.replace_mast(:empty) { return }
+    toasts.show("The mast is empty. Undo brings back what was there.")
+    screen.open(:costs)
+    await on.close()
   }
 
   action restore_example() {
@@ -50,14 +60,7 @@ pub view FilesDialog(on.close) {
         "Open a backup"
       </uploads.FileButton>
       <hr/>
-      <button
-        on.click={
-          start_empty()
-          on.close()
-        }
-      >
-        "Start an empty mast"
-      </button>
+      <button on.click={start_empty()}>"Start an empty mast"</button>
       <button on.click={restore_example()}>"Bring back the example"</button>
     </div>
     <footer><button class="primary" on.click={on.close()}>"Done"</button></footer>
@@ -72,10 +75,4 @@ fn replace_everything(replacement: Workbook, question: Str) -> Bool {
   }
 
   desk.change(workbook => workbook = copy replacement)
-}
-
-fn start_empty() {
-  if not desk.change(workbook => workbook.start_empty()) { return }
-  toasts.show("The mast is empty. Undo brings back what was there.")
-  screen.open(:costs)
 }

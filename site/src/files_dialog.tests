@@ -96,6 +96,7 @@ test "deleting one of a backup's two arrangements with the same name leaves the 
   tab.click("Replace")
   tab.click("Saved")
   tab.click(css(".saved:last-of-type [aria-label='Delete Taller']"))
+  tab.click("Delete")
   expect stored_workbook(tab).saved == with_two_saved().saved[..1]
 }
 
@@ -126,6 +127,7 @@ test "a mast can be built up from nothing" {
   tab = open_three()
   tab.click("Files")
   tab.click("Start an empty mast")
+  tab.click("Replace")
   tab.type("Yearly cost of section 1", "500")
   tab.click("Newcomer")
   tab.click("Sign the lease")
@@ -137,6 +139,7 @@ test "starting an empty mast keeps the saved arrangements, and can be undone" {
   tab = open_workbook(with_two_saved())
   tab.click("Files")
   tab.click("Start an empty mast")
+  tab.click("Replace")
   expect tag_bills(tab).is_empty() and stored_workbook(tab).saved == with_two_saved().saved
   tab.click("Undo")
   expect stored_workbook(tab) == with_two_saved()

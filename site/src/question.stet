@@ -1,12 +1,18 @@
-// The questions that are asked before a lease is signed.
+// The questions that are asked before a lease is signed or work is lost.
 import widgets/dialog
+import ./arrangement { Arrangement }
 import ./desk
 import ./figures
 import ./what_if { Arrival }
+import ./workbook { Replacement, Saved }
 
 // Each holds what it shows, so that it can't change while the owner is reading it.
-pub type Question = sign(lease: Arrival)
-pub type Answer = agree | cancel
+pub type Question =
+  | sign(lease: Arrival)
+  | replace(unsaved: Arrangement, replacement: Replacement)
+  | delete(Saved)
+
+pub type Answer = agree | save_first | cancel
 
 var asked: Question? = none
 var answer = Answer.cancel
@@ -41,7 +47,32 @@ pub view QuestionDialog() {
         <button class="primary" on.click={give(:agree)}>"Sign"</button>
       }
     </Frame>
+    :replace(unsaved, replacement) => <Frame title={replacement_title(replacement)}>
+      <p>"The mast and sliders that you have now aren't saved: {summary(unsaved)}."</p>
+      view choices() {
+        <button class="danger" on.click={give(:agree)}>"Replace"</button>
+        <button class="primary" on.click={give(:save_first)}>"Save it first"</button>
+      }
+    </Frame>
+    :delete(saved) => <Frame title="Delete “{saved.name}”?">
+      <p>"It has {summary(saved.arrangement)}."</p>
+      view choices() {
+        <button class="danger" on.click={give(:agree)}>"Delete"</button>
+      }
+    </Frame>
   }
+}
+
+fn replacement_title(replacement: Replacement) -> Text {
+  match replacement {
+    :saved(saved) => "Replace your mast with “{saved.name}”?"
+    :empty => "Replace your mast with an empty one?"
+  }
+}
+
+fn summary(arrangement: Arrangement) -> Text {
+  tenants = arrangement.mast.tenants.size.with_noun("tenant", "tenants")
+  "{tenants}, and costs of {figures.money(arrangement.mast.yearly_cost())} a year"
 }
 
 // Cancel has the focus, so that a second press of Enter agrees to nothing.

@@ -5,8 +5,13 @@ import ./page_helpers { open_workbook, stored_workbook, with_two_saved }
 with test_tabs
 
 // A button that asks, where to find it, and a way to agree.
-table Asker | opener: Str | button: Str      | yes: Str {
-  sign      | "Newcomer"  | "Sign the lease" | "Sign"
+table Asker      | opener: Str | button: Str           | yes: Str {
+  sign           | "Newcomer"  | "Sign the lease"      | "Sign"
+  use            | "Saved"     | "Use Taller"          | "Replace"
+  save_and_use   | "Saved"     | "Use Taller"          | "Save it first"
+  empty          | "Files"     | "Start an empty mast" | "Replace"
+  save_and_empty | "Files"     | "Start an empty mast" | "Save it first"
+  delete         | "Saved"     | "Delete Taller"       | "Delete"
 }
 
 fn any_asker() -> Asker { Asker.all[each(0..Asker.all.size)] }
@@ -78,6 +83,7 @@ test "if another tab changes anything meanwhile, agreeing does nothing, and the 
   if meddling == :deletes {
     other.click("Saved")
     other.click("Delete Taller")
+    other.click("Delete")
   } else {
     other.click("Use only power")
   }
@@ -94,9 +100,11 @@ test "if another tab changes anything meanwhile, agreeing does nothing, and the 
 
 test "the second half of a double click doesn't answer, even if it lands on a button that agrees" {
   set_time_limit(120s)
-  asker = any_asker()
+
+  // These are the pairs of buttons that scrolling can bring to the same place on a phone.
+  asker = each(Asker.sign, :save_and_use, :save_and_empty, :delete)
   tab = open_at(asker)
-  tab.resize(390, 500)
+  tab.resize(430, 500)
   tab.click(asker.button)
   wait(1s)
   yes = tab.bounding_box(asker.yes)
@@ -106,7 +114,7 @@ test "the second half of a double click doesn't answer, even if it lands on a bu
 
   button = tab.bounding_box(asker.button)
   expect button.overlaps(yes)
-  tab.point_at(asker.button, max(yes.x - button.x, 0.0) + 4.0, max(yes.y - button.y, 0.0) + 12.0)
+  tab.point_at(asker.button, max(yes.x - button.x, 0.0) + 2.0, max(yes.y - button.y, 0.0) + 12.0)
   tab.double_click(asker.button)
   expect is_asking(tab) and stored_workbook(tab) == with_two_saved()
 
@@ -115,4 +123,23 @@ test "the second half of a double click doesn't answer, even if it lands on a bu
   tab.pointer_down()
   tab.pointer_up()
   expect stored_workbook(tab) != with_two_saved()
+}
+
+test "a question fits a small phone, with the widest names that can be typed" {
+  set_time_limit(120s)
+  var workbook = with_two_saved()
+  workbook.newcomer.name = "W".repeat(40)
+  workbook.saved[0].name = "W".repeat(60)
+  (opener, button) = each(
+    ("Newcomer", "Sign the lease"),
+    ("Saved", "Use {workbook.saved[0].name}"),
+    ("Saved", "Delete {workbook.saved[0].name}"),
+  )
+  tab = open_workbook(workbook)
+  tab.resize(340, 700)
+  tab.click(opener)
+  tab.click(button)
+  box = tab.bounding_box(css("dialog"))
+  expect box.x >= 0.0 and box.x + box.width <= 340.0
+  expect not tab.overflows_horizontally(css("dialog"))
 }

@@ -7,6 +7,8 @@ import ./desk
 import ./figures { Reais }
 import ./outlook { Line, Outlook }
 import ./parts { Change, PayerName }
+import ./question
+import ./replacing
 import ./thumbnail { Thumbnail }
 import ./verdict { verdict }
 import ./workbook { Saved }
@@ -122,12 +124,17 @@ view Difference(amount: Reais?) {
   }
 }
 
-fn put_to_use(saved: Saved) {
-  if not desk.change(workbook => workbook.current = copy saved.arrangement) { return }
+action put_to_use(saved: Saved) {
+  skip if running
+
+  if not await replacing.replace_mast(:saved(saved)) { return }
   toasts.show("“{saved.name}” is now on the mast. Undo brings back what was there.")
 }
 
-fn delete(saved: Saved) {
+action delete(saved: Saved) {
+  skip if running
+
+  if await question.ask(:delete(saved)) != :agree { return }
   if not desk.change(workbook => workbook.delete_saved(saved)) { return }
   toasts.show("“{saved.name}” is deleted. Undo brings it back.")
 }

@@ -60,6 +60,7 @@ test "a saved arrangement can be put back to use, and that can be undone" {
   tab.click("Use only wind")
   expect not tab.is_visible("In use")
   tab.click("Use Old deal")
+  tab.click("Replace")
   expect percents(tab) == ["100%", "0%", "0%"] and tab.is_visible("In use")
   tab.click("Undo")
   expect percents(tab) == ["0%", "100%", "0%"]
@@ -73,6 +74,7 @@ test "a name is made up if it's blank, and is never used twice" {
   expect tab.has_text(css(".toast"), "is already in use") and tab.value(name_field) == "old DEAL"
   expect tab.texts(css(".saved h3")) == ["Arrangement 2", "Arrangement", "Old deal"]
   tab.click("Delete Arrangement")
+  tab.click("Delete")
   tab.reload()
   tab.click("Saved")
   expect tab.texts(css(".saved h3")) == ["Arrangement 2", "Old deal"]
@@ -121,7 +123,8 @@ test "a double click on Delete doesn't delete the next arrangement too" {
   tab = open_workbook(with_two_saved())
   tab.click("Saved")
   tab.double_click("Delete Taller")
-  expect tab.texts(css(".saved h3")) == ["Só vento"]
+  tab.double_click("Delete")
+  expect tab.texts(css(".saved h3")) == ["Só vento"] and tab.count(css("dialog")) == 0
 }
 
 test "a company that comes back as the newcomer is the one that's in the saved arrangement" {
@@ -184,7 +187,8 @@ test "Use this and Start an empty mast ask only once there's something to lose" 
   raise_a_cost(tab)
   tab.click("Files")
   tab.click("Start an empty mast")
-  expect tab.texts(css("[role=alertdialog] button")) == ["Cancel", "Replace", "Save it first"]
+  expect tab.texts(css("[role=alertdialog] footer button"))
+    == ["Cancel", "Replace", "Save it first"]
   tab.press("escape")
   expect yearly_cost(tab) == "R$ 417.600,00"
   tab.click("Start an empty mast")

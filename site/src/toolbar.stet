@@ -8,7 +8,8 @@ import ./moving
 
 type Command = undo | redo | cancel_drag
 
-const commands: List<shortcuts.Command<Command>> = [
+// As a const, it would give the claims in app.stet each shortcut's spelling to prove, which fails.
+live commands: List<shortcuts.Command<Command>> = [
   shortcuts.Command { id: :undo, label: "Undo", keys: "mod+z" },
   shortcuts.Command { id: :redo, label: "Redo", keys: "mod+shift+z" },
   shortcuts.Command {
@@ -21,7 +22,7 @@ const commands: List<shortcuts.Command<Command>> = [
 var listener = shortcuts.Listener()
 
 pub fn press(key: KeyEvent) {
-  match @listener.press(key, commands) else return {
+  match @listener.press(key, @commands) else return {
     :undo => desk.undo_step()
     :redo => desk.redo_step()
     :cancel_drag => moving.let_go()
@@ -59,7 +60,7 @@ pub view Toolbar() {
   if @shows_files { <FilesDialog on.close={@shows_files = false}/> }
   if @shows_help {
     <HelpDialog on.close={@shows_help = false}>
-      view keys() { <shortcuts.Sheet commands={commands}/> }
+      view keys() { <shortcuts.Sheet commands={@commands}/> }
     </HelpDialog>
   }
 }

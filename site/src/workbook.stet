@@ -275,13 +275,64 @@ pub fn Workbook.rename_tenant(edit self, id: Id, typed: Str) {
   @current.mast.rename_tenant(id, unique_name(typed, others))
 }
 
-// The sliders stay, and the newcomer comes down to where the short mast can take it.
-pub fn Workbook.start_empty(edit self) {
-  claim @current.mast.tenants.is_empty() and @current.mast.leases.is_empty()
-  claim identical(@saved, old @saved) and @current.blend == old @current.blend
+pub type Replacement = saved(Saved) | empty
 
-  @current.mast = Mast(Section { height: 20, cost: 0 })
-  @newcomer.antenna.foot = 0
+// What the owner chose for the arrangement that's being replaced.
+pub type Parting = unasked | save_first | give_up(Arrangement)
+
+pub fn Workbook.has_unsaved_work(self) -> Bool {
+  claim result == (has_tenants_or_costs(@current.mast) and not is_among(@current, @saved))
+
+  is_blank = @current.mast.tenants.is_empty() and @current.mast.sections.all(it => it.cost == 0)
+  not is_blank and not @saved.any(saved => saved.arrangement == @current)
+}
+
+spec fn has_tenants_or_costs(mast: Mast) -> Bool {
+  mast.tenants.size > 0 or any section in mast.sections { section.cost.units > 0 }
+}
+
+spec fn is_among(arrangement: Arrangement, all: [Saved]) -> Bool {
+  any saved in all { saved.arrangement == arrangement }
+}
+
+pub fn Workbook.replace_mast(edit self, replacement: Replacement, parting: Parting) {
+  spec before = old self
+
+  // No work is lost, unless the owner gave up that very arrangement.
+  claim if succeeds and has_tenants_or_costs(before.current.mast) {
+    is_among(before.current, @saved) or parting == Parting.give_up(before.current)
+  }
+
+  claim fails
+    == (before.has_unsaved_work()
+      and parting != :save_first
+      and parting != Parting.give_up(before.current))
+  claim if fails { identical(self, before) }
+  claim if parting == :save_first {
+    @saved.first()?.arrangement == before.current and identical(@saved[1..], before.saved[..])
+  } else {
+    identical(@saved, before.saved)
+  }
+
+  claim if succeeds {
+    match replacement {
+      :saved(saved) => @current == saved.arrangement and @newcomer == before.newcomer
+      :empty => not has_tenants_or_costs(@current.mast)
+        and @current.mast.leases.is_empty()
+        and @current.blend == before.current.blend
+    }
+  }
+
+  if parting == :save_first { @save_current("") }
+  if @has_unsaved_work() and parting != Parting.give_up(@current) { fail Refusal.not_agreed }
+  match replacement {
+    :saved(saved) => @current = copy saved.arrangement
+    :empty => {
+      // The sliders stay, and the newcomer comes down to where the short mast can take it.
+      @current.mast = Mast(Section { height: 20, cost: 0 })
+      @newcomer.antenna.foot = 0
+    }
+  }
 }
 
 pub fn Workbook.name_for_next_save(self) -> Text { spare_name("Arrangement", @saved_names()) }

@@ -68,3 +68,11 @@ test "a lease isn't signed if its price has changed since it was agreed" {
   workbook.current.blend = Blend.only(:power)
   expect workbook.sign_newcomer(lease) fails Refusal.not_agreed
 }
+
+test "agreeing to give up one mast doesn't give up another" {
+  var workbook = example.workbook()
+  workbook.current.blend = Blend.only(:wind)
+  agreed = Parting.give_up(workbook.current)
+  workbook.current.mast.add_section()
+  expect workbook.replace_mast(:empty, agreed) fails Refusal.not_agreed
+}
