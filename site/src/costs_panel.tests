@@ -1,4 +1,4 @@
-import test_tabs { BrowserTab, css, wait }
+import test_tabs { BrowserTab, css, open_tab, wait }
 import ./blend { Blend }
 import ./helpers { uneven_mast }
 import ./page_helpers { cells, enter, open_mast, open_three, tag_bills }
@@ -80,4 +80,24 @@ test "a cost that's been typed but not entered isn't lost to a reload without a 
   tab.type("Yearly cost of section 4", "7,5")
   tab.reload()
   expect tab.browser_messages() == ["Leave site?"]
+}
+
+test "a cost with one comma before three digits is refused, with both ways to write it" {
+  tab = open_tab("/")
+  tab.click("Costs")
+  for (typed, ways) in [("333,333", "333,33 or 333.333,00"), ("48,000", "48,00 or 48.000,00")] {
+    enter(tab, "Yearly cost of section 1", typed)
+    expect tab.texts(css(".sum b")) == ["R$ 416.000,00"] and tab.is_disabled("Undo")
+    expect tab.has_text(css(".toast"), "Write {ways} instead.")
+  }
+
+  for (typed, year) in [
+    ("48.000", "R$ 345.600,00"),
+    ("48,000.50", "R$ 345.600,50"),
+    ("333,33", "R$ 297.933,33"),
+    ("1,234,567", "R$ 1.532.167,00"),
+  ] {
+    enter(tab, "Yearly cost of section 1", typed)
+    expect tab.texts(css(".sum b")) == [year]
+  }
 }
