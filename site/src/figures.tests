@@ -36,4 +36,27 @@ test "what's shown reads back as the same number" (hundredths: u32) {
   expect read_measure(measure(Measure.units(hundredths))) == Measure.units(hundredths)
 }
 
+type ThreeDigits = Int where 0 <= it <= 999
+
+test "a number with three decimals is never read as a larger one" (
+  units: ThreeDigits,
+  thousandths: ThreeDigits,
+) {
+  for (before, after) in [("", ""), (" ", " "), ("R$ ", ""), ("R$\u{a0}", "\u{a0}")] {
+    typed = "{before}{units},{thousandths.zero_pad(3)}{after}"
+    expect read_money(typed) is none and read_measure(typed) is none and read_whole(typed) is none
+  }
+}
+
+test "a figure that can be read only one way is read that way" (units: u32, cents: u8) {
+  for (decimal_mark, group_mark) in [(",", "."), (".", ","), (",", ""), (".", "")] {
+    front = Int(units).with_commas().replace(",", group_mark)
+    expect read_money("{front}{decimal_mark}{(cents % 100).zero_pad(2)}")
+      == Reais.units(Int(units) * 100 + cents % 100)
+    expect read_money("{front}{decimal_mark}{cents % 10}")
+      == Reais.units(Int(units) * 100 + cents % 10 * 10)
+    if group_mark != "," or not 1000 <= units <= 999_999 { expect read_whole(front) == Int(units) }
+  }
+}
+
 test "no text makes the reader panic" (typed: Text) { _ = read_money(typed) }
