@@ -95,6 +95,7 @@ A saved workbook or a backup is checked as it's read. It's refused if antennas o
 - A backup of over 20 MB isn't opened. That's more than a browser would store.
 - A mast has three faces, up to 10 sections of 5 to 100 m, and up to 12 tenants. Heights are whole meters.
 - The words are English and the numbers Brazilian, as in R$ 48.000,50. Typing 48,000.50 works too.
+- In any field, a figure whose only mark is one comma before exactly three digits, such as 333,333 or 48,000, is refused, since it can be read two ways. The message shows how to write it. Any other mark before three digits sets off thousands, as in 48.000 and 1,234,567, and one before one or two digits begins the decimals.
 
 ## The code
 

@@ -17,12 +17,22 @@ view Entry(label: Str, text: Str, unit: Str, on.enter: Text) {
   </span>
 }
 
+// `ways` are the figures that the owner may have meant, of those that the field would take.
+fn refuse(label: Str, rule: Str, ways: [Text]) {
+  if ways.is_empty() { return desk.refuse("{label} has to be {rule}.") }
+  desk.refuse(
+    "{label} has one comma before three digits, which can be read two ways. Write {ways.join(" or ")} instead."
+  )
+}
+
 pub view MetersEntry(label: Str, meters: Int, least: Int, most: Int, on.enter: Int) {
   fn enter(typed: Str) {
     if figures.read_whole(typed) is some(number) and least <= number <= most {
       on.enter(number)
     } else {
-      desk.refuse("{label} has to be a whole number of meters from {least} to {most}.")
+      meant = figures.possible_meanings(typed)
+        .filter(it => it.units % 100 == 0 and least <= it.units / 100 <= most)
+      refuse(label, "a whole number of meters from {least} to {most}", meant.map(figures.measure))
     }
   }
 
@@ -34,9 +44,9 @@ pub view CostEntry(label: Str, cost: Cost, on.enter: Cost) {
     if figures.read_money(typed) is some(amount) and Cost.of(amount) is some(valid) {
       on.enter(valid)
     } else {
-      desk.refuse(
-        "{label} has to be an amount such as 48.000,50, up to {figures.money(Reais(max_cost))}."
-      )
+      meant = figures.possible_meanings(typed).filter_map(it => Cost.of(Reais.units(it.units)))
+      rule = "an amount such as 48.000,50, up to {figures.money(Reais(max_cost))}"
+      refuse(label, rule, meant.map(it => figures.amount(it)))
     }
   }
 
@@ -56,7 +66,8 @@ pub view MeasureEntry(
       on.enter(number)
     } else {
       range = "{figures.measure(least)} to {figures.measure(most)} {unit}"
-      desk.refuse("{label} has to be from {range}, with at most two decimals.")
+      meant = figures.possible_meanings(typed).filter(it => least <= it <= most)
+      refuse(label, "from {range}, with at most two decimals", meant.map(figures.measure))
     }
   }
 

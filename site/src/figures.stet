@@ -40,8 +40,7 @@ pub fn percent(part: Int, total: Int) -> Text {
 }
 
 pub fn read_money(typed: Str) -> Reais? {
-  text = typed.trim()
-  Reais.units(try read_hundredths(text.strip_prefix("R$") else text))
+  Reais.units(try read_hundredths(without_currency(typed)))
 }
 
 pub fn read_measure(typed: Str) -> Measure? { Measure.units(try read_hundredths(typed)) }
@@ -51,12 +50,32 @@ pub fn read_whole(typed: Str) -> Int? {
   if hundredths % 100 == 0 { hundredths / 100 } else { none }
 }
 
-// Reads both 1.234,50 and 1,234.50. Nothing here has three decimals, so a mark that's followed by
-// three digits always sets off thousands.
+// What a figure such as 333,333 may have meant, which is 333,33 or 333.333. It's empty for a figure
+// of any other form.
+pub fn possible_meanings(typed: Str) -> List<Measure> {
+  number = without_spaces(without_currency(typed))
+  as_decimals = read_three_decimals(number) else return []
+  [some(as_decimals), read_with_marks(number, ".", ",")].filter_map(it => Measure.units(try it))
+}
+
+fn without_currency(typed: Str) -> Str { typed.trim().strip_prefix("R$") else typed }
+
+// An amount that's pasted from a spreadsheet often has a no-break space after its R$.
+fn without_spaces(typed: Str) -> Text { typed.replace("\u{a0}", " ").trim() }
+
+// Reads a figure whose only mark is one comma before three digits, to the nearest hundredth.
+fn read_three_decimals(number: Str) -> Int? {
+  (front, some(back)) = number.cut(',') else return none
+  if front.size > max_digits or back.size != 3 { return none }
+  (units, thousandths) = (try front.parse_digits(10), try back.parse_digits(10))
+  units * 100 + (thousandths + 5) / 10
+}
+
+// Reads both 1.234,50 and 1,234.50. A mark before three digits sets off thousands, but 1,234 is
+// refused, since a spreadsheet writes three decimals that way.
 fn read_hundredths(typed: Str) -> Int? {
-  // An amount that's pasted from a spreadsheet often has a no-break space after its R$.
-  text = typed.replace("\u{a0}", " ")
-  number = text.trim()
+  number = without_spaces(typed)
+  if read_three_decimals(number) is not none { return none }
   for (decimal_mark, group_mark) in [(",", "."), (".", ",")] {
     if read_with_marks(number, decimal_mark, group_mark) is some(hundredths) { return hundredths }
   }

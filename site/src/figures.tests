@@ -19,8 +19,19 @@ test "an amount can be typed in the Brazilian way or the English one" {
   }
 }
 
-test "a mark before three digits sets off thousands" {
-  expect read_money("48.000") == some(48_000) and read_money("48,000") == some(48_000)
+test "a mark before three digits sets off thousands, unless it's a lone comma" {
+  expect read_money("48.000") == some(48_000) and read_money("48,000") is none
+  expect read_money("1,234,567") == some(1_234_567) and read_money("48,000.0") == some(48_000)
+}
+
+test possible_meanings {
+  "R$ 333,333" => [333.33, 333_333]
+  "999,995"    => [1000, 999_995]
+  "0,125"      => [0.13]
+  "1234,564"   => [1234.56]
+  "1,234,567"  => []
+  "1.234,567"  => []
+  "12,12"      => []
 }
 
 test "what isn't clearly an amount is refused" {
@@ -59,4 +70,7 @@ test "a figure that can be read only one way is read that way" (units: u32, cent
   }
 }
 
-test "no text makes the reader panic" (typed: Text) { _ = read_money(typed) }
+test "no text makes the reader panic" (typed: Text) {
+  _ = read_money(typed)
+  _ = possible_meanings(typed)
+}

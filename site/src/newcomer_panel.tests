@@ -183,3 +183,16 @@ test "a refusal can be read for as long as the question is open, but isn't in a 
   tab.click("Sign the lease")
   expect terms(tab)[0] == "Davi" and tab.count(css("dialog .alert")) == 0
 }
+
+test "each kind of field refuses a lone comma, and suggests only figures that it would take" {
+  (field, typed, advice) = each(
+    ("Base height", "1,000", "Write 1 or 1.000 instead."),
+    ("Length", "12,000", "Write 12 instead."),
+    ("Length", "12,125", "has to be a whole number of meters from 1 to 40."),
+    ("Wind area", "2,500", "Write 2,5 instead."),
+    ("Power", "12,125", "Write 12,13 instead."),
+  )
+  tab = open_newcomer()
+  enter(tab, "{field} of the newcomer's antenna", typed)
+  expect tab.has_text(css(".toast"), advice) and tab.is_disabled("Undo")
+}
