@@ -151,3 +151,27 @@ test "saved work that can't be read is reported" {
   tab.reload()
   expect tab.has_text(css(".alert"), "couldn't be read") and tag_bills(tab).size == 6
 }
+
+test "a backup with a tenant called Owner opens, and is still there after a reload" {
+  tab = open_tab("/")
+  open_file(tab, json.encode(with_two_saved()).replace("Bia", "Owner"))
+  tab.click("Replace")
+  tab.reload()
+  expect cells(tab, 1) == ["Ana", "Owner", "Caio", "Owner", "All bills"]
+}
+
+test "a backup's newcomer that's called Owner is priced, but isn't signed until it's renamed" {
+  tab = open_tab("/")
+  open_file(tab, json.encode(with_two_saved()).replace("Davi", "owner"))
+  tab.click("Replace")
+  tab.click("Newcomer")
+  expect tab.has_text(css(".headline"), "owner would pay")
+  tab.click("Sign the lease")
+  expect tab.count(css("dialog")) == 0 and stored_workbook(tab).current == with_two_saved().current
+  expect tab.has_text(css(".toast"), "“Owner” is the name of your own row in the bills")
+
+  tab.type("Newcomer's name", "Owner FM")
+  tab.click("Sign the lease")
+  tab.click("Sign")
+  expect cells(tab, 1) == ["Ana", "Bia", "Caio", "Owner FM", "Owner", "All bills"]
+}

@@ -1,4 +1,4 @@
-import test_tabs { BrowserTab, css }
+import test_tabs { BrowserTab, css, open_tab }
 import ./antenna { Face }
 import ./helpers { bare_mast, panel, rent }
 import ./page_helpers { cells, enter, open_mast, open_three, pull, tag_bills }
@@ -96,4 +96,18 @@ test "an empty mast has no tenant to show" {
   tab = open_mast(bare_mast([1]))
   tab.click("Tenants")
   expect tab.is_visible("Nobody rents space on this mast yet.")
+}
+
+test "neither a tenant nor the newcomer can be called Owner, though a name can have it in" {
+  (opener, field, typed, kept) = each(
+    ("TV Ipê: TV panels, 62 to 70 m, right face", "Tenant's name", "Owner", "TV Ipê"),
+    ("Newcomer", "Newcomer's name", " OWNER ", "Arara Telecom"),
+  )
+  tab = open_tab("/")
+  tab.click(opener)
+  enter(tab, field, typed)
+  expect tab.value(field) == kept and tab.is_disabled("Undo")
+  expect tab.has_text(css(".toast"), "“Owner” is the name of your own row in the bills")
+  enter(tab, field, "Owner FM")
+  expect tab.texts(css(".tag b")).has("Owner FM")
 }
