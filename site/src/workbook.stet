@@ -4,6 +4,7 @@ import unicode
 import ./antenna { Antenna, Face, Foot }
 import ./arrangement { Arrangement }
 import ./mast { Id, Lease, Mast, Refusal, Section, Tenant, is_free }
+import ./payer { Payer }
 import ./spots { has_a_free_meter, is_nearest_spot }
 import ./what_if { Arrival, Newcomer, Shift, is_arrival, is_full, is_priced }
 
@@ -146,6 +147,7 @@ pub fn Workbook.sign_newcomer(edit self, agreed: Arrival) {
       and @current.billing().bills.has(agreed.price)
   }
 
+  claim if succeeds { not passes_for_owner(agreed.price.tenant.name) }
   claim identical(@saved, before.saved) and @newcomer.antenna == before.newcomer.antenna
 
   lease = @draft_lease()
@@ -159,6 +161,7 @@ pub fn Workbook.sign_newcomer(edit self, agreed: Arrival) {
 pub fn Workbook.rename_newcomer(edit self, typed: Str) {
   claim succeeds == is_new_name(typed, @current.mast.tenants)
   claim if succeeds { @newcomer.name == unicode.trim(typed) }
+  claim if succeeds { not passes_for_owner(@newcomer.name) }
   claim identical(self, Workbook {
     ..old self,
     newcomer: Newcomer { ..old @newcomer, name: @newcomer.name },
@@ -266,6 +269,10 @@ pub fn Workbook.rename_tenant(edit self, id: Id, typed: Str) {
   } else {
     tenant
   })
+
+  claim every tenant in @current.mast.tenants {
+    before.has(tenant) or not passes_for_owner(tenant.name)
+  }
 
   claim identical(@saved, old @saved) and identical(@current.mast.leases, old @current.mast.leases)
   claim @current.mast.sections == old @current.mast.sections
@@ -383,6 +390,11 @@ spec fn is_new_name(typed: Str, tenants: [Tenant]) -> Bool {
   name = unicode.trim(typed)
   not name.is_empty()
     and every tenant in tenants { unicode.name_key(tenant.name) != unicode.name_key(name) }
+}
+
+// A tenant's row in the bills would look like the owner's.
+spec fn passes_for_owner(name: Str) -> Bool {
+  unicode.name_key(name) == unicode.name_key(Payer.owner.label())
 }
 
 // The first of "Word", "Word 2", "Word 3" and so on that's free.
