@@ -61,8 +61,8 @@ These hold for every mast and every position of the sliders, whenever the calcul
 
 - Placing or removing an antenna, adding, renaming or removing a tenant, and changing the sections leave every other antenna where it was. A change to the sections is accepted just when the mast would have 1 to 10 of them and still reach every antenna.
 - A move changes just that antenna's face and height. The search for a free spot finds the nearest, if there is one. A step up or down goes to the first free spot that's a whole step away, or else as far as it can.
-- A tenant can add an antenna just when some face has a free meter, and can be renamed just when the name isn't blank or another's.
-- The newcomer can be signed just when it has a price, and a name that no tenant has. The mast then becomes the one that was priced.
+- A tenant can add an antenna just when some face has a free meter, and can be renamed just when the name isn't blank, another's or Owner.
+- The newcomer can be signed just when it has a price, and a name that isn't blank, a tenant's or Owner.
 - Signing, renaming, moving or adding an antenna, and starting an empty mast keep the saved arrangements. Saving adds one unless its name is taken, and deleting removes just one.
 
 **Where the proofs stop.** They're about the functions in the rules' files. That each control calls the right one with the right values, and that the page shows its answer, is only tested. So is the absence of overflow, on a mast with the largest costs and heights.
@@ -86,7 +86,7 @@ A saved workbook or a backup is checked as it's read. It's refused if antennas o
 - The largest tenant is the one with the largest bill. Its leaving saves the mast nothing and moves no antenna, so nobody gains by it, apart from rounding. The page says so, and shows who loses most.
 - Odd centavos go to the shares that rounding cut the most, and in a tie to the earlier tenant. So two equal tenants' bills can be a few centavos apart.
 - A newcomer whose spot is taken is priced at the nearest free one, on any face.
-- A name that's typed for a tenant or a saved arrangement is refused if another has it, even in a different case.
+- A name that's typed for a tenant or a saved arrangement is refused if another has it, even in a different case. A tenant or the newcomer can't be named Owner, in any case. Stored work and backups that have that name still open, but such a newcomer can't be signed until it's renamed.
 - A newcomer is known by its name. One that's signed under a new name and then renamed counts as another company than a saved arrangement's tenant of that name.
 - An added antenna is like the tenant's latest, but shorter if no gap is that long. Changing an antenna's kind changes its figures too, if they're still the usual ones for the old kind.
 - A figure counts at Enter, or when the focus leaves its field. The browser asks before the page is left with one half typed, or with a change that it couldn't save.

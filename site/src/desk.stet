@@ -153,6 +153,7 @@ pub fn explain(refusal: Refusal, on_mast: Mast) -> Text {
     :last_section => "A mast needs at least one section."
     :blank_name => "A name can't be blank."
     :name_taken(name) => "The name “{name}” is already in use."
+    :owners_name => "“Owner” is the name of your own row in the bills, so a tenant needs another."
     :not_agreed => "Something has changed since you were asked, so that wasn't done."
     :unknown => "That's no longer on the mast."
   }

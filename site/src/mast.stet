@@ -33,6 +33,7 @@ pub type Refusal =
   | last_section
   | blank_name
   | name_taken(name: Text)
+  | owners_name
   | not_agreed
   | unknown
 

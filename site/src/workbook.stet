@@ -121,9 +121,9 @@ spec fn is_named(tenant: Tenant, name: Str) -> Bool {
 // The lease that the owner is asked to sign.
 pub fn Workbook.draft_lease(self) -> Arrival {
   claim succeeds == @can_sign()
-  claim if succeeds { result == @arrival_at(@current) }
+  claim if succeeds { identical(result, @arrival_at(@current)) }
 
-  _ = unique_name(@newcomer.name, @tenant_names())
+  _ = tenant_name(@newcomer.name, @tenant_names())
   @arrival_at(@current)
 }
 
@@ -147,10 +147,13 @@ pub fn Workbook.sign_newcomer(edit self, agreed: Arrival) {
       and @current.billing().bills.has(agreed.price)
   }
 
-  claim if succeeds { not passes_for_owner(agreed.price.tenant.name) }
+  claim if succeeds { not passes_for_owner(unicode.trim(agreed.price.tenant.name)) }
   claim identical(@saved, before.saved) and @newcomer.antenna == before.newcomer.antenna
 
   lease = @draft_lease()
+  prove lease.joined.mast.tenants.has(lease.price.tenant)
+  prove lease.price.tenant.name == @newcomer.name
+  prove lease.joined.billing().bills.has(lease.price)
   if lease != agreed { fail Refusal.not_agreed }
   @current = lease.joined
 
@@ -167,7 +170,7 @@ pub fn Workbook.rename_newcomer(edit self, typed: Str) {
     newcomer: Newcomer { ..old @newcomer, name: @newcomer.name },
   })
 
-  @newcomer.name = unique_name(typed, @tenant_names())
+  @newcomer.name = tenant_name(typed, @tenant_names())
 }
 
 fn Workbook.tenant_names(self) -> List<Text> { @current.mast.tenants.map(tenant => tenant.name) }
@@ -279,7 +282,7 @@ pub fn Workbook.rename_tenant(edit self, id: Id, typed: Str) {
     and @current.blend == old @current.blend
 
   others = @current.mast.tenants.filter(tenant => tenant.id != id).map(tenant => tenant.name)
-  @current.mast.rename_tenant(id, unique_name(typed, others))
+  @current.mast.rename_tenant(id, tenant_name(typed, others))
 }
 
 pub type Replacement = saved(Saved) | empty
@@ -385,10 +388,11 @@ pub fn Workbook.delete_saved(edit self, saved: Saved) {
 
 fn Workbook.saved_names(self) -> List<Text> { @saved.map(saved => saved.name) }
 
-// The name isn't blank, and none of these tenants has it, even in another case.
+// The name isn't blank, and neither the owner nor any of these tenants has it, in any case.
 spec fn is_new_name(typed: Str, tenants: [Tenant]) -> Bool {
   name = unicode.trim(typed)
   not name.is_empty()
+    and not passes_for_owner(name)
     and every tenant in tenants { unicode.name_key(tenant.name) != unicode.name_key(name) }
 }
 
@@ -406,6 +410,11 @@ fn spare_name(word: Str, taken: [Text]) -> Text {
   }
 
   name
+}
+
+fn tenant_name(typed: Str, taken: [Text]) -> Text {
+  if is_same_name(unicode.trim(typed), Payer.owner.label()) { fail Refusal.owners_name }
+  unique_name(typed, taken)
 }
 
 // Names that differ only in case, or in the spaces around them, count as the same.
