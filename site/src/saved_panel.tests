@@ -207,3 +207,12 @@ test "Delete asks about the arrangement by its name, even after a double click" 
   tab.click("Delete")
   expect card_names(tab) == ["This year's leases"]
 }
+
+test "a card shows all four of a payer's figures, in a narrow window and on a phone" {
+  tab = open_tab("/")
+  tab.resize(each(1100, 390), 900)
+  tab.click("Saved")
+  expect tab.texts(css("[aria-label='By height alone'] tbody tr:nth-child(6) td"))
+    == ["Rádio do Vale", "R$ 19.733,33", "+6.224,00", "−2.819,05", "+3.946,67"]
+  expect not tab.overflows_horizontally(css("html, .lines"))
+}
