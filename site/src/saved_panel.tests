@@ -1,8 +1,11 @@
 import test_tabs { BrowserTab, css, open_tab }
+import ./arrangement { Arrangement }
 import ./blend { Blend }
-import ./helpers { uneven_mast }
+import ./helpers { crowded_mast, uneven_mast }
+import ./mast { Section, max_cost }
 import ./page_helpers {
-  cells, enter, open_mast, open_three, open_workbook, percents, tag_bills, with_two_saved,
+  cells, enter, open_mast, open_three, open_workbook, percents, tag_bills, usual_blend,
+  with_two_saved,
 }
 
 with test_tabs
@@ -215,4 +218,31 @@ test "a card shows all four of a payer's figures, in a narrow window and on a ph
   expect tab.texts(css("[aria-label='By height alone'] tbody tr:nth-child(6) td"))
     == ["Rádio do Vale", "R$ 19.733,33", "+6.224,00", "−2.819,05", "+3.946,67"]
   expect not tab.overflows_horizontally(css("html, .lines"))
+}
+
+// Its one saved arrangement has the highest costs that can be entered, and long names.
+fn open_widest_card() -> BrowserTab {
+  var mast = crowded_mast()
+  for position in 0..10 {
+    mast.set_section(position, Section { height: 10, cost: max_cost })
+  }
+
+  for id in 3..=12 { mast.remove_tenant(id) }
+  mast.rename_tenant(2, "W".repeat(40))
+  var workbook = with_two_saved()
+  workbook.saved = [Saved { name: "Dear", arrangement: Arrangement { mast, blend: usual_blend } }]
+  open_workbook(workbook)
+}
+
+test "at every width, a card shows the same figures as in a wide window, each in full" {
+  set_time_limit(5m)
+  tab = if each(true, false) { open_widest_card() } else { open_tab("/") }
+  tab.resize(1500, 900)
+  tab.click("Saved")
+  figures = tab.texts(css(".lines td"))
+  for width in 320..1500 by 20 {
+    tab.resize(width, 900)
+    expect tab.texts(css(".lines td")) == figures
+    expect not tab.overflows_horizontally(css("html, .saved, .lines, .lines td"))
+  }
 }
