@@ -28,7 +28,7 @@ It opens on an example, with made-up companies. To enter your own mast, choose *
 - **Bills** itemizes what everyone pays. **Tenants** explains one bill, and edits that tenant's antennas. **Costs** has each section's length and yearly cost.
 - **Complaints** shows the method that each tenant would argue for, and what that would save it.
 - **Newcomer** prices a company that wants space, and can sign it up. **Sign the lease** always asks first, with the name, face, heights, wind area, power and yearly price, and with any refusal from the last five seconds. **Largest leaves** shows who would make up that tenant's bill.
-- **Saved** keeps arrangements. Each shows who would gain if the newcomer joined it, or its largest tenant left. **Delete** always asks first.
+- **Saved** keeps arrangements. Each shows, in a window of any width, every payer's yearly bill, how that compares with today's, and how it would change if the newcomer joined or the largest tenant left. **Delete** always asks first.
 - **Use this** and **Start an empty mast** ask first, unless the mast and sliders match a saved arrangement, or the mast has no tenants and no costs. **Save it first** saves them under the next made-up name and goes on, as one step for Undo.
 - At a question, Cancel and Escape change nothing, and the second half of a double click isn't an answer. If another tab changes anything while it's open, agreeing does nothing, and the page says so.
 - The last 200 changes can be undone, until the page is reloaded, or another tab saves. **Files** downloads the bills as CSV, and downloads or opens a backup.

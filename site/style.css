@@ -38,8 +38,9 @@ p, h3 { overflow-wrap: anywhere; }
 .ledger .totals td + td { text-align: end; }
 .ledger td:first-child { white-space: normal; }
 
+/* The lines of a saved arrangement are cards here, whose labels need the padding. */
 @container panels (width < 480px) {
-  .ledger :is(th, td) { padding-inline: 3px; font-size: 0.82rem; }
+  .ledger:not(.lines) :is(th, td) { padding-inline: 3px; font-size: 0.82rem; }
   .ledger th, .ledger th * { white-space: normal; }
 }
 

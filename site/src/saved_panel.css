@@ -23,5 +23,12 @@
   .saved { padding-inline: 10px; }
   .saved > :global(.thumbnail) { grid-row: auto; }
   .verdicts { grid-column: 1 / -1; }
-  .lines :global(:is(th, td):is(:nth-child(2), :nth-child(3))) { display: none; }
+}
+
+/* Beside the mast, five columns are a tight fit. On a phone the table gives each payer a card. */
+@media (width >= 1060px) {
+  @container panels (width < 760px) {
+    .lines :global(:is(th, td)) { padding-inline: 4px; }
+    .lines :global(td) { font-size: 0.85rem; }
+  }
 }

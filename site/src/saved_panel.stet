@@ -103,7 +103,7 @@ view Lines(name: Str, lines: List<Line>) {
   ]
   live table = data_table.table(lines, line => line.payer.key(), @columns)
 
-  <Table table={@table} label="Bills under {name}" cards={false} class="ledger lines">
+  <Table table={@table} label="Bills under {name}" class="ledger lines">
     view cell(line, field) {
       match field {
         "payer" => <PayerName payer={line.payer}/>

@@ -244,5 +244,10 @@ test "at every width, a card shows the same figures as in a wide window, each in
     tab.resize(width, 900)
     expect tab.texts(css(".lines td")) == figures
     expect not tab.overflows_horizontally(css("html, .saved, .lines, .lines td"))
+
+    // Once a row has become a card, each figure leaves room for its label beside it.
+    boxes = tab.bounding_boxes(css(".lines td"))
+    is_card = boxes[1].y > boxes[0].y
+    expect not is_card or tab.bounding_boxes(css(".lines .change"))[0].x > boxes[0].x + 100.0
   }
 }
