@@ -7,18 +7,6 @@ A web page for the owner of a Brazilian broadcast mast, whose tenants all think 
     stet prove          # proves the claims
     stet release        # writes the site to site/dist
 
-## Questions for the owner
-
-The brief doesn't settle these. Each says what the page does today, and what it could do instead.
-
-1. **Should tenants pay the wind and power parts of unused sections?** They do: in the example, R$ 23.050 of the empty top section's R$ 46.100. So nobody ever gains when the largest tenant leaves, beyond rounding, though the brief asks who would. If you paid for unused sections in full, some could.
-2. **Is "largest" the largest bill?** It is here, so it can change as the sliders move. It could be the highest, or the one with the most antennas.
-3. **Should Use this, Start an empty mast, Delete and Sign the lease ask first?** None does. Undo takes them back, but only until a reload, so a mast that you hadn't saved can be lost. And if you type a figure that's refused and go straight to Sign, the lease is signed with the earlier figure, beside the refusal.
-4. **Must the last minute's work outlast a crash of the browser?** It may not. A store that's safe from that exists, but everyone's data would have to be moved to it.
-5. **Should 333,333 be refused as a cost?** It's read as R$ 333.333,00, so that English thousands work. Pasted from a spreadsheet with three decimals, it's a thousand times too much.
-6. **Should more names be refused?** A tenant can be called Owner, which gives the bills two rows of that name. A hand-edited backup can have blank or repeated names and colors. If it has no list of antennas, or of saved arrangements, it opens with none. Refusing such a file would keep you from the rest of it.
-7. **Do you need a saved arrangement's own bills in a narrow window?** There its card shows just the two "what if"s.
-
 ## Using it
 
 It opens on an example, with made-up companies. To enter your own mast, choose **Files**, and then **Start an empty mast**.
@@ -65,7 +53,13 @@ These hold for every mast and every position of the sliders, whenever the calcul
 - The newcomer can be signed just when it has a price, and a name that isn't blank, a tenant's or Owner.
 - Signing, renaming, moving or adding an antenna, and starting an empty mast keep the saved arrangements. Saving adds one unless its name is taken, and deleting removes just one.
 
-**Where the proofs stop.** They're about the functions in the rules' files. That each control calls the right one with the right values, and that the page shows its answer, is only tested. So is the absence of overflow, on a mast with the largest costs and heights.
+**Signing and losing work**
+
+- A lease is signed only after the question about that very lease was answered with Sign. Its name, antenna and price are then those on the mast and in the bills.
+- The rule behind Use this and Start an empty mast never discards a mast that has tenants or costs, unless it's saved with its sliders, or the question about that very mast was answered with Replace. It refuses in no other case. Save it first adds just that one to the saved arrangements.
+- A saved arrangement is deleted only after the question about it was answered with Delete.
+
+**Where the proofs stop.** They're about the functions in the rules' files, and about the answer that has to come before three of them. What a question shows, and which button gives which answer, is only tested. So is that each control calls the right function with the right values, and that the page shows its answer. The absence of overflow is only tested too, on a mast with the largest costs and heights.
 
 ## What's checked as it runs
 
@@ -77,13 +71,16 @@ A saved workbook or a backup is checked as it's read. It's refused if antennas o
 - That the others save exactly what a newcomer pays, and make up exactly what the largest tenant paid. Beyond rounding, nobody loses by the first or gains by the second. These are tried on generated masts, on which the bills are also compared with a plain model.
 - The sentence that says who would gain most, how ties are broken, and which tenants have a last change to show.
 - That a backup brings back everything, and replaces nothing unless the owner agrees.
+- The questions: when they're asked, Cancel and Escape, the refusals that they repeat, and another tab's change while one is open.
 - Reading typed amounts, the spreadsheet, Undo, double clicks, saving in the browser, the warning before leaving, two tabs at once, and the fit on a phone.
 
 ## Where the brief is silent
 
+The owner has settled these.
+
 - A tenant is "at or above" a section if any part of any of its antennas is higher than the section's base. One that ends exactly at the base isn't. A tenant counts once, however many antennas it has.
-- Leverage is an antenna's wind area times the height of its middle. The wind and power methods share the whole mast's cost, unused sections included. If no tenant has any leverage or draws any power, the owner pays that pot.
-- The largest tenant is the one with the largest bill. Its leaving saves the mast nothing and moves no antenna, so nobody gains by it, apart from rounding. The page says so, and shows who loses most.
+- Leverage is an antenna's wind area times the height of its middle. The wind and power methods share the whole mast's cost, so tenants pay those parts of unused sections too. If no tenant has any leverage or draws any power, the owner pays that pot.
+- The largest tenant is the one with the largest bill, so it can change as the sliders move. Its leaving saves the mast nothing and moves no antenna, so nobody gains by it, apart from rounding. The page says so, and shows who loses most.
 - Odd centavos go to the shares that rounding cut the most, and in a tie to the earlier tenant. So two equal tenants' bills can be a few centavos apart.
 - A newcomer whose spot is taken is priced at the nearest free one, on any face.
 - A name that's typed for a tenant or a saved arrangement is refused if another has it, even in a different case. A tenant or the newcomer can't be named Owner, in any case. Stored work and backups that have that name still open, but such a newcomer can't be signed until it's renamed.
@@ -92,10 +89,12 @@ A saved workbook or a backup is checked as it's read. It's refused if antennas o
 - A figure counts at Enter, or when the focus leaves its field. The browser asks before the page is left with one half typed, or with a change that it couldn't save.
 - If another tab has saved something that this one isn't showing yet, a change here is refused, and the page catches up. A tab whose own save has failed goes on without saving instead.
 - A complaint counts a saving of less than a real as none.
+- Work is kept in the browser's ordinary store, so a crash of the browser can lose the last minute's.
+- A hand-edited backup opens even with blank or repeated names and colors. If it has no list of antennas, or of saved arrangements, it opens with none.
 - A backup of over 20 MB isn't opened. That's more than a browser would store.
 - A mast has three faces, up to 10 sections of 5 to 100 m, and up to 12 tenants. Heights are whole meters.
 - The words are English and the numbers Brazilian, as in R$ 48.000,50. Typing 48,000.50 works too.
-- In any field, a figure whose only mark is one comma before exactly three digits, such as 333,333 or 48,000, is refused, since it can be read two ways. The message shows how to write it. Any other mark before three digits sets off thousands, as in 48.000 and 1,234,567, and one before one or two digits begins the decimals.
+- In any field, a figure whose only mark is one comma before exactly three digits, such as 333,333 or 48,000, is refused, since it can be read two ways. The message shows how to write it. Otherwise marks between groups of three digits set off thousands, as in 48.000 and 1,234,567, and a last mark before one or two digits begins the decimals.
 
 ## The code
 
@@ -104,7 +103,7 @@ It's all in site/src, with each file's tests and styles beside it.
 | | Files |
 |-|-|
 | The rules, with no vars or views | antenna, mast, spots, blend, split, billing, what_if, complaints, outlook and workbook |
-| The state | desk (saving and Undo), moving (drags and keys), screen and scene |
+| The state | desk (saving and Undo), moving (drags and keys), question and replacing (asking first), screen and scene |
 | The views | app, stage, sliders, toolbar and the panels |
 
 It uses Stet's look, extra/data_table, extra/undo, uploads and icons, and the widgets for dialogs, tabs, toasts, tooltips and shortcuts. It leaves three parts that might have fitted. extra/sortable orders a list, while an antenna has a height and a face. extra/zoomable would take the drag that moves an antenna. extra/panes fills its parent, while here the page scrolls and its columns stack on a phone.
