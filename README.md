@@ -21,6 +21,33 @@ It opens on an example, with made-up companies. To enter your own mast, choose *
 - At a question, Cancel and Escape change nothing, and the second half of a double click isn't an answer. If another tab changes anything while it's open, agreeing does nothing, and the page says so.
 - The last 200 changes can be undone, until the page is reloaded, or another tab saves. **Files** downloads the bills as CSV, and downloads or opens a backup.
 
+## Billing by the month
+
+Each tenant, and the newcomer, has a first and a last month, both included. They start as January and December, and a first month after the last is refused. Costs, sliders and antennas apply to the whole year. A lease holds its antennas' spots, and counts toward the 12 tenants, all year.
+
+A month's bills are worked out in three steps.
+
+1. A whole year's costs are shared as if only that month's tenants were on the mast. So the owner pays a section's height part in any month when none of them reaches it.
+2. Each share is cut into twelfths, rounded down, and its odd centavos are dealt one to a month, going round. The first share starts at January, and each carries on where the one before stopped: sections from the ground up, then wind, then power, each in the order of Bills.
+3. The month bills its own twelfths.
+
+A yearly bill, and each part of it, is the sum of its twelve months. Three rules must always hold.
+
+- A lease never changes anyone's bill, by even a centavo, in a month outside it. Its tenant pays nothing then.
+- Each month's bills add up to a twelfth of the yearly cost, with odd centavos in the earliest months. In every month, a section's height part is paid only by that month's tenants at or above it, or else by the owner.
+- When every lease runs all year, every yearly figure is what sharing the whole year at once gives.
+
+On the page:
+
+- **Months** shows every payer's twelve bills and its year, and each month's total, at any width. Outside a lease it shows a dash. The spreadsheet has the twelve months too.
+- Choosing a tenant's month there opens its **statement**, with the sliders, a line for each section that it needs, for wind and for power, and the total. It never gives another tenant's name or bill. **Print** puts it alone on paper.
+- **Newcomer** prices only its months, at every height, and gives its first month's bill. Sign's question shows the months, and the price for them.
+- **End the lease** asks for the last month, or offers **Remove from the whole year**.
+- The largest tenant has the largest yearly bill, and leaves for all its months.
+- **Complaints** keeps everyone's months under each method. The cost of the sections that a tenant needs counts only its months, rounded down to the centavo.
+- The side view and Bills give a part-year tenant's months, and a section that's unused in only some months says how many. Where a tenant's percentage of leverage or electricity varies, **Tenants** gives the lowest and the highest.
+- Undo, saved arrangements and backups keep the months, and changing a tenant's is unsaved work. Older work and backups open with whole years. A backup with impossible months is refused.
+
 ## What's proved
 
 These hold for every mast and every position of the sliders, whenever the calculation returns.
