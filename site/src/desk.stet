@@ -154,6 +154,8 @@ pub fn explain(refusal: Refusal, on_mast: Mast) -> Text {
     :blank_name => "A name can't be blank."
     :name_taken(name) => "The name “{name}” is already in use."
     :owners_name => "“Owner” is the name of your own row in the bills, so a tenant needs another."
+    :ends_before_it_begins(first, last) =>
+      "A lease's first month, {first.label}, can't be after its last, {last.label}."
     :not_agreed => "Something has changed since you were asked, so that wasn't done."
     :unknown => "That's no longer on the mast."
   }

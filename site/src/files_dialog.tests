@@ -3,7 +3,8 @@ import ./arrangement { Arrangement }
 import ./helpers { crowded_mast }
 import ./workbook { Saved }
 import ./page_helpers {
-  cells, open_three, open_workbook, stored_workbook, tag_bills, usual_blend, with_two_saved,
+  cells, ended_in_april, open_three, open_workbook, stored_workbook, tag_bills, usual_blend,
+  with_two_saved,
 }
 
 with test_tabs
@@ -174,4 +175,43 @@ test "a backup's newcomer that's called Owner is priced, but isn't signed until 
   tab.click("Sign the lease")
   tab.click("Sign")
   expect cells(tab, 1) == ["Ana", "Bia", "Caio", "Owner FM", "Owner", "All bills"]
+}
+
+test "a backup keeps the months of today's tenants and of the saved ones" {
+  var workbook = ended_in_april()
+  workbook.save_current("Until April")
+  tab = open_tab("/", browser: "laptop")
+  open_file(tab, backup_from(open_workbook(workbook)))
+  tab.click("Replace")
+  expect stored_workbook(tab) == workbook
+}
+
+test "a backup with impossible months is refused, and changes nothing" {
+  months = each(
+    `"first":"may","last":"april"`,
+    `"first":"january","last":"undecember"`,
+    `"first":1,"last":13`,
+  )
+  backup = json.encode(ended_in_april()).replace(`"first":"january","last":"april"`, months)
+  tab = open_workbook(ended_in_april())
+  open_file(tab, backup)
+  expect tab.has_text(css(".toast"), "That file isn't a backup from this page")
+  expect stored_workbook(tab) == ended_in_april() and tab.is_disabled("Undo")
+}
+
+// The page wrote this backup of the example before leases had months.
+const older_backup: Str = embed "golden/backup_without_months.json"
+
+test "older work and backups open with whole years" {
+  tab = open_three()
+  if each(true, false) {
+    open_file(tab, older_backup)
+    tab.click("Replace")
+  } else {
+    tab.store(:local, "workbook", older_backup)
+    tab.reload()
+  }
+
+  expect stored_workbook(tab) == example.workbook() and tab.count(css(".alert")) == 0
+  expect cells(tab, 5)[0] == "R$ 132.605,33"
 }

@@ -3,6 +3,7 @@
 import json { Json }
 import ./antenna { Antenna, Face }
 import ./figures { Reais }
+import ./month { Month, Term, whole_year }
 
 pub const max_sections = 10
 pub const min_section_height = 5
@@ -18,7 +19,9 @@ pub data Section { height: SectionHeight, cost: Cost }
 
 pub type Id = Int where 1 <= it <= 1_000_000_000
 pub type Color = Int where 0 <= it < max_tenants
-pub data Tenant { key id: Id, name: Text, color: Color }
+
+// Its antennas hold their spots all year, whatever its term.
+pub data Tenant { key id: Id, name: Text, color: Color, term: Term = whole_year }
 
 // The space that a tenant rents for one antenna.
 pub data Lease { tenant: Id, antenna: Antenna }
@@ -34,6 +37,7 @@ pub type Refusal =
   | blank_name
   | name_taken(name: Text)
   | owners_name
+  | ends_before_it_begins(first: Month, last: Month)
   | not_agreed
   | unknown
 
@@ -205,6 +209,33 @@ pub fn Mast.rename_tenant(edit self, id: Id, name: Str) {
 
   position = @tenants.find_where(tenant => tenant.id == id) else fail Refusal.unknown
   @tenants[position].name = name
+}
+
+pub fn term_from(first: Month, last: Month) -> Term {
+  claim fails == (Int(first) > Int(last))
+  claim if succeeds { result.first == first and result.last == last }
+
+  if Int(first) > Int(last) { fail Refusal.ends_before_it_begins(first, last) }
+  Term { first, last }
+}
+
+pub fn Mast.set_term(edit self, id: Id, term: Term) {
+  claim succeeds == any tenant in old @tenants { tenant.id == id }
+  claim has_new_term(old self, self, id, term)
+
+  position = @tenants.find_where(tenant => tenant.id == id) else fail Refusal.unknown
+  @tenants[position].term = term
+}
+
+// That tenant has this term, and everything else is as it was.
+pub spec fn has_new_term(before: Mast, after: Mast, id: Id, term: Term) -> Bool {
+  after.sections == before.sections
+    and identical(after.leases, before.leases)
+    and after.tenants == before.tenants.map(tenant => if tenant.id == id {
+      Tenant { ..tenant, term }
+    } else {
+      tenant
+    })
 }
 
 // Its antennas go with it.

@@ -3,8 +3,10 @@ import json
 import test_tabs { BrowserTab, css, open_tab }
 import ./arrangement { Arrangement }
 import ./blend { Blend }
+import ./example
 import ./helpers { panel, three_tenants, uneven_mast }
 import ./mast { Mast }
+import ./month { Term }
 import ./what_if { Newcomer }
 import ./workbook { Saved, Workbook }
 
@@ -64,6 +66,13 @@ pub fn pull(tab: BrowserTab, antenna: Str, meters_up: F64, pixels_across: F64 = 
   tab.point_at(css(".plot"), x, y)
   tab.pointer_down()
   tab.point_at(css(".plot"), x + pixels_across, y - meters_up * plot.height / 40.0)
+}
+
+// The example, with TV Horizonte's lease ending in April.
+pub fn ended_in_april() -> Workbook {
+  var workbook = example.workbook()
+  workbook.current.mast.set_term(1, Term { first: :january, last: :april })
+  workbook
 }
 
 pub fn enter(tab: BrowserTab, field: Str, text: Str) {

@@ -9,8 +9,10 @@ import ./desk
 import ./entry { NameEntry }
 import ./figures { Measure }
 import ./mast { Id, Mast, Tenant }
+import ./month { Term }
 import ./parts { PayerName }
 import ./screen
+import ./term_fields { TermFields }
 
 pub view TenantPanel() {
   <div class="stack">
@@ -84,6 +86,7 @@ view Editor(tenant: Tenant) {
   live lease_ids =
     desk.today.mast.leases.keys().filter(id => desk.today.mast.leases.get(id)?.tenant == tenant.id)
 
+  <div class="row"><TermFields term={tenant.term} on.edit={set_term(tenant.id, value)}/></div>
   <ul class="antennas" aria-label="Antennas of {tenant.name}" tabindex="-1">
     for index, id in @lease_ids key id { <AntennaRow id={id} name="antenna {index + 1}"/> }
   </ul>
@@ -117,6 +120,10 @@ fn remove_antenna(id: Id) { desk.change(workbook => workbook.current.mast.unmoun
 
 fn rename(tenant: Id, name: Str) {
   desk.change(workbook => workbook.rename_tenant(tenant, name))
+}
+
+fn set_term(tenant: Id, term: Term) {
+  desk.change(workbook => workbook.current.mast.set_term(tenant, term))
 }
 
 // The bills open next, so a second click can't remove the tenant who takes this one's place.

@@ -1,7 +1,10 @@
 import test_tabs { BrowserTab, css, open_tab }
 import ./antenna { Face }
 import ./helpers { bare_mast, panel, rent }
-import ./page_helpers { cells, enter, open_mast, open_three, pull, tag_bills }
+import ./page_helpers {
+  cells, ended_in_april, enter, open_mast, open_three, open_workbook, pull, stored_workbook,
+  tag_bills,
+}
 
 with test_tabs
 
@@ -110,4 +113,46 @@ test "neither a tenant nor the newcomer can be called Owner, though a name can h
   expect tab.has_text(css(".toast"), "“Owner” is the name of your own row in the bills")
   enter(tab, field, "Owner FM")
   expect tab.texts(css(".tag b")).has("Owner FM")
+}
+
+fn months_shown(tab: BrowserTab) -> (Text, Text) {
+  (tab.value("First month"), tab.value("Last month"))
+}
+
+test "a tenant's months start as the whole year, and are kept by Undo and by a reload" {
+  tab = open_bia()
+  expect months_shown(tab) == ("january", "december")
+  tab.type("First month", "June")
+  tab.type("Last month", "June")
+  tab.click("Undo")
+  expect months_shown(tab) == ("june", "december")
+  tab.click("Redo")
+  tab.reload()
+  tab.click("Tenants")
+  expect months_shown(tab) == ("january", "december")
+  tab.click(css(".tag.color-1"))
+  expect months_shown(tab) == ("june", "june")
+}
+
+test "a first month after the last is refused, with the reason, and put back" {
+  tab = open_workbook(ended_in_april())
+  tab.click("Tenants")
+  tab.type("First month", "May")
+  expect tab.has_text(css(".toast"), "A lease's first month, May, can't be after its last, April.")
+  expect months_shown(tab) == ("january", "april") and stored_workbook(tab) == ended_in_april()
+
+  tab.type("First month", "March")
+  tab.type("Last month", "February")
+  expect tab.has_text(css(".toast"), "first month, March, can't be after its last, February.")
+  expect months_shown(tab) == ("march", "april")
+}
+
+test "a lease holds its antennas' spots in the months outside it" {
+  tab = open_workbook(ended_in_april())
+  tab.click(css(".tag.color-3"))
+  tab.type("First month", "May")
+  expect months_shown(tab) == ("may", "december")
+  enter(tab, "Base height of antenna 2", "90")
+  expect tab.has_text(css(".toast"), "That would overlap an antenna of TV Horizonte")
+  expect tab.value("Base height of antenna 2") == "48"
 }

@@ -59,10 +59,15 @@ fn Workbook.all_tenants(self) -> List<Tenant> {
 // company, so a tenant is compared only if one of the two workbooks knows it by both of its names.
 pub fn Workbook.shifts_since(self, earlier: Workbook) -> List<Shift> {
   what_if.shifts(earlier.current.billing(), @current.billing()).filter(shift => match shift.payer {
-    :tenant(tenant) => earlier.all_tenants().has(tenant)
-      or (earlier.current.mast.tenant(tenant.id) is some(was) and @all_tenants().has(was))
+    :tenant(tenant) => earlier.knows(tenant)
+      or (earlier.current.mast.tenant(tenant.id) is some(was) and @knows(was))
     :owner => true
   })
+}
+
+// A tenant is the same company whatever its months are.
+fn Workbook.knows(self, tenant: Tenant) -> Bool {
+  @all_tenants().any(known => Tenant { ..known, term: tenant.term } == tenant)
 }
 
 // What would happen if the newcomer joined this arrangement.

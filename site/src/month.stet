@@ -1,0 +1,25 @@
+// The months of the year, and the run of them that a lease lasts.
+import json { Json }
+
+pub table Month | label: Str  | short_label: Str {
+  january       | "January"   | "Jan"
+  february      | "February"  | "Feb"
+  march         | "March"     | "Mar"
+  april         | "April"     | "Apr"
+  may           | "May"       | "May"
+  june          | "June"      | "Jun"
+  july          | "July"      | "Jul"
+  august        | "August"    | "Aug"
+  september     | "September" | "Sep"
+  october       | "October"   | "Oct"
+  november      | "November"  | "Nov"
+  december      | "December"  | "Dec"
+}
+
+// Both months are included.
+pub data Term { first: Month, last: Month } where Int(first) <= Int(last)
+pub Term is Json
+
+pub const whole_year = Term { first: :january, last: :december }
+
+pub fn Term.has(self, month: Month) -> Bool { Int(@first) <= Int(month) <= Int(@last) }

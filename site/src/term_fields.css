@@ -1,0 +1,1 @@
+label { gap: 2px; font-size: 0.8rem; }

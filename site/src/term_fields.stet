@@ -1,0 +1,27 @@
+// The fields for a lease's first and last month.
+import ./desk
+import ./mast { term_from }
+import ./month { Month, Term }
+
+// A month that would make the lease end before it begins is explained and put back.
+pub view TermFields(term: Term, on.edit: Term) {
+  fn choose(first: Month, last: Month) {
+    chosen = term_from(first, last) catch refusal {
+      return desk.refuse(desk.explain(refusal, desk.today.mast))
+    }
+
+    on.edit(chosen)
+  }
+
+  <MonthField label="First month" chosen={term.first} on.choose={choose(value, term.last)}/>
+  <MonthField label="Last month" chosen={term.last} on.choose={choose(term.first, value)}/>
+}
+
+view MonthField(label: Str, chosen: Month, on.choose: Month) {
+  <label>
+    {label}
+    <select aria-label={label} value={chosen} on.change={on.choose(value)}>
+      for month in Month.all { <option value={month.name}>{month.label}</option> }
+    </select>
+  </label>
+}
