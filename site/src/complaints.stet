@@ -1,9 +1,10 @@
 // The case that each tenant could make for paying less.
 import ./arrangement { Arrangement }
-import ./billing { bill, centavos, sections_needed }
+import ./billing { bill }
 import ./blend { Blend, ByMethod, Method }
 import ./figures { Reais }
 import ./mast { Mast, Tenant }
+import ./sharing { centavos, sections_needed }
 
 pub data Complaint {
   tenant: Tenant,

@@ -3,11 +3,12 @@ import fields
 import icons { Icon }
 import extra/data_table { Table, column }
 import ./arrangement { Arrangement }
-import ./billing { Billing, needs_section }
+import ./billing { Billing }
 import ./desk
 import ./entry { CostEntry, MetersEntry }
 import ./figures { Reais }
 import ./mast { Section, max_section_height, max_sections, min_section_height }
+import ./sharing { needs_section }
 
 data Row { position: Size, base: Int, section: Section, sharing: Text }
 Row is fields.Fields

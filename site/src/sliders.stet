@@ -1,8 +1,8 @@
 // The three sliders that blend the methods.
-import ./billing { pots_of }
 import ./blend { Blend, Method, Percent }
 import ./desk
 import ./figures { Reais }
+import ./sharing { pots_of }
 
 table explanation(method: Method) -> Str {
   :height => "Each section is split among the tenants at or above it."

@@ -1,5 +1,4 @@
 // The side view of the mast, with each tenant's bill beside its highest antenna.
-import ./billing { needs_section }
 import ./figures
 import ./mast { Id, Lease, Mast }
 import ./moving
@@ -7,6 +6,7 @@ import ./parts { Change }
 import ./scene
 import ./scenery
 import ./screen
+import ./sharing { needs_section }
 import ./side_view { Label, labels_x, mast_x, percent_of }
 import ./what_if { change_for }
 import ./workbook { Piece }

@@ -3,7 +3,6 @@ import icons { Icon }
 import widgets/toasts
 import ./antenna { Antenna, leverage_per_cubic_meter }
 import ./antenna_fields { AntennaFields }
-import ./billing { leverage_of, power_of, sections_needed }
 import ./blend { Method }
 import ./desk
 import ./entry { NameEntry }
@@ -12,6 +11,7 @@ import ./mast { Id, Mast, Tenant }
 import ./month { Term }
 import ./parts { PayerName }
 import ./screen
+import ./sharing { leverage_of, power_of, sections_needed }
 import ./term_fields { TermFields }
 
 pub view TenantPanel() {

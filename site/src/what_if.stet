@@ -2,10 +2,11 @@
 import json { Json }
 import ./antenna { Antenna, Face, Foot }
 import ./arrangement { Arrangement }
-import ./billing { Bill, Billing, centavos, is_billed }
+import ./billing { Billing, is_billed }
 import ./figures { Reais }
 import ./mast { Id, Lease, Mast, Refusal, is_added, is_free, is_without, max_tenants }
 import ./payer { Payer, is_same_payer }
+import ./sharing { Bill, centavos }
 import ./spots { has_no_room, is_nearest_spot }
 
 // A company that's asking for space. Its antenna is where it would like it to be.

@@ -4,8 +4,8 @@ import ./mast { Cost, Section }
 
 // The tenants' bills, and then the owner's.
 fn totals(mast: Mast, blend: Blend) -> List<Reais> {
-  billing = bill(mast, blend)
-  billing.bills.map(bill => bill.total()) + [billing.owner.total()]
+  shared = share(mast, blend)
+  shared.bills.map(bill => bill.total()) + [shared.owner.total()]
 }
 
 // Bia's and Caio's antennas end exactly where a section begins, so they don't pay for it.
@@ -83,7 +83,7 @@ test "each bill is within rounding of a plain model's" (plan: Plan, blend: Blend
   mast = plan.build()
 
   // Up to a centavo goes in dividing each of the four sections, and in each of the six splits.
-  for bill in bill(mast, blend).bills {
+  for bill in share(mast, blend).bills {
     expect (F64(bill.total()) - exact_bill(mast, blend, bill.tenant.id)).abs() < 0.10
   }
 }
