@@ -1,8 +1,10 @@
-// Who pays what.
+// Who pays what. A month bills its twelfth of a year that's shared among just that month's tenants,
+// and a yearly bill is the sum of its twelve months.
 import ./blend { Blend, ByMethod }
 import ./mast { Id, Mast }
+import ./month { Month }
 import ./payer { Payer }
-import ./sharing { Bill, centavos, share }
+import ./sharing { Bill, Sharing, centavos, share }
 import ./split { Split }
 
 pub data Billing {
@@ -10,8 +12,8 @@ pub data Billing {
   bills: List<Bill>,
   owner: ByMethod,
 
-  // Who pays the height part of each section, from the ground up.
-  sections: List<Split>,
+  // From January to December. Each has a bill for just that month's tenants.
+  months: List<Sharing>,
 }
 
 pub fn Billing.bill_of(self, tenant: Id) -> Bill? {
@@ -29,11 +31,36 @@ pub fn Billing.charges(self) -> List<(Payer, ByMethod)> {
   @bills.map(bill => (Payer.tenant(bill.tenant), bill.parts)) + [(Payer.owner, @owner)]
 }
 
+// Who pays the height part of a section, over the whole year.
+pub fn Billing.split_of(self, section: Size) -> Split {
+  Split {
+    tenants: @bills.map(bill => @months.sum(it => it.share_of_section(section, bill.tenant.id))),
+    owner: @months.sum(it => it.sections[section].owner),
+  }
+}
+
+pub fn bill_month(mast: Mast, blend: Blend, month: Month) -> Sharing {
+  share(mast.during(month), blend).twelfth(month)
+}
+
 pub fn bill(mast: Mast, blend: Blend) -> Billing {
   claim result.bills.map(bill => bill.tenant) == mast.tenants
 
-  shared = share(mast, blend)
-  Billing { bills: shared.bills, owner: shared.owner, sections: shared.sections }
+  months = Month.all.map(month => bill_month(mast, blend, month))
+  bills = mast.tenants.map(tenant => Bill {
+    tenant,
+    parts: add_up(months.map(it => it.parts_of(tenant.id))),
+  })
+
+  Billing { bills, owner: add_up(months.map(it => it.owner)), months }
+}
+
+fn add_up(parts: [ByMethod]) -> ByMethod {
+  ByMethod {
+    height: parts.sum(it => it.height),
+    wind: parts.sum(it => it.wind),
+    power: parts.sum(it => it.power),
+  }
 }
 
 // The billing has a bill for this payer, which comes to this many centavos.

@@ -27,7 +27,7 @@ live rows = List
 
 // Says who pays a section's height part. Tenants' shares can differ by an odd centavo.
 fn describe_sharing(arrangement: Arrangement, billing: Billing, position: Size) -> Text {
-  split = billing.sections[position]
+  split = billing.split_of(position)
   var users = List<(Text, Reais)>()
   for i, tenant in arrangement.mast.tenants {
     if needs_section(arrangement.mast, tenant.id, position) {

@@ -1,6 +1,7 @@
 // Small masts for the tests, with figures that are easy to work out by hand.
 import ./antenna { Antenna, Area, Face, Foot, Length, Power }
 import ./mast { Cost, Id, Lease, Mast, Section, SectionHeight }
+import ./month { Term }
 
 // Each section is ten meters tall.
 pub fn bare_mast(costs: [Cost]) -> Mast {
@@ -71,6 +72,15 @@ pub fn Plan.build(self) -> Mast {
     if mast.has_room(id, antenna) { mast.mount(id, Lease { tenant: wish.tenant, antenna }) }
   }
 
+  mast
+}
+
+// The same, with leases that begin and end in any month.
+pub data DatedPlan { plan: Plan, terms: [Term; 4] }
+
+pub fn DatedPlan.build(self) -> Mast {
+  var mast = @plan.build()
+  for i, term in @terms { mast.set_term(i + 1, term) }
   mast
 }
 

@@ -113,6 +113,23 @@ pub fn Mast.antennas_of(self, tenant: Id) -> List<Antenna> {
   @leases.values().filter(lease => lease.tenant == tenant).map(lease => lease.antenna)
 }
 
+// The mast as if only that month's tenants were on it.
+pub fn Mast.during(self, month: Month) -> Mast {
+  claim result.sections == @sections
+  claim result.tenants == @tenants.filter(tenant => tenant.term.has(month))
+  claim every id: Id {
+    if @leases.get(id) is some(lease) and result.tenants.any(it => it.id == lease.tenant) {
+      result.leases.get(id) == lease
+    } else {
+      not result.leases.has(id)
+    }
+  }
+
+  tenants = @tenants.filter(tenant => tenant.term.has(month))
+  leases = @leases.filter((_, lease) => tenants.any(tenant => tenant.id == lease.tenant))
+  Mast { sections: @sections, tenants, leases }
+}
+
 // It's the lowest that's free, since a backup may have used the highest.
 pub fn Mast.new_lease_id(self) -> Id {
   claim not @leases.has(result)

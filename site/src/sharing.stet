@@ -3,10 +3,12 @@
 // tenants who need that section, and the wind and power parts of the whole mast are shared in
 // proportion to leverage and to electricity.
 import ./antenna { Antenna }
-import ./blend { Blend, ByMethod }
+import ./blend { Blend, ByMethod, Method }
 import ./figures { Reais }
 import ./mast { Id, Mast, Section, Tenant }
+import ./month { Month }
 import ./split { Split, has_no_refunds, is_fair, is_shared_by, total }
+import ./twelfths { deal_split }
 
 pub data Bill { tenant: Tenant, parts: ByMethod }
 
@@ -16,6 +18,7 @@ pub fn Bill.total(self) -> Reais {
   @parts.total()
 }
 
+// The bills for a whole year, or for one month's twelfth of it.
 pub data Sharing {
   // One for each tenant, in the mast's order.
   bills: List<Bill>,
@@ -23,6 +26,35 @@ pub data Sharing {
 
   // Who pays the height part of each section, from the ground up.
   sections: List<Split>,
+}
+
+// It's nothing for a tenant who has no bill here.
+pub fn Sharing.parts_of(self, tenant: Id) -> ByMethod {
+  @bills.first_where(bill => bill.tenant.id == tenant)?.parts
+    else ByMethod { height: 0, wind: 0, power: 0 }
+}
+
+// So is this.
+pub fn Sharing.share_of_section(self, section: Size, tenant: Id) -> Reais {
+  position = @bills.find_where(bill => bill.tenant.id == tenant) else return 0
+  @sections[section].tenants[position]
+}
+
+fn Sharing.split_by(self, method: Method) -> Split {
+  Split { tenants: @bills.map(bill => bill.parts.of_method(method)), owner: @owner.of_method(method) }
+}
+
+// The sections are dealt from the ground up, then wind, and then power.
+pub fn Sharing.twelfth(self, month: Month) -> Sharing {
+  var dealt = 0, sections = List<Split>()
+  for split in @sections { sections.push(deal_split(split, month, edit dealt)) }
+  by_wind = deal_split(@split_by(:wind), month, edit dealt)
+  by_power = deal_split(@split_by(:power), month, edit dealt)
+
+  by_height = Split.sum(sections, @bills.size)
+  owner = ByMethod { height: by_height.owner, wind: by_wind.owner, power: by_power.owner }
+  tenants = @bills.map(bill => bill.tenant)
+  Sharing { bills: itemize(tenants, by_height, by_wind, by_power), owner, sections }
 }
 
 // A tenant needs a section if any part of one of its antennas is in that section or above it.

@@ -1,6 +1,6 @@
 import ./antenna { Face }
 import ./blend { Blend }
-import ./helpers { Plan, bare_mast, panel, rent, three_tenants, uneven_mast }
+import ./helpers { DatedPlan, Plan, bare_mast, panel, rent, three_tenants, uneven_mast }
 
 fn by_height() -> Arrangement {
   Arrangement { mast: three_tenants(), blend: Blend.only(:height) }
@@ -85,4 +85,13 @@ test "on any mast, a newcomer's price is the others' saving, and none loses beyo
 
   expect found.shifts.sum(shift => shift.change()) == -found.price.total()
   expect found.shifts.all(shift => shift.change() <= rounding)
+}
+
+test "the rest make up the largest yearly bill, whatever everyone's months are" (
+  plan: DatedPlan,
+  blend: Blend,
+) {
+  found = departure(Arrangement { mast: plan.build(), blend }) else panic("there are tenants")
+  expect found.shifts.sum(shift => shift.change()) == found.leaver.total()
+  expect found.shifts.all(shift => shift.before <= found.leaver.total() or shift.payer == :owner)
 }

@@ -59,8 +59,8 @@ fn Workbook.all_tenants(self) -> List<Tenant> {
 // company, so a tenant is compared only if one of the two workbooks knows it by both of its names.
 pub fn Workbook.shifts_since(self, earlier: Workbook) -> List<Shift> {
   what_if.shifts(earlier.current.billing(), @current.billing()).filter(shift => match shift.payer {
-    :tenant(tenant) => earlier.knows(tenant)
-      or (earlier.current.mast.tenant(tenant.id) is some(was) and @knows(was))
+    :tenant(tenant) =>
+      earlier.knows(tenant) or (earlier.current.mast.tenant(tenant.id) is some(was) and @knows(was))
     :owner => true
   })
 }

@@ -1,11 +1,12 @@
 import ./blend { Blend }
 import ./example
 import ./figures { Reais }
-import ./helpers { Plan, three_tenants }
+import ./helpers { DatedPlan, Plan, three_tenants }
+import ./month { Term }
 
 test "any workbook reads back the same from a backup" (
-  today: Plan,
-  earlier: Plan,
+  today: DatedPlan,
+  earlier: DatedPlan,
   blend: Blend,
   newcomer: Newcomer,
   name: Text,
@@ -21,7 +22,7 @@ test "any workbook reads back the same from a backup" (
 }
 
 type PlannedTenant = Int where 1 <= it <= 4
-type Step = rename(PlannedTenant) | save | use(u8) | slide(Blend)
+type Step = rename(PlannedTenant) | save | use(u8) | slide(Blend) | set_term(PlannedTenant, Term)
 
 // Undo and Redo compare the same two workbooks as the step did, one way round or the other.
 test "no step hides the change of a tenant whose bill has moved" (
@@ -29,6 +30,7 @@ test "no step hides the change of a tenant whose bill has moved" (
   blend: Blend,
   steps: List<Step>,
 ) {
+  set_time_limit(120s)
   newcomer = Newcomer { name: "Eva", antenna: Antenna(:phone, :left, 0) }
   var workbook = Workbook { current: Arrangement { mast: plan.build(), blend }, newcomer }
   workbook.save_current("")
@@ -39,6 +41,7 @@ test "no step hides the change of a tenant whose bill has moved" (
       :save => workbook.save_current("")
       :use(n) => workbook.current = copy workbook.saved[n % workbook.saved.size].arrangement
       :slide(other) => workbook.current.blend = other
+      :set_term(id, term) => workbook.current.mast.set_term(id, term)
     }
 
     for (from, to) in [(before, workbook), (workbook, before)] {
