@@ -10,6 +10,7 @@ import ./complaints_panel { ComplaintsPanel }
 import ./costs_panel { CostsPanel }
 import ./departure_panel { DeparturePanel }
 import ./desk
+import ./months_panel { MonthsPanel }
 import ./newcomer_panel { NewcomerPanel }
 import ./question { Question, QuestionDialog }
 import ./saved_panel { SavedPanel }
@@ -88,6 +89,7 @@ view Panels() {
     <tabs.Panel id="panel">
       match screen.tab {
         :bills => <BillsPanel/>
+        :months => <MonthsPanel/>
         :tenants => <TenantPanel/>
         :costs => <CostsPanel/>
         :complaints => <ComplaintsPanel/>

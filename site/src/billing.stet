@@ -1,6 +1,7 @@
 // Who pays what. A month bills its twelfth of a year that's shared among just that month's tenants,
 // and a yearly bill is the sum of its twelve months.
 import ./blend { Blend, ByMethod }
+import ./figures { Reais }
 import ./mast { Id, Mast }
 import ./month { Month }
 import ./payer { Payer }
@@ -29,6 +30,14 @@ pub fn Billing.charges(self) -> List<(Payer, ByMethod)> {
   claim every i, bill in @bills { result[i] == (Payer.tenant(bill.tenant), bill.parts) }
 
   @bills.map(bill => (Payer.tenant(bill.tenant), bill.parts)) + [(Payer.owner, @owner)]
+}
+
+// From January to December, with none for a month outside the payer's lease.
+pub fn Billing.monthly_bills(self, payer: Payer) -> List<Reais?> {
+  @months.map(month => match payer {
+    :tenant(tenant) => month.bills.first_where(bill => bill.tenant.id == tenant.id)?.total()
+    :owner => some(month.owner.total())
+  })
 }
 
 // Who pays the height part of a section, over the whole year.

@@ -1,4 +1,3 @@
-import ./figures { Reais }
 import ./helpers { DatedPlan, Plan, bare_mast, panel, rent }
 import ./mast { Cost }
 import ./month { Term }

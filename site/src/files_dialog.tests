@@ -3,8 +3,8 @@ import ./arrangement { Arrangement }
 import ./helpers { crowded_mast }
 import ./workbook { Saved }
 import ./page_helpers {
-  cells, ended_in_april, open_three, open_workbook, stored_workbook, tag_bills, usual_blend,
-  with_two_saved,
+  cells, ended_in_april, monthly_table, open_three, open_workbook, stored_workbook, tag_bills,
+  usual_blend, with_two_saved,
 }
 
 with test_tabs
@@ -25,10 +25,24 @@ test "the spreadsheet has everyone's bill" {
   tab = open_three()
   tab.click("Files")
   tab.click("Download the bills as a spreadsheet")
-  expect tab.downloads()[0].text().replace("\"", "").lines()[1..] == [
+  lines = tab.downloads()[0].text().replace("\"", "").lines()[1..]
+  expect lines.map(line => line.split(';').list()[..5].join(";")) == [
     "Ana;500,00;312,00;240,00;1052,00", "Bia;300,00;168,00;120,00;588,00",
     "Caio;150,00;120,00;40,00;310,00", "Owner;50,00;0,00;0,00;50,00",
   ]
+}
+
+test "the spreadsheet has the twelve months too, with nothing to pay outside a lease" {
+  tab = open_workbook(ended_in_april())
+  tab.click("Files")
+  tab.click("Download the bills as a spreadsheet")
+  lines = tab.downloads()[0].text().replace("\"", "").replace(" (R$)", "").lines()
+  expect lines[0].ends_with(
+    "Yearly bill;January;February;March;April;May;June;July;August;September;October;November;December"
+  )
+  row = lines[1].split(';').list()
+  expect row[..6] == ["TV Horizonte", "20461,07", "15490,08", "8250,56", "44201,71", "11050,43"]
+  expect row[8..].join(";") == "11050,42" + ";0,00".repeat(8)
 }
 
 test "a backup opens in another browser, once the owner agrees" {
@@ -214,4 +228,5 @@ test "older work and backups open with whole years" {
 
   expect stored_workbook(tab) == example.workbook() and tab.count(css(".alert")) == 0
   expect cells(tab, 5)[0] == "R$ 132.605,33"
+  expect monthly_table(tab) == monthly_table(open_tab("/", browser: "laptop"))
 }

@@ -1,6 +1,6 @@
 // Opens the page on a workbook whose figures are easy to check, and reads them back.
 import json
-import test_tabs { BrowserTab, css, open_tab }
+import test_tabs { BrowserTab, css, open_tab, role }
 import ./arrangement { Arrangement }
 import ./blend { Blend }
 import ./example
@@ -56,6 +56,12 @@ pub fn percents(tab: BrowserTab) -> List<Text> { tab.texts(css(".percent")) }
 // The cells of one column of the table that's showing, counted from 1.
 pub fn cells(tab: BrowserTab, number: Int) -> List<Text> {
   tab.texts(css(".ledger td:nth-child({number})"))
+}
+
+// Opens Months. Each row has its payer, January to December, and the year, so month 1 is January.
+pub fn monthly_table(tab: BrowserTab) -> List<List<Text>> {
+  tab.click(role(:tab, "Months"))
+  tab.texts(css(".months td")).chunks(14).map(row => row.map(cell => Text(cell)))
 }
 
 // Presses on an antenna of a 40 m mast, and moves the pointer without letting go.

@@ -4,6 +4,7 @@ import ./mast { Id }
 
 pub table Tab | label: Str {
   bills       | "Bills"
+  months      | "Months"
   tenants     | "Tenants"
   costs       | "Costs"
   complaints  | "Complaints"
