@@ -1,6 +1,7 @@
 import test_tabs { BrowserTab, css, open_tab }
 import ./arrangement { Arrangement }
 import ./helpers { crowded_mast }
+import ./month { Term }
 import ./workbook { Saved }
 import ./page_helpers {
   cells, ended_in_april, monthly_table, open_three, open_workbook, stored_workbook, tag_bills,
@@ -191,9 +192,10 @@ test "a backup's newcomer that's called Owner is priced, but isn't signed until 
   expect cells(tab, 1) == ["Ana", "Bia", "Caio", "Owner FM", "Owner", "All bills"]
 }
 
-test "a backup keeps the months of today's tenants and of the saved ones" {
+test "a backup keeps the months of today's tenants, the saved ones and the newcomer" {
   var workbook = ended_in_april()
   workbook.save_current("Until April")
+  workbook.newcomer.term = Term { first: :may, last: :june }
   tab = open_tab("/", browser: "laptop")
   open_file(tab, backup_from(open_workbook(workbook)))
   tab.click("Replace")

@@ -193,24 +193,25 @@ pub fn Mast.unmount(edit self, id: Id) {
 }
 
 // The tenant gets the first color that's free.
-pub fn Mast.add_tenant(edit self, id: Id, name: Str) {
+pub fn Mast.add_tenant(edit self, id: Id, name: Str, term: Term = whole_year) {
   require not @tenants.any(tenant => tenant.id == id)
   claim succeeds == (old @tenants.size < max_tenants)
-  claim if fails { identical(self, old self) } else { is_added(old @tenants, @tenants, id, name) }
+  claim if fails { identical(self, old self) } else { is_added(old @tenants, @tenants, id, name, term) }
   claim @sections == old @sections and identical(@leases, old @leases)
 
   if @tenants.size == max_tenants { fail Refusal.too_many_tenants }
   var color: Color = 0
   while @tenants.any(tenant => tenant.color == color) { color += 1 }
-  @tenants.push(Tenant { id, name, color })
+  @tenants.push(Tenant { id, name, color, term })
 }
 
 // The list has one more tenant at its end, whose color nobody else has.
-pub spec fn is_added(before: [Tenant], after: [Tenant], id: Id, name: Str) -> Bool {
+pub spec fn is_added(before: [Tenant], after: [Tenant], id: Id, name: Str, term: Term) -> Bool {
   after.last() is some(added)
     and after == before + [added]
     and added.id == id
     and added.name == name
+    and added.term == term
     and every tenant in before { tenant.color != added.color }
 }
 

@@ -23,3 +23,13 @@ pub Term is Json
 pub const whole_year = Term { first: :january, last: :december }
 
 pub fn Term.has(self, month: Month) -> Bool { Int(@first) <= Int(month) <= Int(@last) }
+
+// As in "September to December", or "May" for a single month.
+pub fn Term.label(self) -> Text {
+  if @first == @last { @first.label } else { "{@first.label} to {@last.label}" }
+}
+
+// The words that follow a price.
+pub fn Term.period(self) -> Text {
+  if self == whole_year { "a year" } else { "for {@label()}" }
+}

@@ -12,6 +12,11 @@
 .figure { display: block; width: 100%; padding: 2px 5px 3px; border-radius: 6px; background: var(--secondary); font-size: 0.82rem; line-height: 1.3; text-align: end; white-space: nowrap; }
 .figure::before { content: attr(data-month); display: block; color: var(--muted-foreground); font-size: 0.72rem; font-weight: 400; }
 
+p { margin: 0 0 8px; }
+button { display: block; width: 100%; border-radius: 6px; }
+button .figure { background: var(--card); box-shadow: inset 0 0 0 1px var(--border); }
+button:hover .figure { box-shadow: inset 0 0 0 1px var(--foreground); }
+
 @container panels (width < 640px) {
   .months { --columns: 4; }
 }

@@ -3,9 +3,12 @@ import fields
 import extra/data_table { Table, TableRow, column }
 import ./desk
 import ./figures { Reais }
+import ./mast { Id }
 import ./month { Month }
 import ./parts { PayerName }
 import ./payer { Payer }
+import ./statement { Statement }
+import ./statement_dialog { StatementDialog }
 
 // A month outside the payer's lease has no bill.
 data Row { payer: Payer, months: List<Reais?>, year: Reais }
@@ -17,12 +20,24 @@ live rows = desk.billing.charges().map(((payer, parts)) => Row {
   year: parts.total(),
 })
 
+// The tenant and the month whose statement is open. It follows the bills, so it's never stale.
+var chosen: (Id, Month)? = none
+live opened = if @chosen is some((id, month)) { Statement.of(desk.today, id, month) } else { none }
+
+// Undo or another tab can take that month away, and Redo shouldn't open its statement again.
+task close_lost_statement {
+  run while @chosen is not none and @opened is none
+
+  @chosen = none
+}
+
 pub view MonthsPanel() {
   live columns = [column("payer", "Payer", sortable: false)]
     + Month.all.map(month => column(month.name, month.label, sortable: false, has_data: false))
     + [column("year", "Year", sortable: false)]
   live table = data_table.table(@rows, row => row.payer.key(), @columns)
 
+  <p class="muted">"Choose a tenant's month to open its statement."</p>
   <Table table={@table} label="Monthly bills" cards={false} class="ledger months">
     view body() {
       <data_table.Rows table={@table}>
@@ -33,11 +48,25 @@ pub view MonthsPanel() {
       <Totals/>
     }
   </Table>
+  if @opened is some(shown) {
+    <StatementDialog shown={shown} on.close={@chosen = none}/>
+  }
 }
 
 view Cell(row: Row, field: Text) {
   if Month.from_name(field) is some(month) {
-    <Figure month={month} amount={row.months[Int(month)]}/>
+    amount = row.months[Int(month)]
+    if row.payer is :tenant(tenant) and amount is some(due) {
+      <button
+        class="plain"
+        aria-label="{tenant.name}, {month.label}: {figures.amount(due)}"
+        on.click={@chosen = (tenant.id, month)}
+      >
+        <Figure month={month} amount={amount}/>
+      </button>
+    } else {
+      <Figure month={month} amount={amount}/>
+    }
   } else if field == "payer" {
     <PayerName payer={row.payer}/>
   } else {

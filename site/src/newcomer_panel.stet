@@ -5,10 +5,12 @@ import ./antenna_fields { AntennaFields }
 import ./desk
 import ./entry { NameEntry }
 import ./figures { Reais }
+import ./month { Term }
 import ./parts { bar_width }
 import ./question
 import ./screen
 import ./shift_table { ShiftTable }
+import ./term_fields { TermFields }
 import ./verdict { verdict }
 import ./what_if { Arrival, arrivals_by_section }
 
@@ -29,6 +31,7 @@ pub view NewcomerPanel() {
     <div class="request">
       <div class="row">
         <NameEntry label="Newcomer's name" name={@newcomer.name} on.enter={rename(value)}/>
+        <TermFields term={@newcomer.term} on.edit={set_term(value)}/>
         <button class="primary end" disabled={@quoted is :refused(_)} on.click={sign()}>
           "Sign the lease"
         </button>
@@ -51,7 +54,12 @@ view Offer(arrival: Arrival) {
   price = arrival.price.total()
 
   <hgroup class="headline">
-    <h3>"{@newcomer.name} would pay " <b>{figures.money(price)}</b> " a year"</h3>
+    <h3>
+      "{@newcomer.name} would pay " <b>{figures.money(price)}</b> " {@newcomer.term.period()}"
+    </h3>
+    <p class="first-bill">
+      "That's {figures.money(arrival.first_bill())} in its first month, {@newcomer.term.first.label}."
+    </p>
     <p class="verdict">{verdict(arrival.shifts)}</p>
   </hgroup>
   if spot != @newcomer.antenna {
@@ -85,6 +93,8 @@ view RateCard(offered: Arrival) {
 }
 
 fn rename(name: Str) { desk.change(workbook => workbook.rename_newcomer(name)) }
+
+fn set_term(term: Term) { desk.change(workbook => workbook.newcomer.term = term) }
 
 fn set_antenna(antenna: Antenna) {
   desk.change(workbook => workbook.set_antenna(:newcomer, antenna))

@@ -1,7 +1,10 @@
 import test_tabs { BrowserTab, css, open_tab, wait }
 import ./blend { Blend }
 import ./helpers { uneven_mast }
-import ./page_helpers { cells, enter, open_mast, open_three, pull, stored_workbook, tag_bills }
+import ./page_helpers {
+  cells, ended_in_april, enter, monthly_table, open_mast, open_three, open_workbook, pull,
+  stored_workbook, tag_bills,
+}
 
 with test_tabs
 
@@ -117,7 +120,15 @@ fn terms(tab: BrowserTab) -> List<Text> { tab.texts(css("dialog dd")) }
 test "after a refused figure, the question gives the one that would be signed" {
   tab = ask_to_sign_at("12,125")
   expect tab.has_text(css(".toast"), "Power of the newcomer's antenna")
-  expect terms(tab) == ["Arara Telecom", "Right", "104 to 108 m", "3 m²", "4 kW", "R$ 88.050,34"]
+  expect terms(tab) == [
+    "Arara Telecom",
+    "January to December",
+    "Right",
+    "104 to 108 m",
+    "3 m²",
+    "4 kW",
+    "R$ 88.050,34",
+  ]
   tab.click("Cancel")
   tab.click("Bills")
   expect tag_bills(tab).size == 6 and cells(tab, 5)[0] == "R$ 132.605,33"
@@ -126,7 +137,15 @@ test "after a refused figure, the question gives the one that would be signed" {
 
 test "a figure that was just typed is in the question, and in the lease" {
   tab = ask_to_sign_at("12")
-  expect terms(tab) == ["Arara Telecom", "Right", "104 to 108 m", "3 m²", "12 kW", "R$ 95.917,31"]
+  expect terms(tab) == [
+    "Arara Telecom",
+    "January to December",
+    "Right",
+    "104 to 108 m",
+    "3 m²",
+    "12 kW",
+    "R$ 95.917,31",
+  ]
   tab.click("Sign")
   expect cells(tab, 1)[6] == "Arara Telecom" and cells(tab, 5)[6] == "R$ 95.917,31"
   expect cells(tab, 1)[0] == "TV Horizonte" and cells(tab, 5)[0] == "R$ 102.137,19"
@@ -146,6 +165,8 @@ test "whatever was just typed, nothing is signed but the lease that was shown an
     ("Wind area of the newcomer's antenna", "101"),
     ("Power of the newcomer's antenna", "0,25"),
     ("Power of the newcomer's antenna", "lots"),
+    ("First month", "March"),
+    ("Last month", "October"),
   )
   tab = open_three()
   before = stored_workbook(tab).current
@@ -161,6 +182,7 @@ test "whatever was just typed, nothing is signed but the lease that was shown an
   [antenna] = after.mast.antennas_of(tenant.id) else panic("it has one antenna")
   expect shown == [
     tenant.name,
+    "{tenant.term.first.label} to {tenant.term.last.label}",
     antenna.face.label,
     "{antenna.foot} to {antenna.foot + antenna.length} m",
     "{figures.measure(antenna.area)} m²",
@@ -195,4 +217,53 @@ test "each kind of field refuses a lone comma, and suggests only figures that it
   tab = open_newcomer()
   enter(tab, "{field} of the newcomer's antenna", typed)
   expect tab.has_text(css(".toast"), advice) and tab.is_disabled("Undo")
+}
+
+test "a newcomer from September is priced and signed for four months, and changes no other" {
+  tab = open_tab("/")
+  before = monthly_table(tab)
+  tab.click("Newcomer")
+  tab.type("First month", "September")
+  expect headline(tab) == "Arara Telecom would pay R$ 29.350,08 for September to December"
+  expect tab.texts(css(".first-bill")) == ["That's R$ 7.337,52 in its first month, September."]
+  expect cells(tab, 4)[0] == "−9.375,94" and cells(tab, 4)[6] == "−7.683,32"
+
+  tab.click("Sign the lease")
+  expect terms(tab)[1] == "September to December" and terms(tab)[6] == "R$ 29.350,08"
+  tab.click("Sign")
+  after = monthly_table(tab)
+  expect (after[..6] + after[7..]).map(row => row[..9].join(" "))
+    == before.map(row => row[..9].join(" "))
+  expect after[6][..10].join(" ") == "Arara Telecom — — — — — — — — 7.337,52"
+  expect after[0][9] == "8.706,48" and after[7][9] == "0,00"
+
+  // The next newcomer starts with the whole year.
+  tab.click("Newcomer")
+  expect tab.value("First month") == "january"
+}
+
+test "its prices at other heights are for its months too" {
+  tab = open_newcomer()
+  tab.type("Last month", "March")
+
+  // A quarter of 725, 625, 425 and 225 reais, give or take the odd centavos of each section.
+  expect tab.texts(css(".rate b")) == ["R$ 181,23", "R$ 156,24", "R$ 106,23", "R$ 56,25"]
+  tab.type("First month", "April")
+  expect tab.has_text(css(".toast"), "first month, April, can't be after its last, March.")
+  tab.type("First month", "March")
+  tab.reload()
+  tab.click("Newcomer")
+  expect headline(tab) == "Davi would pay R$ 60,41 for March"
+}
+
+test "a newcomer changes nothing for a tenant whose lease ends before it comes" {
+  tab = open_workbook(ended_in_april())
+  tab.click("Newcomer")
+  tab.type("First month", "September")
+  expect headline(tab) == "Arara Telecom would pay R$ 39.435,50 for September to December"
+  expect cells(tab, 1)[0] == "TV Horizonte" and cells(tab, 4)[0] == "None"
+
+  // A saved card prices the same months, among its own tenants.
+  tab.click("Saved")
+  expect tab.texts(css(".verdicts p"))[0].contains("R$ 29.350,08 for September to December.")
 }

@@ -3,6 +3,7 @@ import widgets/dialog
 import ./arrangement { Arrangement }
 import ./desk
 import ./figures
+import ./month { whole_year }
 import ./what_if { Arrival }
 import ./workbook { Replacement, Saved }
 
@@ -89,10 +90,13 @@ view Frame(title: Str, children: view(), choices: view()) {
 
 view Terms(lease: Arrival) {
   antenna = lease.antenna
+  term = lease.price.tenant.term
 
   <dl class="terms">
     <dt>"Tenant"</dt>
     <dd>{lease.price.tenant.name}</dd>
+    <dt>"Months"</dt>
+    <dd>{term.label()}</dd>
     <dt>"Face"</dt>
     <dd>{antenna.face.label}</dd>
     <dt>"Heights"</dt>
@@ -101,7 +105,7 @@ view Terms(lease: Arrival) {
     <dd>"{figures.measure(antenna.area)} m²"</dd>
     <dt>"Power"</dt>
     <dd>"{figures.measure(antenna.power)} kW"</dd>
-    <dt>"Yearly price"</dt>
+    <dt>{if term == whole_year { "Yearly price" } else { "Price for its months" }}</dt>
     <dd>{figures.money(lease.price.total())}</dd>
   </dl>
 }

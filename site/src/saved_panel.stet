@@ -5,6 +5,7 @@ import widgets/toasts
 import ./blend { Method }
 import ./desk
 import ./figures { Reais }
+import ./month { whole_year }
 import ./outlook { Line, Outlook }
 import ./parts { Change, PayerName }
 import ./question
@@ -78,9 +79,11 @@ view Verdicts(outlook: Outlook, has_newcomer: Bool) {
 
   <div class="verdicts">
     if outlook.arrival is some(arrival) {
+      term = arrival.price.tenant.term
+      months = if term == whole_year { "" } else { " {term.period()}" }
       <p>
         <b>"If {newcomer} joined,"</b>
-        " it would pay {figures.money(arrival.price.total())}. {verdict(arrival.shifts)}"
+        " it would pay {figures.money(arrival.price.total())}{months}. {verdict(arrival.shifts)}"
       </p>
     } else if has_newcomer {
       <p>"{newcomer} is already a tenant here."</p>

@@ -2,15 +2,16 @@
 import json { Json }
 import ./antenna { Antenna, Face, Foot }
 import ./arrangement { Arrangement }
-import ./billing { Billing, is_billed }
+import ./billing { Billing, bill_month, is_billed }
 import ./figures { Reais }
 import ./mast { Id, Lease, Mast, Refusal, is_added, is_free, is_without, max_tenants }
+import ./month { Term, whole_year }
 import ./payer { Payer, is_same_payer }
 import ./sharing { Bill, centavos }
 import ./spots { has_no_room, is_nearest_spot }
 
 // A company that's asking for space. Its antenna is where it would like it to be.
-pub data Newcomer { name: Text, antenna: Antenna }
+pub data Newcomer { name: Text, antenna: Antenna, term: Term = whole_year }
 pub Newcomer is Json
 
 // How one payer's bill differs between two billings.
@@ -72,6 +73,11 @@ pub data Arrival {
   shifts: List<Shift>,
 }
 
+pub fn Arrival.first_bill(self) -> Reais {
+  tenant = @price.tenant
+  bill_month(@joined.mast, @joined.blend, tenant.term.first).parts_of(tenant.id).total()
+}
+
 // `id` is for the newcomer, so no tenant may have it.
 pub fn arrival(today: Arrangement, newcomer: Newcomer, id: Id) -> Arrival {
   require today.mast.tenant(id) is none
@@ -94,7 +100,7 @@ pub fn arrival(today: Arrangement, newcomer: Newcomer, id: Id) -> Arrival {
   var joined = copy today
   lease_id = today.mast.new_lease_id()
   antenna = spots.on_any_face(today.mast, lease_id, newcomer.antenna) else fail Refusal.no_room
-  joined.mast.add_tenant(id, newcomer.name)
+  joined.mast.add_tenant(id, newcomer.name, term: newcomer.term)
   joined.mast.mount(lease_id, Lease { tenant: id, antenna })
 
   after = joined.billing()
@@ -113,7 +119,7 @@ pub spec fn is_arrival(found: Arrival, today: Arrangement, newcomer: Newcomer, i
 
   found.joined.blend == today.blend
     and after.sections == before.sections
-    and is_added(before.tenants, after.tenants, id, newcomer.name)
+    and is_added(before.tenants, after.tenants, id, newcomer.name, newcomer.term)
     and found.antenna
       == Antenna { ..newcomer.antenna, face: found.antenna.face, foot: found.antenna.foot }
     and not before.leases.has(found.lease_id)

@@ -1,6 +1,7 @@
 import ./antenna { Face }
 import ./blend { Blend }
 import ./helpers { DatedPlan, Plan, bare_mast, panel, rent, three_tenants, uneven_mast }
+import ./month { Month }
 
 fn by_height() -> Arrangement {
   Arrangement { mast: three_tenants(), blend: Blend.only(:height) }
@@ -64,6 +65,9 @@ test "on sections of unequal lengths, it's priced at the top of each" {
 // Rounding can move a centavo in each of the four sections, and in the wind and power pots.
 const rounding: Reais = 0.06
 
+// With part years, dealing the odd centavos can move one more of each share in every month.
+const monthly_rounding = rounding * 13
+
 test "the rest make up the largest tenant's bill, and none gains beyond rounding" (
   plan: Plan,
   blend: Blend,
@@ -73,11 +77,12 @@ test "the rest make up the largest tenant's bill, and none gains beyond rounding
   expect found.shifts.all(shift => shift.change() >= -rounding)
 }
 
-test "on any mast, a newcomer's price is the others' saving, and none loses beyond rounding" (
+test "with whole years, a newcomer's price is the others' saving, and none loses beyond rounding" (
   plan: Plan,
   blend: Blend,
-  newcomer: Newcomer,
+  antenna: Antenna,
 ) {
+  newcomer = Newcomer { name: "Eva", antenna }
   found = arrival(Arrangement { mast: plan.build(), blend }, newcomer, 5) catch refusal {
     expect refusal == Refusal.no_room
     return
@@ -93,5 +98,22 @@ test "the rest make up the largest yearly bill, whatever everyone's months are" 
 ) {
   found = departure(Arrangement { mast: plan.build(), blend }) else panic("there are tenants")
   expect found.shifts.sum(shift => shift.change()) == found.leaver.total()
-  expect found.shifts.all(shift => shift.before <= found.leaver.total() or shift.payer == :owner)
+  expect found.shifts.all(shift => shift.change() >= -monthly_rounding)
+}
+
+test "with any months, a newcomer's price is the others' saving, and none loses beyond rounding" (
+  plan: DatedPlan,
+  blend: Blend,
+  newcomer: Newcomer,
+) {
+  today = Arrangement { mast: plan.build(), blend }
+  found = arrival(today, newcomer, 5) catch refusal {
+    expect refusal == Refusal.no_room
+    return
+  }
+
+  expect found.shifts.sum(shift => shift.change()) == -found.price.total()
+  expect found.shifts.all(shift => shift.change() <= monthly_rounding)
+  (before, after) = (today.billing().months, found.joined.billing().months)
+  expect Month.all.all(it => newcomer.term.has(it) or before[Int(it)] == after[Int(it)])
 }

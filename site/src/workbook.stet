@@ -4,6 +4,7 @@ import unicode
 import ./antenna { Antenna, Face, Foot }
 import ./arrangement { Arrangement }
 import ./mast { Id, Lease, Mast, Refusal, Section, Tenant, is_free }
+import ./month { whole_year }
 import ./payer { Payer }
 import ./spots { has_a_free_meter, is_nearest_spot }
 import ./what_if { Arrival, Newcomer, Shift, is_arrival, is_full, is_priced }
@@ -144,7 +145,7 @@ pub fn Workbook.sign_newcomer(edit self, agreed: Arrival) {
   claim succeeds == (before.can_sign() and agreed == before.arrival_at(before.current))
   claim if fails { identical(self, before) } else { @current == agreed.joined }
 
-  // The name, the antenna and the price that the owner read are those on the mast and the bills.
+  // The name, months, antenna and price that the owner read are those on the mast and the bills.
   claim if succeeds {
     @current.mast.tenants.has(agreed.price.tenant)
       and @current.mast.leases.get(agreed.lease_id)
@@ -164,6 +165,7 @@ pub fn Workbook.sign_newcomer(edit self, agreed: Arrival) {
 
   // A made-up name mustn't pass for that of a company that's coming back.
   @newcomer.name = spare_name("Newcomer", @all_tenants().map(tenant => tenant.name))
+  @newcomer.term = whole_year
 }
 
 pub fn Workbook.rename_newcomer(edit self, typed: Str) {

@@ -1,0 +1,8 @@
+/* A name may have no spaces. */
+h2 { overflow-wrap: anywhere; outline: none; }
+
+.charges { --background: transparent; }
+.charges b { font-weight: 600; }
+.charges small { display: block; }
+
+.due { display: flex; justify-content: space-between; gap: 12px; padding: 10px 0 0; border-top: 2px solid var(--foreground); color: var(--foreground); font-weight: 700; }

@@ -1,0 +1,64 @@
+// A tenant's statement for a month. Its rules for paper are in style.css.
+import fields
+import icons { Icon }
+import extra/data_table { Table, column }
+import widgets/dialog
+import ./blend { Method }
+import ./figures { Reais }
+import ./statement { Statement }
+
+data Line { item: Text, basis: Text, amount: Reais }
+Line is fields.Fields
+
+fn lines_of(shown: Statement) -> List<Line> {
+  sections = shown.sections.map(section => Line {
+    item: "Section {section.base} to {section.top} m",
+    basis: "{figures.money(section.yearly_cost)} a year, shared by {section.sharers.with_noun("tenant", "tenants")}",
+    amount: section.amount,
+  })
+
+  sections + [
+    Line {
+      item: "Wind",
+      basis: "{shown.wind.portion.percent()} of the leverage",
+      amount: shown.wind.amount,
+    },
+    Line {
+      item: "Power",
+      basis: "{shown.power.portion.percent()} of the electricity",
+      amount: shown.power.amount,
+    },
+  ]
+}
+
+pub view StatementDialog(shown: Statement, on.close) {
+  live sliders = Method.all.map(method => "{shown.blend.of_method(method)}% {method.name}")
+  live lines = lines_of(shown)
+  live columns = [
+    column("item", "For", sortable: false),
+    column("amount", "Amount", sortable: false, numeric: true),
+  ]
+  live table = data_table.table(@lines, line => line.item, @columns)
+
+  <dialog.Dialog class="monthly" aria-labelledby="statement-title" on.close={on.close()}>
+    <h2 id="statement-title" tabindex="-1" autofocus>
+      "{shown.name}: statement for {shown.month.label}"
+    </h2>
+    <p>"The mast's cost is shared by {@sliders.join(", ")}."</p>
+    <Table table={@table} label="Charges" cards={false} class="ledger charges">
+      view cell(line, field) {
+        if field == "item" {
+          <b>{line.item}</b>
+          <small class="muted">{line.basis}</small>
+        } else {
+          {figures.amount(line.amount)}
+        }
+      }
+    </Table>
+    <p class="due"><span>"Total"</span><span>{figures.money(shown.total)}</span></p>
+    <footer>
+      <button on.click={on.close()}>"Close"</button>
+      <button class="primary" on.click={Window.print()}><Icon name={icons.printer}/>"Print"</button>
+    </footer>
+  </dialog.Dialog>
+}
