@@ -12,7 +12,7 @@ import ./departure_panel { DeparturePanel }
 import ./desk
 import ./months_panel { MonthsPanel }
 import ./newcomer_panel { NewcomerPanel }
-import ./question { Question, QuestionDialog }
+import ./question { Answer, Question, QuestionDialog }
 import ./saved_panel { SavedPanel }
 import ./screen { Tab }
 import ./sliders { Sliders }
@@ -24,7 +24,12 @@ import ./workbook { Workbook }
 // No control, on any panel, signs a lease unless the owner was asked about that one and agreed.
 claim before Workbook.sign_newcomer(_, lease) { question.ask(Question.sign(lease)) returned :agree }
 
-// The same goes for deleting a saved arrangement, and for giving up one that isn't saved.
+// The same goes for ending a lease, for deleting a saved arrangement, and for giving up one that
+// isn't saved.
+claim before Workbook.end_lease(_, tenant, ending) {
+  question.ask(Question.end(tenant)) returned Answer.end(ending)
+}
+
 claim before Workbook.delete_saved(_, saved) {
   question.ask(Question.delete(saved)) returned :agree
 }

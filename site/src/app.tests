@@ -93,6 +93,9 @@ test "a double click removes just what one click does, so that one Undo brings i
   if opener == "Saved" {
     wait(1s)
     tab.click("Delete")
+  } else if opener == "Tenants" {
+    wait(1s)
+    tab.click("Remove from the whole year")
   }
 
   expect stored_workbook(tab) != workbook

@@ -136,7 +136,8 @@ test "a change that's turned down for that reason isn't announced as done" {
   (panel, button, answer) = each(
     ("Saved", "Use Taller", "Replace"),
     ("Saved", "Delete Taller", "Delete"),
-    ("Tenants", "End the lease", ""),
+    ("Tenants", "End the lease", "Remove from the whole year"),
+    ("Tenants", "End the lease", "April"),
     ("Newcomer", "Sign the lease", "Sign"),
     ("Files", "Start an empty mast", "Save it first"),
   )
@@ -144,7 +145,7 @@ test "a change that's turned down for that reason isn't announced as done" {
   tab.click(panel)
   tab.store(:local, "workbook", json.encode(example.workbook()), is_heard: false)
   tab.click(button)
-  if answer != "" { tab.click(answer) }
+  tab.click(answer)
   expect tab.count(css(".toast")) == 1 and tab.has_text(css(".toast"), "Another tab has changed")
 }
 
@@ -169,6 +170,7 @@ test "no edit touches the saved arrangements, and Undo goes back through them al
     tab.click(role(:tab, panel))
     tab.click(button)
     if button == "Sign the lease" { tab.click("Sign") }
+    if button == "End the lease" { tab.click("Remove from the whole year") }
     if button == "Use Taller" { tab.click("Replace") }
     expect stored_workbook(tab) != earlier.last()
     expect stored_workbook(tab).saved == with_two_saved().saved

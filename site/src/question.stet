@@ -1,19 +1,21 @@
-// The questions that are asked before a lease is signed or work is lost.
+// The questions that are asked before a lease is signed or ended, or work is lost.
 import widgets/dialog
 import ./arrangement { Arrangement }
 import ./desk
 import ./figures
-import ./month { whole_year }
+import ./mast { Tenant }
+import ./month { Month, whole_year }
 import ./what_if { Arrival }
-import ./workbook { Replacement, Saved }
+import ./workbook { Ending, Replacement, Saved }
 
 // Each holds what it shows, so that it can't change while the owner is reading it.
 pub type Question =
   | sign(lease: Arrival)
+  | end(Tenant)
   | replace(unsaved: Arrangement, replacement: Replacement)
   | delete(Saved)
 
-pub type Answer = agree | save_first | cancel
+pub type Answer = agree | save_first | end(Ending) | cancel
 
 var asked: Question? = none
 var answer = Answer.cancel
@@ -46,6 +48,22 @@ pub view QuestionDialog() {
       <Terms lease={lease}/>
       view choices() {
         <button class="primary" on.click={give(:agree)}>"Sign"</button>
+      }
+    </Frame>
+    :end(tenant) => <Frame title="End the lease of {tenant.name}?">
+      <p>"It runs for {tenant.term.label()}. Choose its last month, which is still billed."</p>
+      <div class="last-months" role="group" aria-label="Months to end with">
+        for month in Month.all {
+          <button
+            disabled={Int(month) < Int(tenant.term.first)}
+            on.click={give(:end(:after(month)))}
+          >
+            {month.label}
+          </button>
+        }
+      </div>
+      view choices() {
+        <button class="danger" on.click={give(:end(:removed))}>"Remove from the whole year"</button>
       }
     </Frame>
     :replace(unsaved, replacement) => <Frame title={replacement_title(replacement)}>
@@ -105,7 +123,9 @@ view Terms(lease: Arrival) {
     <dd>"{figures.measure(antenna.area)} m²"</dd>
     <dt>"Power"</dt>
     <dd>"{figures.measure(antenna.power)} kW"</dd>
-    <dt>{if term == whole_year { "Yearly price" } else { "Price for its months" }}</dt>
+    <dt>
+      {if term == whole_year { "Yearly price" } else { "Price for its months" }}
+    </dt>
     <dd>{figures.money(lease.price.total())}</dd>
   </dl>
 }

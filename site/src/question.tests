@@ -7,6 +7,8 @@ with test_tabs
 // A button that asks, where to find it, and a way to agree.
 table Asker      | opener: Str | button: Str           | yes: Str {
   sign           | "Newcomer"  | "Sign the lease"      | "Sign"
+  end            | "Tenants"   | "End the lease"       | "April"
+  remove         | "Tenants"   | "End the lease"       | "Remove from the whole year"
   use            | "Saved"     | "Use Taller"          | "Replace"
   save_and_use   | "Saved"     | "Use Taller"          | "Save it first"
   empty          | "Files"     | "Start an empty mast" | "Replace"
@@ -130,8 +132,10 @@ test "a question fits a small phone, with the widest names that can be typed" {
   var workbook = with_two_saved()
   workbook.newcomer.name = "W".repeat(40)
   workbook.saved[0].name = "W".repeat(60)
+  workbook.rename_tenant(1, "W".repeat(39) + "1")
   (opener, button) = each(
     ("Newcomer", "Sign the lease"),
+    ("Tenants", "End the lease"),
     ("Saved", "Use {workbook.saved[0].name}"),
     ("Saved", "Delete {workbook.saved[0].name}"),
   )
@@ -141,5 +145,5 @@ test "a question fits a small phone, with the widest names that can be typed" {
   tab.click(button)
   box = tab.bounding_box(css("dialog"))
   expect box.x >= 0.0 and box.x + box.width <= 340.0
-  expect not tab.overflows_horizontally(css("dialog"))
+  expect not tab.overflows_horizontally(css("dialog, dialog button"))
 }

@@ -10,7 +10,7 @@ pub fn replace_mast(replacement: Replacement) -> Bool {
     match await question.ask(:replace(today, replacement)) {
       :agree => Parting.give_up(today)
       :save_first => Parting.save_first
-      :cancel => return false
+      :cancel | :end(_) => return false
     }
   } else {
     Parting.unasked

@@ -4,8 +4,8 @@ import ./blend { Blend }
 import ./helpers { crowded_mast, uneven_mast }
 import ./mast { Section, max_cost }
 import ./page_helpers {
-  cells, enter, open_mast, open_three, open_workbook, percents, tag_bills, usual_blend,
-  with_two_saved,
+  cells, ended_in_april, enter, open_mast, open_three, open_workbook, percents, tag_bills,
+  usual_blend, with_two_saved,
 }
 
 with test_tabs
@@ -41,6 +41,7 @@ test "its what-ifs are worked out on its own mast, after today's has changed" {
   tab = with_one_saved()
   tab.click("Ana: Phone panels, 24 to 28 m, front face")
   tab.click("End the lease")
+  tab.click("Remove from the whole year")
   tab.click("Costs")
   enter(tab, "Yearly cost of section 1", "1.200")
   tab.click("Saved")
@@ -87,6 +88,7 @@ test "a new tenant isn't mistaken for one who's only in a saved arrangement" {
   tab = with_one_saved()
   tab.click("Caio: Phone panels, 6 to 10 m, right face")
   tab.click("End the lease")
+  tab.click("Remove from the whole year")
   tab.click("Add a tenant")
   tab.click("Sign the lease")
   tab.click("Sign")
@@ -134,6 +136,7 @@ test "a company that comes back as the newcomer is the one that's in the saved a
   tab = with_one_saved()
   tab.click("Tenants")
   tab.click("End the lease")
+  tab.click("Remove from the whole year")
   tab.click("Newcomer")
   enter(tab, "Newcomer's name", "Ana")
   tab.click("Saved")
@@ -250,4 +253,17 @@ test "at every width, a card shows the same figures as in a wide window, each in
     is_card = boxes[1].y > boxes[0].y
     expect not is_card or tab.bounding_boxes(css(".lines .change"))[0].x > boxes[0].x + 100.0
   }
+}
+
+test "a card uses its own tenants' months, and a changed month is unsaved work" {
+  tab = open_workbook(ended_in_april())
+  tab.click("Saved")
+  expect cells(tab, 2)[0] == "R$ 132.605,33" and cells(tab, 3)[0] == "+88.403,62"
+  tab.click("Use This year's leases")
+  tab.click("Save it first")
+  expect card_names(tab)[0] == "Arrangement"
+  expect cells(tab, 2)[0] == "R$ 44.201,71" and cells(tab, 3)[0] == "−88.403,62"
+  tab.click("Use Arrangement")
+  tab.click("Tenants")
+  expect tab.value("Last month") == "april"
 }

@@ -10,6 +10,7 @@ import ./figures { Measure }
 import ./mast { Id, Mast, Tenant }
 import ./month { Term }
 import ./parts { PayerName }
+import ./question
 import ./screen
 import ./sharing { leverage_of, power_of, sections_needed }
 import ./term_fields { TermFields }
@@ -95,7 +96,7 @@ view Editor(tenant: Tenant) {
     <div class="end">
       <NameEntry label="Tenant's name" name={tenant.name} on.enter={rename(tenant.id, value)}/>
     </div>
-    <button on.click={remove(tenant)}>"End the lease"</button>
+    <button on.click={end_lease(tenant)}>"End the lease"</button>
   </div>
 }
 
@@ -126,9 +127,16 @@ fn set_term(tenant: Id, term: Term) {
   desk.change(workbook => workbook.current.mast.set_term(tenant, term))
 }
 
-// The bills open next, so a second click can't remove the tenant who takes this one's place.
-fn remove(tenant: Tenant) {
-  if not desk.change(workbook => workbook.current.mast.remove_tenant(tenant.id)) { return }
-  toasts.show("{tenant.name} has left the mast. Undo brings it back.")
+// The bills open next, to show who makes up the difference.
+action end_lease(tenant: Tenant) {
+  skip if running
+
+  :end(ending) = await question.ask(:end(tenant)) else return
+  if not desk.change(workbook => workbook.end_lease(tenant, ending)) { return }
+  toasts.show(match ending {
+    :after(last) => "The lease of {tenant.name} ends with {last.label}."
+    :removed => "{tenant.name} has left the mast. Undo brings it back."
+  })
+
   screen.open(:bills)
 }

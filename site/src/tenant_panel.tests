@@ -2,8 +2,8 @@ import test_tabs { BrowserTab, css, open_tab }
 import ./antenna { Face }
 import ./helpers { bare_mast, panel, rent }
 import ./page_helpers {
-  cells, ended_in_april, enter, open_mast, open_three, open_workbook, pull, stored_workbook,
-  tag_bills,
+  cells, ended_in_april, enter, monthly_table, open_mast, open_three, open_workbook, pull,
+  stored_workbook, tag_bills,
 }
 
 with test_tabs
@@ -91,6 +91,7 @@ test "a tenant can be renamed, but not to a blank or to another's name" {
 test "ending a lease shows who makes up the difference" {
   tab = open_bia()
   tab.click("End the lease")
+  tab.click("Remove from the whole year")
   expect cells(tab, 1) == ["Ana", "Caio", "Owner", "All bills"]
   expect cells(tab, 6) == ["+449,19", "+138,81", "", ""]
 }
@@ -155,4 +156,42 @@ test "a lease holds its antennas' spots in the months outside it" {
   enter(tab, "Base height of antenna 2", "90")
   expect tab.has_text(css(".toast"), "That would overlap an antenna of TV Horizonte")
   expect tab.value("Base height of antenna 2") == "48"
+}
+
+test "ending a lease in April keeps the four months that were paid" {
+  tab = open_tab("/")
+  before = monthly_table(tab)
+  tab.click("Tenants")
+  tab.click("End the lease")
+  tab.press("escape")
+  expect tab.is_disabled("Undo")
+  tab.click("End the lease")
+  tab.click("April")
+  tab.reload()
+  expect stored_workbook(tab) == ended_in_april()
+  expect [2, 3, 4, 5].map(column => cells(tab, column)[0])
+    == ["20.461,07", "15.490,08", "8.250,56", "R$ 44.201,71"]
+
+  after = monthly_table(tab)
+  expect after.map(row => row[..5].join(" ")) == before.map(row => row[..5].join(" "))
+  expect after[6][5] == "4.093,75" and after[6][13] == "R$ 40.433,36"
+}
+
+test "a tenant that's removed from the whole year is gone" {
+  tab = open_tab("/")
+  tab.click("Tenants")
+  tab.click("End the lease")
+  tab.click("Remove from the whole year")
+  expect cells(tab, 1)[0] == "Rádio Sabiá FM" and cells(tab, 5)[0] == "R$ 106.498,15"
+}
+
+test "a lease can't be ended before its first month" {
+  tab = open_bia()
+  tab.type("First month", "June")
+  tab.click("End the lease")
+  expect tab.texts(css("#question-title")) == ["End the lease of Bia?"]
+  expect tab.is_disabled("May")
+  tab.click("June")
+  tab.click("Tenants")
+  expect months_shown(tab) == ("june", "june")
 }

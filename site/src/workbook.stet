@@ -3,8 +3,10 @@ import json { Json }
 import unicode
 import ./antenna { Antenna, Face, Foot }
 import ./arrangement { Arrangement }
-import ./mast { Id, Lease, Mast, Refusal, Section, Tenant, is_free }
-import ./month { whole_year }
+import ./mast {
+  Id, Lease, Mast, Refusal, Section, Tenant, has_new_term, is_free, is_without, term_from,
+}
+import ./month { Month, Term, whole_year }
 import ./payer { Payer }
 import ./spots { has_a_free_meter, is_nearest_spot }
 import ./what_if { Arrival, Newcomer, Shift, is_arrival, is_full, is_priced }
@@ -290,6 +292,33 @@ pub fn Workbook.rename_tenant(edit self, id: Id, typed: Str) {
 
   others = @current.mast.tenants.filter(tenant => tenant.id != id).map(tenant => tenant.name)
   @current.mast.rename_tenant(id, tenant_name(typed, others))
+}
+
+// A lease ends with a last month, or is removed from the whole year.
+pub type Ending = after(Month) | removed
+
+// `agreed` is the tenant as it was when the owner was asked.
+pub fn Workbook.end_lease(edit self, agreed: Tenant, ending: Ending) {
+  spec before = old @current.mast
+  claim succeeds
+    == (before.tenants.has(agreed)
+      and not (ending is :after(last) and Int(last) < Int(agreed.term.first)))
+  claim if fails { identical(self, old self) }
+  claim if succeeds {
+    match ending {
+      :after(last) => has_new_term(before, @current.mast, agreed.id, Term { ..agreed.term, last })
+      :removed => is_without(before, @current.mast, agreed.id)
+    }
+  }
+
+  claim identical(@saved, old @saved) and @newcomer == old @newcomer
+  claim @current.blend == old @current.blend
+
+  if not @current.mast.tenants.has(agreed) { fail Refusal.not_agreed }
+  match ending {
+    :after(last) => @current.mast.set_term(agreed.id, term_from(agreed.term.first, last))
+    :removed => @current.mast.remove_tenant(agreed.id)
+  }
 }
 
 pub type Replacement = saved(Saved) | empty

@@ -79,3 +79,10 @@ test "agreeing to give up one mast doesn't give up another" {
   workbook.current.mast.add_section()
   expect workbook.replace_mast(:empty, agreed) fails Refusal.not_agreed
 }
+
+test "a lease isn't ended if its tenant has changed since the owner was asked" {
+  var workbook = example.workbook()
+  asked = copy workbook.current.mast.tenants[0]
+  workbook.current.mast.set_term(asked.id, Term { first: :march, last: :may })
+  expect workbook.end_lease(asked, each(Ending.removed, :after(:june))) fails Refusal.not_agreed
+}
