@@ -2,7 +2,7 @@
 .bar i { transition: width 0.15s; }
 
 .name:hover { text-decoration: underline; }
-
+.term { display: block; }
 
 /* A fixed width keeps the columns from jumping about during a drag. */
 .bills :global(th:last-child) { width: 7.5rem; }

@@ -5,6 +5,7 @@ import extra/data_table { Table, TableRow, column }
 import ./blend { ByMethod, Method }
 import ./desk
 import ./figures { Reais }
+import ./month { whole_year }
 import ./parts { Change, Colored, PayerName, bar_width }
 import ./payer { Payer }
 import ./screen
@@ -53,9 +54,12 @@ view Cell(row: Row, field: Text) {
   match field {
     "name" => {
       match row.payer {
-        :tenant(tenant) => <button class="plain name" on.click={screen.go_to_tenant(tenant.id)}>
-          <PayerName payer={row.payer}/>
-        </button>
+        :tenant(tenant) => {
+          <button class="plain name" on.click={screen.go_to_tenant(tenant.id)}>
+            <PayerName payer={row.payer}/>
+          </button>
+          if tenant.term != whole_year { <small class="muted term">{tenant.term.label()}</small> }
+        }
         :owner => <PayerName payer={row.payer}/>
       }
       <Colored payer={row.payer}><Bar parts={row.parts}/></Colored>

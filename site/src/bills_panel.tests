@@ -1,5 +1,5 @@
 import test_tabs { css, role }
-import ./helpers { bare_mast }
+import ./helpers { bare_mast, three_part_year }
 import ./page_helpers {
   cells, enter, open_mast, open_three, open_workbook, stored_workbook, with_two_saved,
 }
@@ -84,4 +84,9 @@ test "the table can be sorted by amount" {
 test "the owner pays for an empty mast, even one that costs nothing" {
   expect cells(open_mast(bare_mast([70])), 5) == ["R$ 70,00", "R$ 70,00"]
   expect cells(open_mast(bare_mast([0])), 5) == ["R$ 0,00", "R$ 0,00"]
+}
+
+test "a part-year tenant's row gives its months" {
+  tab = open_mast(three_part_year())
+  expect tab.texts(css(".bills .term")) == ["January to March", "January to June"]
 }

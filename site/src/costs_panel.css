@@ -3,10 +3,7 @@
 .costs :global(th:nth-child(3)) { width: 11rem; }
 .span { margin-inline-start: 8px; white-space: nowrap; }
 .sum { margin-block: 0; }
-
-@container panels (width < 660px) {
-  .costs :global(td:nth-child(4)) { white-space: normal; }
-}
+.costs :global(td:nth-child(4)) { white-space: normal; }
 
 @container panels (width < 560px) {
   .span, .costs :global(:is(th, td):nth-child(4)) { display: none; }

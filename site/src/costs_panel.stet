@@ -7,7 +7,9 @@ import ./billing { Billing }
 import ./desk
 import ./entry { CostEntry, MetersEntry }
 import ./figures { Reais }
-import ./mast { Section, max_section_height, max_sections, min_section_height }
+import ./mast {
+  Section, Tenant, max_section_height, max_sections, min_section_height, months_without,
+}
 import ./sharing { needs_section }
 
 data Row { position: Size, base: Int, section: Section, sharing: Text }
@@ -25,21 +27,38 @@ live rows = List
   })
   .reversed()
 
-// Says who pays a section's height part. Tenants' shares can differ by an odd centavo.
+// Says who pays a section's height part, over the whole year.
 fn describe_sharing(arrangement: Arrangement, billing: Billing, position: Size) -> Text {
   split = billing.split_of(position)
-  var users = List<(Text, Reais)>()
+  var users = List<(Tenant, Reais)>()
   for i, tenant in arrangement.mast.tenants {
     if needs_section(arrangement.mast, tenant.id, position) {
-      users.push((tenant.name, split.tenants[i]))
+      users.push((tenant, split.tenants[i]))
     }
   }
 
-  (first_name, first_share) =
-    users.first() else return "Unused, so the owner pays {figures.money(split.owner)}"
-  if users.size == 1 { return "{first_name} pays {figures.money(first_share)}" }
-  about = if users.all(((_, share)) => share == first_share) { "" } else { "about " }
-  "{users.size} tenants pay {about}{figures.money(first_share)} each"
+  owners_part = "so the owner pays {figures.money(split.owner)}"
+  tenants_part = describe_shares(users) else return "Unused, {owners_part}"
+  unused = months_without(users.map(((tenant, _)) => tenant))
+  if unused == 0 { return tenants_part }
+  "{tenants_part}. Unused for {unused.with_noun("month", "months")}, {owners_part}"
+}
+
+// Tenants with the same months pay the same, apart from odd centavos.
+fn describe_shares(users: [(Tenant, Reais)]) -> Text? {
+  (first, first_share) = try users.first()
+  if users.size == 1 { return "{first.name} pays {figures.money(first_share)}" }
+  shares = users.map(((_, share)) => share)
+  (least, most) = (try shares.min(), try shares.max())
+  amount = if least == most {
+    figures.money(least)
+  } else if users.all(((tenant, _)) => tenant.term == first.term) {
+    "about {figures.money(first_share)}"
+  } else {
+    "{figures.money(least)} to {figures.money(most)}"
+  }
+
+  "{users.size} tenants pay {amount} each"
 }
 
 pub view CostsPanel() {

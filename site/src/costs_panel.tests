@@ -1,6 +1,6 @@
 import test_tabs { BrowserTab, css, open_tab, wait }
 import ./blend { Blend }
-import ./helpers { uneven_mast }
+import ./helpers { three_part_year, uneven_mast }
 import ./page_helpers { cells, enter, open_mast, open_three, tag_bills }
 
 with test_tabs
@@ -100,4 +100,17 @@ test "a cost with one comma before three digits is refused, with both ways to wr
     enter(tab, "Yearly cost of section 1", typed)
     expect tab.texts(css(".sum b")) == [year]
   }
+}
+
+// The third section's R$ 400 has four odd centavos, and Ana's three months each get one.
+test "what's paid for a section is the sum of its months, and it says how many are unused" {
+  tab = open_mast(three_part_year(), Blend.only(:height))
+  tab.click("Costs")
+  expect cells(tab, 4) == [
+    "Unused, so the owner pays R$ 100,00",
+    "Ana pays R$ 100,02. Unused for 9 months, so the owner pays R$ 299,98",
+    "2 tenants pay R$ 75,00 to R$ 225,00 each. Unused for 6 months, so the owner pays R$ 300,00",
+    "3 tenants pay R$ 75,00 to R$ 637,50 each",
+  ]
+  expect not tab.overflows_horizontally(css(".ledger"))
 }

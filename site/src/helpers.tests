@@ -45,6 +45,14 @@ pub fn three_tenants() -> Mast {
   mast
 }
 
+// The same mast, but Ana leaves after March and Bia after June.
+pub fn three_part_year() -> Mast {
+  var mast = three_tenants()
+  mast.set_term(1, Term { first: :january, last: :march })
+  mast.set_term(2, Term { first: :january, last: :june })
+  mast
+}
+
 // The same tenants, costs and bills, but the sections end at 15, 20, 50 and 60 m.
 pub fn uneven_mast() -> Mast {
   var mast = three_tenants()

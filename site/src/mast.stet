@@ -229,6 +229,11 @@ pub fn Mast.rename_tenant(edit self, id: Id, name: Str) {
   @tenants[position].name = name
 }
 
+// How many months there are in which none of these tenants has a lease.
+pub fn months_without(tenants: [Tenant]) -> Size {
+  Month.all.count(month => not tenants.any(tenant => tenant.term.has(month)))
+}
+
 pub fn term_from(first: Month, last: Month) -> Term {
   claim fails == (Int(first) > Int(last))
   claim if succeeds { result.first == first and result.last == last }

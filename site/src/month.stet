@@ -29,6 +29,10 @@ pub fn Term.label(self) -> Text {
   if @first == @last { @first.label } else { "{@first.label} to {@last.label}" }
 }
 
+pub fn Term.short_label(self) -> Text {
+  if @first == @last { @first.short_label } else { "{@first.short_label}–{@last.short_label}" }
+}
+
 // The words that follow a price.
 pub fn Term.period(self) -> Text {
   if self == whole_year { "a year" } else { "for {@label()}" }

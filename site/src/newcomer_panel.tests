@@ -236,6 +236,7 @@ test "a newcomer from September is priced and signed for four months, and change
     == before.map(row => row[..9].join(" "))
   expect after[6][..10].join(" ") == "Arara Telecom — — — — — — — — 7.337,52"
   expect after[0][9] == "8.706,48" and after[7][9] == "0,00"
+  expect tab.texts(css(".band .idle")) == ["Unused for 8 months"]
 
   // The next newcomer starts with the whole year.
   tab.click("Newcomer")

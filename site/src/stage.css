@@ -47,6 +47,7 @@
 .caption > * { width: 100%; white-space: nowrap; }
 .caption b { font-weight: 600; font-variant-numeric: tabular-nums; }
 .caption .level, .caption small { color: light-dark(#35465c, #b6c2d9); font-size: 11.5px; }
+.caption .idle { white-space: normal; }
 .level { padding-top: 3px; }
 
 .users { display: flex; gap: 2px; }
@@ -131,6 +132,11 @@
 }
 
 .tag b { overflow: hidden; font-weight: 600; text-overflow: ellipsis; }
+
+/* Three lines have to fit where twelve labels have room for two. */
+.tag:has(.term) { padding-block: 1px; line-height: 1.05; }
+.tag:has(.term) .figures { height: 1.05em; }
+.term { color: var(--muted-foreground); font-size: 11px; }
 
 /* A change that there's no room for wraps out of sight, so that no number is cut in two. */
 .figures { display: flex; flex-wrap: wrap; justify-content: space-between; gap: 0 4px; height: 1.3em; overflow: hidden; font-size: 12px; }

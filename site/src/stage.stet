@@ -1,6 +1,7 @@
 // The side view of the mast, with each tenant's bill beside its highest antenna.
 import ./figures
-import ./mast { Id, Lease, Mast }
+import ./mast { Id, Lease, Mast, months_without }
+import ./month { whole_year }
 import ./moving
 import ./parts { Change }
 import ./scene
@@ -40,6 +41,7 @@ view SectionBand(mast: Mast, position: Int) {
   users = mast.tenants.filter(
     tenant => tenant.id != scene.shown.leaver and needs_section(mast, tenant.id, position)
   )
+  unused = months_without(users)
 
   <div
     class="band"
@@ -52,6 +54,9 @@ view SectionBand(mast: Mast, position: Int) {
     <div class="caption">
       <span class="level">"{base + section.height} m"</span>
       <b>{figures.money(section.cost)}</b>
+      if not users.is_empty() and unused > 0 {
+        <small class="idle">"Unused for {unused.with_noun("month", "months")}"</small>
+      }
       <span class="users" aria-hidden="true">
         for user in users { <i class="color-{user.color}"></i> }
       </span>
@@ -120,6 +125,9 @@ view TenantLabel(label: Label) {
     }
   >
     <b>{label.tenant.name}</b>
+    if label.tenant.term != whole_year {
+      <span class="term">{label.tenant.term.short_label()}</span>
+    }
     <span class="figures">
       <span class="bill">
         if scene.shown.billing.bill_of(label.tenant.id) is some(bill) {

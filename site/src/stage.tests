@@ -1,5 +1,6 @@
 import test_tabs { css, open_tab }
-import ./helpers { uneven_mast }
+import ./helpers { crowded_mast, three_part_year, uneven_mast }
+import ./month { Term }
 import ./page_helpers { open_mast, open_three }
 
 with test_tabs
@@ -51,4 +52,30 @@ test "a label stands level with its antenna, and opens its tenant" {
   expect (label.y + label.height / 2.0 - antenna.y - antenna.height / 2.0).abs() < 1.0
   tab.click(css(".tag.color-2"))
   expect tab.value("Tenant's name") == "Caio"
+}
+
+test "a part-year tenant has its months, and a section says for how many it's unused" {
+  tab = open_mast(three_part_year())
+  expect tab.texts(css(".tag .term")) == ["Jan–Jun", "Jan–Mar"]
+  expect tab.texts(css(".band small")) == [
+    "3 tenants need it",
+    "Unused for 6 months", "2 tenants need it",
+    "Unused for 9 months", "1 tenant needs it",
+    "Unused",
+  ]
+
+  // Caio is the largest, and the only one who stays after June.
+  tab.click("Largest leaves")
+  expect tab.texts(css(".band .idle"))
+    == ["Unused for 6 months", "Unused for 6 months", "Unused for 9 months"]
+}
+
+test "twelve labels with months don't overlap, even on a phone" {
+  var mast = crowded_mast()
+  for id in 1..=12 { mast.set_term(id, Term { first: :march, last: :november }) }
+  tab = open_mast(mast)
+  tab.resize(each(320, 1100), 600)
+  tags = tab.bounding_boxes(css(".tag"))
+  for i in 1..12 { expect not tags[i].overlaps(tags[i - 1]) }
+  expect not tab.overflows_horizontally(css(".tag .term, .idle"))
 }
