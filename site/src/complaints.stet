@@ -13,7 +13,8 @@ pub data Complaint {
   // What its bill would be under each method by itself.
   alone: ByMethod,
 
-  // The whole cost of the sections that it needs, which is what a mast of its own might come to.
+  // The whole cost of the sections that it needs, for its months and rounded down. That's what a
+  // mast of its own might come to.
   own_mast: Reais,
 }
 
@@ -45,7 +46,7 @@ pub fn complaints(today: Arrangement) -> List<Complaint> {
     complaint.own_mast.units
       == today.mast.sections[..sections_needed(today.mast, complaint.tenant.id)].sum(
         it => it.cost.units
-      )
+      ) * complaint.tenant.term.length() / 12
   }
 
   mast = today.mast
@@ -62,7 +63,8 @@ pub fn complaints(today: Arrangement) -> List<Complaint> {
     }
 
     needed = mast.sections[..sections_needed(mast, blended.tenant.id)]
-    own_mast = needed.sum(section => section.cost)
+    yearly = needed.sum(section => section.cost)
+    own_mast = Reais.units(yearly.units * blended.tenant.term.length() / 12)
     found.push(Complaint { tenant: blended.tenant, bill: blended.total(), alone, own_mast })
   }
 

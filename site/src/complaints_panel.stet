@@ -3,6 +3,7 @@ import ./blend { Method }
 import ./complaints { Complaint, complaints }
 import ./desk
 import ./figures { Reais }
+import ./month { whole_year }
 import ./parts { PayerName, bar_width }
 
 pub view ComplaintsPanel() {
@@ -35,6 +36,7 @@ pub view ComplaintsPanel() {
 
 view Case(complaint: Complaint, longest: Reais) {
   saving = complaint.saving()
+  period = if complaint.tenant.term == whole_year { "in all" } else { "for its months" }
 
   <li class="color-{complaint.tenant.color}">
     <div>
@@ -51,7 +53,7 @@ view Case(complaint: Complaint, longest: Reais) {
       </p>
       if complaint.bill > complaint.own_mast {
         <p class="warning">
-          "It has a point: the sections that it needs cost only {figures.money(complaint.own_mast)} in all."
+          "It has a point: the sections that it needs cost only {figures.money(complaint.own_mast)} {period}."
         </p>
       }
     </div>

@@ -1,7 +1,8 @@
-import test_tabs { css }
+import test_tabs { css, open_tab }
 import ./blend { Blend }
-import ./helpers { bare_mast, panel, rent }
-import ./page_helpers { open_mast, open_three }
+import ./helpers { bare_mast, panel, rent, three_part_year }
+import ./month { Term }
+import ./page_helpers { enter, open_mast, open_three }
 
 with test_tabs
 
@@ -37,4 +38,32 @@ test "a tenant who pays more than all of its sections cost is pointed out" {
     == ["It has a point: the sections that it needs cost only R$ 100,00 in all."]
   tab.click("Use only height")
   expect tab.count(css(".complaints .warning")) == 0
+}
+
+test "the sections that a part-year tenant needs count only for its months" {
+  tab = open_tab("/")
+  tab.click("Use only power")
+  tab.click(css(".tag.color-5"))
+  enter(tab, "Power of antenna 1", "500")
+  tab.type("Last month", "March")
+  tab.click("Complaints")
+  expect tab.texts(css(".color-5 .case"))[0].starts_with("Pays R$ 91.807,92.")
+  expect tab.texts(css(".color-5 .warning"))
+    == ["It has a point: the sections that it needs cost only R$ 29.600,00 for its months."]
+}
+
+test "that cost is rounded down" {
+  var mast = bare_mast([100, 900])
+  rent(edit mast, "Low", [panel(:left, 0)])
+  mast.set_term(1, Term { first: :may, last: :june })
+  tab = open_mast(mast, Blend.only(:power))
+  tab.click("Complaints")
+  expect tab.texts(css(".complaints .warning"))[0].contains("only R$ 16,66 for")
+}
+
+// Caio is alone for six months. Before that it shares with Bia for three, and with both for three.
+test "each method alone keeps everyone's months" {
+  tab = open_mast(three_part_year())
+  tab.click("Complaints")
+  expect tab.texts(css(".color-2 .alone")) == ["637,50", "1.308,32", "1.175,00"]
 }

@@ -1,7 +1,7 @@
 import test_tabs { css }
 import ./blend { Blend }
 import ./helpers { bare_mast }
-import ./page_helpers { cells, open_mast, open_three, tag_bills }
+import ./page_helpers { cells, ended_in_april, open_mast, open_three, open_workbook, tag_bills }
 
 with test_tabs
 
@@ -22,4 +22,18 @@ test "nobody can leave an empty mast" {
   tab = open_mast(bare_mast([1]))
   tab.click("Largest leaves")
   expect tab.is_visible("There's no tenant who could leave.")
+}
+
+test "the largest goes by the yearly bill, and leaves for all its months" {
+  tab = open_workbook(ended_in_april())
+  tab.click("Largest leaves")
+  expect tab.texts(css(".headline h3"))
+    == ["If Rádio Sabiá FM left, R$ 96.357,33 a year would fall on the rest"]
+  expect cells(tab, 1)[0] == "TV Horizonte" and cells(tab, 4)[0] == "+9.989,65"
+
+  tab.click("Tenants")
+  tab.type("Last month", "November")
+  tab.click("Largest leaves")
+  expect tab.texts(css(".headline h3"))
+    == ["If TV Horizonte left, R$ 121.554,89 for January to November would fall on the rest"]
 }

@@ -23,6 +23,10 @@ pub view HelpDialog(keys: view(), on.close) {
     <p>
       "They go to the shares that rounding cut the most, so the bills always add up to the cost exactly."
     </p>
+    <h3>"Months"</h3>
+    <p>
+      "For each month, the year's cost is shared as if only that month's tenants were on the mast, and the month bills a twelfth of each share. A share's odd centavos are dealt one to a month, carrying on where the share before it stopped. A yearly bill is the sum of its twelve months."
+    </p>
     <h3>"Keys"</h3>
     <p>
       "Once an antenna has the focus, the arrow keys move it by a meter or to the next face. With Shift, it moves by five meters."

@@ -24,6 +24,12 @@ pub const whole_year = Term { first: :january, last: :december }
 
 pub fn Term.has(self, month: Month) -> Bool { Int(@first) <= Int(month) <= Int(@last) }
 
+pub fn Term.length(self) -> Int {
+  claim result == Month.all.count(month => @has(month))
+
+  Int(@last) - Int(@first) + 1
+}
+
 // As in "September to December", or "May" for a single month.
 pub fn Term.label(self) -> Text {
   if @first == @last { @first.label } else { "{@first.label} to {@last.label}" }

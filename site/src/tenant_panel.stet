@@ -8,11 +8,12 @@ import ./desk
 import ./entry { NameEntry }
 import ./figures { Measure }
 import ./mast { Id, Mast, Tenant }
-import ./month { Term }
+import ./month { Month, Term }
 import ./parts { PayerName }
 import ./question
 import ./screen
 import ./sharing { leverage_of, power_of, sections_needed }
+import ./statement { Portion }
 import ./term_fields { TermFields }
 
 pub view TenantPanel() {
@@ -47,7 +48,7 @@ view Statement(tenant: Tenant) {
     for method in Method.all {
       <div>
         <dt><i class="swatch fill-{method.name}"></i>{method.label}</dt>
-        <dd class="reason">{reason(desk.today.mast, tenant.id, method)}</dd>
+        <dd class="reason">{reason(desk.today.mast, tenant, method)}</dd>
         <dd class="due">{figures.money(bill.parts.of_method(method))}</dd>
       </div>
     }
@@ -62,25 +63,34 @@ view Statement(tenant: Tenant) {
 }
 
 // The facts that a tenant's share rests on, under one method.
-fn reason(mast: Mast, tenant: Id, method: Method) -> Text {
-  top = mast.antennas_of(tenant).map(it => it.top()).max() else return "Has no antenna"
+fn reason(mast: Mast, tenant: Tenant, method: Method) -> Text {
+  top = mast.antennas_of(tenant.id).map(it => it.top()).max() else return "Has no antenna"
+  months = Month.all.filter(month => tenant.term.has(month)).map(month => mast.during(month))
   match method {
     :height => {
-      needed = sections_needed(mast, tenant)
+      needed = sections_needed(mast, tenant.id)
       "Reaches {top} m, so it needs {needed} of {mast.sections.size.with_noun("section", "sections")}"
     }
     :wind => {
-      leverage = leverage_of(mast, tenant)
-      share = figures.percent(leverage, mast.tenants.sum(it => leverage_of(mast, it.id)))
+      leverage = leverage_of(mast, tenant.id)
+      share = percent_range(months.map(it => Portion.of_leverage(it, tenant.id)))
       rounded = (leverage + leverage_per_cubic_meter / 2) / leverage_per_cubic_meter
       "Area times height is {figures.whole(rounded)} m³, or {share} of the leverage"
     }
     :power => {
-      power = power_of(mast, tenant)
-      share = figures.percent(power, mast.tenants.sum(it => power_of(mast, it.id)))
+      power = power_of(mast, tenant.id)
+      share = percent_range(months.map(it => Portion.of_power(it, tenant.id)))
       "Draws {figures.measure(Measure.units(power))} kW, or {share} of the electricity"
     }
   }
+}
+
+// A tenant's own figure is the same all year, so its percentage is lowest when the whole is
+// largest.
+fn percent_range(portions: [Portion]) -> Text {
+  sorted = portions.sorted_by(portion => portion.whole)
+  (lowest, highest) = (sorted[sorted.size - 1].percent(), sorted[0].percent())
+  if lowest == highest { lowest } else { "{lowest} to {highest}" }
 }
 
 view Editor(tenant: Tenant) {

@@ -195,3 +195,19 @@ test "a lease can't be ended before its first month" {
   tab.click("Tenants")
   expect months_shown(tab) == ("june", "june")
 }
+
+test "a percentage that varies over a tenant's months is given as the lowest and the highest" {
+  tab = open_workbook(ended_in_april())
+  tab.click(css(".tag.color-1"))
+  expect tab.texts(css(".reason"))[1..3] == [
+    "Area times height is 146 m³, or 8,1% to 12,9% of the leverage",
+    "Draws 25 kW, or 36,8% to 52,4% of the electricity",
+  ]
+
+  // From May on, it's the same in each of its months.
+  tab.type("First month", "May")
+  expect tab.texts(css(".reason"))[1..3] == [
+    "Area times height is 146 m³, or 12,9% of the leverage",
+    "Draws 25 kW, or 52,4% of the electricity",
+  ]
+}
