@@ -47,12 +47,3 @@ p, h3 { overflow-wrap: anywhere; }
 /* The answer that a panel gives, before its details. */
 .headline h3 { margin: 0; font-size: 1.2rem; font-weight: 400; }
 .headline p { margin: 2px 0 0; color: var(--muted-foreground); }
-
-/* A statement is for a tenant's eyes, so the others' bills can't show around it. On paper the look
-   only covers the page, which would still run on to further sheets, and be in a PDF's text. */
-dialog.monthly::backdrop { background: var(--background); }
-
-@media print {
-  body:has(dialog.monthly) :not(:has(dialog.monthly), dialog.monthly, dialog.monthly *),
-  dialog.monthly :is(footer, .toasts) { display: none !important; }
-}

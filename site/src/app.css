@@ -33,3 +33,9 @@ main > :global(.stage) { position: sticky; top: 16px; height: calc(100dvh - 84px
 @media (width < 380px) {
   h1 :global(svg) { display: none; }
 }
+
+/* A statement is printed alone. The look only covers the page with it, so the others' bills would
+   run on to further sheets, and be in a PDF's text. */
+@media print {
+  .app > :global(:has(~ dialog.monthly)) { display: none; }
+}

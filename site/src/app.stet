@@ -17,6 +17,7 @@ import ./saved_panel { SavedPanel }
 import ./screen { Tab }
 import ./sliders { Sliders }
 import ./stage { Stage }
+import ./statement_dialog { StatementDialog }
 import ./tenant_panel { TenantPanel }
 import ./toolbar { Toolbar }
 import ./workbook { Workbook }
@@ -62,6 +63,7 @@ view Page() {
     <dialog.ConfirmDialog/>
     <toasts.ToastList/>
     <tooltips.Tooltips/>
+    <StatementDialog/>
   </div>
 }
 

@@ -55,13 +55,31 @@ pub fn bill_month(mast: Mast, blend: Blend, month: Month) -> Sharing {
 pub fn bill(mast: Mast, blend: Blend) -> Billing {
   claim result.bills.map(bill => bill.tenant) == mast.tenants
 
-  months = Month.all.map(month => bill_month(mast, blend, month))
+  months = bill_months(mast, blend)
   bills = mast.tenants.map(tenant => Bill {
     tenant,
     parts: add_up(months.map(it => it.parts_of(tenant.id))),
   })
 
   Billing { bills, owner: add_up(months.map(it => it.owner)), months }
+}
+
+// The year is shared again only when the tenants change, since this runs at every step of a drag.
+fn bill_months(mast: Mast, blend: Blend) -> List<Sharing> {
+  claim result.size == 12
+  claim every i, month in Month.all { result[i] == bill_month(mast, blend, month) }
+
+  var months = List<Sharing>(), shared_for = Month.january
+  var shared = share(mast.during(shared_for), blend)
+  for month in Month.all {
+    if mast.tenants.any(tenant => tenant.term.has(month) != tenant.term.has(shared_for)) {
+      (shared, shared_for) = (share(mast.during(month), blend), month)
+    }
+
+    months.push(shared.twelfth(month))
+  }
+
+  months
 }
 
 fn add_up(parts: [ByMethod]) -> ByMethod {

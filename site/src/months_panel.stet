@@ -3,12 +3,10 @@ import fields
 import extra/data_table { Table, TableRow, column }
 import ./desk
 import ./figures { Reais }
-import ./mast { Id }
 import ./month { Month }
 import ./parts { PayerName }
 import ./payer { Payer }
-import ./statement { Statement }
-import ./statement_dialog { StatementDialog }
+import ./statement_dialog
 
 // A month outside the payer's lease has no bill.
 data Row { payer: Payer, months: List<Reais?>, year: Reais }
@@ -19,17 +17,6 @@ live rows = desk.billing.charges().map(((payer, parts)) => Row {
   months: desk.billing.monthly_bills(payer),
   year: parts.total(),
 })
-
-// The tenant and the month whose statement is open. It follows the bills, so it's never stale.
-var chosen: (Id, Month)? = none
-live opened = if @chosen is some((id, month)) { Statement.of(desk.today, id, month) } else { none }
-
-// Undo or another tab can take that month away, and Redo shouldn't open its statement again.
-task close_lost_statement {
-  run while @chosen is not none and @opened is none
-
-  @chosen = none
-}
 
 pub view MonthsPanel() {
   live columns = [column("payer", "Payer", sortable: false)]
@@ -48,9 +35,6 @@ pub view MonthsPanel() {
       <Totals/>
     }
   </Table>
-  if @opened is some(shown) {
-    <StatementDialog shown={shown} on.close={@chosen = none}/>
-  }
 }
 
 view Cell(row: Row, field: Text) {
@@ -60,7 +44,7 @@ view Cell(row: Row, field: Text) {
       <button
         class="plain"
         aria-label="{tenant.name}, {month.label}: {figures.amount(due)}"
-        on.click={@chosen = (tenant.id, month)}
+        on.click={statement_dialog.open(tenant.id, month)}
       >
         <Figure month={month} amount={amount}/>
       </button>

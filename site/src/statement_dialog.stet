@@ -1,11 +1,31 @@
-// A tenant's statement for a month. Its rules for paper are in style.css.
+// A tenant's statement for a month. app.css keeps the rest of the page off the paper.
 import fields
 import icons { Icon }
 import extra/data_table { Table, column }
 import widgets/dialog
 import ./blend { Method }
+import ./desk
 import ./figures { Reais }
+import ./mast { Id }
+import ./month { Month }
 import ./statement { Statement }
+
+// The tenant and the month whose statement is open. It follows the bills, so it's never stale.
+var chosen: (Id, Month)? = none
+live opened = if @chosen is some((id, month)) { Statement.of(desk.today, id, month) } else { none }
+
+// Undo or another tab can take that month away, and Redo shouldn't open its statement again.
+task close_lost_statement {
+  run while @chosen is not none and @opened is none
+
+  @chosen = none
+}
+
+pub fn open(tenant: Id, month: Month) { @chosen = (tenant, month) }
+
+pub view StatementDialog() {
+  if @opened is some(shown) { <Sheet shown={shown} on.close={@chosen = none}/> }
+}
 
 data Line { item: Text, basis: Text, amount: Reais }
 Line is fields.Fields
@@ -31,7 +51,7 @@ fn lines_of(shown: Statement) -> List<Line> {
   ]
 }
 
-pub view StatementDialog(shown: Statement, on.close) {
+view Sheet(shown: Statement, on.close) {
   live sliders = Method.all.map(method => "{shown.blend.of_method(method)}% {method.name}")
   live lines = lines_of(shown)
   live columns = [
