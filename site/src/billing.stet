@@ -2,6 +2,7 @@
 // and a yearly bill is the sum of its twelve months.
 import ./blend { Blend, ByMethod }
 import ./figures { Reais }
+import ./load { during, loads_of }
 import ./mast { Id, Mast }
 import ./month { Month }
 import ./payer { Payer }
@@ -49,7 +50,7 @@ pub fn Billing.split_of(self, section: Size) -> Split {
 }
 
 pub fn bill_month(mast: Mast, blend: Blend, month: Month) -> Sharing {
-  share(mast.during(month), blend).twelfth(month)
+  share(mast.sections, blend, during(loads_of(mast), month)).twelfth(month)
 }
 
 pub fn bill(mast: Mast, blend: Blend) -> Billing {
@@ -69,11 +70,13 @@ fn bill_months(mast: Mast, blend: Blend) -> List<Sharing> {
   claim result.size == 12
   claim every i, month in Month.all { result[i] == bill_month(mast, blend, month) }
 
-  var months = List<Sharing>(), shared_for = Month.january
-  var shared = share(mast.during(shared_for), blend)
+  loads = loads_of(mast)
+  var months = List<Sharing>(), sharers = during(loads, :january)
+  var shared = share(mast.sections, blend, sharers)
   for month in Month.all {
-    if mast.tenants.any(tenant => tenant.term.has(month) != tenant.term.has(shared_for)) {
-      (shared, shared_for) = (share(mast.during(month), blend), month)
+    present = during(loads, month)
+    if present != sharers {
+      (shared, sharers) = (share(mast.sections, blend, present), present)
     }
 
     months.push(shared.twelfth(month))

@@ -1,4 +1,4 @@
-import ./helpers { DatedPlan, Plan, bare_mast, panel, rent }
+import ./helpers { DatedPlan, Plan, bare_mast, panel, rent, share_year }
 import ./mast { Cost }
 import ./month { Term }
 
@@ -43,7 +43,7 @@ fn plain_month(mast: Mast, blend: Blend, month: Int) -> List<Reais> {
   }
 
   var next = 0, found = List<Reais>()
-  for amount in in_dealing_order(share(then, blend)) {
+  for amount in in_dealing_order(share_year(then, blend)) {
     var twelfths = List.filled(12, amount.units / 12)
     for _ in 0..amount.units % 12 {
       twelfths[next] += 1
@@ -77,7 +77,7 @@ test "every share of every month is a plain model's" (plan: DatedPlan, blend: Bl
 }
 
 test "whole-year leases pay what sharing the year at once gives" (plan: Plan, blend: Blend) {
-  (billing, shared) = (bill(plan.build(), blend), share(plan.build(), blend))
+  (billing, shared) = (bill(plan.build(), blend), share_year(plan.build(), blend))
   expect billing.bills == shared.bills and billing.owner == shared.owner
   expect [0, 1, 2, 3].map(section => billing.split_of(section)) == shared.sections
 }

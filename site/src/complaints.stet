@@ -3,8 +3,9 @@ import ./arrangement { Arrangement }
 import ./billing { bill }
 import ./blend { Blend, ByMethod, Method }
 import ./figures { Reais }
+import ./load { sections_needed }
 import ./mast { Mast, Tenant }
-import ./sharing { centavos, sections_needed }
+import ./sharing { centavos }
 
 pub data Complaint {
   tenant: Tenant,

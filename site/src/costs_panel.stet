@@ -7,10 +7,10 @@ import ./billing { Billing }
 import ./desk
 import ./entry { CostEntry, MetersEntry }
 import ./figures { Reais }
+import ./load { needs_section }
 import ./mast {
   Section, Tenant, max_section_height, max_sections, min_section_height, months_without,
 }
-import ./sharing { needs_section }
 
 data Row { position: Size, base: Int, section: Section, sharing: Text }
 Row is fields.Fields

@@ -1,7 +1,10 @@
 // Small masts for the tests, with figures that are easy to work out by hand.
 import ./antenna { Antenna, Area, Face, Foot, Length, Power }
+import ./blend { Blend }
+import ./load { loads_of }
 import ./mast { Cost, Id, Lease, Mast, Section, SectionHeight }
 import ./month { Term }
+import ./sharing { Sharing, share }
 
 // Each section is ten meters tall.
 pub fn bare_mast(costs: [Cost]) -> Mast {
@@ -61,6 +64,9 @@ pub fn uneven_mast() -> Mast {
   mast.set_section(0, Section { height: 15, cost: 900 })
   mast
 }
+
+// The whole year at once, among all of the mast's tenants.
+pub fn share_year(mast: Mast, blend: Blend) -> Sharing { share(mast.sections, blend, loads_of(mast)) }
 
 pub data Wish { tenant: Int where 1 <= it <= 4, face: Face, foot: Foot, area: Area, power: Power }
 

@@ -113,23 +113,6 @@ pub fn Mast.antennas_of(self, tenant: Id) -> List<Antenna> {
   @leases.values().filter(lease => lease.tenant == tenant).map(lease => lease.antenna)
 }
 
-// The mast as if only that month's tenants were on it.
-pub fn Mast.during(self, month: Month) -> Mast {
-  claim result.sections == @sections
-  claim result.tenants == @tenants.filter(tenant => tenant.term.has(month))
-  claim every id: Id {
-    if @leases.get(id) is some(lease) and result.tenants.any(it => it.id == lease.tenant) {
-      result.leases.get(id) == lease
-    } else {
-      not result.leases.has(id)
-    }
-  }
-
-  tenants = @tenants.filter(tenant => tenant.term.has(month))
-  leases = @leases.filter((_, lease) => tenants.any(tenant => tenant.id == lease.tenant))
-  Mast { sections: @sections, tenants, leases }
-}
-
 // It's the lowest that's free, since a backup may have used the highest.
 pub fn Mast.new_lease_id(self) -> Id {
   claim not @leases.has(result)
@@ -196,7 +179,12 @@ pub fn Mast.unmount(edit self, id: Id) {
 pub fn Mast.add_tenant(edit self, id: Id, name: Str, term: Term = whole_year) {
   require not @tenants.any(tenant => tenant.id == id)
   claim succeeds == (old @tenants.size < max_tenants)
-  claim if fails { identical(self, old self) } else { is_added(old @tenants, @tenants, id, name, term) }
+  claim if fails {
+    identical(self, old self)
+  } else {
+    is_added(old @tenants, @tenants, id, name, term)
+  }
+
   claim @sections == old @sections and identical(@leases, old @leases)
 
   if @tenants.size == max_tenants { fail Refusal.too_many_tenants }

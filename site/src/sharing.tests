@@ -1,10 +1,10 @@
-import ./antenna { Face }
-import ./helpers { Plan, bare_mast, panel, rent, three_tenants, uneven_mast }
-import ./mast { Cost, Section }
+import ./antenna { Antenna, Face }
+import ./helpers { Plan, bare_mast, panel, rent, share_year, three_tenants, uneven_mast }
+import ./mast { Cost, Mast }
 
 // The tenants' bills, and then the owner's.
 fn totals(mast: Mast, blend: Blend) -> List<Reais> {
-  shared = share(mast, blend)
+  shared = share_year(mast, blend)
   shared.bills.map(bill => bill.total()) + [shared.owner.total()]
 }
 
@@ -83,7 +83,7 @@ test "each bill is within rounding of a plain model's" (plan: Plan, blend: Blend
   mast = plan.build()
 
   // Up to a centavo goes in dividing each of the four sections, and in each of the six splits.
-  for bill in share(mast, blend).bills {
+  for bill in share_year(mast, blend).bills {
     expect (F64(bill.total()) - exact_bill(mast, blend, bill.tenant.id)).abs() < 0.10
   }
 }

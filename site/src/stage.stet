@@ -1,5 +1,6 @@
 // The side view of the mast, with each tenant's bill beside its highest antenna.
 import ./figures
+import ./load { needs_section }
 import ./mast { Id, Lease, Mast, months_without }
 import ./month { whole_year }
 import ./moving
@@ -7,7 +8,6 @@ import ./parts { Change }
 import ./scene
 import ./scenery
 import ./screen
-import ./sharing { needs_section }
 import ./side_view { Label, labels_x, mast_x, percent_of }
 import ./what_if { change_for }
 import ./workbook { Piece }

@@ -4,9 +4,9 @@ import ./arrangement { Arrangement }
 import ./billing { bill_month }
 import ./blend { Blend }
 import ./figures { Reais }
-import ./mast { Id, Mast }
+import ./load { Load, during, loads_of }
+import ./mast { Id }
 import ./month { Month }
-import ./sharing { leverage_of, needs_section, power_of, sections_needed }
 
 pub data SectionLine { base: Int, top: Int, yearly_cost: Reais, sharers: Size, amount: Reais }
 
@@ -29,16 +29,17 @@ pub data Statement {
 
 // It's none unless the tenant has a lease in that month.
 pub fn Statement.of(arrangement: Arrangement, id: Id, month: Month) -> Statement? {
-  mast = arrangement.mast.during(month)
-  billed = bill_month(arrangement.mast, arrangement.blend, month)
-  position = try billed.bills.find_where(bill => bill.tenant.id == id)
-  bill = billed.bills[position]
+  mast = arrangement.mast
+  present = during(loads_of(mast), month)
+  position = try present.find_where(load => load.tenant.id == id)
+  billed = bill_month(mast, arrangement.blend, month)
+  (load, bill) = (present[position], billed.bills[position])
 
-  sections = List.filled_by(sections_needed(mast, id), section => SectionLine {
+  sections = List.filled_by(load.sections, section => SectionLine {
     base: mast.base_of(section),
     top: mast.base_of(section + 1),
     yearly_cost: mast.sections[section].cost,
-    sharers: mast.tenants.count(tenant => needs_section(mast, tenant.id, section)),
+    sharers: present.count(other => section < other.sections),
     amount: billed.sections[section].tenants[position],
   })
 
@@ -47,18 +48,18 @@ pub fn Statement.of(arrangement: Arrangement, id: Id, month: Month) -> Statement
     month,
     blend: arrangement.blend,
     sections,
-    wind: PotLine { portion: Portion.of_leverage(mast, id), amount: bill.parts.wind },
-    power: PotLine { portion: Portion.of_power(mast, id), amount: bill.parts.power },
+    wind: PotLine { portion: Portion.of_leverage(load, present), amount: bill.parts.wind },
+    power: PotLine { portion: Portion.of_power(load, present), amount: bill.parts.power },
     total: bill.total(),
   }
 }
 
-pub fn Portion.of_leverage(mast: Mast, tenant: Id) -> Portion {
-  Portion { own: leverage_of(mast, tenant), whole: mast.tenants.sum(it => leverage_of(mast, it.id)) }
+pub fn Portion.of_leverage(load: Load, present: [Load]) -> Portion {
+  Portion { own: load.leverage, whole: present.sum(it => it.leverage) }
 }
 
-pub fn Portion.of_power(mast: Mast, tenant: Id) -> Portion {
-  Portion { own: power_of(mast, tenant), whole: mast.tenants.sum(it => power_of(mast, it.id)) }
+pub fn Portion.of_power(load: Load, present: [Load]) -> Portion {
+  Portion { own: load.power, whole: present.sum(it => it.power) }
 }
 
 pub fn Portion.percent(self) -> Text { figures.percent(@own, @whole) }

@@ -7,12 +7,12 @@ import ./blend { Method }
 import ./desk
 import ./entry { NameEntry }
 import ./figures { Measure }
+import ./load { during, loads_of }
 import ./mast { Id, Mast, Tenant }
 import ./month { Month, Term }
 import ./parts { PayerName }
 import ./question
 import ./screen
-import ./sharing { leverage_of, power_of, sections_needed }
 import ./statement { Portion }
 import ./term_fields { TermFields }
 
@@ -65,22 +65,21 @@ view Statement(tenant: Tenant) {
 // The facts that a tenant's share rests on, under one method.
 fn reason(mast: Mast, tenant: Tenant, method: Method) -> Text {
   top = mast.antennas_of(tenant.id).map(it => it.top()).max() else return "Has no antenna"
-  months = Month.all.filter(month => tenant.term.has(month)).map(month => mast.during(month))
+  loads = loads_of(mast)
+  load = loads.first_where(it => it.tenant.id == tenant.id) else panic("every tenant has a load")
+  months = Month.all.filter(month => tenant.term.has(month)).map(month => during(loads, month))
   match method {
     :height => {
-      needed = sections_needed(mast, tenant.id)
-      "Reaches {top} m, so it needs {needed} of {mast.sections.size.with_noun("section", "sections")}"
+      "Reaches {top} m, so it needs {load.sections} of {mast.sections.size.with_noun("section", "sections")}"
     }
     :wind => {
-      leverage = leverage_of(mast, tenant.id)
-      share = percent_range(months.map(it => Portion.of_leverage(it, tenant.id)))
-      rounded = (leverage + leverage_per_cubic_meter / 2) / leverage_per_cubic_meter
+      share = percent_range(months.map(present => Portion.of_leverage(load, present)))
+      rounded = (load.leverage + leverage_per_cubic_meter / 2) / leverage_per_cubic_meter
       "Area times height is {figures.whole(rounded)} m³, or {share} of the leverage"
     }
     :power => {
-      power = power_of(mast, tenant.id)
-      share = percent_range(months.map(it => Portion.of_power(it, tenant.id)))
-      "Draws {figures.measure(Measure.units(power))} kW, or {share} of the electricity"
+      share = percent_range(months.map(present => Portion.of_power(load, present)))
+      "Draws {figures.measure(Measure.units(load.power))} kW, or {share} of the electricity"
     }
   }
 }
