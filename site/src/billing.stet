@@ -2,12 +2,17 @@
 // and a yearly bill is the sum of its twelve months.
 import ./blend { Blend, ByMethod }
 import ./figures { Reais }
-import ./load { during, loads_of }
-import ./mast { Id, Mast }
+import ./load { during, has_antenna, is_true_of, loads_of, month_has_the_same_loads, reaches }
+import ./mast { Id, Mast, differ_only_in, is_leasing }
 import ./month { Month }
 import ./payer { Payer }
-import ./sharing { Bill, Sharing, centavos, share }
+import ./sharing {
+  Bill, Sharing, all_bills, centavos, is_a_charge, is_idle, is_itemized, is_month_of, share,
+}
 import ./split { Split }
+import ./twelfths { first_twelfth, is_a_difference, twelfth_of, twelfths_add_up }
+
+part proofs/billing
 
 pub data Billing {
   // One for each tenant, in the mast's order.
@@ -50,11 +55,69 @@ pub fn Billing.split_of(self, section: Size) -> Split {
 }
 
 pub fn bill_month(mast: Mast, blend: Blend, month: Month) -> Sharing {
-  share(mast.sections, blend, during(loads_of(mast), month)).twelfth(month)
+  // Only that month's tenants get a bill.
+  spec present = mast.tenants.filter(tenant => is_leasing(tenant, month))
+  claim result.bills.map(bill => bill.tenant) == present
+  claim is_itemized(result)
+    and is_month_of(result, share(mast.sections, blend, during(loads_of(mast), month)), month)
+
+  // The bills add up to a twelfth of the yearly cost, with odd centavos in the earliest months.
+  spec cost = mast.sections.sum(section => section.cost.units)
+  claim all_bills(result) == cost / 12 + if Int(month) < cost % 12 { 1 } else { 0 }
+
+  // A section's height part is paid only by that month's tenants at or above it, or else by the
+  // owner.
+  claim result.sections.size == mast.sections.size
+  claim every section, split in result.sections {
+    every i, tenant in present { reaches(mast, section, tenant.id) or split.tenants[i] == 0 }
+  }
+
+  claim every section, split in result.sections {
+    split.owner == 0 or every tenant in present { not reaches(mast, section, tenant.id) }
+  }
+
+  claim every bill in result.bills {
+    centavos(bill.parts) == 0 or has_antenna(mast, bill.tenant.id)
+  }
+
+  loads = during(loads_of(mast), month)
+  prove every load in loads { is_true_of(load, mast) }
+  prove every load in loads {
+    has_antenna(mast, load.tenant.id) or not reaches(mast, 0, load.tenant.id)
+  }
+
+  prove every load in loads { has_antenna(mast, load.tenant.id) or is_idle(load) }
+  share(mast.sections, blend, loads).twelfth(month)
 }
 
 pub fn bill(mast: Mast, blend: Blend) -> Billing {
   claim result.bills.map(bill => bill.tenant) == mast.tenants
+
+  // A yearly bill, and each part of it, is the sum of its twelve months.
+  claim result.months.size == 12
+  claim every i, month in Month.all { result.months[i] == bill_month(mast, blend, month) }
+  claim every bill in result.bills {
+    is_sum(bill.parts, result.months.map(month => month.parts_of(bill.tenant.id)))
+  }
+
+  claim is_sum(result.owner, result.months.map(month => month.owner))
+
+  // A tenant has a bill in each month of its lease, and in no other.
+  claim every i, month in result.months {
+    month.bills.map(bill => bill.tenant)
+      == mast.tenants.filter(tenant => is_leasing(tenant, Month.all[i]))
+  }
+
+  // The bills add up to the yearly cost, to the centavo.
+  claim result.bills.sum(bill => centavos(bill.parts)) + centavos(result.owner)
+    == mast.sections.sum(section => section.cost.units)
+
+  // Nobody is ever paid to be on the mast, and a tenant with nothing on it is never charged.
+  claim every bill in result.bills { is_a_charge(bill.parts) }
+  claim is_a_charge(result.owner)
+  claim every bill in result.bills {
+    centavos(bill.parts) == 0 or has_antenna(mast, bill.tenant.id)
+  }
 
   months = bill_months(mast, blend)
   bills = mast.tenants.map(tenant => Bill {
@@ -62,6 +125,18 @@ pub fn bill(mast: Mast, blend: Blend) -> Billing {
     parts: add_up(months.map(it => it.parts_of(tenant.id))),
   })
 
+  prove every month in months { is_itemized(month) }
+  prove every tenant in mast.tenants {
+    every month in months { is_a_charge(month.parts_of(tenant.id)) }
+  }
+
+  prove every tenant in mast.tenants {
+    has_antenna(mast, tenant.id)
+      or every month in months { centavos(month.parts_of(tenant.id)) == 0 }
+  }
+
+  prove every month in months { is_a_charge(month.owner) }
+  proof year_adds_up(mast, months, bills)
   Billing { bills, owner: add_up(months.map(it => it.owner)), months }
 }
 
@@ -69,28 +144,64 @@ pub fn bill(mast: Mast, blend: Blend) -> Billing {
 fn bill_months(mast: Mast, blend: Blend) -> List<Sharing> {
   claim result.size == 12
   claim every i, month in Month.all { result[i] == bill_month(mast, blend, month) }
+  claim every i, month in result { is_month_on(mast, month, Month.all[i]) }
 
   loads = loads_of(mast)
   var months = List<Sharing>(), sharers = during(loads, :january)
   var shared = share(mast.sections, blend, sharers)
-  for month in Month.all {
+  for done, month in Month.all {
+    invariant months.size == done
+    invariant share(mast.sections, blend, sharers) returns _
+    invariant shared == share(mast.sections, blend, sharers)
+    invariant every i in 0..done { months[i] == bill_month(mast, blend, Month.all[i]) }
+    invariant every i in 0..done { is_month_on(mast, months[i], Month.all[i]) }
+
     present = during(loads, month)
     if present != sharers {
       (shared, sharers) = (share(mast.sections, blend, present), present)
     }
 
     months.push(shared.twelfth(month))
+    prove bill_month(mast, blend, month) returns _
+    proof month_is_on(mast, blend, months[done], month)
   }
 
   months
 }
 
 fn add_up(parts: [ByMethod]) -> ByMethod {
+  claim is_sum(result, parts)
+  claim if every part in parts { is_a_charge(part) } { is_a_charge(result) }
+  claim if every part in parts { centavos(part) == 0 } { centavos(result) == 0 }
+
   ByMethod {
     height: parts.sum(it => it.height),
     wind: parts.sum(it => it.wind),
     power: parts.sum(it => it.power),
   }
+}
+
+// Outside a lease's months, it makes no difference to any bill whether the mast has that lease, nor
+// what its antennas, its name or its other months are.
+pub proof fn a_lease_changes_no_month_outside_it(
+  a: Mast,
+  b: Mast,
+  blend: Blend,
+  id: Id,
+  month: Month,
+) {
+  require differ_only_in(a, b, id)
+  require every tenant in a.tenants { tenant.id != id or not is_leasing(tenant, month) }
+  require every tenant in b.tenants { tenant.id != id or not is_leasing(tenant, month) }
+  claim bill_month(a, blend, month) == bill_month(b, blend, month)
+
+  month_has_the_same_loads(a, b, id, month)
+}
+
+spec fn is_sum(sum: ByMethod, parts: [ByMethod]) -> Bool {
+  sum.height.units == parts.sum(it => it.height.units)
+    and sum.wind.units == parts.sum(it => it.wind.units)
+    and sum.power.units == parts.sum(it => it.power.units)
 }
 
 // The billing has a bill for this payer, which comes to this many centavos.

@@ -66,7 +66,9 @@ pub fn uneven_mast() -> Mast {
 }
 
 // The whole year at once, among all of the mast's tenants.
-pub fn share_year(mast: Mast, blend: Blend) -> Sharing { share(mast.sections, blend, loads_of(mast)) }
+pub fn share_year(mast: Mast, blend: Blend) -> Sharing {
+  share(mast.sections, blend, loads_of(mast))
+}
 
 pub data Wish { tenant: Int where 1 <= it <= 4, face: Face, foot: Foot, area: Area, power: Power }
 

@@ -1,7 +1,9 @@
 // What a tenant asks of the mast, which is all that its share depends on.
 import ./antenna { Antenna }
-import ./mast { Id, Mast, Tenant }
+import ./mast { Id, Lease, Mast, Tenant, differ_only_in, is_leasing }
 import ./month { Month }
+
+part proofs/load
 
 // The sections that it needs are always the lowest ones, so a count says which.
 pub data Load { tenant: Tenant, sections: Size, leverage: Int, power: Int }
@@ -74,7 +76,8 @@ pub spec fn is_true_of(load: Load, mast: Mast) -> Bool {
     and load.leverage == leverage(mast, id)
     and (load.leverage > 0) == has_antenna(mast, id)
     and load.power == power(mast, id)
-    and (load.power > 0) == any _, lease in mast.leases { lease.tenant == id and lease.antenna.power > 0 }
+    and (load.power > 0)
+      == any _, lease in mast.leases { lease.tenant == id and lease.antenna.power > 0 }
 }
 
 // The claims' own account of "at or above", which shares no code with `needs_section`.

@@ -217,6 +217,11 @@ pub fn Mast.rename_tenant(edit self, id: Id, name: Str) {
   @tenants[position].name = name
 }
 
+// The claims' own account of "has a lease in that month", which shares no code with `Term.has`.
+pub spec fn is_leasing(tenant: Tenant, month: Month) -> Bool {
+  not (Int(month) < Int(tenant.term.first) or Int(month) > Int(tenant.term.last))
+}
+
 // How many months there are in which none of these tenants has a lease.
 pub fn months_without(tenants: [Tenant]) -> Size {
   Month.all.count(month => not tenants.any(tenant => tenant.term.has(month)))
@@ -269,6 +274,14 @@ pub spec fn is_without(before: Mast, after: Mast, gone: Id) -> Bool {
         after.leases.get(id) == before.leases.get(id)
       }
     }
+}
+
+// The masts are the same, apart from one tenant and its antennas, which either of them may lack.
+pub spec fn differ_only_in(a: Mast, b: Mast, id: Id) -> Bool {
+  a.sections == b.sections
+    and a.tenants.filter(tenant => tenant.id != id) == b.tenants.filter(tenant => tenant.id != id)
+    and (every key, lease in a.leases { lease.tenant == id or b.leases.get(key) == lease })
+    and every key, lease in b.leases { lease.tenant == id or a.leases.get(key) == lease }
 }
 
 // The new section goes on top, and is like the one below it.

@@ -8,7 +8,7 @@ import ./load { Load }
 import ./mast { Id, Section, Tenant }
 import ./month { Month }
 import ./split { Split, has_no_refunds, is_fair, is_shared_by, total }
-import ./twelfths { deal_split }
+import ./twelfths { deal_split, first_twelfth, is_twelfth }
 
 pub data Bill { tenant: Tenant, parts: ByMethod }
 
@@ -30,6 +30,10 @@ pub data Sharing {
 
 // It's nothing for a tenant who has no bill here.
 pub fn Sharing.parts_of(self, tenant: Id) -> ByMethod {
+  claim (any bill in @bills { bill.tenant.id == tenant and bill.parts == result })
+    or (result == ByMethod { height: 0, wind: 0, power: 0 }
+      and every bill in @bills { bill.tenant.id != tenant })
+
   @bills.first_where(bill => bill.tenant.id == tenant)?.parts
     else ByMethod { height: 0, wind: 0, power: 0 }
 }
@@ -40,7 +44,7 @@ pub fn Sharing.share_of_section(self, section: Size, tenant: Id) -> Reais {
   @sections[section].tenants[position]
 }
 
-fn Sharing.split_by(self, method: Method) -> Split {
+pub fn Sharing.split_by(self, method: Method) -> Split {
   Split {
     tenants: @bills.map(bill => bill.parts.of_method(method)),
     owner: @owner.of_method(method),
@@ -49,19 +53,51 @@ fn Sharing.split_by(self, method: Method) -> Split {
 
 // The sections are dealt from the ground up, then wind, and then power.
 pub fn Sharing.twelfth(self, month: Month) -> Sharing {
+  proved require is_itemized(self)
+  claim is_itemized(result) and is_month_of(result, self, month)
+  claim result.bills.map(bill => bill.tenant) == @bills.map(bill => bill.tenant)
+  claim all_bills(result) == first_twelfth(all_bills(self), month)
+  claim every i, bill in @bills {
+    centavos(bill.parts) > 0 or centavos(result.bills[i].parts) == 0
+  }
+
   var dealt = 0, sections = List<Split>()
-  for split in @sections { sections.push(deal_split(split, month, edit dealt)) }
+  for done, split in @sections {
+    invariant sections.size == done and dealt == @sections[..done].sum(total) and dealt >= 0
+    invariant sections.sum(total) == first_twelfth(dealt, month)
+    invariant every part in sections { part.tenants.size == @bills.size and has_no_refunds(part) }
+    invariant every i in 0..done {
+      is_twelfth(sections[i], @sections[i], @sections[..i].sum(total), month)
+    }
+
+    sections.push(deal_split(split, month, edit dealt))
+  }
+
   by_wind = deal_split(@split_by(:wind), month, edit dealt)
   by_power = deal_split(@split_by(:power), month, edit dealt)
+  Sharing.of(@bills.map(bill => bill.tenant), sections, by_wind, by_power)
+}
 
-  by_height = Split.sum(sections, @bills.size)
-  owner = ByMethod { height: by_height.owner, wind: by_wind.owner, power: by_power.owner }
-  tenants = @bills.map(bill => bill.tenant)
-  Sharing { bills: itemize(tenants, by_height, by_wind, by_power), owner, sections }
+fn Sharing.of(tenants: [Tenant], take sections: List<Split>, wind: Split, power: Split) -> Sharing {
+  proved require every split in sections {
+    split.tenants.size == tenants.size and has_no_refunds(split)
+  }
+
+  proved require wind.tenants.size == tenants.size and has_no_refunds(wind)
+  proved require power.tenants.size == tenants.size and has_no_refunds(power)
+  claim result.bills.map(bill => bill.tenant) == tenants
+  claim result.sections == sections
+  claim result.split_by(:wind) == wind and result.split_by(:power) == power
+  claim is_itemized(result)
+
+  height = Split.sum(sections, tenants.size)
+  owner = ByMethod { height: height.owner, wind: wind.owner, power: power.owner }
+  Sharing { bills: itemize(tenants, height, wind, power), owner, sections }
 }
 
 pub fn share(sections: [Section], blend: Blend, loads: [Load]) -> Sharing {
   claim result.bills.map(bill => bill.tenant) == loads.map(load => load.tenant)
+  claim is_itemized(result)
 
   // The bills add up to the yearly cost, to the centavo.
   claim result.bills.sum(bill => centavos(bill.parts)) + centavos(result.owner)
@@ -102,7 +138,6 @@ pub fn share(sections: [Section], blend: Blend, loads: [Load]) -> Sharing {
 
   pots = pots_of(sections, blend)
   splits = share_sections(sections, blend, loads)
-  by_height = Split.sum(splits, loads.size)
   by_wind = Split.by_weight(pots.wind, loads.map(load => load.leverage))
   by_power = Split.by_weight(pots.power, loads.map(load => load.power))
 
@@ -111,11 +146,7 @@ pub fn share(sections: [Section], blend: Blend, loads: [Load]) -> Sharing {
     not is_idle(load) or every split in splits { split.tenants[i] == 0 }
   }
 
-  prove every i, load in loads { not is_idle(load) or by_height.tenants[i] == 0 }
-
-  bills = itemize(loads.map(load => load.tenant), by_height, by_wind, by_power)
-  owner = ByMethod { height: by_height.owner, wind: by_wind.owner, power: by_power.owner }
-  Sharing { bills, owner, sections: splits }
+  Sharing.of(loads.map(load => load.tenant), splits, by_wind, by_power)
 }
 
 // How much of the whole mast's cost each method shares out.
@@ -194,7 +225,41 @@ pub spec fn centavos(parts: ByMethod) -> Int {
   parts.height.units + parts.wind.units + parts.power.units
 }
 
-spec fn is_a_charge(parts: ByMethod) -> Bool {
+pub spec fn all_bills(sharing: Sharing) -> Int {
+  sharing.bills.sum(bill => centavos(bill.parts)) + centavos(sharing.owner)
+}
+
+// Nothing is negative, and what anyone pays for height is the sum of their shares of the sections.
+pub spec fn is_itemized(sharing: Sharing) -> Bool {
+  (every split in sharing.sections {
+    split.tenants.size == sharing.bills.size and has_no_refunds(split)
+  })
+    and (every i, bill in sharing.bills {
+      is_a_charge(bill.parts)
+        and bill.parts.height.units == sharing.sections.sum(split => split.tenants[i].units)
+    })
+    and is_a_charge(sharing.owner)
+    and sharing.owner.height.units == sharing.sections.sum(split => split.owner.units)
+    and all_bills(sharing)
+      == sharing.sections.sum(total)
+        + total(sharing.split_by(:wind))
+        + total(sharing.split_by(:power))
+}
+
+// Each share of `part` is the month's twelfth of the same share of `whole`, dealt in its turn.
+pub spec fn is_month_of(part: Sharing, whole: Sharing, month: Month) -> Bool {
+  heights = whole.sections.sum(total)
+  (wind, power) = (whole.split_by(:wind), whole.split_by(:power))
+
+  part.sections.size == whole.sections.size
+    and (every section, split in whole.sections {
+      is_twelfth(part.sections[section], split, whole.sections[..section].sum(total), month)
+    })
+    and is_twelfth(part.split_by(:wind), wind, heights, month)
+    and is_twelfth(part.split_by(:power), power, heights + total(wind), month)
+}
+
+pub spec fn is_a_charge(parts: ByMethod) -> Bool {
   parts.height >= 0 and parts.wind >= 0 and parts.power >= 0
 }
 
