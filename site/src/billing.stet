@@ -9,8 +9,8 @@ import ./payer { Payer }
 import ./sharing {
   Bill, Sharing, all_bills, centavos, is_a_charge, is_idle, is_itemized, is_month_of, share,
 }
-import ./split { Split }
-import ./twelfths { first_twelfth, is_a_difference, twelfth_of, twelfths_add_up }
+import ./split { Split, has_no_refunds, total }
+import ./twelfths { first_twelfth, is_a_difference, is_twelfth, twelfth_of, twelfths_add_up }
 
 part proofs/billing
 
@@ -102,6 +102,10 @@ pub fn bill(mast: Mast, blend: Blend) -> Billing {
 
   claim is_sum(result.owner, result.months.map(month => month.owner))
 
+  claim every i, month in Month.all {
+    is_cut_from(result.months[i], share(mast.sections, blend, during(loads_of(mast), month)), month)
+  }
+
   // A tenant has a bill in each month of its lease, and in no other.
   claim every i, month in result.months {
     month.bills.map(bill => bill.tenant)
@@ -144,6 +148,10 @@ pub fn bill(mast: Mast, blend: Blend) -> Billing {
 fn bill_months(mast: Mast, blend: Blend) -> List<Sharing> {
   claim result.size == 12
   claim every i, month in Month.all { result[i] == bill_month(mast, blend, month) }
+  claim every i, month in Month.all {
+    is_cut_from(result[i], share(mast.sections, blend, during(loads_of(mast), month)), month)
+  }
+
   claim every i, month in result { is_month_on(mast, month, Month.all[i]) }
 
   loads = loads_of(mast)
@@ -154,6 +162,10 @@ fn bill_months(mast: Mast, blend: Blend) -> List<Sharing> {
     invariant share(mast.sections, blend, sharers) returns _
     invariant shared == share(mast.sections, blend, sharers)
     invariant every i in 0..done { months[i] == bill_month(mast, blend, Month.all[i]) }
+    invariant every i in 0..done {
+      is_cut_from(months[i], share(mast.sections, blend, during(loads, Month.all[i])), Month.all[i])
+    }
+
     invariant every i in 0..done { is_month_on(mast, months[i], Month.all[i]) }
 
     present = during(loads, month)
@@ -196,6 +208,29 @@ pub proof fn a_lease_changes_no_month_outside_it(
   claim bill_month(a, blend, month) == bill_month(b, blend, month)
 
   month_has_the_same_loads(a, b, id, month)
+}
+
+// When every lease runs all year, each part of each yearly bill is what
+// sharing the whole year at once gives.
+pub proof fn whole_years_are_billed_as_if_at_once(mast: Mast, blend: Blend) {
+  require every tenant in mast.tenants {
+    every month: Month { is_leasing(tenant, month) }
+  }
+
+  spec billing = bill(mast, blend)
+  spec year = share(mast.sections, blend, loads_of(mast))
+  claim billing.bills == year.bills and billing.owner == year.owner
+
+  prove every month: Month { during(loads_of(mast), month) == loads_of(mast) }
+  prove every i, month in Month.all { is_cut_from(billing.months[i], year, month) }
+
+  months_make_the_year(mast, billing, year)
+}
+
+spec fn is_cut_from(part: Sharing, year: Sharing, month: Month) -> Bool {
+  is_itemized(part)
+    and is_month_of(part, year, month)
+    and part.bills.map(bill => bill.tenant) == year.bills.map(bill => bill.tenant)
 }
 
 spec fn is_sum(sum: ByMethod, parts: [ByMethod]) -> Bool {

@@ -79,3 +79,117 @@ proof fn month_is_on(mast: Mast, blend: Blend, billed: Sharing, month: Month) {
   require billed == bill_month(mast, blend, month)
   claim is_month_on(mast, billed, month)
 }
+
+spec fn are_cut_from(months: [Sharing], year: Sharing) -> Bool {
+  is_itemized(year)
+    and months.size == 12
+    and every i, month in Month.all { is_cut_from(months[i], year, month) }
+}
+
+// The payers are the tenants in order, and then the owner.
+spec fn due(split: Split, payer: Int) -> Int {
+  if 0 <= payer < split.tenants.size { split.tenants[payer].units } else { split.owner.units }
+}
+
+proof fn splits_make_the_year(parts: [Split], whole: Split, earlier: Int, payer: Int) {
+  require parts.size == 12 and has_no_refunds(whole) and earlier >= 0
+  require 0 <= payer <= whole.tenants.size
+  require every i, month in Month.all { is_twelfth(parts[i], whole, earlier, month) }
+  claim parts.sum(part => due(part, payer)) == due(whole, payer)
+
+  before = earlier + whole.tenants[..payer].sum(it => it.units)
+  twelfths_add_up(parts.map(part => due(part, payer)), due(whole, payer), before)
+}
+
+spec fn due_for_sections(sharing: Sharing, count: Int, payer: Int) -> Int {
+  sharing.sections[..count].sum(split => due(split, payer))
+}
+
+proof fn sections_make_the_year(months: [Sharing], year: Sharing, count: Int, payer: Int) {
+  require are_cut_from(months, year)
+  require 0 <= count <= year.sections.size and 0 <= payer <= year.bills.size
+  claim months.sum(month => due_for_sections(month, count, payer))
+    == due_for_sections(year, count, payer)
+
+  if count == 0 { return }
+  top = count - 1
+  sections_make_the_year(months, year, top, payer)
+  prove every month in months { month.sections.size == year.sections.size }
+  prove year.sections[..top].sum(total) >= 0
+  splits_make_the_year(
+    months.map(month => month.sections[top]),
+    year.sections[top],
+    year.sections[..top].sum(total),
+    payer,
+  )
+  prove every month in months {
+    due_for_sections(month, count, payer)
+      == due_for_sections(month, top, payer) + due(month.sections[top], payer)
+  }
+}
+
+spec fn parts_at(sharing: Sharing, payer: Int) -> ByMethod {
+  if 0 <= payer < sharing.bills.size { sharing.bills[payer].parts } else { sharing.owner }
+}
+
+proof fn parts_are_dues(sharing: Sharing, payer: Int) {
+  require is_itemized(sharing) and 0 <= payer <= sharing.bills.size
+  claim parts_at(sharing, payer).height.units
+    == due_for_sections(sharing, sharing.sections.size, payer)
+  claim parts_at(sharing, payer).wind.units == due(sharing.split_by(:wind), payer)
+  claim parts_at(sharing, payer).power.units == due(sharing.split_by(:power), payer)
+}
+
+proof fn parts_make_the_year(months: [Sharing], year: Sharing, payer: Int) {
+  require are_cut_from(months, year) and 0 <= payer <= year.bills.size
+  claim is_sum(parts_at(year, payer), months.map(month => parts_at(month, payer)))
+
+  count = year.sections.size
+  heights = year.sections.sum(total)
+  (wind, power) = (year.split_by(:wind), year.split_by(:power))
+  prove heights >= 0 and has_no_refunds(wind) and has_no_refunds(power) and total(wind) >= 0
+  prove every month in months {
+    is_itemized(month) and month.sections.size == count and month.bills.size == year.bills.size
+  }
+
+  sections_make_the_year(months, year, count, payer)
+  splits_make_the_year(months.map(month => month.split_by(:wind)), wind, heights, payer)
+  splits_make_the_year(
+    months.map(month => month.split_by(:power)),
+    power,
+    heights + total(wind),
+    payer,
+  )
+  parts_are_dues(year, payer)
+  prove every month in months {
+    parts_at(month, payer).height.units == due_for_sections(month, count, payer)
+      and parts_at(month, payer).wind.units == due(month.split_by(:wind), payer)
+      and parts_at(month, payer).power.units == due(month.split_by(:power), payer)
+  } by {
+    parts_are_dues(month, payer)
+  }
+}
+
+proof fn months_make_the_year(mast: Mast, billing: Billing, year: Sharing) {
+  require are_cut_from(billing.months, year)
+  require billing.bills.map(bill => bill.tenant) == mast.tenants
+  require year.bills.map(bill => bill.tenant) == mast.tenants
+  require every bill in billing.bills {
+    is_sum(bill.parts, billing.months.map(month => month.parts_of(bill.tenant.id)))
+  }
+
+  require is_sum(billing.owner, billing.months.map(month => month.owner))
+  claim billing.bills == year.bills and billing.owner == year.owner
+
+  months = billing.months
+  prove every month in months { month.bills.map(bill => bill.tenant) == mast.tenants }
+  prove every i, bill in billing.bills { bill == year.bills[i] } by {
+    parts_make_the_year(months, year, i)
+    prove every month in months { month.parts_of(bill.tenant.id) == parts_at(month, i) }
+    prove months.map(month => month.parts_of(bill.tenant.id))
+      == months.map(month => parts_at(month, i))
+  }
+
+  parts_make_the_year(months, year, year.bills.size)
+  prove months.map(month => month.owner) == months.map(month => parts_at(month, year.bills.size))
+}
