@@ -222,7 +222,6 @@ pub proof fn whole_years_are_billed_as_if_at_once(mast: Mast, blend: Blend) {
   claim billing.bills == year.bills and billing.owner == year.owner
 
   prove every month: Month { during(loads_of(mast), month) == loads_of(mast) }
-  prove every i, month in Month.all { is_cut_from(billing.months[i], year, month) }
 
   months_make_the_year(mast, billing, year)
 }

@@ -70,7 +70,6 @@ pub fn Statement.of(arrangement: Arrangement, id: Id, month: Month) -> Statement
 
   prove present.map(it => it.tenant) == billed.bills.map(it => it.tenant)
   prove load.tenant == bill.tenant and is_true_of(load, mast)
-  prove sections.size == load.sections and load.sections <= billed.sections.size
   prove every section in load.sections..billed.sections.size {
     billed.sections[section].tenants[position] == 0
   }

@@ -68,12 +68,6 @@ pub proof fn twelfths_add_up(parts: [Int], share: Int, earlier: Int) {
   require every i, month in Month.all { parts[i] == twelfth_of(share, earlier, month) }
   claim parts.sum() == share
 
-  prove every i, month in Month.all {
-    parts[i] == first_twelfth(earlier + share, month) - first_twelfth(earlier, month)
-  } by {
-    is_a_difference(share, earlier, month)
-  }
-
   prove every n in 0..=12 {
     parts[..n].sum() == in_first_months(earlier + share, n) - in_first_months(earlier, n)
   } by {
@@ -101,8 +95,5 @@ proof fn months_add_up(parts: [Int], to: Int, from: Int, count: Int) {
 
   claim parts[..count].sum() == in_first_months(to, count) - in_first_months(from, count)
 
-  if count > 0 {
-    months_add_up(parts, to, from, count - 1)
-    prove Int(Month.all[count - 1]) == count - 1
-  }
+  if count > 0 { months_add_up(parts, to, from, count - 1) }
 }

@@ -29,12 +29,6 @@ proof fn each_bill_is_found_once(mast: Mast, billed: Sharing, month: Month) {
   prove every tenant in mast.tenants {
     is_leasing(tenant, month) or centavos(billed.parts_of(tenant.id)) == 0
   }
-
-  filter_sum(
-    mast.tenants,
-    tenant => is_leasing(tenant, month),
-    tenant => centavos(billed.parts_of(tenant.id)),
-  )
 }
 
 proof fn year_adds_up(mast: Mast, months: [Sharing], bills: [Bill]) {
@@ -114,8 +108,6 @@ proof fn sections_make_the_year(months: [Sharing], year: Sharing, count: Int, pa
   if count == 0 { return }
   top = count - 1
   sections_make_the_year(months, year, top, payer)
-  prove every month in months { month.sections.size == year.sections.size }
-  prove year.sections[..top].sum(total) >= 0
   splits_make_the_year(
     months.map(month => month.sections[top]),
     year.sections[top],

@@ -85,7 +85,6 @@ proof fn is_the_same_load(a: Mast, b: Mast, id: Id, in_a: Load, in_b: Load) {
 
   prove reaches(a, min(in_a.sections, in_b.sections), other)
     == reaches(b, min(in_a.sections, in_b.sections), other)
-  prove in_a.sections == in_b.sections
 }
 
 pub proof fn month_has_the_same_loads(a: Mast, b: Mast, id: Id, month: Month) {
