@@ -51,7 +51,7 @@ pub view QuestionDialog() {
       }
     </Frame>
     :end(tenant) => <Frame title="End the lease of {tenant.name}?">
-      <p>"It runs for {tenant.term.label()}. Choose its last month, which is still billed."</p>
+      <p>"It covers {tenant.term.label()}. Choose its last month, which is still billed."</p>
       <div class="last-months" role="group" aria-label="Months to end with">
         for month in Month.all {
           <button

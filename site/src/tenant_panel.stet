@@ -96,7 +96,7 @@ view Editor(tenant: Tenant) {
   live lease_ids =
     desk.today.mast.leases.keys().filter(id => desk.today.mast.leases.get(id)?.tenant == tenant.id)
 
-  <div class="row"><TermFields term={tenant.term} on.edit={set_term(tenant.id, value)}/></div>
+  <TermFields term={tenant.term} on.edit={set_term(tenant.id, value)}/>
   <ul class="antennas" aria-label="Antennas of {tenant.name}" tabindex="-1">
     for index, id in @lease_ids key id { <AntennaRow id={id} name="antenna {index + 1}"/> }
   </ul>

@@ -13,8 +13,10 @@ pub view TermFields(term: Term, on.edit: Term) {
     on.edit(chosen)
   }
 
-  <MonthField label="First month" chosen={term.first} on.choose={choose(value, term.last)}/>
-  <MonthField label="Last month" chosen={term.last} on.choose={choose(term.first, value)}/>
+  <div class="term-fields">
+    <MonthField label="First month" chosen={term.first} on.choose={choose(value, term.last)}/>
+    <MonthField label="Last month" chosen={term.last} on.choose={choose(term.first, value)}/>
+  </div>
 }
 
 view MonthField(label: Str, chosen: Month, on.choose: Month) {
