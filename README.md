@@ -7,15 +7,23 @@ A web page for the owner of a Brazilian broadcast mast, whose tenants all think 
     stet prove          # proves the claims
     stet release        # writes the site to site/dist
 
+## Questions for the owner
+
+The monthly billing leaves these open. Each says what the page does for now.
+
+- **Should the next newcomer keep the months of the one that was just signed?** It starts again with January to December, though it keeps the antenna.
+- **May End the lease make a lease longer?** It offers every month from the lease's first to December, so a last month that was too early can be put right there.
+- **Should a few centavos give a part-year tenant "a point"?** They do. Odd centavos go to the earliest months, and the cost of its sections is rounded down, so a lone tenant from January to April can pay R$ 333,36 for sections that cost R$ 333,33.
+
 ## Using it
 
 It opens on an example, with made-up companies. To enter your own mast, choose **Files**, and then **Start an empty mast**.
 
 - **Drag an antenna** up, down or to another face, or move it by the arrow keys. Every bill changes as you go.
 - **The sliders** blend the three methods.
-- **Bills** itemizes what everyone pays. **Tenants** explains one bill, and edits that tenant's antennas. **Costs** has each section's length and yearly cost.
+- **Bills** itemizes what everyone pays. **Tenants** explains one bill, and edits that tenant's months and antennas. **Costs** has each section's length and yearly cost.
 - **Complaints** shows the method that each tenant would argue for, and what that would save it.
-- **Newcomer** prices a company that wants space, and can sign it up. **Sign the lease** always asks first, with the name, face, heights, wind area, power and yearly price, and with any refusal from the last five seconds. **Largest leaves** shows who would make up that tenant's bill.
+- **Newcomer** prices a company that wants space, and can sign it up. **Sign the lease** always asks first, with the name, months, face, heights, wind area, power and price, and with any refusal from the last five seconds. **Largest leaves** shows who would make up that tenant's bill.
 - **Saved** keeps arrangements. Each shows, in a window of any width, every payer's yearly bill, how that compares with today's, and how it would change if the newcomer joined or the largest tenant left. **Delete** always asks first.
 - **Use this** and **Start an empty mast** ask first, unless the mast and sliders match a saved arrangement, or the mast has no tenants and no costs. **Save it first** saves them under the next made-up name and goes on, as one step for Undo.
 - At a question, Cancel and Escape change nothing, and the second half of a double click isn't an answer. If another tab changes anything while it's open, agreeing does nothing, and the page says so.
@@ -45,8 +53,8 @@ On the page:
 - **End the lease** asks for the last month, or offers **Remove from the whole year**.
 - The largest tenant has the largest yearly bill, and leaves for all its months.
 - **Complaints** keeps everyone's months under each method. The cost of the sections that a tenant needs counts only its months, rounded down to the centavo.
-- The side view and Bills give a part-year tenant's months, and a section that's unused in only some months says how many. Where a tenant's percentage of leverage or electricity varies, **Tenants** gives the lowest and the highest.
-- Undo, saved arrangements and backups keep the months, and changing a tenant's is unsaved work. Older work and backups open with whole years. A backup with impossible months is refused.
+- The side view and Bills give a part-year tenant's months, and a section that's unused in only some months says how many, there and in Costs. Costs gives the least and the most that's paid for a section if its tenants' months differ. Where a tenant's percentage of leverage or electricity varies, **Tenants** gives the lowest and the highest.
+- Undo, saved arrangements and backups keep the months, and changing a tenant's is unsaved work. The newcomer's are no part of an arrangement, so a saved card prices them among its own tenants. Older work and backups open with whole years. A backup with impossible months is refused.
 
 ## What's proved
 
@@ -55,49 +63,61 @@ These hold for every mast and every position of the sliders, whenever the calcul
 **The brief's three rules**
 
 - **The bills add up to the yearly cost, to the centavo,** counting the owner's. None is negative, and a tenant with no antenna pays nothing.
-- **Under the height method, a section is paid for only by the tenants at or above it,** in equal shares to within a centavo. The owner pays for a section just when no antenna gets that high. What anyone pays for height is the sum of their shares of the sections.
+- **Under the height method, a section is paid for only by the tenants at or above it,** in every month, and the owner pays for it only if none of that month's tenants gets that high. Before they're cut into twelfths, their shares are equal to within a centavo. What anyone pays for height in a month is the sum of their shares of the sections.
 - **Antennas never overlap on the same face,** or stick out above the top. The mast accepts a tenant's antenna wherever there's room for it.
+
+**Months**
+
+- **A lease never changes anyone's bill in a month outside it.** That month's bills are the same with or without it, whatever its antennas and its other months are. Its tenant has a bill in each month of the lease, and in no other.
+- **Each month's bills add up to a twelfth of the yearly cost,** with odd centavos in the earliest months.
+- **When every lease runs all year,** each part of each yearly bill is what sharing the whole year at once gives.
+- Each share of a month is its twelfth of the year's share among that month's tenants, with the odd centavos dealt in the order above. Each part of a yearly bill is the sum of its twelve months.
+- A statement exists just for the months of a lease. It has that tenant's name, a line for just the sections that it needs, and lines that add up to its bill for the month.
+- A lease's first month is never after its last.
 
 **The other two methods**
 
 - The sliders divide each section's cost to within a centavo of their percentages.
-- The wind pot is shared in proportion to area times height, and the power pot to kilowatts, each to within a centavo. The owner pays none of a pot that a tenant has a share in, and all of one that nobody has.
+- For each month, before the cut into twelfths, the wind pot is shared in proportion to area times height, and the power pot to kilowatts, each to within a centavo. The owner pays none of a pot that one of the month's tenants has a share in, and all of one that none of them has.
 
 **Who would gain**
 
 - A comparison lists everyone who pays both before and after, with the two bills that they'd really get. The change is the difference between those.
-- A newcomer is priced on the same sections and sliders, with the antenna that it asked for, at the nearest free spot. It displaces nobody, and the price is the bill that it would get. It gets no price only if there's no gap for it, there are 12 tenants already, or one of them has its name. It's also priced at the very top of each section that has room there.
+- A newcomer is priced on the same sections and sliders, with the months and the antenna that it asked for, at the nearest free spot. It displaces nobody, and the price is the bill that it would get. It gets no price only if there's no gap for it, there are 12 tenants already, or one of them has its name. It's also priced at the very top of each section that has room there.
 - A newcomer with the name of a tenant in a saved arrangement is compared as that company, unless that company is on the mast under another name.
-- No tenant has a larger bill than the one who's called the largest. What remains when it leaves is the same arrangement, less just that tenant and its antennas.
+- No tenant has a larger yearly bill than the one who's called the largest. What remains when it leaves is the same arrangement, less just that tenant and its antennas.
 - A saved arrangement's bills and both of its "what if"s are worked out on its own mast and sliders.
-- A complaint's figures are the tenant's real bills, today and under each method alone, and the cost of the sections that it needs.
+- A complaint's figures are the tenant's real bills, today and under each method alone, and the cost of the sections that it needs, for its months and rounded down.
 
 **Changes**
 
 - Placing or removing an antenna, adding, renaming or removing a tenant, and changing the sections leave every other antenna where it was. A change to the sections is accepted just when the mast would have 1 to 10 of them and still reach every antenna.
+- Setting a tenant's months changes nothing else on the mast.
 - A move changes just that antenna's face and height. The search for a free spot finds the nearest, if there is one. A step up or down goes to the first free spot that's a whole step away, or else as far as it can.
 - A tenant can add an antenna just when some face has a free meter, and can be renamed just when the name isn't blank, another's or Owner.
 - The newcomer can be signed just when it has a price, and a name that isn't blank, a tenant's or Owner.
 - Signing, renaming, moving or adding an antenna, and starting an empty mast keep the saved arrangements. Saving adds one unless its name is taken, and deleting removes just one.
 
-**Signing and losing work**
+**Signing, ending and losing work**
 
-- A lease is signed only after the question about that very lease was answered with Sign. Its name, antenna and price are then those on the mast and in the bills.
+- A lease is signed only after the question about that very lease was answered with Sign. Its name, months, antenna and price are then those on the mast and in the bills.
+- The rule behind End the lease runs only after the question about that very tenant, and does just what was answered: it sets the last month, or removes the tenant and its antennas.
 - The rule behind Use this and Start an empty mast never discards a mast that has tenants or costs, unless it's saved with its sliders, or the question about that very mast was answered with Replace. It refuses in no other case. Save it first adds just that one to the saved arrangements.
 - A saved arrangement is deleted only after the question about it was answered with Delete.
 
-**Where the proofs stop.** They're about the functions in the rules' files, and about the answer that has to come before three of them. What a question shows, and which button gives which answer, is only tested. So is that each control calls the right function with the right values, and that the page shows its answer. The absence of overflow is only tested too, on a mast with the largest costs and heights.
+**Where the proofs stop.** They're about the functions in the rules' files, and about the answer that has to come before four of them. What a question shows, and which button gives which answer, is only tested. So is that each control calls the right function with the right values, and that the page shows its answer. The absence of overflow is only tested too, on a mast with the largest costs and heights.
 
 ## What's checked as it runs
 
-A saved workbook or a backup is checked as it's read. It's refused if antennas overlap, stick out or have no tenant, if two tenants on a mast have the same id, or if a figure is out of range. Its names aren't checked for repeats.
+A saved workbook or a backup is checked as it's read. It's refused if antennas overlap, stick out or have no tenant, if two tenants on a mast have the same id, if a figure is out of range, or if a lease's months are impossible. Its names aren't checked for repeats.
 
 ## What's only tested
 
 - Everything that the page draws, and all of its handlers. Page tests read back its tables, sentences, bars and antennas, on sections of equal and unequal lengths, and compare them with answers that were worked out by hand.
-- That the others save exactly what a newcomer pays, and make up exactly what the largest tenant paid. Beyond rounding, nobody loses by the first or gains by the second. These are tried on generated masts, on which the bills are also compared with a plain model.
+- A statement's heights, costs, counts and percentages, how its height part is spread over its lines, and that nothing else is printed with it. Also the rows of Months, a newcomer's first bill, the yearly shares in Costs, the count of unused months, and the ranges in Tenants.
+- That the others save exactly what a newcomer pays, and make up exactly what the largest tenant paid. Beyond rounding, nobody loses by the first or gains by the second. These are tried on generated masts, on which the yearly shares and the twelfths are also compared with plain models.
 - The sentence that says who would gain most, how ties are broken, and which tenants have a last change to show.
-- That a backup brings back everything, and replaces nothing unless the owner agrees.
+- That a backup brings back everything, that one from before there were months opens with whole years, and that it replaces nothing unless the owner agrees.
 - The questions: when they're asked, Cancel and Escape, the refusals that they repeat, and another tab's change while one is open.
 - Reading typed amounts, the spreadsheet, Undo, double clicks, saving in the browser, the warning before leaving, two tabs at once, and the fit on a phone.
 
@@ -107,7 +127,7 @@ The owner has settled these.
 
 - A tenant is "at or above" a section if any part of any of its antennas is higher than the section's base. One that ends exactly at the base isn't. A tenant counts once, however many antennas it has.
 - Leverage is an antenna's wind area times the height of its middle. The wind and power methods share the whole mast's cost, so tenants pay those parts of unused sections too. If no tenant has any leverage or draws any power, the owner pays that pot.
-- The largest tenant is the one with the largest bill, so it can change as the sliders move. Its leaving saves the mast nothing and moves no antenna, so nobody gains by it, apart from rounding. The page says so, and shows who loses most.
+- The largest tenant is the one with the largest yearly bill, so it can change as the sliders move. Its leaving saves the mast nothing and moves no antenna, so nobody gains by it, apart from rounding. The page says so, and shows who loses most.
 - Odd centavos go to the shares that rounding cut the most, and in a tie to the earlier tenant. So two equal tenants' bills can be a few centavos apart.
 - A newcomer whose spot is taken is priced at the nearest free one, on any face.
 - A name that's typed for a tenant or a saved arrangement is refused if another has it, even in a different case. A tenant or the newcomer can't be named Owner, in any case. Stored work and backups that have that name still open, but such a newcomer can't be signed until it's renamed.
@@ -125,12 +145,12 @@ The owner has settled these.
 
 ## The code
 
-It's all in site/src, with each file's tests and styles beside it.
+It's all in site/src, with each file's tests and styles beside it. The longer proofs are in site/src/proofs.
 
 | | Files |
 |-|-|
-| The rules, with no vars or views | antenna, mast, spots, blend, split, billing, what_if, complaints, outlook and workbook |
+| The rules, with no vars or views | antenna, month, mast, spots, blend, split, load, sharing, twelfths, billing, statement, what_if, complaints, outlook and workbook |
 | The state | desk (saving and Undo), moving (drags and keys), question and replacing (asking first), screen and scene |
-| The views | app, stage, sliders, toolbar and the panels |
+| The views | app, stage, sliders, toolbar, statement_dialog and the panels |
 
-It uses Stet's look, extra/data_table, extra/undo, uploads and icons, and the widgets for dialogs, tabs, toasts, tooltips and shortcuts. It leaves three parts that might have fitted. extra/sortable orders a list, while an antenna has a height and a face. extra/zoomable would take the drag that moves an antenna. extra/panes fills its parent, while here the page scrolls and its columns stack on a phone.
+It uses Stet's look, extra/data_table, extra/undo, uploads and icons, and the widgets for dialogs, tabs, toasts, tooltips and shortcuts. Months restyles the data table so that its rows wrap, since fourteen columns never fit. It leaves three parts that might have fitted. extra/sortable orders a list, while an antenna has a height and a face. extra/zoomable would take the drag that moves an antenna. extra/panes fills its parent, while here the page scrolls and its columns stack on a phone.
