@@ -38,7 +38,7 @@ pub fn Sharing.parts_of(self, tenant: Id) -> ByMethod {
     else ByMethod { height: 0, wind: 0, power: 0 }
 }
 
-// So is this.
+// This too is nothing for a tenant who has no bill here.
 pub fn Sharing.share_of_section(self, section: Size, tenant: Id) -> Reais {
   position = @bills.find_where(bill => bill.tenant.id == tenant) else return 0
   @sections[section].tenants[position]
