@@ -9,11 +9,9 @@ A web page for the owner of a Brazilian broadcast mast, whose tenants all think 
 
 ## Questions for the owner
 
-The monthly billing leaves these open. Each says what the page does for now.
+All three leaves this open, and it says what the page does for now.
 
-- **Should the next newcomer keep the months of the one that was just signed?** It starts again with January to December, though it keeps the antenna.
-- **May End the lease make a lease longer?** It offers every month from the lease's first to December, so a last month that was too early can be put right there.
-- **Should a few centavos give a part-year tenant "a point"?** They do. Odd centavos go to the earliest months, and the cost of its sections is rounded down, so a lone tenant from January to April can pay R$ 333,36 for sections that cost R$ 333,33.
+- **What if the height that's asked for is taken on just one or two faces?** All three antennas go to the nearest height that's free on every face, however far that is, and the page says so. If there's none, it gets no price and can't be signed.
 
 ## Using it
 
@@ -50,11 +48,25 @@ On the page:
 - **Months** shows every payer's twelve bills and its year, and each month's total, at any width. Outside a lease it shows a dash. The spreadsheet has the twelve months too.
 - Choosing a tenant's month there opens its **statement**, with the sliders, a line for each section that it needs, for wind and for power, and the total. It never gives another tenant's name or bill. **Print** puts it alone on paper.
 - **Newcomer** prices only its months, at every height, and gives its first month's bill. Sign's question shows the months, and the price for them.
-- **End the lease** asks for the last month, or offers **Remove from the whole year**.
+- **End the lease** asks for the last month, or offers **Remove from the whole year**. It offers every month from the lease's first to December, so it can lengthen a lease too.
 - The largest tenant has the largest yearly bill, and leaves for all its months.
 - **Complaints** keeps everyone's months under each method. The cost of the sections that a tenant needs counts only its months, rounded down to the centavo.
 - The side view and Bills give a part-year tenant's months, and a section that's unused in only some months says how many, there and in Costs. Costs gives the least and the most that's paid for a section if its tenants' months differ. Where a tenant's percentage of leverage or electricity varies, **Tenants** gives the lowest and the highest.
 - Undo, saved arrangements and backups keep the months, and changing a tenant's is unsaved work. The newcomer's are no part of an arrangement, so a saved card prices them among its own tenants. Older work and backups open with whole years. A backup with impossible months is refused.
+
+## A newcomer on every face
+
+The newcomer's Face has a fourth choice, **All three**. It then has three like antennas, one on each face, at the same height. Wind area and power are for each antenna, and the page says so. Two rules must always hold.
+
+- With All three, a price is always for three antennas at one height, and signing gives exactly the antennas and the bill that were quoted.
+- With a single face, a quote is for one antenna, and needs room on just one face.
+
+On the page:
+
+- Its price, its first month's bill, everyone's change, its price at other heights and the saved cards all count the three. Each is at the nearest height that's free on every face of that mast, or the lower of two.
+- Dragging any of the three, the up and down keys, and the bars for other heights move them together, past whatever is in the way on any face. A sideways move does nothing.
+- Sign's question says that there are three. Once signed, they're ordinary antennas, each moved, edited or removed by itself. A tenant's Face has only the three faces.
+- Undo, a reload and backups keep the choice. So does the next newcomer, which keeps the antenna too, and starts again with January to December. Older work and backups open with the single face that they had.
 
 ## What's proved
 
@@ -135,7 +147,7 @@ The owner has settled these.
 - An added antenna is like the tenant's latest, but shorter if no gap is that long. Changing an antenna's kind changes its figures too, if they're still the usual ones for the old kind.
 - A figure counts at Enter, or when the focus leaves its field. The browser asks before the page is left with one half typed, or with a change that it couldn't save.
 - If another tab has saved something that this one isn't showing yet, a change here is refused, and the page catches up. A tab whose own save has failed goes on without saving instead.
-- A complaint counts a saving of less than a real as none.
+- A complaint counts a saving of less than a real as none. A tenant has "a point" only if its bill is at least a real above the cost of its sections, whatever its months.
 - Work is kept in the browser's ordinary store, so a crash of the browser can lose the last minute's.
 - A hand-edited backup opens even with blank or repeated names and colors. If it has no list of antennas, or of saved arrangements, it opens with none.
 - A backup of over 20 MB isn't opened. That's more than a browser would store.
