@@ -24,6 +24,9 @@ pub table Face | label: Str {
   right        | "Right"
 }
 
+// An antenna is by itself on its own face, or is one of three like ones at the same height.
+pub type Spread = one_face | all_faces
+
 // The kind decides how an antenna is drawn, and what size a new one is. It has no part in the bill.
 pub table Kind | label: Str     | length: Length | area: Area | power: Power {
   television   | "TV panels"    | 12             | 6          | 20

@@ -34,6 +34,13 @@ pub fn Complaint.saving(self) -> Reais {
   if difference < 1 { 0 } else { difference }
 }
 
+// Whether it pays more than its sections cost. Here too, less than a real counts as nothing.
+pub fn Complaint.has_a_point(self) -> Bool {
+  claim result == (@bill.units >= @own_mast.units + 100)
+
+  @bill - @own_mast >= 1
+}
+
 pub fn complaints(today: Arrangement) -> List<Complaint> {
   claim result.map(complaint => complaint.tenant) == today.mast.tenants
   claim every i, complaint in result {

@@ -51,7 +51,7 @@ view Case(complaint: Complaint, longest: Reais) {
           "No method would charge it less."
         }
       </p>
-      if complaint.bill > complaint.own_mast {
+      if complaint.has_a_point() {
         <p class="warning">
           "It has a point: the sections that it needs cost only {figures.money(complaint.own_mast)} {period}."
         </p>

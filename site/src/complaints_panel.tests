@@ -1,6 +1,7 @@
 import test_tabs { css, open_tab }
 import ./blend { Blend }
 import ./helpers { bare_mast, panel, rent, three_part_year }
+import ./mast { Cost }
 import ./month { Term }
 import ./page_helpers { enter, open_mast, open_three }
 
@@ -66,4 +67,27 @@ test "each method alone keeps everyone's months" {
   tab = open_mast(three_part_year())
   tab.click("Complaints")
   expect tab.texts(css(".color-2 .alone")) == ["637,50", "1.308,32", "1.175,00"]
+}
+
+test "a few odd centavos don't give a part-year tenant a point" {
+  var mast = bare_mast([1000])
+  rent(edit mast, "Ana", [panel(:left, 0)])
+  mast.set_term(1, Term { first: :january, last: :april })
+  tab = open_mast(mast, Blend.only(:height))
+  tab.click("Complaints")
+  expect tab.texts(css(".case"))[0].starts_with("Pays R$ 333,36.")
+  expect tab.count(css(".complaints .warning")) == 0
+}
+
+test "a tenant has a point once it pays a whole real more than its sections cost" {
+  (upper_cost, point) = each(
+    (Cost(0.99), ""),
+    (Cost(1), "It has a point: the sections that it needs cost only R$ 1.000,00 in all."),
+  )
+  var mast = bare_mast([1000, upper_cost])
+  rent(edit mast, "Ana", [panel(:left, 0)])
+  tab = open_mast(mast, Blend.only(:wind))
+  tab.click("Complaints")
+  tab.click("Complaints")
+  expect tab.texts(css(".complaints .warning")).join("") == point
 }

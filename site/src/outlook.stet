@@ -31,7 +31,7 @@ pub fn Outlook.of(arrangement: Arrangement, workbook: Workbook) -> Outlook {
     is_arrival(found, arrangement, workbook.newcomer, id)
       and is_priced(found, arrangement, id)
       and is_nearest_spot(
-        arrangement.mast, found.lease_id, workbook.newcomer.antenna, found.antenna,
+        arrangement.mast, found.lease_id, workbook.newcomer.antenna, found.antenna, :one_face,
       )
   }
 

@@ -1,23 +1,42 @@
-// Finding room for an antenna that's dragged, nudged or new.
-import ./antenna { Antenna, Face, Foot, max_foot }
+// Finding room for an antenna that's dragged, nudged or new. If it's spread over all faces, a spot
+// is free only if it's free on each of them.
+import ./antenna { Antenna, Face, Foot, Spread, max_foot }
 import ./mast { Id, Mast, is_free }
 
-fn fits_at(mast: Mast, id: Id, antenna: Antenna, foot: Foot) -> Bool {
-  mast.has_room(id, Antenna { ..antenna, foot })
+fn fits_at(mast: Mast, id: Id, antenna: Antenna, foot: Foot, spread: Spread) -> Bool {
+  claim result == are_free(mast, id, Antenna { ..antenna, foot }, spread)
+
+  match spread {
+    :one_face => mast.has_room(id, Antenna { ..antenna, foot })
+    :all_faces => Face.all.all(face => mast.has_room(id, Antenna { ..antenna, face, foot }))
+  }
+}
+
+pub spec fn are_free(mast: Mast, id: Id, antenna: Antenna, spread: Spread) -> Bool {
+  match spread {
+    :one_face => is_free(mast, id, antenna)
+    :all_faces => every face: Face { is_free(mast, id, Antenna { ..antenna, face }) }
+  }
 }
 
 // The free spot on the antenna's face that's nearest to the wanted height. The lower of two wins.
-pub fn nearest_foot(mast: Mast, id: Id, antenna: Antenna, wanted: Int) -> Foot? {
-  claim if result is some(foot) { is_free(mast, id, Antenna { ..antenna, foot }) }
+pub fn nearest_foot(
+  mast: Mast,
+  id: Id,
+  antenna: Antenna,
+  wanted: Int,
+  spread: Spread = :one_face,
+) -> Foot? {
+  claim if result is some(foot) { are_free(mast, id, Antenna { ..antenna, foot }, spread) }
   claim every foot: Foot {
-    if is_free(mast, id, Antenna { ..antenna, foot }) {
+    if are_free(mast, id, Antenna { ..antenna, foot }, spread) {
       result is some(found) and (found - wanted).abs() <= (foot - wanted).abs()
     }
   }
 
   var nearest: Foot? = none
   for foot in 0..max_foot + 1 {
-    if not fits_at(mast, id, antenna, foot) { continue }
+    if not fits_at(mast, id, antenna, foot, spread) { continue }
     if nearest is some(best) and (best - wanted).abs() <= (foot - wanted).abs() { continue }
     nearest = foot
   }
@@ -26,28 +45,35 @@ pub fn nearest_foot(mast: Mast, id: Id, antenna: Antenna, wanted: Int) -> Foot? 
 }
 
 // The antenna on the given face, as near to the wanted height as there's room for.
-pub fn on_face(mast: Mast, id: Id, antenna: Antenna, face: Face, wanted: Int) -> Antenna? {
+pub fn on_face(
+  mast: Mast,
+  id: Id,
+  antenna: Antenna,
+  face: Face,
+  wanted: Int,
+  spread: Spread = :one_face,
+) -> Antenna? {
   claim if result is some(found) {
-    found == Antenna { ..antenna, face, foot: found.foot } and is_free(mast, id, found)
+    found == Antenna { ..antenna, face, foot: found.foot } and are_free(mast, id, found, spread)
   }
 
   claim every foot: Foot {
-    if is_free(mast, id, Antenna { ..antenna, face, foot }) {
+    if are_free(mast, id, Antenna { ..antenna, face, foot }, spread) {
       result is some(found) and (found.foot - wanted).abs() <= (foot - wanted).abs()
     }
   }
 
   turned = Antenna { ..antenna, face }
-  Antenna { ..turned, foot: try nearest_foot(mast, id, turned, wanted) }
+  Antenna { ..turned, foot: try nearest_foot(mast, id, turned, wanted, spread) }
 }
 
 // The antenna at the free spot that's nearest to its own height. It keeps its face unless another
 // has a nearer one.
-pub fn on_any_face(mast: Mast, id: Id, antenna: Antenna) -> Antenna? {
-  claim (result is none) == has_no_room(mast, id, antenna)
-  claim if result is some(found) { is_nearest_spot(mast, id, antenna, found) }
+pub fn on_any_face(mast: Mast, id: Id, antenna: Antenna, spread: Spread = :one_face) -> Antenna? {
+  claim (result is none) == has_no_room(mast, id, antenna, spread)
+  claim if result is some(found) { is_nearest_spot(mast, id, antenna, found, spread) }
 
-  spots = Face.all.filter_map(face => on_face(mast, id, antenna, face, antenna.foot))
+  spots = Face.all.filter_map(face => on_face(mast, id, antenna, face, antenna.foot, spread))
   spots.min_by(spot => ((spot.foot - antenna.foot).abs(), spot.face != antenna.face))
 }
 
@@ -55,8 +81,8 @@ pub fn on_any_face(mast: Mast, id: Id, antenna: Antenna) -> Antenna? {
 pub fn cut_to_fit(mast: Mast, id: Id, antenna: Antenna) -> Antenna? {
   claim (result is not none) == has_a_free_meter(mast, id)
   claim if result is some(found) {
-    is_nearest_spot(mast, id, Antenna { ..antenna, length: found.length }, found)
-      and (found.length == antenna.length or has_no_room(mast, id, antenna))
+    is_nearest_spot(mast, id, Antenna { ..antenna, length: found.length }, found, :one_face)
+      and (found.length == antenna.length or has_no_room(mast, id, antenna, :one_face))
   }
 
   for length in reverse 1..antenna.length + 1 {
@@ -67,30 +93,32 @@ pub fn cut_to_fit(mast: Mast, id: Id, antenna: Antenna) -> Antenna? {
 }
 
 pub spec fn has_a_free_meter(mast: Mast, id: Id) -> Bool {
-  not has_no_room(mast, id, Antenna {
-    kind: :phone,
-    face: :front,
-    foot: 0,
-    length: 1,
-    area: 1,
-    power: 0,
-  })
+  shortest = Antenna { kind: :phone, face: :front, foot: 0, length: 1, area: 1, power: 0 }
+  not has_no_room(mast, id, shortest, :one_face)
 }
 
-pub spec fn has_no_room(mast: Mast, id: Id, antenna: Antenna) -> Bool {
+pub spec fn has_no_room(mast: Mast, id: Id, antenna: Antenna, spread: Spread) -> Bool {
   every face: Face {
-    every foot: Foot { not is_free(mast, id, Antenna { ..antenna, face, foot }) }
+    every foot: Foot {
+      not are_free(mast, id, Antenna { ..antenna, face, foot }, spread)
+    }
   }
 }
 
 // It's the antenna that was wanted, apart from where it is. That spot is free, and none is nearer.
-pub spec fn is_nearest_spot(mast: Mast, id: Id, wanted: Antenna, found: Antenna) -> Bool {
+pub spec fn is_nearest_spot(
+  mast: Mast,
+  id: Id,
+  wanted: Antenna,
+  found: Antenna,
+  spread: Spread,
+) -> Bool {
   found == Antenna { ..wanted, face: found.face, foot: found.foot }
-    and is_free(mast, id, found)
-    and (found == wanted or not is_free(mast, id, wanted))
+    and are_free(mast, id, found, spread)
+    and (found == wanted or not are_free(mast, id, wanted, spread))
     and every face: Face {
       every foot: Foot {
-        if is_free(mast, id, Antenna { ..wanted, face, foot }) {
+        if are_free(mast, id, Antenna { ..wanted, face, foot }, spread) {
           (found.foot - wanted.foot).abs() <= (foot - wanted.foot).abs()
         }
       }
@@ -99,9 +127,15 @@ pub spec fn is_nearest_spot(mast: Mast, id: Id, wanted: Antenna, found: Antenna)
 
 // The antenna after a step of so many meters up or down. It hops over any that are in the way, and
 // stops at the last free spot if the step would take it off the mast.
-pub fn nudged(mast: Mast, id: Id, antenna: Antenna, meters: Int) -> Antenna {
+pub fn nudged(
+  mast: Mast,
+  id: Id,
+  antenna: Antenna,
+  meters: Int,
+  spread: Spread = :one_face,
+) -> Antenna {
   claim result == Antenna { ..antenna, foot: result.foot }
-  claim result == antenna or is_free(mast, id, result)
+  claim result == antenna or are_free(mast, id, result, spread)
   claim if meters >= 0 { result.foot >= antenna.foot } else { result.foot <= antenna.foot }
 
   // It goes to the first free spot that's a whole step away, or else as far as it can.
@@ -109,7 +143,7 @@ pub fn nudged(mast: Mast, id: Id, antenna: Antenna, meters: Int) -> Antenna {
   spec gone = (result.foot - antenna.foot) * direction
   claim every foot: Foot {
     away = (foot - antenna.foot) * direction
-    if meters != 0 and away > 0 and is_free(mast, id, Antenna { ..antenna, foot }) {
+    if meters != 0 and away > 0 and are_free(mast, id, Antenna { ..antenna, foot }, spread) {
       if away >= meters.abs() { meters.abs() <= gone <= away } else { gone >= away }
     }
   }
@@ -121,12 +155,12 @@ pub fn nudged(mast: Mast, id: Id, antenna: Antenna, meters: Int) -> Antenna {
     invariant every passed: Foot {
       away = (passed - antenna.foot) * direction
       if meters != 0 and (moved.foot - antenna.foot) * direction < away < distance {
-        not is_free(mast, id, Antenna { ..antenna, foot: passed })
+        not are_free(mast, id, Antenna { ..antenna, foot: passed }, spread)
       }
     }
 
     foot = Foot.of(antenna.foot + distance * meters.clamp(-1, 1)) else break
-    if not fits_at(mast, id, antenna, foot) { continue }
+    if not fits_at(mast, id, antenna, foot, spread) { continue }
     moved.foot = foot
     if distance >= meters.abs() { break }
   }

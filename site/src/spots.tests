@@ -34,3 +34,31 @@ test "a nudge hops over what's in the way, and stops at the ends" {
   expect nudged(crowded(), 2, panel(:left, 26), 5).foot == 28
   expect nudged(crowded(), 2, panel(:left, 28), 1).foot == 28
 }
+
+// Each face has long gaps, but all three are free only at 0 to 4, 10 to 12 and 20 to 30 m.
+fn staggered() -> Mast {
+  var mast = bare_mast([1, 1, 1])
+  antennas = [
+    panel(:left, 4, length: 6),
+    panel(:front, 12, length: 4),
+    panel(:right, 16, length: 4),
+  ]
+  rent(edit mast, "Ana", antennas)
+  mast
+}
+
+test "three antennas go to the nearest height that's free on every face, or the lower of two" {
+  (wanted, found) = each((0, 0), (6, 2), (7, 10), (15, 10), (16, 20), (500, 28))
+  expect on_any_face(staggered(), 4, panel(:front, wanted), :all_faces) == panel(:front, found)
+}
+
+test "a gap on each face isn't room for three, unless the gaps are at one height" {
+  long = panel(:left, 0, length: 11)
+  expect Face.all.all(face => on_face(staggered(), 4, long, face, 0) is not none)
+  expect on_any_face(staggered(), 4, long, :all_faces) is none
+}
+
+test "a nudge of three hops over what's in the way on any face" {
+  expect nudged(staggered(), 4, panel(:left, 10), 1, :all_faces).foot == 20
+  expect nudged(staggered(), 4, panel(:right, 10), -1, :all_faces).foot == 2
+}

@@ -85,7 +85,7 @@ pub fn arrival(today: Arrangement, newcomer: Newcomer, id: Id) -> Arrival {
   claim fails == is_full(today.mast, newcomer.antenna)
   claim if succeeds { is_arrival(result, today, newcomer, id) }
   claim if succeeds {
-    is_nearest_spot(today.mast, result.lease_id, newcomer.antenna, result.antenna)
+    is_nearest_spot(today.mast, result.lease_id, newcomer.antenna, result.antenna, :one_face)
   }
 
   // Nobody is moved to make room.
@@ -110,7 +110,7 @@ pub fn arrival(today: Arrangement, newcomer: Newcomer, id: Id) -> Arrival {
 
 // The mast has all the tenants that it can take, or no gap for this antenna.
 pub spec fn is_full(mast: Mast, antenna: Antenna) -> Bool {
-  mast.tenants.size == max_tenants or has_no_room(mast, mast.new_lease_id(), antenna)
+  mast.tenants.size == max_tenants or has_no_room(mast, mast.new_lease_id(), antenna, :one_face)
 }
 
 // One tenant and its one antenna are added, and all else is as it was given.

@@ -89,7 +89,7 @@ pub fn Workbook.arrival_at(self, arrangement: Arrangement) -> Arrival {
   claim if succeeds {
     is_arrival(result, arrangement, @newcomer, @newcomer_id(arrangement.mast))
       and is_priced(result, arrangement, @newcomer_id(arrangement.mast))
-      and is_nearest_spot(arrangement.mast, result.lease_id, @newcomer.antenna, result.antenna)
+      and is_nearest_spot(arrangement.mast, result.lease_id, @newcomer.antenna, result.antenna, :one_face)
   }
 
   if @has_newcomer(arrangement.mast) { fail Refusal.name_taken(@newcomer.name) }
