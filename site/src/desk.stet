@@ -148,6 +148,7 @@ pub fn explain(refusal: Refusal, on_mast: Mast) -> Text {
     :above_the_top => "That would stick out above the top of the mast, at {on_mast.height()} m."
     :too_short(needed) => "The mast has to reach {needed} m. Move its highest antennas down first."
     :no_room => "There's no gap on the mast that's long enough for that antenna."
+    :no_room_for_three => "There's no height at which all three faces have room for that antenna."
     :too_many_tenants => "A mast can have at most {mast.max_tenants} tenants."
     :too_many_sections => "A mast can have at most {mast.max_sections} sections."
     :last_section => "A mast needs at least one section."

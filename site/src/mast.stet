@@ -31,6 +31,7 @@ pub type Refusal =
   | above_the_top
   | too_short(needed: Int)
   | no_room
+  | no_room_for_three
   | too_many_tenants
   | too_many_sections
   | last_section

@@ -4,9 +4,8 @@ import ./arrangement { Arrangement }
 import ./billing { bill, is_billed }
 import ./figures { Reais }
 import ./payer { Payer }
-import ./spots { is_nearest_spot }
 import ./what_if {
-  Arrival, Departure, change_for, is_arrival, is_change_for, is_departure, is_full, is_priced,
+  Arrival, Departure, change_for, is_arrival, is_change_for, is_departure, is_full, is_nearest_offer, is_priced,
 }
 import ./workbook { Workbook, rents_on }
 
@@ -30,14 +29,12 @@ pub fn Outlook.of(arrangement: Arrangement, workbook: Workbook) -> Outlook {
   claim if result.arrival is some(found) {
     is_arrival(found, arrangement, workbook.newcomer, id)
       and is_priced(found, arrangement, id)
-      and is_nearest_spot(
-        arrangement.mast, found.lease_id, workbook.newcomer.antenna, found.antenna, :one_face,
-      )
+      and is_nearest_offer(found, arrangement.mast, workbook.newcomer)
   }
 
   claim (result.arrival is none)
     == (rents_on(arrangement.mast, workbook.newcomer.name)
-      or is_full(arrangement.mast, workbook.newcomer.antenna))
+      or is_full(arrangement.mast, workbook.newcomer))
   claim (result.departure is none) == arrangement.mast.tenants.is_empty()
   claim if result.departure is some(found) { is_departure(found, arrangement) }
 

@@ -1,17 +1,24 @@
 // What would happen to the bills if a newcomer joined, or the largest tenant left.
 import json { Json }
-import ./antenna { Antenna, Face, Foot }
+import ./antenna { Antenna, Face, Foot, Spread }
 import ./arrangement { Arrangement }
 import ./billing { Billing, bill_month, is_billed }
 import ./figures { Reais }
-import ./mast { Id, Lease, Mast, Refusal, is_added, is_free, is_without, max_tenants }
+import ./mast { Id, Lease, Mast, Refusal, is_added, is_without, max_tenants }
 import ./month { Term, whole_year }
 import ./payer { Payer, is_same_payer }
 import ./sharing { Bill, centavos }
-import ./spots { has_no_room, is_nearest_spot }
+import ./spots { are_free, has_no_room, is_nearest_spot }
 
-// A company that's asking for space. Its antenna is where it would like it to be.
-pub data Newcomer { name: Text, antenna: Antenna, term: Term = whole_year }
+// A company that's asking for space. Its antenna is where it would like it to be. If that's spread
+// over all faces, the antenna stands for each of the three, and its own face doesn't count.
+pub data Newcomer {
+  name: Text,
+  antenna: Antenna,
+  term: Term = whole_year,
+  spread: Spread = :one_face,
+}
+
 pub Newcomer is Json
 
 // How one payer's bill differs between two billings.
@@ -66,9 +73,9 @@ pub spec fn compares(shifts: [Shift], before: Billing, after: Billing) -> Bool {
 pub data Arrival {
   joined: Arrangement,
 
-  // The newcomer's lease, whose antenna is at the free spot nearest to the one that it wanted.
-  lease_id: Id,
+  // The newcomer's antenna, or each of its three, at the free spot nearest to the one it wanted.
   antenna: Antenna,
+  spread: Spread,
   price: Bill,
   shifts: List<Shift>,
 }
@@ -82,11 +89,9 @@ pub fn Arrival.first_bill(self) -> Reais {
 pub fn arrival(today: Arrangement, newcomer: Newcomer, id: Id) -> Arrival {
   require today.mast.tenant(id) is none
 
-  claim fails == is_full(today.mast, newcomer.antenna)
+  claim fails == is_full(today.mast, newcomer)
   claim if succeeds { is_arrival(result, today, newcomer, id) }
-  claim if succeeds {
-    is_nearest_spot(today.mast, result.lease_id, newcomer.antenna, result.antenna, :one_face)
-  }
+  claim if succeeds { is_nearest_offer(result, today.mast, newcomer) }
 
   // Nobody is moved to make room.
   claim if succeeds {
@@ -98,22 +103,37 @@ pub fn arrival(today: Arrangement, newcomer: Newcomer, id: Id) -> Arrival {
   claim if succeeds { result.joined.billing().bill_of(id) == result.price }
 
   var joined = copy today
-  lease_id = today.mast.new_lease_id()
-  antenna = spots.on_any_face(today.mast, lease_id, newcomer.antenna) else fail Refusal.no_room
+  spread = newcomer.spread
+  antenna = spots.on_any_face(today.mast, today.mast.new_lease_id(), newcomer.antenna, spread)
+    else fail if spread == :all_faces { Refusal.no_room_for_three } else { Refusal.no_room }
   joined.mast.add_tenant(id, newcomer.name, term: newcomer.term)
-  joined.mast.mount(lease_id, Lease { tenant: id, antenna })
+  mount_each(edit joined.mast, id, antenna, spread)
 
   after = joined.billing()
   price = after.bill_of(id) else panic("every tenant gets a bill")
-  Arrival { joined, lease_id, antenna, price, shifts: shifts(today.billing(), after) }
+  Arrival { joined, antenna, spread, price, shifts: shifts(today.billing(), after) }
 }
 
-// The mast has all the tenants that it can take, or no gap for this antenna.
-pub spec fn is_full(mast: Mast, antenna: Antenna) -> Bool {
-  mast.tenants.size == max_tenants or has_no_room(mast, mast.new_lease_id(), antenna, :one_face)
+// Each antenna gets a lease of its own, so nothing ties three together once they're signed.
+fn mount_each(edit mast: Mast, tenant: Id, antenna: Antenna, spread: Spread) {
+  for face in Face.all {
+    if spread == :all_faces or face == antenna.face {
+      mast.mount(mast.new_lease_id(), Lease { tenant, antenna: Antenna { ..antenna, face } })
+    }
+  }
 }
 
-// One tenant and its one antenna are added, and all else is as it was given.
+// The mast has all the tenants that it can take, or no gap for what this one asks for.
+pub spec fn is_full(mast: Mast, newcomer: Newcomer) -> Bool {
+  mast.tenants.size == max_tenants
+    or has_no_room(mast, mast.new_lease_id(), newcomer.antenna, newcomer.spread)
+}
+
+pub spec fn is_nearest_offer(found: Arrival, mast: Mast, newcomer: Newcomer) -> Bool {
+  is_nearest_spot(mast, mast.new_lease_id(), newcomer.antenna, found.antenna, newcomer.spread)
+}
+
+// One tenant and its antennas are added, and all else is as it was given.
 pub spec fn is_arrival(found: Arrival, today: Arrangement, newcomer: Newcomer, id: Id) -> Bool {
   (before, after) = (today.mast, found.joined.mast)
 
@@ -122,11 +142,31 @@ pub spec fn is_arrival(found: Arrival, today: Arrangement, newcomer: Newcomer, i
     and is_added(before.tenants, after.tenants, id, newcomer.name, newcomer.term)
     and found.antenna
       == Antenna { ..newcomer.antenna, face: found.antenna.face, foot: found.antenna.foot }
-    and not before.leases.has(found.lease_id)
-    and after.leases.get(found.lease_id) == Lease { tenant: id, antenna: found.antenna }
-    and every other: Id {
-      other == found.lease_id or after.leases.get(other) == before.leases.get(other)
+    and found.spread == newcomer.spread
+    and rents_just(after, id, found.antenna, newcomer.spread)
+    and only_adds_leases(before, after, id)
+}
+
+spec fn only_adds_leases(before: Mast, after: Mast, tenant: Id) -> Bool {
+  (every id, lease in before.leases { after.leases.get(id) == lease })
+    and every id, lease in after.leases { lease.tenant == tenant or before.leases.has(id) }
+}
+
+// The tenant has this antenna, or one like it on each face, and no other. It can't have one of them
+// twice, since those would overlap.
+pub spec fn rents_just(mast: Mast, tenant: Id, antenna: Antenna, spread: Spread) -> Bool {
+  (every _, lease in mast.leases {
+    if lease.tenant == tenant {
+      lease.antenna == Antenna { ..antenna, face: lease.antenna.face }
     }
+  })
+    and every face: Face {
+      rents_on_face(mast, tenant, face) == (spread == :all_faces or face == antenna.face)
+    }
+}
+
+spec fn rents_on_face(mast: Mast, tenant: Id, face: Face) -> Bool {
+  any _, lease in mast.leases { lease.tenant == tenant and lease.antenna.face == face }
 }
 
 pub spec fn is_priced(found: Arrival, today: Arrangement, id: Id) -> Bool {
@@ -176,7 +216,12 @@ pub fn arrivals_by_section(today: Arrangement, newcomer: Newcomer, id: Id) -> Li
     moved = Newcomer { ..newcomer, antenna: Antenna { ..newcomer.antenna, foot } }
     prove if fits_at_top(today, newcomer, position) {
       any face: Face {
-        is_free(today.mast, today.mast.new_lease_id(), Antenna { ..moved.antenna, face, foot })
+        are_free(
+          today.mast,
+          today.mast.new_lease_id(),
+          Antenna { ..moved.antenna, face, foot },
+          moved.spread,
+        )
       }
     }
 
@@ -196,7 +241,8 @@ spec fn fits_at_top(today: Arrangement, newcomer: Newcomer, section: Int) -> Boo
   today.mast.tenants.size < max_tenants and any face: Face {
     any foot: Foot {
       placed = Antenna { ..newcomer.antenna, face, foot }
-      ends_at_top(today, placed, section) and is_free(today.mast, today.mast.new_lease_id(), placed)
+      ends_at_top(today, placed, section)
+        and are_free(today.mast, today.mast.new_lease_id(), placed, newcomer.spread)
     }
   }
 }

@@ -108,7 +108,11 @@ test "with any months, a newcomer's price is the others' saving, and none loses 
 ) {
   today = Arrangement { mast: plan.build(), blend }
   found = arrival(today, newcomer, 5) catch refusal {
-    expect refusal == Refusal.no_room
+    expect refusal == match newcomer.spread {
+      :one_face => Refusal.no_room
+      :all_faces => Refusal.no_room_for_three
+    }
+
     return
   }
 
@@ -116,4 +120,49 @@ test "with any months, a newcomer's price is the others' saving, and none loses 
   expect found.shifts.all(shift => shift.change() <= monthly_rounding)
   (before, after) = (today.billing().months, found.joined.billing().months)
   expect Month.all.all(it => newcomer.term.has(it) or before[Int(it)] == after[Int(it)])
+}
+
+test "three antennas take over nobody's lease, where a removal has left a gap in the numbers" {
+  var today = by_height()
+  today.mast.unmount(2)
+  found =
+    arrival(today, Newcomer { name: "Davi", antenna: panel(:left, 35), spread: :all_faces }, 4)
+  expect found.joined.mast.antennas_of(4)
+    == [panel(:left, 35), panel(:front, 35), panel(:right, 35)]
+  expect today.mast.leases.all((id, lease) => found.joined.mast.leases.get(id) == lease)
+}
+
+// What the owner did by hand: sign the newcomer, and put up an antenna on each face.
+fn with_three_at(mast: Mast, newcomer: Newcomer, foot: Foot) -> Mast? {
+  var joined = copy mast
+  joined.add_tenant(5, newcomer.name, term: newcomer.term) catch _ { return none }
+  for face in Face.all {
+    lease = Lease { tenant: 5, antenna: Antenna { ..newcomer.antenna, face, foot } }
+    joined.mount(joined.new_lease_id(), lease) catch _ { return none }
+  }
+
+  joined
+}
+
+test "a quote for three is the bill for putting them up by hand, at the nearest height that works" (
+  plan: DatedPlan,
+  blend: Blend,
+  drawn: Newcomer,
+) {
+  mast = plan.build()
+  wanted: Foot = drawn.antenna.foot % (mast.height() + 10)
+  newcomer = Newcomer {
+    ..drawn,
+    antenna: Antenna { ..drawn.antenna, foot: wanted },
+    spread: :all_faces,
+  }
+
+  feet = List.filled_by(mast.height(), foot => Foot(foot)).sorted_by(foot => (foot - wanted).abs())
+  by_hand = feet.filter_map(foot => with_three_at(mast, newcomer, foot))
+  quote = some(arrival(Arrangement { mast, blend }, newcomer, 5)) catch _ { none }
+
+  expect quote?.joined.mast == by_hand.first()
+  if by_hand.first() is some(joined) {
+    expect quote?.price == billing.bill(joined, blend).bill_of(5)
+  }
 }

@@ -8,8 +8,10 @@ import ./mast {
 }
 import ./month { Month, Term, whole_year }
 import ./payer { Payer }
-import ./spots { has_a_free_meter, is_nearest_spot }
-import ./what_if { Arrival, Newcomer, Shift, is_arrival, is_full, is_priced }
+import ./spots { has_a_free_meter }
+import ./what_if {
+  Arrival, Newcomer, Shift, is_arrival, is_full, is_nearest_offer, is_priced, rents_just,
+}
 
 pub data Saved { name: Text, arrangement: Arrangement }
 
@@ -77,7 +79,7 @@ fn Workbook.knows(self, tenant: Tenant) -> Bool {
 pub fn Workbook.arrival_at(self, arrangement: Arrangement) -> Arrival {
   // No company is priced on a mast where it's a tenant already.
   claim fails
-    == (rents_on(arrangement.mast, @newcomer.name) or is_full(arrangement.mast, @newcomer.antenna))
+    == (rents_on(arrangement.mast, @newcomer.name) or is_full(arrangement.mast, @newcomer))
 
   // One that a saved arrangement has, and this one hasn't, is compared with itself.
   claim if succeeds and any tenant in @all_tenants() { @is_returning(tenant, arrangement.mast) } {
@@ -89,7 +91,7 @@ pub fn Workbook.arrival_at(self, arrangement: Arrangement) -> Arrival {
   claim if succeeds {
     is_arrival(result, arrangement, @newcomer, @newcomer_id(arrangement.mast))
       and is_priced(result, arrangement, @newcomer_id(arrangement.mast))
-      and is_nearest_spot(arrangement.mast, result.lease_id, @newcomer.antenna, result.antenna, :one_face)
+      and is_nearest_offer(result, arrangement.mast, @newcomer)
   }
 
   if @has_newcomer(arrangement.mast) { fail Refusal.name_taken(@newcomer.name) }
@@ -138,7 +140,7 @@ pub fn Workbook.draft_lease(self) -> Arrival {
 spec fn Workbook.can_sign(self) -> Bool {
   is_new_name(@newcomer.name, @current.mast.tenants)
     and not rents_on(@current.mast, @newcomer.name)
-    and not is_full(@current.mast, @newcomer.antenna)
+    and not is_full(@current.mast, @newcomer)
 }
 
 // The newcomer becomes a tenant, on the terms that were agreed, and another takes its place.
@@ -147,16 +149,16 @@ pub fn Workbook.sign_newcomer(edit self, agreed: Arrival) {
   claim succeeds == (before.can_sign() and agreed == before.arrival_at(before.current))
   claim if fails { identical(self, before) } else { @current == agreed.joined }
 
-  // The name, months, antenna and price that the owner read are those on the mast and the bills.
+  // The name, months, antennas and price that the owner read are those on the mast and the bills.
   claim if succeeds {
     @current.mast.tenants.has(agreed.price.tenant)
-      and @current.mast.leases.get(agreed.lease_id)
-        == Lease { tenant: agreed.price.tenant.id, antenna: agreed.antenna }
+      and rents_just(@current.mast, agreed.price.tenant.id, agreed.antenna, agreed.spread)
       and @current.billing().bills.has(agreed.price)
   }
 
   claim if succeeds { not passes_for_owner(unicode.trim(agreed.price.tenant.name)) }
   claim identical(@saved, before.saved) and @newcomer.antenna == before.newcomer.antenna
+  claim @newcomer.spread == before.newcomer.spread
 
   lease = @draft_lease()
   prove lease.joined.mast.tenants.has(lease.price.tenant)
