@@ -1,10 +1,13 @@
 // The fields that describe one antenna.
-import ./antenna { Antenna, Face, Kind, max_area, max_foot, max_length, max_power }
+import ./antenna { Antenna, Face, Kind, Spread, max_area, max_foot, max_length, max_power }
 import ./entry { MeasureEntry, MetersEntry }
 import ./figures { Measure }
 
-// `name` tells this antenna's fields from the others', as in "Face of antenna 2".
-pub view AntennaFields(name: Str, antenna: Antenna, on.edit: Antenna) {
+const all_three = "all"
+
+// `name` tells this antenna's fields from the others', as in "Face of antenna 2". Face offers
+// All three only if there's a `spread`, and `on.face` gives none for that choice.
+pub view AntennaFields(name: Str, antenna: Antenna, spread: Spread? = none, on.edit: Antenna, on.face: Face?) {
   <div class="fields">
     <label class="kind">
       "Kind"
@@ -20,10 +23,11 @@ pub view AntennaFields(name: Str, antenna: Antenna, on.edit: Antenna) {
       "Face"
       <select
         aria-label="Face of {name}"
-        value={antenna.face}
-        on.change={on.edit(Antenna { ..antenna, face: value })}
+        value={if spread == Spread.all_faces { all_three } else { antenna.face.name }}
+        on.change={on.face(Face.from_name(value))}
       >
         for face in Face.all { <option value={face.name}>{face.label}</option> }
+        if spread is not none { <option value={all_three}>"All three"</option> }
       </select>
     </label>
     <label>

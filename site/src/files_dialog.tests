@@ -4,8 +4,8 @@ import ./helpers { crowded_mast }
 import ./month { Term }
 import ./workbook { Saved }
 import ./page_helpers {
-  cells, ended_in_april, monthly_table, open_three, open_workbook, stored_workbook, tag_bills,
-  usual_blend, with_two_saved,
+  cells, ended_in_april, monthly_table, newcomers_face, open_all_three, open_three, open_workbook,
+  quoted_price, stored_workbook, tag_bills, usual_blend, with_two_saved,
 }
 
 with test_tabs
@@ -231,4 +231,34 @@ test "older work and backups open with whole years" {
   expect stored_workbook(tab) == example.workbook() and tab.count(css(".alert")) == 0
   expect cells(tab, 5)[0] == "R$ 132.605,33"
   expect monthly_table(tab) == monthly_table(open_tab("/", browser: "laptop"))
+}
+
+test "All three survives a reload and a backup" {
+  tab = open_all_three()
+  tab.reload()
+  laptop = open_tab("/", browser: "laptop")
+  tab.click("Newcomer")
+  expect tab.value(newcomers_face) == "all" and quoted_price(tab) == "R$ 120.424,71"
+
+  open_file(laptop, backup_from(tab))
+  laptop.click("Replace")
+  laptop.click("Newcomer")
+  expect laptop.value(newcomers_face) == "all" and quoted_price(laptop) == "R$ 120.424,71"
+}
+
+// The page wrote this backup of the example before Face offered All three.
+const one_face_backup: Str = embed "golden/backup_with_one_face.json"
+
+test "older work and backups open with the single face that they had" {
+  tab = open_all_three()
+  if each(true, false) {
+    open_file(tab, one_face_backup)
+    tab.click("Replace")
+  } else {
+    tab.store(:local, "workbook", one_face_backup)
+    tab.reload()
+    tab.click("Newcomer")
+  }
+
+  expect tab.value(newcomers_face) == "right" and quoted_price(tab) == "R$ 88.050,34"
 }

@@ -39,8 +39,15 @@ pub view NewcomerPanel() {
       <AntennaFields
         name="the newcomer's antenna"
         antenna={@newcomer.antenna}
+        spread={@newcomer.spread}
         on.edit={set_antenna(value)}
+        on.face={choose_face(value)}
       />
+      if @newcomer.spread == :all_faces {
+        <small class="muted">
+          "One antenna on each face. Wind area and power are for each antenna."
+        </small>
+      }
     </div>
     match @quoted {
       :priced(arrival) => <Offer arrival={arrival}/>
@@ -52,6 +59,7 @@ pub view NewcomerPanel() {
 view Offer(arrival: Arrival) {
   spot = arrival.antenna
   price = arrival.price.total()
+  faces = if arrival.spread == :all_faces { "all three faces" } else { "the {spot.face.name} face" }
 
   <hgroup class="headline">
     <h3>
@@ -64,7 +72,7 @@ view Offer(arrival: Arrival) {
   </hgroup>
   if spot != @newcomer.antenna {
     <p class="alert" role="status">
-      "That spot isn't free, so this is the price at {spot.foot} to {spot.top()} m on the {spot.face.name} face."
+      "That spot isn't free, so this is the price at {spot.foot} to {spot.top()} m on {faces}."
     </p>
   }
   <ShiftTable shifts={arrival.shifts} after_label="With the newcomer"/>
@@ -98,6 +106,10 @@ fn set_term(term: Term) { desk.change(workbook => workbook.newcomer.term = term)
 
 fn set_antenna(antenna: Antenna) {
   desk.change(workbook => workbook.set_antenna(:newcomer, antenna))
+}
+
+fn choose_face(choice: Face?) {
+  desk.change(workbook => workbook.newcomer.choose_face(choice))
 }
 
 fn move_to(face: Face, foot: Foot) {

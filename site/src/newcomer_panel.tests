@@ -2,8 +2,8 @@ import test_tabs { BrowserTab, css, open_tab, wait }
 import ./blend { Blend }
 import ./helpers { uneven_mast }
 import ./page_helpers {
-  cells, ended_in_april, enter, monthly_table, open_mast, open_three, open_workbook, pull,
-  stored_workbook, tag_bills,
+  cells, ended_in_april, enter, monthly_table, newcomer_heights, newcomers_face, open_all_three,
+  open_mast, open_three, open_workbook, pull, quoted_price, stored_workbook, tag_bills,
 }
 
 with test_tabs
@@ -267,4 +267,77 @@ test "a newcomer changes nothing for a tenant whose lease ends before it comes" 
   // A saved card prices the same months, among its own tenants.
   tab.click("Saved")
   expect tab.texts(css(".verdicts p"))[0].contains("R$ 29.350,08 for September to December.")
+}
+
+test "All three prices an antenna on each face, and Undo brings back the single one" {
+  note = "One antenna on each face. Wind area and power are for each antenna."
+  tab = open_all_three()
+  expect newcomer_heights(tab) == ["104–108 m", "104–108 m", "104–108 m"] and tab.is_visible(note)
+  expect headline(tab) == "Arara Telecom would pay R$ 120.424,71 a year"
+  expect tab.texts(css(".first-bill")) == ["That's R$ 10.035,38 in its first month, January."]
+  expect cells(tab, 4)[0] == "−39.593,67" and cells(tab, 4)[6] == "−23.050,00"
+  enter(tab, "Power of the newcomer's antenna", "2")
+  expect quoted_price(tab) == "R$ 114.684,17"
+
+  for _ in 0..2 { tab.click("Undo") }
+  expect newcomer_heights(tab) == ["", "", "104–108 m"] and quoted_price(tab) == "R$ 88.050,34"
+  expect tab.value(newcomers_face) == "right" and not tab.is_visible(note)
+}
+
+test "choosing the face that it had before All three leaves one antenna too" {
+  tab = open_all_three()
+  tab.type(newcomers_face, "Right")
+  expect newcomer_heights(tab) == ["", "", "104–108 m"] and quoted_price(tab) == "R$ 88.050,34"
+}
+
+// TV Horizonte has 86 to 98 m of the front face, and the other two are free there.
+test "if one face is taken, all three are priced at the nearest free height, and the page says so" {
+  tab = open_all_three()
+  enter(tab, "Base height of the newcomer's antenna", "93")
+  expect newcomer_heights(tab) == ["98–102 m", "98–102 m", "98–102 m"]
+  expect tab.texts(css(".alert"))
+    == ["That spot isn't free, so this is the price at 98 to 102 m on all three faces."]
+  tab.click("Sign the lease")
+  expect terms(tab)[3] == "98 to 102 m"
+}
+
+// All three faces are free above Ana, from 28 to 40 m.
+test "with room for one antenna but not for three, All three has no price and can't be signed" {
+  tab = open_newcomer()
+  enter(tab, "Length of the newcomer's antenna", "13")
+  expect not tab.is_disabled("Sign the lease")
+  tab.type(newcomers_face, "All three")
+  expect tab.is_visible("There's no height at which all three faces have room for that antenna.")
+  expect tab.is_disabled("Sign the lease") and newcomer_heights(tab) == ["", "", ""]
+}
+
+test "three antennas are signed as quoted, in one step, and are then ordinary ones" {
+  tab = open_all_three()
+  tab.type("First month", "September")
+  before = stored_workbook(tab)
+  tab.click("Sign the lease")
+  expect terms(tab) == [
+    "Arara Telecom",
+    "September to December",
+    "Three antennas, one on each face",
+    "104 to 108 m",
+    "3 m² each",
+    "4 kW each",
+    "R$ 40.141,52",
+  ]
+  tab.click("Sign")
+  expect [2, 3, 4, 5].map(column => cells(tab, column)[6])
+    == ["21.555,40", "14.420,92", "4.165,20", "R$ 40.141,52"]
+  tab.click("Newcomer")
+  expect tab.value(newcomers_face) == "all"
+  expect tab.value("First month") == "january" and tab.value("Last month") == "december"
+
+  tab.click("Undo")
+  expect stored_workbook(tab) == before
+  tab.click("Redo")
+  tab.click("Arara Telecom: Phone panels, 104 to 108 m, left face")
+  expect tab.count(css(".antennas li")) == 3 and tab.value("Face of antenna 1") == "left"
+  expect tab.count(css("[aria-label='Face of antenna 1'] option")) == 3
+  tab.click("Remove antenna 1")
+  expect tab.count(css(".antennas li")) == 2 and tab.texts(css(".total .due")) == ["R$ 35.348,52"]
 }

@@ -1,6 +1,7 @@
 // Opens the page on a workbook whose figures are easy to check, and reads them back.
 import json
 import test_tabs { BrowserTab, css, open_tab, role }
+import ./antenna { Face }
 import ./arrangement { Arrangement }
 import ./blend { Blend }
 import ./example
@@ -79,6 +80,24 @@ pub fn ended_in_april() -> Workbook {
   var workbook = example.workbook()
   workbook.current.mast.set_term(1, Term { first: :january, last: :april })
   workbook
+}
+
+// The example's Newcomer panel, with All three chosen.
+pub fn open_all_three() -> BrowserTab {
+  tab = open_tab("/")
+  tab.resize(1360, 900)
+  tab.click("Newcomer")
+  tab.type(newcomers_face, "All three")
+  tab
+}
+
+pub const newcomers_face = "Face of the newcomer's antenna"
+
+pub fn quoted_price(tab: BrowserTab) -> Text { tab.texts(css(".headline h3 b")).join("") }
+
+// The heights at which the side view draws the newcomer, on the left, front and right faces.
+pub fn newcomer_heights(tab: BrowserTab) -> List<Text> {
+  Face.all.map(face => tab.texts(css(".antenna.newcomer.{face.name} .readout")).join(" and "))
 }
 
 pub fn enter(tab: BrowserTab, field: Str, text: Str) {

@@ -109,6 +109,8 @@ view Frame(title: Str, children: view(), choices: view()) {
 view Terms(lease: Arrival) {
   antenna = lease.antenna
   term = lease.price.tenant.term
+  is_three = lease.spread == :all_faces
+  apiece = if is_three { " each" } else { "" }
 
   <dl class="terms">
     <dt>"Tenant"</dt>
@@ -116,13 +118,13 @@ view Terms(lease: Arrival) {
     <dt>"Months"</dt>
     <dd>{term.label()}</dd>
     <dt>"Face"</dt>
-    <dd>{antenna.face.label}</dd>
+    <dd>{if is_three { "Three antennas, one on each face" } else { antenna.face.label }}</dd>
     <dt>"Heights"</dt>
     <dd>"{antenna.foot} to {antenna.top()} m"</dd>
     <dt>"Wind area"</dt>
-    <dd>"{figures.measure(antenna.area)} m²"</dd>
+    <dd>"{figures.measure(antenna.area)} m²{apiece}"</dd>
     <dt>"Power"</dt>
-    <dd>"{figures.measure(antenna.power)} kW"</dd>
+    <dd>"{figures.measure(antenna.power)} kW{apiece}"</dd>
     <dt>
       {if term == whole_year { "Yearly price" } else { "Price for its months" }}
     </dt>

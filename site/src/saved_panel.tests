@@ -4,8 +4,8 @@ import ./blend { Blend }
 import ./helpers { crowded_mast, uneven_mast }
 import ./mast { Section, max_cost }
 import ./page_helpers {
-  cells, ended_in_april, enter, open_mast, open_three, open_workbook, percents, tag_bills,
-  usual_blend, with_two_saved,
+  cells, ended_in_april, enter, newcomers_face, open_all_three, open_mast, open_three,
+  open_workbook, percents, tag_bills, usual_blend, with_two_saved,
 }
 
 with test_tabs
@@ -266,4 +266,24 @@ test "a card uses its own tenants' months, and a changed month is unsaved work" 
   tab.click("Use Arrangement")
   tab.click("Tenants")
   expect tab.value("Last month") == "april"
+}
+
+test "the cards count all three of the newcomer's antennas" {
+  tab = open_all_three()
+  tab.click("Saved")
+  verdicts = tab.texts(css(".verdicts p"))
+  expect verdicts[0].starts_with("If Arara Telecom joined, it would pay R$ 120.424,71.")
+  expect cells(tab, 1)[3] == "Tucano Celular" and cells(tab, 4)[3] == "−17.336,44"
+  expect verdicts[2].starts_with("If Arara Telecom joined, it would pay R$ 129.332,61.")
+}
+
+test "each card looks for room for three on its own mast" {
+  tab = open_workbook(with_two_saved())
+  tab.click("Newcomer")
+  tab.type(newcomers_face, "All three")
+  enter(tab, "Length of the newcomer's antenna", "13")
+  tab.click("Saved")
+  verdicts = tab.texts(css(".verdicts p"))
+  expect verdicts[0].starts_with("If Davi joined,")
+    and verdicts[2] == "There's no room here for Davi."
 }

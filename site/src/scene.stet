@@ -32,11 +32,16 @@ fn as_it_is() -> Scene {
 
 fn with_newcomer() -> Scene? {
   arrival = desk.workbook.arrival_at(desk.today) catch _ { return none }
+  advice = match arrival.spread {
+    :one_face => "Drag its antenna to price another spot."
+    :all_faces => "Drag any of its antennas to price another height."
+  }
+
   Scene {
     mast: arrival.joined.mast,
     billing: arrival.joined.billing(),
     shifts: arrival.shifts,
-    hint: "What if {arrival.price.tenant.name} joined? Drag its antenna to price another spot.",
+    hint: "What if {arrival.price.tenant.name} joined? {advice}",
     newcomer: arrival.price.tenant.id,
   }
 }

@@ -113,7 +113,12 @@ view AntennaRow(id: Id, name: Str) {
   lease = desk.today.mast.leases.get(id) else return
 
   <li>
-    <AntennaFields name={name} antenna={lease.antenna} on.edit={set_antenna(id, value)}/>
+    <AntennaFields
+      name={name}
+      antenna={lease.antenna}
+      on.edit={set_antenna(id, value)}
+      on.face={if value is some(face) { set_antenna(id, Antenna { ..lease.antenna, face }) }}
+    />
     <button class="ghost icon" aria-label="Remove {name}" on.click={remove_antenna(id)}>
       <Icon name={icons.trash_2}/>
     </button>

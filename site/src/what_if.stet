@@ -21,6 +21,14 @@ pub data Newcomer {
 
 pub Newcomer is Json
 
+// None stands for all three.
+pub fn Newcomer.choose_face(edit self, choice: Face?) {
+  match choice {
+    some(face) => (@spread, @antenna.face) = (:one_face, face)
+    none => @spread = :all_faces
+  }
+}
+
 // How one payer's bill differs between two billings.
 pub data Shift { payer: Payer, before: Reais, after: Reais }
 
