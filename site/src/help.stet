@@ -29,7 +29,7 @@ pub view HelpDialog(keys: view(), on.close) {
     </p>
     <h3>"Keys"</h3>
     <p>
-      "Once an antenna has the focus, the arrow keys move it by a meter or to the next face. With Shift, it moves by five meters."
+      "Once an antenna has the focus, the arrow keys move it by a meter or to the next face. With Shift, it moves by five meters. A newcomer's three antennas move together, and only up or down."
     </p>
     keys()
     <footer><button class="primary" on.click={on.close()}>"Done"</button></footer>

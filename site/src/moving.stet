@@ -43,11 +43,18 @@ pub fn drag(move: PointerEvent) {
 
   mast = desk.today.mast
   meters = (up / move.height * F64(mast.height())).round().to_int() else return
-  face = face_beside(start.face, (across / pixels_per_face).round().to_int_clamped(-2, 2))
   wanted = start.foot + meters
   antenna = desk.workbook.antenna_of(start.piece) else return let_go()
-  moved =
-    spots.on_face(mast, desk.workbook.lease_id_of(start.piece), antenna, face, wanted) else return
+  spread = desk.workbook.spread_of(start.piece)
+  face = match spread {
+    :one_face => face_beside(start.face, (across / pixels_per_face).round().to_int_clamped(-2, 2))
+    // They may be drawn away from the height that was asked for, which a sideways drag has to keep.
+    :all_faces if meters == 0 => return desk.drop_preview()
+    :all_faces => antenna.face
+  }
+
+  id = desk.workbook.lease_id_of(start.piece)
+  moved = spots.on_face(mast, id, antenna, face, wanted, spread) else return
   desk.preview(workbook => workbook.move_antenna(start.piece, moved.face, moved.foot))
 }
 
@@ -62,14 +69,20 @@ pub fn let_go() {
   desk.drop_preview()
 }
 
-pub fn press(piece: Piece, antenna: Antenna, key: KeyEvent) {
+pub fn press(piece: Piece, drawn: Antenna, key: KeyEvent) {
   if key.ctrl or key.alt or key.meta { return }
   mast = desk.today.mast
   id = desk.workbook.lease_id_of(piece)
+  spread = desk.workbook.spread_of(piece)
+
+  // It makes no difference which of three has the focus.
+  face = if spread == :all_faces { desk.workbook.newcomer.antenna.face } else { drawn.face }
+  antenna = Antenna { ..drawn, face }
   step = if key.shift { long_step } else { 1 }
   found = match key.key {
-    "ArrowUp" => spots.nudged(mast, id, antenna, step)
-    "ArrowDown" => spots.nudged(mast, id, antenna, -step)
+    "ArrowUp" => spots.nudged(mast, id, antenna, step, spread)
+    "ArrowDown" => spots.nudged(mast, id, antenna, -step, spread)
+    "ArrowLeft" | "ArrowRight" if spread == :all_faces => return key.prevent_default()
     "ArrowLeft" => spots.on_face(mast, id, antenna, face_beside(antenna.face, -1), antenna.foot)
     "ArrowRight" => spots.on_face(mast, id, antenna, face_beside(antenna.face, 1), antenna.foot)
     else => return

@@ -1,7 +1,10 @@
 import test_tabs { BrowserTab, css, open_tab }
 import ./antenna { Antenna }
 import ./blend { Blend }
-import ./page_helpers { cells, enter, open_three, percents, pull, stored_workbook }
+import ./page_helpers {
+  cells, enter, newcomer_heights, newcomers_face, open_all_three, open_three, percents, pull,
+  quoted_price, stored_workbook,
+}
 
 with test_tabs
 
@@ -144,4 +147,64 @@ test "a drag changes only an antenna's spot, whatever has happened to it since i
     (expected.face, expected.foot) = (dropped.face, dropped.foot)
     expect dropped == expected
   }
+}
+
+test "the bars and the up and down keys move a newcomer's three antennas together" {
+  tab = open_all_three()
+  expect tab.has_text(css(".rate", showing: "Up to 120 m"), "123.503,74")
+  expect tab.has_text(css(".rate", showing: "Up to 60 m"), "61.866,92")
+  tab.click(css(".rate", showing: "Up to 60 m"))
+  expect newcomer_heights(tab) == ["56–60 m", "56–60 m", "56–60 m"]
+  expect tab.value(newcomers_face) == "all"
+  expect tab.texts(css(".rate[aria-pressed=true] b")) == ["R$ 61.866,92"]
+
+  tab.press_in(css(".antenna.newcomer.left"), "up")
+  expect newcomer_heights(tab) == ["57–61 m", "57–61 m", "57–61 m"]
+  expect quoted_price(tab) == "R$ 69.528,18"
+  before = stored_workbook(tab)
+  tab.press("right")
+  expect stored_workbook(tab) == before and tab.count(css(".toast")) == 0
+  expect tab.is_focused("Arara Telecom: Phone panels, 57 to 61 m, left face")
+
+  // TV Ipê has 62 to 70 m of the right face, and Rádio Sabiá 68 to 78 m of the left.
+  tab.press("shift+up")
+  expect newcomer_heights(tab) == ["78–82 m", "78–82 m", "78–82 m"]
+  tab.press("down")
+  expect newcomer_heights(tab) == ["58–62 m", "58–62 m", "58–62 m"]
+}
+
+// The example's mast is 120 m tall, so each meter of a `pull` is three there.
+test "dragging one of the three moves them all, and a single face then keeps that height" {
+  tab = open_all_three()
+  pull(tab, css(".antenna.newcomer.front"), 4.0, pixels_across: each(0.0, -40.0))
+  tab.pointer_up()
+  expect newcomer_heights(tab) == ["116–120 m", "116–120 m", "116–120 m"]
+  expect quoted_price(tab) == "R$ 123.503,74"
+  tab.type(newcomers_face, "Left")
+  expect newcomer_heights(tab) == ["116–120 m", "", ""] and quoted_price(tab) == "R$ 89.824,32"
+}
+
+// TV Horizonte has 86 to 98 m of the front face.
+test "dragged antennas stop beside what's in the way of any of the three" {
+  tab = open_all_three()
+  pull(tab, css(".antenna.newcomer.right"), -3.0)
+  tab.pointer_up()
+  expect stored_workbook(tab).newcomer.antenna.foot == 98
+}
+
+test "a sideways move of the three does nothing, even if they aren't where they asked to be" {
+  tab = open_all_three()
+  enter(tab, "Base height of the newcomer's antenna", each("110", "93"))
+  before = stored_workbook(tab)
+  pull(tab, css(".antenna.newcomer.front"), 0.0, pixels_across: -40.0)
+  tab.pointer_up()
+  tab.press_in(css(".antenna.newcomer.front"), "left")
+  expect stored_workbook(tab) == before
+}
+
+test "a tenant's antenna moves by itself while the newcomer has three" {
+  tab = open_all_three()
+  tab.press_in("TV Ipê: TV panels, 62 to 70 m, right face", "up")
+  tab.press("left")
+  expect tab.is_focused("TV Ipê: TV panels, 63 to 71 m, front face")
 }

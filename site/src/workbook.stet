@@ -1,7 +1,7 @@
 // Everything that the owner has entered, as one value that's saved and can be undone.
 import json { Json }
 import unicode
-import ./antenna { Antenna, Face, Foot }
+import ./antenna { Antenna, Face, Foot, Spread }
 import ./arrangement { Arrangement }
 import ./mast {
   Id, Lease, Mast, Refusal, Section, Tenant, has_new_term, is_free, is_without, term_from,
@@ -35,6 +35,11 @@ pub fn Workbook.antenna_of(self, piece: Piece) -> Antenna? {
     :leased(id) => @current.mast.leases.get(id)?.antenna
     :newcomer => @newcomer.antenna
   }
+}
+
+// Only the newcomer's antennas can move together.
+pub fn Workbook.spread_of(self, piece: Piece) -> Spread {
+  if piece == :newcomer { @newcomer.spread } else { :one_face }
 }
 
 // Arrangements are compared tenant by tenant, so a new tenant mustn't get the id of one that's
