@@ -4,4 +4,5 @@ select { width: 100%; min-width: 0; }
 
 @container panels (width < 660px) {
   .fields { grid-template-columns: 1.5fr 1fr 1fr; }
+  .fields.all-three { grid-template-columns: 1.45fr 1.15fr 0.9fr; }
 }

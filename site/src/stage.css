@@ -158,6 +158,10 @@
 .antenna.newcomer:focus-visible { outline: 2px solid var(--ring); }
 .tag.newcomer { outline: 2px dashed var(--tenant); }
 
+/* A newcomer's three share the left one's readout, since the others' would cover their neighbors. */
+.antenna.newcomer.left:has(~ .antenna.newcomer:is(:hover, :focus-visible)) .readout { opacity: 1; }
+.antenna.newcomer.left ~ .antenna.newcomer .readout { opacity: 0; }
+
 .antenna.leaving i { opacity: 0.25; }
 .tag.leaving { color: var(--muted-foreground); }
 .tag.leaving b { text-decoration: line-through; }
