@@ -7,7 +7,13 @@ const all_three = "all"
 
 // `name` tells this antenna's fields from the others', as in "Face of antenna 2". Face offers
 // All three only if there's a `spread`, and `on.face` gives none for that choice.
-pub view AntennaFields(name: Str, antenna: Antenna, spread: Spread? = none, on.edit: Antenna, on.face: Face?) {
+pub view AntennaFields(
+  name: Str,
+  antenna: Antenna,
+  spread: Spread? = none,
+  on.edit: Antenna,
+  on.face: Face?,
+) {
   <div class="fields" class.all-three={spread == Spread.all_faces}>
     <label class="kind">
       "Kind"

@@ -5,7 +5,8 @@ import ./billing { bill, is_billed }
 import ./figures { Reais }
 import ./payer { Payer }
 import ./what_if {
-  Arrival, Departure, change_for, is_arrival, is_change_for, is_departure, is_full, is_nearest_offer, is_priced,
+  Arrival, Departure, change_for, is_arrival, is_change_for, is_departure, is_full,
+  is_nearest_offer, is_priced,
 }
 import ./workbook { Workbook, rents_on }
 

@@ -118,7 +118,9 @@ view Terms(lease: Arrival) {
     <dt>"Months"</dt>
     <dd>{term.label()}</dd>
     <dt>"Face"</dt>
-    <dd>{if is_three { "Three antennas, one on each face" } else { antenna.face.label }}</dd>
+    <dd>
+      {if is_three { "Three antennas, one on each face" } else { antenna.face.label }}
+    </dd>
     <dt>"Heights"</dt>
     <dd>"{antenna.foot} to {antenna.top()} m"</dd>
     <dt>"Wind area"</dt>

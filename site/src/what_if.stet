@@ -106,6 +106,12 @@ pub fn arrival(today: Arrangement, newcomer: Newcomer, id: Id) -> Arrival {
     every lease_id, lease in today.mast.leases { result.joined.mast.leases.get(lease_id) == lease }
   }
 
+  // A quote for three never settles for fewer, and a quote for one never has more.
+  claim if succeeds {
+    result.joined.mast.leases.size - today.mast.leases.size
+      == if newcomer.spread == :all_faces { 3 } else { 1 }
+  }
+
   // The price is the bill that the newcomer would really get.
   claim if succeeds { is_priced(result, today, id) }
   claim if succeeds { result.joined.billing().bill_of(id) == result.price }
@@ -124,7 +130,33 @@ pub fn arrival(today: Arrangement, newcomer: Newcomer, id: Id) -> Arrival {
 
 // Each antenna gets a lease of its own, so nothing ties three together once they're signed.
 fn mount_each(edit mast: Mast, tenant: Id, antenna: Antenna, spread: Spread) {
-  for face in Face.all {
+  proved require mast.tenants.any(it => it.id == tenant)
+  proved require every _, lease in mast.leases { lease.tenant != tenant }
+  proved require any id: Id {
+    not mast.leases.has(id) and are_free(mast, id, antenna, spread)
+  }
+
+  claim succeeds
+  claim mast.sections == old mast.sections and mast.tenants == old mast.tenants
+  claim rents_just(mast, tenant, antenna, spread) and only_adds_leases(old mast, mast, tenant)
+  claim mast.leases.size - old mast.leases.size == if spread == :all_faces { 3 } else { 1 }
+
+  for done, face in Face.all {
+    invariant mast.sections == old mast.sections and mast.tenants == old mast.tenants
+    invariant mast.leases.size - old mast.leases.size
+      == if spread == :all_faces { done } else if Int(antenna.face) < done { 1 } else { 0 }
+    invariant only_adds_leases(old mast, mast, tenant)
+    invariant every _, lease in mast.leases {
+      if lease.tenant == tenant {
+        lease.antenna == Antenna { ..antenna, face: lease.antenna.face }
+      }
+    }
+
+    invariant every other: Face {
+      rents_on_face(mast, tenant, other)
+        == (Int(other) < done and (spread == :all_faces or other == antenna.face))
+    }
+
     if spread == :all_faces or face == antenna.face {
       mast.mount(mast.new_lease_id(), Lease { tenant, antenna: Antenna { ..antenna, face } })
     }
