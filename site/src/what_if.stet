@@ -145,12 +145,6 @@ fn mount_each(edit mast: Mast, tenant: Id, antenna: Antenna, spread: Spread) {
     invariant mast.sections == old mast.sections and mast.tenants == old mast.tenants
     invariant mast.leases.size - old mast.leases.size
       == if spread == :all_faces { done } else if Int(antenna.face) < done { 1 } else { 0 }
-    invariant only_adds_leases(old mast, mast, tenant)
-    invariant every _, lease in mast.leases {
-      if lease.tenant == tenant {
-        lease.antenna == Antenna { ..antenna, face: lease.antenna.face }
-      }
-    }
 
     invariant every other: Face {
       rents_on_face(mast, tenant, other)
