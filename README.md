@@ -9,9 +9,10 @@ A web page for the owner of a Brazilian broadcast mast, whose tenants all think 
 
 ## Questions for the owner
 
-All three leaves this open, and it says what the page does for now.
+All three leaves these open. Each says what the page does for now.
 
 - **What if the height that's asked for is taken on just one or two faces?** All three antennas go to the nearest height that's free on every face, however far that is, and the page says so. If there's none, it gets no price and can't be signed.
+- **Should every section with room for the three have a bar under "Its price at other heights"?** As with one antenna, a section has one only if the free height that's nearest to its top is inside it. Three are blocked more often, so the example shows just 120 m and 60 m. A drag, the keys or Base height prices the other gaps.
 
 ## Using it
 
@@ -21,7 +22,7 @@ It opens on an example, with made-up companies. To enter your own mast, choose *
 - **The sliders** blend the three methods.
 - **Bills** itemizes what everyone pays. **Tenants** explains one bill, and edits that tenant's months and antennas. **Costs** has each section's length and yearly cost.
 - **Complaints** shows the method that each tenant would argue for, and what that would save it.
-- **Newcomer** prices a company that wants space, and can sign it up. **Sign the lease** always asks first, with the name, months, face, heights, wind area, power and price, and with any refusal from the last five seconds. **Largest leaves** shows who would make up that tenant's bill.
+- **Newcomer** prices a company that wants space, and can sign it up. **Sign the lease** always asks first, with the name, months, face or faces, heights, wind area, power and price, and with any refusal from the last five seconds. **Largest leaves** shows who would make up that tenant's bill.
 - **Saved** keeps arrangements. Each shows, in a window of any width, every payer's yearly bill, how that compares with today's, and how it would change if the newcomer joined or the largest tenant left. **Delete** always asks first.
 - **Use this** and **Start an empty mast** ask first, unless the mast and sliders match a saved arrangement, or the mast has no tenants and no costs. **Save it first** saves them under the next made-up name and goes on, as one step for Undo.
 - At a question, Cancel and Escape change nothing, and the second half of a double click isn't an answer. If another tab changes anything while it's open, agreeing does nothing, and the page says so.
@@ -95,24 +96,25 @@ These hold for every mast and every position of the sliders, whenever the calcul
 **Who would gain**
 
 - A comparison lists everyone who pays both before and after, with the two bills that they'd really get. The change is the difference between those.
-- A newcomer is priced on the same sections and sliders, with the months and the antenna that it asked for, at the nearest free spot. It displaces nobody, and the price is the bill that it would get. It gets no price only if there's no gap for it, there are 12 tenants already, or one of them has its name. It's also priced at the very top of each section that has room there.
+- A newcomer is priced on the same sections and sliders, with the months and the antennas that it asked for, at the nearest free spot. It displaces nobody, and the price is the bill that it would get. It gets no price only if there's no gap for it, there are 12 tenants already, or one of them has its name. It's also priced at the very top of each section that has room there.
+- With All three, each of those prices, and each saved card's, is for exactly three like antennas at one height, one on each face, and a spot or a gap has to be free on every face. With a single face, it's for exactly one antenna.
 - A newcomer with the name of a tenant in a saved arrangement is compared as that company, unless that company is on the mast under another name.
 - No tenant has a larger yearly bill than the one who's called the largest. What remains when it leaves is the same arrangement, less just that tenant and its antennas.
 - A saved arrangement's bills and both of its "what if"s are worked out on its own mast and sliders.
-- A complaint's figures are the tenant's real bills, today and under each method alone, and the cost of the sections that it needs, for its months and rounded down.
+- A complaint's figures are the tenant's real bills, today and under each method alone, and the cost of the sections that it needs, for its months and rounded down. It has a point just when its bill is at least a real above that cost.
 
 **Changes**
 
 - Placing or removing an antenna, adding, renaming or removing a tenant, and changing the sections leave every other antenna where it was. A change to the sections is accepted just when the mast would have 1 to 10 of them and still reach every antenna.
 - Setting a tenant's months changes nothing else on the mast.
-- A move changes just that antenna's face and height. The search for a free spot finds the nearest, if there is one. A step up or down goes to the first free spot that's a whole step away, or else as far as it can.
+- A move changes just that antenna's face and height. The search for a free spot finds the nearest, if there is one. A step up or down goes to the first free spot that's a whole step away, or else as far as it can. For a newcomer's three, the search and the step count only heights that are free on every face.
 - A tenant can add an antenna just when some face has a free meter, and can be renamed just when the name isn't blank, another's or Owner.
 - The newcomer can be signed just when it has a price, and a name that isn't blank, a tenant's or Owner.
 - Signing, renaming, moving or adding an antenna, and starting an empty mast keep the saved arrangements. Saving adds one unless its name is taken, and deleting removes just one.
 
 **Signing, ending and losing work**
 
-- A lease is signed only after the question about that very lease was answered with Sign. Its name, months, antenna and price are then those on the mast and in the bills.
+- A lease is signed only after the question about that very lease was answered with Sign. Its name, months, antennas and price are then those on the mast and in the bills, and it has no other antenna. The next newcomer keeps the antenna, and the choice of one face or all three.
 - The rule behind End the lease runs only after the question about that very tenant, and does just what was answered: it sets the last month, or removes the tenant and its antennas.
 - The rule behind Use this and Start an empty mast never discards a mast that has tenants or costs, unless it's saved with its sliders, or the question about that very mast was answered with Replace. It refuses in no other case. Save it first adds just that one to the saved arrangements.
 - A saved arrangement is deleted only after the question about it was answered with Delete.
@@ -128,8 +130,9 @@ A saved workbook or a backup is checked as it's read. It's refused if antennas o
 - Everything that the page draws, and all of its handlers. Page tests read back its tables, sentences, bars and antennas, on sections of equal and unequal lengths, and compare them with answers that were worked out by hand.
 - A statement's heights, costs, counts and percentages, how its height part is spread over its lines, and that nothing else is printed with it. Also the rows of Months, a newcomer's first bill, the yearly shares in Costs, the count of unused months, and the ranges in Tenants.
 - That the others save exactly what a newcomer pays, and make up exactly what the largest tenant paid. Beyond rounding, nobody loses by the first or gains by the second. These are tried on generated masts, on which the yearly shares and the twelfths are also compared with plain models.
+- That Face's choice reaches the quote, that a drag, a key or a bar moves a newcomer's three together, and that a sideways move does nothing.
 - The sentence that says who would gain most, how ties are broken, and which tenants have a last change to show.
-- That a backup brings back everything, that one from before there were months opens with whole years, and that it replaces nothing unless the owner agrees.
+- That a backup brings back everything, that one from before there were months opens with whole years, that one from before All three opens with its single face, and that it replaces nothing unless the owner agrees.
 - The questions: when they're asked, Cancel and Escape, the refusals that they repeat, and another tab's change while one is open.
 - Reading typed amounts, the spreadsheet, Undo, double clicks, saving in the browser, the warning before leaving, two tabs at once, and the fit on a phone.
 
