@@ -73,6 +73,10 @@ pub fn on_any_face(mast: Mast, id: Id, antenna: Antenna, spread: Spread = :one_f
   claim (result is none) == has_no_room(mast, id, antenna, spread)
   claim if result is some(found) { is_nearest_spot(mast, id, antenna, found, spread) }
 
+  if spread == :all_faces {
+    return on_face(mast, id, antenna, antenna.face, antenna.foot, spread)
+  }
+
   spots = Face.all.filter_map(face => on_face(mast, id, antenna, face, antenna.foot, spread))
   spots.min_by(spot => ((spot.foot - antenna.foot).abs(), spot.face != antenna.face))
 }
