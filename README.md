@@ -71,12 +71,12 @@ On the page:
 
 ## What's proved
 
-These hold for every mast and every position of the sliders, whenever the calculation returns.
+These hold for every mast and every position of the sliders. They're about the calculations, and not about what the page draws: see "Where the proofs stop" below.
 
 **The brief's three rules**
 
 - **The bills add up to the yearly cost, to the centavo,** counting the owner's. None is negative, and a tenant with no antenna pays nothing.
-- **Under the height method, a section is paid for only by the tenants at or above it,** in every month, and the owner pays for it only if none of that month's tenants gets that high. Before they're cut into twelfths, their shares are equal to within a centavo. What anyone pays for height in a month is the sum of their shares of the sections.
+- **Under the height method, a section is paid for only by the tenants at or above it,** in every month, and the owner pays for it only if none of that month's tenants gets that high. The tenants who pay for it have shares that are equal to within a centavo, before they're cut into twelfths. What anyone pays for height in a month is the sum of their shares of the sections.
 - **Antennas never overlap on the same face,** or stick out above the top. The mast accepts a tenant's antenna wherever there's room for it.
 
 **Months**
@@ -84,42 +84,50 @@ These hold for every mast and every position of the sliders, whenever the calcul
 - **A lease never changes anyone's bill in a month outside it.** That month's bills are the same with or without it, whatever its antennas and its other months are. Its tenant has a bill in each month of the lease, and in no other.
 - **Each month's bills add up to a twelfth of the yearly cost,** with odd centavos in the earliest months.
 - **When every lease runs all year,** each part of each yearly bill is what sharing the whole year at once gives.
-- Each share of a month is its twelfth of the year's share among that month's tenants, with the odd centavos dealt in the order above. Each part of a yearly bill is the sum of its twelve months.
+- A month's bills follow the three steps under "Billing by the month". Which tenant gets an odd centavo in the first step is only tested.
+- Each part of a yearly bill is the sum of its twelve months.
 - A statement exists just for the months of a lease. It has that tenant's name, a line for just the sections that it needs, and lines that add up to its bill for the month.
 - A lease's first month is never after its last.
 
 **The other two methods**
 
 - The sliders divide each section's cost to within a centavo of their percentages.
-- For each month, before the cut into twelfths, the wind pot is shared in proportion to area times height, and the power pot to kilowatts, each to within a centavo. The owner pays none of a pot that one of the month's tenants has a share in, and all of one that none of them has.
+- A month's tenants share the wind part of the cost in proportion to area times height, and the power part in proportion to kilowatts. Each share is right to within a centavo, before it's cut into twelfths.
+- The owner pays the whole wind part in a month when no tenant has an antenna, and the whole power part when none draws power. Otherwise she pays none of them.
 
 **Who would gain**
 
 - A comparison lists everyone who pays both before and after, with the two bills that they'd really get. The change is the difference between those.
-- A newcomer is priced on the same sections and sliders, with the months and the antennas that it asked for, at the nearest free spot. It displaces nobody, and the price is the bill that it would get. It gets no price only if there's no gap for it, there are 12 tenants already, or one of them has its name. It's also priced at the very top of each section that has room there.
+- A newcomer is priced on the same sections and sliders, with the months and the antennas that it asked for, at the nearest free height. That may be on another face, or far from the height that it asked for. It displaces nobody, and the price is the bill that it would get.
+- A newcomer always gets a price, unless there's no gap for it, there are 12 tenants already, or one of them has its name. It's also priced at the very top of each section that has room there.
 - With All three, each of those prices, and each saved card's, is for exactly three like antennas at one height, one on each face, and a spot or a gap has to be free on every face. With a single face, it's for exactly one antenna.
 - A newcomer with the name of a tenant in a saved arrangement is compared as that company, unless that company is on the mast under another name.
 - No tenant has a larger yearly bill than the one who's called the largest. What remains when it leaves is the same arrangement, less just that tenant and its antennas.
 - A saved arrangement's bills and both of its "what if"s are worked out on its own mast and sliders.
-- A complaint's figures are the tenant's real bills, today and under each method alone, and the cost of the sections that it needs, for its months and rounded down. It has a point just when its bill is at least a real above that cost.
+- A complaint has the tenant's real bills, today and under each method alone. The tenant has a point just when its bill is at least a real above the cost of the sections that it needs. That cost is for its months, and is rounded down.
 
 **Changes**
 
 - Placing or removing an antenna, adding, renaming or removing a tenant, and changing the sections leave every other antenna where it was. A change to the sections is accepted just when the mast would have 1 to 10 of them and still reach every antenna.
 - Setting a tenant's months changes nothing else on the mast.
-- A move changes just that antenna's face and height. The search for a free spot finds the nearest, if there is one. A step up or down goes to the first free spot that's a whole step away, or else as far as it can. For a newcomer's three, the search and the step count only heights that are free on every face.
+- A move changes just that antenna's face and height. The search for a free spot finds the nearest, if there is one. A step up or down, of 1 or 5 m, goes to the first free spot that's at least that far, or else as far as it can. For a newcomer's three, the search and the step count only heights that are free on every face.
 - A tenant can add an antenna just when some face has a free meter, and can be renamed just when the name isn't blank, another's or Owner.
 - The newcomer can be signed just when it has a price, and a name that isn't blank, a tenant's or Owner.
-- Signing, renaming, moving or adding an antenna, and starting an empty mast keep the saved arrangements. Saving adds one unless its name is taken, and deleting removes just one.
+- These rules ignore a name's case and the spaces around it. A doubled space or an invisible character makes a different name, even if it looks the same.
+- Signing, renaming a tenant, moving or adding an antenna, and starting an empty mast keep the saved arrangements. Saving adds one unless its name is taken.
 
 **Signing, ending and losing work**
 
 - A lease is signed only after the question about that very lease was answered with Sign. Its name, months, antennas and price are then those on the mast and in the bills, and it has no other antenna. The next newcomer keeps the antenna, and the choice of one face or all three.
-- The rule behind End the lease runs only after the question about that very tenant, and does just what was answered: it sets the last month, or removes the tenant and its antennas.
-- The rule behind Use this and Start an empty mast never discards a mast that has tenants or costs, unless it's saved with its sliders, or the question about that very mast was answered with Replace. It refuses in no other case. Save it first adds just that one to the saved arrangements.
-- A saved arrangement is deleted only after the question about it was answered with Delete.
+- End the lease acts only after the question about that very tenant, and does just what was answered: it sets the last month, or removes the tenant and its antennas.
+- Use this and Start an empty mast discard a mast that has tenants or costs only if it's saved with its sliders, or the question about that very mast was answered with Replace. Save it first adds just that mast to the saved arrangements.
+- Delete removes just one saved arrangement, and only after the question about that one was answered with Delete.
 
-**Where the proofs stop.** They're about the functions in the rules' files, and about the answer that has to come before four of them. What a question shows, and which button gives which answer, is only tested. So is that each control calls the right function with the right values, and that the page shows its answer. The absence of overflow is only tested too, on a mast with the largest costs and heights.
+**Where the proofs stop**
+
+- Open a backup, Bring back the example, Undo, Redo and a save in another tab each replace the mast and all the saved arrangements. No proof says that these keep your work, or ask first.
+- It's only tested that each button and field runs the right calculation on the right figures, and that the page shows the answer. So is what a question shows, and which button gives which answer.
+- It's only tested that a calculation always finishes, and that no figure is too large for it. The tests include a mast with the largest costs and heights.
 
 ## What's checked as it runs
 
@@ -132,8 +140,8 @@ A saved workbook or a backup is checked as it's read. It's refused if antennas o
 - That the others save exactly what a newcomer pays, and make up exactly what the largest tenant paid. Beyond rounding, nobody loses by the first or gains by the second. These are tried on generated masts, on which the yearly shares and the twelfths are also compared with plain models.
 - That Face's choice reaches the quote, that a drag, a key or a bar moves a newcomer's three together, and that a sideways move does nothing.
 - The sentence that says who would gain most, how ties are broken, and which tenants have a last change to show.
-- That a backup brings back everything, that one from before there were months opens with whole years, that one from before All three opens with its single face, and that it replaces nothing unless the owner agrees.
-- The questions: when they're asked, Cancel and Escape, the refusals that they repeat, and another tab's change while one is open.
+- That a backup brings back everything, that one from before there were months opens with whole years, that one from before All three opens with its single face, and that neither a backup nor the example replaces anything unless the owner agrees.
+- The questions: when they're asked, Cancel and Escape, the refusals that they repeat, and another tab's change while one is open. That last check is missing from Open a backup and Bring back the example, which is bug 1 in REVIEWS.md.
 - Reading typed amounts, the spreadsheet, Undo, double clicks, saving in the browser, the warning before leaving, two tabs at once, and the fit on a phone.
 
 ## Where the brief is silent
