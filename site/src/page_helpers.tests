@@ -1,6 +1,6 @@
 // Opens the page on a workbook whose figures are easy to check, and reads them back.
 import json
-import test_tabs { BrowserTab, css, open_tab, role }
+import test_tabs { BrowserTab, css, open_blank_tab, open_tab, role }
 import ./antenna { Face }
 import ./arrangement { Arrangement }
 import ./blend { Blend }
@@ -40,6 +40,15 @@ pub fn open_workbook(workbook: Workbook) -> BrowserTab {
 
 pub fn open_mast(mast: Mast, blend: Blend = usual_blend) -> BrowserTab {
   open_workbook(workbook_of(mast, blend))
+}
+
+// The example, as a first visit shows it.
+pub fn open_on_touch_screen(width: Int, height: Int) -> BrowserTab {
+  tab = open_blank_tab()
+  tab.add_touch_screen()
+  tab.resize(width, height)
+  tab.visit("/")
+  tab
 }
 
 // What the browser would open after a reload.

@@ -1,5 +1,5 @@
-import test_tabs { css }
-import ./page_helpers { open_three, percents, tag_bills }
+import test_tabs { BrowserTab, css }
+import ./page_helpers { cells, open_on_touch_screen, open_three, percents, tag_bills }
 
 with test_tabs
 
@@ -27,4 +27,63 @@ test "one press uses a single method" {
   tab = open_three()
   tab.click("Use only power")
   expect tag_bills(tab) == ["R$ 200,00", "R$ 600,00", "R$ 1.200,00"]
+}
+
+fn scrolled(tab: BrowserTab) -> F64 { -tab.bounding_box(css(".app")).y }
+
+// The finger lands near the right end of the track, which is far from the knob.
+fn swipe_up(tab: BrowserTab, slider: Str, x: F64 = 280.0) {
+  tab.finger_down(slider, x, 12.0)
+  before = scrolled(tab)
+  tab.finger_move(slider, x, -60.0)
+  tab.finger_up()
+  expect scrolled(tab) > before
+}
+
+test "a swipe that begins on a slider's track scrolls the page, and changes nothing" {
+  set_time_limit(120s)
+  tab = open_on_touch_screen(390, 844)
+  for method in Method.all {
+    swipe_up(tab, method.long_label)
+    expect percents(tab) == ["50%", "30%", "20%"]
+    expect Method.all.map(it => tab.value(it.long_label)) == ["50", "30", "20"]
+    expect cells(tab, 5)[1] == "R$ 76.075,55" and cells(tab, 6).all(cell => cell == "")
+    expect tab.is_disabled("Undo")
+  }
+
+  tab.reload()
+  expect percents(tab) == ["50%", "30%", "20%"] and cells(tab, 5)[1] == "R$ 76.075,55"
+
+  tab.tap("Use only wind")
+  tab.tap("Undo")
+  swipe_up(tab, "Electricity used")
+  tab.tap("Redo")
+  expect percents(tab) == ["0%", "100%", "0%"]
+}
+
+test "a finger that drags a knob sideways moves the bills as it goes, and is one step to undo" {
+  set_time_limit(120s)
+  tab = open_on_touch_screen(390, 844)
+  width = tab.bounding_box("Electricity used").width
+  tab.finger_down("Electricity used", width * 0.2 + 5.0, 12.0)
+  tab.finger_move("Electricity used", width, 12.0)
+  expect percents(tab) == ["0%", "0%", "100%"] and cells(tab, 5)[1] != "R$ 76.075,55"
+  tab.finger_up()
+  expect percents(tab) == ["0%", "0%", "100%"] and tab.value("Electricity used") == "100"
+  tab.tap("Undo")
+  expect percents(tab) == ["50%", "30%", "20%"] and tab.is_disabled("Undo")
+}
+
+test "a tap on the track moves the knob there, and the keys and the mouse work after a swipe" {
+  set_time_limit(120s)
+  tab = open_on_touch_screen(390, 844)
+  tab.tap("Electricity used")
+  expect percents(tab) == ["31%", "19%", "50%"]
+  swipe_up(tab, "Electricity used")
+  tab.press_in("Electricity used", "right")
+  expect percents(tab) == ["31%", "18%", "51%"]
+  swipe_up(tab, "Electricity used")
+  tab.click("Electricity used")
+  tab.reload()
+  expect percents(tab) == ["31%", "19%", "50%"]
 }
