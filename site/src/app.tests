@@ -1,7 +1,8 @@
-import test_tabs { css, open_tab, role, wait }
+import test_tabs { BrowserTab, css, open_tab, role, wait }
 import ./helpers { crowded_mast, three_tenants }
 import ./page_helpers {
-  cells, open_mast, open_three, open_workbook, stored_workbook, with_two_saved,
+  cells, open_mast, open_on_touch_screen, open_three, open_workbook, stored_workbook, tag_bills,
+  with_two_saved,
 }
 
 with test_tabs
@@ -101,6 +102,50 @@ test "a double click removes just what one click does, so that one Undo brings i
   expect stored_workbook(tab) != workbook
   tab.click("Undo")
   expect stored_workbook(tab) == workbook
+}
+
+// How a finger goes on from where it landed, in pixels to the right and down. They go down and up
+// in turn, so that there's always room to scroll.
+const swipes: List<List<(F64, F64)>> = [
+  [(0.0, 50.0)],
+  [(0.0, -50.0)],
+  [(-35.0, 50.0)],
+  [(8.0, 0.0), (8.0, -50.0)],
+]
+
+// An antenna is left out, since a finger on it drags it and never scrolls.
+const controls = ".tag, .stack :is(input, select, button)"
+
+fn what_shows(tab: BrowserTab) -> (Text, Text?) { (tab.screen(), tab.stored(:local, "workbook")) }
+
+// No bill may change, even while the finger is down.
+fn expect_only_a_scroll(tab: BrowserTab, x: F64, y: F64, swipe: [(F64, F64)]) {
+  page = css(".app")
+  (before, bills) = (what_shows(tab), tag_bills(tab))
+  tab.finger_down(page, x, y)
+  top = tab.bounding_box(page).y
+  for (across, down) in swipe {
+    expect tag_bills(tab) == bills
+    tab.finger_move(page, x + across, y + down)
+  }
+
+  expect what_shows(tab) == before
+  tab.finger_up()
+  expect tab.bounding_box(page).y != top and what_shows(tab) == before
+}
+
+test "a touch that scrolls changes nothing, whichever control it begins on and however it leans" {
+  set_time_limit(5m)
+  tab = open_on_touch_screen(390, 844)
+  for button in ["Use only wind", "Use only height", "Undo", "Newcomer"] { tab.tap(button) }
+
+  // Every control is in sight, and the page can still scroll a little.
+  tab.resize(390, tab.bounding_box(css(".app")).height.to_int_clamped(0, 5000) - 20)
+  page = tab.bounding_box(css(".app"))
+  for box in tab.bounding_boxes(css(controls)) {
+    (x, y) = (box.x - page.x + box.width * 0.7, box.y - page.y + box.height / 2.0)
+    for swipe in swipes { expect_only_a_scroll(tab, x, y, swipe) }
+  }
 }
 
 test "clicking and typing at random never breaks the page" {
