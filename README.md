@@ -19,7 +19,7 @@ All three leaves these open. Each says what the page does for now.
 It opens on an example, with made-up companies. To enter your own mast, choose **Files**, and then **Start an empty mast**.
 
 - **Drag an antenna** up, down or to another face, or move it by the arrow keys. Every bill changes as you go.
-- **The sliders** blend the three methods.
+- **The sliders** blend the three methods. A tap or a sideways drag is saved when the finger lifts. A touch that scrolls the page, or stops it gliding, changes nothing.
 - **Bills** itemizes what everyone pays. **Tenants** explains one bill, and edits that tenant's months and antennas. **Costs** has each section's length and yearly cost.
 - **Complaints** shows the method that each tenant would argue for, and what that would save it.
 - **Newcomer** prices a company that wants space, and can sign it up. **Sign the lease** always asks first, with the name, months, face or faces, heights, wind area, power and price, and with any refusal from the last five seconds. **Largest leaves** shows who would make up that tenant's bill.
@@ -27,6 +27,10 @@ It opens on an example, with made-up companies. To enter your own mast, choose *
 - **Use this** and **Start an empty mast** ask first, unless the mast and sliders match a saved arrangement, or the mast has no tenants and no costs. **Save it first** saves them under the next made-up name and goes on, as one step for Undo.
 - At a question, Cancel and Escape change nothing, and the second half of a double click isn't an answer. If another tab changes anything while it's open, agreeing does nothing, and the page says so.
 - The last 200 changes can be undone, until the page is reloaded, or another tab saves. **Files** downloads the bills as CSV, and downloads or opens a backup.
+
+These must always hold.
+
+- Scrolling never changes a bill.
 
 ## Billing by the month
 
@@ -142,6 +146,7 @@ A saved workbook or a backup is checked as it's read. It's refused if antennas o
 - The sentence that says who would gain most, how ties are broken, and which tenants have a last change to show.
 - That a backup brings back everything, that one from before there were months opens with whole years, that one from before All three opens with its single face, and that neither a backup nor the example replaces anything unless the owner agrees.
 - The questions: when they're asked, Cancel and Escape, the refusals that they repeat, and another tab's change while one is open. That last check is missing from Open a backup and Bring back the example, which is bug 1 in REVIEWS.md.
+- That scrolling changes nothing. Swipes are tried from each kind of control, with emulated touch and not on a real phone. Stopping a glide was tried only by hand.
 - Reading typed amounts, the spreadsheet, Undo, double clicks, saving in the browser, the warning before leaving, two tabs at once, and the fit on a phone.
 
 ## Where the brief is silent

@@ -3,7 +3,7 @@
 import storage
 import extra/undo
 import widgets/toasts
-import ./blend { Method, Percent }
+import ./blend { Blend, Method, Percent }
 import ./example
 import ./mast { Mast, Refusal }
 import ./workbook { Piece, Workbook }
@@ -106,12 +106,21 @@ pub action refuse(reason: Text) {
   _ = @refusals_showing.remove(0)
 }
 
+pub fn slide(method: Method, percent: Percent) {
+  blend = blend_after(method, percent)
+  change(workbook => workbook.current.blend = blend, in_run: Run.slide(method))
+}
+
+pub fn preview_slide(method: Method, percent: Percent) {
+  blend = blend_after(method, percent)
+  preview(workbook => workbook.current.blend = blend)
+}
+
 // The other sliders keep the proportions that they had when this one began to move, so taking it to
 // 100% and back loses nothing.
-pub fn slide(method: Method, percent: Percent) {
-  start = if @run == Run.slide(method) { @previous?.current else @today } else { @today }
-  blend = start.blend.adjusted(method, percent)
-  change(workbook => workbook.current.blend = blend, in_run: Run.slide(method))
+fn blend_after(method: Method, percent: Percent) -> Blend {
+  start = if @run == Run.slide(method) { @previous else @store.value } else { @store.value }
+  start.current.blend.adjusted(method, percent)
 }
 
 pub fn undo_step() {

@@ -32,10 +32,10 @@ test "one press uses a single method" {
 fn scrolled(tab: BrowserTab) -> F64 { -tab.bounding_box(css(".app")).y }
 
 // The finger lands near the right end of the track, which is far from the knob.
-fn swipe_up(tab: BrowserTab, slider: Str, x: F64 = 280.0) {
-  tab.finger_down(slider, x, 12.0)
+fn swipe_up(tab: BrowserTab, slider: Str) {
+  tab.finger_down(slider, 280.0, 12.0)
   before = scrolled(tab)
-  tab.finger_move(slider, x, -60.0)
+  tab.finger_move(slider, 280.0, -60.0)
   tab.finger_up()
   expect scrolled(tab) > before
 }
@@ -82,8 +82,20 @@ test "a tap on the track moves the knob there, and the keys and the mouse work a
   swipe_up(tab, "Electricity used")
   tab.press_in("Electricity used", "right")
   expect percents(tab) == ["31%", "18%", "51%"]
+  tab.press("home")
   swipe_up(tab, "Electricity used")
   tab.click("Electricity used")
   tab.reload()
   expect percents(tab) == ["31%", "19%", "50%"]
+}
+
+test "a second finger that lands on a slider while the page is scrolling changes nothing" {
+  set_time_limit(120s)
+  tab = open_on_touch_screen(390, 844)
+  tab.finger_down("Height needed", 280.0, 12.0)
+  tab.finger_move("Height needed", 280.0, -20.0)
+  tab.finger_down("Wind leverage", 280.0, 12.0, finger: 2)
+  tab.finger_up(finger: 2)
+  tab.finger_up()
+  expect percents(tab) == ["50%", "30%", "20%"] and tab.value("Wind leverage") == "30"
 }
