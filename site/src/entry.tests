@@ -1,6 +1,7 @@
 // What holds for every field that's typed in.
 import test_tabs { BrowserTab, css, open_tab, role }
-import ./page_helpers { enter }
+import ./page_helpers { enter, stored_workbook }
+import ./workbook { Workbook }
 
 with test_tabs
 
@@ -47,4 +48,92 @@ test "in Tenants, Ctrl+Z takes back the latest entry, or just what's half typed"
   tab.press("ctrl+z")
   expect tab.value("Length of antenna 1") == "12" and tab.value("Power of antenna 1") == "30"
   expect tab.texts(css(".total .due")) == ["R$ 140.108,33"]
+}
+
+// Each kind of field, with another on its panel. The page rewrites some of these entries, and
+// leaves others as they were typed.
+table Pair | panel: Str | earlier: Str               | later: Str                        | typed: Str {
+  cost     | "Costs"    | "Length of section 1"      | "Yearly cost of section 1"        | "500"
+  meters   | "Costs"    | "Yearly cost of section 1" | "Length of section 1"             | "25"
+  measure  | "Tenants"  | "Power of antenna 2"       | "Wind area of antenna 1"          | "6.5"
+  tenant   | "Tenants"  | "Power of antenna 1"       | "Tenant's name"                   | "TV Sol"
+  newcomer | "Newcomer" | "Newcomer's name"          | "Power of the newcomer's antenna" | "7"
+}
+
+// What's saved, and what the two fields show.
+fn state(tab: BrowserTab, pair: Pair) -> (Workbook, Text, Text) {
+  (stored_workbook(tab), tab.value(pair.earlier), tab.value(pair.later))
+}
+
+test "in any field, the keys go through the entries in order, but only once nothing is half typed" {
+  set_time_limit(5m)
+  pair = Pair.all[each(0..Pair.all.size)]
+  tab = open_panel(pair.panel)
+  tab.click("Use only wind")
+  start = state(tab, pair)
+  enter(tab, pair.earlier, "30")
+  first = state(tab, pair)
+  enter(tab, pair.later, pair.typed)
+  second = state(tab, pair)
+
+  // Typing that's been taken back by hand isn't half typed.
+  tab.press("1")
+  tab.press("backspace")
+  for (keys, expected) in [
+    ("ctrl+z", first),
+    ("ctrl+z", start),
+    ("ctrl+shift+z", first),
+    ("ctrl+shift+z", second),
+    ("ctrl+z", first),
+  ] {
+    tab.press(keys)
+    expect state(tab, pair) == expected and tab.is_focused(pair.later)
+
+    tab.press("1")
+    half_typed = state(tab, pair)
+    expect half_typed != expected
+    tab.press("ctrl+shift+z")
+    expect state(tab, pair) == half_typed
+    tab.press("ctrl+z")
+    expect state(tab, pair) == expected and tab.is_focused(pair.later)
+  }
+
+  // Nothing is left to lose, and the same entry can be made again.
+  enter(tab, pair.later, pair.typed)
+  expect state(tab, pair) == second
+  tab.press("1")
+  tab.press("ctrl+z")
+  tab.reload()
+  expect stored_workbook(tab) == second.0 and tab.browser_messages().is_empty()
+}
+
+test "the name for a saved arrangement is a field like the others" {
+  set_time_limit(120s)
+  name = css(".save input")
+  tab = open_panel("Saved")
+  enter(tab, name, "Plano 2028")
+  saved = stored_workbook(tab)
+  tab.type(name, "Plano")
+  tab.press("ctrl+z")
+  expect tab.value(name) == "" and stored_workbook(tab) == saved
+  tab.press("ctrl+z")
+  expect tab.value(name) == "" and stored_workbook(tab).saved == saved.saved[1..]
+  tab.press("ctrl+shift+z")
+  expect stored_workbook(tab) == saved
+}
+
+// A dialog leaves Ctrl+Z to the browser, and Ctrl+Y is the browser's Redo.
+test "the browser's own undo and redo never reach an entry" {
+  set_time_limit(120s)
+  pair = Pair.newcomer
+  tab = open_panel(pair.panel)
+  enter(tab, pair.earlier, "30")
+  enter(tab, pair.later, pair.typed)
+  before = state(tab, pair)
+  tab.click("Files")
+  for _ in 0..3 { tab.press("ctrl+z") }
+  tab.press("escape")
+  tab.focus(pair.later)
+  for _ in 0..3 { tab.press("ctrl+y") }
+  expect state(tab, pair) == before and tab.is_focused(pair.later)
 }
