@@ -26,11 +26,13 @@ It opens on an example, with made-up companies. To enter your own mast, choose *
 - **Saved** keeps arrangements. Each shows, in a window of any width, every payer's yearly bill, how that compares with today's, and how it would change if the newcomer joined or the largest tenant left. **Delete** always asks first.
 - **Use this** and **Start an empty mast** ask first, unless the mast and sliders match a saved arrangement, or the mast has no tenants and no costs. **Save it first** saves them under the next made-up name and goes on, as one step for Undo.
 - At a question, Cancel and Escape change nothing, and the second half of a double click isn't an answer. If another tab changes anything while it's open, agreeing does nothing, and the page says so.
-- The last 200 changes can be undone, until the page is reloaded, or another tab saves. **Files** downloads the bills as CSV, and downloads or opens a backup.
+- The last 200 changes can be undone, until the page is reloaded, or another tab saves. Ctrl+Z is Undo and Ctrl+Shift+Z is Redo, in a field too. But while something is half typed there, Ctrl+Z takes back all of that typing and nothing else, and Ctrl+Shift+Z does nothing.
+- **Files** downloads the bills as CSV, and downloads or opens a backup.
 
 These must always hold.
 
 - Scrolling never changes a bill.
+- Ctrl+Z never takes back an earlier entry while it keeps a later one.
 
 ## Billing by the month
 
@@ -147,7 +149,7 @@ A saved workbook or a backup is checked as it's read. It's refused if antennas o
 - That a backup brings back everything, that one from before there were months opens with whole years, that one from before All three opens with its single face, and that neither a backup nor the example replaces anything unless the owner agrees.
 - The questions: when they're asked, Cancel and Escape, the refusals that they repeat, and another tab's change while one is open. That last check is missing from Open a backup and Bring back the example, which is bug 1 in REVIEWS.md.
 - That scrolling changes nothing. Swipes are tried from each kind of control, with emulated touch and not on a real phone. Stopping a glide was tried only by hand.
-- Reading typed amounts, the spreadsheet, Undo, double clicks, saving in the browser, the warning before leaving, two tabs at once, and the fit on a phone.
+- Reading typed amounts, the spreadsheet, Undo and its keys in each kind of field, double clicks, saving in the browser, the warning before leaving, two tabs at once, and the fit on a phone.
 
 ## Where the brief is silent
 
@@ -178,7 +180,7 @@ It's all in site/src, with each file's tests and styles beside it. The longer pr
 | | Files |
 |-|-|
 | The rules, with no vars or views | antenna, month, mast, spots, blend, split, load, sharing, twelfths, billing, statement, what_if, complaints, outlook and workbook |
-| The state | desk (saving and Undo), moving (drags and keys), question and replacing (asking first), screen and scene |
+| The state | desk (saving and Undo), moving (drags and keys), typing (what's half typed), question and replacing (asking first), screen and scene |
 | The views | app, stage, sliders, toolbar, statement_dialog and the panels |
 
 It uses Stet's look, extra/data_table, extra/undo, uploads and icons, and the widgets for dialogs, tabs, toasts, tooltips and shortcuts. Months restyles the data table so that its rows wrap, since fourteen columns never fit. It leaves three parts that might have fitted. extra/sortable orders a list, while an antenna has a height and a face. extra/zoomable would take the drag that moves an antenna. extra/panes fills its parent, while here the page scrolls and its columns stack on a phone.

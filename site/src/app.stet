@@ -1,6 +1,5 @@
 // Shares a broadcast mast's yearly cost among its tenants.
 import icons { Icon }
-import router
 import widgets/dialog
 import widgets/tabs
 import widgets/toasts
@@ -20,6 +19,7 @@ import ./stage { Stage }
 import ./statement_dialog { StatementDialog }
 import ./tenant_panel { TenantPanel }
 import ./toolbar { Toolbar }
+import ./typing
 import ./workbook { Workbook }
 
 // No control, on any panel, signs a lease unless the owner was asked about that one and agreed.
@@ -68,22 +68,13 @@ view Page() {
 }
 
 view Panels() {
-  // A field's text reaches the workbook only at Enter, or when the focus leaves it.
-  var is_typing = false
-
   task warn_of_loss {
-    run while @is_typing or desk.has_unsaved_change
+    run while desk.has_unsaved_change
 
-    await router.ask_before_leaving("Your latest change hasn't been saved. Leave anyway?")
+    await typing.ask_before_leaving()
   }
 
-  <div
-    class="panels"
-    id="panels"
-    on.input={@is_typing = true}
-    on.change={@is_typing = false}
-    on.focusout={@is_typing = false}
-  >
+  <div class="panels" id="panels">
     <tabs.Tabs
       id="panel"
       aria-label="Panels"

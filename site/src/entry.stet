@@ -3,16 +3,30 @@
 import ./desk
 import ./figures { Measure, Reais }
 import ./mast { Cost, max_cost }
+import ./typing { TextField }
+
+view Field(text: Str, on.enter: Text, ...TextField) {
+  var half_typed: Text? = none
+
+  fn enter() {
+    if @half_typed.take() is some(typed) { on.enter(typed) }
+  }
+
+  <TextField
+    ...
+    text={text}
+    half_typed={edit @half_typed}
+    autocomplete="off"
+    on.change={enter()}
+    // The browser reports no change if what's typed is what the field had before an Undo.
+    on.keydown.enter={enter()}
+    on.blur={enter()}
+  />
+}
 
 view Entry(label: Str, text: Str, unit: Str, on.enter: Text) {
   <span class="input entry" class.unit-first={unit == "R$"}>
-    <input
-      inputmode="decimal"
-      autocomplete="off"
-      aria-label={label}
-      value={text}
-      on.change={on.enter(value)}
-    />
+    <Field inputmode="decimal" aria-label={label} text={text} on.enter={on.enter(value)}/>
     <span class="muted">{unit}</span>
   </span>
 }
@@ -76,6 +90,6 @@ pub view MeasureEntry(
 
 pub view NameEntry(label: Str, name: Str, on.enter: Text) {
   <label>
-    {label} <input maxlength="40" autocomplete="off" value={name} on.change={on.enter(value)}/>
+    {label} <Field maxlength="40" text={name} on.enter={on.enter(value)}/>
   </label>
 }

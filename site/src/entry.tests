@@ -107,6 +107,16 @@ test "in any field, the keys go through the entries in order, but only once noth
   expect stored_workbook(tab) == second.0 and tab.browser_messages().is_empty()
 }
 
+test "a figure that's been undone can be entered again, after typing was taken back" {
+  set_time_limit(120s)
+  tab = open_panel("Costs")
+  enter(tab, "Length of section 1", "30")
+  tab.press("1")
+  for _ in 0..2 { tab.press("ctrl+z") }
+  for key in ["ctrl+a", "3", "0", each("enter", "tab")] { tab.press(key) }
+  expect stored_workbook(tab).current.mast.height() == 130
+}
+
 test "the name for a saved arrangement is a field like the others" {
   set_time_limit(120s)
   name = css(".save input")

@@ -11,22 +11,28 @@ import ./parts { Change, PayerName }
 import ./question
 import ./replacing
 import ./thumbnail { Thumbnail }
+import ./typing { TextField }
 import ./verdict { verdict }
 import ./workbook { Saved }
 
 pub view SavedPanel() {
-  var name = ""
+  var name: Text? = none
 
   fn save() {
-    typed = copy @name
-    if desk.change(workbook => workbook.save_current(typed)) { @name = "" }
+    typed = copy (@name else "")
+    if desk.change(workbook => workbook.save_current(typed)) { @name = none }
   }
 
   <div class="stack" tabindex="-1">
     <form class="save" on.submit={save()}>
       <label>
         "Save the mast and the sliders as they are now"
-        <input maxlength="60" placeholder={desk.workbook.name_for_next_save()} value={edit @name}/>
+        <TextField
+          maxlength="60"
+          placeholder={desk.workbook.name_for_next_save()}
+          text=""
+          half_typed={edit @name}
+        />
       </label>
       <button class="primary">"Save"</button>
     </form>

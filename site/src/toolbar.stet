@@ -5,13 +5,14 @@ import ./desk
 import ./files_dialog { FilesDialog }
 import ./help { HelpDialog }
 import ./moving
+import ./typing
 
 type Command = undo | redo | cancel_drag
 
 // As a const, it would give the claims in app.stet each shortcut's spelling to prove, which fails.
 live commands: List<shortcuts.Command<Command>> = [
-  shortcuts.Command { id: :undo, label: "Undo", keys: "mod+z" },
-  shortcuts.Command { id: :redo, label: "Redo", keys: "mod+shift+z" },
+  shortcuts.Command { id: :undo, label: "Undo", keys: typing.undo_keys },
+  shortcuts.Command { id: :redo, label: "Redo", keys: typing.redo_keys },
   shortcuts.Command {
     id: :cancel_drag,
     label: "Put back an antenna that's being dragged",
@@ -21,8 +22,9 @@ live commands: List<shortcuts.Command<Command>> = [
 
 var listener = shortcuts.Listener()
 
+// A field keeps the keys that its typing needs, so any that come from one are shortcuts too.
 pub fn press(key: KeyEvent) {
-  match @listener.press(key, @commands) else return {
+  match @listener.press(KeyEvent { ..key, in_text_field: false }, @commands) else return {
     :undo => desk.undo_step()
     :redo => desk.redo_step()
     :cancel_drag => moving.let_go()
