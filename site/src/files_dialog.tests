@@ -4,8 +4,8 @@ import ./helpers { crowded_mast }
 import ./month { Term }
 import ./workbook { Saved }
 import ./page_helpers {
-  cells, ended_in_april, monthly_table, newcomers_face, open_all_three, open_three, open_workbook,
-  quoted_price, stored_workbook, tag_bills, usual_blend, with_two_saved,
+  cells, ended_in_april, enter, monthly_table, newcomers_face, open_all_three, open_three,
+  open_workbook, quoted_price, stored_workbook, tag_bills, usual_blend, with_two_saved,
 }
 
 with test_tabs
@@ -81,6 +81,44 @@ test "a backup replaces nothing unless the owner agrees, and even then it can be
   expect stored_workbook(tab) == example.workbook()
   tab.click("Undo")
   expect stored_workbook(tab) == with_two_saved()
+}
+
+test "a backup or the example doesn't replace what another tab saved while the question was open" {
+  set_time_limit(120s)
+  is_backup = each(true, false)
+  tab = open_tab("/")
+  tab.add_file("backup.json", "application/json", backup_from(tab).bytes)
+  ask_to_replace(tab, is_backup)
+
+  other = open_tab("/")
+  other.click("Costs")
+  enter(other, "Yearly cost of section 1", "120.000")
+  other.click("Saved")
+  enter(other, css(".save input"), "Plano 2028")
+  tab.click("Replace")
+  expect tab.count(css(".toast", showing: "Another tab has changed")) == 1
+  tab.click("Done")
+  for it in [tab, other] {
+    for is_reloaded in [false, true] {
+      if is_reloaded { it.reload() }
+      it.click("Saved")
+      expect it.texts(css("#sliders-title b")) == ["R$ 417.600,00"]
+      expect it.texts(css(".saved h3"))[0] == "Plano 2028"
+    }
+  }
+
+  tab.click("Files")
+  ask_to_replace(tab, is_backup)
+  tab.click("Replace")
+  expect tab.texts(css("#sliders-title b")) == ["R$ 416.000,00"]
+}
+
+fn ask_to_replace(tab: BrowserTab, is_backup: Bool) {
+  if is_backup {
+    tab.type(css("input[type=file]"), "backup.json")
+  } else {
+    tab.click("Bring back the example")
+  }
 }
 
 test "a backup that's been edited so that antennas overlap is refused" {
