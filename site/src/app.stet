@@ -41,6 +41,9 @@ claim before Workbook.replace_mast(_, replacement, parting) {
   }
 }
 
+// Only `question.ask` knows whether another tab has saved while the owner was deciding.
+claim never uses dialog.confirm
+
 view Page() {
   <div class="app" on.keydown={toolbar.press(event)}>
     <header>

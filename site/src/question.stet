@@ -25,6 +25,8 @@ var refusals: List<Text> = []
 
 // If another tab has changed anything meanwhile, this says so, and the answer is to cancel.
 pub fn ask(question: Question) -> Answer {
+  claim result == :cancel or desk.outside_changes == old desk.outside_changes
+
   outside_changes = desk.outside_changes
   (@asked, @refusals) = (question, desk.refusals_showing)
   await until @asked is none

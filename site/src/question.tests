@@ -14,6 +14,7 @@ table Asker      | opener: Str | button: Str           | yes: Str {
   empty          | "Files"     | "Start an empty mast" | "Replace"
   save_and_empty | "Files"     | "Start an empty mast" | "Save it first"
   delete         | "Saved"     | "Delete Taller"       | "Delete"
+  example | "Files" | "Bring back the example" | "Replace"
 }
 
 fn any_asker() -> Asker { Asker.all[each(0..Asker.all.size)] }
