@@ -25,7 +25,8 @@ It opens on an example, with made-up companies. To enter your own mast, choose *
 - **Newcomer** prices a company that wants space, and can sign it up. **Sign the lease** always asks first, with the name, months, face or faces, heights, wind area, power and price, and with any refusal from the last five seconds. **Largest leaves** shows who would make up that tenant's bill.
 - **Saved** keeps arrangements. Each shows, in a window of any width, every payer's yearly bill, how that compares with today's, and how it would change if the newcomer joined or the largest tenant left. **Delete** always asks first.
 - **Use this** and **Start an empty mast** ask first, unless the mast and sliders match a saved arrangement, or the mast has no tenants and no costs. **Save it first** saves them under the next made-up name and goes on, as one step for Undo.
-- At a question, Cancel and Escape change nothing, and the second half of a double click isn't an answer. If another tab changes anything while it's open, agreeing does nothing, and the page says so.
+- **Open a backup** and **Bring back the example** always ask first.
+- At any question, Cancel and Escape change nothing, and the second half of a double click isn't an answer. If another tab changes anything while it's open, agreeing does nothing, and the page says so.
 - The last 200 changes can be undone, until the page is reloaded, or another tab saves. Ctrl+Z is Undo and Ctrl+Shift+Z is Redo, in a field too. But while something is half typed there, Ctrl+Z takes back all of that typing and nothing else, and Ctrl+Shift+Z does nothing.
 - **Files** downloads the bills as CSV, and downloads or opens a backup.
 
@@ -33,6 +34,7 @@ These must always hold.
 
 - Scrolling never changes a bill.
 - Ctrl+Z never takes back an earlier entry while it keeps a later one.
+- No answer to a question erases what another tab saved while that question was open.
 
 ## Billing by the month
 
@@ -147,7 +149,7 @@ A saved workbook or a backup is checked as it's read. It's refused if antennas o
 - That Face's choice reaches the quote, that a drag, a key or a bar moves a newcomer's three together, and that a sideways move does nothing.
 - The sentence that says who would gain most, how ties are broken, and which tenants have a last change to show.
 - That a backup brings back everything, that one from before there were months opens with whole years, that one from before All three opens with its single face, and that neither a backup nor the example replaces anything unless the owner agrees.
-- The questions: when they're asked, Cancel and Escape, the refusals that they repeat, and another tab's change while one is open. That last check is missing from Open a backup and Bring back the example, which is bug 1 in REVIEWS.md.
+- The questions: when they're asked, Cancel and Escape, the refusals that they repeat, and another tab's change while one is open.
 - That scrolling changes nothing. Swipes are tried from each kind of control, with emulated touch and not on a real phone. Stopping a glide was tried only by hand.
 - Reading typed amounts, the spreadsheet, Undo and its keys in each kind of field, double clicks, saving in the browser, the warning before leaving, two tabs at once, and the fit on a phone.
 

@@ -63,7 +63,6 @@ view Page() {
       </div>
     </main>
     <QuestionDialog/>
-    <dialog.ConfirmDialog/>
     <toasts.ToastList/>
     <tooltips.Tooltips/>
     <StatementDialog/>

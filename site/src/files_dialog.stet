@@ -6,6 +6,7 @@ import widgets/dialog
 import widgets/toasts
 import ./desk
 import ./example
+import ./question
 import ./replacing
 import ./screen
 import ./spreadsheet
@@ -67,12 +68,8 @@ pub view FilesDialog(on.close) {
   </dialog.Dialog>
 }
 
-// Returns whether the owner agreed.
-fn replace_everything(replacement: Workbook, question: Str) -> Bool {
-  detail = "It replaces your mast and all of your saved arrangements."
-  if not await dialog.confirm(question, detail: detail, accept: "Replace", is_destructive: true) {
-    return false
-  }
-
+// Returns whether it was replaced.
+fn replace_everything(replacement: Workbook, title: Str) -> Bool {
+  if await question.ask(:replace_everything(title)) != :agree { return false }
   desk.change(workbook => workbook = copy replacement)
 }

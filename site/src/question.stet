@@ -14,6 +14,7 @@ pub type Question =
   | end(Tenant)
   | replace(unsaved: Arrangement, replacement: Replacement)
   | delete(Saved)
+  | replace_everything(title: Text)
 
 pub type Answer = agree | save_first | end(Ending) | cancel
 
@@ -79,6 +80,12 @@ pub view QuestionDialog() {
       <p>"It has {summary(saved.arrangement)}."</p>
       view choices() {
         <button class="danger" on.click={give(:agree)}>"Delete"</button>
+      }
+    </Frame>
+    :replace_everything(title) => <Frame title={title}>
+      <p>"It replaces your mast and all of your saved arrangements."</p>
+      view choices() {
+        <button class="danger" on.click={give(:agree)}>"Replace"</button>
       }
     </Frame>
   }

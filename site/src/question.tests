@@ -5,16 +5,16 @@ import ./page_helpers { open_workbook, stored_workbook, with_two_saved }
 with test_tabs
 
 // A button that asks, where to find it, and a way to agree.
-table Asker      | opener: Str | button: Str           | yes: Str {
-  sign           | "Newcomer"  | "Sign the lease"      | "Sign"
-  end            | "Tenants"   | "End the lease"       | "April"
-  remove         | "Tenants"   | "End the lease"       | "Remove from the whole year"
-  use            | "Saved"     | "Use Taller"          | "Replace"
-  save_and_use   | "Saved"     | "Use Taller"          | "Save it first"
-  empty          | "Files"     | "Start an empty mast" | "Replace"
-  save_and_empty | "Files"     | "Start an empty mast" | "Save it first"
-  delete         | "Saved"     | "Delete Taller"       | "Delete"
-  example | "Files" | "Bring back the example" | "Replace"
+table Asker      | opener: Str | button: Str              | yes: Str {
+  sign           | "Newcomer"  | "Sign the lease"         | "Sign"
+  end            | "Tenants"   | "End the lease"          | "April"
+  remove         | "Tenants"   | "End the lease"          | "Remove from the whole year"
+  use            | "Saved"     | "Use Taller"             | "Replace"
+  save_and_use   | "Saved"     | "Use Taller"             | "Save it first"
+  empty          | "Files"     | "Start an empty mast"    | "Replace"
+  save_and_empty | "Files"     | "Start an empty mast"    | "Save it first"
+  delete         | "Saved"     | "Delete Taller"          | "Delete"
+  example        | "Files"     | "Bring back the example" | "Replace"
 }
 
 fn any_asker() -> Asker { Asker.all[each(0..Asker.all.size)] }
