@@ -1,6 +1,6 @@
 // What holds for every field that's typed in.
 import test_tabs { BrowserTab, css, open_tab, role }
-import ./page_helpers { enter, stored_workbook }
+import ./page_helpers { enter, open_on_touch_screen, stored_workbook }
 import ./workbook { Workbook }
 
 with test_tabs
@@ -146,4 +146,33 @@ test "the browser's own undo and redo never reach an entry" {
   tab.focus(pair.later)
   for _ in 0..3 { tab.press("ctrl+y") }
   expect state(tab, pair) == before and tab.is_focused(pair.later)
+}
+
+fn open_screen(has_touch: Bool) -> BrowserTab {
+  if has_touch { open_on_touch_screen(1366, 900) } else { open_tab("/") }
+}
+
+// The widths at which the page or a table scrolls sideways, or a field cuts off its figure.
+fn cramped(tab: BrowserTab, widths: [Int]) -> List<Int> {
+  widths.filter(width => {
+    tab.resize(width, 900)
+    tab.overflows_horizontally(css("html, .ledger, .entry, .entry input"))
+  })
+}
+
+test "Costs, Tenants and Newcomer show the whole of their figures" {
+  set_time_limit(5m)
+  widths = [360, 620, 1060, 1080, 1100, 1200, 1366]
+  tab = open_screen(has_touch: each(false, true))
+  tab.click("Costs")
+  expect cramped(tab, widths) == []
+  enter(tab, "Length of section 1", "100")
+  enter(tab, "Yearly cost of section 1", "100.000.000,00")
+  expect cramped(tab, widths) == []
+  for (panel, antenna) in [("Tenants", "antenna 1"), ("Newcomer", "the newcomer's antenna")] {
+    tab.click(role(:tab, panel))
+    enter(tab, "Wind area of {antenna}", "99,75")
+    enter(tab, "Power of {antenna}", "499,75")
+    expect cramped(tab, widths) == []
+  }
 }
