@@ -1,7 +1,13 @@
 // What holds for every field that's typed in.
+import json
 import test_tabs { BrowserTab, css, open_tab, role }
+import ./antenna { Antenna, max_area, max_foot, max_length, max_power }
+import ./helpers { bare_mast, rent }
+import ./mast { Section, max_sections, max_section_height }
 import ./page_helpers { enter, open_on_touch_screen, stored_workbook }
+import ./screen { Tab }
 import ./workbook { Workbook }
+import ./example
 
 with test_tabs
 
@@ -156,7 +162,7 @@ fn open_screen(has_touch: Bool) -> BrowserTab {
 fn cramped(tab: BrowserTab, widths: [Int]) -> List<Int> {
   widths.filter(width => {
     tab.resize(width, 900)
-    tab.overflows_horizontally(css("html, .ledger, .entry, .entry input"))
+    tab.overflows_horizontally(css("html, .ledger, .fields, .entry, .entry input"))
   })
 }
 
@@ -175,4 +181,44 @@ test "Costs, Tenants and Newcomer show the whole of their figures" {
     enter(tab, "Power of {antenna}", "499,75")
     expect cramped(tab, widths) == []
   }
+}
+
+// Every figure has as many digits as it can, and a name and the heights crowd the Costs table.
+fn widest_workbook() -> Workbook {
+  var mast = bare_mast(List.filled(max_sections, Cost(0)))
+  for position in 0..max_sections {
+    mast.set_section(position, Section { height: max_section_height, cost: Cost(max_cost) })
+  }
+
+  antenna = Antenna {
+    kind: :phone,
+    face: :front,
+    foot: max_foot - max_length,
+    length: max_length,
+    area: Measure(max_area) - 0.01,
+    power: Measure(max_power) - 0.01,
+  }
+
+  rent(edit mast, "W".repeat(40), [antenna])
+  var workbook = example.workbook()
+  workbook.current.mast = mast
+  workbook.newcomer.antenna = Antenna { ..antenna, foot: max_foot }
+  workbook.newcomer.spread = :all_faces
+  workbook
+}
+
+test "from 360 px up, every field for a figure has room for the widest that it accepts" {
+  set_time_limit(5m)
+  tab = open_screen(has_touch: each(false, true))
+  tab.store(:local, "workbook", json.encode(widest_workbook()))
+  widths = List.filled_by(58, step => 360 + 20 * step)
+  var with_fields = 0
+  for panel in Tab.all {
+    tab.click(role(:tab, panel.label))
+    if tab.count(css(".entry")) == 0 { continue }
+    with_fields += 1
+    expect (panel, cramped(tab, widths)) == (panel, [])
+  }
+
+  expect with_fields >= 3
 }
