@@ -21,6 +21,7 @@ It opens on an example, with made-up companies. To enter your own mast, choose *
 - **Drag an antenna** up, down or to another face, or move it by the arrow keys. Every bill changes as you go.
 - **The sliders** blend the three methods. A tap or a sideways drag is saved when the finger lifts. A touch that scrolls the page, or stops it gliding, changes nothing.
 - **Bills** itemizes what everyone pays. **Tenants** explains one bill, and edits that tenant's months and antennas. **Costs** has each section's length and yearly cost.
+- From a width of 360 px up, with a mouse or a touch screen, every field for a figure shows the whole of any figure that it accepts, as the page writes it.
 - **Complaints** shows the method that each tenant would argue for, and what that would save it.
 - **Newcomer** prices a company that wants space, and can sign it up. **Sign the lease** always asks first, with the name, months, face or faces, heights, wind area, power and price, and with any refusal from the last five seconds. **Largest leaves** shows who would make up that tenant's bill.
 - **Saved** keeps arrangements. Each shows, in a window of any width, every payer's yearly bill, how that compares with today's, and how it would change if the newcomer joined or the largest tenant left. **Delete** always asks first.
@@ -151,7 +152,7 @@ A saved workbook or a backup is checked as it's read. It's refused if antennas o
 - That a backup brings back everything, that one from before there were months opens with whole years, that one from before All three opens with its single face, and that neither a backup nor the example replaces anything unless the owner agrees.
 - The questions: when they're asked, Cancel and Escape, the refusals that they repeat, and another tab's change while one is open.
 - That scrolling changes nothing. Swipes are tried from each kind of control, with emulated touch and not on a real phone. Stopping a glide was tried only by hand.
-- Reading typed amounts, the spreadsheet, Undo and its keys in each kind of field, double clicks, saving in the browser, the warning before leaving, two tabs at once, and the fit on a phone.
+- Reading typed amounts, the spreadsheet, Undo and its keys in each kind of field, double clicks, saving in the browser, the warning before leaving, two tabs at once, the fit on a phone, and the room in each field at every twentieth width from 360 to 1,500 px.
 
 ## Where the brief is silent
 

@@ -24,8 +24,12 @@ view Field(text: Str, on.enter: Text, ...TextField) {
   />
 }
 
-view Entry(label: Str, text: Str, unit: Str, on.enter: Text) {
-  <span class="input entry" class.unit-first={unit == "R$"}>
+// It's never narrower than `widest`, the longest figure that it accepts.
+view Entry(label: Str, text: Str, widest: Str, unit: Str, on.enter: Text) {
+  // A digit is 1ch wide, and a point or a comma is a little over half of that.
+  width = widest.bytes.sum(byte => if byte.is_digit() { 1.0 } else { 0.6 })
+
+  <span class="input entry" class.unit-first={unit == "R$"} style.--figure-width="{width}ch">
     <Field inputmode="decimal" aria-label={label} text={text} on.enter={on.enter(value)}/>
     <span class="muted">{unit}</span>
   </span>
@@ -50,7 +54,13 @@ pub view MetersEntry(label: Str, meters: Int, least: Int, most: Int, on.enter: I
     }
   }
 
-  <Entry label={label} text="{meters}" unit="m" on.enter={enter(value)}/>
+  <Entry
+    label={label}
+    text="{meters}"
+    widest={figures.whole(most)}
+    unit="m"
+    on.enter={enter(value)}
+  />
 }
 
 pub view CostEntry(label: Str, cost: Cost, on.enter: Cost) {
@@ -64,7 +74,13 @@ pub view CostEntry(label: Str, cost: Cost, on.enter: Cost) {
     }
   }
 
-  <Entry label={label} text={figures.amount(cost)} unit="R$" on.enter={enter(value)}/>
+  <Entry
+    label={label}
+    text={figures.amount(cost)}
+    widest={figures.amount(Reais(max_cost))}
+    unit="R$"
+    on.enter={enter(value)}
+  />
 }
 
 pub view MeasureEntry(
@@ -85,7 +101,13 @@ pub view MeasureEntry(
     }
   }
 
-  <Entry label={label} text={figures.measure(measure)} unit={unit} on.enter={enter(value)}/>
+  <Entry
+    label={label}
+    text={figures.measure(measure)}
+    widest="{figures.measure(most)},00"
+    unit={unit}
+    on.enter={enter(value)}
+  />
 }
 
 pub view NameEntry(label: Str, name: Str, on.enter: Text) {

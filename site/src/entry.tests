@@ -158,11 +158,11 @@ fn open_screen(has_touch: Bool) -> BrowserTab {
   if has_touch { open_on_touch_screen(1366, 900) } else { open_tab("/") }
 }
 
-// The widths at which the page or a table scrolls sideways, or a field cuts off its figure.
+// The widths at which the page or Costs scrolls sideways, or a field cuts off its figure.
 fn cramped(tab: BrowserTab, widths: [Int]) -> List<Int> {
   widths.filter(width => {
     tab.resize(width, 900)
-    tab.overflows_horizontally(css("html, .ledger, .fields, .entry, .entry input"))
+    tab.overflows_horizontally(css("html, .costs, .fields, .entry, .entry input"))
   })
 }
 
