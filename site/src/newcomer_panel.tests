@@ -1,6 +1,8 @@
 import test_tabs { BrowserTab, css, open_tab, wait }
+import ./antenna { Face }
 import ./blend { Blend }
-import ./helpers { uneven_mast }
+import ./helpers { bare_mast, panel, rent, uneven_mast }
+import ./mast { Section }
 import ./page_helpers {
   cells, ended_in_april, enter, monthly_table, newcomer_heights, newcomers_face, open_all_three,
   open_mast, open_three, open_workbook, pull, quoted_price, stored_workbook, tag_bills,
@@ -340,4 +342,62 @@ test "three antennas are signed as quoted, in one step, and are then ordinary on
   expect tab.count(css("[aria-label='Face of antenna 1'] option")) == 3
   tab.click("Remove antenna 1")
   expect tab.count(css(".antennas li")) == 2 and tab.texts(css(".total .due")) == ["R$ 35.348,52"]
+}
+
+fn bars(tab: BrowserTab) -> List<Text> {
+  prices = tab.texts(css(".rate b"))
+  heights = tab.texts(css(".rate span:first-child"))
+  List.filled_by(prices.size, i => "{heights[i]} for {prices[i]}")
+}
+
+test "All three has a bar in every section with room, and signs at the lowest for that price" {
+  tab = open_all_three()
+  expect bars(tab) == [
+    "Up to 120 m for R$ 123.503,74", "Up to 86 m for R$ 91.053,50", "Up to 62 m for R$ 69.899,06",
+    "Up to 60 m for R$ 61.866,92", "Up to 33 m for R$ 44.071,10", "Up to 9 m for R$ 25.177,59",
+  ]
+  tab.click(css(".rate:last-child"))
+  tab.click("Sign the lease")
+  tab.click("Sign")
+  expect cells(tab, 5)[6] == "R$ 25.177,59"
+  for face in Face.all {
+    expect tab.is_visible("Arara Telecom: Phone panels, 5 to 9 m, {face.name} face")
+  }
+}
+
+test "longer antennas have bars in fewer sections" {
+  tab = open_all_three()
+  enter(tab, "Length of the newcomer's antenna", "9")
+  expect bars(tab) == [
+    "Up to 120 m for R$ 122.881,60",
+    "Up to 62 m for R$ 68.966,45",
+    "Up to 48 m for R$ 56.102,15",
+    "Up to 9 m for R$ 23.701,96",
+  ]
+  enter(tab, "Length of the newcomer's antenna", "12")
+  expect bars(tab) == ["Up to 120 m for R$ 122.503,56"]
+}
+
+test "with a single face, the example has a bar at the top of each section" {
+  tab = open_tab("/")
+  tab.click("Newcomer")
+  expect tab.texts(css(".rate span:first-child"))
+    == [120, 100, 80, 60, 40, 20].map(top => "Up to {top} m")
+  expect bars(tab)[0] == "Up to 120 m for R$ 89.824,32"
+  expect bars(tab)[5] == "Up to 20 m for R$ 16.724,67"
+}
+
+test "a single face has a bar below antennas that block a section's top" {
+  var mast = bare_mast([1000, 1000])
+  for position in 0..2 {
+    mast.set_section(position, Section { height: 20, cost: 1000 })
+  }
+
+  rent(edit mast, "Ana", Face.all.map(face => panel(face, 12, length: 9)))
+  tab = open_mast(mast, Blend.only(:height))
+  tab.click("Newcomer")
+  tab.type(newcomers_face, "Right")
+  expect bars(tab) == ["Up to 40 m for R$ 1.000,00", "Up to 12 m for R$ 500,00"]
+  tab.click(css(".rate:last-child"))
+  expect newcomer_heights(tab) == ["", "", "8–12 m"]
 }
