@@ -219,13 +219,17 @@ pub fn arrivals_by_section(today: Arrangement, newcomer: Newcomer, id: Id) -> Li
     is_arrival(offer, today, newcomer, id) and is_priced(offer, today, id)
   }
 
-  claim every i in 1..result.size { result[i - 1].antenna.foot < result[i].antenna.foot }
+  // Each is just what the newcomer is quoted once it has moved there.
+  claim every offer in result {
+    offer == arrival(today, Newcomer { ..newcomer, antenna: offer.antenna }, id)
+  }
 
-  // Wherever there's room for it to end at the very top of a section, it's priced there.
+  // No section has two, since the base of one lies between any offer and the next.
+  claim every i in 1..result.size { is_in_a_higher_section(today.mast, result[i - 1], result[i]) }
+
+  // If it could end in a section, it's priced there, and at no lower a spot.
   claim every position in 0..today.mast.sections.size {
-    if fits_at_top(today, newcomer, position) {
-      any offer in result { ends_at_top(today, offer.antenna, position) }
-    }
+    is_offered(result, today.mast, newcomer, position)
   }
 
   var found = List<Arrival>()
@@ -265,6 +269,27 @@ pub fn arrivals_by_section(today: Arrangement, newcomer: Newcomer, id: Id) -> Li
   }
 
   found
+}
+
+spec fn is_in_a_higher_section(mast: Mast, lower: Arrival, higher: Arrival) -> Bool {
+  any position in 0..mast.sections.size {
+    lower.antenna.top() <= mast.sections[..position].sum(it => it.height) < higher.antenna.top()
+  }
+}
+
+spec fn is_offered(offers: [Arrival], mast: Mast, newcomer: Newcomer, position: Int) -> Bool {
+  base = mast.sections[..position].sum(it => it.height)
+  top = base + mast.sections[position].height
+
+  mast.tenants.size == max_tenants or every face: Face {
+    every foot: Foot {
+      placed = Antenna { ..newcomer.antenna, face, foot }
+      if base < placed.top() <= top
+          and are_free(mast, mast.new_lease_id(), placed, newcomer.spread) {
+        any offer in offers { placed.top() <= offer.antenna.top() <= top }
+      }
+    }
+  }
 }
 
 spec fn ends_at_top(today: Arrangement, antenna: Antenna, section: Int) -> Bool {
