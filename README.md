@@ -12,7 +12,6 @@ A web page for the owner of a Brazilian broadcast mast, whose tenants all think 
 All three leaves these open. Each says what the page does for now.
 
 - **What if the height that's asked for is taken on just one or two faces?** All three antennas go to the nearest height that's free on every face, however far that is, and the page says so. If there's none, it gets no price and can't be signed.
-- **Should every section with room for the three have a bar under "Its price at other heights"?** As with one antenna, a section has one only if the free height that's nearest to its top is inside it. Three are blocked more often, so the example shows just 120 m and 60 m. A drag, the keys or Base height prices the other gaps.
 
 ## Using it
 
@@ -24,6 +23,7 @@ It opens on an example, with made-up companies. To enter your own mast, choose *
 - From a width of 360 px up, with a mouse or a touch screen, every field for a figure shows the whole of any figure that it accepts, as the page writes it.
 - **Complaints** shows the method that each tenant would argue for, and what that would save it.
 - **Newcomer** prices a company that wants space, and can sign it up. **Sign the lease** always asks first, with the name, months, face or faces, heights, wind area, power and price, and with any refusal from the last five seconds. **Largest leaves** shows who would make up that tenant's bill.
+- **Its price at other heights** has one bar for each section in which the newcomer could end, at the highest free spot that ends in it. Ending exactly at a section's base counts for the section below. With a single face any face will do: its own first, and then left, front and right. A click on a bar moves the newcomer there.
 - **Saved** keeps arrangements. Each shows, in a window of any width, every payer's yearly bill, how that compares with today's, and how it would change if the newcomer joined or the largest tenant left. **Delete** always asks first.
 - **Use this** and **Start an empty mast** ask first, unless the mast and sliders match a saved arrangement, or the mast has no tenants and no costs. **Save it first** saves them under the next made-up name and goes on, as one step for Undo.
 - **Open a backup** and **Bring back the example** always ask first.
@@ -36,6 +36,7 @@ These must always hold.
 - Scrolling never changes a bill.
 - Ctrl+Z never takes back an earlier entry while it keeps a later one.
 - No answer to a question erases what another tab saved while that question was open.
+- A section has a bar just when the newcomer could end in it, and the bar's price is the bill for signing there.
 
 ## Billing by the month
 
@@ -108,7 +109,8 @@ These hold for every mast and every position of the sliders. They're about the c
 
 - A comparison lists everyone who pays both before and after, with the two bills that they'd really get. The change is the difference between those.
 - A newcomer is priced on the same sections and sliders, with the months and the antennas that it asked for, at the nearest free height. That may be on another face, or far from the height that it asked for. It displaces nobody, and the price is the bill that it would get.
-- A newcomer always gets a price, unless there's no gap for it, there are 12 tenants already, or one of them has its name. It's also priced at the very top of each section that has room there.
+- A newcomer always gets a price, unless there's no gap for it, there are 12 tenants already, or one of them has its name.
+- If it has a price, it has exactly one bar for each section in which it could end, and none for any other. The bar is at the highest free spot that ends there, on the first free face in the order above, and is just the quote that the newcomer gets once it has moved there.
 - With All three, each of those prices, and each saved card's, is for exactly three like antennas at one height, one on each face, and a spot or a gap has to be free on every face. With a single face, it's for exactly one antenna.
 - A newcomer with the name of a tenant in a saved arrangement is compared as that company, unless that company is on the mast under another name.
 - No tenant has a larger yearly bill than the one who's called the largest. What remains when it leaves is the same arrangement, less just that tenant and its antennas.
@@ -147,7 +149,7 @@ A saved workbook or a backup is checked as it's read. It's refused if antennas o
 - Everything that the page draws, and all of its handlers. Page tests read back its tables, sentences, bars and antennas, on sections of equal and unequal lengths, and compare them with answers that were worked out by hand.
 - A statement's heights, costs, counts and percentages, how its height part is spread over its lines, and that nothing else is printed with it. Also the rows of Months, a newcomer's first bill, the yearly shares in Costs, the count of unused months, and the ranges in Tenants.
 - That the others save exactly what a newcomer pays, and make up exactly what the largest tenant paid. Beyond rounding, nobody loses by the first or gains by the second. These are tried on generated masts, on which the yearly shares and the twelfths are also compared with plain models.
-- That Face's choice reaches the quote, that a drag, a key or a bar moves a newcomer's three together, and that a sideways move does nothing.
+- That Face's choice reaches the quote, that a click on a bar moves the newcomer to its spot, that a drag, a key or a bar moves a newcomer's three together, and that a sideways move does nothing.
 - The sentence that says who would gain most, how ties are broken, and which tenants have a last change to show.
 - That a backup brings back everything, that one from before there were months opens with whole years, that one from before All three opens with its single face, and that neither a backup nor the example replaces anything unless the owner agrees.
 - The questions: when they're asked, Cancel and Escape, the refusals that they repeat, and another tab's change while one is open.

@@ -151,8 +151,6 @@ test "a drag changes only an antenna's spot, whatever has happened to it since i
 
 test "the bars and the up and down keys move a newcomer's three antennas together" {
   tab = open_all_three()
-  expect tab.texts(css(".rate span:first-child")) == ["Up to 120 m", "Up to 60 m"]
-  expect tab.texts(css(".rate b")) == ["R$ 123.503,74", "R$ 61.866,92"]
   tab.click(css(".rate", showing: "Up to 60 m"))
   expect newcomer_heights(tab) == ["56–60 m", "56–60 m", "56–60 m"]
   expect tab.value(newcomers_face) == "all"

@@ -129,6 +129,58 @@ pub spec fn is_nearest_spot(
     }
 }
 
+// The antenna at the highest free spot, on any face, whose top is above `base` and at most `top`.
+pub fn highest_ending_in(
+  mast: Mast,
+  id: Id,
+  antenna: Antenna,
+  base: Int,
+  top: Int,
+  spread: Spread,
+) -> Antenna? {
+  claim if result is some(found) {
+    found == Antenna { ..antenna, face: found.face, foot: found.foot }
+      and base < found.top() <= top
+      and is_first_free_face(mast, id, antenna, found, spread)
+  }
+
+  claim every face: Face {
+    every foot: Foot {
+      if base < foot + antenna.length <= top
+          and are_free(mast, id, Antenna { ..antenna, face, foot }, spread) {
+        result is some(found) and found.foot >= foot
+      }
+    }
+  }
+
+  for end in reverse base + 1..top + 1 {
+    foot = Foot.of(end - antenna.length) else continue
+    for face in [antenna.face, :left, :front, :right] {
+      if fits_at(mast, id, Antenna { ..antenna, face }, foot, spread) {
+        return Antenna { ..antenna, face, foot }
+      }
+    }
+  }
+
+  none
+}
+
+// Of the faces that are free at its height, it has the wanted one, or else the leftmost.
+pub spec fn is_first_free_face(
+  mast: Mast,
+  id: Id,
+  wanted: Antenna,
+  found: Antenna,
+  spread: Spread,
+) -> Bool {
+  are_free(mast, id, found, spread)
+    and (found.face == wanted.face or every face: Face {
+      if are_free(mast, id, Antenna { ..found, face }, spread) {
+        face != wanted.face and Int(face) >= Int(found.face)
+      }
+    })
+}
+
 // The antenna after a step of so many meters up or down. It hops over any that are in the way, and
 // stops at the last free spot if the step would take it off the mast.
 pub fn nudged(

@@ -8,7 +8,7 @@ import ./mast { Id, Lease, Mast, Refusal, is_added, is_without, max_tenants }
 import ./month { Term, whole_year }
 import ./payer { Payer, is_same_payer }
 import ./sharing { Bill, centavos }
-import ./spots { are_free, has_no_room, is_nearest_spot }
+import ./spots { are_free, has_no_room, is_first_free_face, is_nearest_spot }
 
 // A company that's asking for space. Its antenna is where it would like it to be. If that's spread
 // over all faces, the antenna stands for each of the three, and its own face doesn't count.
@@ -212,8 +212,8 @@ pub spec fn is_priced(found: Arrival, today: Arrangement, id: Id) -> Bool {
     and compares(found.shifts, before, after)
 }
 
-// The newcomer's arrival near the top of each section in turn, from the ground up. A section is
-// left out if the nearest free spot isn't in it.
+// The newcomer's arrival at the highest free spot that ends in each section, from the ground up. A
+// section is left out if no free spot ends in it.
 pub fn arrivals_by_section(today: Arrangement, newcomer: Newcomer, id: Id) -> List<Arrival> {
   claim every offer in result {
     is_arrival(offer, today, newcomer, id) and is_priced(offer, today, id)
@@ -221,7 +221,9 @@ pub fn arrivals_by_section(today: Arrangement, newcomer: Newcomer, id: Id) -> Li
 
   // Each is just what the newcomer is quoted once it has moved there.
   claim every offer in result {
-    offer == arrival(today, Newcomer { ..newcomer, antenna: offer.antenna }, id)
+    if arrival(today, Newcomer { ..newcomer, antenna: offer.antenna }, id) returns quote {
+      offer == quote
+    }
   }
 
   // No section has two, since the base of one lies between any offer and the next.
@@ -232,40 +234,47 @@ pub fn arrivals_by_section(today: Arrangement, newcomer: Newcomer, id: Id) -> Li
     is_offered(result, today.mast, newcomer, position)
   }
 
+  // It keeps its own face if that's free there, and otherwise takes the first that is.
+  claim every offer in result {
+    is_first_free_face(
+      today.mast,
+      today.mast.new_lease_id(),
+      newcomer.antenna,
+      offer.antenna,
+      newcomer.spread,
+    )
+  }
+
+  mast = today.mast
   var found = List<Arrival>()
-  for position, section in today.mast.sections {
-    invariant every offer in found { offer.antenna.length == newcomer.antenna.length }
+  for position, section in mast.sections {
     invariant every offer in found {
-      offer.antenna.foot + offer.antenna.length
-        <= today.mast.sections[..position].sum(it => it.height)
+      offer.antenna.top() <= mast.sections[..position].sum(it => it.height)
     }
 
-    invariant every i in 1..found.size { found[i - 1].antenna.foot < found[i].antenna.foot }
-    invariant every lower in 0..position {
-      if fits_at_top(today, newcomer, lower) {
-        any offer in found { ends_at_top(today, offer.antenna, lower) }
+    invariant every offer in found {
+      if arrival(today, Newcomer { ..newcomer, antenna: offer.antenna }, id) returns quote {
+        offer == quote
       }
     }
 
-    base = today.mast.base_of(position)
+    invariant every i in 1..found.size { is_in_a_higher_section(mast, found[i - 1], found[i]) }
+    invariant every lower in 0..position { is_offered(found, mast, newcomer, lower) }
+
+    base = mast.base_of(position)
     top = base + section.height
-    prove top == today.mast.sections[..position + 1].sum(it => it.height)
-    foot = Foot.of(top - newcomer.antenna.length) else continue
-    moved = Newcomer { ..newcomer, antenna: Antenna { ..newcomer.antenna, foot } }
-    prove if fits_at_top(today, newcomer, position) {
-      any face: Face {
-        are_free(
-          today.mast,
-          today.mast.new_lease_id(),
-          Antenna { ..moved.antenna, face, foot },
-          moved.spread,
-        )
-      }
-    }
-
-    there = arrival(today, moved, id) catch _ { continue }
-    prove if fits_at_top(today, newcomer, position) { there.antenna.foot == foot }
-    if base < there.antenna.top() <= top { found.push(there) }
+    prove top == mast.sections[..position + 1].sum(it => it.height)
+    antenna = spots.highest_ending_in(
+      mast,
+      mast.new_lease_id(),
+      newcomer.antenna,
+      base,
+      top,
+      newcomer.spread,
+    ) else continue
+    there = arrival(today, Newcomer { ..newcomer, antenna }, id) catch _ { continue }
+    prove there.antenna == antenna
+    found.push(there)
   }
 
   found
@@ -288,20 +297,6 @@ spec fn is_offered(offers: [Arrival], mast: Mast, newcomer: Newcomer, position: 
           and are_free(mast, mast.new_lease_id(), placed, newcomer.spread) {
         any offer in offers { placed.top() <= offer.antenna.top() <= top }
       }
-    }
-  }
-}
-
-spec fn ends_at_top(today: Arrangement, antenna: Antenna, section: Int) -> Bool {
-  antenna.foot + antenna.length == today.mast.sections[..section + 1].sum(it => it.height)
-}
-
-spec fn fits_at_top(today: Arrangement, newcomer: Newcomer, section: Int) -> Bool {
-  today.mast.tenants.size < max_tenants and any face: Face {
-    any foot: Foot {
-      placed = Antenna { ..newcomer.antenna, face, foot }
-      ends_at_top(today, placed, section)
-        and are_free(today.mast, today.mast.new_lease_id(), placed, newcomer.spread)
     }
   }
 }

@@ -62,6 +62,17 @@ test "on sections of unequal lengths, it's priced at the top of each" {
   expect prices == [(15, 225), (20, 425), (50, 625), (60, 725)]
 }
 
+test "a bar is as high as any face allows, on its own face, or else on the leftmost that's free" {
+  var mast = bare_mast([100, 100, 100, 100])
+  rent(edit mast, "Ana", [panel(:right, 8), panel(:left, 18), panel(:right, 18)])
+
+  // Nothing can end in the third section, though one can end at its base.
+  rent(edit mast, "Bia", Face.all.map(face => panel(face, 20, length: 10)))
+  davi = Newcomer { name: "Davi", antenna: panel(:right, 0) }
+  offers = arrivals_by_section(Arrangement { mast, blend: Blend.only(:height) }, davi, 3)
+  expect offers.map(it => it.antenna) == [panel(:left, 8), panel(:front, 18), panel(:right, 38)]
+}
+
 // Rounding can move a centavo in each of the four sections, and in the wind and power pots.
 const rounding: Reais = 0.06
 
