@@ -7,12 +7,6 @@ A web page for the owner of a Brazilian broadcast mast, whose tenants all think 
     stet prove          # proves the claims
     stet release        # writes the site to site/dist
 
-## Questions for the owner
-
-All three leaves these open. Each says what the page does for now.
-
-- **What if the height that's asked for is taken on just one or two faces?** All three antennas go to the nearest height that's free on every face, however far that is, and the page says so. If there's none, it gets no price and can't be signed.
-
 ## Using it
 
 It opens on an example, with made-up companies. To enter your own mast, choose **Files**, and then **Start an empty mast**.
@@ -74,10 +68,21 @@ The newcomer's Face has a fourth choice, **All three**. It then has three like a
 
 On the page:
 
-- Its price, its first month's bill, everyone's change, its price at other heights and the saved cards all count the three. Each is at the nearest height that's free on every face of that mast, or the lower of two.
+- Its price, its first month's bill, everyone's change, its price at other heights and the saved cards all count the three. A price is at the nearest height that's free on every face of that mast, however far that is, or the lower of two. If there's none, the newcomer gets no price and can't be signed.
 - Dragging any of the three, the up and down keys, and the bars for other heights move them together, past whatever is in the way on any face. A sideways move does nothing.
 - Sign's question says that there are three. Once signed, they're ordinary antennas, each moved, edited or removed by itself. A tenant's Face has only the three faces.
 - Undo, a reload and backups keep the choice. So does the next newcomer, which keeps the antenna too, and starts again with January to December. Older work and backups open with the single face that they had.
+
+## Limits
+
+The owner has chosen to leave these as they are.
+
+- A saved card prices the newcomer at the nearest free height, without naming that height.
+- A saved card doesn't say that a tenant has been renamed since. It shows the old name, and compares it with today's bill under the new one.
+- Names that only look alike are accepted, such as one with a doubled space or an invisible character.
+- A backup that lacks a list is accepted. With no list of antennas, or of saved arrangements, it opens with none.
+- Antennas apply to the whole year, so a change of antennas alters months that were already invoiced, with no warning.
+- A tab that couldn't save doesn't resume saving once another tab has saved, even if there's room again. It says that its changes couldn't be saved.
 
 ## What's proved
 
@@ -133,10 +138,12 @@ These hold for every mast and every position of the sliders. They're about the c
 - End the lease acts only after the question about that very tenant, and does just what was answered: it sets the last month, or removes the tenant and its antennas.
 - Use this and Start an empty mast discard a mast that has tenants or costs only if it's saved with its sliders, or the question about that very mast was answered with Replace. Save it first adds just that mast to the saved arrangements.
 - Delete removes just one saved arrangement, and only after the question about that one was answered with Delete.
+- Every answer to a question counts as Cancel if the page has heard of a save in another tab since it asked. That it hears of each save, and that a tab which missed one writes nothing over it, is only tested.
 
 **Where the proofs stop**
 
 - Open a backup, Bring back the example, Undo, Redo and a save in another tab each replace the mast and all the saved arrangements. No proof says that these keep your work, or ask first.
+- A claim rules out asking by the library's plain confirm, which knows nothing of other tabs. None would notice a question in a new dialog of its own.
 - It's only tested that each button and field runs the right calculation on the right figures, and that the page shows the answer. So is what a question shows, and which button gives which answer.
 - It's only tested that a calculation always finishes, and that no figure is too large for it. The tests include a mast with the largest costs and heights.
 
@@ -172,7 +179,7 @@ The owner has settled these.
 - If another tab has saved something that this one isn't showing yet, a change here is refused, and the page catches up. A tab whose own save has failed goes on without saving instead.
 - A complaint counts a saving of less than a real as none. A tenant has "a point" only if its bill is at least a real above the cost of its sections, whatever its months.
 - Work is kept in the browser's ordinary store, so a crash of the browser can lose the last minute's.
-- A hand-edited backup opens even with blank or repeated names and colors. If it has no list of antennas, or of saved arrangements, it opens with none.
+- A hand-edited backup opens even with blank or repeated names and colors.
 - A backup of over 20 MB isn't opened. That's more than a browser would store.
 - A mast has three faces, up to 10 sections of 5 to 100 m, and up to 12 tenants. Heights are whole meters.
 - The words are English and the numbers Brazilian, as in R$ 48.000,50. Typing 48,000.50 works too.
