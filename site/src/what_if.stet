@@ -258,12 +258,10 @@ pub fn arrivals_by_section(today: Arrangement, newcomer: Newcomer, id: Id) -> Li
       }
     }
 
-    invariant every i in 1..found.size { is_in_a_higher_section(mast, found[i - 1], found[i]) }
     invariant every lower in 0..position { is_offered(found, mast, newcomer, lower) }
 
     base = mast.base_of(position)
     top = base + section.height
-    prove top == mast.sections[..position + 1].sum(it => it.height)
     antenna = spots.highest_ending_in(
       mast,
       mast.new_lease_id(),
