@@ -206,3 +206,15 @@ test "a tenant's antenna moves by itself while the newcomer has three" {
   tab.press("left")
   expect tab.is_focused("TV Ipê: TV panels, 63 to 71 m, front face")
 }
+
+test "a sideways key says so if that face has no room, and leaves the newcomer where it was" {
+  tab = open_tab("/")
+  tab.click("Costs")
+  tab.click("Remove section 6")
+  tab.click("Newcomer")
+  enter(tab, "Length of the newcomer's antenna", "40")
+  expect newcomer_heights(tab) == ["", "8–48 m", ""] and quoted_price(tab) == "R$ 30.359,99"
+  tab.press_in(css(".antenna.newcomer"), "left")
+  expect tab.is_visible("There's no room for it on that face.")
+  expect newcomer_heights(tab) == ["", "8–48 m", ""] and quoted_price(tab) == "R$ 30.359,99"
+}

@@ -1,4 +1,4 @@
-import test_tabs { BrowserTab, css, open_tab, wait }
+import test_tabs { BrowserTab, css, open_tab, role, wait }
 import ./antenna { Face }
 import ./blend { Blend }
 import ./helpers { bare_mast, panel, rent, uneven_mast }
@@ -400,4 +400,30 @@ test "a single face has a bar below antennas that block a section's top" {
   expect bars(tab) == ["Up to 40 m for R$ 1.000,00", "Up to 12 m for R$ 500,00"]
   tab.click(css(".rate:last-child"))
   expect newcomer_heights(tab) == ["", "", "8–12 m"]
+}
+
+test "of two free heights that are equally far, All three is priced at the lower" {
+  tab = open_all_three()
+  enter(tab, "Base height of the newcomer's antenna", "90")
+  expect tab.texts(css(".alert"))
+    == ["That spot isn't free, so this is the price at 82 to 86 m on all three faces."]
+  expect quoted_price(tab) == "R$ 91.053,50"
+}
+
+test "a thirteenth tenant can't be signed, though a saved arrangement with fewer prices it" {
+  set_time_limit(120s)
+  tab = open_tab("/")
+  for _ in 0..6 {
+    tab.click(role(:tab, "Newcomer"))
+    tab.click("Sign the lease")
+    tab.click("Sign")
+  }
+
+  tab.click(role(:tab, "Newcomer"))
+  expect tab.is_visible("A mast can have at most 12 tenants.") and tab.is_disabled("Sign the lease")
+  tab.click("Saved")
+  tab.click("Save")
+  verdicts = tab.texts(css(".verdicts p"))
+  expect verdicts[0] == "There's no room here for Newcomer 6."
+  expect verdicts[2].starts_with("If Newcomer 6 joined, it would pay R$ 88.050,34.")
 }

@@ -287,3 +287,12 @@ test "each card looks for room for three on its own mast" {
   expect verdicts[0].starts_with("If Davi joined,")
     and verdicts[2] == "There's no room here for Davi."
 }
+
+test "a card keeps a renamed tenant's old name, and compares it with its bill today" {
+  tab = open_tab("/")
+  tab.click(css(".tag.color-5"))
+  enter(tab, "Tenant's name", "Rádio Nova")
+  tab.click("Saved")
+  expect tab.texts(css("[aria-label='By height alone'] tbody tr:nth-child(6) td"))[..3]
+    == ["Rádio do Vale", "R$ 19.733,33", "+6.224,00"]
+}

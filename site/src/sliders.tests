@@ -61,12 +61,17 @@ test "a swipe that begins on a slider's track scrolls the page, and changes noth
   expect percents(tab) == ["0%", "100%", "0%"]
 }
 
-test "a finger that drags a knob sideways moves the bills as it goes, and is one step to undo" {
-  set_time_limit(120s)
-  tab = open_on_touch_screen(390, 844)
+// The finger lands on the knob of Electricity used, and doesn't lift.
+fn drag_to_the_right_end(tab: BrowserTab) {
   width = tab.bounding_box("Electricity used").width
   tab.finger_down("Electricity used", width * 0.2 + 5.0, 12.0)
   tab.finger_move("Electricity used", width, 12.0)
+}
+
+test "a finger that drags a knob sideways moves the bills as it goes, and is one step to undo" {
+  set_time_limit(120s)
+  tab = open_on_touch_screen(390, 844)
+  drag_to_the_right_end(tab)
   expect percents(tab) == ["0%", "0%", "100%"] and cells(tab, 5)[1] != "R$ 76.075,55"
   tab.finger_up()
   expect percents(tab) == ["0%", "0%", "100%"] and tab.value("Electricity used") == "100"
@@ -98,4 +103,13 @@ test "a second finger that lands on a slider while the page is scrolling changes
   tab.finger_up(finger: 2)
   tab.finger_up()
   expect percents(tab) == ["50%", "30%", "20%"] and tab.value("Wind leverage") == "30"
+}
+
+test "a sideways drag that the browser cancels is put back" {
+  set_time_limit(120s)
+  tab = open_on_touch_screen(390, 844)
+  drag_to_the_right_end(tab)
+  expect percents(tab) == ["0%", "0%", "100%"]
+  tab.cancel_touch()
+  expect percents(tab) == ["50%", "30%", "20%"] and tab.is_disabled("Undo")
 }

@@ -211,3 +211,43 @@ test "a percentage that varies over a tenant's months is given as the lowest and
     "Draws 25 kW, or 52,4% of the electricity",
   ]
 }
+
+fn figures_of(tab: BrowserTab, antenna: Str) -> List<Text> {
+  ["Length", "Wind area", "Power"].map(figure => tab.value("{figure} of {antenna}"))
+}
+
+test "a change of kind brings that kind's figures only if the antenna had the usual ones" {
+  tab = open_tab("/")
+  tab.click(css(".tag.color-1"))
+  tab.type("Kind of antenna 1", "TV panels")
+  expect tab.value("Kind of antenna 1") == "television"
+  expect figures_of(tab, "antenna 1") == ["10", "2", "25"]
+  expect tab.texts(css(".total .due")) == ["R$ 76.075,55"]
+
+  tab.click(css(".tag.color-3"))
+  tab.type("Kind of antenna 1", "Link dish")
+  expect figures_of(tab, "antenna 1") == ["3", "5", "0,2"]
+  expect tab.texts(css(".total .due")) == ["R$ 72.282,52"]
+}
+
+test "End the lease can lengthen a lease that was ended earlier" {
+  tab = open_tab("/")
+  for month in ["April", "September"] {
+    tab.click("Tenants")
+    tab.click("End the lease")
+    tab.click(month)
+  }
+
+  expect tab.is_visible("The lease of TV Horizonte ends with September.")
+  expect cells(tab, 5)[0] == "R$ 99.453,98"
+}
+
+test "a lease of one month is given as just that month" {
+  tab = open_tab("/")
+  tab.click(css(".tag.color-4"))
+  tab.type("First month", "May")
+  tab.type("Last month", "May")
+  tab.click("Bills")
+  expect tab.texts(css(".tag .term")) == ["May"] and tab.texts(css(".bills .term")) == ["May"]
+  expect tab.texts(css(".tag.color-4 .bill")) == ["R$ 3.289,17"]
+}
