@@ -1,8 +1,8 @@
 import test_tabs { BrowserTab, css, open_tab, role, wait }
 import ./helpers { crowded_mast, three_tenants }
 import ./page_helpers {
-  cells, open_mast, open_on_touch_screen, open_three, open_workbook, stored_workbook, tag_bills,
-  with_two_saved,
+  cells, open_mast, open_on_touch_screen, open_three_tenants, open_workbook, stored_workbook,
+  tag_bills, with_two_saved,
 }
 
 with test_tabs
@@ -61,7 +61,7 @@ test "every panel fits a small phone when every name is as wide as its field all
 
 test "no table is cut off on a phone" {
   set_time_limit(120s)
-  tab = open_three()
+  tab = open_three_tenants()
   tab.resize(360, 700)
   for panel in ["Bills", "Costs", "Newcomer", "Largest leaves"] {
     tab.click(role(:tab, panel))

@@ -1,5 +1,4 @@
-import ./helpers { DatedPlan, Plan, bare_mast, panel, rent, share_year }
-import ./mast { Cost }
+import ./helpers { DatedPlan, Plan, antenna_at, bare_mast, dearest_mast, rent, share_year }
 import ./month { Term }
 
 fn by_month(billing: Billing, tenant: Id) -> List<Reais> {
@@ -10,8 +9,8 @@ fn times(count: Size, amount: Reais) -> List<Reais> { List.filled(count, amount)
 
 test "each share's odd centavos carry on where the one before stopped" {
   var mast = bare_mast([1000])
-  rent(edit mast, "Ana", [panel(:left, 0)])
-  rent(edit mast, "Bia", [panel(:right, 0)])
+  rent(edit mast, "Ana", [antenna_at(:left, 0)])
+  rent(edit mast, "Bia", [antenna_at(:right, 0)])
   all_year = bill(mast, Blend.only(:height))
   expect by_month(all_year, 1) == times(8, 41.67) + times(4, 41.66)
   expect by_month(all_year, 2) == times(4, 41.67) + times(4, 41.66) + times(4, 41.67)
@@ -25,15 +24,15 @@ test "each share's odd centavos carry on where the one before stopped" {
 
 test "the owner pays for everything in a month with no tenants" {
   var mast = bare_mast([1200])
-  rent(edit mast, "Ana", [panel(:left, 0)])
+  rent(edit mast, "Ana", [antenna_at(:left, 0)])
   mast.set_term(1, Term { first: :march, last: :march })
   billing = bill(mast, Blend { height: 50, wind: 30, power: 20 })
   expect billing.bills[0].parts == ByMethod { height: 50, wind: 30, power: 20 }
   expect billing.owner == ByMethod { height: 550, wind: 330, power: 220 }
 }
 
-// The ticket's rule again, a centavo at a time. It gives the month's shares in the order that
-// they're dealt.
+// A plain model of README.md's three steps for a month, which deals one centavo at a time. It gives
+// the month's shares in the order that they're dealt.
 fn plain_month(mast: Mast, blend: Blend, month: Int) -> List<Reais> {
   var then = copy mast
   for tenant in mast.tenants {
@@ -83,9 +82,9 @@ test "whole-year leases pay what sharing the year at once gives" (plan: Plan, bl
 }
 
 test "the largest costs that can be entered add up in every month" {
-  var mast = bare_mast(List.filled(10, Cost(100_000_000)))
+  var mast = dearest_mast(section_height: 10)
   for month in Month.all {
-    rent(edit mast, month.label, [panel(:left, 8 * Int(month), area: 100, power: 500)])
+    rent(edit mast, month.label, [antenna_at(:left, 8 * Int(month), area: 100, power: 500)])
     mast.set_term(Int(month) + 1, Term { first: month, last: :december })
   }
 

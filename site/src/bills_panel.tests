@@ -1,13 +1,13 @@
 import test_tabs { css, role }
 import ./helpers { bare_mast, three_part_year }
 import ./page_helpers {
-  cells, enter, open_mast, open_three, open_workbook, stored_workbook, with_two_saved,
+  cells, enter, open_mast, open_three_tenants, open_workbook, stored_workbook, with_two_saved,
 }
 
 with test_tabs
 
 test "each bill is itemized, and the last row adds them up" {
-  tab = open_three()
+  tab = open_three_tenants()
   expect cells(tab, 1) == ["Ana", "Bia", "Caio", "Owner", "All bills"]
   expect cells(tab, 2) == ["500,00", "300,00", "150,00", "50,00", "1.000,00"]
   expect cells(tab, 3) == ["312,00", "168,00", "120,00", "0,00", "600,00"]
@@ -16,7 +16,7 @@ test "each bill is itemized, and the last row adds them up" {
 }
 
 test "the bars are to scale" {
-  tab = open_three()
+  tab = open_three_tenants()
   full = tab.bounding_boxes(css(".bar"))[0].width
   widths = tab.bounding_boxes(css(".bar i")).map(box => box.width * 1052.0 / full)
   for i, amount in [500.0, 312.0, 240.0, 300.0, 168.0, 120.0] {
@@ -25,7 +25,7 @@ test "the bars are to scale" {
 }
 
 test "each bill shows how the latest step changed it" {
-  tab = open_three()
+  tab = open_three_tenants()
   tab.click("Use only height")
   expect tab.texts(css(".bills .change")) == ["−52,00", "+12,00", "−10,00", "+50,00"]
   tab.click("Undo")
@@ -76,7 +76,7 @@ test "after each kind of step, each payer's last change is the difference betwee
 }
 
 test "the table can be sorted by amount" {
-  tab = open_three()
+  tab = open_three_tenants()
   tab.click("Yearly bill")
   expect cells(tab, 1) == ["Owner", "Caio", "Bia", "Ana", "All bills"]
 }

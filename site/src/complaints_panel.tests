@@ -1,14 +1,14 @@
 import test_tabs { css, open_tab }
 import ./blend { Blend }
-import ./helpers { bare_mast, panel, rent, three_part_year }
+import ./helpers { antenna_at, bare_mast, rent, three_part_year }
 import ./mast { Cost }
 import ./month { Term }
-import ./page_helpers { enter, open_mast, open_three }
+import ./page_helpers { enter, open_mast, open_three_tenants }
 
 with test_tabs
 
 test "each tenant's bill is set beside what each method alone would charge" {
-  tab = open_three()
+  tab = open_three_tenants()
   tab.click("Complaints")
   expect tab.texts(css(".headline h3")) == ["3 of 3 tenants could argue for a smaller bill"]
   expect tab.texts(css(".case")) == [
@@ -31,8 +31,8 @@ test "each tenant's bill is set beside what each method alone would charge" {
 
 test "a tenant who pays more than all of its sections cost is pointed out" {
   var mast = bare_mast([100, 900])
-  rent(edit mast, "Low", [panel(:left, 0, power: 3)])
-  rent(edit mast, "High", [panel(:left, 15)])
+  rent(edit mast, "Low", [antenna_at(:left, 0, power: 3)])
+  rent(edit mast, "High", [antenna_at(:left, 15)])
   tab = open_mast(mast, Blend.only(:power))
   tab.click("Complaints")
   expect tab.texts(css(".complaints .warning"))
@@ -55,7 +55,7 @@ test "the sections that a part-year tenant needs count only for its months" {
 
 test "that cost is rounded down" {
   var mast = bare_mast([100, 900])
-  rent(edit mast, "Low", [panel(:left, 0)])
+  rent(edit mast, "Low", [antenna_at(:left, 0)])
   mast.set_term(1, Term { first: :may, last: :june })
   tab = open_mast(mast, Blend.only(:power))
   tab.click("Complaints")
@@ -71,7 +71,7 @@ test "each method alone keeps everyone's months" {
 
 test "a few odd centavos don't give a part-year tenant a point" {
   var mast = bare_mast([1000])
-  rent(edit mast, "Ana", [panel(:left, 0)])
+  rent(edit mast, "Ana", [antenna_at(:left, 0)])
   mast.set_term(1, Term { first: :january, last: :april })
   tab = open_mast(mast, Blend.only(:height))
   tab.click("Complaints")
@@ -85,9 +85,8 @@ test "a tenant has a point once it pays a whole real more than its sections cost
     (Cost(1), "It has a point: the sections that it needs cost only R$ 1.000,00 in all."),
   )
   var mast = bare_mast([1000, upper_cost])
-  rent(edit mast, "Ana", [panel(:left, 0)])
+  rent(edit mast, "Ana", [antenna_at(:left, 0)])
   tab = open_mast(mast, Blend.only(:wind))
-  tab.click("Complaints")
   tab.click("Complaints")
   expect tab.texts(css(".complaints .warning")).join("") == point
 }

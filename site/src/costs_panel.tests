@@ -1,18 +1,18 @@
 import test_tabs { BrowserTab, css, open_tab, wait }
 import ./blend { Blend }
 import ./helpers { three_part_year, uneven_mast }
-import ./page_helpers { cells, enter, open_mast, open_three, tag_bills }
+import ./page_helpers { cells, enter, open_mast, open_three_tenants, tag_bills }
 
 with test_tabs
 
 fn open_costs() -> BrowserTab {
-  tab = open_three(Blend.only(:height))
+  tab = open_three_tenants(Blend.only(:height))
   tab.click("Costs")
   tab
 }
 
 test "each section says who pays its height part" {
-  tab = open_three()
+  tab = open_three_tenants()
   tab.click("Costs")
   expect cells(tab, 4) == [
     "Unused, so the owner pays R$ 50,00",

@@ -1,12 +1,14 @@
 import test_tabs { css }
 import ./blend { Blend }
 import ./helpers { bare_mast }
-import ./page_helpers { cells, ended_in_april, open_mast, open_three, open_workbook, tag_bills }
+import ./page_helpers {
+  cells, ended_in_april, open_mast, open_three_tenants, open_workbook, tag_bills,
+}
 
 with test_tabs
 
 test "the table and the mast show who would pay the largest tenant's bill" {
-  tab = open_three(Blend.only(:height))
+  tab = open_three_tenants(Blend.only(:height))
   tab.click("Largest leaves")
   expect tab.texts(css(".headline h3"))
     == ["If Ana left, R$ 1.000,00 a year would fall on the rest"]

@@ -3,13 +3,13 @@ import test_tabs { css, open_tab, role }
 import ./blend { Blend }
 import ./helpers { bare_mast, rent, uneven_mast }
 import ./page_helpers {
-  enter, open_three, open_workbook, percents, pull, stored_workbook, with_two_saved,
+  enter, open_three_tenants, open_workbook, percents, pull, stored_workbook, with_two_saved,
 }
 
 with test_tabs
 
 test "a run of moves on one slider is one step to undo and redo" {
-  tab = open_three()
+  tab = open_three_tenants()
   expect tab.is_disabled("Undo")
   tab.click("Use only wind")
   tab.type("Height needed", "10")
@@ -24,7 +24,7 @@ test "a run of moves on one slider is one step to undo and redo" {
 }
 
 test "a change outlasts a reload" {
-  tab = open_three()
+  tab = open_three_tenants()
   tab.click("Use only wind")
   tab.reload()
   expect percents(tab) == ["0%", "100%", "0%"]
@@ -40,7 +40,7 @@ test "the browser asks before the page is left just when a field's text isn't in
     ("Newcomer", "Base height of the newcomer's antenna"),
   )
   ending = each("", "enter", "tab")
-  tab = open_three()
+  tab = open_three_tenants()
   tab.click(role(:tab, panel))
   before = stored_workbook(tab)
   tab.type(field, "12")
@@ -52,7 +52,7 @@ test "the browser asks before the page is left just when a field's text isn't in
 
 test "it asks too while there's a change that the browser wouldn't save" {
   is_saved_later = each(false, true)
-  tab = open_three()
+  tab = open_three_tenants()
   tab.set_storage_full(true)
   tab.click("Use only wind")
   tab.set_storage_full(false)
@@ -62,7 +62,7 @@ test "it asks too while there's a change that the browser wouldn't save" {
 }
 
 test "two tabs share the workbook, and neither can undo the other's work" {
-  first = open_three()
+  first = open_three_tenants()
   second = open_tab("/")
   first.click("Use only wind")
   second.type("Electricity used", "40")
@@ -71,7 +71,7 @@ test "two tabs share the workbook, and neither can undo the other's work" {
 }
 
 test "the page goes on working when the browser won't save" {
-  tab = open_three()
+  tab = open_three_tenants()
   tab.set_storage_full(true)
   tab.click("Use only wind")
   tab.type("Electricity used", "40")
@@ -81,7 +81,7 @@ test "the page goes on working when the browser won't save" {
 }
 
 test "Undo in a tab that couldn't save doesn't erase what another tab has saved since" {
-  first = open_three()
+  first = open_three_tenants()
   first.set_storage_full(true)
   first.click("Use only wind")
   first.set_storage_full(false)
@@ -99,7 +99,7 @@ test "a tab that has missed another's save writes nothing over it, and catches u
   set_time_limit(120s)
   write = each(Write.undo, :redo, :drag, :arrow_key, :slider, :field, :button)
   caio = "Caio: Phone panels, 6 to 10 m, right face"
-  tab = open_three()
+  tab = open_three_tenants()
   tab.click("Costs")
   tab.click("Use only wind")
   tab.click("Use only power")
@@ -223,7 +223,7 @@ test "one click never loses a mast that has tenants or costs, and asks only if i
 
 test "the last 200 changes can be undone" {
   set_time_limit(5m)
-  tab = open_three()
+  tab = open_three_tenants()
   for step in 0..201 { tab.click(["Use only wind", "Use only power"][step % 2]) }
   for _ in 0..200 { tab.press("ctrl+z") }
   expect percents(tab) == ["0%", "100%", "0%"] and tab.is_disabled("Undo")

@@ -2,9 +2,8 @@
 import json
 import test_tabs { BrowserTab, css, open_tab, role }
 import ./antenna { Antenna, max_area, max_foot, max_length, max_power }
-import ./helpers { bare_mast, rent }
-import ./mast { Section, max_sections, max_section_height }
-import ./page_helpers { enter, open_on_touch_screen, stored_workbook }
+import ./helpers { dearest_mast, rent }
+import ./page_helpers { enter, open_on_touch_screen, stored_workbook, yearly_cost }
 import ./screen { Tab }
 import ./workbook { Workbook }
 import ./example
@@ -19,25 +18,23 @@ fn open_panel(panel: Str) -> BrowserTab {
   tab
 }
 
-fn total(tab: BrowserTab) -> Text { tab.texts(css("#sliders-title b")).join("") }
-
 test "with the focus still in a cost, Ctrl+Z takes back that entry, and then the one before" {
   set_time_limit(120s)
   tab = open_panel("Costs")
   enter(tab, "Yearly cost of section 2", "80.000,00")
   enter(tab, "Yearly cost of section 1", "1200000")
-  expect total(tab) == "R$ 1.501.350,00"
+  expect yearly_cost(tab) == "R$ 1.501.350,00"
   tab.press("ctrl+z")
-  expect total(tab) == "R$ 419.750,00" and tab.is_focused("Yearly cost of section 1")
+  expect yearly_cost(tab) == "R$ 419.750,00" and tab.is_focused("Yearly cost of section 1")
   expect tab.value("Yearly cost of section 1") == "118.400,00"
   expect tab.value("Yearly cost of section 2") == "80.000,00"
   tab.press("ctrl+z")
-  expect total(tab) == "R$ 416.000,00"
+  expect yearly_cost(tab) == "R$ 416.000,00"
   tab.press("ctrl+shift+z")
-  expect total(tab) == "R$ 419.750,00"
+  expect yearly_cost(tab) == "R$ 419.750,00"
   tab.click("Bills")
   tab.reload()
-  expect total(tab) == "R$ 419.750,00"
+  expect yearly_cost(tab) == "R$ 419.750,00"
 }
 
 test "in Tenants, Ctrl+Z takes back the latest entry, or just what's half typed" {
@@ -185,11 +182,7 @@ test "Costs, Tenants and Newcomer show the whole of their figures" {
 
 // Every figure has as many digits as it can, and a name and the heights crowd the Costs table.
 fn widest_workbook() -> Workbook {
-  var mast = bare_mast(List.filled(max_sections, Cost(0)))
-  for position in 0..max_sections {
-    mast.set_section(position, Section { height: max_section_height, cost: Cost(max_cost) })
-  }
-
+  var mast = dearest_mast()
   antenna = Antenna {
     kind: :phone,
     face: :front,

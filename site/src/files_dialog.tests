@@ -4,8 +4,9 @@ import ./helpers { crowded_mast }
 import ./month { Term }
 import ./workbook { Saved }
 import ./page_helpers {
-  cells, ended_in_april, enter, monthly_table, newcomers_face, open_all_three, open_three,
-  open_workbook, quoted_price, stored_workbook, tag_bills, usual_blend, with_two_saved,
+  card_names, cells, ended_in_april, enter, monthly_table, newcomers_face,
+  open_example_with_all_three, open_three_tenants, open_workbook, quoted_price, sign_lease,
+  stored_workbook, tag_bills, usual_blend, with_two_saved, yearly_cost,
 }
 
 with test_tabs
@@ -23,7 +24,7 @@ fn backup_from(tab: BrowserTab) -> Text {
 }
 
 test "the spreadsheet has everyone's bill" {
-  tab = open_three()
+  tab = open_three_tenants()
   tab.click("Files")
   tab.click("Download the bills as a spreadsheet")
   lines = tab.downloads()[0].text().replace("\"", "").lines()[1..]
@@ -47,7 +48,7 @@ test "the spreadsheet has the twelve months too, with nothing to pay outside a l
 }
 
 test "a backup opens in another browser, once the owner agrees" {
-  backup = backup_from(open_three())
+  backup = backup_from(open_three_tenants())
   tab = open_tab("/", browser: "laptop")
   open_file(tab, backup)
   expect tag_bills(tab).size == 6
@@ -66,7 +67,7 @@ test "a backup brings back the mast, the newcomer and every saved arrangement" {
   tab.click("Replace")
   expect stored_workbook(tab) == with_two_saved()
   tab.click("Saved")
-  expect tab.texts(css(".saved h3")) == ["Taller", "Só vento"]
+  expect card_names(tab) == ["Taller", "Só vento"]
 }
 
 test "a backup replaces nothing unless the owner agrees, and even then it can be undone" {
@@ -102,15 +103,15 @@ test "a backup or the example doesn't replace what another tab saved while the q
     for is_reloaded in [false, true] {
       if is_reloaded { it.reload() }
       it.click("Saved")
-      expect it.texts(css("#sliders-title b")) == ["R$ 417.600,00"]
-      expect it.texts(css(".saved h3"))[0] == "Plano 2028"
+      expect yearly_cost(it) == "R$ 417.600,00"
+      expect card_names(it)[0] == "Plano 2028"
     }
   }
 
   tab.click("Files")
   ask_to_replace(tab, is_backup)
   tab.click("Replace")
-  expect tab.texts(css("#sliders-title b")) == ["R$ 416.000,00"]
+  expect yearly_cost(tab) == "R$ 416.000,00"
 }
 
 fn ask_to_replace(tab: BrowserTab, is_backup: Bool) {
@@ -122,7 +123,7 @@ fn ask_to_replace(tab: BrowserTab, is_backup: Bool) {
 }
 
 test "a backup that's been edited so that antennas overlap is refused" {
-  backup = backup_from(open_three()).replace(`"foot":4,`, `"foot":17,`)
+  backup = backup_from(open_three_tenants()).replace(`"foot":4,`, `"foot":17,`)
   tab = open_tab("/", browser: "laptop")
   open_file(tab, backup)
   expect tab.has_text(css(".toast"), "That file isn't a backup from this page")
@@ -139,8 +140,7 @@ test "a backup whose ids are as high as they can be still takes a newcomer" {
   open_file(tab, backup)
   tab.click("Replace")
   tab.click("Newcomer")
-  tab.click("Sign the lease")
-  tab.click("Sign")
+  sign_lease(tab)
   expect cells(tab, 1) == ["Ana", "Bia", "Caio", "Davi", "Owner", "All bills"]
 }
 
@@ -167,7 +167,7 @@ test "a backup with as much in it as a browser can store opens again" {
 }
 
 test "the example comes back only if the owner agrees" {
-  tab = open_three()
+  tab = open_three_tenants()
   tab.click("Files")
   tab.click("Bring back the example")
   tab.click("Cancel")
@@ -178,14 +178,13 @@ test "the example comes back only if the owner agrees" {
 }
 
 test "a mast can be built up from nothing" {
-  tab = open_three()
+  tab = open_three_tenants()
   tab.click("Files")
   tab.click("Start an empty mast")
   tab.click("Replace")
   tab.type("Yearly cost of section 1", "500")
   tab.click("Newcomer")
-  tab.click("Sign the lease")
-  tab.click("Sign")
+  sign_lease(tab)
   expect cells(tab, 5) == ["R$ 500,00", "R$ 0,00", "R$ 500,00"]
 }
 
@@ -225,8 +224,7 @@ test "a backup's newcomer that's called Owner is priced, but isn't signed until 
   expect tab.has_text(css(".toast"), "“Owner” is the name of your own row in the bills")
 
   tab.type("Newcomer's name", "Owner FM")
-  tab.click("Sign the lease")
-  tab.click("Sign")
+  sign_lease(tab)
   expect cells(tab, 1) == ["Ana", "Bia", "Caio", "Owner FM", "Owner", "All bills"]
 }
 
@@ -257,7 +255,7 @@ test "a backup with impossible months is refused, and changes nothing" {
 const older_backup: Str = embed "golden/backup_without_months.json"
 
 test "older work and backups open with whole years" {
-  tab = open_three()
+  tab = open_three_tenants()
   if each(true, false) {
     open_file(tab, older_backup)
     tab.click("Replace")
@@ -272,7 +270,7 @@ test "older work and backups open with whole years" {
 }
 
 test "All three survives a reload and a backup" {
-  tab = open_all_three()
+  tab = open_example_with_all_three()
   tab.reload()
   laptop = open_tab("/", browser: "laptop")
   tab.click("Newcomer")
@@ -288,7 +286,7 @@ test "All three survives a reload and a backup" {
 const one_face_backup: Str = embed "golden/backup_with_one_face.json"
 
 test "older work and backups open with the single face that they had" {
-  tab = open_all_three()
+  tab = open_example_with_all_three()
   if each(true, false) {
     open_file(tab, one_face_backup)
     tab.click("Replace")

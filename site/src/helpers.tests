@@ -2,22 +2,29 @@
 import ./antenna { Antenna, Area, Face, Foot, Length, Power }
 import ./blend { Blend }
 import ./load { loads_of }
-import ./mast { Cost, Id, Lease, Mast, Section, SectionHeight }
+import ./mast {
+  Cost, Id, Lease, Mast, Section, SectionHeight, max_cost, max_section_height, max_sections,
+}
 import ./month { Term }
 import ./sharing { Sharing, share }
 
-// Each section is ten meters tall.
-pub fn bare_mast(costs: [Cost]) -> Mast {
-  var mast = Mast(Section { height: 10, cost: costs[0] })
+pub fn bare_mast(costs: [Cost], section_height: SectionHeight = 10) -> Mast {
+  var mast = Mast(Section { height: section_height, cost: costs[0] })
   for position in 1..costs.size {
     mast.add_section()
-    mast.set_section(position, Section { height: 10, cost: costs[position] })
+    mast.set_section(position, Section { height: section_height, cost: costs[position] })
   }
 
   mast
 }
 
-pub fn panel(
+// As many sections as a mast can have, each with the highest cost, and as tall as it can be unless
+// a height is given.
+pub fn dearest_mast(section_height: SectionHeight = max_section_height) -> Mast {
+  bare_mast(List.filled(max_sections, Cost(max_cost)), section_height: section_height)
+}
+
+pub fn antenna_at(
   face: Face,
   foot: Foot,
   length: Length = 2,
@@ -42,9 +49,12 @@ pub fn rent(edit mast: Mast, name: Str, antennas: [Antenna]) {
 //   Caio   10 m   2.5 × 8 = 20    1 kW
 pub fn three_tenants() -> Mast {
   var mast = bare_mast([900, 600, 400, 100])
-  rent(edit mast, "Ana", [panel(:front, 24, length: 4, area: 2, power: 6)])
-  rent(edit mast, "Bia", [panel(:left, 16, length: 4, power: 2), panel(:left, 4, area: 2)])
-  rent(edit mast, "Caio", [panel(:right, 6, length: 4, area: 2.5)])
+  rent(edit mast, "Ana", [antenna_at(:front, 24, length: 4, area: 2, power: 6)])
+  rent(edit mast, "Bia", [
+    antenna_at(:left, 16, length: 4, power: 2),
+    antenna_at(:left, 4, area: 2),
+  ])
+  rent(edit mast, "Caio", [antenna_at(:right, 6, length: 4, area: 2.5)])
   mast
 }
 
@@ -83,7 +93,8 @@ pub fn Plan.build(self) -> Mast {
 
   for name in ["Ana", "Bia", "Caio", "Davi"] { rent(edit mast, name, []) }
   for wish in @wishes {
-    antenna = panel(wish.face, wish.foot % (mast.height() - 1), area: wish.area, power: wish.power)
+    antenna =
+      antenna_at(wish.face, wish.foot % (mast.height() - 1), area: wish.area, power: wish.power)
     id = mast.new_lease_id()
     if mast.has_room(id, antenna) { mast.mount(id, Lease { tenant: wish.tenant, antenna }) }
   }
@@ -103,10 +114,24 @@ pub fn DatedPlan.build(self) -> Mast {
 // As many tenants and sections as a mast can have, with long names and large costs.
 pub fn crowded_mast() -> Mast {
   var mast = bare_mast(List.filled(10, Cost(9_876_543.21)))
-  for i in 0..12 {
-    antennas = [panel(Face.all[i % 3], 70 + i / 3 * 4, length: 4), panel(:front, i * 5, power: 30)]
+  crowd(edit mast, 12)
+  mast
+}
+
+// A few tenants share the highest costs, and the last of them has the widest name.
+pub fn widest_bills(tenant_count: Id) -> Mast {
+  var mast = dearest_mast(section_height: 10)
+  crowd(edit mast, tenant_count)
+  mast.rename_tenant(tenant_count, "W".repeat(40))
+  mast
+}
+
+fn crowd(edit mast: Mast, tenant_count: Int) {
+  for i in 0..tenant_count {
+    antennas = [
+      antenna_at(Face.all[i % 3], 70 + i / 3 * 4, length: 4),
+      antenna_at(:front, i * 5, power: 30),
+    ]
     rent(edit mast, "Rádio e Televisão Educativa da Serra {i + 1}", antennas)
   }
-
-  mast
 }

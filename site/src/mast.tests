@@ -1,16 +1,16 @@
-import ./helpers { bare_mast, panel, rent }
+import ./helpers { antenna_at, bare_mast, rent }
 
 // Ana's antenna covers 10 to 14 m of the left face, on a mast of 30 m.
 fn with_ana() -> Mast {
   var mast = bare_mast([100, 200, 300])
-  rent(edit mast, "Ana", [panel(:left, 10, length: 4)])
+  rent(edit mast, "Ana", [antenna_at(:left, 10, length: 4)])
   mast
 }
 
 test "a second antenna fits only where it shares no meter with the first" {
   foot = each(0..=28)
   var mast = with_ana()
-  lease = Lease { tenant: 1, antenna: panel(:left, foot) }
+  lease = Lease { tenant: 1, antenna: antenna_at(:left, foot) }
   if 9 <= foot <= 13 {
     expect mast.mount(2, lease) fails Refusal.overlap(1)
     expect mast == with_ana()
@@ -22,15 +22,18 @@ test "a second antenna fits only where it shares no meter with the first" {
 
 test "antennas on different faces can be level" {
   var mast = with_ana()
-  rent(edit mast, "Bia", [panel(:front, 10), panel(:right, 10)])
+  rent(edit mast, "Bia", [antenna_at(:front, 10), antenna_at(:right, 10)])
   expect mast.antennas_of(2).size == 2
 }
 
 test "an antenna isn't in its own way, but has to stay below the top" {
   var mast = with_ana()
-  mast.mount(1, Lease { tenant: 1, antenna: panel(:left, 11, length: 4) })
+  mast.mount(1, Lease { tenant: 1, antenna: antenna_at(:left, 11, length: 4) })
   expect mast.antennas_of(1).map(antenna => antenna.foot) == [11]
-  expect mast.mount(1, Lease { tenant: 1, antenna: panel(:left, 29) }) fails Refusal.above_the_top
+  expect mast.mount(1, Lease {
+    tenant: 1,
+    antenna: antenna_at(:left, 29),
+  }) fails Refusal.above_the_top
 }
 
 test "the mast can't be cut down from under an antenna" {
@@ -51,7 +54,7 @@ test "a mast has from one to ten sections" {
 
 test "a tenant who leaves takes its antennas, and frees its color" {
   var mast = with_ana()
-  rent(edit mast, "Bia", [panel(:front, 10)])
+  rent(edit mast, "Bia", [antenna_at(:front, 10)])
   mast.remove_tenant(1)
   expect mast.leases.keys() == [2]
   mast.add_tenant(3, "Caio")
@@ -66,7 +69,7 @@ test "a thirteenth tenant is refused" {
 
 test "a saved mast whose antennas overlap isn't read" {
   var mast = with_ana()
-  rent(edit mast, "Bia", [panel(:front, 10)])
+  rent(edit mast, "Bia", [antenna_at(:front, 10)])
   saved = json.encode(mast)
   expect json.try_decode<Mast>(saved) == mast
   expect json.try_decode<Mast>(saved.replace("front", "left")) is none

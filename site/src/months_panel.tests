@@ -1,7 +1,6 @@
 import test_tabs { css, open_tab }
 import ./blend { Blend }
-import ./helpers { bare_mast, crowded_mast, panel, rent }
-import ./mast { Section, max_cost }
+import ./helpers { antenna_at, bare_mast, rent, widest_bills }
 import ./page_helpers { cells, ended_in_april, monthly_table, open_mast, open_workbook }
 
 with test_tabs
@@ -18,8 +17,8 @@ test "the example's yearly bills are cut into months, which add up to twelfths o
 
 test "a later first month leaves dashes, and changes nothing in the lease's own months" {
   var mast = bare_mast([1000])
-  rent(edit mast, "Ana", [panel(:left, 0)])
-  rent(edit mast, "Bia", [panel(:right, 0)])
+  rent(edit mast, "Ana", [antenna_at(:left, 0)])
+  rent(edit mast, "Bia", [antenna_at(:right, 0)])
   tab = open_mast(mast, Blend.only(:height))
   before = monthly_table(tab)
   expect before[0][1..13] == times(8, "41,67") + times(4, "41,66")
@@ -42,17 +41,8 @@ test "the owner has every bill of an empty mast" {
 
 test "at every width, Months shows the same figures as in a wide window, each in full" {
   set_time_limit(5m)
-
-  // One tenant with a long name pays the highest costs that can be entered.
-  var dearest = crowded_mast()
-  for position in 0..10 {
-    dearest.set_section(position, Section { height: 10, cost: max_cost })
-  }
-
-  for id in 2..=12 { dearest.remove_tenant(id) }
-  dearest.rename_tenant(1, "W".repeat(40))
   tab = if each(true, false) {
-    open_mast(dearest, Blend.only(:wind))
+    open_mast(widest_bills(1), Blend.only(:wind))
   } else {
     open_workbook(ended_in_april())
   }

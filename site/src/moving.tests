@@ -2,8 +2,8 @@ import test_tabs { BrowserTab, css, open_tab }
 import ./antenna { Antenna }
 import ./blend { Blend }
 import ./page_helpers {
-  cells, enter, newcomer_heights, newcomers_face, open_all_three, open_three, percents, pull,
-  quoted_price, stored_workbook,
+  cells, enter, newcomer_heights, newcomers_face, open_example_with_all_three, open_three_tenants,
+  percents, pull, quoted_price, stored_workbook,
 }
 
 with test_tabs
@@ -11,7 +11,7 @@ with test_tabs
 const caio = "Caio: Phone panels, 6 to 10 m, right face"
 
 test "dragging an antenna higher shifts everyone's bill as it goes, and is one step to undo" {
-  tab = open_three(Blend.only(:height))
+  tab = open_three_tenants(Blend.only(:height))
   pull(tab, caio, 28.0)
   expect cells(tab, 5) == ["R$ 700,00", "R$ 500,00", "R$ 800,00", "R$ 0,00", "R$ 2.000,00"]
   expect cells(tab, 6) == ["−300,00", "−100,00", "+500,00", "−100,00", ""]
@@ -25,21 +25,21 @@ test "dragging an antenna higher shifts everyone's bill as it goes, and is one s
 }
 
 test "an antenna that's dragged onto another stops beside it" {
-  tab = open_three()
+  tab = open_three_tenants()
   pull(tab, caio, 19.0, pixels_across: -32.0)
   tab.pointer_up()
   expect tab.is_visible("Caio: Phone panels, 28 to 32 m, front face")
 }
 
 test "one that's dragged into the sky stays on the mast" {
-  tab = open_three()
+  tab = open_three_tenants()
   pull(tab, caio, 34.0, pixels_across: 200.0)
   tab.pointer_up()
   expect tab.is_visible("Caio: Phone panels, 36 to 40 m, right face")
 }
 
 test "Escape puts a dragged antenna back" {
-  tab = open_three()
+  tab = open_three_tenants()
   pull(tab, caio, 10.0)
   tab.press("escape")
   tab.point_at(css(".plot"), 200.0, 100.0)
@@ -48,7 +48,7 @@ test "Escape puts a dragged antenna back" {
 }
 
 test "a touch that the browser takes over puts it back too" {
-  tab = open_three()
+  tab = open_three_tenants()
   tab.finger_down(caio, 5.0, 5.0)
   tab.finger_move(css(".plot"), 280.0, 100.0)
   expect not tab.is_visible(caio)
@@ -57,7 +57,7 @@ test "a touch that the browser takes over puts it back too" {
 }
 
 test "a drop doesn't erase what another tab saved during the drag" {
-  first = open_three()
+  first = open_three_tenants()
   second = open_tab("/")
   pull(first, caio, 10.0)
   second.click("Use only wind")
@@ -66,7 +66,7 @@ test "a drop doesn't erase what another tab saved during the drag" {
 }
 
 test "the arrow keys move an antenna, and a run of them is one step" {
-  tab = open_three()
+  tab = open_three_tenants()
   tab.press_in(caio, "up")
   tab.press("shift+up")
   expect tab.is_focused("Caio: Phone panels, 12 to 16 m, right face")
@@ -79,7 +79,7 @@ test "the arrow keys move an antenna, and a run of them is one step" {
 }
 
 test "Undo in the middle of a drag drops the drag along with the earlier step" {
-  tab = open_three()
+  tab = open_three_tenants()
   tab.click("Use only wind")
   pull(tab, caio, 10.0)
   tab.press("ctrl+z")
@@ -88,14 +88,14 @@ test "Undo in the middle of a drag drops the drag along with the earlier step" {
 }
 
 test "a click with a shaky hand opens the tenant, and moves nothing" {
-  tab = open_three()
+  tab = open_three_tenants()
   pull(tab, caio, 0.1, pixels_across: 2.0)
   tab.pointer_up()
   expect tab.value("Tenant's name") == "Caio" and tab.is_disabled("Undo")
 }
 
 test "a figure that's been typed is kept when the owner goes straight on to drag that antenna" {
-  tab = open_three()
+  tab = open_three_tenants()
   tab.click(caio)
   tab.type("Power of antenna 1", "50")
   pull(tab, caio, 10.0)
@@ -119,7 +119,7 @@ test "a drag changes only an antenna's spot, whatever has happened to it since i
   opener = if is_newcomer { "Newcomer" } else { caio }
   name = if is_newcomer { "the newcomer's antenna" } else { "antenna 1" }
   antenna = if is_newcomer { css(".antenna.newcomer") } else { css(".antenna.color-2") }
-  tab = open_three()
+  tab = open_three_tenants()
   other = open_tab("/")
   for it in [tab, other] { it.click(opener) }
 
@@ -150,7 +150,7 @@ test "a drag changes only an antenna's spot, whatever has happened to it since i
 }
 
 test "the bars and the up and down keys move a newcomer's three antennas together" {
-  tab = open_all_three()
+  tab = open_example_with_all_three()
   tab.click(css(".rate", showing: "Up to 60 m"))
   expect newcomer_heights(tab) == ["56–60 m", "56–60 m", "56–60 m"]
   expect tab.value(newcomers_face) == "all"
@@ -171,10 +171,9 @@ test "the bars and the up and down keys move a newcomer's three antennas togethe
   expect newcomer_heights(tab) == ["58–62 m", "58–62 m", "58–62 m"]
 }
 
-// The example's mast is 120 m tall, so each meter of a `pull` is three there.
 test "dragging one of the three moves them all, and a single face then keeps that height" {
-  tab = open_all_three()
-  pull(tab, css(".antenna.newcomer.front"), 4.0, pixels_across: each(0.0, -40.0))
+  tab = open_example_with_all_three()
+  pull(tab, css(".antenna.newcomer.front"), 12.0, pixels_across: each(0.0, -40.0))
   tab.pointer_up()
   expect newcomer_heights(tab) == ["116–120 m", "116–120 m", "116–120 m"]
   expect quoted_price(tab) == "R$ 123.503,74"
@@ -184,14 +183,14 @@ test "dragging one of the three moves them all, and a single face then keeps tha
 
 // TV Horizonte has 86 to 98 m of the front face.
 test "dragged antennas stop beside what's in the way of any of the three" {
-  tab = open_all_three()
-  pull(tab, css(".antenna.newcomer.right"), -3.0)
+  tab = open_example_with_all_three()
+  pull(tab, css(".antenna.newcomer.right"), -9.0)
   tab.pointer_up()
   expect stored_workbook(tab).newcomer.antenna.foot == 98
 }
 
 test "a sideways move of the three does nothing, even if they aren't where they asked to be" {
-  tab = open_all_three()
+  tab = open_example_with_all_three()
   enter(tab, "Base height of the newcomer's antenna", each("110", "93"))
   before = stored_workbook(tab)
   pull(tab, css(".antenna.newcomer.front"), 0.0, pixels_across: -40.0)
@@ -201,7 +200,7 @@ test "a sideways move of the three does nothing, even if they aren't where they 
 }
 
 test "a tenant's antenna moves by itself while the newcomer has three" {
-  tab = open_all_three()
+  tab = open_example_with_all_three()
   tab.press_in("TV Ipê: TV panels, 62 to 70 m, right face", "up")
   tab.press("left")
   expect tab.is_focused("TV Ipê: TV panels, 63 to 71 m, front face")

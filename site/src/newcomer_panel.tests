@@ -1,17 +1,17 @@
 import test_tabs { BrowserTab, css, open_tab, role, wait }
 import ./antenna { Face }
 import ./blend { Blend }
-import ./helpers { bare_mast, panel, rent, uneven_mast }
-import ./mast { Section }
+import ./helpers { antenna_at, bare_mast, rent, uneven_mast }
 import ./page_helpers {
-  cells, ended_in_april, enter, monthly_table, newcomer_heights, newcomers_face, open_all_three,
-  open_mast, open_three, open_workbook, pull, quoted_price, stored_workbook, tag_bills,
+  cells, ended_in_april, enter, monthly_table, newcomer_heights, newcomers_face,
+  open_example_with_all_three, open_mast, open_three_tenants, open_workbook, pull, quoted_price,
+  sign_lease, stored_workbook, tag_bills,
 }
 
 with test_tabs
 
 fn open_newcomer() -> BrowserTab {
-  tab = open_three(Blend.only(:height))
+  tab = open_three_tenants(Blend.only(:height))
   tab.click("Newcomer")
   tab
 }
@@ -68,22 +68,20 @@ test "a newcomer that fits nowhere can't be signed" {
 test "signing makes it a tenant at the quoted price, under the name that was just typed" {
   tab = open_newcomer()
   tab.type("Newcomer's name", "Rádio Eva")
-  tab.click("Sign the lease")
-  tab.click("Sign")
+  sign_lease(tab)
   expect cells(tab, 1) == ["Ana", "Bia", "Caio", "Rádio Eva", "Owner", "All bills"]
   expect cells(tab, 5)[3] == "R$ 725,00"
 
   for _ in 0..2 {
     tab.click("Add a tenant")
-    tab.click("Sign the lease")
-    tab.click("Sign")
+    sign_lease(tab)
   }
 
   expect cells(tab, 1)[4..6] == ["Newcomer", "Newcomer 2"]
 }
 
 test "it can't be priced or signed once a tenant has taken its name" {
-  tab = open_three()
+  tab = open_three_tenants()
   tab.click("Tenants")
   enter(tab, "Tenant's name", "DAVI")
   tab.click("Newcomer")
@@ -170,7 +168,7 @@ test "whatever was just typed, nothing is signed but the lease that was shown an
     ("First month", "March"),
     ("Last month", "October"),
   )
-  tab = open_three()
+  tab = open_three_tenants()
   before = stored_workbook(tab).current
   tab.click("Newcomer")
   tab.type(field, typed)
@@ -273,7 +271,7 @@ test "a newcomer changes nothing for a tenant whose lease ends before it comes" 
 
 test "All three prices an antenna on each face, and Undo brings back the single one" {
   note = "One antenna on each face. Wind area and power are for each antenna."
-  tab = open_all_three()
+  tab = open_example_with_all_three()
   expect newcomer_heights(tab) == ["104–108 m", "104–108 m", "104–108 m"] and tab.is_visible(note)
   expect headline(tab) == "Arara Telecom would pay R$ 120.424,71 a year"
   expect tab.texts(css(".first-bill")) == ["That's R$ 10.035,38 in its first month, January."]
@@ -287,14 +285,14 @@ test "All three prices an antenna on each face, and Undo brings back the single 
 }
 
 test "choosing the face that it had before All three leaves one antenna too" {
-  tab = open_all_three()
+  tab = open_example_with_all_three()
   tab.type(newcomers_face, "Right")
   expect newcomer_heights(tab) == ["", "", "104–108 m"] and quoted_price(tab) == "R$ 88.050,34"
 }
 
 // TV Horizonte has 86 to 98 m of the front face, and the other two are free there.
 test "if one face is taken, all three are priced at the nearest free height, and the page says so" {
-  tab = open_all_three()
+  tab = open_example_with_all_three()
   enter(tab, "Base height of the newcomer's antenna", "93")
   expect newcomer_heights(tab) == ["98–102 m", "98–102 m", "98–102 m"]
   expect tab.texts(css(".alert"))
@@ -314,7 +312,7 @@ test "with room for one antenna but not for three, All three has no price and ca
 }
 
 test "three antennas are signed as quoted, in one step, and are then ordinary ones" {
-  tab = open_all_three()
+  tab = open_example_with_all_three()
   tab.type("First month", "September")
   before = stored_workbook(tab)
   tab.click("Sign the lease")
@@ -351,14 +349,13 @@ fn bars(tab: BrowserTab) -> List<Text> {
 }
 
 test "All three has a bar in every section with room, and signs at the lowest for that price" {
-  tab = open_all_three()
+  tab = open_example_with_all_three()
   expect bars(tab) == [
     "Up to 120 m for R$ 123.503,74", "Up to 86 m for R$ 91.053,50", "Up to 62 m for R$ 69.899,06",
     "Up to 60 m for R$ 61.866,92", "Up to 33 m for R$ 44.071,10", "Up to 9 m for R$ 25.177,59",
   ]
   tab.click(css(".rate:last-child"))
-  tab.click("Sign the lease")
-  tab.click("Sign")
+  sign_lease(tab)
   expect cells(tab, 5)[6] == "R$ 25.177,59"
   for face in Face.all {
     expect tab.is_visible("Arara Telecom: Phone panels, 5 to 9 m, {face.name} face")
@@ -366,7 +363,7 @@ test "All three has a bar in every section with room, and signs at the lowest fo
 }
 
 test "longer antennas have bars in fewer sections" {
-  tab = open_all_three()
+  tab = open_example_with_all_three()
   enter(tab, "Length of the newcomer's antenna", "9")
   expect bars(tab) == [
     "Up to 120 m for R$ 122.881,60",
@@ -388,12 +385,8 @@ test "with a single face, the example has a bar at the top of each section" {
 }
 
 test "a single face has a bar below antennas that block a section's top" {
-  var mast = bare_mast([1000, 1000])
-  for position in 0..2 {
-    mast.set_section(position, Section { height: 20, cost: 1000 })
-  }
-
-  rent(edit mast, "Ana", Face.all.map(face => panel(face, 12, length: 9)))
+  var mast = bare_mast([1000, 1000], section_height: 20)
+  rent(edit mast, "Ana", Face.all.map(face => antenna_at(face, 12, length: 9)))
   tab = open_mast(mast, Blend.only(:height))
   tab.click("Newcomer")
   tab.type(newcomers_face, "Right")
@@ -403,7 +396,7 @@ test "a single face has a bar below antennas that block a section's top" {
 }
 
 test "of two free heights that are equally far, All three is priced at the lower" {
-  tab = open_all_three()
+  tab = open_example_with_all_three()
   enter(tab, "Base height of the newcomer's antenna", "90")
   expect tab.texts(css(".alert"))
     == ["That spot isn't free, so this is the price at 82 to 86 m on all three faces."]
@@ -415,8 +408,7 @@ test "a thirteenth tenant can't be signed, though a saved arrangement with fewer
   tab = open_tab("/")
   for _ in 0..6 {
     tab.click(role(:tab, "Newcomer"))
-    tab.click("Sign the lease")
-    tab.click("Sign")
+    sign_lease(tab)
   }
 
   tab.click(role(:tab, "Newcomer"))

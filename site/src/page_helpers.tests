@@ -5,7 +5,7 @@ import ./antenna { Face }
 import ./arrangement { Arrangement }
 import ./blend { Blend }
 import ./example
-import ./helpers { panel, three_tenants, uneven_mast }
+import ./helpers { antenna_at, three_tenants, uneven_mast }
 import ./mast { Mast }
 import ./month { Term }
 import ./what_if { Newcomer }
@@ -14,7 +14,7 @@ import ./workbook { Saved, Workbook }
 pub const usual_blend = Blend { height: 50, wind: 30, power: 20 }
 
 fn workbook_of(mast: Mast, blend: Blend) -> Workbook {
-  newcomer = Newcomer { name: "Davi", antenna: panel(:left, 33, length: 4, power: 10) }
+  newcomer = Newcomer { name: "Davi", antenna: antenna_at(:left, 33, length: 4, power: 10) }
   Workbook { current: Arrangement { mast, blend }, newcomer }
 }
 
@@ -56,10 +56,16 @@ pub fn stored_workbook(tab: BrowserTab) -> Workbook {
   json.try_decode<Workbook>(tab.stored(:local, "workbook") else "") else panic("it can't be read")
 }
 
-pub fn open_three(blend: Blend = usual_blend) -> BrowserTab { open_mast(three_tenants(), blend) }
+pub fn open_three_tenants(blend: Blend = usual_blend) -> BrowserTab {
+  open_mast(three_tenants(), blend)
+}
 
 // The bills beside the mast, from the lowest up.
 pub fn tag_bills(tab: BrowserTab) -> List<Text> { tab.texts(css(".tag .bill")) }
+
+pub fn yearly_cost(tab: BrowserTab) -> Text { tab.texts(css("#sliders-title b")).join("") }
+
+pub fn card_names(tab: BrowserTab) -> List<Text> { tab.texts(css(".saved h3")) }
 
 pub fn percents(tab: BrowserTab) -> List<Text> { tab.texts(css(".percent")) }
 
@@ -74,14 +80,20 @@ pub fn monthly_table(tab: BrowserTab) -> List<List<Text>> {
   tab.texts(css(".months td")).chunks(14).map(row => row.map(cell => Text(cell)))
 }
 
-// Presses on an antenna of a 40 m mast, and moves the pointer without letting go.
+// Presses on an antenna, and moves the pointer without letting go.
 pub fn pull(tab: BrowserTab, antenna: Str, meters_up: F64, pixels_across: F64 = 0.0) {
   plot = tab.bounding_box(css(".plot"))
+  pixels_per_meter = plot.height / drawn_height(tab)
   box = tab.bounding_box(antenna)
   (x, y) = (box.x + box.width / 2.0 - plot.x, box.y + box.height / 2.0 - plot.y)
   tab.point_at(css(".plot"), x, y)
   tab.pointer_down()
-  tab.point_at(css(".plot"), x + pixels_across, y - meters_up * plot.height / 40.0)
+  tab.point_at(css(".plot"), x + pixels_across, y - meters_up * pixels_per_meter)
+}
+
+fn drawn_height(tab: BrowserTab) -> F64 {
+  tab.texts(css(".band .level")).last()?.strip_suffix(" m")?.to_float()
+    else panic("the top section shows its height")
 }
 
 // The example, with TV Horizonte's lease ending in April.
@@ -92,7 +104,7 @@ pub fn ended_in_april() -> Workbook {
 }
 
 // The example's Newcomer panel, with All three chosen.
-pub fn open_all_three() -> BrowserTab {
+pub fn open_example_with_all_three() -> BrowserTab {
   tab = open_tab("/")
   tab.resize(1360, 900)
   tab.click("Newcomer")
@@ -112,4 +124,16 @@ pub fn newcomer_heights(tab: BrowserTab) -> List<Text> {
 pub fn enter(tab: BrowserTab, field: Str, text: Str) {
   tab.type(field, text)
   tab.press("enter")
+}
+
+// Signs the newcomer, whose panel has to be open.
+pub fn sign_lease(tab: BrowserTab) {
+  tab.click("Sign the lease")
+  tab.click("Sign")
+}
+
+// Removes the tenant whose panel is open.
+pub fn remove_tenant(tab: BrowserTab) {
+  tab.click("End the lease")
+  tab.click("Remove from the whole year")
 }

@@ -1,11 +1,11 @@
 import test_tabs { BrowserTab, css, open_tab }
 import ./arrangement { Arrangement }
 import ./blend { Blend }
-import ./helpers { crowded_mast, uneven_mast }
-import ./mast { Section, max_cost }
+import ./helpers { uneven_mast, widest_bills }
 import ./page_helpers {
-  cells, ended_in_april, enter, newcomers_face, open_all_three, open_mast, open_three,
-  open_workbook, percents, tag_bills, usual_blend, with_two_saved,
+  card_names, cells, ended_in_april, enter, newcomers_face, open_example_with_all_three, open_mast,
+  open_three_tenants, open_workbook, percents, remove_tenant, sign_lease, tag_bills, usual_blend,
+  with_two_saved, yearly_cost,
 }
 
 with test_tabs
@@ -13,7 +13,7 @@ with test_tabs
 const name_field = "Save the mast and the sliders as they are now"
 
 fn with_one_saved() -> BrowserTab {
-  tab = open_three(Blend.only(:height))
+  tab = open_three_tenants(Blend.only(:height))
   tab.click("Saved")
   enter(tab, name_field, "Old deal")
   tab
@@ -40,8 +40,7 @@ test "a saved arrangement keeps its own bills, and shows who'd gain in each case
 test "its what-ifs are worked out on its own mast, after today's has changed" {
   tab = with_one_saved()
   tab.click("Ana: Phone panels, 24 to 28 m, front face")
-  tab.click("End the lease")
-  tab.click("Remove from the whole year")
+  remove_tenant(tab)
   tab.click("Costs")
   enter(tab, "Yearly cost of section 1", "1.200")
   tab.click("Saved")
@@ -76,22 +75,20 @@ test "a name is made up if it's blank, and is never used twice" {
   tab.click("Save")
   enter(tab, name_field, "old DEAL")
   expect tab.has_text(css(".toast"), "is already in use") and tab.value(name_field) == "old DEAL"
-  expect tab.texts(css(".saved h3")) == ["Arrangement 2", "Arrangement", "Old deal"]
+  expect card_names(tab) == ["Arrangement 2", "Arrangement", "Old deal"]
   tab.click("Delete Arrangement")
   tab.click("Delete")
   tab.reload()
   tab.click("Saved")
-  expect tab.texts(css(".saved h3")) == ["Arrangement 2", "Old deal"]
+  expect card_names(tab) == ["Arrangement 2", "Old deal"]
 }
 
 test "a new tenant isn't mistaken for one who's only in a saved arrangement" {
   tab = with_one_saved()
   tab.click("Caio: Phone panels, 6 to 10 m, right face")
-  tab.click("End the lease")
-  tab.click("Remove from the whole year")
+  remove_tenant(tab)
   tab.click("Add a tenant")
-  tab.click("Sign the lease")
-  tab.click("Sign")
+  sign_lease(tab)
   tab.click("Saved")
   expect cells(tab, 3) == ["+300,00", "+100,00", "—", "+100,00"]
 }
@@ -129,14 +126,13 @@ test "a double click on Delete doesn't delete the next arrangement too" {
   tab.click("Saved")
   tab.double_click("Delete Taller")
   tab.double_click("Delete")
-  expect tab.texts(css(".saved h3")) == ["Só vento"] and tab.count(css("dialog")) == 0
+  expect card_names(tab) == ["Só vento"] and tab.count(css("dialog")) == 0
 }
 
 test "a company that comes back as the newcomer is the one that's in the saved arrangement" {
   tab = with_one_saved()
   tab.click("Tenants")
-  tab.click("End the lease")
-  tab.click("Remove from the whole year")
+  remove_tenant(tab)
   tab.click("Newcomer")
   enter(tab, "Newcomer's name", "Ana")
   tab.click("Saved")
@@ -145,15 +141,10 @@ test "a company that comes back as the newcomer is the one that's in the saved a
 
   // At the very top it pays 300 + 300 + 400 + 100 reais, where it used to pay 1.000.
   tab.click("Newcomer")
-  tab.click("Sign the lease")
-  tab.click("Sign")
+  sign_lease(tab)
   tab.click("Saved")
   expect cells(tab, 3) == ["−100,00", "Same", "Same", "+100,00"]
 }
-
-fn yearly_cost(tab: BrowserTab) -> Text { tab.texts(css("#sliders-title b")).join("") }
-
-fn card_names(tab: BrowserTab) -> List<Text> { tab.texts(css(".saved h3")) }
 
 fn raise_a_cost(tab: BrowserTab) {
   tab.click("Costs")
@@ -225,13 +216,7 @@ test "a card shows all four of a payer's figures, in a narrow window and on a ph
 
 // Its one saved arrangement has the highest costs that can be entered, and long names.
 fn open_widest_card() -> BrowserTab {
-  var mast = crowded_mast()
-  for position in 0..10 {
-    mast.set_section(position, Section { height: 10, cost: max_cost })
-  }
-
-  for id in 3..=12 { mast.remove_tenant(id) }
-  mast.rename_tenant(2, "W".repeat(40))
+  mast = widest_bills(2)
   var workbook = with_two_saved()
   workbook.saved = [Saved { name: "Dear", arrangement: Arrangement { mast, blend: usual_blend } }]
   open_workbook(workbook)
@@ -269,7 +254,7 @@ test "a card uses its own tenants' months, and a changed month is unsaved work" 
 }
 
 test "the cards count all three of the newcomer's antennas" {
-  tab = open_all_three()
+  tab = open_example_with_all_three()
   tab.click("Saved")
   verdicts = tab.texts(css(".verdicts p"))
   expect verdicts[0].starts_with("If Arara Telecom joined, it would pay R$ 120.424,71.")

@@ -1,6 +1,8 @@
 import ./antenna { Antenna, Face }
-import ./helpers { Plan, bare_mast, panel, rent, share_year, three_tenants, uneven_mast }
-import ./mast { Cost, Mast }
+import ./helpers {
+  Plan, antenna_at, bare_mast, dearest_mast, rent, share_year, three_tenants, uneven_mast,
+}
+import ./mast { Mast }
 
 // The tenants' bills, and then the owner's.
 fn totals(mast: Mast, blend: Blend) -> List<Reais> {
@@ -17,8 +19,8 @@ expect totals(uneven_mast(), Blend.only(:height)) == [1000, 600, 300, 100]
 
 test "one meter into a section is enough to pay for it" {
   var mast = bare_mast([100, 50])
-  rent(edit mast, "Ana", [panel(:left, 9)])
-  rent(edit mast, "Bia", [panel(:right, 8)])
+  rent(edit mast, "Ana", [antenna_at(:left, 9)])
+  rent(edit mast, "Bia", [antenna_at(:right, 8)])
   expect totals(mast, Blend.only(:height)) == [100, 50, 0]
 }
 
@@ -28,21 +30,17 @@ test "the owner pays for an empty mast, and for a method that nobody has a share
   expect totals(mast, blend) == [100]
   rent(edit mast, "Ana", [])
   expect totals(mast, blend) == [0, 100]
-  rent(edit mast, "Bia", [panel(:left, 0, power: 0)])
+  rent(edit mast, "Bia", [antenna_at(:left, 0, power: 0)])
   expect totals(mast, blend) == [0, 80, 20]
 }
 
 test "the largest mast that can be entered doesn't overflow" {
-  var mast = bare_mast(List.filled(10, Cost(100_000_000)))
-  for position in 0..10 {
-    mast.set_section(position, Section { height: 100, cost: 100_000_000 })
-  }
-
+  var mast = dearest_mast()
   for face in Face.all {
     rent(
       edit mast,
       face.label,
-      List.filled_by(300, i => panel(face, 700 + i, length: 1, area: 100, power: 500)),
+      List.filled_by(300, i => antenna_at(face, 700 + i, length: 1, area: 100, power: 500)),
     )
   }
 

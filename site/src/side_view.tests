@@ -1,5 +1,5 @@
 import ./mast { Cost }
-import ./helpers { bare_mast, panel, rent, three_tenants }
+import ./helpers { antenna_at, bare_mast, rent, three_tenants }
 
 test "a label is level with its tenant's highest antenna, if there's room" {
   placed = labels(three_tenants()).map(label => (label.tenant.name, label.y))
@@ -10,7 +10,7 @@ test "twelve labels in a crowd stay apart, and in the drawing" {
   foot = each(0, 46, 92)
   var mast = bare_mast(List.filled(10, Cost(1)))
   for i in 0..12 {
-    rent(edit mast, "Tenant {i}", [panel(Face.all[i % 3], foot + i / 3 * 2)])
+    rent(edit mast, "Tenant {i}", [antenna_at(Face.all[i % 3], foot + i / 3 * 2)])
   }
 
   placed = labels(mast)

@@ -1,10 +1,10 @@
 import test_tabs { BrowserTab, css }
-import ./page_helpers { cells, open_on_touch_screen, open_three, percents, tag_bills }
+import ./page_helpers { cells, open_on_touch_screen, open_three_tenants, percents, tag_bills }
 
 with test_tabs
 
 test "a slider moves the other two, the pots and the bills" {
-  tab = open_three()
+  tab = open_three_tenants()
   expect tab.texts(css("#sliders-title")) == ["How to share R$ 2.000,00 a year"]
   expect tag_bills(tab) == ["R$ 310,00", "R$ 588,00", "R$ 1.052,00"]
 
@@ -16,7 +16,7 @@ test "a slider moves the other two, the pots and the bills" {
 }
 
 test "taking a slider to the end and back loses nothing" {
-  tab = open_three()
+  tab = open_three_tenants()
   tab.type("Wind leverage", "100")
   expect percents(tab) == ["0%", "100%", "0%"]
   tab.type("Wind leverage", "30")
@@ -24,7 +24,7 @@ test "taking a slider to the end and back loses nothing" {
 }
 
 test "one press uses a single method" {
-  tab = open_three()
+  tab = open_three_tenants()
   tab.click("Use only power")
   expect tag_bills(tab) == ["R$ 200,00", "R$ 600,00", "R$ 1.200,00"]
 }

@@ -1,7 +1,7 @@
 import test_tabs { css, open_tab }
 import ./helpers { crowded_mast, three_part_year, uneven_mast }
 import ./month { Term }
-import ./page_helpers { open_mast, open_three }
+import ./page_helpers { open_mast, open_three_tenants }
 
 with test_tabs
 
@@ -41,12 +41,12 @@ test "sections of unequal lengths stand one on another, each drawn to scale" {
 }
 
 test "each section has a stripe in the color of each tenant who needs it" {
-  tab = open_three()
+  tab = open_three_tenants()
   expect [0, 1, 2].map(color => tab.count(css(".users .color-{color}"))) == [3, 2, 1]
 }
 
 test "a label stands level with its antenna, and opens its tenant" {
-  tab = open_three()
+  tab = open_three_tenants()
   label = tab.bounding_box(css(".tag.color-2"))
   antenna = tab.bounding_box("Caio: Phone panels, 6 to 10 m, right face")
   expect (label.y + label.height / 2.0 - antenna.y - antenna.height / 2.0).abs() < 1.0

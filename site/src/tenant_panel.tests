@@ -1,15 +1,15 @@
 import test_tabs { BrowserTab, css, open_tab }
 import ./antenna { Face }
-import ./helpers { bare_mast, panel, rent }
+import ./helpers { antenna_at, bare_mast, rent }
 import ./page_helpers {
-  cells, ended_in_april, enter, monthly_table, open_mast, open_three, open_workbook, pull,
-  stored_workbook, tag_bills,
+  cells, ended_in_april, enter, monthly_table, open_mast, open_three_tenants, open_workbook, pull,
+  remove_tenant, stored_workbook, tag_bills,
 }
 
 with test_tabs
 
 fn open_bia() -> BrowserTab {
-  tab = open_three()
+  tab = open_three_tenants()
   tab.click("Bia: Phone panels, 4 to 6 m, left face")
   tab
 }
@@ -26,7 +26,7 @@ test "a click on an antenna explains its tenant's bill" {
 }
 
 test "a drag leaves the bills in view" {
-  tab = open_three()
+  tab = open_three_tenants()
   pull(tab, "Bia: Phone panels, 4 to 6 m, left face", 3.0)
   tab.pointer_up()
   expect tab.is_visible("All bills")
@@ -70,7 +70,7 @@ test "antennas can be added and removed, and a tenant with none pays nothing" {
 test "a tenant whose antenna is longer than any gap can still add a shorter one" {
   var mast = bare_mast([100, 100])
   for face in Face.all {
-    rent(edit mast, "TV {face.label}", [panel(face, 8, length: 12)])
+    rent(edit mast, "TV {face.label}", [antenna_at(face, 8, length: 12)])
   }
 
   tab = open_mast(mast)
@@ -90,8 +90,7 @@ test "a tenant can be renamed, but not to a blank or to another's name" {
 
 test "ending a lease shows who makes up the difference" {
   tab = open_bia()
-  tab.click("End the lease")
-  tab.click("Remove from the whole year")
+  remove_tenant(tab)
   expect cells(tab, 1) == ["Ana", "Caio", "Owner", "All bills"]
   expect cells(tab, 6) == ["+449,19", "+138,81", "", ""]
 }
@@ -180,8 +179,7 @@ test "ending a lease in April keeps the four months that were paid" {
 test "a tenant that's removed from the whole year is gone" {
   tab = open_tab("/")
   tab.click("Tenants")
-  tab.click("End the lease")
-  tab.click("Remove from the whole year")
+  remove_tenant(tab)
   expect cells(tab, 1)[0] == "Rádio Sabiá FM" and cells(tab, 5)[0] == "R$ 106.498,15"
 }
 

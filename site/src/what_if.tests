@@ -1,6 +1,6 @@
 import ./antenna { Face }
 import ./blend { Blend }
-import ./helpers { DatedPlan, Plan, bare_mast, panel, rent, three_tenants, uneven_mast }
+import ./helpers { DatedPlan, Plan, antenna_at, bare_mast, rent, three_tenants, uneven_mast }
 import ./month { Month }
 
 fn by_height() -> Arrangement {
@@ -12,24 +12,24 @@ fn changes(shifts: [Shift]) -> List<(Text, Reais)> {
 }
 
 test "a newcomer at the top shares every section, and takes the empty one off the owner" {
-  found = arrival(by_height(), Newcomer { name: "Davi", antenna: panel(:left, 35) }, 4)
+  found = arrival(by_height(), Newcomer { name: "Davi", antenna: antenna_at(:left, 35) }, 4)
   expect found.price.total() == 225 + 200 + 200 + 100
   expect changes(found.shifts) == [("Ana", -375), ("Bia", -175), ("Caio", -75), ("Owner", -100)]
 }
 
 test "a newcomer whose spot is taken goes to another face" {
-  found = arrival(by_height(), Newcomer { name: "Davi", antenna: panel(:front, 25) }, 4)
-  expect found.antenna == panel(:left, 25)
+  found = arrival(by_height(), Newcomer { name: "Davi", antenna: antenna_at(:front, 25) }, 4)
+  expect found.antenna == antenna_at(:left, 25)
 }
 
 test "a newcomer that fits nowhere is refused" {
-  too_long = Newcomer { name: "Davi", antenna: panel(:left, 0, length: 31) }
+  too_long = Newcomer { name: "Davi", antenna: antenna_at(:left, 0, length: 31) }
   expect arrival(by_height(), too_long, 4) fails Refusal.no_room
 }
 
 test "the others save exactly what the newcomer pays" (blend: Blend, face: Face, foot: u8) {
   today = Arrangement { mast: three_tenants(), blend }
-  found = arrival(today, Newcomer { name: "Davi", antenna: panel(face, foot % 40) }, 4)
+  found = arrival(today, Newcomer { name: "Davi", antenna: antenna_at(face, foot % 40) }, 4)
   expect found.shifts.sum(shift => shift.change()) == -found.price.total()
 }
 
@@ -41,36 +41,37 @@ test "when the largest leaves, the section that only it needed goes to the owner
 
 test "the largest goes by the bill, and the earlier tenant wins a tie" {
   var mast = bare_mast([100, 100])
-  rent(edit mast, "High", [panel(:left, 18)])
-  rent(edit mast, "Hungry", [panel(:left, 0, power: 9)])
-  rent(edit mast, "Twin", [panel(:right, 0, power: 9)])
+  rent(edit mast, "High", [antenna_at(:left, 18)])
+  rent(edit mast, "Hungry", [antenna_at(:left, 0, power: 9)])
+  rent(edit mast, "Twin", [antenna_at(:right, 0, power: 9)])
   expect departure(Arrangement { mast, blend: Blend.only(:power) })?.leaver.tenant.name == "Hungry"
 }
 
 expect departure(Arrangement { mast: bare_mast([100]), blend: Blend.only(:wind) }) is none
 
 test "a newcomer is priced in each section that has room for it" {
-  long = Newcomer { name: "Davi", antenna: panel(:right, 0, length: 12) }
+  long = Newcomer { name: "Davi", antenna: antenna_at(:right, 0, length: 12) }
   prices = arrivals_by_section(by_height(), long, 4).map(it => (it.antenna.top(), it.price.total()))
   expect prices == [(20, 425), (30, 625), (40, 725)]
 }
 
 test "on sections of unequal lengths, it's priced at the top of each" {
   today = Arrangement { mast: uneven_mast(), blend: Blend.only(:height) }
-  davi = Newcomer { name: "Davi", antenna: panel(:right, 0, length: 4) }
+  davi = Newcomer { name: "Davi", antenna: antenna_at(:right, 0, length: 4) }
   prices = arrivals_by_section(today, davi, 4).map(it => (it.antenna.top(), it.price.total()))
   expect prices == [(15, 225), (20, 425), (50, 625), (60, 725)]
 }
 
 test "a bar is as high as any face allows, on its own face, or else on the leftmost that's free" {
   var mast = bare_mast([100, 100, 100, 100])
-  rent(edit mast, "Ana", [panel(:right, 8), panel(:left, 18), panel(:right, 18)])
+  rent(edit mast, "Ana", [antenna_at(:right, 8), antenna_at(:left, 18), antenna_at(:right, 18)])
 
   // Nothing can end in the third section, though one can end at its base.
-  rent(edit mast, "Bia", Face.all.map(face => panel(face, 20, length: 10)))
-  davi = Newcomer { name: "Davi", antenna: panel(:right, 0) }
+  rent(edit mast, "Bia", Face.all.map(face => antenna_at(face, 20, length: 10)))
+  davi = Newcomer { name: "Davi", antenna: antenna_at(:right, 0) }
   offers = arrivals_by_section(Arrangement { mast, blend: Blend.only(:height) }, davi, 3)
-  expect offers.map(it => it.antenna) == [panel(:left, 8), panel(:front, 18), panel(:right, 38)]
+  expect offers.map(it => it.antenna)
+    == [antenna_at(:left, 8), antenna_at(:front, 18), antenna_at(:right, 38)]
 }
 
 // Rounding can move a centavo in each of the four sections, and in the wind and power pots.
@@ -137,9 +138,9 @@ test "three antennas take over nobody's lease, where a removal has left a gap in
   var today = by_height()
   today.mast.unmount(2)
   found =
-    arrival(today, Newcomer { name: "Davi", antenna: panel(:left, 35), spread: :all_faces }, 4)
+    arrival(today, Newcomer { name: "Davi", antenna: antenna_at(:left, 35), spread: :all_faces }, 4)
   expect found.joined.mast.antennas_of(4)
-    == [panel(:left, 35), panel(:front, 35), panel(:right, 35)]
+    == [antenna_at(:left, 35), antenna_at(:front, 35), antenna_at(:right, 35)]
   expect today.mast.leases.all((id, lease) => found.joined.mast.leases.get(id) == lease)
 }
 
