@@ -1,8 +1,8 @@
 import test_tabs { BrowserTab, css, open_tab, role, wait }
 import ./helpers { crowded_mast, three_tenants }
 import ./page_helpers {
-  cells, open_mast, open_on_touch_screen, open_three_tenants, open_workbook, stored_workbook,
-  tag_bills, with_two_saved,
+  cell_of, cells_under, open_mast, open_on_touch_screen, open_three_tenants, open_workbook,
+  stored_workbook, tag_bills, with_two_saved,
 }
 
 with test_tabs
@@ -10,7 +10,12 @@ with test_tabs
 test "the first visit shows an example whose bills add up to its cost" {
   tab = open_tab("/")
   expect tab.texts(css("#sliders-title")) == ["How to share R$ 416.000,00 a year"]
-  expect cells(tab, 5)[6..] == ["R$ 23.050,00", "R$ 416.000,00"]
+  expect cells_under(tab, "Payer") == [
+    "TV Horizonte", "Rádio Sabiá FM", "TV Ipê", "Tucano Celular", "Jandaia Móvel", "Rádio do Vale",
+    "Owner", "All bills",
+  ]
+  expect cell_of(tab, "Owner", "Yearly bill") == "R$ 23.050,00"
+  expect cell_of(tab, "All bills", "Yearly bill") == "R$ 416.000,00"
 }
 
 test "the help opens and closes" {

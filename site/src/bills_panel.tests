@@ -1,18 +1,21 @@
 import test_tabs { css, role }
 import ./helpers { bare_mast, three_part_year }
 import ./page_helpers {
-  cells, enter, open_mast, open_three_tenants, open_workbook, stored_workbook, with_two_saved,
+  cells_under, enter, headings, open_mast, open_three_tenants, open_workbook, stored_workbook,
+  with_two_saved,
 }
 
 with test_tabs
 
 test "each bill is itemized, and the last row adds them up" {
   tab = open_three_tenants()
-  expect cells(tab, 1) == ["Ana", "Bia", "Caio", "Owner", "All bills"]
-  expect cells(tab, 2) == ["500,00", "300,00", "150,00", "50,00", "1.000,00"]
-  expect cells(tab, 3) == ["312,00", "168,00", "120,00", "0,00", "600,00"]
-  expect cells(tab, 4) == ["240,00", "120,00", "40,00", "0,00", "400,00"]
-  expect cells(tab, 5) == ["R$ 1.052,00", "R$ 588,00", "R$ 310,00", "R$ 50,00", "R$ 2.000,00"]
+  expect headings(tab) == ["Payer", "Height", "Wind", "Power", "Yearly bill", "Last change"]
+  expect cells_under(tab, "Payer") == ["Ana", "Bia", "Caio", "Owner", "All bills"]
+  expect cells_under(tab, "Height") == ["500,00", "300,00", "150,00", "50,00", "1.000,00"]
+  expect cells_under(tab, "Wind") == ["312,00", "168,00", "120,00", "0,00", "600,00"]
+  expect cells_under(tab, "Power") == ["240,00", "120,00", "40,00", "0,00", "400,00"]
+  expect cells_under(tab, "Yearly bill")
+    == ["R$ 1.052,00", "R$ 588,00", "R$ 310,00", "R$ 50,00", "R$ 2.000,00"]
 }
 
 test "the bars are to scale" {
@@ -40,7 +43,7 @@ test "a tenant's change is shown even if a saved arrangement has it under an ear
   tab.click("Use Só vento")
   tab.click("Replace")
   tab.click("Bills")
-  expect cells(tab, 6) == ["−12,00", "−28,00", "+90,00", "−50,00", ""]
+  expect cells_under(tab, "Last change") == ["−12,00", "−28,00", "+90,00", "−50,00", ""]
 }
 
 type Step = rename | use_taller | use_windy | slide | undo | redo
@@ -70,7 +73,7 @@ test "after each kind of step, each payer's last change is the difference betwee
     (earlier, later) = (before.current.billing().charges(), after.current.billing().charges())
     changes = List.filled_by(4, row => later[row].1.total() - earlier[row].1.total())
     tab.click(role(:tab, "Bills"))
-    expect cells(tab, 6)[..4]
+    expect cells_under(tab, "Last change")[..4]
       == changes.map(it => if it == 0 { Text("") } else { figures.signed(it) })
   }
 }
@@ -78,12 +81,12 @@ test "after each kind of step, each payer's last change is the difference betwee
 test "the table can be sorted by amount" {
   tab = open_three_tenants()
   tab.click("Yearly bill")
-  expect cells(tab, 1) == ["Owner", "Caio", "Bia", "Ana", "All bills"]
+  expect cells_under(tab, "Payer") == ["Owner", "Caio", "Bia", "Ana", "All bills"]
 }
 
 test "the owner pays for an empty mast, even one that costs nothing" {
-  expect cells(open_mast(bare_mast([70])), 5) == ["R$ 70,00", "R$ 70,00"]
-  expect cells(open_mast(bare_mast([0])), 5) == ["R$ 0,00", "R$ 0,00"]
+  expect cells_under(open_mast(bare_mast([70])), "Yearly bill") == ["R$ 70,00", "R$ 70,00"]
+  expect cells_under(open_mast(bare_mast([0])), "Yearly bill") == ["R$ 0,00", "R$ 0,00"]
 }
 
 test "a part-year tenant's row gives its months" {

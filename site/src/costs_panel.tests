@@ -1,7 +1,9 @@
 import test_tabs { BrowserTab, css, open_tab, wait }
 import ./blend { Blend }
 import ./helpers { three_part_year, uneven_mast }
-import ./page_helpers { cells, enter, open_mast, open_three_tenants, tag_bills }
+import ./page_helpers {
+  cell_of, cells_under, enter, headings, open_mast, open_three_tenants, percents, tag_bills,
+}
 
 with test_tabs
 
@@ -11,10 +13,17 @@ fn open_costs() -> BrowserTab {
   tab
 }
 
+// From the top section down.
+fn who_pays(tab: BrowserTab) -> List<Text> {
+  cells_under(tab, "Who pays the {percents(tab)[0]} shared by height")
+}
+
 test "each section says who pays its height part" {
   tab = open_three_tenants()
   tab.click("Costs")
-  expect cells(tab, 4) == [
+  expect headings(tab)[..4]
+    == ["Section", "Length", "Yearly cost", "Who pays the 50% shared by height"]
+  expect who_pays(tab) == [
     "Unused, so the owner pays R$ 50,00",
     "Ana pays R$ 200,00",
     "2 tenants pay R$ 150,00 each",
@@ -34,7 +43,7 @@ test "a new cost reaches the bills, to the centavo" {
   tab = open_costs()
   enter(tab, "Yearly cost of section 1", "1.000")
   expect tab.value("Yearly cost of section 1") == "1.000,00"
-  expect cells(tab, 4)[3] == "3 tenants pay about R$ 333,34 each"
+  expect who_pays(tab)[3] == "3 tenants pay about R$ 333,34 each"
   expect tag_bills(tab) == ["R$ 333,33", "R$ 633,33", "R$ 1.033,34"]
   expect tab.texts(css(".sum")) == ["40 m in all, for R$ 2.100,00 a year"]
 }
@@ -43,7 +52,7 @@ test "a cost that's typed counts when the owner goes straight to another panel" 
   tab = open_costs()
   tab.type("Yearly cost of section 4", "7,5")
   tab.click("Bills")
-  expect cells(tab, 5)[3] == "R$ 7,50"
+  expect cell_of(tab, "Owner", "Yearly bill") == "R$ 7,50"
 }
 
 test "a cost that can't be used is explained and put back" {
@@ -106,7 +115,7 @@ test "a cost with one comma before three digits is refused, with both ways to wr
 test "what's paid for a section is the sum of its months, and it says how many are unused" {
   tab = open_mast(three_part_year(), Blend.only(:height))
   tab.click("Costs")
-  expect cells(tab, 4) == [
+  expect who_pays(tab) == [
     "Unused, so the owner pays R$ 100,00",
     "Ana pays R$ 100,02. Unused for 9 months, so the owner pays R$ 299,98",
     "2 tenants pay R$ 75,00 to R$ 225,00 each. Unused for 6 months, so the owner pays R$ 300,00",

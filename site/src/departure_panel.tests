@@ -2,7 +2,8 @@ import test_tabs { css }
 import ./blend { Blend }
 import ./helpers { bare_mast }
 import ./page_helpers {
-  cells, ended_in_april, open_mast, open_three_tenants, open_workbook, tag_bills,
+  cell_of, cells_under, ended_in_april, headings, open_mast, open_three_tenants, open_workbook,
+  tag_bills,
 }
 
 with test_tabs
@@ -14,8 +15,9 @@ test "the table and the mast show who would pay the largest tenant's bill" {
     == ["If Ana left, R$ 1.000,00 a year would fall on the rest"]
   expect tab.texts(css(".verdict"))
     == ["No tenant would gain. Every tenant would pay more, Bia most of all."]
-  expect cells(tab, 1) == ["Bia", "Caio", "Owner"]
-  expect cells(tab, 4) == ["+450,00", "+150,00", "+400,00"]
+  expect headings(tab) == ["Payer", "Today", "Without it", "Change"]
+  expect cells_under(tab, "Payer") == ["Bia", "Caio", "Owner"]
+  expect cells_under(tab, "Change") == ["+450,00", "+150,00", "+400,00"]
   expect tag_bills(tab) == ["R$ 450,00", "R$ 1.050,00", "Gone"]
   expect tab.count(css(".band.unused")) == 2
 }
@@ -31,7 +33,7 @@ test "the largest goes by the yearly bill, and leaves for all its months" {
   tab.click("Largest leaves")
   expect tab.texts(css(".headline h3"))
     == ["If Rádio Sabiá FM left, R$ 96.357,33 a year would fall on the rest"]
-  expect cells(tab, 1)[0] == "TV Horizonte" and cells(tab, 4)[0] == "+9.989,65"
+  expect cell_of(tab, "TV Horizonte", "Change") == "+9.989,65"
 
   tab.click("Tenants")
   tab.type("Last month", "November")

@@ -4,7 +4,7 @@ import ./helpers { crowded_mast }
 import ./month { Term }
 import ./workbook { Saved }
 import ./page_helpers {
-  card_names, cells, ended_in_april, enter, monthly_table, newcomers_face,
+  card_names, cell_of, cells_under, ended_in_april, enter, monthly_table, newcomers_face,
   open_example_with_all_three, open_three_tenants, open_workbook, quoted_price, sign_lease,
   stored_workbook, tag_bills, usual_blend, with_two_saved, yearly_cost,
 }
@@ -57,7 +57,7 @@ test "a backup opens in another browser, once the owner agrees" {
   expect tab.count(css("dialog")) == 0
 
   // Only the owner was on both masts.
-  expect cells(tab, 6) == ["", "", "", "−23.000,00", ""]
+  expect cells_under(tab, "Last change") == ["", "", "", "−23.000,00", ""]
 }
 
 test "a backup brings back the mast, the newcomer and every saved arrangement" {
@@ -141,7 +141,7 @@ test "a backup whose ids are as high as they can be still takes a newcomer" {
   tab.click("Replace")
   tab.click("Newcomer")
   sign_lease(tab)
-  expect cells(tab, 1) == ["Ana", "Bia", "Caio", "Davi", "Owner", "All bills"]
+  expect cells_under(tab, "Payer") == ["Ana", "Bia", "Caio", "Davi", "Owner", "All bills"]
 }
 
 test "deleting one of a backup's two arrangements with the same name leaves the other" {
@@ -185,7 +185,7 @@ test "a mast can be built up from nothing" {
   tab.type("Yearly cost of section 1", "500")
   tab.click("Newcomer")
   sign_lease(tab)
-  expect cells(tab, 5) == ["R$ 500,00", "R$ 0,00", "R$ 500,00"]
+  expect cells_under(tab, "Yearly bill") == ["R$ 500,00", "R$ 0,00", "R$ 500,00"]
 }
 
 test "starting an empty mast keeps the saved arrangements, and can be undone" {
@@ -210,7 +210,7 @@ test "a backup with a tenant called Owner opens, and is still there after a relo
   open_file(tab, json.encode(with_two_saved()).replace("Bia", "Owner"))
   tab.click("Replace")
   tab.reload()
-  expect cells(tab, 1) == ["Ana", "Owner", "Caio", "Owner", "All bills"]
+  expect cells_under(tab, "Payer") == ["Ana", "Owner", "Caio", "Owner", "All bills"]
 }
 
 test "a backup's newcomer that's called Owner is priced, but isn't signed until it's renamed" {
@@ -225,7 +225,7 @@ test "a backup's newcomer that's called Owner is priced, but isn't signed until 
 
   tab.type("Newcomer's name", "Owner FM")
   sign_lease(tab)
-  expect cells(tab, 1) == ["Ana", "Bia", "Caio", "Owner FM", "Owner", "All bills"]
+  expect cells_under(tab, "Payer") == ["Ana", "Bia", "Caio", "Owner FM", "Owner", "All bills"]
 }
 
 test "a backup keeps the months of today's tenants, the saved ones and the newcomer" {
@@ -265,7 +265,7 @@ test "older work and backups open with whole years" {
   }
 
   expect stored_workbook(tab) == example.workbook() and tab.count(css(".alert")) == 0
-  expect cells(tab, 5)[0] == "R$ 132.605,33"
+  expect cell_of(tab, "TV Horizonte", "Yearly bill") == "R$ 132.605,33"
   expect monthly_table(tab) == monthly_table(open_tab("/", browser: "laptop"))
 }
 

@@ -1,7 +1,7 @@
 import test_tabs { css, open_tab }
 import ./blend { Blend }
 import ./helpers { antenna_at, bare_mast, rent, widest_bills }
-import ./page_helpers { cells, ended_in_april, monthly_table, open_mast, open_workbook }
+import ./page_helpers { cells_under, ended_in_april, monthly_table, open_mast, open_workbook }
 
 with test_tabs
 
@@ -31,7 +31,7 @@ test "a later first month leaves dashes, and changes nothing in the lease's own 
   expect after[1][1..] == times(6, "—") + before[1][7..13] + ["R$ 250,00"]
   expect after[2] == ["Owner"] + times(12, "0,00") + ["R$ 0,00"]
   tab.click("Bills")
-  expect cells(tab, 6) == ["+250,00", "−250,00", "", ""]
+  expect cells_under(tab, "Last change") == ["+250,00", "−250,00", "", ""]
 }
 
 test "the owner has every bill of an empty mast" {

@@ -2,8 +2,8 @@ import test_tabs { BrowserTab, css, open_tab }
 import ./antenna { Antenna }
 import ./blend { Blend }
 import ./page_helpers {
-  cells, enter, newcomer_heights, newcomers_face, open_example_with_all_three, open_three_tenants,
-  percents, pull, quoted_price, stored_workbook,
+  cells_under, enter, newcomer_heights, newcomers_face, open_example_with_all_three,
+  open_three_tenants, percents, pull, quoted_price, stored_workbook,
 }
 
 with test_tabs
@@ -13,8 +13,9 @@ const caio = "Caio: Phone panels, 6 to 10 m, right face"
 test "dragging an antenna higher shifts everyone's bill as it goes, and is one step to undo" {
   tab = open_three_tenants(Blend.only(:height))
   pull(tab, caio, 28.0)
-  expect cells(tab, 5) == ["R$ 700,00", "R$ 500,00", "R$ 800,00", "R$ 0,00", "R$ 2.000,00"]
-  expect cells(tab, 6) == ["−300,00", "−100,00", "+500,00", "−100,00", ""]
+  expect cells_under(tab, "Yearly bill")
+    == ["R$ 700,00", "R$ 500,00", "R$ 800,00", "R$ 0,00", "R$ 2.000,00"]
+  expect cells_under(tab, "Last change") == ["−300,00", "−100,00", "+500,00", "−100,00", ""]
   expect tab.is_disabled("Undo")
 
   tab.pointer_up()

@@ -3,9 +3,9 @@ import ./antenna { Face }
 import ./blend { Blend }
 import ./helpers { antenna_at, bare_mast, rent, uneven_mast }
 import ./page_helpers {
-  cells, ended_in_april, enter, monthly_table, newcomer_heights, newcomers_face,
-  open_example_with_all_three, open_mast, open_three_tenants, open_workbook, pull, quoted_price,
-  sign_lease, stored_workbook, tag_bills,
+  cell_of, cells_under, ended_in_april, enter, headings, itemized_bill, monthly_table,
+  newcomer_heights, newcomers_face, open_example_with_all_three, open_mast, open_three_tenants,
+  open_workbook, pull, quoted_price, sign_lease, stored_workbook, tag_bills,
 }
 
 with test_tabs
@@ -22,9 +22,11 @@ test "a newcomer is priced, and the table and the mast show who'd gain" {
   tab = open_newcomer()
   expect headline(tab) == "Davi would pay R$ 725,00 a year"
   expect tab.texts(css(".verdict")) == ["Every tenant would gain, Ana most of all."]
-  expect cells(tab, 2) == ["R$ 1.000,00", "R$ 600,00", "R$ 300,00", "R$ 100,00"]
-  expect cells(tab, 3) == ["R$ 625,00", "R$ 425,00", "R$ 225,00", "R$ 0,00"]
-  expect cells(tab, 4) == ["−375,00", "−175,00", "−75,00", "−100,00"]
+  expect headings(tab) == ["Payer", "Today", "With the newcomer", "Change"]
+  expect cells_under(tab, "Payer") == ["Ana", "Bia", "Caio", "Owner"]
+  expect cells_under(tab, "Today") == ["R$ 1.000,00", "R$ 600,00", "R$ 300,00", "R$ 100,00"]
+  expect cells_under(tab, "With the newcomer") == ["R$ 625,00", "R$ 425,00", "R$ 225,00", "R$ 0,00"]
+  expect cells_under(tab, "Change") == ["−375,00", "−175,00", "−75,00", "−100,00"]
   expect tag_bills(tab) == ["R$ 225,00", "R$ 425,00", "R$ 625,00", "R$ 725,00"]
 
   // It was only a question.
@@ -69,15 +71,15 @@ test "signing makes it a tenant at the quoted price, under the name that was jus
   tab = open_newcomer()
   tab.type("Newcomer's name", "Rádio Eva")
   sign_lease(tab)
-  expect cells(tab, 1) == ["Ana", "Bia", "Caio", "Rádio Eva", "Owner", "All bills"]
-  expect cells(tab, 5)[3] == "R$ 725,00"
+  expect cells_under(tab, "Payer") == ["Ana", "Bia", "Caio", "Rádio Eva", "Owner", "All bills"]
+  expect cell_of(tab, "Rádio Eva", "Yearly bill") == "R$ 725,00"
 
   for _ in 0..2 {
     tab.click("Add a tenant")
     sign_lease(tab)
   }
 
-  expect cells(tab, 1)[4..6] == ["Newcomer", "Newcomer 2"]
+  expect cells_under(tab, "Payer")[4..6] == ["Newcomer", "Newcomer 2"]
 }
 
 test "it can't be priced or signed once a tenant has taken its name" {
@@ -88,7 +90,7 @@ test "it can't be priced or signed once a tenant has taken its name" {
   expect tab.texts(css(".alert")) == ["The name “Davi” is already in use."]
   expect tab.is_disabled("Sign the lease") and tag_bills(tab).size == 3
   tab.click("Bills")
-  expect cells(tab, 1) == ["DAVI", "Bia", "Caio", "Owner", "All bills"]
+  expect cells_under(tab, "Payer") == ["DAVI", "Bia", "Caio", "Owner", "All bills"]
 }
 
 test "it can't be given a tenant's name, or a blank one" {
@@ -131,7 +133,7 @@ test "after a refused figure, the question gives the one that would be signed" {
   ]
   tab.click("Cancel")
   tab.click("Bills")
-  expect tag_bills(tab).size == 6 and cells(tab, 5)[0] == "R$ 132.605,33"
+  expect tag_bills(tab).size == 6 and cell_of(tab, "TV Horizonte", "Yearly bill") == "R$ 132.605,33"
   expect tab.is_disabled("Undo")
 }
 
@@ -147,8 +149,8 @@ test "a figure that was just typed is in the question, and in the lease" {
     "R$ 95.917,31",
   ]
   tab.click("Sign")
-  expect cells(tab, 1)[6] == "Arara Telecom" and cells(tab, 5)[6] == "R$ 95.917,31"
-  expect cells(tab, 1)[0] == "TV Horizonte" and cells(tab, 5)[0] == "R$ 102.137,19"
+  expect cell_of(tab, "Arara Telecom", "Yearly bill") == "R$ 95.917,31"
+  expect cell_of(tab, "TV Horizonte", "Yearly bill") == "R$ 102.137,19"
 }
 
 // Each field gets one entry that's accepted and one that's refused. At 17 m, Bia is in the way.
@@ -187,7 +189,7 @@ test "whatever was just typed, nothing is signed but the lease that was shown an
     "{antenna.foot} to {antenna.foot + antenna.length} m",
     "{figures.measure(antenna.area)} m²",
     "{figures.measure(antenna.power)} kW",
-    cells(tab, 5)[3],
+    cell_of(tab, tenant.name, "Yearly bill"),
   ]
 }
 
@@ -226,7 +228,8 @@ test "a newcomer from September is priced and signed for four months, and change
   tab.type("First month", "September")
   expect headline(tab) == "Arara Telecom would pay R$ 29.350,08 for September to December"
   expect tab.texts(css(".first-bill")) == ["That's R$ 7.337,52 in its first month, September."]
-  expect cells(tab, 4)[0] == "−9.375,94" and cells(tab, 4)[6] == "−7.683,32"
+  expect cell_of(tab, "TV Horizonte", "Change") == "−9.375,94"
+  expect cell_of(tab, "Owner", "Change") == "−7.683,32"
 
   tab.click("Sign the lease")
   expect terms(tab)[1] == "September to December" and terms(tab)[6] == "R$ 29.350,08"
@@ -262,7 +265,7 @@ test "a newcomer changes nothing for a tenant whose lease ends before it comes" 
   tab.click("Newcomer")
   tab.type("First month", "September")
   expect headline(tab) == "Arara Telecom would pay R$ 39.435,50 for September to December"
-  expect cells(tab, 1)[0] == "TV Horizonte" and cells(tab, 4)[0] == "None"
+  expect cell_of(tab, "TV Horizonte", "Change") == "None"
 
   // A saved card prices the same months, among its own tenants.
   tab.click("Saved")
@@ -275,7 +278,8 @@ test "All three prices an antenna on each face, and Undo brings back the single 
   expect newcomer_heights(tab) == ["104–108 m", "104–108 m", "104–108 m"] and tab.is_visible(note)
   expect headline(tab) == "Arara Telecom would pay R$ 120.424,71 a year"
   expect tab.texts(css(".first-bill")) == ["That's R$ 10.035,38 in its first month, January."]
-  expect cells(tab, 4)[0] == "−39.593,67" and cells(tab, 4)[6] == "−23.050,00"
+  expect cell_of(tab, "TV Horizonte", "Change") == "−39.593,67"
+  expect cell_of(tab, "Owner", "Change") == "−23.050,00"
   enter(tab, "Power of the newcomer's antenna", "2")
   expect quoted_price(tab) == "R$ 114.684,17"
 
@@ -326,7 +330,7 @@ test "three antennas are signed as quoted, in one step, and are then ordinary on
     "R$ 40.141,52",
   ]
   tab.click("Sign")
-  expect [2, 3, 4, 5].map(column => cells(tab, column)[6])
+  expect itemized_bill(tab, "Arara Telecom")
     == ["21.555,40", "14.420,92", "4.165,20", "R$ 40.141,52"]
   tab.click("Newcomer")
   expect tab.value(newcomers_face) == "all"
@@ -356,7 +360,7 @@ test "All three has a bar in every section with room, and signs at the lowest fo
   ]
   tab.click(css(".rate:last-child"))
   sign_lease(tab)
-  expect cells(tab, 5)[6] == "R$ 25.177,59"
+  expect cell_of(tab, "Arara Telecom", "Yearly bill") == "R$ 25.177,59"
   for face in Face.all {
     expect tab.is_visible("Arara Telecom: Phone panels, 5 to 9 m, {face.name} face")
   }

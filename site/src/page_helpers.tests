@@ -69,15 +69,38 @@ pub fn card_names(tab: BrowserTab) -> List<Text> { tab.texts(css(".saved h3")) }
 
 pub fn percents(tab: BrowserTab) -> List<Text> { tab.texts(css(".percent")) }
 
-// The cells of one column of the table that's showing, counted from 1.
-pub fn cells(tab: BrowserTab, number: Int) -> List<Text> {
-  tab.texts(css(".ledger td:nth-child({number})"))
+// Months has this many.
+const most_columns = 14
+
+// Those of the table that's showing, or of each saved card's in turn.
+pub fn headings(tab: BrowserTab) -> List<Text> { tab.texts(css(".ledger th")) }
+
+// A phone hides some columns, so this counts them all, and not just the headings that show.
+pub fn cells_under(tab: BrowserTab, heading: Str) -> List<Text> {
+  for number in 1..=most_columns {
+    if tab.texts(css(".ledger th:nth-child({number})")).has(heading) {
+      return tab.texts(css(".ledger td:nth-child({number})"))
+    }
+  }
+
+  panic("no column is headed {heading}")
+}
+
+// It's from the first card, if there are several.
+pub fn cell_of(tab: BrowserTab, payer: Str, heading: Str) -> Text {
+  row = tab.texts(css(".ledger td:first-child .payer, .ledger .totals td:first-child")).find(payer)
+    else panic("{payer} has no row")
+  cells_under(tab, heading)[row]
+}
+
+pub fn itemized_bill(tab: BrowserTab, payer: Str) -> List<Text> {
+  ["Height", "Wind", "Power", "Yearly bill"].map(heading => cell_of(tab, payer, heading))
 }
 
 // Opens Months. Each row has its payer, January to December, and the year, so month 1 is January.
 pub fn monthly_table(tab: BrowserTab) -> List<List<Text>> {
   tab.click(role(:tab, "Months"))
-  tab.texts(css(".months td")).chunks(14).map(row => row.map(cell => Text(cell)))
+  tab.texts(css(".months td")).chunks(most_columns).map(row => row.map(cell => Text(cell)))
 }
 
 // Presses on an antenna, and moves the pointer without letting go.

@@ -3,9 +3,9 @@ import ./arrangement { Arrangement }
 import ./blend { Blend }
 import ./helpers { uneven_mast, widest_bills }
 import ./page_helpers {
-  card_names, cells, ended_in_april, enter, newcomers_face, open_example_with_all_three, open_mast,
-  open_three_tenants, open_workbook, percents, remove_tenant, sign_lease, tag_bills, usual_blend,
-  with_two_saved, yearly_cost,
+  card_names, cell_of, cells_under, ended_in_april, enter, headings, newcomers_face,
+  open_example_with_all_three, open_mast, open_three_tenants, open_workbook, percents,
+  remove_tenant, sign_lease, tag_bills, usual_blend, with_two_saved, yearly_cost,
 }
 
 with test_tabs
@@ -27,10 +27,12 @@ test "a saved arrangement keeps its own bills, and shows who'd gain in each case
   tab = with_one_saved()
   tab.click("Use only wind")
   expect tab.texts(css(".saved .headline p")) == ["R$ 2.000,00 by 100% height, 0% wind, 0% power"]
-  expect cells(tab, 2) == ["R$ 1.000,00", "R$ 600,00", "R$ 300,00", "R$ 100,00"]
-  expect cells(tab, 3) == ["−40,00", "+40,00", "−100,00", "+100,00"]
-  expect cells(tab, 4) == ["−375,00", "−175,00", "−75,00", "−100,00"]
-  expect cells(tab, 5) == ["—", "+450,00", "+150,00", "+400,00"]
+  expect headings(tab)
+    == ["Payer", "Yearly bill", "Against today", "Newcomer joins", "Largest leaves"]
+  expect cells_under(tab, "Yearly bill") == ["R$ 1.000,00", "R$ 600,00", "R$ 300,00", "R$ 100,00"]
+  expect cells_under(tab, "Against today") == ["−40,00", "+40,00", "−100,00", "+100,00"]
+  expect cells_under(tab, "Newcomer joins") == ["−375,00", "−175,00", "−75,00", "−100,00"]
+  expect cells_under(tab, "Largest leaves") == ["—", "+450,00", "+150,00", "+400,00"]
   expect tab.texts(css(".verdicts p")) == [
     "If Davi joined, it would pay R$ 725,00. Every tenant would gain, Ana most of all.",
     "If Ana left: No tenant would gain. Every tenant would pay more, Bia most of all.",
@@ -47,11 +49,11 @@ test "its what-ifs are worked out on its own mast, after today's has changed" {
 
   // Today Bia is the largest, with R$ 1.200. Caio pays R$ 600, and the owner R$ 500.
   expect tab.texts(css(".saved .headline p")) == ["R$ 2.000,00 by 100% height, 0% wind, 0% power"]
-  expect cells(tab, 1) == ["Ana", "Bia", "Caio", "Owner"]
-  expect cells(tab, 2) == ["R$ 1.000,00", "R$ 600,00", "R$ 300,00", "R$ 100,00"]
-  expect cells(tab, 3) == ["—", "−600,00", "−300,00", "−400,00"]
-  expect cells(tab, 4) == ["−375,00", "−175,00", "−75,00", "−100,00"]
-  expect cells(tab, 5) == ["—", "+450,00", "+150,00", "+400,00"]
+  expect cells_under(tab, "Payer") == ["Ana", "Bia", "Caio", "Owner"]
+  expect cells_under(tab, "Yearly bill") == ["R$ 1.000,00", "R$ 600,00", "R$ 300,00", "R$ 100,00"]
+  expect cells_under(tab, "Against today") == ["—", "−600,00", "−300,00", "−400,00"]
+  expect cells_under(tab, "Newcomer joins") == ["−375,00", "−175,00", "−75,00", "−100,00"]
+  expect cells_under(tab, "Largest leaves") == ["—", "+450,00", "+150,00", "+400,00"]
   expect tab.texts(css(".verdicts p")) == [
     "If Davi joined, it would pay R$ 725,00. Every tenant would gain, Ana most of all.",
     "If Ana left: No tenant would gain. Every tenant would pay more, Bia most of all.",
@@ -90,7 +92,7 @@ test "a new tenant isn't mistaken for one who's only in a saved arrangement" {
   tab.click("Add a tenant")
   sign_lease(tab)
   tab.click("Saved")
-  expect cells(tab, 3) == ["+300,00", "+100,00", "—", "+100,00"]
+  expect cells_under(tab, "Against today") == ["+300,00", "+100,00", "—", "+100,00"]
 }
 
 test "the small picture is of the saved mast, and not of today's" {
@@ -118,7 +120,7 @@ test "an arrangement with no room for the newcomer says so" {
   enter(tab, "Length of the newcomer's antenna", "35")
   tab.click("Saved")
   expect tab.is_visible("There's no room here for Davi.")
-  expect cells(tab, 4) == ["—", "—", "—", "—"]
+  expect cells_under(tab, "Newcomer joins") == ["—", "—", "—", "—"]
 }
 
 test "a double click on Delete doesn't delete the next arrangement too" {
@@ -137,13 +139,13 @@ test "a company that comes back as the newcomer is the one that's in the saved a
   enter(tab, "Newcomer's name", "Ana")
   tab.click("Saved")
   expect tab.texts(css(".verdicts p"))[0] == "Ana is already a tenant here."
-  expect cells(tab, 4) == ["—", "—", "—", "—"]
+  expect cells_under(tab, "Newcomer joins") == ["—", "—", "—", "—"]
 
   // At the very top it pays 300 + 300 + 400 + 100 reais, where it used to pay 1.000.
   tab.click("Newcomer")
   sign_lease(tab)
   tab.click("Saved")
-  expect cells(tab, 3) == ["−100,00", "Same", "Same", "+100,00"]
+  expect cells_under(tab, "Against today") == ["−100,00", "Same", "Same", "+100,00"]
 }
 
 fn raise_a_cost(tab: BrowserTab) {
@@ -243,11 +245,13 @@ test "at every width, a card shows the same figures as in a wide window, each in
 test "a card uses its own tenants' months, and a changed month is unsaved work" {
   tab = open_workbook(ended_in_april())
   tab.click("Saved")
-  expect cells(tab, 2)[0] == "R$ 132.605,33" and cells(tab, 3)[0] == "+88.403,62"
+  expect cell_of(tab, "TV Horizonte", "Yearly bill") == "R$ 132.605,33"
+  expect cell_of(tab, "TV Horizonte", "Against today") == "+88.403,62"
   tab.click("Use This year's leases")
   tab.click("Save it first")
   expect card_names(tab)[0] == "Arrangement"
-  expect cells(tab, 2)[0] == "R$ 44.201,71" and cells(tab, 3)[0] == "−88.403,62"
+  expect cell_of(tab, "TV Horizonte", "Yearly bill") == "R$ 44.201,71"
+  expect cell_of(tab, "TV Horizonte", "Against today") == "−88.403,62"
   tab.click("Use Arrangement")
   tab.click("Tenants")
   expect tab.value("Last month") == "april"
@@ -258,7 +262,7 @@ test "the cards count all three of the newcomer's antennas" {
   tab.click("Saved")
   verdicts = tab.texts(css(".verdicts p"))
   expect verdicts[0].starts_with("If Arara Telecom joined, it would pay R$ 120.424,71.")
-  expect cells(tab, 1)[3] == "Tucano Celular" and cells(tab, 4)[3] == "−17.336,44"
+  expect cell_of(tab, "Tucano Celular", "Newcomer joins") == "−17.336,44"
   expect verdicts[2].starts_with("If Arara Telecom joined, it would pay R$ 129.332,61.")
 }
 

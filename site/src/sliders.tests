@@ -1,5 +1,7 @@
 import test_tabs { BrowserTab, css }
-import ./page_helpers { cells, open_on_touch_screen, open_three_tenants, percents, tag_bills }
+import ./page_helpers {
+  cell_of, cells_under, open_on_touch_screen, open_three_tenants, percents, tag_bills,
+}
 
 with test_tabs
 
@@ -29,6 +31,8 @@ test "one press uses a single method" {
   expect tag_bills(tab) == ["R$ 200,00", "R$ 600,00", "R$ 1.200,00"]
 }
 
+fn sabias_bill(tab: BrowserTab) -> Text { cell_of(tab, "Rádio Sabiá FM", "Yearly bill") }
+
 fn scrolled(tab: BrowserTab) -> F64 { -tab.bounding_box(css(".app")).y }
 
 // The finger lands near the right end of the track, which is far from the knob.
@@ -47,12 +51,13 @@ test "a swipe that begins on a slider's track scrolls the page, and changes noth
     swipe_up(tab, method.long_label)
     expect percents(tab) == ["50%", "30%", "20%"]
     expect Method.all.map(it => tab.value(it.long_label)) == ["50", "30", "20"]
-    expect cells(tab, 5)[1] == "R$ 76.075,55" and cells(tab, 6).all(cell => cell == "")
+    expect sabias_bill(tab) == "R$ 76.075,55"
+      and cells_under(tab, "Last change").all(cell => cell == "")
     expect tab.is_disabled("Undo")
   }
 
   tab.reload()
-  expect percents(tab) == ["50%", "30%", "20%"] and cells(tab, 5)[1] == "R$ 76.075,55"
+  expect percents(tab) == ["50%", "30%", "20%"] and sabias_bill(tab) == "R$ 76.075,55"
 
   tab.tap("Use only wind")
   tab.tap("Undo")
@@ -72,7 +77,7 @@ test "a finger that drags a knob sideways moves the bills as it goes, and is one
   set_time_limit(120s)
   tab = open_on_touch_screen(390, 844)
   drag_to_the_right_end(tab)
-  expect percents(tab) == ["0%", "0%", "100%"] and cells(tab, 5)[1] != "R$ 76.075,55"
+  expect percents(tab) == ["0%", "0%", "100%"] and sabias_bill(tab) != "R$ 76.075,55"
   tab.finger_up()
   expect percents(tab) == ["0%", "0%", "100%"] and tab.value("Electricity used") == "100"
   tab.tap("Undo")

@@ -2,8 +2,8 @@ import test_tabs { BrowserTab, css, open_tab }
 import ./antenna { Face }
 import ./helpers { antenna_at, bare_mast, rent }
 import ./page_helpers {
-  cells, ended_in_april, enter, monthly_table, open_mast, open_three_tenants, open_workbook, pull,
-  remove_tenant, stored_workbook, tag_bills,
+  cell_of, cells_under, ended_in_april, enter, itemized_bill, monthly_table, open_mast,
+  open_three_tenants, open_workbook, pull, remove_tenant, stored_workbook, tag_bills,
 }
 
 with test_tabs
@@ -91,8 +91,8 @@ test "a tenant can be renamed, but not to a blank or to another's name" {
 test "ending a lease shows who makes up the difference" {
   tab = open_bia()
   remove_tenant(tab)
-  expect cells(tab, 1) == ["Ana", "Caio", "Owner", "All bills"]
-  expect cells(tab, 6) == ["+449,19", "+138,81", "", ""]
+  expect cells_under(tab, "Payer") == ["Ana", "Caio", "Owner", "All bills"]
+  expect cells_under(tab, "Last change") == ["+449,19", "+138,81", "", ""]
 }
 
 test "an empty mast has no tenant to show" {
@@ -168,7 +168,7 @@ test "ending a lease in April keeps the four months that were paid" {
   tab.click("April")
   tab.reload()
   expect stored_workbook(tab) == ended_in_april()
-  expect [2, 3, 4, 5].map(column => cells(tab, column)[0])
+  expect itemized_bill(tab, "TV Horizonte")
     == ["20.461,07", "15.490,08", "8.250,56", "R$ 44.201,71"]
 
   after = monthly_table(tab)
@@ -180,7 +180,8 @@ test "a tenant that's removed from the whole year is gone" {
   tab = open_tab("/")
   tab.click("Tenants")
   remove_tenant(tab)
-  expect cells(tab, 1)[0] == "Rádio Sabiá FM" and cells(tab, 5)[0] == "R$ 106.498,15"
+  expect cells_under(tab, "Payer")[0] == "Rádio Sabiá FM"
+  expect cell_of(tab, "Rádio Sabiá FM", "Yearly bill") == "R$ 106.498,15"
 }
 
 test "a lease can't be ended before its first month" {
@@ -237,7 +238,7 @@ test "End the lease can lengthen a lease that was ended earlier" {
   }
 
   expect tab.is_visible("The lease of TV Horizonte ends with September.")
-  expect cells(tab, 5)[0] == "R$ 99.453,98"
+  expect cell_of(tab, "TV Horizonte", "Yearly bill") == "R$ 99.453,98"
 }
 
 test "a lease of one month is given as just that month" {
