@@ -23,7 +23,7 @@ import ./typing
 import ./workbook { Workbook }
 
 // No control, on any panel, signs a lease unless the owner was asked about that one and agreed.
-claim before Workbook.sign_newcomer(_, lease) { question.ask(Question.sign(lease)) returned :agree }
+claim before Workbook.sign_newcomer(_, quote) { question.ask(Question.sign(quote)) returned :agree }
 
 // The same goes for ending a lease, for deleting a saved arrangement, and for giving up one that
 // isn't saved.

@@ -2,7 +2,7 @@
 import ./antenna { Antenna }
 import ./arrangement { Arrangement }
 import ./blend { Blend }
-import ./mast { Cost, Id, Lease, Mast, Section }
+import ./mast { Cost, Id, Mounting, Mast, Section }
 import ./what_if { Newcomer }
 import ./workbook { Saved, Workbook }
 
@@ -52,5 +52,7 @@ fn rented_mast() -> Mast {
 fn rent(edit mast: Mast, name: Str, antennas: [Antenna]) {
   tenant: Id = mast.tenants.size + 1
   mast.add_tenant(tenant, name)
-  for antenna in antennas { mast.mount(mast.new_lease_id(), Lease { tenant, antenna }) }
+  for antenna in antennas {
+    mast.mount(mast.new_mounting_id(), Mounting { tenant, antenna })
+  }
 }

@@ -298,3 +298,15 @@ test "older work and backups open with the single face that they had" {
 
   expect tab.value(newcomers_face) == "right" and quoted_price(tab) == "R$ 88.050,34"
 }
+
+// The page wrote this backup of the example with All three chosen.
+const all_three_backup: Str = embed "golden/backup_with_all_three.json"
+
+test "a backup keeps its stored names, whatever the code calls them" {
+  expect backup_from(open_example_with_all_three()) == all_three_backup
+  tab = open_three_tenants()
+  open_file(tab, all_three_backup)
+  tab.click("Replace")
+  tab.click("Newcomer")
+  expect tab.value(newcomers_face) == "all" and quoted_price(tab) == "R$ 120.424,71"
+}

@@ -3,7 +3,7 @@ import ./antenna { Antenna, Area, Face, Foot, Length, Power }
 import ./blend { Blend }
 import ./load { loads_of }
 import ./mast {
-  Cost, Id, Lease, Mast, Section, SectionHeight, max_cost, max_section_height, max_sections,
+  Cost, Id, Mounting, Mast, Section, SectionHeight, max_cost, max_section_height, max_sections,
 }
 import ./month { Term }
 import ./sharing { Sharing, share }
@@ -34,11 +34,13 @@ pub fn antenna_at(
   Antenna { kind: :phone, face, foot, length, area, power }
 }
 
-// Tenants and leases are both numbered from 1, in the order that they're added.
+// Tenants and mountings are both numbered from 1, in the order that they're added.
 pub fn rent(edit mast: Mast, name: Str, antennas: [Antenna]) {
   tenant: Id = mast.tenants.size + 1
   mast.add_tenant(tenant, name)
-  for antenna in antennas { mast.mount(mast.new_lease_id(), Lease { tenant, antenna }) }
+  for antenna in antennas {
+    mast.mount(mast.new_mounting_id(), Mounting { tenant, antenna })
+  }
 }
 
 // Four sections cost 900, 600, 400 and 100 reais, and nobody needs the top one.
@@ -95,8 +97,8 @@ pub fn Plan.build(self) -> Mast {
   for wish in @wishes {
     antenna =
       antenna_at(wish.face, wish.foot % (mast.height() - 1), area: wish.area, power: wish.power)
-    id = mast.new_lease_id()
-    if mast.has_room(id, antenna) { mast.mount(id, Lease { tenant: wish.tenant, antenna }) }
+    id = mast.new_mounting_id()
+    if mast.has_room(id, antenna) { mast.mount(id, Mounting { tenant: wish.tenant, antenna }) }
   }
 
   mast

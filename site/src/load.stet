@@ -1,6 +1,6 @@
 // What a tenant asks of the mast, which is all that its share depends on.
 import ./antenna { Antenna }
-import ./mast { Id, Lease, Mast, Tenant, differ_only_in, is_leasing }
+import ./mast { Id, Mounting, Mast, Tenant, differ_only_in, is_leasing }
 import ./month { Month }
 
 part proofs/load
@@ -33,7 +33,7 @@ pub fn needs_section(mast: Mast, tenant: Id, section: Size) -> Bool {
   claim result == reaches(mast, section, tenant)
 
   base = mast.base_of(section)
-  mast.leases.any((_, lease) => lease.tenant == tenant and lease.antenna.top() > base)
+  mast.mountings.any((_, mounted) => mounted.tenant == tenant and mounted.antenna.top() > base)
 }
 
 // How many sections a tenant needs. They're always the lowest ones.
@@ -52,18 +52,18 @@ fn leverage_of(mast: Mast, tenant: Id) -> Int {
   claim result >= 0 and result == leverage(mast, tenant)
   claim (result > 0) == has_antenna(mast, tenant)
 
-  mast.leases.values()
-    .sum(lease => if lease.tenant == tenant { lease.antenna.leverage() } else { 0 })
+  mast.mountings.values()
+    .sum(mounted => if mounted.tenant == tenant { mounted.antenna.leverage() } else { 0 })
 }
 
 // In hundredths of a kilowatt.
 fn power_of(mast: Mast, tenant: Id) -> Int {
   claim result >= 0 and result == power(mast, tenant)
   claim (result > 0)
-    == any _, lease in mast.leases { lease.tenant == tenant and lease.antenna.power > 0 }
+    == any _, mounted in mast.mountings { mounted.tenant == tenant and mounted.antenna.power > 0 }
 
-  mast.leases.values()
-    .sum(lease => if lease.tenant == tenant { lease.antenna.power.units } else { 0 })
+  mast.mountings.values()
+    .sum(mounted => if mounted.tenant == tenant { mounted.antenna.power.units } else { 0 })
 }
 
 pub spec fn is_true_of(load: Load, mast: Mast) -> Bool {
@@ -77,7 +77,7 @@ pub spec fn is_true_of(load: Load, mast: Mast) -> Bool {
     and (load.leverage > 0) == has_antenna(mast, id)
     and load.power == power(mast, id)
     and (load.power > 0)
-      == any _, lease in mast.leases { lease.tenant == id and lease.antenna.power > 0 }
+      == any _, mounted in mast.mountings { mounted.tenant == id and mounted.antenna.power > 0 }
 }
 
 // The claims' own account of "at or above", which shares no code with `needs_section`.
@@ -87,25 +87,27 @@ spec fn is_at_or_above(mast: Mast, section: Int, antenna: Antenna) -> Bool {
 }
 
 pub spec fn reaches(mast: Mast, section: Int, tenant: Id) -> Bool {
-  any _, lease in mast.leases {
-    lease.tenant == tenant and is_at_or_above(mast, section, lease.antenna)
+  any _, mounted in mast.mountings {
+    mounted.tenant == tenant and is_at_or_above(mast, section, mounted.antenna)
   }
 }
 
 // The sum of each antenna's area times the height of its middle. Doubling the height keeps it
 // whole.
 spec fn leverage(mast: Mast, tenant: Id) -> Int {
-  mast.leases.values()
-    .filter(lease => lease.tenant == tenant)
-    .sum(lease => lease.antenna.area.units * (2 * lease.antenna.foot + lease.antenna.length))
+  mast.mountings.values()
+    .filter(mounted => mounted.tenant == tenant)
+    .sum(
+      mounted => mounted.antenna.area.units * (2 * mounted.antenna.foot + mounted.antenna.length)
+    )
 }
 
 spec fn power(mast: Mast, tenant: Id) -> Int {
-  mast.leases.values()
-    .filter(lease => lease.tenant == tenant)
-    .sum(lease => lease.antenna.power.units)
+  mast.mountings.values()
+    .filter(mounted => mounted.tenant == tenant)
+    .sum(mounted => mounted.antenna.power.units)
 }
 
 pub spec fn has_antenna(mast: Mast, tenant: Id) -> Bool {
-  any _, lease in mast.leases { lease.tenant == tenant }
+  any _, mounted in mast.mountings { mounted.tenant == tenant }
 }

@@ -23,8 +23,8 @@ pub type Color = Int where 0 <= it < max_tenants
 // Its antennas hold their spots all year, whatever its term.
 pub data Tenant { key id: Id, name: Text, color: Color, term: Term = whole_year }
 
-// The space that a tenant rents for one antenna.
-pub data Lease { tenant: Id, antenna: Antenna }
+// One antenna on the mast, and whose it is. A tenant's lease may cover several.
+pub data Mounting { tenant: Id, antenna: Antenna }
 
 pub type Refusal =
   | overlap(tenant: Id)
@@ -46,31 +46,33 @@ pub type Refusal =
 pub type Mast {
   pub readonly sections: List<Section>,
   pub readonly tenants: List<Tenant> = [],
-  pub readonly leases: Map<Id, Lease> = Map(),
+  pub readonly mountings: Map<Id, Mounting> = Map(),
 }
   claim 1 <= @sections.size <= max_sections and @tenants.size <= max_tenants
   // Antennas never overlap on the same face.
   // allow(slow-guard): A mast only has room for so many, and real ones have a few dozen.
-  claim every id, lease in @leases {
-    every other_id, other in @leases { id == other_id or lease.antenna.is_clear_of(other.antenna) }
+  claim every id, mounted in @mountings {
+    every other_id, other in @mountings {
+      id == other_id or mounted.antenna.is_clear_of(other.antenna)
+    }
   }
   // No antenna sticks out above the mast, and each one belongs to a tenant.
   // allow(slow-guard): There are at most ten sections and twelve tenants.
-  claim every _, lease in @leases {
-    lease.antenna.top() <= height_of(@sections) and @tenants.any(it => it.id == lease.tenant)
+  claim every _, mounted in @mountings {
+    mounted.antenna.top() <= height_of(@sections) and @tenants.any(it => it.id == mounted.tenant)
   }
   // allow(slow-guard): There are at most twelve tenants.
   claim every later in 0..@tenants.size {
     every earlier in 0..later { @tenants[earlier].id != @tenants[later].id }
   }
 
-pub Mast is Json
+pub Mast is Json { mountings as "leases" }
 
 // The same rule from a rigger's side, in words that share no code with it.
 pub proof fn no_meter_is_rented_twice(mast: Mast, face: Face, meter: Int) {
-  claim every id, lease in mast.leases {
-    every other_id, other in mast.leases {
-      if covers(lease.antenna, face, meter) and covers(other.antenna, face, meter) {
+  claim every id, mounted in mast.mountings {
+    every other_id, other in mast.mountings {
+      if covers(mounted.antenna, face, meter) and covers(other.antenna, face, meter) {
         id == other_id
       }
     }
@@ -79,8 +81,8 @@ pub proof fn no_meter_is_rented_twice(mast: Mast, face: Face, meter: Int) {
 
 // Every meter that's rented is a meter of the mast.
 pub proof fn nothing_is_rented_in_the_air(mast: Mast, face: Face, meter: Int) {
-  claim every _, lease in mast.leases {
-    if covers(lease.antenna, face, meter) { 0 <= meter < mast.sections.sum(it => it.height) }
+  claim every _, mounted in mast.mountings {
+    if covers(mounted.antenna, face, meter) { 0 <= meter < mast.sections.sum(it => it.height) }
   }
 }
 
@@ -111,30 +113,30 @@ pub fn Mast.base_of(self, section: Size) -> Int {
 pub fn Mast.tenant(self, id: Id) -> Tenant? { @tenants.first_where(tenant => tenant.id == id) }
 
 pub fn Mast.antennas_of(self, tenant: Id) -> List<Antenna> {
-  @leases.values().filter(lease => lease.tenant == tenant).map(lease => lease.antenna)
+  @mountings.values().filter(mounted => mounted.tenant == tenant).map(mounted => mounted.antenna)
 }
 
 // It's the lowest that's free, since a backup may have used the highest.
-pub fn Mast.new_lease_id(self) -> Id {
-  claim not @leases.has(result)
+pub fn Mast.new_mounting_id(self) -> Id {
+  claim not @mountings.has(result)
 
   var id: Id = 1
-  while @leases.has(id) { id += 1 }
+  while @mountings.has(id) { id += 1 }
   id
 }
 
-// Whether a lease could have this antenna. It's never in the way of the one that it has now.
+// Whether a mounting could have this antenna. The one that it has now is never in the way.
 pub fn Mast.has_room(self, id: Id, antenna: Antenna) -> Bool {
   claim result == is_free(self, id, antenna)
 
   antenna.top() <= @height()
-    and @leases.all((other_id, other) => other_id == id or antenna.is_clear_of(other.antenna))
+    and @mountings.all((other_id, other) => other_id == id or antenna.is_clear_of(other.antenna))
 }
 
 // The claims' own account of "there's room", which shares no code with `has_room`.
 pub spec fn is_free(mast: Mast, id: Id, antenna: Antenna) -> Bool {
   antenna.foot + antenna.length <= mast.sections.sum(section => section.height)
-    and every other_id, other in mast.leases {
+    and every other_id, other in mast.mountings {
       other_id == id or not share_a_meter(antenna, other.antenna)
     }
 }
@@ -143,37 +145,37 @@ spec fn share_a_meter(a: Antenna, b: Antenna) -> Bool {
   a.face == b.face and max(a.foot, b.foot) < min(a.foot + a.length, b.foot + b.length)
 }
 
-// Puts an antenna on the mast, in place of the one that this lease had, if any.
-pub fn Mast.mount(edit self, id: Id, lease: Lease) {
-  spec is_tenant = any tenant in old @tenants { tenant.id == lease.tenant }
-  claim succeeds == (is_tenant and is_free(old self, id, lease.antenna))
-  claim if fails { identical(self, old self) } else { @leases.get(id) == lease }
+// Puts an antenna on the mast, in place of the one that this mounting had, if any.
+pub fn Mast.mount(edit self, id: Id, mounted: Mounting) {
+  spec is_tenant = any tenant in old @tenants { tenant.id == mounted.tenant }
+  claim succeeds == (is_tenant and is_free(old self, id, mounted.antenna))
+  claim if fails { identical(self, old self) } else { @mountings.get(id) == mounted }
   claim every other: Id {
-    other == id or @leases.get(other) == (old @leases).get(other)
+    other == id or @mountings.get(other) == (old @mountings).get(other)
   }
 
   claim @sections == old @sections and @tenants == old @tenants
 
-  if not @tenants.any(tenant => tenant.id == lease.tenant) { fail Refusal.unknown }
-  if lease.antenna.top() > @height() { fail Refusal.above_the_top }
-  for other_id, other in @leases {
-    if other_id != id and not lease.antenna.is_clear_of(other.antenna) {
+  if not @tenants.any(tenant => tenant.id == mounted.tenant) { fail Refusal.unknown }
+  if mounted.antenna.top() > @height() { fail Refusal.above_the_top }
+  for other_id, other in @mountings {
+    if other_id != id and not mounted.antenna.is_clear_of(other.antenna) {
       fail Refusal.overlap(other.tenant)
     }
   }
 
-  @leases[id] = lease
+  @mountings[id] = mounted
 }
 
 pub fn Mast.unmount(edit self, id: Id) {
-  claim not @leases.has(id)
+  claim not @mountings.has(id)
   claim every other: Id {
-    other == id or @leases.get(other) == (old @leases).get(other)
+    other == id or @mountings.get(other) == (old @mountings).get(other)
   }
 
   claim @sections == old @sections and @tenants == old @tenants
 
-  @leases.retain((other_id, _) => other_id != id)
+  @mountings.retain((other_id, _) => other_id != id)
 }
 
 // The tenant gets the first color that's free.
@@ -186,7 +188,7 @@ pub fn Mast.add_tenant(edit self, id: Id, name: Str, term: Term = whole_year) {
     is_added(old @tenants, @tenants, id, name, term)
   }
 
-  claim @sections == old @sections and identical(@leases, old @leases)
+  claim @sections == old @sections and identical(@mountings, old @mountings)
 
   if @tenants.size == max_tenants { fail Refusal.too_many_tenants }
   var color: Color = 0
@@ -212,7 +214,7 @@ pub fn Mast.rename_tenant(edit self, id: Id, name: Str) {
     tenant
   })
 
-  claim @sections == old @sections and identical(@leases, old @leases)
+  claim @sections == old @sections and identical(@mountings, old @mountings)
 
   position = @tenants.find_where(tenant => tenant.id == id) else fail Refusal.unknown
   @tenants[position].name = name
@@ -247,7 +249,7 @@ pub fn Mast.set_term(edit self, id: Id, term: Term) {
 // That tenant has this term, and everything else is as it was.
 pub spec fn has_new_term(before: Mast, after: Mast, id: Id, term: Term) -> Bool {
   after.sections == before.sections
-    and identical(after.leases, before.leases)
+    and identical(after.mountings, before.mountings)
     and after.tenants == before.tenants.map(tenant => if tenant.id == id {
       Tenant { ..tenant, term }
     } else {
@@ -260,7 +262,7 @@ pub fn Mast.remove_tenant(edit self, id: Id) {
   claim is_without(old self, self, id)
 
   position = @tenants.find_where(tenant => tenant.id == id) else return
-  @leases.retain((_, lease) => lease.tenant != id)
+  @mountings.retain((_, mounted) => mounted.tenant != id)
   _ = @tenants.remove(position)
 }
 
@@ -269,10 +271,10 @@ pub spec fn is_without(before: Mast, after: Mast, gone: Id) -> Bool {
   after.sections == before.sections
     and after.tenants == before.tenants.filter(tenant => tenant.id != gone)
     and every id: Id {
-      if before.leases.get(id)?.tenant == gone {
-        not after.leases.has(id)
+      if before.mountings.get(id)?.tenant == gone {
+        not after.mountings.has(id)
       } else {
-        after.leases.get(id) == before.leases.get(id)
+        after.mountings.get(id) == before.mountings.get(id)
       }
     }
 }
@@ -281,15 +283,19 @@ pub spec fn is_without(before: Mast, after: Mast, gone: Id) -> Bool {
 pub spec fn differ_only_in(a: Mast, b: Mast, id: Id) -> Bool {
   a.sections == b.sections
     and a.tenants.filter(tenant => tenant.id != id) == b.tenants.filter(tenant => tenant.id != id)
-    and (every key, lease in a.leases { lease.tenant == id or b.leases.get(key) == lease })
-    and every key, lease in b.leases { lease.tenant == id or a.leases.get(key) == lease }
+    and (every key, mounted in a.mountings {
+      mounted.tenant == id or b.mountings.get(key) == mounted
+    })
+    and every key, mounted in b.mountings {
+      mounted.tenant == id or a.mountings.get(key) == mounted
+    }
 }
 
 // The new section goes on top, and is like the one below it.
 pub fn Mast.add_section(edit self) {
   claim succeeds == (old @sections.size < max_sections)
   claim @sections == old @sections + if fails { [] } else { [old @sections[@sections.size - 1]] }
-  claim @tenants == old @tenants and identical(@leases, old @leases)
+  claim @tenants == old @tenants and identical(@mountings, old @mountings)
 
   @rebuild(@sections + [@sections[@sections.size - 1]])
 }
@@ -301,7 +307,7 @@ pub fn Mast.set_section(edit self, position: Size, section: Section) {
       and has_spare_meters(old self, before[position].height - section.height))
   claim @sections
     == if fails { before } else { before[..position] + [section] + before[position + 1..] }
-  claim @tenants == old @tenants and identical(@leases, old @leases)
+  claim @tenants == old @tenants and identical(@mountings, old @mountings)
 
   if position >= @sections.size { fail Refusal.unknown }
   var sections = copy @sections
@@ -316,7 +322,7 @@ pub fn Mast.remove_section(edit self, position: Size) {
       and before.size > 1
       and has_spare_meters(old self, before[position].height))
   claim @sections == if fails { before } else { before[..position] + before[position + 1..] }
-  claim @tenants == old @tenants and identical(@leases, old @leases)
+  claim @tenants == old @tenants and identical(@mountings, old @mountings)
 
   if position >= @sections.size { fail Refusal.unknown }
   @rebuild(@sections[..position] + @sections[position + 1..])
@@ -324,8 +330,8 @@ pub fn Mast.remove_section(edit self, position: Size) {
 
 // The mast would still reach the top of every antenna if it were so much shorter.
 spec fn has_spare_meters(mast: Mast, meters: Int) -> Bool {
-  every _, lease in mast.leases {
-    lease.antenna.foot + lease.antenna.length + meters <= mast.sections.sum(it => it.height)
+  every _, mounted in mast.mountings {
+    mounted.antenna.foot + mounted.antenna.length + meters <= mast.sections.sum(it => it.height)
   }
 }
 
@@ -333,7 +339,7 @@ spec fn has_spare_meters(mast: Mast, meters: Int) -> Bool {
 fn Mast.rebuild(edit self, take sections: List<Section>) {
   if sections.is_empty() { fail Refusal.last_section }
   if sections.size > max_sections { fail Refusal.too_many_sections }
-  needed = @leases.values().map(lease => lease.antenna.top()).max() else 0
+  needed = @mountings.values().map(mounted => mounted.antenna.top()).max() else 0
   if height_of(sections) < needed { fail Refusal.too_short(needed) }
   @sections = sections
 }

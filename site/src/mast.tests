@@ -10,13 +10,13 @@ fn with_ana() -> Mast {
 test "a second antenna fits only where it shares no meter with the first" {
   foot = each(0..=28)
   var mast = with_ana()
-  lease = Lease { tenant: 1, antenna: antenna_at(:left, foot) }
+  mounted = Mounting { tenant: 1, antenna: antenna_at(:left, foot) }
   if 9 <= foot <= 13 {
-    expect mast.mount(2, lease) fails Refusal.overlap(1)
+    expect mast.mount(2, mounted) fails Refusal.overlap(1)
     expect mast == with_ana()
   } else {
-    mast.mount(2, lease)
-    expect mast.leases.size == 2
+    mast.mount(2, mounted)
+    expect mast.mountings.size == 2
   }
 }
 
@@ -28,9 +28,9 @@ test "antennas on different faces can be level" {
 
 test "an antenna isn't in its own way, but has to stay below the top" {
   var mast = with_ana()
-  mast.mount(1, Lease { tenant: 1, antenna: antenna_at(:left, 11, length: 4) })
+  mast.mount(1, Mounting { tenant: 1, antenna: antenna_at(:left, 11, length: 4) })
   expect mast.antennas_of(1).map(antenna => antenna.foot) == [11]
-  expect mast.mount(1, Lease {
+  expect mast.mount(1, Mounting {
     tenant: 1,
     antenna: antenna_at(:left, 29),
   }) fails Refusal.above_the_top
@@ -56,7 +56,7 @@ test "a tenant who leaves takes its antennas, and frees its color" {
   var mast = with_ana()
   rent(edit mast, "Bia", [antenna_at(:front, 10)])
   mast.remove_tenant(1)
-  expect mast.leases.keys() == [2]
+  expect mast.mountings.keys() == [2]
   mast.add_tenant(3, "Caio")
   expect mast.tenants.map(tenant => tenant.color) == [1, 0]
 }

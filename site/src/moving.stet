@@ -53,7 +53,7 @@ pub fn drag(move: PointerEvent) {
     :all_faces => antenna.face
   }
 
-  id = desk.workbook.lease_id_of(start.piece)
+  id = desk.workbook.mounting_id_of(start.piece)
   moved = spots.on_face(mast, id, antenna, face, wanted, spread) else return
   desk.preview(workbook => workbook.move_antenna(start.piece, moved.face, moved.foot))
 }
@@ -72,7 +72,7 @@ pub fn let_go() {
 pub fn press(piece: Piece, drawn: Antenna, key: KeyEvent) {
   if key.ctrl or key.alt or key.meta { return }
   mast = desk.today.mast
-  id = desk.workbook.lease_id_of(piece)
+  id = desk.workbook.mounting_id_of(piece)
   spread = desk.workbook.spread_of(piece)
 
   // It makes no difference which of three has the focus.

@@ -14,18 +14,18 @@ import ./term_fields { TermFields }
 import ./verdict { verdict }
 import ./what_if { Arrival, arrivals_by_section }
 
-type Quote = priced(Arrival) | refused(reason: Text)
+type Pricing = priced(Arrival) | refused(reason: Text)
 
 live newcomer = desk.workbook.newcomer
 
-fn quote() -> Quote {
+fn pricing() -> Pricing {
   :priced(desk.workbook.arrival_at(desk.today) catch refusal {
     return :refused(desk.explain(refusal, desk.today.mast))
   })
 }
 
 pub view NewcomerPanel() {
-  live quoted = quote()
+  live quoted = pricing()
 
   <div class="stack">
     <div class="request">
@@ -119,12 +119,12 @@ fn move_to(face: Face, foot: Foot) {
 action sign() {
   skip if running
 
-  lease = desk.workbook.draft_lease() catch refusal {
+  quote = desk.workbook.quote_to_sign() catch refusal {
     return desk.refuse(desk.explain(refusal, desk.today.mast))
   }
 
-  if await question.ask(:sign(lease)) != :agree { return }
-  if not desk.change(workbook => workbook.sign_newcomer(lease)) { return }
-  toasts.show("{lease.price.tenant.name} is now a tenant.", kind: :success)
+  if await question.ask(:sign(quote)) != :agree { return }
+  if not desk.change(workbook => workbook.sign_newcomer(quote)) { return }
+  toasts.show("{quote.price.tenant.name} is now a tenant.", kind: :success)
   screen.open(:bills)
 }

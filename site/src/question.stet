@@ -10,7 +10,7 @@ import ./workbook { Ending, Replacement, Saved }
 
 // Each holds what it shows, so that it can't change while the owner is reading it.
 pub type Question =
-  | sign(lease: Arrival)
+  | sign(quote: Arrival)
   | end(Tenant)
   | replace(unsaved: Arrangement, replacement: Replacement)
   | delete(Saved)
@@ -46,9 +46,9 @@ pub view QuestionDialog() {
   question = @asked else return
 
   match question {
-    :sign(lease) => <Frame title="Sign this lease?">
+    :sign(quote) => <Frame title="Sign this lease?">
       for i, reason in @refusals key i { <p class="alert warning">{reason}</p> }
-      <Terms lease={lease}/>
+      <Terms quote={quote}/>
       view choices() {
         <button class="primary" on.click={give(:agree)}>"Sign"</button>
       }
@@ -115,15 +115,15 @@ view Frame(title: Str, children: view(), choices: view()) {
   </dialog.AlertDialog>
 }
 
-view Terms(lease: Arrival) {
-  antenna = lease.antenna
-  term = lease.price.tenant.term
-  is_three = lease.spread == :all_faces
+view Terms(quote: Arrival) {
+  antenna = quote.antenna
+  term = quote.price.tenant.term
+  is_three = quote.spread == :all_faces
   apiece = if is_three { " each" } else { "" }
 
   <dl class="terms">
     <dt>"Tenant"</dt>
-    <dd>{lease.price.tenant.name}</dd>
+    <dd>{quote.price.tenant.name}</dd>
     <dt>"Months"</dt>
     <dd>{term.label()}</dd>
     <dt>"Face"</dt>
@@ -139,6 +139,6 @@ view Terms(lease: Arrival) {
     <dt>
       {if term == whole_year { "Yearly price" } else { "Price for its months" }}
     </dt>
-    <dd>{figures.money(lease.price.total())}</dd>
+    <dd>{figures.money(quote.price.total())}</dd>
   </dl>
 }

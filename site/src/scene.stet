@@ -21,7 +21,7 @@ pub live shown = match screen.tab {
 }
 
 fn as_it_is() -> Scene {
-  hint = if desk.today.mast.leases.is_empty() {
+  hint = if desk.today.mast.mountings.is_empty() {
     "Enter the sections under Costs, and then add the first tenant as a newcomer."
   } else {
     "Drag an antenna up, down or to another face, and watch every bill change."

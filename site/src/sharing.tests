@@ -51,7 +51,7 @@ test "the largest mast that can be entered doesn't overflow" {
 // The rules again, in floating point and with no rounding.
 fn exact_bill(mast: Mast, blend: Blend, tenant: Id) -> F64 {
   own = mast.antennas_of(tenant)
-  all = mast.leases.values().map(lease => lease.antenna)
+  all = mast.mountings.values().map(mounted => mounted.antenna)
   var by_height = 0.0, base = 0
   for section in mast.sections {
     users = mast.tenants.filter(user => {

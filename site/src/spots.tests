@@ -1,6 +1,7 @@
 import ./helpers { antenna_at, bare_mast, rent }
 
-// On a mast of 30 m, lease 1 covers 10 to 16 m of the left face, and lease 2 covers 8 to 10 m.
+// On a mast of 30 m, mounting 1 covers 10 to 16 m of the left face, and mounting 2 covers 8 to 10
+// m.
 fn crowded() -> Mast {
   var mast = bare_mast([1, 1, 1])
   rent(edit mast, "Ana", [antenna_at(:left, 10, length: 6), antenna_at(:left, 8)])

@@ -1,7 +1,7 @@
 // The side view of the mast, with each tenant's bill beside its highest antenna.
 import ./figures
 import ./load { needs_section }
-import ./mast { Id, Lease, Mast, months_without }
+import ./mast { Id, Mounting, Mast, months_without }
 import ./month { whole_year }
 import ./moving
 import ./parts { Change }
@@ -27,7 +27,7 @@ pub view Stage() {
       <scenery.Rigging/>
       for position in 0..@mast.sections.size { <SectionBand mast={@mast} position={position}/> }
       <Leaders labels={@labels}/>
-      for id, lease in @mast.leases { <AntennaPiece mast={@mast} id={id} lease={lease}/> }
+      for id, mounted in @mast.mountings { <AntennaPiece mast={@mast} id={id} mounted={mounted}/> }
       for label in @labels key label.tenant.id { <TenantLabel label={label}/> }
     </div>
     <p class="hint">{scene.shown.hint}</p>
@@ -83,11 +83,11 @@ view Leaders(labels: List<Label>) {
   </svg>
 }
 
-view AntennaPiece(mast: Mast, id: Id, lease: Lease) {
-  tenant = mast.tenant(lease.tenant) else return
-  antenna = lease.antenna
+view AntennaPiece(mast: Mast, id: Id, mounted: Mounting) {
+  tenant = mast.tenant(mounted.tenant) else return
+  antenna = mounted.antenna
   is_newcomer = scene.shown.newcomer == tenant.id
-  piece = if is_newcomer { Piece.newcomer } else { Piece.leased(id) }
+  piece = if is_newcomer { Piece.newcomer } else { Piece.mounted(id) }
 
   <button
     class="plain antenna {antenna.kind.name} {antenna.face.name} color-{tenant.color}"

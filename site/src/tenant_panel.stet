@@ -93,12 +93,12 @@ fn percent_range(portions: [Portion]) -> Text {
 }
 
 view Editor(tenant: Tenant) {
-  live lease_ids =
-    desk.today.mast.leases.keys().filter(id => desk.today.mast.leases.get(id)?.tenant == tenant.id)
+  live mounting_ids = desk.today.mast.mountings.keys()
+    .filter(id => desk.today.mast.mountings.get(id)?.tenant == tenant.id)
 
   <TermFields term={tenant.term} on.edit={set_term(tenant.id, value)}/>
   <ul class="antennas" aria-label="Antennas of {tenant.name}" tabindex="-1">
-    for index, id in @lease_ids key id { <AntennaRow id={id} name="antenna {index + 1}"/> }
+    for index, id in @mounting_ids key id { <AntennaRow id={id} name="antenna {index + 1}"/> }
   </ul>
   <div class="row ending">
     <button on.click={add_antenna(tenant.id)}><Icon name={icons.plus}/>"Add an antenna"</button>
@@ -110,14 +110,14 @@ view Editor(tenant: Tenant) {
 }
 
 view AntennaRow(id: Id, name: Str) {
-  lease = desk.today.mast.leases.get(id) else return
+  mounted = desk.today.mast.mountings.get(id) else return
 
   <li>
     <AntennaFields
       name={name}
-      antenna={lease.antenna}
+      antenna={mounted.antenna}
       on.edit={set_antenna(id, value)}
-      on.face={if value is some(face) { set_antenna(id, Antenna { ..lease.antenna, face }) }}
+      on.face={if value is some(face) { set_antenna(id, Antenna { ..mounted.antenna, face }) }}
     />
     <button class="ghost icon" aria-label="Remove {name}" on.click={remove_antenna(id)}>
       <Icon name={icons.trash_2}/>
@@ -128,7 +128,7 @@ view AntennaRow(id: Id, name: Str) {
 fn add_antenna(tenant: Id) { desk.change(workbook => workbook.add_antenna(tenant)) }
 
 fn set_antenna(id: Id, antenna: Antenna) {
-  desk.change(workbook => workbook.set_antenna(:leased(id), antenna))
+  desk.change(workbook => workbook.set_antenna(:mounted(id), antenna))
 }
 
 fn remove_antenna(id: Id) { desk.change(workbook => workbook.current.mast.unmount(id)) }

@@ -13,13 +13,13 @@ pub view Thumbnail(mast: Mast) {
         height={percent_of(mast, section.height)}
       />
     }
-    for _, lease in mast.leases {
+    for _, mounted in mast.mountings {
       <rect
-        class="color-{mast.tenant(lease.tenant)?.color else 0}"
-        x={15 + 10 * Int(lease.antenna.face)}
-        y={100.0 - percent_of(mast, lease.antenna.top())}
+        class="color-{mast.tenant(mounted.tenant)?.color else 0}"
+        x={15 + 10 * Int(mounted.antenna.face)}
+        y={100.0 - percent_of(mast, mounted.antenna.top())}
         width="6"
-        height={percent_of(mast, lease.antenna.length)}
+        height={percent_of(mast, mounted.antenna.length)}
         rx="1"
       />
     }

@@ -4,7 +4,7 @@ import ./antenna { Antenna, Face, Foot, Spread }
 import ./arrangement { Arrangement }
 import ./billing { Billing, bill_month, is_billed }
 import ./figures { Reais }
-import ./mast { Id, Lease, Mast, Refusal, is_added, is_without, max_tenants }
+import ./mast { Id, Mounting, Mast, Refusal, is_added, is_without, max_tenants }
 import ./month { Term, whole_year }
 import ./payer { Payer, is_same_payer }
 import ./sharing { Bill, centavos }
@@ -103,12 +103,14 @@ pub fn arrival(today: Arrangement, newcomer: Newcomer, id: Id) -> Arrival {
 
   // Nobody is moved to make room.
   claim if succeeds {
-    every lease_id, lease in today.mast.leases { result.joined.mast.leases.get(lease_id) == lease }
+    every mounting_id, mounted in today.mast.mountings {
+      result.joined.mast.mountings.get(mounting_id) == mounted
+    }
   }
 
   // A quote for three never settles for fewer, and a quote for one never has more.
   claim if succeeds {
-    result.joined.mast.leases.size - today.mast.leases.size
+    result.joined.mast.mountings.size - today.mast.mountings.size
       == if newcomer.spread == :all_faces { 3 } else { 1 }
   }
 
@@ -118,7 +120,7 @@ pub fn arrival(today: Arrangement, newcomer: Newcomer, id: Id) -> Arrival {
 
   var joined = copy today
   spread = newcomer.spread
-  antenna = spots.on_any_face(today.mast, today.mast.new_lease_id(), newcomer.antenna, spread)
+  antenna = spots.on_any_face(today.mast, today.mast.new_mounting_id(), newcomer.antenna, spread)
     else fail if spread == :all_faces { Refusal.no_room_for_three } else { Refusal.no_room }
   joined.mast.add_tenant(id, newcomer.name, term: newcomer.term)
   mount_each(edit joined.mast, id, antenna, spread)
@@ -128,22 +130,22 @@ pub fn arrival(today: Arrangement, newcomer: Newcomer, id: Id) -> Arrival {
   Arrival { joined, antenna, spread, price, shifts: shifts(today.billing(), after) }
 }
 
-// Each antenna gets a lease of its own, so nothing ties three together once they're signed.
+// Each antenna gets a mounting of its own, so nothing ties three together once they're signed.
 fn mount_each(edit mast: Mast, tenant: Id, antenna: Antenna, spread: Spread) {
   proved require mast.tenants.any(it => it.id == tenant)
-  proved require every _, lease in mast.leases { lease.tenant != tenant }
+  proved require every _, mounted in mast.mountings { mounted.tenant != tenant }
   proved require any id: Id {
-    not mast.leases.has(id) and are_free(mast, id, antenna, spread)
+    not mast.mountings.has(id) and are_free(mast, id, antenna, spread)
   }
 
   claim succeeds
   claim mast.sections == old mast.sections and mast.tenants == old mast.tenants
-  claim rents_just(mast, tenant, antenna, spread) and only_adds_leases(old mast, mast, tenant)
-  claim mast.leases.size - old mast.leases.size == if spread == :all_faces { 3 } else { 1 }
+  claim rents_just(mast, tenant, antenna, spread) and only_adds_mountings(old mast, mast, tenant)
+  claim mast.mountings.size - old mast.mountings.size == if spread == :all_faces { 3 } else { 1 }
 
   for done, face in Face.all {
     invariant mast.sections == old mast.sections and mast.tenants == old mast.tenants
-    invariant mast.leases.size - old mast.leases.size
+    invariant mast.mountings.size - old mast.mountings.size
       == if spread == :all_faces { done } else if Int(antenna.face) < done { 1 } else { 0 }
 
     invariant every other: Face {
@@ -152,7 +154,7 @@ fn mount_each(edit mast: Mast, tenant: Id, antenna: Antenna, spread: Spread) {
     }
 
     if spread == :all_faces or face == antenna.face {
-      mast.mount(mast.new_lease_id(), Lease { tenant, antenna: Antenna { ..antenna, face } })
+      mast.mount(mast.new_mounting_id(), Mounting { tenant, antenna: Antenna { ..antenna, face } })
     }
   }
 }
@@ -160,11 +162,11 @@ fn mount_each(edit mast: Mast, tenant: Id, antenna: Antenna, spread: Spread) {
 // The mast has all the tenants that it can take, or no gap for what this one asks for.
 pub spec fn is_full(mast: Mast, newcomer: Newcomer) -> Bool {
   mast.tenants.size == max_tenants
-    or has_no_room(mast, mast.new_lease_id(), newcomer.antenna, newcomer.spread)
+    or has_no_room(mast, mast.new_mounting_id(), newcomer.antenna, newcomer.spread)
 }
 
 pub spec fn is_nearest_offer(found: Arrival, mast: Mast, newcomer: Newcomer) -> Bool {
-  is_nearest_spot(mast, mast.new_lease_id(), newcomer.antenna, found.antenna, newcomer.spread)
+  is_nearest_spot(mast, mast.new_mounting_id(), newcomer.antenna, found.antenna, newcomer.spread)
 }
 
 // One tenant and its antennas are added, and all else is as it was given.
@@ -178,20 +180,22 @@ pub spec fn is_arrival(found: Arrival, today: Arrangement, newcomer: Newcomer, i
       == Antenna { ..newcomer.antenna, face: found.antenna.face, foot: found.antenna.foot }
     and found.spread == newcomer.spread
     and rents_just(after, id, found.antenna, newcomer.spread)
-    and only_adds_leases(before, after, id)
+    and only_adds_mountings(before, after, id)
 }
 
-spec fn only_adds_leases(before: Mast, after: Mast, tenant: Id) -> Bool {
-  (every id, lease in before.leases { after.leases.get(id) == lease })
-    and every id, lease in after.leases { lease.tenant == tenant or before.leases.has(id) }
+spec fn only_adds_mountings(before: Mast, after: Mast, tenant: Id) -> Bool {
+  (every id, mounted in before.mountings { after.mountings.get(id) == mounted })
+    and every id, mounted in after.mountings {
+      mounted.tenant == tenant or before.mountings.has(id)
+    }
 }
 
 // The tenant has this antenna, or one like it on each face, and no other. It can't have one of them
 // twice, since those would overlap.
 pub spec fn rents_just(mast: Mast, tenant: Id, antenna: Antenna, spread: Spread) -> Bool {
-  (every _, lease in mast.leases {
-    if lease.tenant == tenant {
-      lease.antenna == Antenna { ..antenna, face: lease.antenna.face }
+  (every _, mounted in mast.mountings {
+    if mounted.tenant == tenant {
+      mounted.antenna == Antenna { ..antenna, face: mounted.antenna.face }
     }
   })
     and every face: Face {
@@ -200,7 +204,7 @@ pub spec fn rents_just(mast: Mast, tenant: Id, antenna: Antenna, spread: Spread)
 }
 
 spec fn rents_on_face(mast: Mast, tenant: Id, face: Face) -> Bool {
-  any _, lease in mast.leases { lease.tenant == tenant and lease.antenna.face == face }
+  any _, mounted in mast.mountings { mounted.tenant == tenant and mounted.antenna.face == face }
 }
 
 pub spec fn is_priced(found: Arrival, today: Arrangement, id: Id) -> Bool {
@@ -238,7 +242,7 @@ pub fn arrivals_by_section(today: Arrangement, newcomer: Newcomer, id: Id) -> Li
   claim every offer in result {
     is_first_free_face(
       today.mast,
-      today.mast.new_lease_id(),
+      today.mast.new_mounting_id(),
       newcomer.antenna,
       offer.antenna,
       newcomer.spread,
@@ -264,7 +268,7 @@ pub fn arrivals_by_section(today: Arrangement, newcomer: Newcomer, id: Id) -> Li
     top = base + section.height
     antenna = spots.highest_ending_in(
       mast,
-      mast.new_lease_id(),
+      mast.new_mounting_id(),
       newcomer.antenna,
       base,
       top,
@@ -292,7 +296,7 @@ spec fn is_offered(offers: [Arrival], mast: Mast, newcomer: Newcomer, position: 
     every foot: Foot {
       placed = Antenna { ..newcomer.antenna, face, foot }
       if base < placed.top() <= top
-          and are_free(mast, mast.new_lease_id(), placed, newcomer.spread) {
+          and are_free(mast, mast.new_mounting_id(), placed, newcomer.spread) {
         any offer in offers { placed.top() <= offer.antenna.top() <= top }
       }
     }

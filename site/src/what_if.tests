@@ -134,14 +134,14 @@ test "with any months, a newcomer's price is the others' saving, and none loses 
   expect Month.all.all(it => newcomer.term.has(it) or before[Int(it)] == after[Int(it)])
 }
 
-test "three antennas take over nobody's lease, where a removal has left a gap in the numbers" {
+test "three antennas take over nobody's mounting, where a removal has left a gap in the numbers" {
   var today = by_height()
   today.mast.unmount(2)
   found =
     arrival(today, Newcomer { name: "Davi", antenna: antenna_at(:left, 35), spread: :all_faces }, 4)
   expect found.joined.mast.antennas_of(4)
     == [antenna_at(:left, 35), antenna_at(:front, 35), antenna_at(:right, 35)]
-  expect today.mast.leases.all((id, lease) => found.joined.mast.leases.get(id) == lease)
+  expect today.mast.mountings.all((id, mounted) => found.joined.mast.mountings.get(id) == mounted)
 }
 
 // What the owner did by hand: sign the newcomer, and put up an antenna on each face.
@@ -149,8 +149,8 @@ fn with_three_at(mast: Mast, newcomer: Newcomer, foot: Foot) -> Mast? {
   var joined = copy mast
   joined.add_tenant(5, newcomer.name, term: newcomer.term) catch _ { return none }
   for face in Face.all {
-    lease = Lease { tenant: 5, antenna: Antenna { ..newcomer.antenna, face, foot } }
-    joined.mount(joined.new_lease_id(), lease) catch _ { return none }
+    mounted = Mounting { tenant: 5, antenna: Antenna { ..newcomer.antenna, face, foot } }
+    joined.mount(joined.new_mounting_id(), mounted) catch _ { return none }
   }
 
   joined

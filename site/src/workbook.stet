@@ -4,7 +4,7 @@ import unicode
 import ./antenna { Antenna, Face, Foot, Spread }
 import ./arrangement { Arrangement }
 import ./mast {
-  Id, Lease, Mast, Refusal, Section, Tenant, has_new_term, is_free, is_without, term_from,
+  Id, Mounting, Mast, Refusal, Section, Tenant, has_new_term, is_free, is_without, term_from,
 }
 import ./month { Month, Term, whole_year }
 import ./payer { Payer }
@@ -20,19 +20,19 @@ pub data Workbook { current: Arrangement, newcomer: Newcomer, saved: List<Saved>
 pub Workbook is Json
 
 // An antenna that can be moved about.
-pub type Piece = leased(Id) | newcomer
+pub type Piece = mounted(Id) | newcomer
 
-// The newcomer's is the lease that it would get.
-pub fn Workbook.lease_id_of(self, piece: Piece) -> Id {
+// The newcomer's is the one that it would get.
+pub fn Workbook.mounting_id_of(self, piece: Piece) -> Id {
   match piece {
-    :leased(id) => id
-    :newcomer => @current.mast.new_lease_id()
+    :mounted(id) => id
+    :newcomer => @current.mast.new_mounting_id()
   }
 }
 
 pub fn Workbook.antenna_of(self, piece: Piece) -> Antenna? {
   match piece {
-    :leased(id) => @current.mast.leases.get(id)?.antenna
+    :mounted(id) => @current.mast.mountings.get(id)?.antenna
     :newcomer => @newcomer.antenna
   }
 }
@@ -133,8 +133,8 @@ spec fn is_named(tenant: Tenant, name: Str) -> Bool {
   unicode.name_key(tenant.name) == unicode.name_key(name)
 }
 
-// The lease that the owner is asked to sign.
-pub fn Workbook.draft_lease(self) -> Arrival {
+// The quote that the owner is asked to sign.
+pub fn Workbook.quote_to_sign(self) -> Arrival {
   claim succeeds == @can_sign()
   claim if succeeds { identical(result, @arrival_at(@current)) }
 
@@ -165,12 +165,12 @@ pub fn Workbook.sign_newcomer(edit self, agreed: Arrival) {
   claim identical(@saved, before.saved) and @newcomer.antenna == before.newcomer.antenna
   claim @newcomer.spread == before.newcomer.spread
 
-  lease = @draft_lease()
-  prove lease.joined.mast.tenants.has(lease.price.tenant)
-  prove lease.price.tenant.name == @newcomer.name
-  prove lease.joined.billing().bills.has(lease.price)
-  if lease != agreed { fail Refusal.not_agreed }
-  @current = lease.joined
+  quote = @quote_to_sign()
+  prove quote.joined.mast.tenants.has(quote.price.tenant)
+  prove quote.price.tenant.name == @newcomer.name
+  prove quote.joined.billing().bills.has(quote.price)
+  if quote != agreed { fail Refusal.not_agreed }
+  @current = quote.joined
 
   // A made-up name mustn't pass for that of a company that's coming back.
   @newcomer.name = spare_name("Newcomer", @all_tenants().map(tenant => tenant.name))
@@ -196,9 +196,9 @@ pub fn Workbook.set_antenna(edit self, piece: Piece, antenna: Antenna) {
   claim if fails { identical(self, old self) } else { is_replaced(old self, self, piece, antenna) }
 
   match piece {
-    :leased(id) => {
-      tenant = @current.mast.leases.get(id)?.tenant else fail Refusal.unknown
-      @current.mast.mount(id, Lease { tenant, antenna })
+    :mounted(id) => {
+      tenant = @current.mast.mountings.get(id)?.tenant else fail Refusal.unknown
+      @current.mast.mount(id, Mounting { tenant, antenna })
     }
     :newcomer => @newcomer.antenna = antenna
   }
@@ -221,8 +221,8 @@ pub fn Workbook.move_antenna(edit self, piece: Piece, face: Face, foot: Foot) {
 // The newcomer may ask for any spot, since it's priced at the nearest free one.
 spec fn can_have(workbook: Workbook, piece: Piece, antenna: Antenna) -> Bool {
   match piece {
-    :leased(id) =>
-      workbook.current.mast.leases.has(id) and is_free(workbook.current.mast, id, antenna)
+    :mounted(id) =>
+      workbook.current.mast.mountings.has(id) and is_free(workbook.current.mast, id, antenna)
     :newcomer => true
   }
 }
@@ -242,10 +242,11 @@ spec fn is_replaced(before: Workbook, after: Workbook, piece: Piece, antenna: An
         before.newcomer
       })
     and every id: Id {
-      if piece == Piece.leased(id) {
-        earlier.leases.get(id) is some(lease) and later.leases.get(id) == Lease { ..lease, antenna }
+      if piece == Piece.mounted(id) {
+        earlier.mountings.get(id) is some(mounted)
+          and later.mountings.get(id) == Mounting { ..mounted, antenna }
       } else {
-        later.leases.get(id) == earlier.leases.get(id)
+        later.mountings.get(id) == earlier.mountings.get(id)
       }
     }
 }
@@ -254,28 +255,30 @@ spec fn is_replaced(before: Workbook, after: Workbook, piece: Piece, antenna: An
 // shorter if no gap is that long, since the owner can choose its size only once it's on the mast.
 pub fn Workbook.add_antenna(edit self, tenant: Id) {
   spec before = old @current.mast
-  spec new_id = before.new_lease_id()
+  spec new_id = before.new_mounting_id()
 
   // A tenant is turned away only if there isn't a free meter on any face.
   claim succeeds == (before.tenants.any(it => it.id == tenant) and has_a_free_meter(before, new_id))
   claim if fails {
     identical(self, old self)
   } else {
-    @current.mast.leases.get(new_id)?.tenant == tenant
+    @current.mast.mountings.get(new_id)?.tenant == tenant
   }
 
   claim every id: Id {
-    id == new_id or @current.mast.leases.get(id) == before.leases.get(id)
+    id == new_id or @current.mast.mountings.get(id) == before.mountings.get(id)
   }
 
   claim identical(@saved, old @saved)
-  claim every id, lease in old @current.mast.leases { @current.mast.leases.get(id) == lease }
+  claim every id, mounted in old @current.mast.mountings {
+    @current.mast.mountings.get(id) == mounted
+  }
 
   edit mast = @current.mast
-  id = mast.new_lease_id()
+  id = mast.new_mounting_id()
   wanted = mast.antennas_of(tenant).last() else Antenna(:phone, :front, 0)
   antenna = spots.cut_to_fit(mast, id, wanted) else fail Refusal.no_room
-  mast.mount(id, Lease { tenant, antenna })
+  mast.mount(id, Mounting { tenant, antenna })
 }
 
 pub fn Workbook.rename_tenant(edit self, id: Id, typed: Str) {
@@ -293,7 +296,8 @@ pub fn Workbook.rename_tenant(edit self, id: Id, typed: Str) {
     before.has(tenant) or not passes_for_owner(tenant.name)
   }
 
-  claim identical(@saved, old @saved) and identical(@current.mast.leases, old @current.mast.leases)
+  claim identical(@saved, old @saved)
+    and identical(@current.mast.mountings, old @current.mast.mountings)
   claim @current.mast.sections == old @current.mast.sections
     and @current.blend == old @current.blend
 
@@ -371,7 +375,7 @@ pub fn Workbook.replace_mast(edit self, replacement: Replacement, parting: Parti
     match replacement {
       :saved(saved) => @current == saved.arrangement and @newcomer == before.newcomer
       :empty => not has_tenants_or_costs(@current.mast)
-        and @current.mast.leases.is_empty()
+        and @current.mast.mountings.is_empty()
         and @current.blend == before.current.blend
     }
   }

@@ -58,18 +58,18 @@ test "the next newcomer isn't taken for one that was signed and saved without a 
   newcomer = Newcomer { name: "Newcomer", antenna: Antenna(:phone, :left, 0) }
   today = Arrangement { mast: three_tenants(), blend: Blend.only(:wind) }
   var workbook = Workbook { current: today, newcomer }
-  workbook.sign_newcomer(workbook.draft_lease())
+  workbook.sign_newcomer(workbook.quote_to_sign())
   workbook.save_current("")
   workbook.current = today
-  workbook.sign_newcomer(workbook.draft_lease())
+  workbook.sign_newcomer(workbook.quote_to_sign())
   expect workbook.newcomer.name == "Newcomer 3"
 }
 
 test "a lease isn't signed if its price has changed since it was agreed" {
   var workbook = example.workbook()
-  lease = workbook.draft_lease()
+  quote = workbook.quote_to_sign()
   workbook.current.blend = Blend.only(:power)
-  expect workbook.sign_newcomer(lease) fails Refusal.not_agreed
+  expect workbook.sign_newcomer(quote) fails Refusal.not_agreed
 }
 
 test "agreeing to give up one mast doesn't give up another" {

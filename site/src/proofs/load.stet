@@ -1,12 +1,12 @@
 part of load
 
-proof fn has_the_same_sum(a: Mast, b: Mast, id: Id, other: Id, f: fn(Lease) -> Int) {
+proof fn has_the_same_sum(a: Mast, b: Mast, id: Id, other: Id, f: fn(Mounting) -> Int) {
   require differ_only_in(a, b, id) and other != id
-  claim a.leases.values().filter(lease => lease.tenant == other).sum(f)
-    == b.leases.values().filter(lease => lease.tenant == other).sum(f)
+  claim a.mountings.values().filter(mounted => mounted.tenant == other).sum(f)
+    == b.mountings.values().filter(mounted => mounted.tenant == other).sum(f)
 
-  in_a = a.leases.entry_list().filter(entry => entry.value.tenant == other)
-  in_b = b.leases.entry_list().filter(entry => entry.value.tenant == other)
+  in_a = a.mountings.entry_list().filter(entry => entry.value.tenant == other)
+  in_b = b.mountings.entry_list().filter(entry => entry.value.tenant == other)
   prove every entry in in_a { in_b.has(entry) }
   prove every entry in in_b { in_a.has(entry) }
   prove every later in 0..in_a.size {
@@ -18,9 +18,9 @@ proof fn has_the_same_sum(a: Mast, b: Mast, id: Id, other: Id, f: fn(Lease) -> I
   }
 
   same_items_have_the_same_sum(in_a, in_b, entry => f(entry.value))
-  prove a.leases.values().filter(lease => lease.tenant == other).sum(f)
+  prove a.mountings.values().filter(mounted => mounted.tenant == other).sum(f)
     == in_a.sum(entry => f(entry.value))
-  prove b.leases.values().filter(lease => lease.tenant == other).sum(f)
+  prove b.mountings.values().filter(mounted => mounted.tenant == other).sum(f)
     == in_b.sum(entry => f(entry.value))
 }
 
@@ -76,9 +76,9 @@ proof fn is_the_same_load(a: Mast, b: Mast, id: Id, in_a: Load, in_b: Load) {
     b,
     id,
     other,
-    lease => lease.antenna.area.units * (2 * lease.antenna.foot + lease.antenna.length),
+    mounted => mounted.antenna.area.units * (2 * mounted.antenna.foot + mounted.antenna.length),
   )
-  has_the_same_sum(a, b, id, other, lease => lease.antenna.power.units)
+  has_the_same_sum(a, b, id, other, mounted => mounted.antenna.power.units)
   prove every section in 0..a.sections.size {
     reaches(a, section, other) == reaches(b, section, other)
   }
