@@ -24,9 +24,6 @@ pub table Face | label: Str {
   right        | "Right"
 }
 
-// An antenna is by itself on its own face, or is one of three like ones at the same height.
-pub type Spread = one_face | all_faces
-
 // The kind decides how an antenna is drawn, and what size a new one is. It has no part in the bill.
 pub table Kind | label: Str     | length: Length | area: Area | power: Power {
   television   | "TV panels"    | 12             | 6          | 20
@@ -40,12 +37,6 @@ pub Antenna is Json
 
 pub fn Antenna.new(kind: Kind, face: Face, foot: Foot) -> Antenna {
   Antenna { kind, face, foot, length: kind.length, area: kind.area, power: kind.power }
-}
-
-// An antenna whose figures are still those of a new one takes the other kind's figures too.
-pub fn Antenna.as_kind(self, kind: Kind) -> Antenna {
-  is_untouched = self == Antenna(@kind, @face, @foot)
-  if is_untouched { Antenna(kind, @face, @foot) } else { Antenna { ..self, kind } }
 }
 
 pub fn Antenna.top(self) -> Int { @foot + @length }

@@ -4,6 +4,7 @@ import test_tabs { BrowserTab, css, open_tab, role }
 import ./antenna { Antenna, max_area, max_foot, max_length, max_power }
 import ./helpers { dearest_mast, rent }
 import ./page_helpers { enter, open_on_touch_screen, stored_workbook, yearly_cost }
+import ./rig { Rig }
 import ./screen { Tab }
 import ./workbook { Workbook }
 import ./example
@@ -195,8 +196,7 @@ fn widest_workbook() -> Workbook {
   rent(edit mast, "W".repeat(40), [antenna])
   var workbook = example.workbook()
   workbook.current.mast = mast
-  workbook.newcomer.antenna = Antenna { ..antenna, foot: max_foot }
-  workbook.newcomer.spread = :all_faces
+  workbook.set_newcomers_rig(Rig { ..Rig.of(antenna), faces: :all_three, foot: max_foot })
   workbook
 }
 

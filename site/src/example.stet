@@ -3,13 +3,13 @@ import ./antenna { Antenna }
 import ./arrangement { Arrangement }
 import ./blend { Blend }
 import ./mast { Cost, Id, Mounting, Mast, Section }
-import ./what_if { Newcomer }
+import ./newcomer { Newcomer }
 import ./workbook { Saved, Workbook }
 
 const section_costs: List<Cost> = [118_400, 76_250, 64_800, 58_300, 52_150, 46_100]
 
 pub fn workbook() -> Workbook {
-  newcomer = Newcomer { name: "Arara Telecom", antenna: Antenna(:phone, :right, 104) }
+  newcomer = Newcomer("Arara Telecom", Antenna(:phone, :right, 104))
   current = arrangement()
   saved: List<Saved> = [
     Saved { name: "This year's leases", arrangement: current },

@@ -6,6 +6,7 @@ import ./mast {
   Cost, Id, Mounting, Mast, Section, SectionHeight, max_cost, max_section_height, max_sections,
 }
 import ./month { Term }
+import ./rig { Rig }
 import ./sharing { Sharing, share }
 
 pub fn bare_mast(costs: [Cost], section_height: SectionHeight = 10) -> Mast {
@@ -32,6 +33,14 @@ pub fn antenna_at(
   power: Power = 1,
 ) -> Antenna {
   Antenna { kind: :phone, face, foot, length, area, power }
+}
+
+pub fn rig_at(face: Face, foot: Foot, length: Length = 2) -> Rig {
+  Rig.of(antenna_at(face, foot, length: length))
+}
+
+pub fn three_at(foot: Foot, length: Length = 2) -> Rig {
+  Rig { ..rig_at(:front, foot, length: length), faces: :all_three }
 }
 
 // Tenants and mountings are both numbered from 1, in the order that they're added.
@@ -97,8 +106,9 @@ pub fn Plan.build(self) -> Mast {
   for wish in @wishes {
     antenna =
       antenna_at(wish.face, wish.foot % (mast.height() - 1), area: wish.area, power: wish.power)
-    id = mast.new_mounting_id()
-    if mast.has_room(id, antenna) { mast.mount(id, Mounting { tenant: wish.tenant, antenna }) }
+    if mast.has_room(antenna) {
+      mast.mount(mast.new_mounting_id(), Mounting { tenant: wish.tenant, antenna })
+    }
   }
 
   mast

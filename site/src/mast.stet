@@ -125,19 +125,19 @@ pub fn Mast.new_mounting_id(self) -> Id {
   id
 }
 
-// Whether a mounting could have this antenna. The one that it has now is never in the way.
-pub fn Mast.has_room(self, id: Id, antenna: Antenna) -> Bool {
-  claim result == is_free(self, id, antenna)
+// The mounting that's being moved, if any, is never in the way.
+pub fn Mast.has_room(self, antenna: Antenna, moved: Id? = none) -> Bool {
+  claim result == is_free(self, antenna, moved)
 
   antenna.top() <= @height()
-    and @mountings.all((other_id, other) => other_id == id or antenna.is_clear_of(other.antenna))
+    and @mountings.all((id, other) => antenna.is_clear_of(other.antenna) or moved == id)
 }
 
 // The claims' own account of "there's room", which shares no code with `has_room`.
-pub spec fn is_free(mast: Mast, id: Id, antenna: Antenna) -> Bool {
+pub spec fn is_free(mast: Mast, antenna: Antenna, moved: Id?) -> Bool {
   antenna.foot + antenna.length <= mast.sections.sum(section => section.height)
-    and every other_id, other in mast.mountings {
-      other_id == id or not share_a_meter(antenna, other.antenna)
+    and every id, other in mast.mountings {
+      moved == id or not share_a_meter(antenna, other.antenna)
     }
 }
 
@@ -148,7 +148,7 @@ spec fn share_a_meter(a: Antenna, b: Antenna) -> Bool {
 // Puts an antenna on the mast, in place of the one that this mounting had, if any.
 pub fn Mast.mount(edit self, id: Id, mounted: Mounting) {
   spec is_tenant = any tenant in old @tenants { tenant.id == mounted.tenant }
-  claim succeeds == (is_tenant and is_free(old self, id, mounted.antenna))
+  claim succeeds == (is_tenant and is_free(old self, mounted.antenna, id))
   claim if fails { identical(self, old self) } else { @mountings.get(id) == mounted }
   claim every other: Id {
     other == id or @mountings.get(other) == (old @mountings).get(other)

@@ -1,6 +1,7 @@
 // Moving an antenna on the side view, by dragging it or by the arrow keys.
 import ./antenna { Antenna, Face, Foot }
 import ./desk
+import ./rig { Rig }
 import ./spots
 import ./workbook { Piece }
 
@@ -43,19 +44,14 @@ pub fn drag(move: PointerEvent) {
 
   mast = desk.today.mast
   meters = (up / move.height * F64(mast.height())).round().to_int() else return
-  wanted = start.foot + meters
-  antenna = desk.workbook.antenna_of(start.piece) else return let_go()
-  spread = desk.workbook.spread_of(start.piece)
-  face = match spread {
-    :one_face => face_beside(start.face, (across / pixels_per_face).round().to_int_clamped(-2, 2))
-    // They may be drawn away from the height that was asked for, which a sideways drag has to keep.
-    :all_faces if meters == 0 => return desk.drop_preview()
-    :all_faces => antenna.face
-  }
+  rig = desk.workbook.rig_of(start.piece) else return let_go()
+  if is_ignored(rig, meters) { return desk.drop_preview() }
 
-  id = desk.workbook.mounting_id_of(start.piece)
-  moved = spots.on_face(mast, id, antenna, face, wanted, spread) else return
-  desk.preview(workbook => workbook.move_antenna(start.piece, moved.face, moved.foot))
+  face = face_beside(start.face, (across / pixels_per_face).round().to_int_clamped(-2, 2))
+  moved = start.piece.mounting()
+  foot =
+    spots.nearest_foot(mast, rig.turned_to(face), start.foot + meters, moved: moved) else return
+  desk.preview(workbook => workbook.move_piece(start.piece, face, foot))
 }
 
 pub fn drop(release: PointerEvent) {
@@ -69,33 +65,38 @@ pub fn let_go() {
   desk.drop_preview()
 }
 
+// `drawn` is the antenna that has the focus. The newcomer's may be away from where it asked to be.
 pub fn press(piece: Piece, drawn: Antenna, key: KeyEvent) {
   if key.ctrl or key.alt or key.meta { return }
-  mast = desk.today.mast
-  id = desk.workbook.mounting_id_of(piece)
-  spread = desk.workbook.spread_of(piece)
-
-  // It makes no difference which of three has the focus.
-  face = if spread == :all_faces { desk.workbook.newcomer.antenna.face } else { drawn.face }
-  antenna = Antenna { ..drawn, face }
   step = if key.shift { long_step } else { 1 }
-  found = match key.key {
-    "ArrowUp" => spots.nudged(mast, id, antenna, step, spread)
-    "ArrowDown" => spots.nudged(mast, id, antenna, -step, spread)
-    "ArrowLeft" | "ArrowRight" if spread == :all_faces => return key.prevent_default()
-    "ArrowLeft" => spots.on_face(mast, id, antenna, face_beside(antenna.face, -1), antenna.foot)
-    "ArrowRight" => spots.on_face(mast, id, antenna, face_beside(antenna.face, 1), antenna.foot)
+  (meters_up, faces_right) = match key.key {
+    "ArrowUp" => (step, 0)
+    "ArrowDown" => (-step, 0)
+    "ArrowLeft" => (0, -1)
+    "ArrowRight" => (0, 1)
     else => return
   }
 
   key.prevent_default()
+  rig = desk.workbook.rig_of(piece) else return
+  if is_ignored(rig, meters_up) { return }
+
+  face = face_beside(drawn.face, faces_right)
+  from = Rig { ..rig.turned_to(face), foot: drawn.foot }
+  found = if meters_up == 0 {
+    spots.nearest_foot(desk.today.mast, from, drawn.foot, moved: piece.mounting())
+  } else {
+    some(spots.nudged_foot(desk.today.mast, from, meters_up, moved: piece.mounting()))
+  }
+
   let_go()
-  moved = found else return desk.refuse("There's no room for it on that face.")
-  desk.change(
-    workbook => workbook.move_antenna(piece, moved.face, moved.foot),
-    in_run: desk.Run.nudge(piece),
-  )
+  foot = found else return desk.refuse("There's no room for it on that face.")
+  desk.change(workbook => workbook.move_piece(piece, face, foot), in_run: desk.Run.nudge(piece))
 }
+
+// Three antennas move only up or down. They may be drawn away from the height that was asked for,
+// so a sideways move mustn't even put them where they're drawn.
+fn is_ignored(rig: Rig, meters_up: Int) -> Bool { rig.faces == :all_three and meters_up == 0 }
 
 fn face_beside(face: Face, steps: Int) -> Face {
   Face.all[(Int(face) + steps).clamp(0, Face.all.size - 1)]

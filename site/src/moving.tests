@@ -1,5 +1,4 @@
 import test_tabs { BrowserTab, css, open_tab }
-import ./antenna { Antenna }
 import ./blend { Blend }
 import ./page_helpers {
   cells_under, enter, newcomer_heights, newcomers_face, open_example_with_all_three,
@@ -108,9 +107,13 @@ test "a figure that's been typed is kept when the owner goes straight on to drag
 // The ways that an antenna's figures can change between its being drawn and its being dropped.
 type Meanwhile = typed | undone | in_another_tab
 
-fn stored_antenna(tab: BrowserTab, is_newcomer: Bool) -> Antenna {
+fn stored_rig(tab: BrowserTab, is_newcomer: Bool) -> Rig {
   workbook = stored_workbook(tab)
-  if is_newcomer { workbook.newcomer.antenna } else { workbook.current.mast.antennas_of(3)[0] }
+  if is_newcomer {
+    workbook.newcomer.rig()
+  } else {
+    Rig.of(workbook.current.mast.antennas_of(3)[0])
+  }
 }
 
 test "a drag changes only an antenna's spot, whatever has happened to it since it was drawn" {
@@ -124,7 +127,7 @@ test "a drag changes only an antenna's spot, whatever has happened to it since i
   other = open_tab("/")
   for it in [tab, other] { it.click(opener) }
 
-  var expected = stored_antenna(tab, is_newcomer)
+  var expected = stored_rig(tab, is_newcomer)
   for i, figure in ["Length", "Wind area", "Power"] {
     field = "{figure} of {name}"
     if meanwhile == :typed { tab.type(field, "3") }
@@ -143,9 +146,10 @@ test "a drag changes only an antenna's spot, whatever has happened to it since i
       }
     }
 
-    dropped = stored_antenna(tab, is_newcomer)
+    dropped = stored_rig(tab, is_newcomer)
     expect dropped.foot != expected.foot
-    (expected.face, expected.foot) = (dropped.face, dropped.foot)
+    expect dropped.faces != :all_three
+    (expected.faces, expected.foot) = (dropped.faces, dropped.foot)
     expect dropped == expected
   }
 }
@@ -187,7 +191,7 @@ test "dragged antennas stop beside what's in the way of any of the three" {
   tab = open_example_with_all_three()
   pull(tab, css(".antenna.newcomer.right"), -9.0)
   tab.pointer_up()
-  expect stored_workbook(tab).newcomer.antenna.foot == 98
+  expect stored_workbook(tab).newcomer.rig().foot == 98
 }
 
 test "a sideways move of the three does nothing, even if they aren't where they asked to be" {

@@ -47,4 +47,3 @@ pub spec fn is_new_name(typed: Str, tenants: [Tenant]) -> Bool {
 pub spec fn passes_for_owner(name: Str) -> Bool {
   unicode.name_key(name) == unicode.name_key(Payer.owner.label())
 }
-

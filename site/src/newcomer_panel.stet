@@ -1,13 +1,14 @@
 // Prices a newcomer's arrival, and signs it up as a tenant.
 import widgets/toasts
-import ./antenna { Antenna, Face, Foot }
-import ./antenna_fields { AntennaFields }
+import ./antenna { Foot }
+import ./antenna_fields { RigFields }
 import ./desk
 import ./entry { NameEntry }
 import ./figures { Reais }
 import ./month { Term }
 import ./parts { bar_width }
 import ./question
+import ./rig { Faces, Rig }
 import ./screen
 import ./shift_table { ShiftTable }
 import ./term_fields { TermFields }
@@ -36,14 +37,8 @@ pub view NewcomerPanel() {
           "Sign the lease"
         </button>
       </div>
-      <AntennaFields
-        name="the newcomer's antenna"
-        antenna={@newcomer.antenna}
-        spread={@newcomer.spread}
-        on.edit={set_antenna(value)}
-        on.face={choose_face(value)}
-      />
-      if @newcomer.spread == :all_faces {
+      <RigFields name="the newcomer's antenna" rig={@newcomer.rig()} on.edit={set_rig(value)}/>
+      if @newcomer.rig().faces == :all_three {
         <small class="muted">
           "One antenna on each face. Wind area and power are for each antenna."
         </small>
@@ -57,9 +52,12 @@ pub view NewcomerPanel() {
 }
 
 view Offer(arrival: Arrival) {
-  spot = arrival.antenna
+  spot = arrival.rig
   price = arrival.price.total()
-  faces = if arrival.spread == :all_faces { "all three faces" } else { "the {spot.face.name} face" }
+  faces = match spot.faces {
+    :one(face) => "the {face.name} face"
+    :all_three => Text("all three faces")
+  }
 
   <hgroup class="headline">
     <h3>
@@ -70,7 +68,7 @@ view Offer(arrival: Arrival) {
     </p>
     <p class="verdict">{verdict(arrival.shifts)}</p>
   </hgroup>
-  if spot != @newcomer.antenna {
+  if spot != @newcomer.rig() {
     <p class="alert" role="status">
       "That spot isn't free, so this is the price at {spot.foot} to {spot.top()} m on {faces}."
     </p>
@@ -86,13 +84,13 @@ view RateCard(offered: Arrival) {
 
   <h3 class="rates-title">"Its price at other heights"</h3>
   <div class="rates color-{offered.price.tenant.color}">
-    for arrival in reverse @arrivals key arrival.antenna.foot {
+    for arrival in reverse @arrivals key arrival.rig.foot {
       <button
         class="plain rate"
-        aria-pressed={arrival.antenna == offered.antenna}
-        on.click={move_to(arrival.antenna.face, arrival.antenna.foot)}
+        aria-pressed={arrival.rig == offered.rig}
+        on.click={move_to(arrival.rig.faces, arrival.rig.foot)}
       >
-        <span>"Up to {arrival.antenna.top()} m"</span>
+        <span>"Up to {arrival.rig.top()} m"</span>
         <span><i style.width="{bar_width(arrival.price.total(), @highest)}%"></i></span>
         <b>{figures.money(arrival.price.total())}</b>
       </button>
@@ -104,16 +102,10 @@ fn rename(name: Str) { desk.change(workbook => workbook.rename_newcomer(name)) }
 
 fn set_term(term: Term) { desk.change(workbook => workbook.newcomer.term = term) }
 
-fn set_antenna(antenna: Antenna) {
-  desk.change(workbook => workbook.set_antenna(:newcomer, antenna))
-}
+fn set_rig(rig: Rig) { desk.change(workbook => workbook.set_newcomers_rig(rig)) }
 
-fn choose_face(choice: Face?) {
-  desk.change(workbook => workbook.newcomer.choose_face(choice))
-}
-
-fn move_to(face: Face, foot: Foot) {
-  desk.change(workbook => workbook.move_antenna(:newcomer, face, foot))
+fn move_to(faces: Faces, foot: Foot) {
+  desk.change(workbook => workbook.move_newcomer(faces, foot))
 }
 
 action sign() {

@@ -8,13 +8,13 @@ import ./example
 import ./helpers { antenna_at, three_tenants, uneven_mast }
 import ./mast { Mast }
 import ./month { Term }
-import ./what_if { Newcomer }
+import ./newcomer { Newcomer }
 import ./workbook { Saved, Workbook }
 
 pub const usual_blend = Blend { height: 50, wind: 30, power: 20 }
 
 fn workbook_of(mast: Mast, blend: Blend) -> Workbook {
-  newcomer = Newcomer { name: "Davi", antenna: antenna_at(:left, 33, length: 4, power: 10) }
+  newcomer = Newcomer("Davi", antenna_at(:left, 33, length: 4, power: 10))
   Workbook { current: Arrangement { mast, blend }, newcomer }
 }
 

@@ -116,10 +116,12 @@ view Frame(title: Str, children: view(), choices: view()) {
 }
 
 view Terms(quote: Arrival) {
-  antenna = quote.antenna
+  rig = quote.rig
   term = quote.price.tenant.term
-  is_three = quote.spread == :all_faces
-  apiece = if is_three { " each" } else { "" }
+  (faces, apiece) = match rig.faces {
+    :one(face) => (face.label, "")
+    :all_three => ("Three antennas, one on each face", " each")
+  }
 
   <dl class="terms">
     <dt>"Tenant"</dt>
@@ -127,15 +129,13 @@ view Terms(quote: Arrival) {
     <dt>"Months"</dt>
     <dd>{term.label()}</dd>
     <dt>"Face"</dt>
-    <dd>
-      {if is_three { "Three antennas, one on each face" } else { antenna.face.label }}
-    </dd>
+    <dd>{faces}</dd>
     <dt>"Heights"</dt>
-    <dd>"{antenna.foot} to {antenna.top()} m"</dd>
+    <dd>"{rig.foot} to {rig.top()} m"</dd>
     <dt>"Wind area"</dt>
-    <dd>"{figures.measure(antenna.area)} m²{apiece}"</dd>
+    <dd>"{figures.measure(rig.area)} m²{apiece}"</dd>
     <dt>"Power"</dt>
-    <dd>"{figures.measure(antenna.power)} kW{apiece}"</dd>
+    <dd>"{figures.measure(rig.power)} kW{apiece}"</dd>
     <dt>
       {if term == whole_year { "Yearly price" } else { "Price for its months" }}
     </dt>

@@ -32,9 +32,9 @@ fn as_it_is() -> Scene {
 
 fn with_newcomer() -> Scene? {
   arrival = desk.workbook.arrival_at(desk.today) catch _ { return none }
-  advice = match arrival.spread {
-    :one_face => "Drag its antenna to price another spot."
-    :all_faces => "Drag any of its antennas to price another height."
+  advice = match arrival.rig.faces {
+    :one(_) => "Drag its antenna to price another spot."
+    :all_three => "Drag any of its antennas to price another height."
   }
 
   Scene {

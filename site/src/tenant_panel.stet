@@ -113,12 +113,7 @@ view AntennaRow(id: Id, name: Str) {
   mounted = desk.today.mast.mountings.get(id) else return
 
   <li>
-    <AntennaFields
-      name={name}
-      antenna={mounted.antenna}
-      on.edit={set_antenna(id, value)}
-      on.face={if value is some(face) { set_antenna(id, Antenna { ..mounted.antenna, face }) }}
-    />
+    <AntennaFields name={name} antenna={mounted.antenna} on.edit={set_antenna(id, value)}/>
     <button class="ghost icon" aria-label="Remove {name}" on.click={remove_antenna(id)}>
       <Icon name={icons.trash_2}/>
     </button>
@@ -128,7 +123,7 @@ view AntennaRow(id: Id, name: Str) {
 fn add_antenna(tenant: Id) { desk.change(workbook => workbook.add_antenna(tenant)) }
 
 fn set_antenna(id: Id, antenna: Antenna) {
-  desk.change(workbook => workbook.set_antenna(:mounted(id), antenna))
+  desk.change(workbook => workbook.set_antenna(id, antenna))
 }
 
 fn remove_antenna(id: Id) { desk.change(workbook => workbook.current.mast.unmount(id)) }

@@ -1,33 +1,14 @@
 // What would happen to the bills if a newcomer joined, or the largest tenant left.
-import json { Json }
-import ./antenna { Antenna, Face, Foot, Spread }
+import ./antenna { Face, Foot }
 import ./arrangement { Arrangement }
 import ./billing { Billing, bill_month, is_billed }
 import ./figures { Reais }
 import ./mast { Id, Mounting, Mast, Refusal, is_added, is_without, max_tenants }
-import ./month { Term, whole_year }
+import ./newcomer { Newcomer }
 import ./payer { Payer, is_same_payer }
+import ./rig { Rig, is_like, is_same_elsewhere, placed, takes_face }
 import ./sharing { Bill, centavos }
-import ./spots { are_free, has_no_room, is_first_free_face, is_nearest_spot }
-
-// A company that's asking for space. Its antenna is where it would like it to be. If that's spread
-// over all faces, the antenna stands for each of the three, and its own face doesn't count.
-pub data Newcomer {
-  name: Text,
-  antenna: Antenna,
-  term: Term = whole_year,
-  spread: Spread = :one_face,
-}
-
-pub Newcomer is Json
-
-// None stands for all three.
-pub fn Newcomer.choose_face(edit self, choice: Face?) {
-  match choice {
-    some(face) => (@spread, @antenna.face) = (:one_face, face)
-    none => @spread = :all_faces
-  }
-}
+import ./spots { fits, has_no_room, is_first_free_face, is_nearest_spot }
 
 // How one payer's bill differs between two billings.
 pub data Shift { payer: Payer, before: Reais, after: Reais }
@@ -81,9 +62,8 @@ pub spec fn compares(shifts: [Shift], before: Billing, after: Billing) -> Bool {
 pub data Arrival {
   joined: Arrangement,
 
-  // The newcomer's antenna, or each of its three, at the free spot nearest to the one it wanted.
-  antenna: Antenna,
-  spread: Spread,
+  // It's at the free spot that's nearest to the one that the newcomer wanted.
+  rig: Rig,
   price: Bill,
   shifts: List<Shift>,
 }
@@ -111,7 +91,7 @@ pub fn arrival(today: Arrangement, newcomer: Newcomer, id: Id) -> Arrival {
   // A quote for three never settles for fewer, and a quote for one never has more.
   claim if succeeds {
     result.joined.mast.mountings.size - today.mast.mountings.size
-      == if newcomer.spread == :all_faces { 3 } else { 1 }
+      == if newcomer.rig().faces == :all_three { 3 } else { 1 }
   }
 
   // The price is the bill that the newcomer would really get.
@@ -119,54 +99,51 @@ pub fn arrival(today: Arrangement, newcomer: Newcomer, id: Id) -> Arrival {
   claim if succeeds { result.joined.billing().bill_of(id) == result.price }
 
   var joined = copy today
-  spread = newcomer.spread
-  antenna = spots.on_any_face(today.mast, today.mast.new_mounting_id(), newcomer.antenna, spread)
-    else fail if spread == :all_faces { Refusal.no_room_for_three } else { Refusal.no_room }
+  wanted = newcomer.rig()
+  rig = spots.nearest_spot(today.mast, wanted)
+    else fail if wanted.faces == :all_three { Refusal.no_room_for_three } else { Refusal.no_room }
   joined.mast.add_tenant(id, newcomer.name, term: newcomer.term)
-  mount_each(edit joined.mast, id, antenna, spread)
+  mount_each(edit joined.mast, id, rig)
 
   after = joined.billing()
   price = after.bill_of(id) else panic("every tenant gets a bill")
-  Arrival { joined, antenna, spread, price, shifts: shifts(today.billing(), after) }
+  Arrival { joined, rig, price, shifts: shifts(today.billing(), after) }
 }
 
 // Each antenna gets a mounting of its own, so nothing ties three together once they're signed.
-fn mount_each(edit mast: Mast, tenant: Id, antenna: Antenna, spread: Spread) {
+fn mount_each(edit mast: Mast, tenant: Id, rig: Rig) {
   proved require mast.tenants.any(it => it.id == tenant)
   proved require every _, mounted in mast.mountings { mounted.tenant != tenant }
-  proved require any id: Id {
-    not mast.mountings.has(id) and are_free(mast, id, antenna, spread)
-  }
-
+  proved require fits(mast, rig)
   claim succeeds
   claim mast.sections == old mast.sections and mast.tenants == old mast.tenants
-  claim rents_just(mast, tenant, antenna, spread) and only_adds_mountings(old mast, mast, tenant)
-  claim mast.mountings.size - old mast.mountings.size == if spread == :all_faces { 3 } else { 1 }
+  claim rents_just(mast, tenant, rig) and only_adds_mountings(old mast, mast, tenant)
+  claim mast.mountings.size - old mast.mountings.size == if rig.faces == :all_three { 3 } else { 1 }
 
   for done, face in Face.all {
     invariant mast.sections == old mast.sections and mast.tenants == old mast.tenants
-    invariant mast.mountings.size - old mast.mountings.size
-      == if spread == :all_faces { done } else if Int(antenna.face) < done { 1 } else { 0 }
-
-    invariant every other: Face {
-      rents_on_face(mast, tenant, other)
-        == (Int(other) < done and (spread == :all_faces or other == antenna.face))
+    invariant mast.mountings.size - old mast.mountings.size == match rig.faces {
+      :one(own) => if Int(own) < done { 1 } else { 0 }
+      :all_three => done
     }
 
-    if spread == :all_faces or face == antenna.face {
-      mast.mount(mast.new_mounting_id(), Mounting { tenant, antenna: Antenna { ..antenna, face } })
+    invariant every other: Face {
+      rents_on_face(mast, tenant, other) == (Int(other) < done and takes_face(rig, other))
+    }
+
+    if rig.faces.has(face) {
+      mast.mount(mast.new_mounting_id(), Mounting { tenant, antenna: rig.antenna_on(face) })
     }
   }
 }
 
 // The mast has all the tenants that it can take, or no gap for what this one asks for.
 pub spec fn is_full(mast: Mast, newcomer: Newcomer) -> Bool {
-  mast.tenants.size == max_tenants
-    or has_no_room(mast, mast.new_mounting_id(), newcomer.antenna, newcomer.spread)
+  mast.tenants.size == max_tenants or has_no_room(mast, newcomer.rig())
 }
 
 pub spec fn is_nearest_offer(found: Arrival, mast: Mast, newcomer: Newcomer) -> Bool {
-  is_nearest_spot(mast, mast.new_mounting_id(), newcomer.antenna, found.antenna, newcomer.spread)
+  is_nearest_spot(mast, newcomer.rig(), found.rig)
 }
 
 // One tenant and its antennas are added, and all else is as it was given.
@@ -176,10 +153,8 @@ pub spec fn is_arrival(found: Arrival, today: Arrangement, newcomer: Newcomer, i
   found.joined.blend == today.blend
     and after.sections == before.sections
     and is_added(before.tenants, after.tenants, id, newcomer.name, newcomer.term)
-    and found.antenna
-      == Antenna { ..newcomer.antenna, face: found.antenna.face, foot: found.antenna.foot }
-    and found.spread == newcomer.spread
-    and rents_just(after, id, found.antenna, newcomer.spread)
+    and is_same_elsewhere(found.rig, newcomer.rig())
+    and rents_just(after, id, found.rig)
     and only_adds_mountings(before, after, id)
 }
 
@@ -190,17 +165,11 @@ spec fn only_adds_mountings(before: Mast, after: Mast, tenant: Id) -> Bool {
     }
 }
 
-// The tenant has this antenna, or one like it on each face, and no other. It can't have one of them
-// twice, since those would overlap.
-pub spec fn rents_just(mast: Mast, tenant: Id, antenna: Antenna, spread: Spread) -> Bool {
-  (every _, mounted in mast.mountings {
-    if mounted.tenant == tenant {
-      mounted.antenna == Antenna { ..antenna, face: mounted.antenna.face }
-    }
-  })
-    and every face: Face {
-      rents_on_face(mast, tenant, face) == (spread == :all_faces or face == antenna.face)
-    }
+// The tenant has the rig's antennas, and no other. It can't have one of them twice, since those
+// would overlap.
+pub spec fn rents_just(mast: Mast, tenant: Id, rig: Rig) -> Bool {
+  (every _, mounted in mast.mountings { mounted.tenant != tenant or is_like(mounted.antenna, rig) })
+    and every face: Face { rents_on_face(mast, tenant, face) == takes_face(rig, face) }
 }
 
 spec fn rents_on_face(mast: Mast, tenant: Id, face: Face) -> Bool {
@@ -225,9 +194,7 @@ pub fn arrivals_by_section(today: Arrangement, newcomer: Newcomer, id: Id) -> Li
 
   // Each is just what the newcomer is quoted once it has moved there.
   claim every offer in result {
-    if arrival(today, Newcomer { ..newcomer, antenna: offer.antenna }, id) returns quote {
-      offer == quote
-    }
+    if arrival(today, newcomer.asking_for(offer.rig), id) returns quote { offer == quote }
   }
 
   // No section has two, since the base of one lies between any offer and the next.
@@ -239,43 +206,26 @@ pub fn arrivals_by_section(today: Arrangement, newcomer: Newcomer, id: Id) -> Li
   }
 
   // It keeps its own face if that's free there, and otherwise takes the first that is.
-  claim every offer in result {
-    is_first_free_face(
-      today.mast,
-      today.mast.new_mounting_id(),
-      newcomer.antenna,
-      offer.antenna,
-      newcomer.spread,
-    )
-  }
+  claim every offer in result { is_first_free_face(today.mast, newcomer.rig(), offer.rig) }
 
   mast = today.mast
   var found = List<Arrival>()
   for position, section in mast.sections {
     invariant every offer in found {
-      offer.antenna.top() <= mast.sections[..position].sum(it => it.height)
+      offer.rig.top() <= mast.sections[..position].sum(it => it.height)
     }
 
     invariant every offer in found {
-      if arrival(today, Newcomer { ..newcomer, antenna: offer.antenna }, id) returns quote {
-        offer == quote
-      }
+      if arrival(today, newcomer.asking_for(offer.rig), id) returns quote { offer == quote }
     }
 
     invariant every lower in 0..position { is_offered(found, mast, newcomer, lower) }
 
     base = mast.base_of(position)
     top = base + section.height
-    antenna = spots.highest_ending_in(
-      mast,
-      mast.new_mounting_id(),
-      newcomer.antenna,
-      base,
-      top,
-      newcomer.spread,
-    ) else continue
-    there = arrival(today, Newcomer { ..newcomer, antenna }, id) catch _ { continue }
-    prove there.antenna == antenna
+    rig = spots.highest_ending_in(mast, newcomer.rig(), base, top) else continue
+    there = arrival(today, newcomer.asking_for(rig), id) catch _ { continue }
+    prove there.rig == rig
     found.push(there)
   }
 
@@ -284,7 +234,7 @@ pub fn arrivals_by_section(today: Arrangement, newcomer: Newcomer, id: Id) -> Li
 
 spec fn is_in_a_higher_section(mast: Mast, lower: Arrival, higher: Arrival) -> Bool {
   any position in 0..mast.sections.size {
-    lower.antenna.top() <= mast.sections[..position].sum(it => it.height) < higher.antenna.top()
+    lower.rig.top() <= mast.sections[..position].sum(it => it.height) < higher.rig.top()
   }
 }
 
@@ -294,10 +244,9 @@ spec fn is_offered(offers: [Arrival], mast: Mast, newcomer: Newcomer, position: 
 
   mast.tenants.size == max_tenants or every face: Face {
     every foot: Foot {
-      placed = Antenna { ..newcomer.antenna, face, foot }
-      if base < placed.top() <= top
-          and are_free(mast, mast.new_mounting_id(), placed, newcomer.spread) {
-        any offer in offers { placed.top() <= offer.antenna.top() <= top }
+      there = placed(newcomer.rig(), face, foot)
+      if base < there.top() <= top and fits(mast, there) {
+        any offer in offers { there.top() <= offer.rig.top() <= top }
       }
     }
   }

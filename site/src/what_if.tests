@@ -1,6 +1,8 @@
-import ./antenna { Face }
+import ./antenna { Antenna }
 import ./blend { Blend }
-import ./helpers { DatedPlan, Plan, antenna_at, bare_mast, rent, three_tenants, uneven_mast }
+import ./helpers {
+  DatedPlan, Plan, antenna_at, bare_mast, rent, rig_at, three_at, three_tenants, uneven_mast,
+}
 import ./month { Month }
 
 fn by_height() -> Arrangement {
@@ -12,24 +14,24 @@ fn changes(shifts: [Shift]) -> List<(Text, Reais)> {
 }
 
 test "a newcomer at the top shares every section, and takes the empty one off the owner" {
-  found = arrival(by_height(), Newcomer { name: "Davi", antenna: antenna_at(:left, 35) }, 4)
+  found = arrival(by_height(), Newcomer("Davi", antenna_at(:left, 35)), 4)
   expect found.price.total() == 225 + 200 + 200 + 100
   expect changes(found.shifts) == [("Ana", -375), ("Bia", -175), ("Caio", -75), ("Owner", -100)]
 }
 
 test "a newcomer whose spot is taken goes to another face" {
-  found = arrival(by_height(), Newcomer { name: "Davi", antenna: antenna_at(:front, 25) }, 4)
-  expect found.antenna == antenna_at(:left, 25)
+  found = arrival(by_height(), Newcomer("Davi", antenna_at(:front, 25)), 4)
+  expect found.rig == rig_at(:left, 25)
 }
 
 test "a newcomer that fits nowhere is refused" {
-  too_long = Newcomer { name: "Davi", antenna: antenna_at(:left, 0, length: 31) }
+  too_long = Newcomer("Davi", antenna_at(:left, 0, length: 31))
   expect arrival(by_height(), too_long, 4) fails Refusal.no_room
 }
 
 test "the others save exactly what the newcomer pays" (blend: Blend, face: Face, foot: u8) {
   today = Arrangement { mast: three_tenants(), blend }
-  found = arrival(today, Newcomer { name: "Davi", antenna: antenna_at(face, foot % 40) }, 4)
+  found = arrival(today, Newcomer("Davi", antenna_at(face, foot % 40)), 4)
   expect found.shifts.sum(shift => shift.change()) == -found.price.total()
 }
 
@@ -50,15 +52,15 @@ test "the largest goes by the bill, and the earlier tenant wins a tie" {
 expect departure(Arrangement { mast: bare_mast([100]), blend: Blend.only(:wind) }) is none
 
 test "a newcomer is priced in each section that has room for it" {
-  long = Newcomer { name: "Davi", antenna: antenna_at(:right, 0, length: 12) }
-  prices = arrivals_by_section(by_height(), long, 4).map(it => (it.antenna.top(), it.price.total()))
+  long = Newcomer("Davi", antenna_at(:right, 0, length: 12))
+  prices = arrivals_by_section(by_height(), long, 4).map(it => (it.rig.top(), it.price.total()))
   expect prices == [(20, 425), (30, 625), (40, 725)]
 }
 
 test "on sections of unequal lengths, it's priced at the top of each" {
   today = Arrangement { mast: uneven_mast(), blend: Blend.only(:height) }
-  davi = Newcomer { name: "Davi", antenna: antenna_at(:right, 0, length: 4) }
-  prices = arrivals_by_section(today, davi, 4).map(it => (it.antenna.top(), it.price.total()))
+  davi = Newcomer("Davi", antenna_at(:right, 0, length: 4))
+  prices = arrivals_by_section(today, davi, 4).map(it => (it.rig.top(), it.price.total()))
   expect prices == [(15, 225), (20, 425), (50, 625), (60, 725)]
 }
 
@@ -68,10 +70,9 @@ test "a bar is as high as any face allows, on its own face, or else on the leftm
 
   // Nothing can end in the third section, though one can end at its base.
   rent(edit mast, "Bia", Face.all.map(face => antenna_at(face, 20, length: 10)))
-  davi = Newcomer { name: "Davi", antenna: antenna_at(:right, 0) }
+  davi = Newcomer("Davi", antenna_at(:right, 0))
   offers = arrivals_by_section(Arrangement { mast, blend: Blend.only(:height) }, davi, 3)
-  expect offers.map(it => it.antenna)
-    == [antenna_at(:left, 8), antenna_at(:front, 18), antenna_at(:right, 38)]
+  expect offers.map(it => it.rig) == [rig_at(:left, 8), rig_at(:front, 18), rig_at(:right, 38)]
 }
 
 // Rounding can move a centavo in each of the four sections, and in the wind and power pots.
@@ -94,7 +95,7 @@ test "with whole years, a newcomer's price is the others' saving, and none loses
   blend: Blend,
   antenna: Antenna,
 ) {
-  newcomer = Newcomer { name: "Eva", antenna }
+  newcomer = Newcomer("Eva", antenna)
   found = arrival(Arrangement { mast: plan.build(), blend }, newcomer, 5) catch refusal {
     expect refusal == Refusal.no_room
     return
@@ -120,9 +121,9 @@ test "with any months, a newcomer's price is the others' saving, and none loses 
 ) {
   today = Arrangement { mast: plan.build(), blend }
   found = arrival(today, newcomer, 5) catch refusal {
-    expect refusal == match newcomer.spread {
-      :one_face => Refusal.no_room
-      :all_faces => Refusal.no_room_for_three
+    expect refusal == match newcomer.rig().faces {
+      :one(_) => Refusal.no_room
+      :all_three => Refusal.no_room_for_three
     }
 
     return
@@ -137,8 +138,7 @@ test "with any months, a newcomer's price is the others' saving, and none loses 
 test "three antennas take over nobody's mounting, where a removal has left a gap in the numbers" {
   var today = by_height()
   today.mast.unmount(2)
-  found =
-    arrival(today, Newcomer { name: "Davi", antenna: antenna_at(:left, 35), spread: :all_faces }, 4)
+  found = arrival(today, Newcomer("Davi", antenna_at(:left, 35)).asking_for(three_at(35)), 4)
   expect found.joined.mast.antennas_of(4)
     == [antenna_at(:left, 35), antenna_at(:front, 35), antenna_at(:right, 35)]
   expect today.mast.mountings.all((id, mounted) => found.joined.mast.mountings.get(id) == mounted)
@@ -149,7 +149,7 @@ fn with_three_at(mast: Mast, newcomer: Newcomer, foot: Foot) -> Mast? {
   var joined = copy mast
   joined.add_tenant(5, newcomer.name, term: newcomer.term) catch _ { return none }
   for face in Face.all {
-    mounted = Mounting { tenant: 5, antenna: Antenna { ..newcomer.antenna, face, foot } }
+    mounted = Mounting { tenant: 5, antenna: Antenna { ..newcomer.rig().antenna_on(face), foot } }
     joined.mount(joined.new_mounting_id(), mounted) catch _ { return none }
   }
 
@@ -162,12 +162,8 @@ test "a quote for three is the bill for putting them up by hand, at the nearest 
   drawn: Newcomer,
 ) {
   mast = plan.build()
-  wanted: Foot = drawn.antenna.foot % (mast.height() + 10)
-  newcomer = Newcomer {
-    ..drawn,
-    antenna: Antenna { ..drawn.antenna, foot: wanted },
-    spread: :all_faces,
-  }
+  wanted: Foot = drawn.rig().foot % (mast.height() + 10)
+  newcomer = drawn.asking_for(Rig { ..drawn.rig(), faces: :all_three, foot: wanted })
 
   feet = List.filled_by(mast.height(), foot => Foot(foot)).sorted_by(foot => (foot - wanted).abs())
   by_hand = feet.filter_map(foot => with_three_at(mast, newcomer, foot))

@@ -2,7 +2,7 @@
 // methods are in the folder workbook, with a file for each job.
 import json { Json }
 import unicode
-import ./antenna { Antenna, Face, Foot, Spread }
+import ./antenna { Antenna, Face, Foot }
 import ./arrangement { Arrangement }
 import ./mast {
   Id, Mounting, Mast, Refusal, Section, Tenant, has_new_term, is_free, is_without, term_from,
@@ -11,10 +11,10 @@ import ./month { Month, Term, whole_year }
 import ./names {
   is_named, is_new_name, is_same_name, passes_for_owner, spare_name, tenant_name, unique_name,
 }
+import ./newcomer { Newcomer }
+import ./rig { Faces, Rig, placed }
 import ./spots { has_a_free_meter }
-import ./what_if {
-  Arrival, Newcomer, Shift, is_arrival, is_full, is_nearest_offer, is_priced, rents_just,
-}
+import ./what_if { Arrival, Shift, is_arrival, is_full, is_nearest_offer, is_priced, rents_just }
 
 part workbook/antennas, workbook/companies, workbook/leases, workbook/saved
 

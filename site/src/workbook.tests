@@ -31,7 +31,7 @@ test "no step hides the change of a tenant whose bill has moved" (
   steps: List<Step>,
 ) {
   set_time_limit(120s)
-  newcomer = Newcomer { name: "Eva", antenna: Antenna(:phone, :left, 0) }
+  newcomer = Newcomer("Eva", Antenna(:phone, :left, 0))
   var workbook = Workbook { current: Arrangement { mast: plan.build(), blend }, newcomer }
   workbook.save_current("")
   for i, step in steps {
@@ -55,7 +55,7 @@ test "no step hides the change of a tenant whose bill has moved" (
 }
 
 test "the next newcomer isn't taken for one that was signed and saved without a name of its own" {
-  newcomer = Newcomer { name: "Newcomer", antenna: Antenna(:phone, :left, 0) }
+  newcomer = Newcomer("Newcomer", Antenna(:phone, :left, 0))
   today = Arrangement { mast: three_tenants(), blend: Blend.only(:wind) }
   var workbook = Workbook { current: today, newcomer }
   workbook.sign_newcomer(workbook.quote_to_sign())

@@ -1,86 +1,95 @@
 // Adding, changing and moving antennas.
 part of workbook
 
-// An antenna that can be moved about.
+// What can be moved about: one of a tenant's antennas, or the newcomer's rig.
 pub type Piece = mounted(Id) | newcomer
 
-// The newcomer's is the one that it would get.
-pub fn Workbook.mounting_id_of(self, piece: Piece) -> Id {
-  match piece {
+pub fn Piece.mounting(self) -> Id? {
+  match self {
     :mounted(id) => id
-    :newcomer => @current.mast.new_mounting_id()
+    :newcomer => none
   }
 }
 
-pub fn Workbook.antenna_of(self, piece: Piece) -> Antenna? {
+pub fn Workbook.rig_of(self, piece: Piece) -> Rig? {
   match piece {
-    :mounted(id) => @current.mast.mountings.get(id)?.antenna
-    :newcomer => @newcomer.antenna
+    :mounted(id) => Rig.of(try @current.mast.mountings.get(id)?.antenna)
+    :newcomer => @newcomer.rig()
   }
 }
 
-// Only the newcomer's antennas can move together.
-pub fn Workbook.spread_of(self, piece: Piece) -> Spread {
-  if piece == :newcomer { @newcomer.spread } else { :one_face }
-}
-
-pub fn Workbook.set_antenna(edit self, piece: Piece, antenna: Antenna) {
-  claim succeeds == can_have(old self, piece, antenna)
-  claim if fails { identical(self, old self) } else { is_replaced(old self, self, piece, antenna) }
+// One of the piece's antennas goes to this spot, and any others go to the same height. A move takes
+// just a spot, so it can't bring back figures that have changed since it began.
+pub fn Workbook.move_piece(edit self, piece: Piece, face: Face, foot: Foot) {
+  spec before = old self
+  claim if fails { identical(self, before) }
+  claim match piece {
+    :mounted(id) => match before.current.mast.mountings.get(id) {
+      some(mounted) => {
+        antenna = Antenna { ..mounted.antenna, face, foot }
+        succeeds == can_have(before, id, antenna)
+          and (fails or is_replaced(before, self, id, antenna))
+      }
+      none => fails
+    }
+    :newcomer => succeeds and asks_for(before, self, placed(before.newcomer.rig(), face, foot))
+  }
 
   match piece {
     :mounted(id) => {
-      tenant = @current.mast.mountings.get(id)?.tenant else fail Refusal.unknown
-      @current.mast.mount(id, Mounting { tenant, antenna })
+      antenna = @current.mast.mountings.get(id)?.antenna else fail Refusal.unknown
+      @set_antenna(id, Antenna { ..antenna, face, foot })
     }
-    :newcomer => @newcomer.antenna = antenna
+    :newcomer => @move_newcomer(@newcomer.rig().turned_to(face).faces, foot)
   }
 }
 
-// A move takes just a spot, so it can't bring back figures that have changed since it began.
-pub fn Workbook.move_antenna(edit self, piece: Piece, face: Face, foot: Foot) {
-  spec moved = (old self).antenna_of(piece).map(antenna => Antenna { ..antenna, face, foot })
-  claim succeeds == (moved is some(antenna) and can_have(old self, piece, antenna))
-  claim if fails {
-    identical(self, old self)
-  } else {
-    moved is some(antenna) and is_replaced(old self, self, piece, antenna)
-  }
+pub fn Workbook.move_newcomer(edit self, faces: Faces, foot: Foot) {
+  claim asks_for(old self, self, Rig { ..(old @newcomer).rig(), faces, foot })
 
-  antenna = @antenna_of(piece) else fail Refusal.unknown
-  @set_antenna(piece, Antenna { ..antenna, face, foot })
+  @set_newcomers_rig(Rig { ..@newcomer.rig(), faces, foot })
 }
 
 // The newcomer may ask for any spot, since it's priced at the nearest free one.
-spec fn can_have(workbook: Workbook, piece: Piece, antenna: Antenna) -> Bool {
-  match piece {
-    :mounted(id) =>
-      workbook.current.mast.mountings.has(id) and is_free(workbook.current.mast, id, antenna)
-    :newcomer => true
-  }
+pub fn Workbook.set_newcomers_rig(edit self, rig: Rig) {
+  claim asks_for(old self, self, rig)
+
+  @newcomer = @newcomer.asking_for(rig)
 }
 
-// The piece has this antenna. It hasn't changed hands, and all else is as it was.
-spec fn is_replaced(before: Workbook, after: Workbook, piece: Piece, antenna: Antenna) -> Bool {
+// The newcomer asks for this rig, and all else is as it was.
+spec fn asks_for(before: Workbook, after: Workbook, rig: Rig) -> Bool {
+  identical(after, Workbook { ..before, newcomer: after.newcomer })
+    and after.newcomer.rig() == rig
+    and after.newcomer.name == before.newcomer.name
+    and after.newcomer.term == before.newcomer.term
+}
+
+pub fn Workbook.set_antenna(edit self, id: Id, antenna: Antenna) {
+  claim succeeds == can_have(old self, id, antenna)
+  claim if fails { identical(self, old self) } else { is_replaced(old self, self, id, antenna) }
+
+  tenant = @current.mast.mountings.get(id)?.tenant else fail Refusal.unknown
+  @current.mast.mount(id, Mounting { tenant, antenna })
+}
+
+spec fn can_have(workbook: Workbook, id: Id, antenna: Antenna) -> Bool {
+  workbook.current.mast.mountings.has(id) and is_free(workbook.current.mast, antenna, id)
+}
+
+// The mounting has this antenna. It hasn't changed hands, and all else is as it was.
+spec fn is_replaced(before: Workbook, after: Workbook, id: Id, antenna: Antenna) -> Bool {
   (earlier, later) = (before.current.mast, after.current.mast)
 
   identical(after.saved, before.saved)
     and after.current.blend == before.current.blend
     and later.sections == earlier.sections
     and later.tenants == earlier.tenants
-    and after.newcomer
-      == (if piece == :newcomer {
-        Newcomer { ..before.newcomer, antenna }
-      } else {
-        before.newcomer
-      })
-    and every id: Id {
-      if piece == Piece.mounted(id) {
-        earlier.mountings.get(id) is some(mounted)
-          and later.mountings.get(id) == Mounting { ..mounted, antenna }
-      } else {
-        later.mountings.get(id) == earlier.mountings.get(id)
-      }
+    and after.newcomer == before.newcomer
+    and (earlier.mountings.get(id) is some(mounted)
+      and later.mountings.get(id) == Mounting { ..mounted, antenna })
+    and every other: Id {
+      other == id or later.mountings.get(other) == earlier.mountings.get(other)
     }
 }
 
@@ -91,7 +100,7 @@ pub fn Workbook.add_antenna(edit self, tenant: Id) {
   spec new_id = before.new_mounting_id()
 
   // A tenant is turned away only if there isn't a free meter on any face.
-  claim succeeds == (before.tenants.any(it => it.id == tenant) and has_a_free_meter(before, new_id))
+  claim succeeds == (before.tenants.any(it => it.id == tenant) and has_a_free_meter(before))
   claim if fails {
     identical(self, old self)
   } else {
@@ -105,8 +114,7 @@ pub fn Workbook.add_antenna(edit self, tenant: Id) {
   claim identical(@saved, old @saved)
 
   edit mast = @current.mast
-  id = mast.new_mounting_id()
   wanted = mast.antennas_of(tenant).last() else Antenna(:phone, :front, 0)
-  antenna = spots.cut_to_fit(mast, id, wanted) else fail Refusal.no_room
-  mast.mount(id, Mounting { tenant, antenna })
+  antenna = spots.cut_to_fit(mast, wanted) else fail Refusal.no_room
+  mast.mount(mast.new_mounting_id(), Mounting { tenant, antenna })
 }

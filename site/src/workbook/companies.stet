@@ -94,10 +94,8 @@ pub fn Workbook.rename_newcomer(edit self, typed: Str) {
   claim succeeds == is_new_name(typed, @current.mast.tenants)
   claim if succeeds { @newcomer.name == unicode.trim(typed) }
   claim if succeeds { not passes_for_owner(@newcomer.name) }
-  claim identical(self, Workbook {
-    ..old self,
-    newcomer: Newcomer { ..old @newcomer, name: @newcomer.name },
-  })
+  claim identical(self, Workbook { ..old self, newcomer: @newcomer })
+  claim @newcomer.rig() == (old @newcomer).rig() and @newcomer.term == old @newcomer.term
 
   @newcomer.name = tenant_name(typed, @tenant_names())
 }

@@ -48,13 +48,12 @@ pub fn Workbook.sign_newcomer(edit self, agreed: Arrival) {
   // The name, months, antennas and price that the owner read are those on the mast and the bills.
   claim if succeeds {
     @current.mast.tenants.has(agreed.price.tenant)
-      and rents_just(@current.mast, agreed.price.tenant.id, agreed.antenna, agreed.spread)
+      and rents_just(@current.mast, agreed.price.tenant.id, agreed.rig)
       and @current.billing().bills.has(agreed.price)
   }
 
   claim if succeeds { not passes_for_owner(unicode.trim(agreed.price.tenant.name)) }
-  claim identical(@saved, before.saved) and @newcomer.antenna == before.newcomer.antenna
-  claim @newcomer.spread == before.newcomer.spread
+  claim identical(@saved, before.saved) and @newcomer.rig() == before.newcomer.rig()
 
   quote = @quote_to_sign()
   prove quote.joined.mast.tenants.has(quote.price.tenant)

@@ -56,7 +56,7 @@ pub fn Workbook.replace_mast(edit self, replacement: Replacement, parting: Parti
     :empty => {
       // The sliders stay, and the newcomer comes down to where the short mast can take it.
       @current.mast = Mast(Section { height: 20, cost: 0 })
-      @newcomer.antenna.foot = 0
+      @move_newcomer(@newcomer.rig().faces, 0)
     }
   }
 }
