@@ -2,25 +2,22 @@
 // remembered for Undo.
 import storage
 import extra/undo
-import widgets/toasts
 import ./blend { Blend, Method, Percent }
 import ./example
-import ./mast { Mast, Refusal }
+import ./notices
+import ./refusal { Refusal }
 import ./workbook { Piece, Workbook }
 
 // Changes that follow each other in the same run are one step for Undo.
 pub type Run = slide(Method) | nudge(Piece)
 
 const store_key = "workbook"
-const refusal_time = 5s
 
 live store = storage.slot(store_key, example.workbook(), on.outside_change: forget_history())
 
 // How often another tab has saved, even if it has taken its change back since.
 pub var outside_changes = 0
 live other_tabs = storage.watch(store_key, on.outside_change: @outside_changes += 1)
-
-pub var refusals_showing: List<Text> = []
 
 var history = undo.History<Workbook>.new(200)
 var run: Run? = none
@@ -51,7 +48,7 @@ pub fn change(
   before = copy @store.value
   var changed = copy before
   make_change(edit changed) catch refusal {
-    refuse(explain(refusal, @today.mast))
+    notices.refuse(refusal.message())
     return false
   }
 
@@ -77,7 +74,7 @@ fn save(changed: Workbook) -> ignorable Bool {
   })
 
   if not is_saved {
-    refuse("Another tab has changed the mast, so that wasn't done. This is the latest.")
+    notices.refuse("Another tab has changed the mast, so that wasn't done. This is the latest.")
   }
 
   is_saved
@@ -96,15 +93,6 @@ pub fn keep_preview() {
 }
 
 pub fn drop_preview() { @draft = none }
-
-pub action refuse(reason: Text) {
-  overlap if running
-
-  toasts.show(reason, kind: :error, duration: refusal_time)
-  @refusals_showing.push(reason)
-  await sleep(refusal_time)
-  _ = @refusals_showing.remove(0)
-}
 
 pub fn slide(method: Method, percent: Percent) {
   blend = blend_after(method, percent)
@@ -146,27 +134,4 @@ fn forget_history() {
   @run = none
   @draft = none
   @previous = none
-}
-
-pub fn explain(refusal: Refusal, on_mast: Mast) -> Text {
-  match refusal {
-    :overlap(tenant) => {
-      name = on_mast.tenant(tenant)?.name else "another tenant"
-      "That would overlap an antenna of {name} on the same face."
-    }
-    :above_the_top => "That would stick out above the top of the mast, at {on_mast.height()} m."
-    :too_short(needed) => "The mast has to reach {needed} m. Move its highest antennas down first."
-    :no_room => "There's no gap on the mast that's long enough for that antenna."
-    :no_room_for_three => "There's no height at which all three faces have room for that antenna."
-    :too_many_tenants => "A mast can have at most {mast.max_tenants} tenants."
-    :too_many_sections => "A mast can have at most {mast.max_sections} sections."
-    :last_section => "A mast needs at least one section."
-    :blank_name => "A name can't be blank."
-    :name_taken(name) => "The name “{name}” is already in use."
-    :owners_name => "“Owner” is the name of your own row in the bills, so a tenant needs another."
-    :ends_before_it_begins(first, last) =>
-      "A lease's first month, {first.label}, can't be after its last, {last.label}."
-    :not_agreed => "Something has changed since you were asked, so that wasn't done."
-    :unknown => "That's no longer on the mast."
-  }
 }

@@ -1,8 +1,8 @@
 // Fields for figures. Each reports a figure once it's complete, and not at each key, so that a
 // half-typed one never reaches the bills. One that can't be used is explained and put back.
-import ./desk
 import ./figures { Measure, Reais }
 import ./mast { Cost, max_cost }
+import ./notices
 import ./typing { TextField }
 
 view Field(text: Str, on.enter: Text, ...TextField) {
@@ -37,8 +37,8 @@ view Entry(label: Str, text: Str, widest: Str, unit: Str, on.enter: Text) {
 
 // `ways` are the figures that the owner may have meant, of those that the field would take.
 fn refuse(label: Str, rule: Str, ways: [Text]) {
-  if ways.is_empty() { return desk.refuse("{label} has to be {rule}.") }
-  desk.refuse(
+  if ways.is_empty() { return notices.refuse("{label} has to be {rule}.") }
+  notices.refuse(
     "{label} has one comma before three digits, which can be read two ways. Write {ways.join(" or ")} instead."
   )
 }

@@ -6,6 +6,7 @@ import widgets/dialog
 import widgets/toasts
 import ./desk
 import ./example
+import ./notices
 import ./question
 import ./replacing
 import ./screen
@@ -21,7 +22,7 @@ pub view FilesDialog(on.close) {
 
     text = if Files.size(file) <= max_backup_bytes { await Files.read_text(file) } else { none }
     opened = json.try_decode<Workbook>(text else "")
-      else return desk.refuse("That file isn't a backup from this page, so nothing has changed.")
+      else return notices.refuse("That file isn't a backup from this page, so nothing has changed.")
 
     if await replace_everything(opened, "Open this backup?") { await on.close() }
   }

@@ -4,6 +4,7 @@ import json { Json }
 import ./antenna { Antenna, Face }
 import ./figures { Reais }
 import ./month { Month, Term, whole_year }
+import ./refusal { Refusal }
 
 pub const max_sections = 10
 pub const min_section_height = 5
@@ -25,22 +26,6 @@ pub data Tenant { key id: Id, name: Text, color: Color, term: Term = whole_year 
 
 // One antenna on the mast, and whose it is. A tenant's lease may cover several.
 pub data Mounting { tenant: Id, antenna: Antenna }
-
-pub type Refusal =
-  | overlap(tenant: Id)
-  | above_the_top
-  | too_short(needed: Int)
-  | no_room
-  | no_room_for_three
-  | too_many_tenants
-  | too_many_sections
-  | last_section
-  | blank_name
-  | name_taken(name: Text)
-  | owners_name
-  | ends_before_it_begins(first: Month, last: Month)
-  | not_agreed
-  | unknown
 
 // The sections are in order from the ground up.
 pub type Mast {
@@ -157,10 +142,11 @@ pub fn Mast.mount(edit self, id: Id, mounted: Mounting) {
   claim @sections == old @sections and @tenants == old @tenants
 
   if not @tenants.any(tenant => tenant.id == mounted.tenant) { fail Refusal.unknown }
-  if mounted.antenna.top() > @height() { fail Refusal.above_the_top }
+  if mounted.antenna.top() > @height() { fail Refusal.above_the_top(@height()) }
   for other_id, other in @mountings {
     if other_id != id and not mounted.antenna.is_clear_of(other.antenna) {
-      fail Refusal.overlap(other.tenant)
+      name = @tenant(other.tenant)?.name else panic("every antenna has a tenant")
+      fail Refusal.overlap(name)
     }
   }
 
@@ -190,7 +176,7 @@ pub fn Mast.add_tenant(edit self, id: Id, name: Str, term: Term = whole_year) {
 
   claim @sections == old @sections and identical(@mountings, old @mountings)
 
-  if @tenants.size == max_tenants { fail Refusal.too_many_tenants }
+  if @tenants.size == max_tenants { fail Refusal.too_many_tenants(max_tenants) }
   var color: Color = 0
   while @tenants.any(tenant => tenant.color == color) { color += 1 }
   @tenants.push(Tenant { id, name, color, term })
@@ -338,7 +324,7 @@ spec fn has_spare_meters(mast: Mast, meters: Int) -> Bool {
 // The antennas stay at their heights, so the new sections have to reach them all.
 fn Mast.rebuild(edit self, take sections: List<Section>) {
   if sections.is_empty() { fail Refusal.last_section }
-  if sections.size > max_sections { fail Refusal.too_many_sections }
+  if sections.size > max_sections { fail Refusal.too_many_sections(max_sections) }
   needed = @mountings.values().map(mounted => mounted.antenna.top()).max() else 0
   if height_of(sections) < needed { fail Refusal.too_short(needed) }
   @sections = sections

@@ -12,7 +12,7 @@ test "a second antenna fits only where it shares no meter with the first" {
   var mast = with_ana()
   mounted = Mounting { tenant: 1, antenna: antenna_at(:left, foot) }
   if 9 <= foot <= 13 {
-    expect mast.mount(2, mounted) fails Refusal.overlap(1)
+    expect mast.mount(2, mounted) fails Refusal.overlap("Ana")
     expect mast == with_ana()
   } else {
     mast.mount(2, mounted)
@@ -33,7 +33,7 @@ test "an antenna isn't in its own way, but has to stay below the top" {
   expect mast.mount(1, Mounting {
     tenant: 1,
     antenna: antenna_at(:left, 29),
-  }) fails Refusal.above_the_top
+  }) fails Refusal.above_the_top(30)
 }
 
 test "the mast can't be cut down from under an antenna" {
@@ -49,7 +49,7 @@ test "a mast has from one to ten sections" {
   var mast = bare_mast([100])
   expect mast.remove_section(0) fails Refusal.last_section
   for _ in 1..10 { mast.add_section() }
-  expect mast.add_section() fails Refusal.too_many_sections
+  expect mast.add_section() fails Refusal.too_many_sections(10)
 }
 
 test "a tenant who leaves takes its antennas, and frees its color" {
@@ -64,7 +64,7 @@ test "a tenant who leaves takes its antennas, and frees its color" {
 test "a thirteenth tenant is refused" {
   var mast = bare_mast([100])
   for number in 1..=12 { mast.add_tenant(number, "Tenant {number}") }
-  expect mast.add_tenant(13, "One more") fails Refusal.too_many_tenants
+  expect mast.add_tenant(13, "One more") fails Refusal.too_many_tenants(12)
 }
 
 test "a saved mast whose antennas overlap isn't read" {

@@ -1,6 +1,7 @@
 // Moving an antenna on the side view, by dragging it or by the arrow keys.
 import ./antenna { Antenna, Face, Foot }
 import ./desk
+import ./notices
 import ./rig { Rig }
 import ./spots
 import ./workbook { Piece }
@@ -90,7 +91,7 @@ pub fn press(piece: Piece, drawn: Antenna, key: KeyEvent) {
   }
 
   let_go()
-  foot = found else return desk.refuse("There's no room for it on that face.")
+  foot = found else return notices.refuse("There's no room for it on that face.")
   desk.change(workbook => workbook.move_piece(piece, face, foot), in_run: desk.Run.nudge(piece))
 }
 

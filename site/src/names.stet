@@ -1,7 +1,8 @@
 // The rules for the names of tenants and of saved arrangements.
 import unicode
-import ./mast { Refusal, Tenant }
+import ./mast { Tenant }
 import ./payer { Payer }
+import ./refusal { Refusal }
 
 // The first of "Word", "Word 2", "Word 3" and so on that's free.
 pub fn spare_name(word: Str, taken: [Text]) -> Text {

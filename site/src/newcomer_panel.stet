@@ -6,6 +6,7 @@ import ./desk
 import ./entry { NameEntry }
 import ./figures { Reais }
 import ./month { Term }
+import ./notices
 import ./parts { bar_width }
 import ./question
 import ./rig { Faces, Rig }
@@ -20,9 +21,7 @@ type Pricing = priced(Arrival) | refused(reason: Text)
 live newcomer = desk.workbook.newcomer
 
 fn pricing() -> Pricing {
-  :priced(desk.workbook.arrival_at(desk.today) catch refusal {
-    return :refused(desk.explain(refusal, desk.today.mast))
-  })
+  :priced(desk.workbook.arrival_at(desk.today) catch refusal { return :refused(refusal.message()) })
 }
 
 pub view NewcomerPanel() {
@@ -111,9 +110,7 @@ fn move_to(faces: Faces, foot: Foot) {
 action sign() {
   skip if running
 
-  quote = desk.workbook.quote_to_sign() catch refusal {
-    return desk.refuse(desk.explain(refusal, desk.today.mast))
-  }
+  quote = desk.workbook.quote_to_sign() catch refusal { return notices.refuse(refusal.message()) }
 
   if await question.ask(:sign(quote)) != :agree { return }
   if not desk.change(workbook => workbook.sign_newcomer(quote)) { return }

@@ -5,6 +5,7 @@ import ./desk
 import ./figures
 import ./mast { Tenant }
 import ./month { Month, whole_year }
+import ./notices
 import ./what_if { Arrival }
 import ./workbook { Ending, Replacement, Saved }
 
@@ -29,11 +30,11 @@ pub fn ask(question: Question) -> Answer {
   claim result == :cancel or desk.outside_changes == old desk.outside_changes
 
   outside_changes = desk.outside_changes
-  (@asked, @refusals) = (question, desk.refusals_showing)
+  (@asked, @refusals) = (question, notices.refusals_showing)
   await until @asked is none
 
   if @answer != :cancel and desk.outside_changes != outside_changes {
-    desk.refuse("Another tab has changed something since you were asked, so that wasn't done.")
+    notices.refuse("Another tab has changed something since you were asked, so that wasn't done.")
     return :cancel
   }
 

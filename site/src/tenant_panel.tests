@@ -250,3 +250,9 @@ test "a lease of one month is given as just that month" {
   expect tab.texts(css(".tag .term")) == ["May"] and tab.texts(css(".bills .term")) == ["May"]
   expect tab.texts(css(".tag.color-4 .bill")) == ["R$ 3.289,17"]
 }
+
+test "an antenna that would stick out is refused, with the height of the mast" {
+  tab = open_bia()
+  enter(tab, "Base height of antenna 2", "39")
+  expect tab.is_visible("That would stick out above the top of the mast, at 40 m.")
+}

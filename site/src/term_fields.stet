@@ -1,14 +1,12 @@
 // The fields for a lease's first and last month.
-import ./desk
 import ./mast { term_from }
 import ./month { Month, Term }
+import ./notices
 
 // A month that would make the lease end before it begins is explained and put back.
 pub view TermFields(term: Term, on.edit: Term) {
   fn choose(first: Month, last: Month) {
-    chosen = term_from(first, last) catch refusal {
-      return desk.refuse(desk.explain(refusal, desk.today.mast))
-    }
+    chosen = term_from(first, last) catch refusal { return notices.refuse(refusal.message()) }
 
     on.edit(chosen)
   }

@@ -3,9 +3,10 @@ import ./antenna { Face, Foot }
 import ./arrangement { Arrangement }
 import ./billing { Billing, bill_month, is_billed }
 import ./figures { Reais }
-import ./mast { Id, Mounting, Mast, Refusal, is_added, is_without, max_tenants }
+import ./mast { Id, Mast, Mounting, is_added, is_without, max_tenants }
 import ./newcomer { Newcomer }
 import ./payer { Payer, is_same_payer }
+import ./refusal { Refusal }
 import ./rig { Rig, is_like, is_same_elsewhere, placed, takes_face }
 import ./sharing { Bill, centavos }
 import ./spots { fits, has_no_room, is_first_free_face, is_nearest_spot }
@@ -100,8 +101,7 @@ pub fn arrival(today: Arrangement, newcomer: Newcomer, id: Id) -> Arrival {
 
   var joined = copy today
   wanted = newcomer.rig()
-  rig = spots.nearest_spot(today.mast, wanted)
-    else fail if wanted.faces == :all_three { Refusal.no_room_for_three } else { Refusal.no_room }
+  rig = spots.nearest_spot(today.mast, wanted) else fail Refusal.no_room(wanted.faces)
   joined.mast.add_tenant(id, newcomer.name, term: newcomer.term)
   mount_each(edit joined.mast, id, rig)
 

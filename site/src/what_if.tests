@@ -26,7 +26,7 @@ test "a newcomer whose spot is taken goes to another face" {
 
 test "a newcomer that fits nowhere is refused" {
   too_long = Newcomer("Davi", antenna_at(:left, 0, length: 31))
-  expect arrival(by_height(), too_long, 4) fails Refusal.no_room
+  expect arrival(by_height(), too_long, 4) fails Refusal.no_room(:one(:left))
 }
 
 test "the others save exactly what the newcomer pays" (blend: Blend, face: Face, foot: u8) {
@@ -97,7 +97,7 @@ test "with whole years, a newcomer's price is the others' saving, and none loses
 ) {
   newcomer = Newcomer("Eva", antenna)
   found = arrival(Arrangement { mast: plan.build(), blend }, newcomer, 5) catch refusal {
-    expect refusal == Refusal.no_room
+    expect refusal == Refusal.no_room(:one(antenna.face))
     return
   }
 
@@ -121,11 +121,7 @@ test "with any months, a newcomer's price is the others' saving, and none loses 
 ) {
   today = Arrangement { mast: plan.build(), blend }
   found = arrival(today, newcomer, 5) catch refusal {
-    expect refusal == match newcomer.rig().faces {
-      :one(_) => Refusal.no_room
-      :all_three => Refusal.no_room_for_three
-    }
-
+    expect refusal == Refusal.no_room(newcomer.rig().faces)
     return
   }
 

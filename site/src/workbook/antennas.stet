@@ -115,6 +115,6 @@ pub fn Workbook.add_antenna(edit self, tenant: Id) {
 
   edit mast = @current.mast
   wanted = mast.antennas_of(tenant).last() else Antenna(:phone, :front, 0)
-  antenna = spots.cut_to_fit(mast, wanted) else fail Refusal.no_room
+  antenna = spots.cut_to_fit(mast, wanted) else fail Refusal.no_room(:one(wanted.face))
   mast.mount(mast.new_mounting_id(), Mounting { tenant, antenna })
 }
