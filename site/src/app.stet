@@ -11,7 +11,7 @@ import ./departure_panel { DeparturePanel }
 import ./desk
 import ./months_panel { MonthsPanel }
 import ./newcomer_panel { NewcomerPanel }
-import ./question { Answer, Question, QuestionDialog }
+import ./question { Question, QuestionDialog }
 import ./saved_panel { SavedPanel }
 import ./screen { Tab }
 import ./sliders { Sliders }
@@ -23,21 +23,21 @@ import ./typing
 import ./workbook { Workbook }
 
 // No control, on any panel, signs a lease unless the owner was asked about that one and agreed.
-claim before Workbook.sign_newcomer(_, quote) { question.ask(Question.sign(quote)) returned :agree }
+claim before Workbook.sign_newcomer(_, quote) { question.ask(Question.sign(quote)) returned true }
 
 // The same goes for ending a lease, for deleting a saved arrangement, and for giving up one that
 // isn't saved.
 claim before Workbook.end_lease(_, tenant, ending) {
-  question.ask(Question.end(tenant)) returned Answer.end(ending)
+  question.ask(Question.end(tenant)) returned true
+    and question.ask_for_ending(tenant) returned some(ending)
 }
 
-claim before Workbook.delete_saved(_, saved) {
-  question.ask(Question.delete(saved)) returned :agree
-}
+claim before Workbook.delete_saved(_, saved) { question.ask(Question.delete(saved)) returned true }
 
 claim before Workbook.replace_mast(_, replacement, parting) {
   if parting is :give_up(unsaved) {
-    question.ask(Question.replace(unsaved, replacement)) returned :agree
+    question.ask(Question.replace(unsaved, replacement)) returned true
+      and question.ask_for_parting(unsaved, replacement) returned some(parting)
   }
 }
 

@@ -7,7 +7,6 @@ import widgets/toasts
 import ./desk
 import ./example
 import ./notices
-import ./question
 import ./replacing
 import ./screen
 import ./spreadsheet
@@ -24,7 +23,7 @@ pub view FilesDialog(on.close) {
     opened = json.try_decode<Workbook>(text else "")
       else return notices.refuse("That file isn't a backup from this page, so nothing has changed.")
 
-    if await replace_everything(opened, "Open this backup?") { await on.close() }
+    if await replacing.replace_everything(opened, "Open this backup?") { await on.close() }
   }
 
   action start_empty() {
@@ -39,7 +38,9 @@ pub view FilesDialog(on.close) {
   action restore_example() {
     skip if running
 
-    if await replace_everything(example.workbook(), "Bring back the example?") { await on.close() }
+    if await replacing.replace_everything(example.workbook(), "Bring back the example?") {
+      await on.close()
+    }
   }
 
   <dialog.Dialog aria-labelledby="files-title" on.close={on.close()}>
@@ -67,10 +68,4 @@ pub view FilesDialog(on.close) {
     </div>
     <footer><button class="primary" on.click={on.close()}>"Done"</button></footer>
   </dialog.Dialog>
-}
-
-// Returns whether it was replaced.
-fn replace_everything(replacement: Workbook, title: Str) -> Bool {
-  if await question.ask(:replace_everything(title)) != :agree { return false }
-  desk.change(workbook => workbook = copy replacement)
 }

@@ -112,7 +112,7 @@ action sign() {
 
   quote = desk.workbook.quote_to_sign() catch refusal { return notices.refuse(refusal.message()) }
 
-  if await question.ask(:sign(quote)) != :agree { return }
+  if not await question.ask(:sign(quote)) { return }
   if not desk.change(workbook => workbook.sign_newcomer(quote)) { return }
   toasts.show("{quote.price.tenant.name} is now a tenant.", kind: :success)
   screen.open(:bills)

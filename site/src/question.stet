@@ -7,7 +7,7 @@ import ./mast { Tenant }
 import ./month { Month, whole_year }
 import ./notices
 import ./what_if { Arrival }
-import ./workbook { Ending, Replacement, Saved }
+import ./workbook { Ending, Parting, Replacement, Saved }
 
 // Each holds what it shows, so that it can't change while the owner is reading it.
 pub type Question =
@@ -17,31 +17,58 @@ pub type Question =
   | delete(Saved)
   | replace_everything(title: Text)
 
-pub type Answer = agree | save_first | end(Ending) | cancel
-
 var asked: Question? = none
-var answer = Answer.cancel
+var is_agreed = false
+
+// Two of the questions can be agreed to in several ways, and these hold the one that was chosen.
+var ending: Ending? = none
+var saves_first = false
 
 // A refusal's notice soon fades, so a question repeats those that were showing when it opened.
 var refusals: List<Text> = []
 
-// If another tab has changed anything meanwhile, this says so, and the answer is to cancel.
-pub fn ask(question: Question) -> Answer {
-  claim result == :cancel or desk.outside_changes == old desk.outside_changes
+// Returns whether the owner agreed. If another tab has changed anything meanwhile, that doesn't
+// count, and this says so. desk.stet explains how this fits with its own guards.
+pub fn ask(question: Question) -> Bool {
+  claim not result or desk.outside_changes == old desk.outside_changes
 
   outside_changes = desk.outside_changes
   (@asked, @refusals) = (question, notices.refusals_showing)
+  (@ending, @saves_first) = (none, false)
   await until @asked is none
 
-  if @answer != :cancel and desk.outside_changes != outside_changes {
+  if @is_agreed and desk.outside_changes != outside_changes {
     notices.refuse("Another tab has changed something since you were asked, so that wasn't done.")
-    return :cancel
+    return false
   }
 
-  @answer
+  @is_agreed
 }
 
-fn give(given: Answer) { (@asked, @answer) = (none, given) }
+pub fn ask_for_ending(tenant: Tenant) -> Ending? {
+  if await ask(:end(tenant)) { @ending } else { none }
+}
+
+pub fn ask_for_parting(unsaved: Arrangement, replacement: Replacement) -> Parting? {
+  claim if result is some(:give_up(given_up)) { given_up == unsaved and not @saves_first }
+
+  if not await ask(:replace(unsaved, replacement)) { return none }
+  if @saves_first { :save_first } else { :give_up(unsaved) }
+}
+
+fn cancel() { (@asked, @is_agreed) = (none, false) }
+
+fn agree() { (@asked, @is_agreed) = (none, true) }
+
+fn agree_to_end(chosen: Ending) {
+  @ending = chosen
+  agree()
+}
+
+fn agree_to_save_first() {
+  @saves_first = true
+  agree()
+}
 
 pub view QuestionDialog() {
   question = @asked else return
@@ -51,7 +78,7 @@ pub view QuestionDialog() {
       for i, reason in @refusals key i { <p class="alert warning">{reason}</p> }
       <Terms quote={quote}/>
       view choices() {
-        <button class="primary" on.click={give(:agree)}>"Sign"</button>
+        <button class="primary" on.click={agree()}>"Sign"</button>
       }
     </Frame>
     :end(tenant) => <Frame title="End the lease of {tenant.name}?">
@@ -60,33 +87,35 @@ pub view QuestionDialog() {
         for month in Month.all {
           <button
             disabled={Int(month) < Int(tenant.term.first)}
-            on.click={give(:end(:after(month)))}
+            on.click={agree_to_end(:after(month))}
           >
             {month.label}
           </button>
         }
       </div>
       view choices() {
-        <button class="danger" on.click={give(:end(:removed))}>"Remove from the whole year"</button>
+        <button class="danger" on.click={agree_to_end(:removed)}>
+          "Remove from the whole year"
+        </button>
       }
     </Frame>
     :replace(unsaved, replacement) => <Frame title={replacement_title(replacement)}>
       <p>"The mast and sliders that you have now aren't saved: {summary(unsaved)}."</p>
       view choices() {
-        <button class="danger" on.click={give(:agree)}>"Replace"</button>
-        <button class="primary" on.click={give(:save_first)}>"Save it first"</button>
+        <button class="danger" on.click={agree()}>"Replace"</button>
+        <button class="primary" on.click={agree_to_save_first()}>"Save it first"</button>
       }
     </Frame>
     :delete(saved) => <Frame title="Delete “{saved.name}”?">
       <p>"It has {summary(saved.arrangement)}."</p>
       view choices() {
-        <button class="danger" on.click={give(:agree)}>"Delete"</button>
+        <button class="danger" on.click={agree()}>"Delete"</button>
       }
     </Frame>
     :replace_everything(title) => <Frame title={title}>
       <p>"It replaces your mast and all of your saved arrangements."</p>
       view choices() {
-        <button class="danger" on.click={give(:agree)}>"Replace"</button>
+        <button class="danger" on.click={agree()}>"Replace"</button>
       }
     </Frame>
   }
@@ -106,11 +135,11 @@ fn summary(arrangement: Arrangement) -> Text {
 
 // Cancel has the focus, so that a second press of Enter agrees to nothing.
 view Frame(title: Str, children: view(), choices: view()) {
-  <dialog.AlertDialog aria-labelledby="question-title" on.close={give(:cancel)}>
+  <dialog.AlertDialog aria-labelledby="question-title" on.close={cancel()}>
     <h2 id="question-title">{title}</h2>
     children()
     <footer>
-      <button autofocus on.click={give(:cancel)}>"Cancel"</button>
+      <button autofocus on.click={cancel()}>"Cancel"</button>
       choices()
     </footer>
   </dialog.AlertDialog>

@@ -1,20 +1,22 @@
-// Putting another mast in the place of today's, for Use this and for Start an empty mast.
+// Putting something else in the place of the owner's work. Each function returns whether it did.
 import ./desk
 import ./question
-import ./workbook { Parting, Replacement }
+import ./workbook { Parting, Replacement, Workbook }
 
-// Asks first if work would be lost. Returns whether the mast was replaced.
+// For Use this and Start an empty mast. It asks first if work would be lost.
 pub fn replace_mast(replacement: Replacement) -> Bool {
   today = copy desk.today
   parting = if desk.workbook.has_unsaved_work() {
-    match await question.ask(:replace(today, replacement)) {
-      :agree => Parting.give_up(today)
-      :save_first => Parting.save_first
-      :cancel | :end(_) => return false
-    }
+    await question.ask_for_parting(today, replacement) else return false
   } else {
     Parting.unasked
   }
 
   desk.change(workbook => workbook.replace_mast(replacement, parting))
+}
+
+// For Open a backup and Bring back the example. It always asks first.
+pub fn replace_everything(replacement: Workbook, title: Str) -> Bool {
+  if not await question.ask(:replace_everything(title)) { return false }
+  desk.change(workbook => workbook = copy replacement)
 }

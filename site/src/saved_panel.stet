@@ -143,7 +143,7 @@ action put_to_use(saved: Saved) {
 action delete(saved: Saved) {
   skip if running
 
-  if await question.ask(:delete(saved)) != :agree { return }
+  if not await question.ask(:delete(saved)) { return }
   if not desk.change(workbook => workbook.delete_saved(saved)) { return }
   toasts.show("“{saved.name}” is deleted. Undo brings it back.")
 }

@@ -140,7 +140,7 @@ fn set_term(tenant: Id, term: Term) {
 action end_lease(tenant: Tenant) {
   skip if running
 
-  :end(ending) = await question.ask(:end(tenant)) else return
+  ending = await question.ask_for_ending(tenant) else return
   if not desk.change(workbook => workbook.end_lease(tenant, ending)) { return }
   toasts.show(match ending {
     :after(last) => "The lease of {tenant.name} ends with {last.label}."
