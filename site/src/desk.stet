@@ -1,8 +1,16 @@
 // The workbook that's open. Every change to it comes through here, to be saved in the browser and
 // remembered for Undo.
+//
+// Other tabs share the store. This tab could erase their work in three ways, and each has a guard.
+// - It could change a workbook that's out of date, if it was frozen and missed a save. So `save`
+//   writes only over the workbook that's on the screen.
+// - It could go back to a workbook from before their save. So `forget_history` runs whenever
+//   `store` takes up another tab's workbook, as it also does when `save` finds one.
+// - It could act on an answer to a question from before their save. So `question.ask` drops the
+//   answer if `outside_changes` has gone up meanwhile.
 import storage
 import extra/undo
-import ./blend { Blend, Method, Percent }
+import ./blend { Method }
 import ./example
 import ./notices
 import ./refusal { Refusal }
@@ -15,7 +23,8 @@ const store_key = "workbook"
 
 live store = storage.slot(store_key, example.workbook(), on.outside_change: forget_history())
 
-// How often another tab has saved, even if it has taken its change back since.
+// How often another tab has saved, even if it has taken its change back since. It needs a listener
+// of its own, since `store` stops taking up other tabs' work once a save here has failed.
 pub var outside_changes = 0
 live other_tabs = storage.watch(store_key, on.outside_change: @outside_changes += 1)
 
@@ -63,8 +72,7 @@ pub fn change(
   true
 }
 
-// The only way to the store. A tab that's been frozen, or that couldn't save, may have missed
-// another's work, so this replaces only the workbook that's on the screen.
+// The only way to the store. Returns false, having said why, if another tab got there first.
 fn save(changed: Workbook) -> ignorable Bool {
   shown = copy @store.value
   is_saved = @store.change(stored => {
@@ -94,21 +102,9 @@ pub fn keep_preview() {
 
 pub fn drop_preview() { @draft = none }
 
-pub fn slide(method: Method, percent: Percent) {
-  blend = blend_after(method, percent)
-  change(workbook => workbook.current.blend = blend, in_run: Run.slide(method))
-}
-
-pub fn preview_slide(method: Method, percent: Percent) {
-  blend = blend_after(method, percent)
-  preview(workbook => workbook.current.blend = blend)
-}
-
-// The other sliders keep the proportions that they had when this one began to move, so taking it to
-// 100% and back loses nothing.
-fn blend_after(method: Method, percent: Percent) -> Blend {
-  start = if @run == Run.slide(method) { @previous else @store.value } else { @store.value }
-  start.current.blend.adjusted(method, percent)
+// The workbook as it was when this run began, or as it's saved now if the run isn't under way.
+pub fn workbook_before(wanted: Run) -> Workbook {
+  if @run == wanted { @previous else @store.value } else { @store.value }
 }
 
 pub fn undo_step() {
@@ -128,7 +124,6 @@ fn restore(restored: Workbook) {
   save(restored)
 }
 
-// Once another tab has saved, an Undo here would erase its work.
 fn forget_history() {
   @history.clear()
   @run = none

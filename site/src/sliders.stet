@@ -3,6 +3,7 @@ import browser
 import ./blend { Blend, Method, Percent }
 import ./desk
 import ./figures { Reais }
+import ./finger { Finger, Report }
 import ./sharing { pots_of }
 
 table explanation(method: Method) -> Str {
@@ -47,31 +48,24 @@ view Slider(method: Method, pot: Reais) {
   </div>
 }
 
-// What the finger that's on a slider has turned out to be doing.
-type Touch = landed | dragging | scrolling
-
-// The browser moves the knob as soon as a finger lands, before it knows whether that's to scroll.
-// So a finger's choice is saved only once it lifts, without the browser having taken it over.
+// A mouse or a key saves each move of the knob. A finger's is only shown until it lifts.
 view Track(method: Method, percent: Percent) {
-  var touch: Touch? = none
-  var touched_at: Percent? = none
-  live knob: Percent = @touched_at else percent
+  var finger = Finger.away
+  live knob: Percent = @finger.choice() else percent
 
-  fn move_knob(to: Percent) {
-    match @touch {
-      none => desk.slide(method, to)
-      some(:landed) => @touched_at = to
-      some(:dragging) => {
-        @touched_at = to
-        desk.preview_slide(method, to)
-      }
-      some(:scrolling) => {}
-    }
+  fn hear(report: Report) {
+    was_dragging = @finger is :dragging(_)
+    @finger = @finger.after(report)
+    if was_dragging and @finger is not :dragging(_) { desk.drop_preview() }
   }
 
-  fn set_touch(next: Touch?) {
-    if @touch == Touch.dragging { desk.drop_preview() }
-    (@touch, @touched_at) = (next, none)
+  fn move_knob(to: Percent) {
+    hear(:moves_the_knob(to))
+    match @finger {
+      :away => slide(method, to)
+      :dragging(_) => preview_slide(method, to)
+      :landed(_) | :scrolling => {}
+    }
   }
 
   <input
@@ -82,16 +76,33 @@ view Track(method: Method, percent: Percent) {
     aria-valuetext="{percent}%"
     value={@knob}
     on.input={move_knob(value)}
-    on.touchstart={set_touch(if is_during_a_scroll(event.handle) { :scrolling } else { :landed })}
-    // This is heard only from a finger that the browser hasn't taken over.
-    on.pointermove={if @touch == Touch.scrolling and event.touch { @touch = :landed }}
-    on.touchmove={if @touch == Touch.landed { @touch = :dragging }}
-    on.pointerup={if @touched_at is some(chosen) { desk.slide(method, chosen) }}
-    on.pointercancel={if @touch is not none { set_touch(:scrolling) }}
-    on.touchend={set_touch(none)}
-    on.touchcancel={set_touch(none)}
+    on.pointerup={if @finger.choice() is some(chosen) { slide(method, chosen) }}
+    on.touchstart={hear(
+      if is_during_a_scroll(event.handle) { :lands_during_a_scroll } else { :lands }
+    )}
+    on.touchmove={hear(:moves)}
+    on.pointermove={if event.touch { hear(:moves_as_a_pointer) }}
+    on.pointercancel={hear(:is_taken_over)}
+    on.touchend={hear(:leaves)}
+    on.touchcancel={hear(:leaves)}
   />
 }
 
 // The browser lets a page cancel any touch but one that lands while the page is moving.
 fn is_during_a_scroll(touch: EventHandle) -> Bool { browser.event_of(touch)?.cancelable == false }
+
+fn slide(method: Method, percent: Percent) {
+  blend = blend_after(method, percent)
+  desk.change(workbook => workbook.current.blend = blend, in_run: desk.Run.slide(method))
+}
+
+fn preview_slide(method: Method, percent: Percent) {
+  blend = blend_after(method, percent)
+  desk.preview(workbook => workbook.current.blend = blend)
+}
+
+// The other sliders keep the proportions that they had when this one began to move, so taking it to
+// 100% and back loses nothing.
+fn blend_after(method: Method, percent: Percent) -> Blend {
+  desk.workbook_before(:slide(method)).current.blend.adjusted(method, percent)
+}
