@@ -2,12 +2,12 @@
 // and a yearly bill is the sum of its twelve months.
 import ./blend { Blend, ByMethod }
 import ./figures { Reais }
-import ./load { during, has_antenna, is_true_of, loads_of, month_has_the_same_loads, reaches }
+import ./load { Load, during, has_antenna, is_true_of, loads_of, month_has_the_same_loads, reaches }
 import ./mast { Id, Mast, differ_only_in, is_leasing }
 import ./month { Month }
 import ./payer { Payer }
 import ./sharing {
-  Bill, Sharing, all_bills, centavos, is_a_charge, is_idle, is_itemized, is_month_of, share,
+  Bill, Sharing, all_bills, centavos, is_a_charge, is_idle, is_itemized, is_twelfth_of_year, share,
 }
 import ./split { Split, has_no_refunds, total }
 import ./twelfths { first_twelfth, is_a_difference, is_twelfth, twelfth_of, twelfths_add_up }
@@ -54,12 +54,17 @@ pub fn Billing.split_of(self, section: Size) -> Split {
   }
 }
 
+// The whole year's cost, shared as if only that month's tenants were on the mast.
+spec fn year_as_in(mast: Mast, blend: Blend, month: Month) -> Sharing {
+  share(mast.sections, blend, during(loads_of(mast), month))
+}
+
+// The plain account of one month, which `bill_all_months_quickly` is proved to agree with.
 pub fn bill_month(mast: Mast, blend: Blend, month: Month) -> Sharing {
   // Only that month's tenants get a bill.
   spec present = mast.tenants.filter(tenant => is_leasing(tenant, month))
   claim result.bills.map(bill => bill.tenant) == present
-  claim is_itemized(result)
-    and is_month_of(result, share(mast.sections, blend, during(loads_of(mast), month)), month)
+  claim is_twelfth_of_year(result, year_as_in(mast, blend, month), month)
 
   // The bills add up to a twelfth of the yearly cost, with odd centavos in the earliest months.
   spec cost = mast.sections.sum(section => section.cost.units)
@@ -81,15 +86,11 @@ pub fn bill_month(mast: Mast, blend: Blend, month: Month) -> Sharing {
   }
 
   loads = during(loads_of(mast), month)
-  prove every load in loads { is_true_of(load, mast) }
-  prove every load in loads {
-    has_antenna(mast, load.tenant.id) or not reaches(mast, 0, load.tenant.id)
-  }
-
-  prove every load in loads { has_antenna(mast, load.tenant.id) or is_idle(load) }
+  proof loads_are_true(mast, loads, month)
   share(mast.sections, blend, loads).twelfth(month)
 }
 
+// The whole year's bills, with the twelve months that they're made of.
 pub fn bill(mast: Mast, blend: Blend) -> Billing {
   claim result.bills.map(bill => bill.tenant) == mast.tenants
 
@@ -102,8 +103,9 @@ pub fn bill(mast: Mast, blend: Blend) -> Billing {
 
   claim is_sum(result.owner, result.months.map(month => month.owner))
 
+  // Each month is a twelfth of the year as it would be with just that month's tenants.
   claim every i, month in Month.all {
-    is_cut_from(result.months[i], share(mast.sections, blend, during(loads_of(mast), month)), month)
+    is_twelfth_of_year(result.months[i], year_as_in(mast, blend, month), month)
   }
 
   // A tenant has a bill in each month of its lease, and in no other.
@@ -123,59 +125,36 @@ pub fn bill(mast: Mast, blend: Blend) -> Billing {
     centavos(bill.parts) == 0 or has_antenna(mast, bill.tenant.id)
   }
 
-  months = bill_months(mast, blend)
+  months = bill_all_months_quickly(mast, blend)
   bills = mast.tenants.map(tenant => Bill {
     tenant,
     parts: add_up(months.map(it => it.parts_of(tenant.id))),
   })
 
-  prove every month in months { is_itemized(month) }
-  prove every tenant in mast.tenants {
-    every month in months { is_a_charge(month.parts_of(tenant.id)) }
-  }
-
-  prove every tenant in mast.tenants {
-    has_antenna(mast, tenant.id)
-      or every month in months { centavos(month.parts_of(tenant.id)) == 0 }
-  }
-
-  prove every month in months { is_a_charge(month.owner) }
-  proof year_adds_up(mast, months, bills)
+  proof months_make_sound_bills(mast, months, bills)
   Billing { bills, owner: add_up(months.map(it => it.owner)), months }
 }
 
-// The year is shared again only when the tenants change, since this runs at every step of a drag.
-fn bill_months(mast: Mast, blend: Blend) -> List<Sharing> {
-  claim result.size == 12
-  claim every i, month in Month.all { result[i] == bill_month(mast, blend, month) }
-  claim every i, month in Month.all {
-    is_cut_from(result[i], share(mast.sections, blend, during(loads_of(mast), month)), month)
-  }
-
-  claim every i, month in result { is_month_on(mast, month, Month.all[i]) }
+// It shares the year again only when the tenants change, since this runs at every step of a drag.
+fn bill_all_months_quickly(mast: Mast, blend: Blend) -> List<Sharing> {
+  claim result.size == 12 and are_billed_plainly(result, mast, blend)
 
   loads = loads_of(mast)
   var months = List<Sharing>(), sharers = during(loads, :january)
-  var shared = share(mast.sections, blend, sharers)
+  var year = share(mast.sections, blend, sharers)
   for done, month in Month.all {
-    invariant months.size == done
+    invariant months.size == done and are_billed_plainly(months, mast, blend)
     invariant share(mast.sections, blend, sharers) returns _
-    invariant shared == share(mast.sections, blend, sharers)
-    invariant every i in 0..done { months[i] == bill_month(mast, blend, Month.all[i]) }
-    invariant every i in 0..done {
-      is_cut_from(months[i], share(mast.sections, blend, during(loads, Month.all[i])), Month.all[i])
-    }
-
-    invariant every i in 0..done { is_month_on(mast, months[i], Month.all[i]) }
+    invariant year == share(mast.sections, blend, sharers)
 
     present = during(loads, month)
     if present != sharers {
-      (shared, sharers) = (share(mast.sections, blend, present), present)
+      (year, sharers) = (share(mast.sections, blend, present), present)
     }
 
-    months.push(shared.twelfth(month))
+    months.push(year.twelfth(month))
     prove bill_month(mast, blend, month) returns _
-    proof month_is_on(mast, blend, months[done], month)
+    proof plain_month_is_sound(mast, blend, months[done], month)
   }
 
   months
@@ -224,12 +203,6 @@ pub proof fn whole_years_are_billed_as_if_at_once(mast: Mast, blend: Blend) {
   prove every month: Month { during(loads_of(mast), month) == loads_of(mast) }
 
   months_make_the_year(mast, billing, year)
-}
-
-spec fn is_cut_from(part: Sharing, year: Sharing, month: Month) -> Bool {
-  is_itemized(part)
-    and is_month_of(part, year, month)
-    and part.bills.map(bill => bill.tenant) == year.bills.map(bill => bill.tenant)
 }
 
 spec fn is_sum(sum: ByMethod, parts: [ByMethod]) -> Bool {

@@ -54,8 +54,7 @@ pub fn Sharing.split_by(self, method: Method) -> Split {
 // The sections are dealt from the ground up, then wind, and then power.
 pub fn Sharing.twelfth(self, month: Month) -> Sharing {
   proved require is_itemized(self)
-  claim is_itemized(result) and is_month_of(result, self, month)
-  claim result.bills.map(bill => bill.tenant) == @bills.map(bill => bill.tenant)
+  claim is_twelfth_of_year(result, self, month)
   claim all_bills(result) == first_twelfth(all_bills(self), month)
   claim every i, bill in @bills {
     centavos(bill.parts) > 0 or centavos(result.bills[i].parts) == 0
@@ -100,25 +99,13 @@ pub fn share(sections: [Section], blend: Blend, loads: [Load]) -> Sharing {
   claim is_itemized(result)
 
   // The bills add up to the yearly cost, to the centavo.
-  claim result.bills.sum(bill => centavos(bill.parts)) + centavos(result.owner)
-    == sections.sum(section => section.cost.units)
+  claim all_bills(result) == sections.sum(section => section.cost.units)
 
-  // Nobody is ever paid to be on the mast, and nor is the owner.
-  claim every bill in result.bills { is_a_charge(bill.parts) }
-  claim is_a_charge(result.owner)
-
-  // Each section keeps the height method's rules, and what anyone pays for height is just the sum
-  // of their shares of the sections.
+  // Each section keeps the height method's rules.
   claim result.sections.size == sections.size
   claim every section, split in result.sections {
     keeps_height_rules(sections, blend, loads, section, split)
   }
-
-  claim every i, bill in result.bills {
-    bill.parts.height.units == result.sections.sum(split => split.tenants[i].units)
-  }
-
-  claim result.owner.height.units == result.sections.sum(split => split.owner.units)
 
   // The rest is shared in proportion to leverage and to electricity.
   spec pot = pots_of(sections, blend)
@@ -246,14 +233,17 @@ pub spec fn is_itemized(sharing: Sharing) -> Bool {
         + total(sharing.split_by(:power))
 }
 
-// Each share of `part` is the month's twelfth of the same share of `whole`, dealt in its turn.
-pub spec fn is_month_of(part: Sharing, whole: Sharing, month: Month) -> Bool {
-  heights = whole.sections.sum(total)
-  (wind, power) = (whole.split_by(:wind), whole.split_by(:power))
+// `part` bills the same tenants as `year`, and each of its shares is the month's twelfth of the
+// year's, dealt in its turn.
+pub spec fn is_twelfth_of_year(part: Sharing, year: Sharing, month: Month) -> Bool {
+  heights = year.sections.sum(total)
+  (wind, power) = (year.split_by(:wind), year.split_by(:power))
 
-  part.sections.size == whole.sections.size
-    and (every section, split in whole.sections {
-      is_twelfth(part.sections[section], split, whole.sections[..section].sum(total), month)
+  is_itemized(part)
+    and part.bills.map(bill => bill.tenant) == year.bills.map(bill => bill.tenant)
+    and part.sections.size == year.sections.size
+    and (every section, split in year.sections {
+      is_twelfth(part.sections[section], split, year.sections[..section].sum(total), month)
     })
     and is_twelfth(part.split_by(:wind), wind, heights, month)
     and is_twelfth(part.split_by(:power), power, heights + total(wind), month)

@@ -1,7 +1,35 @@
 part of billing
 
-// What the year's proofs need to know of one month's bills.
-spec fn is_month_on(mast: Mast, billed: Sharing, month: Month) -> Bool {
+proof fn loads_are_true(mast: Mast, loads: [Load], month: Month) {
+  require loads == during(loads_of(mast), month)
+  claim loads.map(load => load.tenant) == mast.tenants.filter(tenant => is_leasing(tenant, month))
+  claim every load in loads { is_true_of(load, mast) }
+  claim every tenant in mast.tenants {
+    not is_leasing(tenant, month) or any load in loads { load.tenant == tenant }
+  }
+
+  claim every load in loads { has_antenna(mast, load.tenant.id) or is_idle(load) }
+
+  prove every load in loads { is_true_of(load, mast) }
+  prove every load in loads {
+    has_antenna(mast, load.tenant.id) or not reaches(mast, 0, load.tenant.id)
+  }
+}
+
+// These are the first months of the year, just as `bill_month` gives them. The rest follows from
+// that, and is spelled out for the proofs about the year.
+spec fn are_billed_plainly(months: [Sharing], mast: Mast, blend: Blend) -> Bool {
+  months.size <= 12
+    and (every i in 0..months.size { months[i] == bill_month(mast, blend, Month.all[i]) })
+    and (every i in 0..months.size {
+      is_twelfth_of_year(months[i], year_as_in(mast, blend, Month.all[i]), Month.all[i])
+    })
+    and every i in 0..months.size { is_sound_month(months[i], mast, Month.all[i]) }
+}
+
+// The month bills just its own tenants, for a twelfth of the cost in all, and charges nobody who
+// has no antenna. That's all that the year's sums need to know of it.
+spec fn is_sound_month(billed: Sharing, mast: Mast, month: Month) -> Bool {
   opaque
 
   billed.bills.map(bill => bill.tenant) == mast.tenants.filter(tenant => is_leasing(tenant, month))
@@ -12,9 +40,14 @@ spec fn is_month_on(mast: Mast, billed: Sharing, month: Month) -> Bool {
     }
 }
 
+proof fn plain_month_is_sound(mast: Mast, blend: Blend, billed: Sharing, month: Month) {
+  require billed == bill_month(mast, blend, month)
+  claim is_sound_month(billed, mast, month)
+}
+
 // Looking up each of the mast's tenants finds each of the month's bills once.
 proof fn each_bill_is_found_once(mast: Mast, billed: Sharing, month: Month) {
-  require is_month_on(mast, billed, month)
+  require is_sound_month(billed, mast, month)
   claim mast.tenants.sum(tenant => centavos(billed.parts_of(tenant.id)))
     == billed.bills.sum(bill => centavos(bill.parts))
 
@@ -32,7 +65,8 @@ proof fn each_bill_is_found_once(mast: Mast, billed: Sharing, month: Month) {
 }
 
 proof fn year_adds_up(mast: Mast, months: [Sharing], bills: [Bill]) {
-  require months.size == 12 and every i, month in months { is_month_on(mast, month, Month.all[i]) }
+  require months.size == 12
+    and every i, month in months { is_sound_month(month, mast, Month.all[i]) }
   require bills.map(bill => bill.tenant) == mast.tenants
   require every bill in bills {
     is_sum(bill.parts, months.map(it => it.parts_of(bill.tenant.id)))
@@ -69,15 +103,36 @@ proof fn year_adds_up(mast: Mast, months: [Sharing], bills: [Bill]) {
   prove months.sum(all_bills) == cost
 }
 
-proof fn month_is_on(mast: Mast, blend: Blend, billed: Sharing, month: Month) {
-  require billed == bill_month(mast, blend, month)
-  claim is_month_on(mast, billed, month)
+// The yearly bills add up, are never negative, and are nothing for a tenant with no antenna.
+proof fn months_make_sound_bills(mast: Mast, months: [Sharing], bills: [Bill]) {
+  require months.size == 12
+    and every i, month in months { is_sound_month(month, mast, Month.all[i]) }
+  require bills.map(bill => bill.tenant) == mast.tenants
+  require every bill in bills {
+    is_sum(bill.parts, months.map(it => it.parts_of(bill.tenant.id)))
+  }
+
+  claim bills.sum(bill => centavos(bill.parts)) + months.sum(month => centavos(month.owner))
+    == mast.sections.sum(section => section.cost.units)
+  claim every month in months { is_a_charge(month.owner) }
+  claim every tenant in mast.tenants {
+    every month in months { is_a_charge(month.parts_of(tenant.id)) }
+  }
+
+  claim every tenant in mast.tenants {
+    has_antenna(mast, tenant.id)
+      or every month in months { centavos(month.parts_of(tenant.id)) == 0 }
+  }
+
+  prove every month in months { is_itemized(month) }
+
+  year_adds_up(mast, months, bills)
 }
 
-spec fn are_cut_from(months: [Sharing], year: Sharing) -> Bool {
+spec fn are_twelfths_of_year(months: [Sharing], year: Sharing) -> Bool {
   is_itemized(year)
     and months.size == 12
-    and every i, month in Month.all { is_cut_from(months[i], year, month) }
+    and every i, month in Month.all { is_twelfth_of_year(months[i], year, month) }
 }
 
 // The payers are the tenants in order, and then the owner.
@@ -100,7 +155,7 @@ spec fn due_for_sections(sharing: Sharing, count: Int, payer: Int) -> Int {
 }
 
 proof fn sections_make_the_year(months: [Sharing], year: Sharing, count: Int, payer: Int) {
-  require are_cut_from(months, year)
+  require are_twelfths_of_year(months, year)
   require 0 <= count <= year.sections.size and 0 <= payer <= year.bills.size
   claim months.sum(month => due_for_sections(month, count, payer))
     == due_for_sections(year, count, payer)
@@ -133,7 +188,7 @@ proof fn parts_are_dues(sharing: Sharing, payer: Int) {
 }
 
 proof fn parts_make_the_year(months: [Sharing], year: Sharing, payer: Int) {
-  require are_cut_from(months, year) and 0 <= payer <= year.bills.size
+  require are_twelfths_of_year(months, year) and 0 <= payer <= year.bills.size
   claim is_sum(parts_at(year, payer), months.map(month => parts_at(month, payer)))
 
   count = year.sections.size
@@ -163,7 +218,7 @@ proof fn parts_make_the_year(months: [Sharing], year: Sharing, payer: Int) {
 }
 
 proof fn months_make_the_year(mast: Mast, billing: Billing, year: Sharing) {
-  require are_cut_from(billing.months, year)
+  require are_twelfths_of_year(billing.months, year)
   require billing.bills.map(bill => bill.tenant) == mast.tenants
   require year.bills.map(bill => bill.tenant) == mast.tenants
   require every bill in billing.bills {
