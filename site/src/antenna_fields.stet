@@ -80,7 +80,7 @@ view Fields(name: Str, rig: Rig, face_field: view(), on.edit: Rig) {
       <MeasureEntry
         label="Wind area of {name}"
         measure={rig.area}
-        unit="m²"
+        unit={:square_meters}
         least={0.01}
         most={Measure(max_area)}
         on.enter={on.edit(Rig { ..rig, area: value })}
@@ -91,7 +91,7 @@ view Fields(name: Str, rig: Rig, face_field: view(), on.edit: Rig) {
       <MeasureEntry
         label="Power of {name}"
         measure={rig.power}
-        unit="kW"
+        unit={:kilowatts}
         least={0}
         most={Measure(max_power)}
         on.enter={on.edit(Rig { ..rig, power: value })}

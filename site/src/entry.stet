@@ -1,18 +1,80 @@
-// Fields for figures. Each reports a figure once it's complete, and not at each key, so that a
-// half-typed one never reaches the bills. One that can't be used is explained and put back.
+// Fields for names and figures. Each reports what was typed once it's complete, and not at each
+// key, so that nothing half typed reaches the bills. What can't be used is explained and put back.
+import ./accepted { Accepted, Unit }
 import ./figures { Measure, Reais }
 import ./mast { Cost, max_cost }
 import ./notices
-import ./typing { TextField }
+import ./typing { DraftInput }
 
-view Field(text: Str, on.enter: Text, ...TextField) {
+pub view NameEntry(label: Str, name: Str, on.enter: Text) {
+  <label>
+    {label} <TextEntry maxlength="40" text={name} on.enter={on.enter(value)}/>
+  </label>
+}
+
+pub view MetersEntry(label: Str, meters: Int, least: Int, most: Int, on.enter: Int) {
+  <FigureEntry
+    label={label}
+    text="{meters}"
+    accepted={Accepted { unit: :meters, least: Measure(least), most: Measure(most) }}
+    on.enter={on.enter(value.units / 100)}
+  />
+}
+
+pub view CostEntry(label: Str, cost: Cost, on.enter: Cost) {
+  <FigureEntry
+    label={label}
+    text={figures.amount(cost)}
+    accepted={Accepted { unit: :reais, least: 0, most: Measure(max_cost) }}
+    on.enter={on.enter(Reais.units(value.units))}
+  />
+}
+
+pub view MeasureEntry(
+  label: Str,
+  measure: Measure,
+  unit: Unit,
+  least: Measure,
+  most: Measure,
+  on.enter: Measure,
+) {
+  <FigureEntry
+    label={label}
+    text={figures.measure(measure)}
+    accepted={Accepted { unit, least, most }}
+    on.enter={on.enter(value)}
+  />
+}
+
+// A figure with its unit beside it. It's never narrower than the longest figure that it accepts.
+view FigureEntry(label: Str, text: Str, accepted: Accepted, on.enter: Measure) {
+  // A digit is 1ch wide, and a point or a comma is a little over half of that.
+  live width = accepted.widest().bytes.sum(byte => if byte.is_digit() { 1.0 } else { 0.6 })
+
+  fn enter(typed: Str) {
+    figure = accepted.read(typed) else return notices.refuse(accepted.objection(label, typed))
+    on.enter(figure)
+  }
+
+  <span
+    class="input entry"
+    class.unit-first={accepted.unit == :reais}
+    style.--figure-width="{@width}ch"
+  >
+    <TextEntry inputmode="decimal" aria-label={label} text={text} on.enter={enter(value)}/>
+    <span class="muted">{accepted.unit.symbol}</span>
+  </span>
+}
+
+// It reports its draft at Enter, or when the focus leaves, and then shows `text` again.
+view TextEntry(text: Str, on.enter: Text, ...DraftInput) {
   var half_typed: Text? = none
 
   fn enter() {
     if @half_typed.take() is some(typed) { on.enter(typed) }
   }
 
-  <TextField
+  <DraftInput
     ...
     text={text}
     half_typed={edit @half_typed}
@@ -22,96 +84,4 @@ view Field(text: Str, on.enter: Text, ...TextField) {
     on.keydown.enter={enter()}
     on.blur={enter()}
   />
-}
-
-// It's never narrower than `widest`, the longest figure that it accepts.
-view Entry(label: Str, text: Str, widest: Str, unit: Str, on.enter: Text) {
-  // A digit is 1ch wide, and a point or a comma is a little over half of that.
-  width = widest.bytes.sum(byte => if byte.is_digit() { 1.0 } else { 0.6 })
-
-  <span class="input entry" class.unit-first={unit == "R$"} style.--figure-width="{width}ch">
-    <Field inputmode="decimal" aria-label={label} text={text} on.enter={on.enter(value)}/>
-    <span class="muted">{unit}</span>
-  </span>
-}
-
-// `ways` are the figures that the owner may have meant, of those that the field would take.
-fn refuse(label: Str, rule: Str, ways: [Text]) {
-  if ways.is_empty() { return notices.refuse("{label} has to be {rule}.") }
-  notices.refuse(
-    "{label} has one comma before three digits, which can be read two ways. Write {ways.join(" or ")} instead."
-  )
-}
-
-pub view MetersEntry(label: Str, meters: Int, least: Int, most: Int, on.enter: Int) {
-  fn enter(typed: Str) {
-    if figures.read_whole(typed) is some(number) and least <= number <= most {
-      on.enter(number)
-    } else {
-      meant = figures.possible_meanings(typed)
-        .filter(it => it.units % 100 == 0 and least <= it.units / 100 <= most)
-      refuse(label, "a whole number of meters from {least} to {most}", meant.map(figures.measure))
-    }
-  }
-
-  <Entry
-    label={label}
-    text="{meters}"
-    widest={figures.whole(most)}
-    unit="m"
-    on.enter={enter(value)}
-  />
-}
-
-pub view CostEntry(label: Str, cost: Cost, on.enter: Cost) {
-  fn enter(typed: Str) {
-    if figures.read_money(typed) is some(amount) and Cost.of(amount) is some(valid) {
-      on.enter(valid)
-    } else {
-      meant = figures.possible_meanings(typed).filter_map(it => Cost.of(Reais.units(it.units)))
-      rule = "an amount such as 48.000,50, up to {figures.money(Reais(max_cost))}"
-      refuse(label, rule, meant.map(it => figures.amount(it)))
-    }
-  }
-
-  <Entry
-    label={label}
-    text={figures.amount(cost)}
-    widest={figures.amount(Reais(max_cost))}
-    unit="R$"
-    on.enter={enter(value)}
-  />
-}
-
-pub view MeasureEntry(
-  label: Str,
-  measure: Measure,
-  unit: Str,
-  least: Measure,
-  most: Measure,
-  on.enter: Measure,
-) {
-  fn enter(typed: Str) {
-    if figures.read_measure(typed) is some(number) and least <= number <= most {
-      on.enter(number)
-    } else {
-      range = "{figures.measure(least)} to {figures.measure(most)} {unit}"
-      meant = figures.possible_meanings(typed).filter(it => least <= it <= most)
-      refuse(label, "from {range}, with at most two decimals", meant.map(figures.measure))
-    }
-  }
-
-  <Entry
-    label={label}
-    text={figures.measure(measure)}
-    widest="{figures.measure(most)},00"
-    unit={unit}
-    on.enter={enter(value)}
-  />
-}
-
-pub view NameEntry(label: Str, name: Str, on.enter: Text) {
-  <label>
-    {label} <Field maxlength="40" text={name} on.enter={on.enter(value)}/>
-  </label>
 }

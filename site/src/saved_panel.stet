@@ -11,7 +11,7 @@ import ./parts { Change, PayerName }
 import ./question
 import ./replacing
 import ./thumbnail { Thumbnail }
-import ./typing { TextField }
+import ./typing { DraftInput }
 import ./verdict { verdict }
 import ./workbook { Saved }
 
@@ -27,7 +27,7 @@ pub view SavedPanel() {
     <form class="save" on.submit={save()}>
       <label>
         "Save the mast and the sliders as they are now"
-        <TextField
+        <DraftInput
           maxlength="60"
           placeholder={desk.workbook.name_for_next_save()}
           text=""

@@ -9,7 +9,7 @@ pub const redo_keys: shortcuts.Keys = "mod+shift+z"
 
 // It shows `text`, unless something else is half typed. While that's so, Undo's keys take back just
 // the typing, and Redo's do nothing.
-pub view TextField(text: Str, edit half_typed: Text?, ...input) {
+pub view DraftInput(text: Str, edit half_typed: Text?, ...input) {
   live shown: Text = @half_typed else text
   var is_typing = false
 
