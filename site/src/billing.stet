@@ -46,12 +46,12 @@ pub fn Billing.monthly_bills(self, payer: Payer) -> List<Reais?> {
   })
 }
 
-// Who pays the height part of a section, over the whole year.
-pub fn Billing.split_of(self, section: Size) -> Split {
-  Split {
-    tenants: @bills.map(bill => @months.sum(it => it.share_of_section(section, bill.tenant.id))),
-    owner: @months.sum(it => it.sections[section].owner),
-  }
+// What a payer pays of a section's height part, over the whole year.
+pub fn Billing.paid_for_section(self, section: Size, payer: Payer) -> Reais {
+  @months.sum(month => match payer {
+    :tenant(tenant) => month.share_of_section(section, tenant.id)
+    :owner => month.sections[section].owner
+  })
 }
 
 // The whole year's cost, shared as if only that month's tenants were on the mast.

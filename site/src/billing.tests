@@ -5,6 +5,13 @@ fn by_month(billing: Billing, tenant: Id) -> List<Reais> {
   billing.months.map(month => month.parts_of(tenant).total())
 }
 
+fn split_of(billing: Billing, section: Size) -> Split {
+  Split {
+    tenants: billing.bills.map(bill => billing.paid_for_section(section, :tenant(bill.tenant))),
+    owner: billing.paid_for_section(section, :owner),
+  }
+}
+
 fn times(count: Size, amount: Reais) -> List<Reais> { List.filled(count, amount) }
 
 test "each share's odd centavos carry on where the one before stopped" {
@@ -71,14 +78,14 @@ test "every share of every month is a plain model's" (plan: DatedPlan, blend: Bl
 
   for i, bill in billing.bills {
     expect bill.total() == by_month(billing, bill.tenant.id).sum(amount => amount)
-    expect bill.parts.height == [0, 1, 2, 3].sum(section => billing.split_of(section).tenants[i])
+    expect bill.parts.height == [0, 1, 2, 3].sum(section => split_of(billing, section).tenants[i])
   }
 }
 
 test "whole-year leases pay what sharing the year at once gives" (plan: Plan, blend: Blend) {
   (billing, shared) = (bill(plan.build(), blend), share_year(plan.build(), blend))
   expect billing.bills == shared.bills and billing.owner == shared.owner
-  expect [0, 1, 2, 3].map(section => billing.split_of(section)) == shared.sections
+  expect [0, 1, 2, 3].map(section => split_of(billing, section)) == shared.sections
 }
 
 test "the largest costs that can be entered add up in every month" {

@@ -21,6 +21,11 @@ pub fn Blend.of_method(self, method: Method) -> Percent {
   }
 }
 
+// As in "50% height, 30% wind, 20% power".
+pub fn Blend.label(self) -> Text {
+  Method.all.map(method => "{@of_method(method)}% {method.name}").join(", ")
+}
+
 pub fn Blend.only(method: Method) -> Blend {
   claim result.of_method(method) == 100
 

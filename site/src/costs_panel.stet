@@ -2,15 +2,12 @@
 import fields
 import icons { Icon }
 import extra/data_table { Table, column }
-import ./arrangement { Arrangement }
 import ./billing { Billing }
 import ./desk
 import ./entry { CostEntry, MetersEntry }
 import ./figures { Reais }
-import ./load { needs_section }
-import ./mast {
-  Section, Tenant, max_section_height, max_sections, min_section_height, months_without,
-}
+import ./mast { Mast, Section, Tenant, max_section_height, max_sections, min_section_height }
+import ./section_use { SectionUse }
 
 data Row { position: Size, base: Int, section: Section, sharing: Text }
 Row is fields.Fields
@@ -23,25 +20,18 @@ live rows = List
     position,
     base: @mast_now.base_of(position),
     section: @mast_now.sections[position],
-    sharing: describe_sharing(desk.today, desk.billing, position),
+    sharing: describe_sharing(@mast_now, desk.billing, position),
   })
   .reversed()
 
 // Says who pays a section's height part, over the whole year.
-fn describe_sharing(arrangement: Arrangement, billing: Billing, position: Size) -> Text {
-  split = billing.split_of(position)
-  var users = List<(Tenant, Reais)>()
-  for i, tenant in arrangement.mast.tenants {
-    if needs_section(arrangement.mast, tenant.id, position) {
-      users.push((tenant, split.tenants[i]))
-    }
-  }
-
-  owners_part = "so the owner pays {figures.money(split.owner)}"
-  tenants_part = describe_shares(users) else return "Unused, {owners_part}"
-  unused = months_without(users.map(((tenant, _)) => tenant))
-  if unused == 0 { return tenants_part }
-  "{tenants_part}. Unused for {unused.with_noun("month", "months")}, {owners_part}"
+fn describe_sharing(mast: Mast, billing: Billing, position: Size) -> Text {
+  usage = SectionUse.of(mast, position)
+  shares = usage.users.map(user => (user, billing.paid_for_section(position, :tenant(user))))
+  owners_part = "so the owner pays {figures.money(billing.paid_for_section(position, :owner))}"
+  tenants_part = describe_shares(shares) else return "Unused, {owners_part}"
+  idle_note = usage.idle_note() else return tenants_part
+  "{tenants_part}. {idle_note}, {owners_part}"
 }
 
 // Tenants with the same months pay the same, apart from odd centavos.

@@ -211,11 +211,6 @@ pub spec fn is_leasing(tenant: Tenant, month: Month) -> Bool {
   not (Int(month) < Int(tenant.term.first) or Int(month) > Int(tenant.term.last))
 }
 
-// How many months there are in which none of these tenants has a lease.
-pub fn months_without(tenants: [Tenant]) -> Size {
-  Month.all.count(month => not tenants.any(tenant => tenant.term.has(month)))
-}
-
 pub fn term_from(first: Month, last: Month) -> Term {
   claim fails == (Int(first) > Int(last))
   claim if succeeds { result.first == first and result.last == last }

@@ -2,7 +2,6 @@
 import icons { Icon }
 import extra/data_table { Table, column }
 import widgets/toasts
-import ./blend { Method }
 import ./desk
 import ./figures { Reais }
 import ./month { whole_year }
@@ -54,15 +53,15 @@ fn card_key(all: [Saved], position: Size) -> Text {
 
 view Card(saved: Saved) {
   live outlook = Outlook.of(saved.arrangement, desk.workbook)
-  live blend =
-    Method.all.map(method => "{saved.arrangement.blend.of_method(method)}% {method.name}")
 
   <article class="saved" aria-label={saved.name}>
     <Thumbnail mast={saved.arrangement.mast}/>
     <div class="row heading">
       <hgroup class="headline">
         <h3><b>{saved.name}</b></h3>
-        <p>"{figures.money(saved.arrangement.mast.yearly_cost())} by {@blend.join(", ")}"</p>
+        <p>
+          "{figures.money(saved.arrangement.mast.yearly_cost())} by {saved.arrangement.blend.label()}"
+        </p>
       </hgroup>
       if saved.arrangement == desk.today {
         <span class="badge success">"In use"</span>

@@ -1,13 +1,13 @@
 // The side view of the mast, with each tenant's bill beside its highest antenna.
 import ./figures
-import ./load { needs_section }
-import ./mast { Id, Mounting, Mast, months_without }
+import ./mast { Id, Mast, Mounting }
 import ./month { whole_year }
 import ./moving
 import ./parts { Change }
 import ./scene
 import ./scenery
 import ./screen
+import ./section_use { SectionUse }
 import ./side_view { Label, labels_x, mast_x, percent_of }
 import ./what_if { change_for }
 import ./workbook { Piece }
@@ -38,10 +38,8 @@ pub view Stage() {
 view SectionBand(mast: Mast, position: Int) {
   section = mast.sections.get(position) else return
   base = mast.base_of(position)
-  users = mast.tenants.filter(
-    tenant => tenant.id != scene.shown.leaver and needs_section(mast, tenant.id, position)
-  )
-  unused = months_without(users)
+  usage = SectionUse.of(mast, position, leaver: scene.shown.leaver)
+  users = usage.users
 
   <div
     class="band"
@@ -54,9 +52,7 @@ view SectionBand(mast: Mast, position: Int) {
     <div class="caption">
       <span class="level">"{base + section.height} m"</span>
       <b>{figures.money(section.cost)}</b>
-      if not users.is_empty() and unused > 0 {
-        <small class="idle">"Unused for {unused.with_noun("month", "months")}"</small>
-      }
+      if usage.idle_note() is some(note) { <small class="idle">{note}</small> }
       <span class="users" aria-hidden="true">
         for user in users { <i class="color-{user.color}"></i> }
       </span>

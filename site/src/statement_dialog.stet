@@ -3,7 +3,6 @@ import fields
 import icons { Icon }
 import extra/data_table { Table, column }
 import widgets/dialog
-import ./blend { Method }
 import ./desk
 import ./figures { Reais }
 import ./mast { Id }
@@ -52,7 +51,6 @@ fn lines_of(shown: Statement) -> List<Line> {
 }
 
 view Sheet(shown: Statement, on.close) {
-  live sliders = Method.all.map(method => "{shown.blend.of_method(method)}% {method.name}")
   live lines = lines_of(shown)
   live columns = [
     column("item", "For", sortable: false),
@@ -64,7 +62,7 @@ view Sheet(shown: Statement, on.close) {
     <h2 id="statement-title" tabindex="-1" autofocus>
       "{shown.name}: statement for {shown.month.label}"
     </h2>
-    <p>"The mast's cost is shared by {@sliders.join(", ")}."</p>
+    <p>"The mast's cost is shared by {shown.blend.label()}."</p>
     <Table table={@table} label="Charges" cards={false} class="ledger charges">
       view cell(line, field) {
         if field == "item" {

@@ -30,7 +30,7 @@ pub view TenantPanel() {
           </button>
         }
       </div>
-      <Statement tenant={chosen}/>
+      <YearlyBill tenant={chosen}/>
       <Editor key={chosen.id} tenant={chosen}/>
     } else {
       <div class="empty">
@@ -41,10 +41,10 @@ pub view TenantPanel() {
   </div>
 }
 
-view Statement(tenant: Tenant) {
+view YearlyBill(tenant: Tenant) {
   bill = desk.billing.bill_of(tenant.id) else return
 
-  <dl class="statement color-{tenant.color}">
+  <dl class="yearly-bill color-{tenant.color}">
     for method in Method.all {
       <div>
         <dt><i class="swatch fill-{method.name}"></i>{method.label}</dt>
