@@ -74,6 +74,16 @@ pub fn Sharing.twelfth(self, month: Month) -> Sharing {
 
   by_wind = deal_split(@split_by(:wind), month, edit dealt)
   by_power = deal_split(@split_by(:power), month, edit dealt)
+
+  // A bill of nothing has no share of any section, so there's nothing of it to deal.
+  prove every i, bill in @bills {
+    centavos(bill.parts) > 0 or every split in @sections { split.tenants[i] == 0 }
+  }
+
+  prove every i, bill in @bills {
+    centavos(bill.parts) > 0 or every split in sections { split.tenants[i] == 0 }
+  }
+
   Sharing.of(@bills.map(bill => bill.tenant), sections, by_wind, by_power)
 }
 

@@ -59,17 +59,22 @@ pub fn nearest_spot(mast: Mast, rig: Rig) -> Rig? {
   claim (result is none) == has_no_room(mast, rig)
   claim if result is some(found) { is_nearest_spot(mast, rig, found) }
 
-  spots =
-    ways_to_face(rig).filter_map(way => Rig { ..way, foot: try nearest_foot(mast, way, rig.foot) })
-  prove every spot in spots { is_same_elsewhere(spot, rig) and fits(mast, spot) }
-  prove every spot in spots {
+  nearest_each_way(mast, rig)
+    .min_by(spot => ((spot.foot - rig.foot).abs(), spot.faces != rig.faces))
+}
+
+// The nearest free spot for each way that the rig could face, where there is one.
+fn nearest_each_way(mast: Mast, rig: Rig) -> List<Rig> {
+  claim not fits(mast, rig) or result.has(rig)
+  claim every spot in result { is_same_elsewhere(spot, rig) and fits(mast, spot) }
+  claim every spot in result {
     any face: Face { spot == placed(rig, face, spot.foot) }
   }
 
-  prove every face: Face {
+  claim every face: Face {
     every foot: Foot {
       if fits(mast, placed(rig, face, foot)) {
-        any spot in spots {
+        any spot in result {
           spot.faces == placed(rig, face, foot).faces
             and (spot.foot - rig.foot).abs() <= (foot - rig.foot).abs()
         }
@@ -77,7 +82,7 @@ pub fn nearest_spot(mast: Mast, rig: Rig) -> Rig? {
     }
   }
 
-  spots.min_by(spot => ((spot.foot - rig.foot).abs(), spot.faces != rig.faces))
+  ways_to_face(rig).filter_map(way => Rig { ..way, foot: try nearest_foot(mast, way, rig.foot) })
 }
 
 // The same for a new antenna, but if no gap is long enough, it's as long as the longest.

@@ -121,12 +121,12 @@ fn mount_each(edit mast: Mast, tenant: Id, rig: Rig) {
   claim mast.mountings.size - old mast.mountings.size == if rig.faces == :all_three { 3 } else { 1 }
 
   for done, face in Face.all {
-    invariant mast.sections == old mast.sections and mast.tenants == old mast.tenants
     invariant mast.mountings.size - old mast.mountings.size == match rig.faces {
       :one(own) => if Int(own) < done { 1 } else { 0 }
       :all_three => done
     }
 
+    // So far the tenant has an antenna on just those of the rig's faces that have been passed.
     invariant every other: Face {
       rents_on_face(mast, tenant, other) == (Int(other) < done and takes_face(rig, other))
     }

@@ -10,7 +10,6 @@ proof fn loads_are_true(mast: Mast, loads: [Load], month: Month) {
 
   claim every load in loads { has_antenna(mast, load.tenant.id) or is_idle(load) }
 
-  prove every load in loads { is_true_of(load, mast) }
   prove every load in loads {
     has_antenna(mast, load.tenant.id) or not reaches(mast, 0, load.tenant.id)
   }
@@ -123,8 +122,6 @@ proof fn months_make_sound_bills(mast: Mast, months: [Sharing], bills: [Bill]) {
     has_antenna(mast, tenant.id)
       or every month in months { centavos(month.parts_of(tenant.id)) == 0 }
   }
-
-  prove every month in months { is_itemized(month) }
 
   year_adds_up(mast, months, bills)
 }
