@@ -1,198 +1,172 @@
 # Who Pays for the Mast
 
-A web page for the owner of a Brazilian broadcast mast, whose tenants all think that they overpay. It shares the mast's yearly cost by the height, the wind leverage and the electricity that each one needs, and prices a newcomer's arrival. It has no server, and keeps its data in the browser. It's written in Stet, whose pages are experimental, and has been tried only in Chromium.
+This is a web page for the owner of a Brazilian broadcast mast, whose tenants all think that they overpay. It shares the mast's yearly cost by the height, the wind leverage and the electricity that each tenant needs, and it prices a newcomer's arrival. It has no server, and keeps its data in the browser. It's written in Stet, whose pages are experimental, and it has been tried only in Chromium.
 
     stet run --watch    # serves the page, and prints its address
     stet test           # runs the tests, for which it needs Chromium
     stet prove          # proves the claims
     stet release        # writes the site to site/dist
 
-## Using it
+## A worked example
 
-It opens on an example, with made-up companies. To enter your own mast, choose **Files**, and then **Start an empty mast**.
+Run `stet run --watch`, and open the address that it prints. A first visit shows a mast with made-up companies, and sliders that share 50% of the cost by height, 30% by wind and 20% by power. These steps replace that mast with a small one. Press Enter after each entry.
 
-- **Drag an antenna** up, down or to another face, or move it by the arrow keys. Every bill changes as you go.
-- **The sliders** blend the three methods. A tap or a sideways drag is saved when the finger lifts. A touch that scrolls the page, or stops it gliding, changes nothing.
-- **Bills** itemizes what everyone pays. **Tenants** explains one bill, and edits that tenant's months and antennas. **Costs** has each section's length and yearly cost.
-- From a width of 360 px up, with a mouse or a touch screen, every field for a figure shows the whole of any figure that it accepts, as the page writes it.
-- **Complaints** shows the method that each tenant would argue for, and what that would save it.
-- **Newcomer** prices a company that wants space, and can sign it up. **Sign the lease** always asks first, with the name, months, face or faces, heights, wind area, power and price, and with any refusal from the last five seconds. **Largest leaves** shows who would make up that tenant's bill.
-- **Its price at other heights** has one bar for each section in which the newcomer could end, at the highest free spot that ends in it. Ending exactly at a section's base counts for the section below. With a single face any face will do: its own first, and then left, front and right. A click on a bar moves the newcomer there.
-- **Saved** keeps arrangements. Each shows, in a window of any width, every payer's yearly bill, how that compares with today's, and how it would change if the newcomer joined or the largest tenant left. **Delete** always asks first.
-- **Use this** and **Start an empty mast** ask first, unless the mast and sliders match a saved arrangement, or the mast has no tenants and no costs. **Save it first** saves them under the next made-up name and goes on, as one step for Undo.
-- **Open a backup** and **Bring back the example** always ask first.
-- At any question, Cancel and Escape change nothing, and the second half of a double click isn't an answer. If another tab changes anything while it's open, agreeing does nothing, and the page says so.
-- The last 200 changes can be undone, until the page is reloaded, or another tab saves. Ctrl+Z is Undo and Ctrl+Shift+Z is Redo, in a field too. But while something is half typed there, Ctrl+Z takes back all of that typing and nothing else, and Ctrl+Shift+Z does nothing.
-- **Files** downloads the bills as CSV, and downloads or opens a backup.
+**Enter the mast.** Choose **Files**, and then **Start an empty mast**. Costs opens with one section of 20 m. Choose **Add a section on top** twice. Enter yearly costs of `12.000` for section 1, and `6.000` each for sections 2 and 3.
 
-These must always hold.
+**Enter its tenants.** Every tenant comes in as a newcomer. Open **Newcomer**, and enter the first row below. Leave the antenna's length at 4 m and its wind area at 3 m². Choose **Sign the lease**, and then **Sign**. Do the same for the second row.
 
-- Scrolling never changes a bill.
-- Ctrl+Z never takes back an earlier entry while it keeps a later one.
-- No answer to a question erases what another tab saved while that question was open.
-- A section has a bar just when the newcomer could end in it, and the bar's price is the bill for signing there.
+| Newcomer's name | Base height | Power |
+|-|-|-|
+| Rádio Sol | 28 | 12 |
+| Celular Sul | 8 | 4 |
 
-## Billing by the month
+**Read the bills.** Signing opens **Bills**. A narrow window leaves out the three middle columns.
 
-Each tenant, and the newcomer, has a first and a last month, both included. They start as January and December, and a first month after the last is refused. Costs, sliders and antennas apply to the whole year. A lease holds its antennas' spots, and counts toward the 12 tenants, all year.
+| Payer | Height | Wind | Power | Yearly bill |
+|-|-|-|-|-|
+| Rádio Sol | 6.000,00 | 5.400,00 | 3.600,00 | R$ 15.000,00 |
+| Celular Sul | 3.000,00 | 1.800,00 | 1.200,00 | R$ 6.000,00 |
+| Owner | 3.000,00 | 0,00 | 0,00 | R$ 3.000,00 |
+| All bills | 12.000,00 | 7.200,00 | 4.800,00 | R$ 24.000,00 |
 
-A month's bills are worked out in three steps.
+Half of each section's cost is shared by height. Both tenants need section 1, only Rádio Sol needs section 2, and the owner pays for section 3, which nobody reaches. Rádio Sol's antenna is three times as high and draws three times the power, so it pays three quarters of the other two parts.
 
-1. A whole year's costs are shared as if only that month's tenants were on the mast. So the owner pays a section's height part in any month when none of them reaches it.
+**Price a newcomer.** Open **Newcomer** again, and enter the name `TV Lua`, a base height of `38` and a power of `8`. The page says "TV Lua would pay R$ 11.700,00 a year", and shows who would gain. No bill changes unless you sign.
+
+| Payer | Today | With the newcomer | Change |
+|-|-|-|-|
+| Rádio Sol | R$ 15.000,00 | R$ 8.600,00 | −6.400,00 |
+| Celular Sul | R$ 6.000,00 | R$ 3.700,00 | −2.300,00 |
+| Owner | R$ 3.000,00 | R$ 0,00 | −3.000,00 |
+
+Now drag an antenna or move a slider, and watch every bill change.
+
+## Rules that must always hold
+
+1. The bills add up to the yearly cost, to the centavo, counting the owner's. Each month's add up to a twelfth of it, with odd centavos in the earliest months.
+2. In every month, a section's height part is paid only by that month's tenants at or above it. The owner pays it just when there are none.
+3. Antennas never overlap on the same face, or stick out above the top.
+4. A lease never changes anyone's bill, by even a centavo, in a month outside it. Its tenant pays nothing then.
+5. When every lease runs all year, every yearly figure is what sharing the whole year at once gives.
+6. Signing gives exactly the antennas and the bill that were quoted. With a single face, a quote is for one antenna, and needs room on just one face. With All three, it's always for three like antennas at one height, one on each face.
+7. A section has a bar in "Its price at other heights" just when the newcomer could end in it, and the bar's price is the bill for signing there.
+8. No answer to a question erases what another tab saved while that question was open.
+9. Ctrl+Z never takes back an earlier entry while it keeps a later one.
+10. Scrolling never changes a bill.
+
+## What's proved, and what's only tested
+
+### Proved
+
+The proofs hold for every mast and every position of the sliders. They're about the calculations, and not about what the page draws. They cover rules 1 to 7, though for rule 5 they cover just the yearly bills and their parts. They also cover the following.
+
+- **Shares.** The sliders divide each section's cost to within a centavo of their percentages. Before it's cut into twelfths, each share is within a centavo of what its method gives, and the owner pays for wind or power only as described below. No bill is negative, and a tenant with no antenna pays nothing.
+- **Months.** A month's bills follow the three steps below, and each part of a yearly bill is the sum of its months. A tenant has a bill and a statement for just the months of its lease, whose first month is never after its last. A statement has that tenant's name, a line for just the sections that it needs, and lines that add up to its bill.
+- **Quotes.** A newcomer gets a price unless there's no gap for it, there are 12 tenants already, or one of them has its name. It's priced on the same sections and sliders, for the months and antennas that it asked for, at the nearest free height, and it displaces nobody. Each bar is at the spot described below.
+- **Comparisons.** A comparison lists everyone who pays both before and after, with the two bills that they'd really get. A saved arrangement is compared on its own mast and sliders. No bill is larger than the largest tenant's, and its leaving removes just that tenant and its antennas. A complaint has the tenant's real bills, today and under each method alone, and has a point just as described below.
+- **Changes.** The mast accepts a tenant's antenna wherever there's room. A move changes just that antenna's face and height, setting a tenant's months changes just those, and no change to an antenna, a tenant or the sections moves any other antenna. A search or a step finds the free spot described below, if there is one. The sections can change just when 1 to 10 of them would still reach every antenna, and a tenant can add an antenna just when some face has a free meter.
+- **Names.** A tenant can be renamed just when the name isn't blank, another tenant's or Owner. A newcomer can be signed just when it has such a name and a price. One with the name of a saved arrangement's tenant is compared as that company, unless that company is on the mast under another name.
+- **Questions.** A lease is signed or ended, or a saved arrangement deleted, only after the owner agreed to the question about that very one, and only what she chose is done. Use this and Start an empty mast discard unsaved work only if she gave up that very mast. Every answer counts as Cancel if the page has heard of another tab's save since it asked.
+- **Saved arrangements.** Signing, renaming, moving or adding an antenna, and starting an empty mast keep them all. Saving adds one unless its name is taken, and Save it first adds just today's mast.
+
+### Checked as it runs
+
+Stored work and backups are checked as they're read. They're refused if antennas overlap, stick out or have no tenant, if two tenants on a mast have the same id, if a figure is out of range, or if a lease's months are impossible.
+
+### Only tested
+
+- Everything that the page draws is only tested, as is that each button, key, drag and field runs the right calculation. That includes when a question is asked, what it shows and which button gives which answer. The tests compare the page with answers that were worked out by hand, and they follow the example above.
+- Rules 9 and 10 are only tested. Swipes were tried with emulated touch and not on a real phone, and stopping a real glide was tried only by hand.
+- For rule 8, it's only tested that the page hears of each save, and that a tab which missed one writes nothing over it. A claim rules out asking by the library's plain confirm, but none would notice a question in a new dialog of its own.
+- Open a backup, Bring back the example, Undo, Redo and a save in another tab each replace all of your work. No proof says that they keep it or ask first, or that an older backup opens.
+- It's only tested that the others save exactly what a newcomer pays, and make up exactly what the largest tenant paid, and that beyond rounding nobody loses by the first or gains by the second. These are tried on generated masts, where the bills are also compared with plain models.
+- Ties are only tested, including who gets an odd centavo in a month's first step. So are the sentence that says who would gain most, and which tenants have a last change to show.
+- A statement's heights, costs, counts and percentages are only tested, as is how its height part is spread over its lines. So are the rows of Months, a newcomer's first bill, the figures in Costs and Tenants, the spreadsheet, and the reading of typed figures.
+- Saving in the browser, the warning before leaving, double clicks and the fit of the page at each width are only tested.
+- It's only tested that a calculation always finishes, and that no figure is too large for it. The tests include the largest costs and heights.
+
+## How the bills are worked out
+
+The owner has settled the choices in this section and the next.
+
+- **Height.** Each section's height part is shared equally by the tenants at or above it. A tenant is at or above a section if any part of any of its antennas is higher than the section's base, so ending exactly at the base doesn't count. A tenant counts once, however many antennas it has.
+- **Wind and power.** These parts of the whole mast's cost, unused sections included, are shared in proportion to leverage and to kilowatts. Leverage is an antenna's wind area times the height of its middle. The owner pays the whole of a part in a month when no tenant has any leverage, or none draws any power, and otherwise pays none of it.
+- **Odd centavos** go to the shares that rounding cut the most, and in a tie to the earlier tenant. So two equal tenants' bills can be a few centavos apart.
+- **Months.** Each tenant, and the newcomer, has a first and a last month, both included. They start as January and December, and a first month after the last is refused. Costs, sliders and antennas apply to the whole year. A lease holds its antennas' spots, and counts toward the 12 tenants, all year.
+
+A month's bills are worked out in three steps, and a yearly bill is the sum of its twelve months.
+
+1. A whole year's costs are shared as if only that month's tenants were on the mast.
 2. Each share is cut into twelfths, rounded down, and its odd centavos are dealt one to a month, going round. The first share starts at January, and each carries on where the one before stopped: sections from the ground up, then wind, then power, each in the order of Bills.
 3. The month bills its own twelfths.
 
-A yearly bill, and each part of it, is the sum of its twelve months. Three rules must always hold.
+## How the page behaves
 
-- A lease never changes anyone's bill, by even a centavo, in a month outside it. Its tenant pays nothing then.
-- Each month's bills add up to a twelfth of the yearly cost, with odd centavos in the earliest months. In every month, a section's height part is paid only by that month's tenants at or above it, or else by the owner.
-- When every lease runs all year, every yearly figure is what sharing the whole year at once gives.
+### The mast and the panels
 
-On the page:
+- **An antenna** can be dragged up, down or to another face, and goes to the nearest free spot. The arrow keys move it too. A step of 1 m, or 5 m with Shift, goes to the first free spot that's at least that far, or else as far as it can.
+- **A slider** saves a finger's tap or sideways drag when the finger lifts. A touch that scrolls the page, or stops it gliding, changes nothing.
+- **Bills** itemizes what everyone pays. It and the side view give a part-year tenant's months.
+- **Months** shows every payer's twelve bills and its year, and each month's total, with a dash outside a lease. Choosing a tenant's month opens its statement, with the sliders, a line for each section that it needs, for wind and for power, and the total. A statement never gives another tenant's name or bill, and Print puts it alone on paper.
+- **Tenants** explains one bill, with the lowest and the highest of any percentage that varies over the year, and edits that tenant. An added antenna is like the tenant's latest, but shorter if no gap is that long. Changing an antenna's kind changes its figures too, if they're still the usual ones for the old kind.
+- **End the lease** asks for the last month, or offers Remove from the whole year. It offers every month from the lease's first to December, so it can lengthen a lease too.
+- **Costs** has each section's length and yearly cost. It gives the least and the most that's paid for a section if its tenants' months differ. It and the side view say for how many months a section is unused, if that's only some.
+- **Complaints** shows the method that each tenant would argue for, and what that would save it, keeping everyone's months. A saving of less than a real counts as none. A tenant has a point just when its bill is at least a real above the cost of the sections that it needs, counted for its months and rounded down to the centavo.
+- **Largest leaves** shows who would make up the largest yearly bill, so that tenant can change as the sliders move. It leaves for all its months. That saves the mast nothing and moves no antenna, so nobody gains, apart from rounding. The page says so, and shows who loses most.
+- **Saved** keeps arrangements, each of which is a mast, with its tenants' months, and the sliders. A card shows every payer's yearly bill, how that compares with today's, and how it would change if the largest tenant left or today's newcomer joined that card's tenants.
+- **Files** downloads the yearly and monthly bills as CSV, and downloads or opens a backup.
 
-- **Months** shows every payer's twelve bills and its year, and each month's total, at any width. Outside a lease it shows a dash. The spreadsheet has the twelve months too.
-- Choosing a tenant's month there opens its **statement**, with the sliders, a line for each section that it needs, for wind and for power, and the total. It never gives another tenant's name or bill. **Print** puts it alone on paper.
-- **Newcomer** prices only its months, at every height, and gives its first month's bill. Sign's question shows the months, and the price for them.
-- **End the lease** asks for the last month, or offers **Remove from the whole year**. It offers every month from the lease's first to December, so it can lengthen a lease too.
-- The largest tenant has the largest yearly bill, and leaves for all its months.
-- **Complaints** keeps everyone's months under each method. The cost of the sections that a tenant needs counts only its months, rounded down to the centavo.
-- The side view and Bills give a part-year tenant's months, and a section that's unused in only some months says how many, there and in Costs. Costs gives the least and the most that's paid for a section if its tenants' months differ. Where a tenant's percentage of leverage or electricity varies, **Tenants** gives the lowest and the highest.
-- Undo, saved arrangements and backups keep the months, and changing a tenant's is unsaved work. The newcomer's are no part of an arrangement, so a saved card prices them among its own tenants. Older work and backups open with whole years. A backup with impossible months is refused.
+### The newcomer
 
-## A newcomer on every face
+- It's priced for just its months, at every height, and the page gives its first month's bill. If its spot is taken, it's priced at the nearest free one, on any face and however far away.
+- Its Face has a fourth choice, **All three**. Wind area and power are then for each antenna, and the page says so. Every price, bar and saved card counts the three, at the nearest height that's free on every face of that mast, or the lower of two. If there's none, it gets no price and can't be signed.
+- The three move together, past whatever is in the way on any face, and a sideways move does nothing. Once signed, they're ordinary antennas, each moved, edited or removed by itself. A tenant's Face has only the three faces.
+- Each bar is at the highest free spot that ends in its section, and ending exactly at a base counts for the section below. A single antenna tries its own face first, and then left, front and right. A click on a bar moves the newcomer there.
+- The next newcomer keeps the antenna and the choice of faces, and starts again with January to December.
+- A newcomer is known by its name. One that's signed under a new name and then renamed counts as another company than a saved arrangement's tenant of that name.
 
-The newcomer's Face has a fourth choice, **All three**. It then has three like antennas, one on each face, at the same height. Wind area and power are for each antenna, and the page says so. Two rules must always hold.
+### Questions, Undo and saving
 
-- With All three, a price is always for three antennas at one height, and signing gives exactly the antennas and the bill that were quoted.
-- With a single face, a quote is for one antenna, and needs room on just one face.
+- Sign the lease always asks first. It shows the name, months, face or faces, heights, wind area, power and price, with any refusal from the last five seconds. Delete, Open a backup and Bring back the example always ask too.
+- Use this and Start an empty mast ask first, unless the mast, its months and the sliders match a saved arrangement, or the mast has no tenants and no costs. Save it first saves them under the next made-up name and goes on, as one step for Undo.
+- At any question, Cancel and Escape change nothing, and the second half of a double click isn't an answer. If another tab changes anything while it's open, agreeing does nothing, and the page says so.
+- The last 200 changes can be undone, until the page is reloaded or another tab saves. Ctrl+Z is Undo and Ctrl+Shift+Z is Redo, in a field too. But while something is half typed there, Ctrl+Z takes back all of that typing and nothing else, and Ctrl+Shift+Z does nothing.
+- If another tab has saved something that this one isn't showing yet, a change here is refused, and the page catches up. A tab whose own save has failed goes on without saving instead.
+- The browser asks before the page is left with something half typed, or with a change that it couldn't save.
+- Undo, a reload and a backup keep everyone's months and the choice of All three. Older work and backups open with whole years, and with the single face that they had.
 
-On the page:
+### Names and figures
 
-- Its price, its first month's bill, everyone's change, its price at other heights and the saved cards all count the three. A price is at the nearest height that's free on every face of that mast, however far that is, or the lower of two. If there's none, the newcomer gets no price and can't be signed.
-- Dragging any of the three, the up and down keys, and the bars for other heights move them together, past whatever is in the way on any face. A sideways move does nothing.
-- Sign's question says that there are three. Once signed, they're ordinary antennas, each moved, edited or removed by itself. A tenant's Face has only the three faces.
-- Undo, a reload and backups keep the choice. So does the next newcomer, which keeps the antenna too, and starts again with January to December. Older work and backups open with the single face that they had.
+- A name that's typed for a tenant or a saved arrangement is refused if another has it, ignoring case and the spaces around it. A tenant or the newcomer can't be named Owner. Stored work and backups with that name still open, but such a newcomer can't be signed until it's renamed.
+- The words are English and the numbers Brazilian, as in R$ 48.000,50. Typing 48,000.50 works too. A figure counts at Enter, or when the focus leaves its field.
+- A figure whose only mark is one comma before exactly three digits, such as 48,000, is refused, since it can be read two ways. The message shows how to write it. Otherwise marks between groups of three digits set off thousands, as in 48.000 and 1,234,567, and a last mark before one or two digits begins the decimals.
+- From a width of 360 px up, with a mouse or a touch screen, every field shows the whole of any figure that it accepts. Months and the saved cards show all of their figures at any width.
 
 ## Limits
 
-The owner has chosen to leave these as they are.
-
+- A mast has three faces, up to 10 sections of 5 to 100 m, and up to 12 tenants. Heights are whole meters.
+- A change of antennas alters months that were already invoiced, with no warning.
 - A saved card prices the newcomer at the nearest free height, without naming that height.
 - A saved card doesn't say that a tenant has been renamed since. It shows the old name, and compares it with today's bill under the new one.
 - Names that only look alike are accepted, such as one with a doubled space or an invisible character.
-- A backup that lacks a list is accepted. With no list of antennas, or of saved arrangements, it opens with none.
-- Antennas apply to the whole year, so a change of antennas alters months that were already invoiced, with no warning.
-- A tab that couldn't save doesn't resume saving once another tab has saved, even if there's room again. It says that its changes couldn't be saved.
-
-## What's proved
-
-These hold for every mast and every position of the sliders. They're about the calculations, and not about what the page draws: see "Where the proofs stop" below.
-
-**The brief's three rules**
-
-- **The bills add up to the yearly cost, to the centavo,** counting the owner's. None is negative, and a tenant with no antenna pays nothing.
-- **Under the height method, a section is paid for only by the tenants at or above it,** in every month, and the owner pays for it only if none of that month's tenants gets that high. The tenants who pay for it have shares that are equal to within a centavo, before they're cut into twelfths. What anyone pays for height in a month is the sum of their shares of the sections.
-- **Antennas never overlap on the same face,** or stick out above the top. The mast accepts a tenant's antenna wherever there's room for it.
-
-**Months**
-
-- **A lease never changes anyone's bill in a month outside it.** That month's bills are the same with or without it, whatever its antennas and its other months are. Its tenant has a bill in each month of the lease, and in no other.
-- **Each month's bills add up to a twelfth of the yearly cost,** with odd centavos in the earliest months.
-- **When every lease runs all year,** each part of each yearly bill is what sharing the whole year at once gives.
-- A month's bills follow the three steps under "Billing by the month". Which tenant gets an odd centavo in the first step is only tested.
-- Each part of a yearly bill is the sum of its twelve months.
-- A statement exists just for the months of a lease. It has that tenant's name, a line for just the sections that it needs, and lines that add up to its bill for the month.
-- A lease's first month is never after its last.
-
-**The other two methods**
-
-- The sliders divide each section's cost to within a centavo of their percentages.
-- A month's tenants share the wind part of the cost in proportion to area times height, and the power part in proportion to kilowatts. Each share is right to within a centavo, before it's cut into twelfths.
-- The owner pays the whole wind part in a month when no tenant has an antenna, and the whole power part when none draws power. Otherwise she pays none of them.
-
-**Who would gain**
-
-- A comparison lists everyone who pays both before and after, with the two bills that they'd really get. The change is the difference between those.
-- A newcomer is priced on the same sections and sliders, with the months and the antennas that it asked for, at the nearest free height. That may be on another face, or far from the height that it asked for. It displaces nobody, and the price is the bill that it would get.
-- A newcomer always gets a price, unless there's no gap for it, there are 12 tenants already, or one of them has its name.
-- If it has a price, it has exactly one bar for each section in which it could end, and none for any other. The bar is at the highest free spot that ends there, on the first free face in the order above, and is just the quote that the newcomer gets once it has moved there.
-- With All three, each of those prices, and each saved card's, is for exactly three like antennas at one height, one on each face, and a spot or a gap has to be free on every face. With a single face, it's for exactly one antenna.
-- A newcomer with the name of a tenant in a saved arrangement is compared as that company, unless that company is on the mast under another name.
-- No tenant has a larger yearly bill than the one who's called the largest. What remains when it leaves is the same arrangement, less just that tenant and its antennas.
-- A saved arrangement's bills and both of its "what if"s are worked out on its own mast and sliders.
-- A complaint has the tenant's real bills, today and under each method alone. The tenant has a point just when its bill is at least a real above the cost of the sections that it needs. That cost is for its months, and is rounded down.
-
-**Changes**
-
-- Placing or removing an antenna, adding, renaming or removing a tenant, and changing the sections leave every other antenna where it was. A change to the sections is accepted just when the mast would have 1 to 10 of them and still reach every antenna.
-- Setting a tenant's months changes nothing else on the mast.
-- A move changes just that antenna's face and height. The search for a free spot finds the nearest, if there is one. A step up or down, of 1 or 5 m, goes to the first free spot that's at least that far, or else as far as it can. For a newcomer's three, the search and the step count only heights that are free on every face.
-- A tenant can add an antenna just when some face has a free meter, and can be renamed just when the name isn't blank, another's or Owner.
-- The newcomer can be signed just when it has a price, and a name that isn't blank, a tenant's or Owner.
-- These rules ignore a name's case and the spaces around it. A doubled space or an invisible character makes a different name, even if it looks the same.
-- Signing, renaming a tenant, moving or adding an antenna, and starting an empty mast keep the saved arrangements. Saving adds one unless its name is taken.
-
-**Signing, ending and losing work**
-
-- A lease is signed only after the question about that very lease was answered with Sign. Its name, months, antennas and price are then those on the mast and in the bills, and it has no other antenna. The next newcomer keeps the antenna, and the choice of one face or all three.
-- End the lease acts only after the question about that very tenant, and does just what was answered: it sets the last month, or removes the tenant and its antennas.
-- Use this and Start an empty mast discard a mast that has tenants or costs only if it's saved with its sliders, or the question about that very mast was answered with Replace. Save it first adds just that mast to the saved arrangements.
-- Delete removes just one saved arrangement, and only after the question about that one was answered with Delete.
-- Every answer to a question counts as Cancel if the page has heard of a save in another tab since it asked. That it hears of each save, and that a tab which missed one writes nothing over it, is only tested.
-
-**Where the proofs stop**
-
-- Open a backup, Bring back the example, Undo, Redo and a save in another tab each replace the mast and all the saved arrangements. No proof says that these keep your work, or ask first.
-- A claim rules out asking by the library's plain confirm, which knows nothing of other tabs. None would notice a question in a new dialog of its own.
-- It's only tested that each button and field runs the right calculation on the right figures, and that the page shows the answer. So is what a question shows, and which button gives which answer.
-- It's only tested that a calculation always finishes, and that no figure is too large for it. The tests include a mast with the largest costs and heights.
-
-## What's checked as it runs
-
-A saved workbook or a backup is checked as it's read. It's refused if antennas overlap, stick out or have no tenant, if two tenants on a mast have the same id, if a figure is out of range, or if a lease's months are impossible. Its names aren't checked for repeats.
-
-## What's only tested
-
-- Everything that the page draws, and all of its handlers. Page tests read back its tables, sentences, bars and antennas, on sections of equal and unequal lengths, and compare them with answers that were worked out by hand.
-- A statement's heights, costs, counts and percentages, how its height part is spread over its lines, and that nothing else is printed with it. Also the rows of Months, a newcomer's first bill, the yearly shares in Costs, the count of unused months, and the ranges in Tenants.
-- That the others save exactly what a newcomer pays, and make up exactly what the largest tenant paid. Beyond rounding, nobody loses by the first or gains by the second. These are tried on generated masts, on which the yearly shares and the twelfths are also compared with plain models.
-- That Face's choice reaches the quote, that a click on a bar moves the newcomer to its spot, that a drag, a key or a bar moves a newcomer's three together, and that a sideways move does nothing.
-- The sentence that says who would gain most, how ties are broken, and which tenants have a last change to show.
-- That a backup brings back everything, that one from before there were months opens with whole years, that one from before All three opens with its single face, and that neither a backup nor the example replaces anything unless the owner agrees.
-- The questions: when they're asked, Cancel and Escape, the refusals that they repeat, and another tab's change while one is open.
-- That scrolling changes nothing. Swipes are tried from each kind of control, with emulated touch and not on a real phone. Stopping a glide was tried only by hand.
-- Reading typed amounts, the spreadsheet, Undo and its keys in each kind of field, double clicks, saving in the browser, the warning before leaving, two tabs at once, the fit on a phone, and the room in each field at every twentieth width from 360 to 1,500 px.
-
-## Where the brief is silent
-
-The owner has settled these.
-
-- A tenant is "at or above" a section if any part of any of its antennas is higher than the section's base. One that ends exactly at the base isn't. A tenant counts once, however many antennas it has.
-- Leverage is an antenna's wind area times the height of its middle. The wind and power methods share the whole mast's cost, so tenants pay those parts of unused sections too. If no tenant has any leverage or draws any power, the owner pays that pot.
-- The largest tenant is the one with the largest yearly bill, so it can change as the sliders move. Its leaving saves the mast nothing and moves no antenna, so nobody gains by it, apart from rounding. The page says so, and shows who loses most.
-- Odd centavos go to the shares that rounding cut the most, and in a tie to the earlier tenant. So two equal tenants' bills can be a few centavos apart.
-- A newcomer whose spot is taken is priced at the nearest free one, on any face.
-- A name that's typed for a tenant or a saved arrangement is refused if another has it, even in a different case. A tenant or the newcomer can't be named Owner, in any case. Stored work and backups that have that name still open, but such a newcomer can't be signed until it's renamed.
-- A newcomer is known by its name. One that's signed under a new name and then renamed counts as another company than a saved arrangement's tenant of that name.
-- An added antenna is like the tenant's latest, but shorter if no gap is that long. Changing an antenna's kind changes its figures too, if they're still the usual ones for the old kind.
-- A figure counts at Enter, or when the focus leaves its field. The browser asks before the page is left with one half typed, or with a change that it couldn't save.
-- If another tab has saved something that this one isn't showing yet, a change here is refused, and the page catches up. A tab whose own save has failed goes on without saving instead.
-- A complaint counts a saving of less than a real as none. A tenant has "a point" only if its bill is at least a real above the cost of its sections, whatever its months.
 - Work is kept in the browser's ordinary store, so a crash of the browser can lose the last minute's.
-- A hand-edited backup opens even with blank or repeated names and colors.
+- A tab that couldn't save doesn't resume saving once another tab has saved, even if there's room again. It says that its changes couldn't be saved.
 - A backup of over 20 MB isn't opened. That's more than a browser would store.
-- A mast has three faces, up to 10 sections of 5 to 100 m, and up to 12 tenants. Heights are whole meters.
-- The words are English and the numbers Brazilian, as in R$ 48.000,50. Typing 48,000.50 works too.
-- In any field, a figure whose only mark is one comma before exactly three digits, such as 333,333 or 48,000, is refused, since it can be read two ways. The message shows how to write it. Otherwise marks between groups of three digits set off thousands, as in 48.000 and 1,234,567, and a last mark before one or two digits begins the decimals.
+- A hand-edited backup opens even with blank or repeated names and colors. One with no list of antennas, or of saved arrangements, opens with none.
 
 ## The code
 
 It's all in site/src, with each file's tests and styles beside it. The longer proofs are in site/src/proofs.
 
-| | Files |
+| Layer | Files |
 |-|-|
-| The rules, with no vars or views | antenna, month, mast, spots, blend, split, load, sharing, twelfths, billing, statement, what_if, complaints, outlook and workbook |
-| The state | desk (saving and Undo), moving (drags and keys), typing (what's half typed), question and replacing (asking first), screen and scene |
-| The views | app, stage, sliders, toolbar, statement_dialog and the panels |
+| The mast | antenna, rig, month, mast, spots and refusal |
+| The bills | blend, split, load, sharing, twelfths, billing, statement and section_use |
+| The comparisons | newcomer, what_if, complaints and outlook |
+| All that the owner has entered | workbook, whose methods are in the folder of that name, and names |
+| The page's state | desk (saving, Undo and other tabs), question, replacing, notices, moving, typing, screen and scene |
+| The views | app, stage, sliders, entry, toolbar, the dialogs and the panels |
 
-It uses Stet's look, extra/data_table, extra/undo, uploads and icons, and the widgets for dialogs, tabs, toasts, tooltips and shortcuts. Months restyles the data table so that its rows wrap, since fourteen columns never fit. It leaves three parts that might have fitted. extra/sortable orders a list, while an antenna has a height and a face. extra/zoomable would take the drag that moves an antenna. extra/panes fills its parent, while here the page scrolls and its columns stack on a phone.
+The first four layers have no vars or views. In the code, a *lease* is a tenant's whole contract, and a *mounting* is one antenna's place on the mast, though stored work calls the mountings `leases`. A *rig* is what's placed in one piece: a single antenna, or a newcomer's three. A *quote* is what the owner is asked to sign.
+
+The page uses Stet's look, extra/data_table, extra/undo, uploads and icons, and the widgets for dialogs, tabs, toasts, tooltips and shortcuts. Months restyles the data table so that its rows wrap, since fourteen columns never fit. Three parts that might have fitted are left out. extra/sortable orders a list, while an antenna has a height and a face. extra/zoomable would take the drag that moves an antenna. extra/panes fills its parent, while here the page scrolls and its columns stack on a phone.

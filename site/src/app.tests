@@ -1,8 +1,8 @@
 import test_tabs { BrowserTab, css, open_tab, role, wait }
 import ./helpers { crowded_mast, three_tenants }
 import ./page_helpers {
-  cell_of, cells_under, open_mast, open_on_touch_screen, open_three_tenants, open_workbook,
-  stored_workbook, tag_bills, with_two_saved,
+  cell_of, cells_under, enter, itemized_bill, open_mast, open_on_touch_screen, open_three_tenants,
+  open_workbook, sign_lease, stored_workbook, tag_bills, with_two_saved,
 }
 
 with test_tabs
@@ -158,4 +158,35 @@ test "clicking and typing at random never breaks the page" {
   tab = open_tab("/")
   tab.click(role(:tab, each("Tenants", "Costs", "Newcomer", "Saved")))
   tab.run_random_steps(40)
+}
+
+fn enter_newcomer(tab: BrowserTab, name: Str, base_height: Str, power: Str) {
+  tab.click(role(:tab, "Newcomer"))
+  enter(tab, "Newcomer's name", name)
+  enter(tab, "Base height of the newcomer's antenna", base_height)
+  enter(tab, "Power of the newcomer's antenna", power)
+}
+
+test "README.md's worked example runs as shown" {
+  tab = open_tab("/")
+  tab.click("Files")
+  tab.click("Start an empty mast")
+  for _ in 0..2 { tab.click("Add a section on top") }
+  for i, cost in ["12.000", "6.000", "6.000"] { enter(tab, "Yearly cost of section {i + 1}", cost) }
+  for (name, base_height, power) in [("Rádio Sol", "28", "12"), ("Celular Sul", "8", "4")] {
+    enter_newcomer(tab, name, base_height, power)
+    sign_lease(tab)
+  }
+
+  expect cells_under(tab, "Payer") == ["Rádio Sol", "Celular Sul", "Owner", "All bills"]
+  expect itemized_bill(tab, "Rádio Sol") == ["6.000,00", "5.400,00", "3.600,00", "R$ 15.000,00"]
+  expect itemized_bill(tab, "Celular Sul") == ["3.000,00", "1.800,00", "1.200,00", "R$ 6.000,00"]
+  expect itemized_bill(tab, "Owner") == ["3.000,00", "0,00", "0,00", "R$ 3.000,00"]
+  expect itemized_bill(tab, "All bills") == ["12.000,00", "7.200,00", "4.800,00", "R$ 24.000,00"]
+
+  enter_newcomer(tab, "TV Lua", "38", "8")
+  expect tab.texts(css(".headline h3")) == ["TV Lua would pay R$ 11.700,00 a year"]
+  expect cells_under(tab, "Today") == ["R$ 15.000,00", "R$ 6.000,00", "R$ 3.000,00"]
+  expect cells_under(tab, "With the newcomer") == ["R$ 8.600,00", "R$ 3.700,00", "R$ 0,00"]
+  expect cells_under(tab, "Change") == ["−6.400,00", "−2.300,00", "−3.000,00"]
 }
